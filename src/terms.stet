@@ -1,0 +1,66 @@
+// Terms of custody, and the days on which they can end.
+import time { Date }
+
+// A day as a count from January 1, 1970. A period's `end` is always the first day after it.
+pub type Day = Int
+
+pub fn date_of(day: Day) -> Date { Date.from_day_number(day) }
+
+// No length or count that fits on the calendar, which ends in the year 9999, is larger than this.
+pub const max_count = 3_652_425
+
+pub type Count = Int where 0 <= it <= max_count
+pub type Percent = Int where 0 <= it <= 100
+
+// A length as a court would state it. A year is twelve months.
+pub data Length { months: Count = 0, days: Count = 0 }
+
+// The months come first, and then the days. If the last month is too short to have the starting
+// day, all of it is served: one month from January 31 runs through the last day of February.
+pub fn Length.end(self, start: Day) -> Day {
+  first = date_of(start)
+  same_day = first.plus_months(@months) else panic("the term was checked to fit on the calendar")
+  same_day.day_number() + Int(same_day.day < first.day) + @days
+}
+
+// The part of a term that has to be spent in custody, whatever credit is earned.
+pub type Minimum = fixed(Length) | share(Percent)
+
+pub data Term { name: Text, length: Length, minimum: Minimum = :share(0) }
+
+pub fn Term.minimum_end(self, start: Day) -> Day {
+  // A share of a term is rounded up to a whole day, and no further.
+  claim if @minimum is :share(percent) {
+    0 <= (result - start) * 100 - (@length.end(start) - start) * percent < 100
+  }
+
+  claim if @minimum is :fixed(length) { result == length.end(start) }
+
+  match @minimum {
+    :fixed(length) => length.end(start)
+    :share(percent) => start + ((@length.end(start) - start) * percent).ceil_div(100)
+  }
+}
+
+// Terms that begin on the same day and run together.
+pub data Group { terms: List<Term> }
+
+// When a group ends with all the credit in the world, and with none.
+pub data Bounds { minimum_end: Day, full_end: Day }
+
+// The longest term and the longest minimum decide, and they may belong to different terms.
+pub fn Group.bounds(self, start: Day) -> Bounds {
+  claim start <= result.minimum_end <= result.full_end
+  claim every term in @terms {
+    term.minimum_end(start) <= result.minimum_end and term.length.end(start) <= result.full_end
+  }
+
+  var minimum_end = start, full_end = start
+  for term in @terms {
+    minimum_end = max(minimum_end, term.minimum_end(start))
+    full_end = max(full_end, term.length.end(start))
+  }
+
+  // A minimum of a year can outlast a term of 365 days, and then the minimum wins.
+  Bounds { minimum_end, full_end: max(full_end, minimum_end) }
+}
