@@ -1,0 +1,86 @@
+import time { Date }
+import ./credit { GoodTime, Loss, Program }
+import ./terms { Count, Length, Term }
+
+fn term(days: Count, minimum: Count = 0) -> Term {
+  Term { name: "term", length: Length { days }, minimum: :fixed(Length { days: minimum }) }
+}
+
+fn in_a_row(terms: [Term]) -> Sequence {
+  Sequence { groups: terms.map(one => Group { terms: [one] }) }
+}
+
+// Sentencing is on day 1, so that a release day is also the count of days after it.
+const no_credit = Scenario { sentencing: 1 }
+const day_for_day = Scenario { sentencing: 1, good_time: GoodTime { days: 1, per: 1 } }
+
+fn program(last_day: Day, credit: Count) -> Program {
+  Program { name: "class", first_day: 1, last_day, credit }
+}
+
+test "time served goes toward each concurrent term, but only one consecutive term" {
+  scenario = Scenario { ..no_credit, days_served: 30 }
+  together = Sequence { groups: [Group { terms: [term(100), term(90)] }] }
+  expect release_day([together], scenario) == 70
+  expect release_day([in_a_row([term(100), term(90)])], scenario) == 160
+  expect release_day([in_a_row([term(20), term(90)])], scenario) == 80
+  expect release_day([in_a_row([term(50), term(60)]), in_a_row([term(100)])], scenario) == 80
+}
+
+test "time served that covers everything means release at sentencing" {
+  scenario = Scenario { ..no_credit, days_served: each(29, 30, 500) }
+  expect release_day([in_a_row([term(30)])], scenario) == 1
+}
+
+test "good time is posted as it adds up, or in blocks" {
+  gradual = Scenario { ..no_credit, good_time: GoodTime { days: 10, per: 30 } }
+  blocks = Scenario { ..no_credit, good_time: GoodTime { days: 10, per: 30, in_blocks: true } }
+  expect release_day([in_a_row([term(60)])], gradual) == 45
+  expect release_day([in_a_row([term(60)])], blocks) == 50
+}
+
+test "time served earns good time only if the rule says so" {
+  scenario = Scenario { ..day_for_day, days_served: 20 }
+  expect release_day([in_a_row([term(100)])], scenario) == 40
+  expect release_day([in_a_row([term(100)])], Scenario { ..scenario, served_time_earns: true })
+    == 30
+}
+
+test "no credit cuts a minimum" {
+  scenario = Scenario { ..day_for_day, programs: [program(1, 9999)], credit_carries_over: true }
+  expect release_day([in_a_row([term(100, 80)])], scenario) == 80
+  expect release_day([in_a_row([term(100, 80), term(50, 40)])], scenario) == 120
+}
+
+test "a program's credit is used once, and what's left is carried over or dropped" {
+  terms = in_a_row([term(100), term(100)])
+  scenario = Scenario { ..no_credit, programs: [program(90, 30)] }
+  expect release_day([terms], scenario) == 190
+  expect release_day([terms], Scenario { ..scenario, credit_carries_over: true }) == 170
+}
+
+test "credit that's carried over can cover a whole term" {
+  scenario = Scenario { ..no_credit, programs: [program(10, 500)], credit_carries_over: true }
+  expect release_day([in_a_row([term(100), term(100)])], scenario) == 10
+}
+
+test "a program that ends after release gives nothing" {
+  expect release_day([in_a_row([term(100)])], Scenario {
+    ..no_credit,
+    programs: [program(101, 50)],
+  }) == 100
+}
+
+test "only credit in hand can be lost" {
+  loss = Loss { name: "write-up", day: 10, credit: 999 }
+  expect release_day([in_a_row([term(100)])], Scenario { ..no_credit, losses: [loss] }) == 100
+  expect release_day([in_a_row([term(100)])], Scenario { ..day_for_day, losses: [loss] }) == 55
+}
+
+test "a later term is measured from the day that it really starts" {
+  sentencing = Date { year: 2028, month: 1, day: 1 }.day_number()
+  month = Term { name: "month", length: Length { months: 1 } }
+  scenario = Scenario { ..day_for_day, sentencing }
+  [_, second] = in_a_row([term(62), month]).serve(scenario) else panic("there are two terms")
+  expect second.bounds.full_end - second.start() == 29
+}
