@@ -38,12 +38,23 @@ pub fn Scenario.good_time_before(self, day: Day) -> Int {
   @good_time.after(max(day - first_earning_day, 0))
 }
 
+// All the credit that the rules give for the days before this one, with each program counted once.
+pub spec fn Scenario.credit_before(self, day: Day) -> Int {
+  @good_time_before(day)
+    + @programs.sum(program => if program.last_day < day { program.credit } else { 0 })
+}
+
 pub fn Scenario.earned_on(self, day: Day) -> Int {
+  claim result >= 0
+  claim result == @credit_before(day + 1) - @credit_before(day)
+
   good_time = @good_time_before(day + 1) - @good_time_before(day)
   good_time + @programs.sum(program => if program.last_day == day { program.credit } else { 0 })
 }
 
 // The most that can be lost on this day, if there's that much to lose.
 pub fn Scenario.at_risk_on(self, day: Day) -> Int {
+  claim result >= 0
+
   @losses.sum(loss => if loss.day == day { loss.credit } else { 0 })
 }

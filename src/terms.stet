@@ -55,6 +55,10 @@ pub fn Group.bounds(self, start: Day) -> Bounds {
     term.minimum_end(start) <= result.minimum_end and term.length.end(start) <= result.full_end
   }
 
+  claim result.full_end == start or any term in @terms {
+    result.full_end == max(term.length.end(start), term.minimum_end(start))
+  }
+
   var minimum_end = start, full_end = start
   for term in @terms {
     minimum_end = max(minimum_end, term.minimum_end(start))

@@ -29,9 +29,22 @@ pub fn Ledger.days_to_go(self, bounds: Bounds) -> Int {
 }
 
 fn serve_group(group: Group, opening: Ledger, scenario: Scenario) -> Stretch {
+  proved require opening.in_hand >= 0
+  claim result.opening == opening and result.bounds == group.bounds(opening.today)
+  claim result.bounds.minimum_end <= result.end() <= result.bounds.full_end
+  claim result.credit_left() >= 0
+  claim result.closing.in_hand - opening.in_hand
+    <= scenario.credit_before(result.end()) - scenario.credit_before(result.start())
+
   bounds = group.bounds(opening.today)
   var ledger = opening
-  while ledger.days_to_go(bounds) > 0 { ledger.serve_day(scenario) }
+  while ledger.days_to_go(bounds) > 0 {
+    invariant ledger.today <= bounds.full_end and ledger.in_hand >= 0
+    invariant ledger.in_hand - opening.in_hand
+      <= scenario.credit_before(ledger.today) - scenario.credit_before(opening.today)
+
+    ledger.serve_day(scenario)
+  }
 
   Stretch { bounds, opening, closing: ledger }
 }
@@ -40,8 +53,37 @@ fn serve_group(group: Group, opening: Ledger, scenario: Scenario) -> Stretch {
 pub data Sequence { groups: List<Group> }
 
 pub fn Sequence.serve(self, scenario: Scenario) -> List<Stretch> {
+  claim result.size == @groups.size
+
+  // No day in custody is counted twice: each group begins where the one before it ended.
+  claim every i, stretch in result {
+    stretch.start()
+      == if i == 0 { scenario.sentencing - scenario.days_served } else { result[i - 1].end() }
+  }
+
+  // No credit is counted twice: all the groups together use no more than had been earned.
+  claim if result.last() is some(last) {
+    result.sum(stretch => stretch.credit_used()) <= scenario.credit_before(last.end())
+  }
+
+  // Every minimum is served in real days, and the rest of every term in days or in credit.
+  claim every i, stretch in result {
+    every term in @groups[i].terms {
+      term.minimum_end(stretch.start()) <= stretch.end()
+        and term.length.end(stretch.start()) <= stretch.end() + stretch.credit_used()
+    }
+  }
+
+  // Whatever credit is lost, nobody is held past the full term.
+  claim every i, stretch in result {
+    stretch.start() <= stretch.end() <= @groups[i].bounds(stretch.start()).full_end
+  }
+
   var ledger = Ledger { today: scenario.first_day() }, stretches = List<Stretch>()
   for group in @groups {
+    invariant stretches.sum(stretch => stretch.credit_used()) + ledger.in_hand
+      <= scenario.credit_before(ledger.today)
+
     stretch = serve_group(group, ledger, scenario)
     in_hand = if scenario.credit_carries_over { stretch.credit_left() } else { 0 }
     ledger = Ledger { ..stretch.closing, in_hand }
@@ -54,6 +96,15 @@ pub fn Sequence.serve(self, scenario: Scenario) -> List<Stretch> {
 // The last day in custody, for sequences that run side by side from the first day. It's the day of
 // sentencing if the time already served covers everything.
 pub fn release_day(sequences: [Sequence], scenario: Scenario) -> Day {
+  // Nobody is released while a term is still running, or held once they have all ended.
+  claim every sequence in sequences {
+    every stretch in sequence.serve(scenario) { stretch.end() - 1 <= result }
+  }
+
+  claim result == scenario.sentencing or any sequence in sequences {
+    any stretch in sequence.serve(scenario) { stretch.end() - 1 == result }
+  }
+
   var release = scenario.sentencing
   for sequence in sequences {
     for stretch in sequence.serve(scenario) { release = max(release, stretch.end() - 1) }
