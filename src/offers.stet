@@ -1,0 +1,110 @@
+// An offer with its credit rules, and the numbered combinations of what's assumed about them.
+import ./credit { GoodTime, Loss, Positive, Program, Scenario }
+import ./terms { Count, Day }
+import ./walk { Sequence }
+
+// A yes is 1 and a no is 0.
+pub type Unit = days | day_of_sentence | yes_or_no
+pub type Values = List<Count> where it.size > 0
+
+// One number in the rules, and every value to test for it. A number that's certain has one value.
+pub data Assumption { label: Text, unit: Unit, values: Values }
+
+pub fn Assumption.is_certain(self) -> Bool { @values.size == 1 }
+
+// A position in `Rules.assumptions`, and in a combination's list of values.
+pub type AssumptionId = Size
+
+pub data GoodTimeRule { days: AssumptionId, per: Positive, in_blocks: Bool }
+pub data ProgramRule { name: Text, wait: AssumptionId, length: AssumptionId, credit: AssumptionId }
+pub data LossRule { name: Text, day: AssumptionId, credit: AssumptionId }
+
+pub const served_time_earns: AssumptionId = 0
+pub const credit_carries_over: AssumptionId = 1
+
+pub data Rules {
+  assumptions: List<Assumption> = [
+    Assumption { label: "Time served earns good time", unit: :yes_or_no, values: [0, 1] },
+    Assumption { label: "Leftover credit carries over", unit: :yes_or_no, values: [0, 1] },
+  ],
+  served: List<AssumptionId> = [],
+  good_time: GoodTimeRule? = none,
+  programs: List<ProgramRule> = [],
+  losses: List<LossRule> = [],
+}
+
+pub fn Rules.assume(edit self, take label: Text, unit: Unit, take values: Values) -> AssumptionId {
+  @assumptions.push(Assumption { label, unit, values })
+  @assumptions.size - 1
+}
+
+pub fn Rules.most(self, id: AssumptionId) -> Count {
+  @assumptions[id].values.max() else panic("an assumption has a value")
+}
+
+pub fn Rules.most_days_served(self) -> Int { @served.sum(id => @most(id)) }
+
+// Combinations are numbered like an odometer, whose fastest wheel is the last assumption. This is
+// the number of combinations of the assumptions from `first` on.
+pub fn Rules.combinations(self, first: AssumptionId = 0) -> Size {
+  var count: Size = 1
+  for assumption in @assumptions[first..] { count *= assumption.values.size }
+  count
+}
+
+// For each assumption, the position of its value in this combination.
+pub fn Rules.positions_at(self, combination: Size) -> List<Size> {
+  var positions = List.filled(@assumptions.size, Size(0)), rest = combination
+  for id, assumption in reverse @assumptions {
+    positions[id] = rest % assumption.values.size
+    rest /= assumption.values.size
+  }
+
+  positions
+}
+
+pub fn Rules.values_at(self, combination: Size) -> List<Count> {
+  positions = @positions_at(combination)
+  List.filled_by(positions.size, id => @assumptions[id].values[positions[id]])
+}
+
+pub data Offer { name: Text, sentencing: Day, sequences: List<Sequence>, rules: Rules }
+
+// The day of sentencing is day 1 of the sentence, and the first day of a program's wait.
+pub fn Offer.scenario(self, combination: Size) -> Scenario {
+  values = @rules.values_at(combination)
+  Scenario {
+    sentencing: @sentencing,
+    days_served: @rules.served.sum(id => values[id]),
+    served_time_earns: values[served_time_earns] == 1,
+    credit_carries_over: values[credit_carries_over] == 1,
+    good_time: match @rules.good_time {
+      some(rule) => GoodTime { days: values[rule.days], per: rule.per, in_blocks: rule.in_blocks }
+      none => GoodTime {}
+    },
+    programs: @rules.programs.map(rule => Program {
+      name: rule.name,
+      first_day: @sentencing + values[rule.wait],
+      last_day: @sentencing + values[rule.wait] + values[rule.length] - 1,
+      credit: values[rule.credit],
+    }),
+    losses: @rules.losses.map(rule => Loss {
+      name: rule.name,
+      day: @sentencing + values[rule.day] - 1,
+      credit: values[rule.credit],
+    }),
+  }
+}
+
+// A release date, as the number of days after sentencing. It's narrow because there can be
+// millions.
+pub type Delay = i32
+
+pub fn Offer.plain_release(self, combination: Size) -> Delay {
+  Delay(walk.release_day(@sequences, @scenario(combination)) - @sentencing)
+}
+
+// The release under each combination, in order.
+pub fn plain_releases(offer: Offer) -> List<Delay> {
+  List.filled_by(offer.rules.combinations(), combination => offer.plain_release(combination))
+}
