@@ -1,0 +1,313 @@
+// Reads a case file. README.md describes its lines.
+import time { Date }
+import ./credit { Positive }
+import ./offers { AssumptionId, GoodTimeRule, LossRule, Offer, ProgramRule, Rules, Values }
+import ./phrases { Mistake, Period, expected }
+import ./terms { Day, Group, Length, Term }
+import ./walk { Sequence }
+
+// Every offer's list of assumptions begins with the same `shared` ones, and goes on with its own.
+pub data Case { sentencing: Day, shared: Size, offers: List<Offer> }
+
+// `line` is none for a problem with the file as a whole.
+pub data Problem { line: Int?, message: Text }
+
+// Every release is kept, in four bytes, so that the assumptions can be weighed afterward.
+pub const max_walks = 250_000_000
+
+const first_calendar_day = Date { year: 0, month: 1, day: 1 }.day_number()
+const last_calendar_day = Date { year: 9999, month: 12, day: 31 }.day_number()
+
+// An offer as far as it's been read. The lines above the first offer go in a draft with no name,
+// and each offer starts as a copy of that.
+type Draft { offer: Offer, periods: List<Period> = [] }
+
+fn mistake(take message: Text) -> Mistake { Mistake { message } }
+
+// Returns the number of days between dates, which mustn't have been entered before.
+fn Draft.add_period(edit self, text: Str) -> Int {
+  period = phrases.period(text)
+  if period.last >= @offer.sentencing {
+    fail mistake("time served has to end before sentencing, which is day 1 of the sentence")
+  }
+
+  for other in @periods {
+    day = max(period.first, other.first)
+    if day <= min(period.last, other.last) {
+      fail mistake("{terms.date_of(day)} is in an earlier line too, and can only count once")
+    }
+  }
+
+  @periods.push(period)
+  period.last - period.first + 1
+}
+
+fn Draft.add_served(edit self, name: Str, body: Str, is_disputed: Bool) {
+  var values: Values = if body.has('-') { [@add_period(body)] } else { phrases.days(body) }
+  if is_disputed and values.size == 1 and values[0] > 0 { values = [0, values[0]] }
+
+  kind = if is_disputed { "Disputed days" } else { "Days served" }
+  label = if name.is_empty() { "{kind}" } else { "{kind}, {name}" }
+  id = @offer.rules.assume(label, :days, values)
+  @offer.rules.served.push(id)
+  if @offer.sentencing - @offer.rules.most_days_served() < first_calendar_day {
+    fail mistake("the time served would begin before the year 0")
+  }
+}
+
+fn clauses(body: Str) -> List<Str> { body.split(',').map(clause => clause.trim()) }
+
+fn after(word: Str, clause: Str) -> Str {
+  (clause.strip_prefix("{word} ") else fail expected("\"{word} ...\"", clause)).trim()
+}
+
+fn Draft.add_good_time(edit self, body: Str) {
+  if @offer.rules.good_time is not none {
+    fail mistake("good time is already given: enter it once for all offers, or once under each")
+  }
+
+  (rate, in_blocks) = match clauses(body) {
+    [rate] => (rate, false)
+    [rate, "in blocks"] => (rate, true)
+    else => fail expected("a rate, perhaps followed by \", in blocks\"", body)
+  }
+
+  (credit, period) = rate.cut_text(" per ")
+  per_text = period else fail expected("a rate like \"10 to 15 days per 30\"", rate)
+  per = Positive.of(phrases.count(per_text.trim_suffix("days").trim_suffix("day").trim()))
+    else fail mistake("good time can't be per 0 days")
+  days =
+    @offer.rules.assume("Good time per {per.with_noun("day")}", :days, phrases.days(credit.trim()))
+  @offer.rules.good_time = GoodTimeRule { days, per, in_blocks }
+}
+
+fn Draft.add_program(edit self, name: Str, body: Str) {
+  [wait, takes, earns] = clauses(body)
+    else fail expected("\"wait 30 to 90 days, takes 120 days, earns 60 days\" or the like", body)
+
+  lengths = phrases.days(after("takes", takes))
+  if lengths.has(0) { fail mistake("a program takes at least a day") }
+
+  edit rules = @offer.rules
+  program = ProgramRule {
+    name,
+    wait: rules.assume("Wait for {name}", :days, phrases.days(after("wait", wait))),
+    length: rules.assume("Length of {name}", :days, lengths),
+    credit: rules.assume("Credit for {name}", :days, phrases.days(after("earns", earns))),
+  }
+
+  rules.programs.push(program)
+}
+
+fn Draft.add_loss(edit self, name: Str, body: Str) {
+  [credit, when] =
+    clauses(body) else fail expected("\"0 or 30 days, on day 200\" or the like", body)
+  days = phrases.values(after("on day", when))
+  if days.has(0) {
+    fail mistake("the first day is day 1, the day of sentencing")
+  }
+
+  edit rules = @offer.rules
+  loss = LossRule {
+    name,
+    credit: rules.assume("Credit lost for {name}", :days, phrases.days(credit)),
+    day: rules.assume("Day of {name}", :day_of_sentence, days),
+  }
+
+  rules.losses.push(loss)
+}
+
+fn read_term(name: Str, body: Str) -> Term {
+  match clauses(body) {
+    [length] => Term { name, length: phrases.length(length) }
+    [length, minimum] => Term {
+      name,
+      length: phrases.length(length),
+      minimum: phrases.minimum(after("minimum", minimum)),
+    }
+    else => fail expected("a length, perhaps followed by \", minimum ...\"", body)
+  }
+}
+
+// No term is longer than this, whatever day it begins on.
+fn most_days(term: Term) -> Int {
+  minimum = if term.minimum is :fixed(length) { length } else { Length {} }
+  max(term.length.months * 31 + term.length.days, minimum.months * 31 + minimum.days)
+}
+
+// `term` begins a sequence, `with` joins the term above it, and `then` follows that.
+type Joining = term | with_last | then
+
+fn Draft.add_term(edit self, joining: Joining, take term: Term) {
+  if @offer.name.is_empty() { fail mistake("a term has to come under an \"offer:\" line") }
+  if joining is :term { @offer.sequences.push(Sequence { groups: [] }) }
+  if @offer.sequences.is_empty() {
+    fail mistake("an offer's first term has to begin with \"term\"")
+  }
+
+  sentencing = @offer.sentencing
+  edit groups = @offer.sequences[@offer.sequences.size - 1].groups
+  if joining is not :with_last { groups.push(Group { terms: [] }) }
+  groups[groups.size - 1].terms.push(term)
+
+  longest = groups.sum(group => group.terms.map(most_days).max() else panic("a group has a term"))
+  if sentencing + longest >= last_calendar_day {
+    fail mistake("the terms could run past the year 9999")
+  }
+
+  if term.minimum_end(sentencing) > term.length.end(sentencing) {
+    fail mistake("the minimum is longer than the term")
+  }
+}
+
+type Reader { common: Draft, drafts: List<Draft> = [], answered: List<AssumptionId> = [] }
+
+fn Reader.add_offer(edit self, name: Str) {
+  if name.is_empty() {
+    fail mistake("an offer needs a name, as in \"offer: Plea to theft\"")
+  }
+
+  if @drafts.any(draft => draft.offer.name == name) {
+    fail mistake("there's already an offer with this name")
+  }
+
+  @drafts.push(Draft { ..@common, offer: Offer { ..@common.offer, name } })
+}
+
+fn Reader.answer(edit self, question: AssumptionId, body: Str) {
+  if not @drafts.is_empty() {
+    fail mistake("this rule covers every offer, so put it above them")
+  }
+
+  if @answered.has(question) { fail mistake("this rule is already given") }
+
+  @answered.push(question)
+  @common.offer.rules.assumptions[question].values = phrases.yes_or_no(body)
+}
+
+fn Reader.add_line(edit self, line: Str) {
+  if line.chars.any(char => char != '\t' and char.is_unsafe_to_print()) {
+    fail mistake("the line has a control character in it")
+  }
+
+  // A name may hold a colon, as a docket number does.
+  if line.cut(':') is (label, some(name)) and label.trim().equals_no_case_ascii("offer") {
+    return @add_offer(name.words().list().join(" "))
+  }
+
+  (head, some(rest)) = line.cut_last(':') else fail expected("a line with a colon", line)
+  words = head.words().list()
+  heading = words.join(" ").lower_ascii()
+  body = rest.words().list().join(" ").lower_ascii()
+  if heading == "time served earns good time" { return @answer(offers.served_time_earns, body) }
+  if heading == "leftover credit carries over" { return @answer(offers.credit_carries_over, body) }
+
+  edit draft = if @drafts.is_empty() { @common } else { @drafts[@drafts.size - 1] }
+  if heading == "good time" { return draft.add_good_time(body) }
+
+  keyword = heading.cut(' ').0
+  name = words[min(1, words.size)..].join(" ")
+  match keyword {
+    "served" => draft.add_served(name, body, is_disputed: false)
+    "disputed" => draft.add_served(name, body, is_disputed: true)
+    "program" | "loss" | "term" | "with" | "then" if name.is_empty() => {
+      fail mistake("\"{keyword}\" needs a name before the colon")
+    }
+    "program" => draft.add_program(name, body)
+    "loss" => draft.add_loss(name, body)
+    "term" => draft.add_term(:term, read_term(name, body))
+    "with" => draft.add_term(:with_last, read_term(name, body))
+    "then" => draft.add_term(:then, read_term(name, body))
+    "sentencing" => fail mistake("the sentencing date is already given")
+    else => fail expected(
+      "served, disputed, good time, program, loss, offer, term, with, then or a yes-or-no rule",
+      head.trim(),
+    )
+  }
+}
+
+fn Reader.new(first_line: Str) -> Reader {
+  (head, rest) = first_line.cut(':')
+  if head.trim().equals_no_case_ascii("sentencing") and rest is some(date) {
+    offer = Offer {
+      name: "",
+      sentencing: phrases.date(date.trim()),
+      sequences: [],
+      rules: Rules {},
+    }
+
+    return Reader { common: Draft { offer } }
+  }
+
+  fail expected("the sentencing date first, as in \"sentencing: 2027-03-01\"", first_line)
+}
+
+// Testing a question both ways doubles the work, so that's skipped if no offer raises it.
+fn settle_idle_questions(edit all: [Offer]) {
+  can_earn =
+    all.any(offer => offer.rules.good_time is not none and not offer.rules.served.is_empty())
+  can_carry = all.any(offer => offer.sequences.any(sequence => sequence.groups.size > 1))
+  for edit offer in all {
+    if not can_earn {
+      offer.rules.assumptions[offers.served_time_earns].values = [0]
+    }
+
+    if not can_carry {
+      offer.rules.assumptions[offers.credit_carries_over].values = [0]
+    }
+  }
+}
+
+fn has_too_many_walks(all: [Offer]) -> Bool {
+  var total = 0
+  for offer in all {
+    var count = 1
+    for assumption in offer.rules.assumptions {
+      count *= assumption.values.size
+      if total + count > max_walks { return true }
+    }
+
+    total += count
+  }
+
+  false
+}
+
+fn Reader.finish(self) -> Case {
+  var all = @drafts.map(draft => draft.offer)
+  if all.is_empty() { fail mistake("there's no \"offer:\" line") }
+  if all.first_where(offer => offer.sequences.is_empty()) is some(offer) {
+    fail mistake("the offer \"{offer.name}\" has no terms")
+  }
+
+  settle_idle_questions(edit all)
+  if has_too_many_walks(all) {
+    fail mistake(
+      "there are more than {max_walks.with_commas()} combinations: "
+        + "take wide ranges in steps, as in \"0 to 360 by 30 days\""
+    )
+  }
+
+  Case {
+    sentencing: @common.offer.sentencing,
+    shared: @common.offer.rules.assumptions.size,
+    offers: all,
+  }
+}
+
+pub fn parse(text: Str) -> Case {
+  var reader: Reader? = none
+  for index, untrimmed in text.lines() {
+    line = untrimmed.trim()
+    if line.is_empty() or line.starts_with("#") { continue }
+
+    {
+      if edit reader is some(started) { started.add_line(line) } else { reader = Reader(line) }
+    } catch e {
+      fail Problem { line: index + 1, message: e.message }
+    }
+  }
+
+  finished = reader else fail Problem { line: none, message: "there's no \"sentencing:\" line" }
+  finished.finish() catch e { fail Problem { line: none, message: e.message } }
+}

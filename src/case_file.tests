@@ -1,0 +1,96 @@
+const whole = """
+  # A comment.
+  Sentencing: 2027-03-01
+  served: 2027-01-01 to 2027-02-28
+  disputed Hospital: 2026-12-01 to 2026-12-10
+  disputed Other county: 3 to 5 days
+  time served earns good time: Yes
+  program GED: wait 30 or 60 days, takes 100 days, earns 45 days
+
+  offer: Plea in 1:26-cr-12
+  term Count 1: 2 years, minimum 85%
+  with Count 2: 1 year
+  then Count #3: 6 months, minimum 30 days
+  term Violation in 1:24-cr-7: 90 days
+  good time: 10 to 12 days per 30 days, in blocks
+
+  offer: B
+  term Count 1: 1 year
+  loss Fight: 0 or 30 days, on day 50 to 51
+  """
+
+test "a file with every kind of line" {
+  case = parse(whole)
+  [a, b] = case.offers else panic("there are two offers")
+  expect case.shared == 8
+  expect a.name == "Plea in 1:26-cr-12"
+  expect a.sequences.map(one => one.groups.map(group => group.terms.map(term => term.name)))
+    == [[["Count 1", "Count 2"], ["Count #3"]], [["Violation in 1:24-cr-7"]]]
+  expect a.rules.assumptions.map(one => "{one.values}").join(" ")
+    == "[1] [0, 1] [59] [0, 10] [3, 4, 5] [30, 60] [100] [45] [10, 11, 12]"
+  expect a.rules.good_time == GoodTimeRule { days: 8, per: 30, in_blocks: true }
+  expect a.rules.losses.is_empty()
+  expect b.rules.good_time is none
+  expect b.rules.losses == [LossRule { name: "Fight", credit: 8, day: 9 }]
+  expect b.rules.assumptions[..8] == a.rules.assumptions[..8]
+}
+
+fn with_lines(lines: Str) -> Case { parse("sentencing: 2027-03-01\n{lines.replace("|", "\n")}") }
+
+test "a rule that's left out is tested both ways, if an offer raises it" {
+  expect with_lines("offer: A|term a: 1 day").offers[0].rules.combinations() == 1
+  raised = with_lines("served: 9 days|good time: 1 day per 2|offer: A|term a: 1 day|then b: 1 day")
+  expect raised.offers[0].rules.combinations() == 4
+}
+
+test "a mistake is refused, with its line" {
+  (lines, message) = each(
+    ("sentencing: 2027-03-02", "already given"),
+    ("served 30 days", "a colon"),
+    ("parole: 1 year", "but found \"parole\""),
+    (": 1 year", "but found \"\""),
+    ("served: 2027-02-01 to 2027-03-01", "before sentencing"),
+    ("served: 2027-01-01 to 2027-01-09|disputed: 2027-01-09 to 2027-01-20", "2027-01-09 is in an"),
+    ("served: 2027-01-05|offer: A|served: 2027-01-01 to 2027-01-09", "2027-01-05 is in an"),
+    ("served: 999999 days", "before the year 0"),
+    ("good time: 1 day per 0", "per 0"),
+    ("good time: 1 day", "a rate like"),
+    ("good time: 1 day per 2|offer: A|good time: 1 day per 3", "already given"),
+    ("program: wait 1 day, takes 1 day, earns 1 day", "needs a name"),
+    ("program a: wait 1 day, takes 0 to 2 days, earns 1 day", "at least a day"),
+    ("program a: takes 1 day, wait 1 day, earns 1 day", "takes ..."),
+    ("loss a: 5 days, on day 0", "day 1"),
+    ("leftover credit carries over: no|leftover credit carries over: yes", "already given"),
+    ("offer: A|leftover credit carries over: no", "above them"),
+    ("term a: 1 year", "under an"),
+    ("offer:", "needs a name"),
+    ("offer: A|offer: A", "already an offer"),
+    ("offer: \u{1b}[2J", "control character"),
+    ("offer: A|then a: 1 year", "first term"),
+    ("offer: A|term a: 1 year, minimum 13 months", "longer than the term"),
+    ("offer: A|term a: 1 year, minimum 9000 years", "past the year 9999"),
+    ("offer: A|term a: 5000 years|then b: 5000 years", "past the year 9999"),
+  )
+  _ = with_lines(lines) catch problem {
+    expect problem.line == lines.count("|") + 2
+    expect problem.message.contains(message)
+    return
+  }
+
+  panic("the mistake was accepted")
+}
+
+test "a file that's incomplete is refused" {
+  expect parse("") fails Problem { line: none, .. }
+  expect parse("offer: A") fails Problem { line: some(1), .. }
+  expect with_lines("served: 1 day") fails Problem { line: none, .. }
+  expect with_lines("offer: A|offer: B|term a: 1 day") fails Problem { line: none, .. }
+}
+
+test "the limit on combinations covers all the offers together" {
+  shared = "disputed: 1 to 500 days|disputed: 1 to 500 days|disputed: 1 to 500 days"
+  two = "{shared}|offer: A|term a: 1 day|offer: B|term a: 1 day"
+  expect with_lines(two).offers.sum(offer => offer.rules.combinations()) == max_walks
+  expect with_lines("{two}|offer: C|term a: 1 day") fails Problem { line: none, .. }
+  expect with_lines("{shared}|{shared}|{shared}|{two}") fails Problem { line: none, .. }
+}
