@@ -1,0 +1,33 @@
+// What the releases under all of an offer's combinations show.
+import ./offers { Delay }
+
+// A release, and the first combination that gives it.
+pub data Found { combination: Size, delay: Delay }
+pub data Range { earliest: Found, latest: Found }
+
+// The range of the combinations in `first..end`.
+pub fn range(releases: [Delay], first: Size, end: Size) -> Range {
+  require first < end <= releases.size
+
+  // Both dates were really found, and no date lies outside them.
+  claim first <= result.earliest.combination < end and first <= result.latest.combination < end
+  claim releases[result.earliest.combination] == result.earliest.delay
+  claim releases[result.latest.combination] == result.latest.delay
+  claim every i in first..end { result.earliest.delay <= releases[i] <= result.latest.delay }
+
+  var earliest = Found { combination: first, delay: releases[first] }, latest = earliest
+  for combination in first..end {
+    delay = releases[combination]
+    if delay < earliest.delay { earliest = Found { combination, delay } }
+    if delay > latest.delay { latest = Found { combination, delay } }
+  }
+
+  Range { earliest, latest }
+}
+
+test "a tie goes to the first combination" {
+  expect range([0, 7, 3, 9, 3, 9, 10], 1, 6) == Range {
+    earliest: Found { combination: 2, delay: 3 },
+    latest: Found { combination: 3, delay: 9 },
+  }
+}

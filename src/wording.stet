@@ -1,0 +1,22 @@
+// How dates, numbers and tables are written for the reader.
+import time
+import unicode { Align }
+import ./terms { Day }
+
+const weekdays: [Str; 7] = ["Mon", "Tue", "Wed", "Thu", "Fri", "Sat", "Sun"]
+
+pub fn date(day: Day) -> Text {
+  on = terms.date_of(day)
+  month = time.month_names[on.month - 1].first_bytes(3)
+  "{weekdays[on.weekday() - 1]} {month} {on.day}, {on.year}"
+}
+
+pub fn days(count: Int) -> Text { count.with_noun("day") }
+
+pub fn columns(rows: [List<Text>], alignments: [Align]) -> Text {
+  unicode.format_table(rows, alignments).lines().map(line => "  {line}\n").join("")
+}
+
+expect date(0) == "Thu Jan 1, 1970"
+expect date(21_243) == "Tue Feb 29, 2028"
+expect columns([["a", "1"], ["bc", "23"]], [:left, :right]) == "  a    1\n  bc  23\n"
