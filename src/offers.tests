@@ -1,3 +1,5 @@
+import ./case_file
+import ./model
 import ./terms { Group, Length, Term }
 
 fn hundred_days(take rules: Rules) -> Offer {
@@ -42,4 +44,12 @@ test "each combination has its own release" {
   disputed = rules.assume("disputed", :days, [0, 5, 200])
   rules.served = [certain, disputed]
   expect plain_releases(hundred_days(rules)) == [89, 84, 0]
+}
+
+test "dates match a model with its own calendar" (_seed: u32) {
+  made_up = model.any_case()
+  trace(made_up.text)
+  offer = case_file.parse(made_up.text).offers[0]
+  dates = plain_releases(offer).map(delay => "{terms.date_of(offer.sentencing + delay)}")
+  expect dates == made_up.release_dates()
 }

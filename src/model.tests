@@ -1,0 +1,191 @@
+// Makes up cases, and works out their dates from README.md's words. It calls none of the program's
+// code, and keeps a calendar of its own.
+import sim
+
+type Date { year: Int, month: Int, day: Int }
+
+fn month_length(year: Int, month: Int) -> Int {
+  is_leap = year % 4 == 0 and (year % 100 != 0 or year % 400 == 0)
+  [31, 28 + Int(is_leap), 31, 30, 31, 30, 31, 31, 30, 31, 30, 31][month - 1]
+}
+
+fn Date.next(self) -> Date {
+  if @day < month_length(@year, @month) { return Date { ..self, day: @day + 1 } }
+  Date { year: @year + @month / 12, month: @month % 12 + 1, day: 1 }
+}
+
+fn Date.previous(self) -> Date {
+  if @day > 1 { return Date { ..self, day: @day - 1 } }
+  if @month == 1 { return Date { year: @year - 1, month: 12, day: 31 } }
+  Date { year: @year, month: @month - 1, day: month_length(@year, @month - 1) }
+}
+
+fn Date.written(self) -> Text { "{@year}-{@month.zero_pad(2)}-{@day.zero_pad(2)}" }
+
+// Counts the days until the same day of the month has come around this many times.
+fn days_in(months: Int, start: Date) -> Int {
+  var date = start, count = 0
+  while (date.year * 12 + date.month, date.day)
+      < (start.year * 12 + start.month + months, start.day) {
+    date = date.next()
+    count += 1
+  }
+
+  count
+}
+
+// A term's minimum is `percent` of it, or else `minimum_months`.
+type Term { months: Int, days: Int, percent: Int?, minimum_months: Int }
+
+// Every number that can vary is a position in `choices`.
+pub type Case {
+  sentencing: Date,
+  pub text: Text = "",
+  choices: List<List<Int>> = [],
+  served: List<Int> = [],
+  rate: Int = 0,
+  per: Int = 1,
+  in_blocks: Bool = false,
+  programs: List<(Int, Int, Int)> = [],
+  losses: List<(Int, Int)> = [],
+  sequences: List<List<List<Term>>> = [],
+}
+
+// Adds a number with up to three values, fewer once there are many combinations.
+fn Case.choose(edit self, low: Int, high: Int) -> (Int, Text) {
+  count = if @combinations().size > 50 { 1 } else { 1 + Sim.below(3) }
+  var values = List.filled_by(count, _ => low + Sim.below(high - low + 1))
+  values.sort()
+  values.dedup()
+  @choices.push(values)
+  (@choices.size - 1, values.map(value => "{value}").join(" or "))
+}
+
+fn Case.add_term(edit self, keyword: Str) {
+  months = sim.one_of([0, 0, 1, 2, 6, 12])
+  term = Term {
+    months,
+    days: sim.one_of([0, 1, Sim.below(90)]),
+    percent: if Sim.below(2) == 0 { sim.one_of([0, 100, Sim.below(101)]) } else { none },
+    minimum_months: Sim.below(months / 2 + 1),
+  }
+
+  minimum = if term.percent is some(percent) {
+    "{percent}%"
+  } else {
+    "{term.minimum_months} months"
+  }
+
+  @text += "{keyword} T: {months} months {term.days} days, minimum {minimum}\n"
+
+  if keyword == "term" { @sequences.push([]) }
+  edit groups = @sequences[@sequences.size - 1]
+  if keyword != "with" { groups.push([]) }
+  groups[groups.size - 1].push(term)
+}
+
+// A case with one offer. It leans toward the ends of months, and years with or without a leap day.
+pub fn any_case() -> Case {
+  year = sim.one_of([1999, 2027, 2028, 2099])
+  month = sim.one_of([1, 2, 12, 1 + Sim.below(12)])
+  day = month_length(year, month) - sim.one_of([0, 1, Sim.below(28)])
+  var case = Case { sentencing: Date { year, month, day }, choices: [[0, 1], [0, 1]] }
+  case.text = "sentencing: {case.sentencing.written()}\noffer: A\n"
+
+  (served, served_text) = case.choose(0, sim.one_of([3, 120]))
+  case.served.push(served)
+  case.per = sim.one_of([1, 7, 30, 365])
+  case.in_blocks = Sim.below(2) == 0
+  (rate, rate_text) = case.choose(0, sim.one_of([case.per / 2, case.per * 2]))
+  case.rate = rate
+  blocks = if case.in_blocks { ", in blocks" } else { "" }
+  case.text += "served: {served_text} days\ngood time: {rate_text} days per {case.per}{blocks}\n"
+
+  // A short reach makes programs and losses fall on the same day.
+  reach = sim.one_of([2, 40, 200])
+  for _ in 0..Sim.below(3) {
+    (wait, wait_text) = case.choose(0, reach)
+    (takes, takes_text) = case.choose(1, reach)
+    (earns, earns_text) = case.choose(0, 90)
+    case.programs.push((wait, takes, earns))
+    case.text += "program P: wait {wait_text} days, takes {takes_text} days, earns {earns_text} days\n"
+  }
+
+  for _ in 0..Sim.below(3) {
+    (credit, credit_text) = case.choose(0, 60)
+    (on_day, day_text) = case.choose(1, reach * 2)
+    case.losses.push((credit, on_day))
+    case.text += "loss L: {credit_text} days, on day {day_text}\n"
+  }
+
+  case.add_term("term")
+  for _ in 0..Sim.below(5) { case.add_term(sim.one_of(["term", "with", "then", "then"])) }
+  if case.sequences.all(groups => groups.size == 1) { case.choices[1] = [0] }
+  case
+}
+
+fn Case.combinations(self) -> List<List<Int>> {
+  var all: List<List<Int>> = [[]]
+  for values in @choices {
+    all = all.flat_map(start => values.map(value => start + [value]))
+  }
+
+  all
+}
+
+// Returns the number of the last day in custody, where sentencing is day 1.
+fn Case.last_day(self, groups: [List<Term>], chosen: [Int]) -> Int {
+  var date = @sentencing, number = 0, credit = 0, days_earning = 0, fractions = 0
+  for _ in 0..@served.sum(at => chosen[at]) {
+    date = date.previous()
+    number -= 1
+  }
+
+  for terms in groups {
+    // For each term, the days that are still owed, and those that have to be spent inside.
+    var owed = terms.map(term => days_in(term.months, date) + term.days)
+    var inside = List.filled_by(terms.size, i => {
+      if terms[i].percent is some(percent) { return (owed[i] * percent + 99) / 100 }
+      days_in(terms[i].minimum_months, date)
+    })
+
+    while inside.any(days => days > 0) or owed.any(days => days > credit) {
+      date = date.next()
+      number += 1
+      for edit days in owed { days -= 1 }
+      for edit days in inside { days -= 1 }
+
+      if number >= 1 or chosen[0] == 1 {
+        days_earning += 1
+        fractions += chosen[@rate]
+        if not @in_blocks or days_earning % @per == 0 {
+          credit += fractions / @per
+          fractions %= @per
+        }
+      }
+
+      for (wait, takes, earns) in @programs {
+        if number == chosen[wait] + chosen[takes] { credit += chosen[earns] }
+      }
+
+      for (lost, on_day) in @losses {
+        if number == chosen[on_day] { credit = max(credit - chosen[lost], 0) }
+      }
+    }
+
+    credit = if chosen[1] == 1 { credit - (owed.max() else panic("a group has a term")) } else { 0 }
+  }
+
+  number
+}
+
+// The release date under each combination, with the last choice changing fastest.
+pub fn Case.release_dates(self) -> List<Text> {
+  @combinations().map(chosen => {
+    last_day =
+      @sequences.map(groups => @last_day(groups, chosen)).max() else panic("there's a term")
+    var date = @sentencing
+    for _ in 1..last_day { date = date.next() }
+    date.written()
+  })
+}
