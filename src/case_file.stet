@@ -1,5 +1,4 @@
 // Reads a case file. README.md describes its lines.
-import time { Date }
 import ./credit { Positive }
 import ./offers { AssumptionId, GoodTimeRule, LossRule, Offer, ProgramRule, Rules, Values }
 import ./phrases { Mistake, Period, expected }
@@ -14,9 +13,6 @@ pub data Problem { line: Int?, message: Text }
 
 // Every release is kept, in four bytes, so that the assumptions can be weighed afterward.
 pub const max_walks = 250_000_000
-
-const first_calendar_day = Date { year: 0, month: 1, day: 1 }.day_number()
-const last_calendar_day = Date { year: 9999, month: 12, day: 31 }.day_number()
 
 // An offer as far as it's been read. The lines above the first offer go in a draft with no name,
 // and each offer starts as a copy of that.
@@ -50,7 +46,7 @@ fn Draft.add_served(edit self, name: Str, body: Str, is_disputed: Bool) {
   label = if name.is_empty() { "{kind}" } else { "{kind}, {name}" }
   id = @offer.rules.assume(label, :days, values)
   @offer.rules.served.push(id)
-  if @offer.sentencing - @offer.rules.most_days_served() < first_calendar_day {
+  if not @offer.begins_on_calendar() {
     fail mistake("the time served would begin before the year 0")
   }
 }
@@ -129,12 +125,6 @@ fn read_term(name: Str, body: Str) -> Term {
   }
 }
 
-// No term is longer than this, whatever day it begins on.
-fn most_days(term: Term) -> Int {
-  minimum = if term.minimum is :fixed(length) { length } else { Length {} }
-  max(term.length.months * 31 + term.length.days, minimum.months * 31 + minimum.days)
-}
-
 // `term` begins a sequence, `with` joins the term above it, and `then` follows that.
 type Joining = term | with_last | then
 
@@ -150,10 +140,7 @@ fn Draft.add_term(edit self, joining: Joining, take term: Term) {
   if joining is not :with_last { groups.push(Group { terms: [] }) }
   groups[groups.size - 1].terms.push(term)
 
-  longest = groups.sum(group => group.terms.map(most_days).max() else panic("a group has a term"))
-  if sentencing + longest >= last_calendar_day {
-    fail mistake("the terms could run past the year 9999")
-  }
+  if not @offer.ends_on_calendar() { fail mistake("the terms could run past the year 9999") }
 
   if term.minimum_end(sentencing) > term.length.end(sentencing) {
     fail mistake("the minimum is longer than the term")

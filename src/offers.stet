@@ -70,6 +70,24 @@ pub fn Rules.values_at(self, combination: Size) -> List<Count> {
 
 pub data Offer { name: Text, sentencing: Day, sequences: List<Sequence>, rules: Rules }
 
+pub fn Offer.begins_on_calendar(self) -> Bool {
+  @sentencing >= terms.first_calendar_day + @rules.most_days_served()
+}
+
+pub fn Offer.ends_on_calendar(self) -> Bool {
+  @sequences.all(sequence => {
+    @sentencing < terms.last_calendar_day - sequence.groups.sum(group => group.most_days())
+  })
+}
+
+// A case file that breaks any of these is refused.
+pub fn Offer.can_be_walked(self) -> Bool {
+  from_day_1 = @rules.programs.map(rule => rule.length) + @rules.losses.map(rule => rule.day)
+  @begins_on_calendar()
+    and @ends_on_calendar()
+    and from_day_1.all(id => not @rules.assumptions[id].values.has(0))
+}
+
 // The day of sentencing is day 1 of the sentence, and the first day of a program's wait.
 pub fn Offer.scenario(self, combination: Size) -> Scenario {
   values = @rules.values_at(combination)
@@ -106,5 +124,7 @@ pub fn Offer.plain_release(self, combination: Size) -> Delay {
 
 // The release under each combination, in order.
 pub fn plain_releases(offer: Offer) -> List<Delay> {
+  require offer.can_be_walked()
+
   List.filled_by(offer.rules.combinations(), combination => offer.plain_release(combination))
 }

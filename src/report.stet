@@ -1,13 +1,14 @@
 // Walks every offer of a case, and writes up what was found.
 import ./case_file { Case }
 import ./findings { Found, Range }
+import ./lanes
 import ./offers { Delay, Offer }
 import ./wording
 
 type Walked { offer: Offer, releases: List<Delay>, range: Range }
 
 fn Walked.new(offer: Offer) -> Walked {
-  releases = offers.plain_releases(offer)
+  releases = lanes.releases(offer)
   range = findings.range(releases, 0, releases.size)
   Walked { offer, releases, range }
 }

@@ -4,6 +4,9 @@ import time { Date }
 // A day as a count from January 1, 1970. A period's `end` is always the first day after it.
 pub type Day = Int
 
+pub const first_calendar_day = Date { year: 0, month: 1, day: 1 }.day_number()
+pub const last_calendar_day = Date { year: 9999, month: 12, day: 31 }.day_number()
+
 pub fn date_of(day: Day) -> Date { Date.from_day_number(day) }
 
 // No length or count that fits on the calendar, which ends in the year 9999, is larger than this.
@@ -44,6 +47,17 @@ pub fn Term.minimum_end(self, start: Day) -> Day {
 
 // Terms that begin on the same day and run together.
 pub data Group { terms: List<Term> }
+
+// The group is no longer than this, whatever day it begins on.
+pub fn Group.most_days(self) -> Int {
+  var most = 0
+  for term in @terms {
+    minimum = if term.minimum is :fixed(length) { length } else { Length {} }
+    for length in [term.length, minimum] { most = max(most, length.months * 31 + length.days) }
+  }
+
+  most
+}
 
 // When a group ends with all the credit in the world, and with none.
 pub data Bounds { minimum_end: Day, full_end: Day }

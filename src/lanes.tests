@@ -1,0 +1,61 @@
+import ./case_file
+import ./model
+
+test "dates match a model with its own calendar" (_seed: u32) {
+  made_up = model.any_case()
+  trace(made_up.text)
+  offer = case_file.parse(made_up.text).offers[0]
+  expect Plan.of(offer) is not none
+  dates = releases(offer).map(delay => "{terms.date_of(offer.sentencing + delay)}")
+  expect dates == made_up.release_dates()
+}
+
+fn offer_of(lines: Str) -> Offer {
+  case_file.parse("sentencing: 2027-03-01\noffer: A\n{lines.replace("|", "\n")}").offers[0]
+}
+
+test "more combinations than one job holds, ending in a part of a batch" {
+  offer = offer_of(
+    "term a: 20 days|good time: 1 day per 4|served: 0 to 10 days|loss l: 0 to 6 days, on day 3"
+      + "|program p: wait 0 to 8 days, takes 2 days, earns 1 to 3 days"
+  )
+  expect offer.rules.combinations() > job_size and offer.rules.combinations() % width != 0
+  expect releases(offer) == offers.plain_releases(offer)
+}
+
+test "dates match on both sides of each limit of a lane" {
+  (fits, too_much, lines) = each(
+    (32_751, 32_752, "term a: N days"),
+    (32_750, 32_751, "served: 0 or N days|term a: 1 day"),
+    (32_751, 32_752, "served: N days|term a: 0 days"),
+    (16_383, 16_384, "term a: 99 days|good time: 16382 days per N"),
+    (32_767, 32_768, "term a: 99 days|good time: N days per 100, in blocks"),
+    (327, 328, "term a: 100 days, minimum 100%|good time: N days per 1"),
+    (
+      32_667,
+      32_668,
+      "term a: 99 days, minimum 100%|then b: 1 day|good time: 1 day per 1"
+        + "|program p: wait 0 days, takes 1 day, earns N days",
+    ),
+    (
+      32_766,
+      32_767,
+      "term a: 99 days|good time: 1 day per 1|loss l: N days, on day 9"
+        + "|loss m: 1 day, on day 9",
+    ),
+  )
+  for number in [fits, too_much] {
+    offer = offer_of(lines.replace("N", "{number}"))
+    expect (Plan.of(offer) is not none) == (number == fits)
+    expect releases(offer) == offers.plain_releases(offer)
+  }
+}
+
+test "a program or a loss long after release is ignored" {
+  offer = offer_of(
+    "term a: 30 days|program p: wait 28 to 40 or 3000000 days, takes 1 day, earns 9 days"
+      + "|loss l: 5 days, on day 29 to 31 or 65566"
+  )
+  expect Plan.of(offer) is not none
+  expect releases(offer) == offers.plain_releases(offer)
+}
