@@ -1,5 +1,6 @@
 // Walks every offer of a case, and writes up what was found.
 import ./case_file { Case }
+import ./compare { Comparison, Side }
 import ./findings { Found, Range }
 import ./lanes
 import ./offers { Delay, Offer }
@@ -35,7 +36,76 @@ fn release_dates(case: Case, all: [Walked]) -> Text {
     + "\n  These follow from the rules as entered, and cover only the values that were tested.\n"
 }
 
+fn Walked.side(self, shared: Size) -> Side {
+  Side { releases: @releases, block_size: @offer.rules.combinations(shared) }
+}
+
+// The assumptions that favor each of two offers the most, side by side.
+fn best_cases(shared: Size, first: Walked, second: Walked, comparison: Comparison) -> Text {
+  Comparison { best_for_first: left, best_for_second: right, .. } = comparison
+  var rows: List<List<Text>> = [["", "Best for {first.offer.name}", "Best for {second.offer.name}"]]
+  add_assumed(edit rows, first.offer, 0, [left.first, right.first], shared)
+  add_assumed(edit rows, second.offer, shared, [left.second, right.second], shared)
+  rows.push(["Release under {first.offer.name}", first.date(left.first), first.date(right.first)])
+  rows.push([
+    "Release under {second.offer.name}",
+    second.date(left.second),
+    second.date(right.second),
+  ])
+  wording.columns(rows, [])
+}
+
+// Adds a row for each uncertain assumption from `from` on, with its value behind each release.
+fn add_assumed(
+  edit rows: List<List<Text>>,
+  offer: Offer,
+  from: Size,
+  found: [Found],
+  shared: Size,
+) {
+  chosen = found.map(one => offer.rules.values_at(one.combination))
+  for id, assumption in offer.rules.assumptions {
+    if id < from or assumption.is_certain() { continue }
+    label = if id < shared { assumption.label } else { "{assumption.label} ({offer.name})" }
+    rows.push([label] + chosen.map(values => wording.value(assumption.unit, values[id])))
+  }
+}
+
+fn which_is_shorter(shared: Size, first: Walked, second: Walked) -> Text {
+  blocks = first.releases.size / first.offer.rules.combinations(shared)
+  comparison = compare.compare(first.side(shared), second.side(shared), blocks)
+  least = comparison.best_for_second.lead()
+  most = comparison.best_for_first.lead()
+  a = "\"{first.offer.name}\""
+  b = "\"{second.offer.name}\""
+  match comparison.verdict {
+    :first_is_shorter => shorter(a, b, least, most)
+    :second_is_shorter => shorter(b, a, -most, -least)
+    :first_is_never_longer => never_longer(a, b, most)
+    :second_is_never_longer => never_longer(b, a, -least)
+    :always_the_same => "  {a} and {b} end on the same day under every tested assumption.\n"
+    :depends => "  Between {a} and {b}, it depends on the assumptions.\n"
+      + "  {a} can end up to {wording.days(most)} sooner, and {b} up to {wording.days(-least)} sooner.\n\n"
+      + best_cases(shared, first, second, comparison)
+  }
+}
+
+fn shorter(name: Str, other: Str, least: Int, most: Int) -> Text {
+  "  {name} is shorter than {other} under every tested assumption, by {wording.days_between(least, most)}.\n"
+}
+
+fn never_longer(name: Str, other: Str, most: Int) -> Text {
+  "  {name} is never longer than {other} under the tested assumptions.\n"
+    + "  It can end up to {wording.days(most)} sooner, but under some they end on the same day.\n"
+}
+
 pub fn write(case: Case) -> Text {
   all = case.offers.map(offer => Walked(offer))
-  release_dates(case, all)
+  var report = release_dates(case, all)
+  if all.size > 1 { report += "\nHOW THE OFFERS COMPARE\n" }
+  for at, first in all {
+    for second in all[at + 1..] { report += "\n{which_is_shorter(case.shared, first, second)}" }
+  }
+
+  report
 }

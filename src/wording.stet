@@ -1,6 +1,7 @@
 // How dates, numbers and tables are written for the reader.
 import time
 import unicode { Align }
+import ./offers { Unit }
 import ./terms { Day }
 
 const weekdays: [Str; 7] = ["Mon", "Tue", "Wed", "Thu", "Fri", "Sat", "Sun"]
@@ -12,6 +13,19 @@ pub fn date(day: Day) -> Text {
 }
 
 pub fn days(count: Int) -> Text { count.with_noun("day") }
+
+// Both ends are counts of days.
+pub fn days_between(low: Int, high: Int) -> Text {
+  if low == high { days(low) } else { "{low.with_commas()} to {days(high)}" }
+}
+
+pub fn value(unit: Unit, number: Int) -> Text {
+  match unit {
+    :days => days(number)
+    :day_of_sentence => "day {number.with_commas()}"
+    :yes_or_no => if number == 1 { "yes" } else { "no" }
+  }
+}
 
 pub fn columns(rows: [List<Text>], alignments: [Align]) -> Text {
   unicode.format_table(rows, alignments).lines().map(line => "  {line}\n").join("")

@@ -1,0 +1,108 @@
+// Whether one offer is shorter than another.
+//
+// Two offers are compared under the same values for the assumptions that they share, and under
+// every pairing of the values that are each one's own. The shared assumptions come first, so an
+// offer's releases fall into one block for each combination of those.
+import ./findings { Found }
+import ./offers { Delay }
+
+// A combination of each offer, from the same block.
+pub data Pairing { block: Size, first: Found, second: Found }
+
+// How many days sooner the first offer ends.
+pub fn Pairing.lead(self) -> Int { Int(@second.delay) - @first.delay }
+
+pub type Verdict =
+  | first_is_shorter
+  | second_is_shorter
+  | first_is_never_longer
+  | second_is_never_longer
+  | always_the_same
+  | depends
+
+pub data Comparison { verdict: Verdict, best_for_first: Pairing, best_for_second: Pairing }
+
+fn verdict(least_lead: Int, most_lead: Int) -> Verdict {
+  match (least_lead.sign(), most_lead.sign()) {
+    (1, _) => :first_is_shorter
+    (_, -1) => :second_is_shorter
+    (0, 0) => :always_the_same
+    (0, _) => :first_is_never_longer
+    (_, 0) => :second_is_never_longer
+    else => :depends
+  }
+}
+
+// An offer's releases, with `block_size` of them for each combination of the shared assumptions.
+pub data Side { releases: [Delay], block_size: Size }
+
+fn Side.range(self, block: Size) -> findings.Range {
+  findings.range(@releases, block * @block_size, (block + 1) * @block_size)
+}
+
+spec fn Side.holds(self, block: Int, found: Found) -> Bool {
+  block * @block_size <= found.combination < (block + 1) * @block_size
+    and @releases.get(found.combination) == found.delay
+}
+
+spec fn was_tested(pairing: Pairing, first: Side, second: Side, blocks: Int) -> Bool {
+  pairing.block < blocks
+    and first.holds(pairing.block, pairing.first)
+    and second.holds(pairing.block, pairing.second)
+}
+
+// Under every tested assumption, `one` ends at least `days` before `other`.
+spec fn always_leads(one: Side, other: Side, blocks: Int, days: Int) -> Bool {
+  every block in 0..blocks {
+    every i in block * one.block_size..(block + 1) * one.block_size {
+      every j in block * other.block_size..(block + 1) * other.block_size {
+        one.releases[i] + days <= other.releases[j]
+      }
+    }
+  }
+}
+
+pub fn compare(first: Side, second: Side, blocks: Size) -> Comparison {
+  require blocks > 0, first.block_size > 0, second.block_size > 0
+  require first.releases.size == blocks * first.block_size
+  require second.releases.size == blocks * second.block_size
+
+  claim (result.verdict is :first_is_shorter) == always_leads(first, second, blocks, 1)
+  claim (result.verdict is :second_is_shorter) == always_leads(second, first, blocks, 1)
+  claim if result.verdict is :first_is_never_longer | :always_the_same {
+    always_leads(first, second, blocks, 0)
+  }
+
+  claim if result.verdict is :second_is_never_longer | :always_the_same {
+    always_leads(second, first, blocks, 0)
+  }
+
+  // The two pairings are real ones, and no other gives a wider gap.
+  claim was_tested(result.best_for_first, first, second, blocks)
+  claim was_tested(result.best_for_second, first, second, blocks)
+  claim always_leads(first, second, blocks, result.best_for_second.lead())
+  claim always_leads(second, first, blocks, -result.best_for_first.lead())
+
+  var (best_for_first, best_for_second) = extremes(first, second, 0)
+  for block in 1..blocks {
+    (high, low) = extremes(first, second, block)
+    if high.lead() > best_for_first.lead() { best_for_first = high }
+    if low.lead() < best_for_second.lead() { best_for_second = low }
+  }
+
+  Comparison {
+    verdict: verdict(best_for_second.lead(), best_for_first.lead()),
+    best_for_first,
+    best_for_second,
+  }
+}
+
+// The pairings in a block that are best for the first offer, and best for the second.
+fn extremes(first: Side, second: Side, block: Size) -> (Pairing, Pairing) {
+  one = first.range(block)
+  other = second.range(block)
+  (
+    Pairing { block, first: one.earliest, second: other.latest },
+    Pairing { block, first: one.latest, second: other.earliest },
+  )
+}

@@ -1,0 +1,81 @@
+import sim
+
+fn report_on(lines: Str) -> Text {
+  write(case_file.parse("sentencing: 2027-03-01\n{lines.replace("|", "\n")}"))
+}
+
+test "each verdict is worded for the right offer" {
+  (a, b, verdict) = each(
+    (100, 110, `"A" is shorter than "B" under every tested assumption, by 10 days.`),
+    (110, 40, `"B" is shorter than "A" under every tested assumption, by 60 to 70 days.`),
+    (40, 45, `"A" is never longer than "B" under the tested assumptions.`),
+    (45, 40, `"B" is never longer than "A" under the tested assumptions.`),
+    (90, 90, `"A" and "B" end on the same day under every tested assumption.`),
+  )
+  report = report_on("disputed: 49 days|offer: A|term a: {a} days|offer: B|term b: {b} days")
+  expect report.contains(verdict)
+}
+
+test "when it depends, the report shows what favors each offer" {
+  report = report_on(
+    "disputed: 5 days|offer: A|term a: 100 days|served: 0 or 30 days"
+      + "|offer: B|term b: 90 days|served: 0 to 2 days"
+  )
+  expected = """
+      Between "A" and "B", it depends on the assumptions.
+      "A" can end up to 20 days sooner, and "B" up to 12 days sooner.
+
+                       Best for A        Best for B
+      Disputed days    0 days            0 days
+      Days served (A)  30 days           0 days
+      Days served (B)  0 days            2 days
+      Release under A  Sun May 9, 2027   Tue Jun 8, 2027
+      Release under B  Sat May 29, 2027  Thu May 27, 2027
+    """
+  expect report.contains(expected)
+}
+
+test "three offers are compared in pairs" {
+  report = report_on("offer: A|term a: 2 days|offer: B|term b: 3 days|offer: C|term c: 1 day")
+  for pair in [`"A" is shorter than "B"`, `"C" is shorter than "A"`, `"C" is shorter than "B"`] {
+    expect report.contains(pair)
+  }
+}
+
+fn any_rules() -> Text {
+  sim.one_of([
+    "",
+    "disputed: {Sim.below(20)} days|",
+    "served: 0 to {Sim.below(3)} days|",
+    "program p: wait 0 or {Sim.below(30)} days, takes 5 days, earns {Sim.below(20)} days|",
+    "loss l: 0 or 9 days, on day {1 + Sim.below(30)}|",
+  ])
+}
+
+fn any_offer(name: Str) -> Text {
+  "offer: {name}|{any_rules()}term a: {20 + Sim.below(15)} days, minimum {Sim.below(20)} days|"
+    + sim.one_of(["", "then b: 5 days|"])
+}
+
+test "an offer is called shorter just when no pair of matching combinations says otherwise" (
+  _seed: u32,
+) {
+  lines = "good time: 0 or 1 days per 4|{any_rules()}{any_rules()}{any_offer("A")}{any_offer("B")}"
+  trace(lines)
+  case = case_file.parse("sentencing: 2027-03-01\n{lines.replace("|", "\n")}")
+  [a, b] = case.offers else panic("there are two offers")
+  var leads = List<Int>()
+  for i in 0..a.rules.combinations() {
+    for j in 0..b.rules.combinations() {
+      if a.rules.values_at(i)[..case.shared] == b.rules.values_at(j)[..case.shared] {
+        leads.push(b.plain_release(j) - a.plain_release(i))
+      }
+    }
+  }
+
+  report = write(case)
+  expect report.contains(`"A" is shorter`) == leads.all(lead => lead > 0)
+  expect report.contains(`"B" is shorter`) == leads.all(lead => lead < 0)
+  expect report.contains("it depends")
+    == (leads.any(lead => lead > 0) and leads.any(lead => lead < 0))
+}
