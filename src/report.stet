@@ -4,6 +4,7 @@ import ./compare { Comparison, Side }
 import ./findings { Found, Range }
 import ./lanes
 import ./offers { Delay, Offer }
+import ./swings
 import ./wording
 
 type Walked { offer: Offer, releases: List<Delay>, range: Range }
@@ -99,12 +100,31 @@ fn never_longer(name: Str, other: Str, most: Int) -> Text {
     + "  It can end up to {wording.days(most)} sooner, but under some they end on the same day.\n"
 }
 
+fn what_matters(walked: Walked) -> Text {
+  rules = walked.offer.rules
+  ranked = swings.ranked(rules, walked.releases)
+  if ranked.is_empty() { return "  Nothing was entered as uncertain.\n" }
+
+  var rows: List<List<Text>> = [["Assumption", "Tested", "Alone, it moves the date by"]]
+  for swing in ranked {
+    assumption = rules.assumptions[swing.id]
+    effect = if swing.days == 0 { "nothing" } else { "up to {wording.days(swing.days)}" }
+    rows.push([assumption.label, wording.tested_values(assumption), effect])
+  }
+
+  wording.columns(rows, [])
+}
+
 pub fn write(case: Case) -> Text {
   all = case.offers.map(offer => Walked(offer))
   var report = release_dates(case, all)
   if all.size > 1 { report += "\nHOW THE OFFERS COMPARE\n" }
   for at, first in all {
     for second in all[at + 1..] { report += "\n{which_is_shorter(case.shared, first, second)}" }
+  }
+
+  for walked in all {
+    report += "\nWHAT MATTERS MOST for \"{walked.offer.name}\"\n\n{what_matters(walked)}"
   }
 
   report

@@ -42,6 +42,24 @@ test "three offers are compared in pairs" {
   }
 }
 
+test "assumptions are ranked by how far each can move the date" {
+  report = report_on(
+    "disputed: 1 to 4 days|offer: A|term a: 100 days|loss l: 0 days, on day 3 or 4"
+      + "|program p: wait 0 to 100 by 50 days, takes 1 day, earns 0 or 30 days|offer: B|term b: 1 day"
+  )
+  expected = """
+    WHAT MATTERS MOST for "A"
+
+      Assumption     Tested                    Alone, it moves the date by
+      Wait for p     0 to 100 days (3 values)  up to 30 days
+      Credit for p   0 or 30 days              up to 30 days
+      Disputed days  1 to 4 days               up to 3 days
+      Day of l       day 3 or 4                nothing
+    """
+  expect report.contains(expected)
+  expect report_on("offer: A|term a: 1 day").contains("Nothing was entered as uncertain.")
+}
+
 fn any_rules() -> Text {
   sim.one_of([
     "",

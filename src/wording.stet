@@ -1,7 +1,7 @@
 // How dates, numbers and tables are written for the reader.
 import time
 import unicode { Align }
-import ./offers { Unit }
+import ./offers { Assumption, Unit }
 import ./terms { Day }
 
 const weekdays: [Str; 7] = ["Mon", "Tue", "Wed", "Thu", "Fri", "Sat", "Sun"]
@@ -25,6 +25,20 @@ pub fn value(unit: Unit, number: Int) -> Text {
     :day_of_sentence => "day {number.with_commas()}"
     :yes_or_no => if number == 1 { "yes" } else { "no" }
   }
+}
+
+pub fn tested_values(assumption: Assumption) -> Text {
+  low = assumption.values[0]
+  high = assumption.values[assumption.values.size - 1]
+  joiner = if assumption.values.size == 2 { "or" } else { "to" }
+  span = match assumption.unit {
+    :days => "{low.with_commas()} {joiner} {days(high)}"
+    :day_of_sentence => "day {low.with_commas()} {joiner} {high.with_commas()}"
+    :yes_or_no => "yes or no"
+  }
+
+  has_gaps = 2 < assumption.values.size <= high - low
+  if has_gaps { "{span} ({assumption.values.size.with_commas()} values)" } else { span }
 }
 
 pub fn columns(rows: [List<Text>], alignments: [Align]) -> Text {
