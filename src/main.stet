@@ -1,16 +1,18 @@
-// release-dates [FILE]
+// release-dates [FILE] [--every year|month|day]
 import cli
 import io
 import system
+import ./calendar { Spacing }
 import ./case_file
 import ./report
 
 // Shows the range of release dates that each plea offer in a case file could mean.
 data Options {
-  file: cli.File?,  // the case file, or else standard input
+  file: cli.File?,           // the case file, or else standard input
+  spacing: Spacing = :year,  // how often a calendar has a row
 }
 
-Options is cli.Cli { file as "FILE" }
+Options is cli.Cli { file as "FILE", spacing as "--every" }
 
 fn stop(exit_code: u8, message: Str) -> u8 {
   io.report(exit_code, "release-dates: {system.unquoted_line(message)}")
@@ -27,7 +29,7 @@ fn main() -> u8 {
     return stop(1, "{place}{problem.message}")
   }
 
-  io.write_stdout(report.write(case)) catch e {
+  io.write_stdout(report.write(case, options.spacing)) catch e {
     return stop(3, "the report is incomplete: {e.text()}")
   }
 

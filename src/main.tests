@@ -23,6 +23,15 @@ test "a case comes from a file or from standard input" with scenarios {
   })
 }
 
+test "--every sets how often a calendar has a row" with scenarios {
+  with_tool(() => {
+    expect not run_command("case").stdout.contains("Apr 30")
+    expect run_command("case --every month").stdout.contains("Apr 30")
+    expect run_command("case --every day").stdout.contains("Apr 29")
+    expect run_command("case --every week").exit_code == 2
+  })
+}
+
 fn refusal(exit_code: u8, message: Str) -> CommandResult {
   CommandResult { exit_code, stderr: "release-dates: {message}\n" }
 }

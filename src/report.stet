@@ -1,4 +1,5 @@
 // Walks every offer of a case, and writes up what was found.
+import ./calendar { Spacing }
 import ./case_file { Case }
 import ./compare { Comparison, Side }
 import ./findings { Found, Range }
@@ -115,7 +116,35 @@ fn what_matters(walked: Walked) -> Text {
   wording.columns(rows, [])
 }
 
-pub fn write(case: Case) -> Text {
+fn worked_calendar(walked: Walked, which: Str, found: Found, spacing: Spacing) -> Text {
+  offer = walked.offer
+  if offer.plain_release(found.combination) != found.delay {
+    panic("the lanes and the plain walk disagree about a date")
+  }
+
+  var text = "\n{which} RELEASE for \"{offer.name}\": {walked.date(found)}\n"
+  var rows = List<List<Text>>()
+  add_assumed(edit rows, offer, 0, [found], shared: offer.rules.assumptions.size)
+  if not rows.is_empty() {
+    text += "\n  One way to get this date:\n\n{wording.columns(rows, [])}"
+  }
+
+  text += calendar.write(offer.sequences, offer.scenario(found.combination), spacing)
+  if found.delay == 0 {
+    text += "\n  Nothing is left to serve after the day of sentencing.\n"
+  }
+
+  text
+}
+
+fn worked_calendars(walked: Walked, spacing: Spacing) -> Text {
+  Range { earliest, latest } = walked.range
+  if earliest.delay == latest.delay { return worked_calendar(walked, "ONLY", earliest, spacing) }
+  worked_calendar(walked, "EARLIEST", earliest, spacing)
+    + worked_calendar(walked, "LATEST", latest, spacing)
+}
+
+pub fn write(case: Case, spacing: Spacing = :year) -> Text {
   all = case.offers.map(offer => Walked(offer))
   var report = release_dates(case, all)
   if all.size > 1 { report += "\nHOW THE OFFERS COMPARE\n" }
@@ -127,5 +156,7 @@ pub fn write(case: Case) -> Text {
     report += "\nWHAT MATTERS MOST for \"{walked.offer.name}\"\n\n{what_matters(walked)}"
   }
 
+  report += "\nWORKED CALENDARS\n\n{calendar.legend}\n"
+  for walked in all { report += worked_calendars(walked, spacing) }
   report
 }

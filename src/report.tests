@@ -1,4 +1,6 @@
 import sim
+import ./model
+import ./phrases
 
 fn report_on(lines: Str) -> Text {
   write(case_file.parse("sentencing: 2027-03-01\n{lines.replace("|", "\n")}"))
@@ -96,4 +98,26 @@ test "an offer is called shorter just when no pair of matching combinations says
   expect report.contains(`"B" is shorter`) == leads.all(lead => lead < 0)
   expect report.contains("it depends")
     == (leads.any(lead => lead > 0) and leads.any(lead => lead < 0))
+}
+
+test "the first and last of the model's dates each get a calendar" (_seed: u32) {
+  made_up = model.any_case()
+  trace(made_up.text)
+  dates = made_up.release_dates().sorted().map(date => wording.date(phrases.date(date)))
+  (earliest, latest) = (dates[0], dates[dates.size - 1])
+  report = write(case_file.parse(made_up.text))
+  if earliest == latest {
+    expect report.contains("ONLY RELEASE for \"A\": {earliest}")
+  } else {
+    expect report.contains("EARLIEST RELEASE for \"A\": {earliest}")
+    expect report.contains("LATEST RELEASE for \"A\": {latest}")
+  }
+}
+
+test "a sentence that's already served, and ones at the ends of the calendar" {
+  expect report_on("served: 99 days|offer: A|term a: 30 days").contains("Nothing is left to serve")
+  for date in ["0000-01-01", "9999-11-29"] {
+    case = case_file.parse("sentencing: {date}\noffer: A\nterm a: 1 month")
+    expect write(case, :day).contains("Last day")
+  }
 }
