@@ -82,7 +82,8 @@ fn sums(stretch: Stretch, scenario: Scenario, is_last: Bool) -> Text {
     + " + {used.with_commas()} of credit\n"
   if opening.in_hand == 0 and closing.earned == opening.earned { return days }
 
-  good_time = scenario.good_time_before(stretch.end()) - scenario.good_time_before(stretch.start())
+  good_time = scenario.good_time_before(stretch.end(), opening.earning_since)
+    - scenario.good_time_before(stretch.start(), opening.earning_since)
   programs = closing.earned - opening.earned - good_time
   carried = if opening.in_hand > 0 { "{opening.in_hand.with_commas()} carried over + " } else { "" }
   fate = if scenario.credit_carries_over and not is_last { "carried over" } else { "unused" }

@@ -15,6 +15,33 @@ pub fn GoodTime.after(self, days_in_custody: Size) -> Int {
   if @in_blocks { days_in_custody / @per * @days } else { days_in_custody * @days / @per }
 }
 
+// The same, for the days in `since..day`, in arithmetic that can't overflow.
+pub spec fn GoodTime.between(self, since: Day, day: Day) -> Int {
+  claim 0 <= result and result * @per <= max(day - since, 0) * @days
+
+  count = max(day - since, 0)
+  if @in_blocks { count / @per * @days } else { count * @days / @per }
+}
+
+// Starting the count over never gains anything.
+pub proof fn restart_gains_nothing(rate: GoodTime, first: Day, restart: Day, day: Day) {
+  require first <= restart <= max(day, first)
+  claim rate.between(first, restart) + rate.between(restart, day) <= rate.between(first, day)
+
+  before = restart - first
+  since = max(day - restart, 0)
+  prove max(day - first, 0) == before + since
+  quotients_add(before, since, rate.per)
+  prove (before / rate.per + since / rate.per) * rate.days
+    <= (before + since) / rate.per * rate.days
+  quotients_add(before * rate.days, since * rate.days, rate.per)
+}
+
+proof fn quotients_add(a: Int, b: Int, divisor: Int) {
+  require a >= 0, b >= 0, divisor > 0
+  claim a / divisor + b / divisor <= (a + b) / divisor
+}
+
 // A program's credit is posted at the end of its last day.
 pub data Program { name: Text, first_day: Day, last_day: Day, credit: Count }
 pub data Loss { name: Text, day: Day, credit: Count }
@@ -33,23 +60,36 @@ pub data Scenario {
 // those days is then walked once, like any other, so it can't go toward two consecutive terms.
 pub fn Scenario.first_day(self) -> Day { @sentencing - @days_served }
 
-pub fn Scenario.good_time_before(self, day: Day) -> Int {
-  first_earning_day = if @served_time_earns { @first_day() } else { @sentencing }
-  @good_time.after(max(day - first_earning_day, 0))
+pub fn Scenario.first_earning_day(self) -> Day {
+  if @served_time_earns { @first_day() } else { @sentencing }
 }
 
-// All the credit that the rules give for the days before this one, with each program counted once.
-pub spec fn Scenario.credit_before(self, day: Day) -> Int {
-  @good_time_before(day)
-    + @programs.sum(program => if program.last_day < day { program.credit } else { 0 })
+// The good time that's posted before `day`, if the count of days began on `since`.
+pub fn Scenario.good_time_before(self, day: Day, since: Day) -> Int {
+  @good_time.after(max(day - since, 0))
 }
 
-pub fn Scenario.earned_on(self, day: Day) -> Int {
+pub spec fn Scenario.program_credit_before(self, day: Day) -> Int {
+  @programs.sum(program => if program.last_day < day { program.credit } else { 0 })
+}
+
+pub spec fn Scenario.credit_before(self, day: Day, since: Day) -> Int {
+  @good_time.between(since, day) + @program_credit_before(day)
+}
+
+pub fn Scenario.earned_on(self, day: Day, since: Day) -> Int {
   claim result >= 0
-  claim result == @credit_before(day + 1) - @credit_before(day)
+  claim result == @credit_before(day + 1, since) - @credit_before(day, since)
 
-  good_time = @good_time_before(day + 1) - @good_time_before(day)
+  good_time = @good_time_before(day + 1, since) - @good_time_before(day, since)
   good_time + @programs.sum(program => if program.last_day == day { program.credit } else { 0 })
+}
+
+// Whether this much credit could have been earned before `day`, with each day in custody earning
+// good time once, and each finished program counted once.
+pub spec fn Scenario.could_earn(self, credit: Int, day: Day) -> Bool {
+  (credit - @program_credit_before(day)) * @good_time.per
+    <= max(day - @first_earning_day(), 0) * @good_time.days
 }
 
 // The most that can be lost on this day, if there's that much to lose.

@@ -205,11 +205,11 @@ fn Batch.rates(self, rules: Rules, plan: Plan, first_days: Row) -> Rates {
 // Returns each lane's last day in custody.
 fn Batch.release_days(self, rules: Rules, plan: Plan) -> Row {
   first_days = @first_days(rules, plan)
-  rates = @rates(rules, plan, first_days)
   carries_over = @values[offers.credit_carries_over]
   var release = [plan.sentencing; width]
   for tables in plan.sequences {
     var ledgers = Ledgers { today: first_days, in_hand: [0; width] }
+    var rates = @rates(rules, plan, first_days)
     for table in tables {
       var minimum_end: Row = [0; width], full_end: Row = [0; width]
       for k in 0..width {
@@ -221,6 +221,10 @@ fn Batch.release_days(self, rules: Rules, plan: Plan) -> Row {
       for k in 0..width {
         credit_left = ledgers.in_hand[k] -% (full_end[k] -% ledgers.today[k])
         ledgers.in_hand[k] = if carries_over[k] == 1 { credit_left } else { 0 }
+        if carries_over[k] != 1 {
+          rates.earns_from[k] = max(rates.earns_from[k], ledgers.today[k])
+        }
+
         release[k] = max(release[k], ledgers.today[k] -% 1)
       }
     }

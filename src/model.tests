@@ -173,7 +173,8 @@ fn Case.last_day(self, groups: [List<Term>], chosen: [Int]) -> Int {
       }
     }
 
-    credit = if chosen[1] == 1 { credit - (owed.max() else panic("a group has a term")) } else { 0 }
+    credit -= owed.max() else panic("a group has a term")
+    if chosen[1] == 0 { (credit, days_earning, fractions) = (0, 0, 0) }
   }
 
   number

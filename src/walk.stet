@@ -2,12 +2,13 @@
 import ./credit { Scenario }
 import ./terms { Bounds, Day, Group }
 
-// The account on the morning of `today`. `earned` and `lost` are totals since the first day.
-pub data Ledger { today: Day, in_hand: Int = 0, earned: Int = 0, lost: Int = 0 }
+// The account on the morning of `today`. `earned` and `lost` are totals since the first day, and
+// good time is counted from `earning_since`.
+pub data Ledger { today: Day, earning_since: Day, in_hand: Int = 0, earned: Int = 0, lost: Int = 0 }
 
 // Only credit that's in hand can be lost, and that includes the day's own.
 pub fn Ledger.serve_day(edit self, scenario: Scenario) {
-  earned = scenario.earned_on(@today)
+  earned = scenario.earned_on(@today, @earning_since)
   lost = min(scenario.at_risk_on(@today), @in_hand + earned)
   @in_hand += earned - lost
   @earned += earned
@@ -23,6 +24,12 @@ pub fn Stretch.end(self) -> Day { @closing.today }
 pub fn Stretch.credit_used(self) -> Int { @bounds.full_end - @end() }
 pub fn Stretch.credit_left(self) -> Int { @closing.in_hand - @credit_used() }
 
+// Without carry-over the next term starts from nothing, even partway through a block of good time.
+fn Stretch.next_opening(self, scenario: Scenario) -> Ledger {
+  if scenario.credit_carries_over { return Ledger { ..@closing, in_hand: @credit_left() } }
+  Ledger { ..@closing, in_hand: 0, earning_since: max(@closing.earning_since, @end()) }
+}
+
 // The days still to serve if no more credit were earned or lost.
 pub fn Ledger.days_to_go(self, bounds: Bounds) -> Int {
   max(bounds.minimum_end, bounds.full_end - @in_hand) - @today
@@ -32,16 +39,18 @@ fn serve_group(group: Group, opening: Ledger, scenario: Scenario) -> Stretch {
   proved require opening.in_hand >= 0
   claim result.opening == opening and result.bounds == group.bounds(opening.today)
   claim result.bounds.minimum_end <= result.end() <= result.bounds.full_end
-  claim result.credit_left() >= 0
+  claim result.credit_left() >= 0 and result.closing.earning_since == opening.earning_since
   claim result.closing.in_hand - opening.in_hand
-    <= scenario.credit_before(result.end()) - scenario.credit_before(result.start())
+    <= scenario.credit_before(result.end(), opening.earning_since)
+      - scenario.credit_before(result.start(), opening.earning_since)
 
   bounds = group.bounds(opening.today)
   var ledger = opening
   while ledger.days_to_go(bounds) > 0 {
     invariant ledger.today <= bounds.full_end and ledger.in_hand >= 0
     invariant ledger.in_hand - opening.in_hand
-      <= scenario.credit_before(ledger.today) - scenario.credit_before(opening.today)
+      <= scenario.credit_before(ledger.today, opening.earning_since)
+        - scenario.credit_before(opening.today, opening.earning_since)
 
     ledger.serve_day(scenario)
   }
@@ -63,7 +72,7 @@ pub fn Sequence.serve(self, scenario: Scenario) -> List<Stretch> {
 
   // No credit is counted twice: all the groups together use no more than had been earned.
   claim if result.last() is some(last) {
-    result.sum(stretch => stretch.credit_used()) <= scenario.credit_before(last.end())
+    scenario.could_earn(result.sum(stretch => stretch.credit_used()), last.end())
   }
 
   // Every minimum is served in real days, and the rest of every term in days or in credit.
@@ -79,14 +88,25 @@ pub fn Sequence.serve(self, scenario: Scenario) -> List<Stretch> {
     stretch.start() <= stretch.end() <= @groups[i].bounds(stretch.start()).full_end
   }
 
-  var ledger = Ledger { today: scenario.first_day() }, stretches = List<Stretch>()
+  var ledger = Ledger { today: scenario.first_day(), earning_since: scenario.first_earning_day() }
+  var stretches = List<Stretch>()
+  spec first = scenario.first_earning_day()
   for group in @groups {
+    invariant ledger.today
+      == if stretches.last() is some(last) { last.end() } else { scenario.first_day() }
+    invariant first <= ledger.earning_since <= max(ledger.today, first)
     invariant stretches.sum(stretch => stretch.credit_used()) + ledger.in_hand
-      <= scenario.credit_before(ledger.today)
+      <= scenario.good_time.between(first, ledger.earning_since)
+        + scenario.credit_before(ledger.today, ledger.earning_since)
 
     stretch = serve_group(group, ledger, scenario)
-    in_hand = if scenario.credit_carries_over { stretch.credit_left() } else { 0 }
-    ledger = Ledger { ..stretch.closing, in_hand }
+    proof credit.restart_gains_nothing(
+      scenario.good_time,
+      first,
+      ledger.earning_since,
+      stretch.end(),
+    )
+    ledger = stretch.next_opening(scenario)
     stretches.push(stretch)
   }
 

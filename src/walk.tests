@@ -59,6 +59,13 @@ test "a program's credit is used once, and what's left is carried over or droppe
   expect release_day([terms], Scenario { ..scenario, credit_carries_over: true }) == 170
 }
 
+test "part of a block of good time only counts toward the next term if credit carries over" {
+  terms = in_a_row([term(99), term(50)])
+  scenario = Scenario { ..no_credit, good_time: GoodTime { days: 40, per: 100, in_blocks: true } }
+  expect release_day([terms], scenario) == 149
+  expect release_day([terms], Scenario { ..scenario, credit_carries_over: true }) == 109
+}
+
 test "credit that's carried over can cover a whole term" {
   scenario = Scenario { ..no_credit, programs: [program(10, 500)], credit_carries_over: true }
   expect release_day([in_a_row([term(100), term(100)])], scenario) == 10
