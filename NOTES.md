@@ -20,3 +20,23 @@ SPEC.md leaves these open. Each says what the program does today.
 4. Lost credit never keeps my client past the end of the full term.
 5. An offer is called shorter only if it's shorter under every tested assumption.
 6. Nothing that I entered is skipped: each combination is walked, or I'm told what's wrong.
+
+## Other rules
+- The release date is the last day in custody. It's the day of sentencing if nothing is left to serve.
+- A term of months ends the day before the same day of the month. If its last month has no such day,
+  it runs to the end of that month.
+- A minimum that's a percentage is rounded up to a whole day. Good time is rounded down.
+- A minimum that's longer than its term, measured from sentencing, is refused. If it only comes out
+  longer from the term's real start, as with a year against 365 days, the minimum wins.
+- Within a day, good time and program credit are posted first, and then losses are taken.
+- Credit is earned while a minimum is being served. Terms that run together each get all of it.
+- Credit that a finished term used can't be lost afterward.
+- Credit that carries over can cover a whole term, which then takes no days.
+- Without carry-over, the count toward the next good time also starts again with each term.
+- Programs don't wait for each other, so two can run at once.
+- Dates of time served have to end before sentencing, and no date may be in two lines of one offer.
+- Good time is entered once for all offers or once under each, and not both. With no line, there's none.
+- The two yes-or-no rules go above the offers, and cover them all.
+- The end of a range is always tested, even if `by` steps over it.
+- When several combinations give the earliest or latest date, the calendar shows the one with the
+  lowest values, in the order that they were entered.

@@ -23,6 +23,17 @@ test "a case comes from a file or from standard input" with scenarios {
   })
 }
 
+const example: [u8] = embed "../examples/burglary.txt"
+
+test "the example in README.md" with scenarios {
+  with_tool(() => {
+    write_file("example", example)
+    report = run_command("example").stdout
+    expect report.contains("Prison       Sat Jul 22, 2028  Sat Mar 31, 2029             509 to 761")
+    expect report.contains("County jail  Fri Jun 2, 2028   Tue Aug 22, 2028             459 to 540")
+  })
+}
+
 test "--every sets how often a calendar has a row" with scenarios {
   with_tool(() => {
     expect not run_command("case").stdout.contains("Apr 30")
