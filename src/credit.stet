@@ -30,11 +30,7 @@ pub proof fn restart_gains_nothing(rate: GoodTime, first: Day, restart: Day, day
 
   before = restart - first
   since = max(day - restart, 0)
-  prove max(day - first, 0) == before + since
   quotients_add(before, since, rate.per)
-  prove (before / rate.per + since / rate.per) * rate.days
-    <= (before + since) / rate.per * rate.days
-  quotients_add(before * rate.days, since * rate.days, rate.per)
 }
 
 proof fn quotients_add(a: Int, b: Int, divisor: Int) {

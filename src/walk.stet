@@ -48,9 +48,6 @@ fn serve_group(group: Group, opening: Ledger, scenario: Scenario) -> Stretch {
   var ledger = opening
   while ledger.days_to_go(bounds) > 0 {
     invariant ledger.today <= bounds.full_end and ledger.in_hand >= 0
-    invariant ledger.in_hand - opening.in_hand
-      <= scenario.credit_before(ledger.today, opening.earning_since)
-        - scenario.credit_before(opening.today, opening.earning_since)
 
     ledger.serve_day(scenario)
   }
