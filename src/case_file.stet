@@ -8,6 +8,16 @@ import ./walk { Sequence }
 // Every offer's list of assumptions begins with the same `shared` ones, and goes on with its own.
 pub data Case { sentencing: Day, shared: Size, offers: List<Offer> }
 
+// The positions of every two offers.
+pub fn Case.pairs(self) -> List<(Size, Size)> {
+  var pairs = List<(Size, Size)>()
+  for first in 0..@offers.size {
+    for second in first + 1..@offers.size { pairs.push((first, second)) }
+  }
+
+  pairs
+}
+
 // `line` is none for a problem with the file as a whole.
 pub data Problem { line: Int?, message: Text }
 

@@ -1,20 +1,14 @@
 // Walks every offer of a case, and writes up what was found.
 import ./calendar { Spacing }
 import ./case_file { Case }
-import ./compare { Comparison, Side }
+import ./compare { Comparison }
 import ./findings { Found, Range }
 import ./lanes
-import ./offers { Delay, Offer }
-import ./swings
+import ./offers { Offer }
+import ./results { Summary }
 import ./wording
 
-type Walked { offer: Offer, releases: List<Delay>, range: Range }
-
-fn Walked.new(offer: Offer) -> Walked {
-  releases = lanes.releases(offer)
-  range = findings.range(releases, 0, releases.size)
-  Walked { offer, releases, range }
-}
+type Walked { offer: read Offer, summary: read Summary }
 
 fn Walked.date(self, found: Found) -> Text { wording.date(@offer.sentencing + found.delay) }
 
@@ -23,23 +17,19 @@ fn release_dates(case: Case, all: [Walked]) -> Text {
     ["Offer", "Earliest", "Latest", "Days after sentencing", "Combinations"],
   ]
   for walked in all {
-    Range { earliest, latest } = walked.range
+    Range { earliest, latest } = walked.summary.range
     rows.push([
       walked.offer.name,
       walked.date(earliest),
       walked.date(latest),
       "{Int(earliest.delay).with_commas()} to {Int(latest.delay).with_commas()}",
-      walked.releases.size.with_commas(),
+      walked.offer.rules.combinations().with_commas(),
     ])
   }
 
   "RELEASE DATES, for sentencing on {wording.date(case.sentencing)}\n\n"
     + wording.columns(rows, [:left, :left, :left, :right, :right])
     + "\n  These follow from the rules as entered, and cover only the values that were tested.\n"
-}
-
-fn Walked.side(self, shared: Size) -> Side {
-  Side { releases: @releases, block_size: @offer.rules.combinations(shared) }
 }
 
 // The assumptions that favor each of two offers the most, side by side.
@@ -73,9 +63,7 @@ fn add_assumed(
   }
 }
 
-fn which_is_shorter(shared: Size, first: Walked, second: Walked) -> Text {
-  blocks = first.releases.size / first.offer.rules.combinations(shared)
-  comparison = compare.compare(first.side(shared), second.side(shared), blocks)
+fn which_is_shorter(shared: Size, first: Walked, second: Walked, comparison: Comparison) -> Text {
   least = comparison.best_for_second.lead()
   most = comparison.best_for_first.lead()
   a = "\"{first.offer.name}\""
@@ -103,7 +91,7 @@ fn never_longer(name: Str, other: Str, most: Int) -> Text {
 
 fn what_matters(walked: Walked) -> Text {
   rules = walked.offer.rules
-  ranked = swings.ranked(rules, walked.releases)
+  ranked = walked.summary.swings
   if ranked.is_empty() { return "  Nothing was entered as uncertain.\n" }
 
   var rows: List<List<Text>> = [["Assumption", "Tested", "Alone, it moves the date by"]]
@@ -138,18 +126,23 @@ fn worked_calendar(walked: Walked, which: Str, found: Found, spacing: Spacing) -
 }
 
 fn worked_calendars(walked: Walked, spacing: Spacing) -> Text {
-  Range { earliest, latest } = walked.range
+  Range { earliest, latest } = walked.summary.range
   if earliest.delay == latest.delay { return worked_calendar(walked, "ONLY", earliest, spacing) }
   worked_calendar(walked, "EARLIEST", earliest, spacing)
     + worked_calendar(walked, "LATEST", latest, spacing)
 }
 
 pub fn write(case: Case, spacing: Spacing = :year) -> Text {
-  all = case.offers.map(offer => Walked(offer))
+  found = results.of_releases(case, case.offers.map(offer => lanes.releases(offer)))
+  all = List.filled_by(case.offers.size, at => Walked {
+    offer: case.offers[at],
+    summary: found.summaries[at],
+  })
+
   var report = release_dates(case, all)
   if all.size > 1 { report += "\nHOW THE OFFERS COMPARE\n" }
-  for at, first in all {
-    for second in all[at + 1..] { report += "\n{which_is_shorter(case.shared, first, second)}" }
+  for at, (first, second) in case.pairs() {
+    report += "\n{which_is_shorter(case.shared, all[first], all[second], found.comparisons[at])}"
   }
 
   for walked in all {
