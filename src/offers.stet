@@ -42,7 +42,18 @@ pub fn Rules.most(self, id: AssumptionId) -> Count {
   @assumptions[id].values.max() else panic("an assumption has a value")
 }
 
+pub fn Rules.least(self, id: AssumptionId) -> Count {
+  @assumptions[id].values.min() else panic("an assumption has a value")
+}
+
 pub fn Rules.most_days_served(self) -> Int { @served.sum(id => @most(id)) }
+pub fn Rules.most_lost(self) -> Int { @losses.sum(loss => @most(loss.credit)) }
+
+// The good time, if `choose` gives the value of its assumption.
+pub fn Rules.rate(self, choose: fn(AssumptionId) -> Count) -> GoodTime {
+  rule = @good_time else return GoodTime {}
+  GoodTime { days: choose(rule.days), per: rule.per, in_blocks: rule.in_blocks }
+}
 
 // Combinations are numbered like an odometer, whose fastest wheel is the last assumption. This is
 // the number of combinations of the assumptions from `first` on.

@@ -1,0 +1,108 @@
+// When each group of an offer's terms could begin and end, over all of its combinations.
+import ./credit { GoodTime }
+import ./offers { Offer }
+import ./terms { Bounds, Day, Group }
+
+// A run of days that includes both of its ends.
+pub data Window { first: Day, last: Day }
+
+// A group of terms, with its `bounds` for each day on which it could start. Leap days and month
+// lengths are all in there. It never ends outside `ends`, though it may not reach the edges.
+pub data Stage { starts: Window, bounds: List<Bounds>, ends: Window }
+
+pub data Timeline { sequences: List<List<Stage>> }
+
+// The first day in the window that passes, or else the last. Once one passes, all later ones must.
+fn Window.first_where(self, passes: fn(Day) -> Bool) -> Day {
+  var low = @first, high = @last
+  while low < high {
+    middle = low + (high - low) / 2
+    if passes(middle) { high = middle } else { low = middle + 1 }
+  }
+
+  low
+}
+
+// No combination has earned more than this by the morning of `day`.
+fn most_earned(offer: Offer, day: Day) -> Int {
+  rules = offer.rules
+  head_start = if rules.most(offers.served_time_earns) == 1 { rules.most_days_served() } else { 0 }
+  good_time = rules.rate(id => rules.most(id)).after(max(day - offer.sentencing + head_start, 0))
+  good_time + rules.programs.sum(program => {
+    posted = offer.sentencing + rules.least(program.wait) + rules.least(program.length)
+    if posted <= day { rules.most(program.credit) } else { 0 }
+  })
+}
+
+// On the morning of `day`, any group that began by `start` has this much in hand, whatever is lost.
+// It's negative if the losses could come to more than has been earned.
+fn least_in_hand(offer: Offer, start: Day, day: Day) -> Int {
+  rules = offer.rules
+  earning_days = max(day - max(start, offer.sentencing), 0)
+  rules.rate(id => rules.least(id)).after(earning_days) - rules.most_lost()
+}
+
+fn stages(offer: Offer, groups: [Group]) -> List<Stage> {
+  var starts = Window {
+    first: offer.sentencing - offer.rules.most_days_served(),
+    last: offer.sentencing - offer.rules.served.sum(id => offer.rules.least(id)),
+  }
+
+  // With no credit at all, the groups so far can't end before this day.
+  var owed_until = starts.first
+  var all = List<Stage>()
+  for group in groups {
+    bounds = List.filled_by(starts.last - starts.first + 1, at => group.bounds(starts.first + at))
+    var minimum = Window { first: bounds[0].minimum_end, last: bounds[0].minimum_end }
+    var full_end = bounds[0].full_end, shortest = full_end - starts.first
+    for at, one in bounds {
+      minimum.first = min(minimum.first, one.minimum_end)
+      minimum.last = max(minimum.last, one.minimum_end)
+      full_end = max(full_end, one.full_end)
+      shortest = min(shortest, one.full_end - (starts.first + at))
+    }
+
+    owed_until += shortest
+    ends = Window {
+      first: Window { first: minimum.first, last: full_end }.first_where(
+        day => day + most_earned(offer, day) >= owed_until
+      ),
+      last: Window { first: minimum.last, last: full_end }.first_where(
+        day => day + least_in_hand(offer, starts.last, day) >= full_end
+      ),
+    }
+
+    all.push(Stage { starts, bounds, ends })
+    starts = ends
+  }
+
+  all
+}
+
+pub fn Timeline.of(offer: Offer) -> Timeline {
+  Timeline { sequences: offer.sequences.map(sequence => stages(offer, sequence.groups)) }
+}
+
+// Whether a loss on this day might find less in hand than it would take.
+fn Timeline.may_run_short(self, offer: Offer, day: Day) -> Bool {
+  @sequences.any(stages => stages.any(stage => {
+    stage.starts.first <= day < stage.ends.last
+      and least_in_hand(offer, min(stage.starts.last, day), day + 1) < 0
+  }))
+}
+
+// The mornings on which it can matter whether credit has been posted or lost yet: those on which a
+// group may end, and those just after a loss that may run short. Moving a program's last day or a
+// loss changes no date, unless it's moved past one of these.
+pub fn Timeline.checkpoints(self, offer: Offer) -> List<Window> {
+  var windows = @sequences.flat_map(stages => stages.map(stage => stage.ends))
+  for loss in offer.rules.losses {
+    if offer.rules.most(loss.credit) == 0 { continue }
+    for number in offer.rules.assumptions[loss.day].values {
+      day = offer.sentencing + number - 1
+      if @may_run_short(offer, day) { windows.push(Window { first: day + 1, last: day + 1 }) }
+    }
+  }
+
+  windows
+}
