@@ -1,0 +1,186 @@
+// What can be read from a slab, which has the release for each cell of a grid at one rate.
+import parallel
+import cpu/simd512
+import ./grid { Axis, Place, Sweep }
+import ./offers { Delay }
+
+// A release as it's kept. Half of a Delay's bytes are enough for up to 179 years.
+pub trait Stored {
+  from_delay(delay: Delay) -> Self
+  delay(self) -> Delay
+}
+
+u16 is Stored {
+  fn from_delay(delay: Delay) -> u16 { u16(delay) }
+  fn delay(self) -> Delay { self }
+}
+
+i32 is Stored {
+  fn from_delay(delay: Delay) -> i32 { delay }
+  fn delay(self) -> Delay { self }
+}
+
+// The cells that are read side by side.
+const width = 32
+
+// About how many cells a core takes at a time.
+const job_size = 16_384
+
+// One of `count` nearly equal shares of some work.
+type Share { number: Size, count: Size }
+
+fn Share.of(self, total: Size) -> (Size, Size) {
+  (total * @number / @count, total * (@number + 1) / @count)
+}
+
+// The widest gap along any of a sweep's lines, on an axis of `size` choices that each last for
+// `run` cells. It reads `n` cells of a run at once, and the last `n` may overlap those before them.
+simd fn widest_gap<T: Stored + Ordered + Plain, n>(
+  cells: [T],
+  size: Size,
+  run: Size,
+  sweep: Sweep,
+  share: Share,
+) -> Delay {
+  require run >= n, n > 0, size > 0
+
+  simd512.enable()
+  pieces = run.ceil_div(n)
+  (first, end) = share.of(cells.size / (size * run) * pieces)
+  var widest = [Delay(0); n], cycle = first / pieces, piece = first % pieces
+  for _ in first..end {
+    for repeat in 0..sweep.repeats {
+      origin = (cycle * size + repeat * sweep.step) * run + min(piece * n, run - n)
+      for line in sweep.lines {
+        start = origin + line[0] * run
+        head = cells[start..start + n]
+        var low = [T.from_delay(0); n]
+        for k in 0..n { low[k] = head[k] }
+
+        var high = copy low
+        for position in line[1..] {
+          at = origin + position * run
+          row = cells[at..at + n]
+          for k in 0..n {
+            low[k] = min(low[k], row[k])
+            high[k] = max(high[k], row[k])
+          }
+        }
+
+        for k in 0..n { widest[k] = max(widest[k], high[k].delay() - low[k].delay()) }
+      }
+    }
+
+    piece += 1
+    if piece == pieces { (cycle, piece) = (cycle + 1, 0) }
+  }
+
+  var most: Delay = 0
+  for k in 0..n { most = max(most, widest[k]) }
+  most
+}
+
+// Swaps the rows and columns of `width` rows, so that neighbors in a row end up `width` apart.
+fn transpose<T: Plain>(rows: [T], edit band: [T]) {
+  columns = band.size / width
+  for k in 0..width {
+    for column, cell in rows[k * columns..(k + 1) * columns] { band[column * width + k] = cell }
+  }
+}
+
+// Raises each of `gaps` to the widest that its sweep finds.
+fn widen<T: Stored + Ordered + Plain>(
+  edit gaps: [Delay],
+  cells: [T],
+  axes: [Axis],
+  stretch: Size,
+  share: Share,
+) {
+  var at: Size = 0
+  for axis in axes {
+    run = axis.run * stretch
+    for sweep in axis.sweeps {
+      gap = if run >= width {
+        widest_gap<T, width>(cells, axis.size(), run, sweep, share)
+      } else {
+        widest_gap<T, 1>(cells, axis.size(), run, sweep, share)
+      }
+
+      gaps[at] = max(gaps[at], gap)
+      at += 1
+    }
+  }
+}
+
+fn sweep_count(axes: [Axis]) -> Size { axes.sum(axis => axis.sweeps.size) }
+
+// The last axes change too quickly for a vector to read them, so they're swept in transposed bands.
+fn gaps_in_share<T: Stored + Ordered + Plain>(
+  cells: [T],
+  axes: [Axis],
+  share: Share,
+) -> List<Delay> {
+  var gaps = List.filled(sweep_count(axes), Delay(0))
+  slow = axes.partition_point(axis => axis.run >= width)
+  columns = grid.cell_count(axes[slow..])
+  rows = cells.size / columns
+  if rows < width {
+    widen(edit gaps, cells, axes, 1, share)
+    return gaps
+  }
+
+  slow_sweeps = sweep_count(axes[..slow])
+  widen(edit gaps[..slow_sweeps], cells, axes[..slow], 1, share)
+
+  (first, end) = share.of(rows.ceil_div(width))
+  var band = List.filled(if first < end { columns * width } else { 0 }, T.from_delay(0))
+  for number in first..end {
+    top = min(number * width, rows - width)
+    transpose(cells[top * columns..(top + width) * columns], edit band)
+    widen(edit gaps[slow_sweeps..], band, axes[slow..], width, Share { number: 0, count: 1 })
+  }
+
+  gaps
+}
+
+// Raises `gaps`, which has one for each sweep of each axis, to the most that the release moves
+// along any of that sweep's lines.
+pub fn add_gaps<T: Stored + Ordered + Plain>(edit gaps: [Delay], cells: [T], axes: [Axis]) {
+  count = cells.size.ceil_div(job_size)
+  for found in parallel.filled_by(count, number => gaps_in_share(cells, axes, Share {
+    number,
+    count,
+  })) {
+    for at, gap in found { gaps[at] = max(gaps[at], gap) }
+  }
+}
+
+// Only looks at cells that would come before `best`.
+fn search(axes: [read Axis], so_far: Place, edit best: Place?, passes: fn(Size) -> Bool) {
+  [axis, ..] = axes else {
+    if passes(so_far.cell) { best = so_far }
+    return
+  }
+
+  for position, choice in axis.choices {
+    place = Place { cell: so_far.cell * axis.size() + position, first: so_far.first + choice.first }
+    if best is some(found) and found.first <= place.first { continue }
+    if axes.size > 1 {
+      search(axes[1..], place, edit best, passes)
+    } else if passes(place.cell) {
+      best = place
+    }
+  }
+}
+
+// Of the cells of these axes that pass, the one with the first combination.
+pub fn first_where(axes: [Axis], passes: fn(Size) -> Bool) -> Place? {
+  var varied = List<read Axis>()
+  for axis in axes {
+    if axis.size() > 1 { varied.push(axis) }
+  }
+
+  var best: Place? = none
+  search(varied, Place { cell: 0, first: 0 }, edit best, passes)
+  best
+}
