@@ -8,6 +8,16 @@ import ./walk { Sequence }
 // Every offer's list of assumptions begins with the same `shared` ones, and goes on with its own.
 pub data Case { sentencing: Day, shared: Size, offers: List<Offer> }
 
+// Whether it has the shape that `parse` gives every case.
+pub fn Case.can_be_walked(self) -> Bool {
+  not has_too_many_walks(@offers) and @offers.all(offer => {
+    offer.rules.is_well_formed(@shared)
+      and offer.can_be_walked()
+      and offer.sentencing == @sentencing
+      and offer.rules.before(@shared) == @offers[0].rules.before(@shared)
+  })
+}
+
 // The positions of every two offers.
 pub fn Case.pairs(self) -> List<(Size, Size)> {
   var pairs = List<(Size, Size)>()
@@ -21,7 +31,7 @@ pub fn Case.pairs(self) -> List<(Size, Size)> {
 // `line` is none for a problem with the file as a whole.
 pub data Problem { line: Int?, message: Text }
 
-// Every release is kept, in four bytes, so that the assumptions can be weighed afterward.
+// At worst, a release is kept for each combination, so that the assumptions can be weighed.
 pub const max_walks = 250_000_000
 
 // An offer as far as it's been read. The lines above the first offer go in a draft with no name,

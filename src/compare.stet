@@ -5,6 +5,7 @@
 // offer's releases fall into one block for each combination of those.
 import ./findings { Found }
 import ./offers { Delay }
+import ./slab { Stored }
 
 // A combination of each offer, from the same block.
 pub data Pairing { block: Size, first: Found, second: Found }
@@ -105,4 +106,54 @@ fn extremes(first: Side, second: Side, block: Size) -> (Pairing, Pairing) {
     Pairing { block, first: one.earliest, second: other.latest },
     Pairing { block, first: one.latest, second: other.earliest },
   )
+}
+
+// The earliest and latest release in each of an offer's blocks, which is all that a verdict needs.
+pub data Spans<T> { earliest: List<T>, latest: List<T> }
+
+// The most days by which `one` can end before `other` in a block.
+pub fn lead<T: Stored>(one: Spans<T>, other: Spans<T>, block: Size) -> Int {
+  Int(other.latest[block].delay()) - one.earliest[block].delay()
+}
+
+// The same, over all the blocks.
+pub simd fn most_lead<T: Stored>(one: Spans<T>, other: Spans<T>) -> Int {
+  require one.earliest.size == other.latest.size, one.earliest.size > 0
+  claim every block in 0..one.earliest.size { lead(one, other, block) <= result }
+  claim any block in 0..one.earliest.size { lead(one, other, block) == result }
+
+  var most = lead(one, other, 0)
+  for block in 0..one.earliest.size { most = max(most, lead(one, other, block)) }
+  most
+}
+
+// The least and the most days by which the first offer ends sooner.
+pub data Leads { verdict: Verdict, least: Int, most: Int }
+
+// In every block, even the latest release of `one` is at least `days` before any of `other`.
+spec fn Spans.always_lead<T: Stored>(self, other: Spans<T>, days: Int) -> Bool {
+  every block in 0..@latest.size {
+    @latest[block].delay() + days <= other.earliest[block].delay()
+  }
+}
+
+pub fn leads<T: Stored>(first: Spans<T>, second: Spans<T>) -> Leads {
+  require first.earliest.size > 0, first.latest.size == first.earliest.size
+  require second.earliest.size == first.earliest.size, second.latest.size == first.earliest.size
+  require first.earliest[0].delay() <= first.latest[0].delay()
+  require second.earliest[0].delay() <= second.latest[0].delay()
+
+  claim (result.verdict is :first_is_shorter) == first.always_lead(second, 1)
+  claim (result.verdict is :second_is_shorter) == second.always_lead(first, 1)
+  claim if result.verdict is :first_is_never_longer | :always_the_same {
+    first.always_lead(second, 0)
+  }
+
+  claim if result.verdict is :second_is_never_longer | :always_the_same {
+    second.always_lead(first, 0)
+  }
+
+  least = -most_lead(second, first)
+  most = most_lead(first, second)
+  Leads { verdict: verdict(least, most), least, most }
 }

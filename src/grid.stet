@@ -2,8 +2,8 @@
 //
 // A walk only sees the total of the days served, and the day on which a program ends. It doesn't
 // see the day of a posting that's worth nothing, or where between two checkpoints one falls. Cells
-// are numbered like an odometer with a wheel for each axis. The rate of good time isn't an axis:
-// the whole grid is walked once at each rate.
+// are numbered like an odometer with a wheel for each axis. The rate of good time stands apart:
+// all the cells are walked once at each rate.
 import ./offers { AssumptionId, Offer, Rules }
 import ./timeline { Window }
 
@@ -16,7 +16,7 @@ pub data Choice { value: i32, credit: i32 = 0, first: i32 }
 // are. The lines apply `repeats` times, and are `step` positions further along each time.
 pub data Sweep { id: AssumptionId, lines: List<List<u32>>, repeats: Size = 1, step: Size = 0 }
 
-pub type Kind = served_time_earns | credit_carries_over | served | program | loss
+pub type Kind = good_time | served_time_earns | credit_carries_over | served | program | loss
 
 // An axis holds each of its choices for `run` cells in a row.
 pub data Axis { kind: Kind, choices: List<Choice>, sweeps: List<Sweep>, run: Size = 1 }
@@ -24,7 +24,15 @@ pub data Axis { kind: Kind, choices: List<Choice>, sweeps: List<Sweep>, run: Siz
 pub fn Axis.size(self) -> Size { @choices.size }
 
 // The first `shared` axes are those of the assumptions that all offers share.
-pub data Grid { axes: List<Axis>, shared: Size }
+pub data Grid { rates: Axis, rates_are_shared: Bool, axes: List<Axis>, shared: Size }
+
+pub fn Grid.own_axes(self) -> [Axis] { @axes[@shared..] }
+
+// The axes of all that's shared, which may include the rate. Their cells are the same in each
+// offer.
+pub fn Grid.block_axes(self) -> List<Axis> {
+  if @rates_are_shared { [@rates] + @axes[..@shared] } else { @axes[..@shared] }
+}
 
 pub fn cell_count(axes: [Axis]) -> Size {
   var count: Size = 1
@@ -170,7 +178,13 @@ pub fn Grid.of(offer: Offer, shared: Size, every_offer: [Window], own: [Window])
     run *= axis.size()
   }
 
-  Grid { axes, shared: shared_axes }
+  rate: List<AssumptionId> = if offer.rules.good_time is some(rule) { [rule.days] } else { [] }
+  Grid {
+    rates: Axis.of_total(:good_time, offer.rules, rate),
+    rates_are_shared: rate.any(id => id < shared),
+    axes,
+    shared: shared_axes,
+  }
 }
 
 // A cell of some axes, and what its choices add to the number of its first combination.

@@ -1,28 +1,11 @@
 import ./case_file
+import ./cells
 import ./model
 import ./timeline { Timeline }
 
 fn grid_of(offer: Offer) -> Grid {
   checkpoints = Timeline.of(offer).checkpoints(offer)
   Grid.of(offer, 2, checkpoints, checkpoints)
-}
-
-// The cell that stands for a combination of an offer that shares only the yes-or-no rules.
-pub fn cell_of(grid: Grid, offer: Offer, combination: Size) -> Size {
-  values = offer.rules.values_at(combination)
-  served = offer.rules.served.sum(id => values[id])
-  wanted = [(values[0], 0), (values[1], 0), (0, 0), (served, 0)]
-    + offer.rules.losses.map(loss => (values[loss.day], values[loss.credit]))
-    + offer.rules.programs.map(one => (values[one.wait] + values[one.length], values[one.credit]))
-
-  var cell: Size = 0
-  for at, (value, credit) in wanted {
-    axis = grid.axes[at]
-    position = axis.choices.find_last_where(one => one.value <= value and one.credit == credit)
-    cell += axis.run * (position else panic("every value has a choice"))
-  }
-
-  cell
 }
 
 test "the combinations in a cell have one date, and the cell knows the first" (_seed: u32) {
@@ -35,7 +18,7 @@ test "the combinations in a cell have one date, and the cell knows the first" (_
 
   var firsts = Map<(Size, Size), Size>()
   for combination, release in releases {
-    key = (offer.rules.positions_at(combination)[rate], cell_of(grid, offer, combination))
+    key = cells.position_of(grid, offer, combination)
     expect release == releases[firsts.get_or_insert(key, combination)]
   }
 

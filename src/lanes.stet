@@ -1,17 +1,17 @@
 // The fast version: each SIMD lane walks one combination, and all the lanes cross off the same
 // calendar day together. A lane follows walk.stet's rules, in 16 bits and with no branches.
 import ./credit { GoodTime }
+import ./grid { Grid, Place }
 import ./offers { Delay, Offer, Rules }
-import ./terms { Count, Day }
+import ./slab { Stored }
+import ./terms { Day }
+import ./timeline { Timeline }
 
 // One day's step waits on the day before, so several vectors are kept in flight to fill that wait.
 const width = 64
 
 // How many days are walked between looks at whether every lane has finished.
 const days_per_look = 8
-
-// The combinations that a core takes at a time.
-const job_size = width * 64
 
 const max_lane_value = 32_767
 const max_horizon = max_lane_value - 2 * days_per_look
@@ -26,7 +26,7 @@ type LaneBounds { minimum_end: i16, full_end: i16 }
 type GroupTable = List<LaneBounds>
 
 // No term ends after day `horizon`.
-type Plan { origin: Day, sentencing: i16, horizon: Size, sequences: List<List<GroupTable>> }
+type Tables { origin: Day, sentencing: i16, horizon: Size, sequences: List<List<GroupTable>> }
 
 fn credit_fits(rules: Rules, horizon: Size) -> Bool {
   var most_earned = rules.programs.sum(program => rules.most(program.credit))
@@ -41,12 +41,12 @@ fn credit_fits(rules: Rules, horizon: Size) -> Bool {
 
 // Returns none if a day or an amount of credit might not fit in a lane, as with 90 years in
 // custody. That check is what makes the wrapping arithmetic below exact.
-fn Plan.of(offer: Offer) -> Plan? {
+fn Tables.of(offer: Offer) -> Tables? {
   sentencing = offer.rules.most_days_served()
   if sentencing > max_horizon { return none }
 
   origin = offer.sentencing - sentencing
-  var plan = Plan { origin, sentencing: i16(sentencing), horizon: sentencing, sequences: [] }
+  var plan = Tables { origin, sentencing: i16(sentencing), horizon: sentencing, sequences: [] }
   for sequence in offer.sequences {
     var tables = List<GroupTable>(), latest_start = sentencing
     for group in sequence.groups {
@@ -134,27 +134,17 @@ simd fn serve_group(
 // The combinations that are in the lanes now. `values` has a row for each assumption.
 type Batch { values: List<[i32; width]>, postings: List<Row> }
 
-// Lanes past the last combination start over from the first, and their results aren't kept.
-fn Batch.load(edit self, rules: Rules, first: Size) {
-  var run: Size = 1
-  for id, assumption in reverse rules.assumptions {
-    // This assumption holds each of its values for `run` combinations in a row.
-    var position = first / run % assumption.values.size, left = run - first % run
-    for edit value in @values[id] {
-      value = i32(assumption.values[position])
-      left -= 1
-      if left == 0 {
-        left = run
-        position = if position + 1 == assumption.values.size { 0 } else { position + 1 }
-      }
+// Lanes past the last cell start over from the first, and their results aren't kept.
+fn Batch.load(edit self, plan: Plan, pace: Pace, first: Size) {
+  for k in 0..width {
+    for id, value in plan.offer.rules.values_at(plan.combination(pace, first + k)) {
+      @values[id][k] = i32(value)
     }
-
-    run *= assumption.values.size
   }
 }
 
 // Writes the batch's programs and losses into `postings`, or with a `sign` of -1, takes them out.
-fn Batch.post(edit self, rules: Rules, plan: Plan, sign: i32) {
+fn Batch.post(edit self, rules: Rules, plan: Tables, sign: i32) {
   for program in rules.programs {
     for k in 0..width {
       day = Int(plan.sentencing) + @values[program.wait][k] + @values[program.length][k] - 1
@@ -170,7 +160,7 @@ fn Batch.post(edit self, rules: Rules, plan: Plan, sign: i32) {
   }
 }
 
-fn Batch.first_days(self, rules: Rules, plan: Plan) -> Row {
+fn Batch.first_days(self, rules: Rules, plan: Tables) -> Row {
   var first_days = [plan.sentencing; width]
   for id in rules.served {
     for k in 0..width { first_days[k] -= i16(@values[id][k]) }
@@ -179,7 +169,7 @@ fn Batch.first_days(self, rules: Rules, plan: Plan) -> Row {
   first_days
 }
 
-fn Batch.rates(self, rules: Rules, plan: Plan, first_days: Row) -> Rates {
+fn Batch.rates(self, rules: Rules, plan: Tables, first_days: Row) -> Rates {
   zeros: Row = [0; width]
   var rates = Rates { per: 1, earns_from: zeros, daily: zeros, tick: zeros, award: zeros }
   rule = rules.good_time else return rates
@@ -203,7 +193,7 @@ fn Batch.rates(self, rules: Rules, plan: Plan, first_days: Row) -> Rates {
 }
 
 // Returns each lane's last day in custody.
-fn Batch.release_days(self, rules: Rules, plan: Plan) -> Row {
+fn Batch.release_days(self, rules: Rules, plan: Tables) -> Row {
   first_days = @first_days(rules, plan)
   carries_over = @values[offers.credit_carries_over]
   var release = [plan.sentencing; width]
@@ -233,34 +223,48 @@ fn Batch.release_days(self, rules: Rules, plan: Plan) -> Row {
   release
 }
 
-// Fills `out` with the releases of the combinations from `first` on.
-fn walk_job(rules: Rules, plan: Plan, first: Size, edit out: [Delay]) {
+// All that's needed to walk an offer's cells. No release is more than `longest_delay` days away.
+pub type Plan { pub offer: Offer, pub grid: Grid, pub longest_delay: Int, tables: Tables? }
+
+pub fn Plan.new(offer: Offer, timeline: Timeline, take grid: Grid) -> Plan {
+  var end = offer.sentencing + 1
+  for stage in timeline.sequences.flatten() { end = max(end, stage.ends.last) }
+  Plan { offer, grid, longest_delay: end - 1 - offer.sentencing, tables: Tables.of(offer) }
+}
+
+// A rate of good time, as what it adds to the number of a combination.
+pub type Pace { first: Size }
+
+pub fn Plan.pace(self, rate: Size) -> Pace { Pace { first: @grid.rates.choices[rate].first } }
+
+fn Plan.combination(self, pace: Pace, cell: Size) -> Size {
+  pace.first + Place.of(@grid.axes, cell).first
+}
+
+// Fills `out` with the releases of the cells from `first` on. An offer that doesn't fit in lanes is
+// walked plainly.
+pub fn walk<T: Stored>(plan: Plan, pace: Pace, first: Size, edit out: [T]) {
+  tables = plan.tables else {
+    for at, edit cell in out {
+      cell = T.from_delay(plan.offer.plain_release(plan.combination(pace, first + at)))
+    }
+
+    return
+  }
+
+  rules = plan.offer.rules
   var batch = Batch {
     values: List.filled(rules.assumptions.size, [i32(0); width]),
-    postings: List.filled(plan.horizon + days_per_look, [i16(0); width]),
+    postings: List.filled(tables.horizon + days_per_look, [i16(0); width]),
   }
 
   for at in 0..out.size by width {
-    batch.load(rules, first + at)
-    batch.post(rules, plan, 1)
-    days = batch.release_days(rules, plan)
-    batch.post(rules, plan, -1)
-    for k in 0..min(width, out.size - at) { out[at + k] = days[k] - plan.sentencing }
+    batch.load(plan, pace, first + at)
+    batch.post(rules, tables, 1)
+    days = batch.release_days(rules, tables)
+    batch.post(rules, tables, -1)
+    for k in 0..min(width, out.size - at) {
+      out[at + k] = T.from_delay(days[k] - tables.sentencing)
+    }
   }
-}
-
-// The release under each combination, in order. An offer that doesn't fit in lanes is walked
-// plainly.
-pub fn releases(offer: Offer) -> List<Delay> {
-  require offer.can_be_walked()
-  tested claim same as offers.plain_releases
-
-  plan = Plan.of(offer)
-  var all = List.filled(offer.rules.combinations(), Delay(0))
-  all.parallel_chunks(job_size, (first, edit out) => {
-    if plan is some(fitting) { return walk_job(offer.rules, fitting, first, edit out) }
-    for at, edit delay in out { delay = offer.plain_release(first + at) }
-  })
-
-  all
 }

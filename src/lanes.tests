@@ -1,11 +1,33 @@
 import ./case_file
+import ./cells
 import ./model
+
+fn plan_of(offer: Offer) -> Plan {
+  timeline = Timeline.of(offer)
+  checkpoints = timeline.checkpoints(offer)
+  Plan(offer, timeline, Grid.of(offer, 2, checkpoints, checkpoints))
+}
+
+// The release that the lanes give for each combination's cell.
+fn releases(offer: Offer) -> List<Delay> {
+  plan = plan_of(offer)
+  slabs = List.filled_by(plan.grid.rates.size(), rate => {
+    var walked = List.filled(grid.cell_count(plan.grid.axes), Delay(0))
+    walk(plan, plan.pace(rate), 0, edit walked)
+    walked
+  })
+
+  List.filled_by(offer.rules.combinations(), combination => {
+    (rate, cell) = cells.position_of(plan.grid, offer, combination)
+    slabs[rate][cell]
+  })
+}
 
 test "dates match a model with its own calendar" (_seed: u32) {
   made_up = model.any_case()
   trace(made_up.text)
   offer = case_file.parse(made_up.text).offers[0]
-  expect Plan.of(offer) is not none
+  expect plan_of(offer).tables is not none
   dates = releases(offer).map(delay => "{terms.date_of(offer.sentencing + delay)}")
   expect dates == made_up.release_dates()
 }
@@ -14,12 +36,13 @@ fn offer_of(lines: Str) -> Offer {
   case_file.parse("sentencing: 2027-03-01\noffer: A\n{lines.replace("|", "\n")}").offers[0]
 }
 
-test "more combinations than one job holds, ending in a part of a batch" {
+test "more cells than one batch holds, ending in a part of one" {
   offer = offer_of(
     "term a: 20 days|good time: 1 day per 4|served: 0 to 10 days|loss l: 0 to 6 days, on day 3"
       + "|program p: wait 0 to 8 days, takes 2 days, earns 1 to 3 days"
   )
-  expect offer.rules.combinations() > job_size and offer.rules.combinations() % width != 0
+  count = grid.cell_count(plan_of(offer).grid.axes)
+  expect count > width and count % width != 0
   expect releases(offer) == offers.plain_releases(offer)
 }
 
@@ -46,7 +69,7 @@ test "dates match on both sides of each limit of a lane" {
   )
   for number in [fits, too_much] {
     offer = offer_of(lines.replace("N", "{number}"))
-    expect (Plan.of(offer) is not none) == (number == fits)
+    expect (plan_of(offer).tables is not none) == (number == fits)
     expect releases(offer) == offers.plain_releases(offer)
   }
 }
@@ -56,6 +79,6 @@ test "a program or a loss long after release is ignored" {
     "term a: 30 days|program p: wait 28 to 40 or 3000000 days, takes 1 day, earns 9 days"
       + "|loss l: 5 days, on day 29 to 31 or 65566"
   )
-  expect Plan.of(offer) is not none
+  expect plan_of(offer).tables is not none
   expect releases(offer) == offers.plain_releases(offer)
 }

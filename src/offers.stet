@@ -55,6 +55,35 @@ pub fn Rules.rate(self, choose: fn(AssumptionId) -> Count) -> GoodTime {
   GoodTime { days: choose(rule.days), per: rule.per, in_blocks: rule.in_blocks }
 }
 
+// Whether each assumption is in one rule, with its values in order, and the first `shared` of them
+// make up whole rules.
+pub fn Rules.is_well_formed(self, shared: Size) -> Bool {
+  var rules: List<List<AssumptionId>> = [[served_time_earns, credit_carries_over]]
+  if @good_time is some(rule) { rules.push([rule.days]) }
+  for id in @served { rules.push([id]) }
+  for rule in @programs { rules.push([rule.wait, rule.length, rule.credit]) }
+  for rule in @losses { rules.push([rule.credit, rule.day]) }
+
+  rules.flatten().sorted() == List.filled_by(@assumptions.size, id => id)
+    and 2 <= shared <= @assumptions.size
+    and rules.all(ids => ids.all(id => (id < shared) == (ids[0] < shared)))
+    and @assumptions.all(
+      one => one.values.is_sorted() and Set.of(one.values).size == one.values.size
+    )
+    and max(@most(served_time_earns), @most(credit_carries_over)) <= 1
+}
+
+// The rules that are made of the assumptions before `end`.
+pub fn Rules.before(self, end: AssumptionId) -> Rules {
+  Rules {
+    assumptions: @assumptions.first_items(end),
+    served: @served.filter(id => id < end),
+    good_time: if @good_time is some(rule) and rule.days < end { rule } else { none },
+    programs: @programs.filter(rule => rule.credit < end),
+    losses: @losses.filter(rule => rule.credit < end),
+  }
+}
+
 // Combinations are numbered like an odometer, whose fastest wheel is the last assumption. This is
 // the number of combinations of the assumptions from `first` on.
 pub fn Rules.combinations(self, first: AssumptionId = 0) -> Size {

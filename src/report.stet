@@ -3,9 +3,9 @@ import ./calendar { Spacing }
 import ./case_file { Case }
 import ./compare { Comparison }
 import ./findings { Found, Range }
-import ./lanes
 import ./offers { Offer }
 import ./results { Summary }
+import ./survey
 import ./wording
 
 type Walked { offer: read Offer, summary: read Summary }
@@ -133,7 +133,7 @@ fn worked_calendars(walked: Walked, spacing: Spacing) -> Text {
 }
 
 pub fn write(case: Case, spacing: Spacing = :year) -> Text {
-  found = results.of_releases(case, case.offers.map(offer => lanes.releases(offer)))
+  found = survey.run(case)
   all = List.filled_by(case.offers.size, at => Walked {
     offer: case.offers[at],
     summary: found.summaries[at],

@@ -2,7 +2,7 @@
 import ./case_file { Case }
 import ./compare { Comparison, Side }
 import ./findings { Range }
-import ./offers { Delay }
+import ./offers
 import ./swings { Swing }
 
 pub data Summary { range: Range, swings: List<Swing> }
@@ -10,8 +10,11 @@ pub data Summary { range: Range, swings: List<Swing> }
 // There's a summary for each offer, and a comparison for each of `Case.pairs`.
 pub data Results { summaries: List<Summary>, comparisons: List<Comparison> }
 
-// `all` has each offer's release under each combination.
-pub fn of_releases(case: Case, all: [List<Delay>]) -> Results {
+// Walks every combination plainly, and keeps every release. survey.stet has to give the same.
+pub fn plain(case: Case) -> Results {
+  require case.can_be_walked()
+
+  all = case.offers.map(offer => offers.plain_releases(offer))
   sides = List.filled_by(all.size, at => Side {
     releases: all[at],
     block_size: case.offers[at].rules.combinations(case.shared),

@@ -1,0 +1,80 @@
+import sim
+import ./case_file
+
+fn case_of(lines: Str) -> Case {
+  case_file.parse("sentencing: 2027-03-01\n{lines.replace("|", "\n")}")
+}
+
+fn any_values(low: Int, high: Int) -> Text {
+  List.filled_by(sim.one_of([1, 1, 2, 3]), _ => "{low + Sim.below(high - low + 1)}").join(" or ")
+}
+
+fn any_credit() -> Text { "{sim.one_of(["", "0 or "])}{any_values(0, 12)} days" }
+
+fn any_rule() -> Text {
+  sim.one_of([
+    "",
+    "disputed: {Sim.below(9)} days|",
+    "served: {any_values(0, 20)} days|",
+    "program p: wait {any_values(0, 40)} days, takes {any_values(1, 4)} days, earns {any_credit()}|",
+    "loss l: {any_credit()}, on day {any_values(1, 50)}|",
+  ])
+}
+
+fn any_rate() -> Text {
+  "good time: {any_values(0, 6)} days per {1 + Sim.below(9)}{sim.one_of(["", ", in blocks"])}|"
+}
+
+fn any_term(keyword: Str) -> Text {
+  length = sim.one_of(["1 month", "{Sim.below(40)} days"])
+  "{keyword} t: {length}, minimum {sim.one_of([0, 50, 100])}%|"
+}
+
+// Any rule may be shared or an offer's own, and the rate may come before or after the others.
+fn any_case() -> Text {
+  rates_are_shared = Sim.below(3) == 0
+  var lines = "{any_rule()}{if rates_are_shared { any_rate() } else { "" }}{any_rule()}"
+  for number in 0..sim.one_of([1, 2, 2, 3]) {
+    rate = if rates_are_shared or Sim.below(5) == 0 { "" } else { any_rate() }
+    lines += "offer: {number}|{any_rule()}{rate}{sim.one_of(["", any_rule()])}{any_term("term")}"
+    for _ in 0..Sim.below(3) {
+      lines += any_term(sim.one_of(["term", "with", "then", "then"]))
+    }
+  }
+
+  lines
+}
+
+test "the results are the plain version's, down to which combination is shown" (_seed: u32) {
+  lines = any_case()
+  trace(lines)
+  case = case_of(lines)
+  expect run(case) == results.plain(case)
+}
+
+const example: [u8] = embed "../examples/burglary.txt"
+
+test "the example's results are the plain version's" {
+  set_time_limit(120s)
+  case = case_file.parse(example.utf8() else panic("it's text"))
+  expect run(case) == results.plain(case)
+}
+
+test "more cells than one job holds, ending in a part of a batch" {
+  set_time_limit(120s)
+  case = case_of(
+    "served: 0 to 10 days|loss l: 1 to 7 days, on day 3 to 7|offer: A|term a: 20 days"
+      + "|good time: 1 or 2 days per 4|program p: wait 4 to 12 days, takes 2 days, earns 1 to 3 days"
+      + "|offer: B|term b: 16 days"
+  )
+  cells = grid.cell_count(plans_for(case)[0].grid.axes)
+  expect cells > job_size and cells % 64 != 0
+  expect run(case) == results.plain(case)
+}
+
+test "a release on each side of what 16 bits can hold" {
+  days = each(65_536, 65_537)
+  case = case_of("disputed: 3 days|offer: A|term a: {days} days|offer: B|term b: 9 days")
+  expect run(case).summaries[0].range.latest.delay == days - 1
+  expect run(case) == results.plain(case)
+}
