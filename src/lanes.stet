@@ -1,270 +1,302 @@
-// The fast version: each SIMD lane walks one combination, and all the lanes cross off the same
-// calendar day together. A lane follows walk.stet's rules, in 16 bits and with no branches.
+// The fast walk: each SIMD lane steps through one cell, from one posting or end of a term to the
+// next, by walk.stet's rules. The days in between come from the walk that they share (pace.stet).
+//
+// In a lane, day 0 is the day of sentencing. `Plan.fits` makes the wrapping arithmetic exact.
+import cpu/simd
+import cpu/simd512
 import ./credit { GoodTime }
 import ./grid { Grid, Place }
-import ./offers { Delay, Offer, Rules }
+import ./offers { Offer }
+import ./pace { Pace }
 import ./slab { Stored }
-import ./terms { Day }
-import ./timeline { Timeline }
+import ./terms { Day, max_count }
+import ./timeline { Stage, Timeline }
+import ./wheels { Row, Setting, Wheel, width }
 
-// One day's step waits on the day before, so several vectors are kept in flight to fill that wait.
-const width = 64
-
-// How many days are walked between looks at whether every lane has finished.
-const days_per_look = 8
-
-const max_lane_value = 32_767
-const max_horizon = max_lane_value - 2 * days_per_look
-
-type Row = [i16; width]
-
-// In a lane, day 0 is the plan's `origin`, the earliest day on which any combination begins.
-type LaneBounds { minimum_end: i16, full_end: i16 }
-
-// A group's bounds for each day on which it could start. Leap days and month lengths are all in
-// here.
-type GroupTable = List<LaneBounds>
-
-// No term ends after day `horizon`.
-type Tables { origin: Day, sentencing: i16, horizon: Size, sequences: List<List<GroupTable>> }
-
-fn credit_fits(rules: Rules, horizon: Size) -> Bool {
-  var most_earned = rules.programs.sum(program => rules.most(program.credit))
-  if rules.good_time is some(rule) {
-    best = GoodTime { days: rules.most(rule.days), per: rule.per }
-    if best.days > max_lane_value or 2 * best.per > max_lane_value { return false }
-    most_earned += best.after(horizon)
-  }
-
-  max(most_earned, rules.losses.sum(loss => rules.most(loss.credit))) <= max_lane_value
+// A group of terms. Its minimum and its full length are `minimum` and `length` days, and more by
+// the low and high halves of `extra[start - first_start]`, which is empty if they never are.
+type Course {
+  first_start: i32,
+  first_end: i32,
+  last_end: i32,
+  minimum: i32,
+  length: i32,
+  extra: List<i32>,
 }
 
-// Returns none if a day or an amount of credit might not fit in a lane, as with 90 years in
-// custody. That check is what makes the wrapping arithmetic below exact.
-fn Tables.of(offer: Offer) -> Tables? {
-  sentencing = offer.rules.most_days_served()
-  if sentencing > max_horizon { return none }
+fn Course.new(stage: Stage, sentencing: Day) -> Course {
+  first = stage.starts.first
+  minimums = List.filled_by(stage.bounds.size, at => stage.bounds[at].minimum_end - first - at)
+  lengths = List.filled_by(stage.bounds.size, at => stage.bounds[at].full_end - first - at)
+  minimum = minimums.min() else panic("a group has a start")
+  length = lengths.min() else panic("a group has a start")
+  extra = List.filled_by(lengths.size, at => {
+    i32(i16(lengths[at] - length)) << 16 | i32(u16(minimums[at] - minimum))
+  })
 
-  origin = offer.sentencing - sentencing
-  var plan = Tables { origin, sentencing: i16(sentencing), horizon: sentencing, sequences: [] }
-  for sequence in offer.sequences {
-    var tables = List<GroupTable>(), latest_start = sentencing
-    for group in sequence.groups {
-      var table = GroupTable(), latest_end = latest_start
-      for start in 0..=latest_start {
-        bounds = group.bounds(origin + start)
-        latest_end = max(latest_end, bounds.full_end - origin)
-        if latest_end > max_horizon { return none }
-        table.push(LaneBounds {
-          minimum_end: i16(bounds.minimum_end - origin),
-          full_end: i16(bounds.full_end - origin),
-        })
-      }
+  Course {
+    first_start: i32(first - sentencing),
+    first_end: i32(stage.ends.first - sentencing),
+    last_end: i32(stage.ends.last - sentencing),
+    minimum: i32(minimum),
+    length: i32(length),
+    extra: if extra.all(days => days == 0) { [] } else { extra },
+  }
+}
 
-      tables.push(table)
-      latest_start = latest_end
+// All that's needed to walk an offer's cells. No release is more than `longest_delay` days away,
+// and no sequence of terms comes to more than `most_days`. The first `fixed_wheels` of the wheels
+// are the yes-or-no rules and the time served, and the rest are postings, roughly in order.
+pub type Plan {
+  pub offer: Offer,
+  pub grid: Grid,
+  pub longest_delay: Int,
+  most_days: Size,
+  sequences: List<List<Course>>,
+  wheels: List<Wheel>,
+}
+
+const fixed_wheels = 4
+
+pub fn Plan.new(offer: Offer, timeline: Timeline, take grid: Grid) -> Plan {
+  var end = offer.sentencing + 1, most_days: Size = 0
+  for stages in timeline.sequences {
+    for stage in stages { end = max(end, stage.ends.last) }
+    most_days = max(most_days, stages.sum(stage => stage.longest()))
+  }
+
+  var wheels = List<Wheel>(), postings = List<Wheel>()
+  for axis in grid.axes {
+    if axis.kind is :program | :loss {
+      postings.push(Wheel(axis))
+    } else {
+      wheels.push(Wheel(axis))
     }
-
-    plan.sequences.push(tables)
-    plan.horizon = max(plan.horizon, latest_start)
   }
 
-  if credit_fits(offer.rules, plan.horizon) { plan } else { none }
+  postings.sort_by(wheel => wheel.least_value())
+  wheels.append(postings)
+  Plan {
+    offer,
+    grid,
+    longest_delay: end - 1 - offer.sentencing,
+    most_days,
+    sequences: timeline.sequences.map(
+      stages => stages.map(stage => Course(stage, offer.sentencing))
+    ),
+    wheels,
+  }
 }
 
-// Good time without a division. Each earning day gives `daily` days and adds `tick` to a meter, and
-// each time the meter reaches `per`, it gives `award` more.
-type Rates { per: i16, earns_from: Row, daily: Row, tick: Row, award: Row }
+// Credit in the millions of years wouldn't fit in a lane, and losses in the tens of thousands would
+// need too large a Pace. No day is further from sentencing than twice the calendar's length.
+fn Plan.fits(self, rate: GoodTime) -> Bool {
+  rules = @offer.rules
+  most_earned = rate.after(@most_days) + rules.programs.sum(program => rules.most(program.credit))
+  most_earned <= 1 << 30 and rules.most_lost() <= max_count
+}
 
-// Where each lane's meter stands on the morning of `day`.
-fn Rates.meters(self, day: i16) -> Row {
-  var meters: Row = [0; width]
+// One rate of good time. `first` is what it adds to the number of a combination.
+pub type Rate { first: Size, pace: Pace? }
+
+pub fn Plan.rate(self, position: Size) -> Rate {
+  choice = @grid.rates.choices[position]
+  rate = @offer.rules.rate(_ => choice.value)
+  if not @fits(rate) { return Rate { first: choice.first, pace: none } }
+  Rate { first: choice.first, pace: Pace(rate, @most_days, @most_days + @offer.rules.most_lost()) }
+}
+
+inline fn any_lane(test: fn(Size) -> Bool) -> Bool {
+  var found: i32 = 0
   for k in 0..width {
-    meters[k] = i16(u32(max(day - @earns_from[k], 0)) * u32(@tick[k]) % u32(@per))
+    found |= if test(k) { -1 } else { 0 }
   }
 
-  meters
+  found != 0
 }
 
-type Ledgers { today: Row, in_hand: Row }
+inline fn look_up(table: [i32], at: Row) -> Row {
+  if any_lane(k => u32.wrap(at[k]) >= u32(table.size)) { panic("a lane has left its table") }
 
-// Walks each lane from its own `today` until its group of terms has ended. `postings` has a row for
-// each day, with the program credit that each lane gains then, less what it stands to lose.
-simd fn serve_group(
-  edit ledgers: Ledgers,
-  minimum_end: Row,
-  full_end: Row,
-  rates: Rates,
-  postings: [Row],
-) {
-  var today = ledgers.today, in_hand = ledgers.in_hand
-  var day = today[0]
-  for k in 0..width { day = min(day, today[k]) }
+  last = i32(table.size - 1)
+  var found: Row = [0; width]
+  for k in 0..width { found[k] = table[Int(min(max(at[k], 0), last))] }
+  found
+}
 
-  var meter = rates.meters(day)
-  loop {
-    for posted in postings[Int(day)..Int(day) + days_per_look] {
+// Puts each lane's postings in the order of their turns.
+inline fn sort_postings(dealt: [Setting], edit sorted: [Setting]) {
+  for count, posting in dealt {
+    var turn = posting.value, credit = posting.credit, at = count
+    while at > 0 {
+      before = sorted[at - 1]
+      if not any_lane(k => before.value[k] > turn[k]) { break }
+
+      var later = Setting {}
       for k in 0..width {
-        // The meter runs even in a lane that isn't serving, so that it never waits on `in_hand`.
-        earns = day >= rates.earns_from[k]
-        filled = meter[k] +% if earns { rates.tick[k] } else { 0 }
-        is_due = filled >= rates.per
-        meter[k] = filled -% if is_due { rates.per } else { 0 }
-        daily = if earns { rates.daily[k] } else { 0 }
-        change = posted[k] +% daily +% if is_due { rates.award[k] } else { 0 }
-
-        // A lane that's ahead of `day` hasn't started yet, and one that's behind it has finished.
-        owes = (day < minimum_end[k]) | (in_hand[k] < full_end[k] -% day)
-        serves = (today[k] == day) & owes
-        in_hand[k] = max(in_hand[k] +% if serves { change } else { 0 }, 0)
-        today[k] = today[k] +% if serves { 1 } else { 0 }
+        swaps = before.value[k] > turn[k]
+        later.value[k] = max(before.value[k], turn[k])
+        later.credit[k] = if swaps { before.credit[k] } else { credit[k] }
+        turn[k] = min(before.value[k], turn[k])
+        credit[k] = if swaps { credit[k] } else { before.credit[k] }
       }
 
-      day = day +% 1
+      sorted[at] = later
+      at -= 1
     }
 
-    var furthest: i16 = 0
-    for k in 0..width { furthest = max(furthest, today[k]) }
-    if furthest < day { break }
+    sorted[at] = Setting { value: turn, credit }
   }
-
-  ledgers = Ledgers { today, in_hand }
 }
 
-// The combinations that are in the lanes now. `values` has a row for each assumption.
-type Batch { values: List<[i32; width]>, postings: List<Row> }
+// Each lane's account on the morning of `today`. Good time is counted from `since`, and the terms
+// so far are paid for once the days from then, with their good time, come to `owed`. So a program's
+// credit is taken off what's owed, and a loss is added to it.
+type Ledgers { today: Row, since: Row, owed: Row }
 
-// Lanes past the last cell start over from the first, and their results aren't kept.
-fn Batch.load(edit self, plan: Plan, pace: Pace, first: Size) {
+// When each lane would be done, if nothing more were posted, and it had to stay until `earliest`.
+inline fn Ledgers.ends(self, pace: Pace, earliest: Row) -> Row {
+  var owed: Row = [0; width]
+  for k in 0..width { owed[k] = max(@owed[k], 0) }
+
+  var ends = look_up(pace.days_to_pay, owed)
   for k in 0..width {
-    for id, value in plan.offer.rules.values_at(plan.combination(pace, first + k)) {
-      @values[id][k] = i32(value)
-    }
+    ends[k] = max(@since[k] +% ends[k] +% min(@owed[k], 0), earliest[k])
   }
+
+  ends
 }
 
-// Writes the batch's programs and losses into `postings`, or with a `sign` of -1, takes them out.
-fn Batch.post(edit self, rules: Rules, plan: Tables, sign: i32) {
-  for program in rules.programs {
-    for k in 0..width {
-      day = Int(plan.sentencing) + @values[program.wait][k] + @values[program.length][k] - 1
-      if day < plan.horizon { @postings[day][k] += i16(sign * @values[program.credit][k]) }
-    }
+// Walks each lane from its own `today` until its group of terms has ended.
+inline fn Ledgers.serve(edit self, course: Course, postings: [Setting], pace: Pace) {
+  var extra: Row = [0; width]
+  if not course.extra.is_empty() {
+    for k in 0..width { extra[k] = @today[k] -% course.first_start }
+    extra = look_up(course.extra, extra)
   }
 
-  for loss in rules.losses {
-    for k in 0..width {
-      day = Int(plan.sentencing) + @values[loss.day][k] - 1
-      if day < plan.horizon { @postings[day][k] -= i16(sign * @values[loss.credit][k]) }
-    }
-  }
-}
-
-fn Batch.first_days(self, rules: Rules, plan: Tables) -> Row {
-  var first_days = [plan.sentencing; width]
-  for id in rules.served {
-    for k in 0..width { first_days[k] -= i16(@values[id][k]) }
-  }
-
-  first_days
-}
-
-fn Batch.rates(self, rules: Rules, plan: Tables, first_days: Row) -> Rates {
-  zeros: Row = [0; width]
-  var rates = Rates { per: 1, earns_from: zeros, daily: zeros, tick: zeros, award: zeros }
-  rule = rules.good_time else return rates
-  rates.per = i16(rule.per)
+  var earliest: Row = [0; width], full_term: Row = [0; width]
   for k in 0..width {
-    days = i16(@values[rule.days][k])
-    rates.earns_from[k] = if @values[offers.served_time_earns][k] == 1 {
-      first_days[k]
-    } else {
-      plan.sentencing
-    }
-
-    (rates.daily[k], rates.tick[k], rates.award[k]) = if rule.in_blocks {
-      (0, 1, days)
-    } else {
-      (days / rates.per, days % rates.per, 1)
-    }
+    length = course.length +% (extra[k] >> 16)
+    earliest[k] = max(@today[k] +% course.minimum +% (extra[k] & 0xffff), course.first_end)
+    full_term[k] = @today[k] +% length -% @since[k]
+    @owed[k] = @owed[k] +% length
   }
 
-  rates
+  var ends = earliest, knows_ends = false
+  for posting in postings {
+    // A posting that an earlier group took is given a morning that never comes.
+    var morning: Row = [0; width]
+    for k in 0..width {
+      morning[k] = if posting.value[k] >> 1 > @today[k] {
+        posting.value[k] >> 1
+      } else {
+        wheels.no_turn
+      }
+    }
+
+    if not any_lane(k => morning[k] <= course.last_end) { continue }
+    if not knows_ends
+        and any_lane(k => (morning[k] > earliest[k]) & (morning[k] <= course.last_end)) {
+      (ends, knows_ends) = (@ends(pace, earliest), true)
+    }
+
+    if not any_lane(k => morning[k] <= ends[k]) { continue }
+    for k in 0..width {
+      @owed[k] = @owed[k] -% if morning[k] <= ends[k] { posting.credit[k] } else { 0 }
+    }
+
+    // Only credit in hand can be lost, so the most that can be owed is the full term, and the good
+    // time that has been earned so far.
+    if any_lane(k => (morning[k] <= ends[k]) & (posting.credit[k] < 0)) {
+      var days: Row = [0; width]
+      for k in 0..width {
+        days[k] = if morning[k] <= ends[k] { morning[k] -% @since[k] } else { 0 }
+      }
+
+      earned = look_up(pace.earned, days)
+      for k in 0..width {
+        @owed[k] = if morning[k] <= ends[k] {
+          min(@owed[k], full_term[k] +% earned[k])
+        } else {
+          @owed[k]
+        }
+      }
+    }
+
+    for k in 0..width {
+      earliest[k] = if morning[k] <= ends[k] { max(earliest[k], morning[k]) } else { earliest[k] }
+    }
+
+    (ends, knows_ends) = (earliest, false)
+  }
+
+  @today = if knows_ends { ends } else { @ends(pace, earliest) }
 }
 
 // Returns each lane's last day in custody.
-fn Batch.release_days(self, rules: Rules, plan: Tables) -> Row {
-  first_days = @first_days(rules, plan)
-  carries_over = @values[offers.credit_carries_over]
-  var release = [plan.sentencing; width]
-  for tables in plan.sequences {
-    var ledgers = Ledgers { today: first_days, in_hand: [0; width] }
-    var rates = @rates(rules, plan, first_days)
-    for table in tables {
-      var minimum_end: Row = [0; width], full_end: Row = [0; width]
-      for k in 0..width {
-        bounds = table[Int(ledgers.today[k])]
-        (minimum_end[k], full_end[k]) = (bounds.minimum_end, bounds.full_end)
-      }
+inline fn release_days(plan: Plan, pace: Pace, fixed: [Setting], postings: [Setting]) -> Row {
+  [earns, carries_over, shared_days, own_days] = fixed else panic("there are four fixed wheels")
+  var release: Row = [0; width]
+  for courses in plan.sequences {
+    var ledgers = Ledgers { today: [0; width], since: [0; width], owed: [0; width] }
+    for k in 0..width {
+      ledgers.today[k] = 0 -% shared_days.value[k] -% own_days.value[k]
+      ledgers.since[k] = if earns.value[k] == 1 { ledgers.today[k] } else { 0 }
+      ledgers.owed[k] = ledgers.today[k] -% ledgers.since[k]
+    }
 
-      serve_group(edit ledgers, minimum_end, full_end, rates, @postings)
+    for course in courses {
+      ledgers.serve(course, postings, pace)
       for k in 0..width {
-        credit_left = ledgers.in_hand[k] -% (full_end[k] -% ledgers.today[k])
-        ledgers.in_hand[k] = if carries_over[k] == 1 { credit_left } else { 0 }
-        if carries_over[k] != 1 {
-          rates.earns_from[k] = max(rates.earns_from[k], ledgers.today[k])
+        restarts = carries_over.value[k] != 1
+        ledgers.since[k] = if restarts {
+          max(ledgers.since[k], ledgers.today[k])
+        } else {
+          ledgers.since[k]
         }
 
-        release[k] = max(release[k], ledgers.today[k] -% 1)
+        ledgers.owed[k] = if restarts {
+          ledgers.today[k] -% ledgers.since[k]
+        } else {
+          ledgers.owed[k]
+        }
       }
     }
+
+    for k in 0..width { release[k] = max(release[k], ledgers.today[k] -% 1) }
   }
 
   release
 }
 
-// All that's needed to walk an offer's cells. No release is more than `longest_delay` days away.
-pub type Plan { pub offer: Offer, pub grid: Grid, pub longest_delay: Int, tables: Tables? }
-
-pub fn Plan.new(offer: Offer, timeline: Timeline, take grid: Grid) -> Plan {
-  var end = offer.sentencing + 1
-  for stage in timeline.sequences.flatten() { end = max(end, stage.ends.last) }
-  Plan { offer, grid, longest_delay: end - 1 - offer.sentencing, tables: Tables.of(offer) }
-}
-
-// A rate of good time, as what it adds to the number of a combination.
-pub type Pace { first: Size }
-
-pub fn Plan.pace(self, rate: Size) -> Pace { Pace { first: @grid.rates.choices[rate].first } }
-
-fn Plan.combination(self, pace: Pace, cell: Size) -> Size {
-  pace.first + Place.of(@grid.axes, cell).first
-}
-
-// Fills `out` with the releases of the cells from `first` on. An offer that doesn't fit in lanes is
-// walked plainly.
-pub fn walk<T: Stored>(plan: Plan, pace: Pace, first: Size, edit out: [T]) {
-  tables = plan.tables else {
-    for at, edit cell in out {
-      cell = T.from_delay(plan.offer.plain_release(plan.combination(pace, first + at)))
-    }
-
-    return
-  }
-
-  rules = plan.offer.rules
-  var batch = Batch {
-    values: List.filled(rules.assumptions.size, [i32(0); width]),
-    postings: List.filled(tables.horizon + days_per_look, [i16(0); width]),
-  }
-
+simd fn walk_lanes<T: Stored + Plain>(plan: Plan, pace: Pace, first: Size, edit out: [T]) {
+  simd.enable_gathers()
+  simd512.enable()
+  var cursors = plan.wheels.map(wheel => wheel.cursor(first))
+  var dealt = List.filled(plan.wheels.size, Setting {})
+  var postings = List.filled(plan.wheels.size - fixed_wheels, Setting {})
   for at in 0..out.size by width {
-    batch.load(plan, pace, first + at)
-    batch.post(rules, tables, 1)
-    days = batch.release_days(rules, tables)
-    batch.post(rules, tables, -1)
-    for k in 0..min(width, out.size - at) {
-      out[at + k] = T.from_delay(days[k] - tables.sentencing)
+    for number, wheel in plan.wheels { wheel.deal(edit cursors[number], edit dealt[number]) }
+    sort_postings(dealt[fixed_wheels..], edit postings)
+    days = release_days(plan, pace, dealt[..fixed_wheels], postings)
+
+    var stored = [T.from_delay(0); width]
+    for k in 0..width { stored[k] = T.from_delay(days[k]) }
+    if at + width <= out.size {
+      for k in 0..width { out[at + k] = stored[k] }
+    } else {
+      for k in 0..out.size - at { out[at + k] = stored[k] }
     }
+  }
+}
+
+// Fills `out` with the releases of the cells from `first` on. A rate that doesn't fit in lanes is
+// walked plainly.
+pub fn walk<T: Stored + Plain>(plan: Plan, rate: Rate, first: Size, edit out: [T]) {
+  if rate.pace is some(pace) { return walk_lanes(plan, pace, first, edit out) }
+  for at, edit cell in out {
+    combination = rate.first + Place.of(plan.grid.axes, first + at).first
+    cell = T.from_delay(plan.offer.plain_release(combination))
   }
 }

@@ -1,6 +1,7 @@
 import ./case_file
 import ./cells
 import ./model
+import ./offers { Delay }
 
 fn plan_of(offer: Offer) -> Plan {
   timeline = Timeline.of(offer)
@@ -8,12 +9,14 @@ fn plan_of(offer: Offer) -> Plan {
   Plan(offer, timeline, Grid.of(offer, 2, checkpoints, checkpoints))
 }
 
+fn fits_in_lanes(offer: Offer) -> Bool { plan_of(offer).rate(0).pace is not none }
+
 // The release that the lanes give for each combination's cell.
 fn releases(offer: Offer) -> List<Delay> {
   plan = plan_of(offer)
   slabs = List.filled_by(plan.grid.rates.size(), rate => {
     var walked = List.filled(grid.cell_count(plan.grid.axes), Delay(0))
-    walk(plan, plan.pace(rate), 0, edit walked)
+    walk(plan, plan.rate(rate), 0, edit walked)
     walked
   })
 
@@ -27,7 +30,7 @@ test "dates match a model with its own calendar" (_seed: u32) {
   made_up = model.any_case()
   trace(made_up.text)
   offer = case_file.parse(made_up.text).offers[0]
-  expect plan_of(offer).tables is not none
+  expect fits_in_lanes(offer)
   dates = releases(offer).map(delay => "{terms.date_of(offer.sentencing + delay)}")
   expect dates == made_up.release_dates()
 }
@@ -46,8 +49,8 @@ test "more cells than one batch holds, ending in a part of one" {
   expect releases(offer) == offers.plain_releases(offer)
 }
 
-test "dates match on both sides of each limit of a lane" {
-  (fits, too_much, lines) = each(
+test "dates match on both sides of what 16 bits can hold" {
+  (low, high, lines) = each(
     (32_751, 32_752, "term a: N days"),
     (32_750, 32_751, "served: 0 or N days|term a: 1 day"),
     (32_751, 32_752, "served: N days|term a: 0 days"),
@@ -67,9 +70,29 @@ test "dates match on both sides of each limit of a lane" {
         + "|loss m: 1 day, on day 9",
     ),
   )
-  for number in [fits, too_much] {
+  for number in [low, high] {
     offer = offer_of(lines.replace("N", "{number}"))
-    expect (plan_of(offer).tables is not none) == (number == fits)
+    expect fits_in_lanes(offer)
+    expect releases(offer) == offers.plain_releases(offer)
+  }
+}
+
+test "dates match on both sides of each limit of a lane" {
+  (fits, lines) = each(
+    (1_048_576, "term a: 1023 days, minimum 100%|then b: 1 day|good time: N days per 1"),
+    (
+      3_652_424,
+      "term a: 99 days|good time: 1 day per 1|loss l: N days, on day 9|loss m: 1 day, on day 9",
+    ),
+    (
+      3_652_424,
+      "term a: 99 days, minimum 50%|good time: 80000 days per 1|loss l: N days, on day 45 to 51"
+        + "|loss m: 1 day, on day 9",
+    ),
+  )
+  for number in [fits, fits + 1] {
+    offer = offer_of(lines.replace("N", "{number}"))
+    expect fits_in_lanes(offer) == (number == fits)
     expect releases(offer) == offers.plain_releases(offer)
   }
 }
@@ -79,6 +102,6 @@ test "a program or a loss long after release is ignored" {
     "term a: 30 days|program p: wait 28 to 40 or 3000000 days, takes 1 day, earns 9 days"
       + "|loss l: 5 days, on day 29 to 31 or 65566"
   )
-  expect plan_of(offer).tables is not none
+  expect fits_in_lanes(offer)
   expect releases(offer) == offers.plain_releases(offer)
 }

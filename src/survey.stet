@@ -33,18 +33,18 @@ simd fn take_in<T: Ordered + Plain>(edit earliest: [T], edit latest: [T], cells:
 // Walks every cell at one rate, and widens each cell's span over the rates so far.
 fn walk_slab<T: Stored + Ordered + Plain>(
   plan: Plan,
-  rate: Size,
+  position: Size,
   edit cells: [T],
   edit earliest: [T],
   edit latest: [T],
 ) {
-  pace = plan.pace(rate)
+  rate = plan.rate(position)
   parallel.each_index(cells.size.ceil_div(job_size), job => {
     edit walked = cells.chunk_up_to(job, job_size)
     edit low = earliest.chunk_up_to(job, job_size)
     edit high = latest.chunk_up_to(job, job_size)
-    lanes.walk(plan, pace, job * job_size, edit walked)
-    if rate == 0 {
+    lanes.walk(plan, rate, job * job_size, edit walked)
+    if position == 0 {
       low.copy_from(walked)
       high.copy_from(walked)
     } else {
@@ -54,10 +54,10 @@ fn walk_slab<T: Stored + Ordered + Plain>(
 }
 
 // Walks the cells from `first` on.
-fn walk_cells<T: Stored + Plain>(plan: Plan, pace: lanes.Pace, first: Size, edit cells: [T]) {
+fn walk_cells<T: Stored + Plain>(plan: Plan, rate: lanes.Rate, first: Size, edit cells: [T]) {
   cells.parallel_chunks(
     job_size,
-    (at, edit walked) => lanes.walk(plan, pace, first + at, edit walked),
+    (at, edit walked) => lanes.walk(plan, rate, first + at, edit walked),
   )
 }
 
@@ -104,7 +104,7 @@ fn Survey.of<T: Stored + Ordered + Plain>(plan: Plan) -> Survey<T> {
     if rates.size() > 1 {
       walk_slab(plan, rate, edit cells, edit over_rates.earliest, edit over_rates.latest)
     } else {
-      walk_cells(plan, plan.pace(rate), 0, edit cells)
+      walk_cells(plan, plan.rate(rate), 0, edit cells)
     }
 
     slab.add_gaps(edit gaps, cells, axes)
@@ -175,13 +175,13 @@ fn Survey.ranges<T: Stored + Ordered + Plain>(
 
   block_axes = plan.grid.block_axes()
   var cells = zeros<T>(grid.cell_count(plan.grid.own_axes()))
-  for rate, choice in rates.choices {
-    blocks = wanted.filter(block => not rates_are_shared or block / per_rate == rate)
+  for position, choice in rates.choices {
+    blocks = wanted.filter(block => not rates_are_shared or block / per_rate == position)
     if blocks.is_empty() { continue }
 
-    pace = plan.pace(rate)
+    rate = plan.rate(position)
     for block in blocks {
-      walk_cells(plan, pace, block % per_rate * cells.size, edit cells)
+      walk_cells(plan, rate, block % per_rate * cells.size, edit cells)
       offset = Place.of(block_axes, block).first + if rates_are_shared { 0 } else { choice.first }
       edit range = ranges.get(block) else panic("each wanted block has a range")
       look_for(edit range.earliest, cells, plan.grid, offset)

@@ -10,6 +10,13 @@ pub data Window { first: Day, last: Day }
 // lengths are all in there. It never ends outside `ends`, though it may not reach the edges.
 pub data Stage { starts: Window, bounds: List<Bounds>, ends: Window }
 
+// The most days that the group can run with no credit.
+pub fn Stage.longest(self) -> Int {
+  var most = 0
+  for at, bounds in @bounds { most = max(most, bounds.full_end - (@starts.first + at)) }
+  most
+}
+
 pub data Timeline { sequences: List<List<Stage>> }
 
 // The first day in the window that passes, or else the last. Once one passes, all later ones must.
