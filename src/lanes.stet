@@ -2,6 +2,7 @@
 // next, by walk.stet's rules. The days in between come from the walk that they share (pace.stet).
 //
 // In a lane, day 0 is the day of sentencing. `Plan.fits` makes the wrapping arithmetic exact.
+import masks
 import cpu/simd
 import cpu/simd512
 import ./credit { GoodTime }
@@ -106,21 +107,11 @@ pub fn Plan.rate(self, position: Size) -> Rate {
   Rate { first: choice.first, pace: Pace(rate, @most_days, @most_days + @offer.rules.most_lost()) }
 }
 
-inline fn any_lane(test: fn(Size) -> Bool) -> Bool {
-  var found: i32 = 0
-  for k in 0..width {
-    found |= if test(k) { -1 } else { 0 }
-  }
-
-  found != 0
-}
+inline fn any_lane(test: fn(Size) -> Bool) -> Bool { masks.bitmask_x64(k => test(k)) != 0 }
 
 inline fn look_up(table: [i32], at: Row) -> Row {
-  if any_lane(k => u32.wrap(at[k]) >= u32(table.size)) { panic("a lane has left its table") }
-
-  last = i32(table.size - 1)
   var found: Row = [0; width]
-  for k in 0..width { found[k] = table[Int(min(max(at[k], 0), last))] }
+  for k in 0..width { found[k] = table[Int(at[k])] }
   found
 }
 
