@@ -23,6 +23,12 @@ pub data Axis { kind: Kind, choices: List<Choice>, sweeps: List<Sweep>, run: Siz
 
 pub fn Axis.size(self) -> Size { @choices.size }
 
+// The choice that stands for one from another grid's axis, for the same assumptions.
+pub fn Axis.position_of(self, other: Choice) -> Size {
+  @choices.partition_point(choice => (choice.credit, choice.value) <= (other.credit, other.value))
+    - 1
+}
+
 // The first `shared` axes are those of the assumptions that all offers share.
 pub data Grid { rates: Axis, rates_are_shared: Bool, axes: List<Axis>, shared: Size }
 
