@@ -13,7 +13,6 @@ test "the combinations in a cell have one date, and the cell knows the first" (_
   trace(made_up.text)
   offer = case_file.parse(made_up.text).offers[0]
   grid = grid_of(offer)
-  rate = (offer.rules.good_time else panic("the model has good time")).days
   releases = offers.plain_releases(offer)
 
   var firsts = Map<(Size, Size), Size>()
@@ -22,9 +21,9 @@ test "the combinations in a cell have one date, and the cell knows the first" (_
     expect release == releases[firsts.get_or_insert(key, combination)]
   }
 
-  expect firsts.size == cell_count(grid.axes) * offer.rules.assumptions[rate].values.size
-  for (position, cell), first in firsts {
-    expect first == Place.of(grid.axes, cell).first + position * offer.rules.combinations(rate + 1)
+  expect firsts.size == cell_count(grid.footings) * cell_count(grid.axes)
+  for (footing, cell), first in firsts {
+    expect first == Place.of(grid.footings, footing).first + Place.of(grid.axes, cell).first
   }
 }
 

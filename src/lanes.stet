@@ -11,8 +11,11 @@ import ./offers { Offer }
 import ./pace { Pace }
 import ./slab { Stored }
 import ./terms { Day, max_count }
-import ./timeline { Stage, Timeline }
+import ./timeline { Stage, Timeline, Window }
 import ./wheels { Row, Setting, Wheel, width }
+
+// The cells that a core takes at a time.
+pub const job_size = 8192
 
 // A group of terms. Its minimum and its full length are `minimum` and `length` days, and more by
 // the low and high halves of `extra[start - first_start]`, which is empty if they never are.
@@ -46,10 +49,12 @@ fn Course.new(stage: Stage, sentencing: Day) -> Course {
 }
 
 // All that's needed to walk an offer's cells. No release is more than `longest_delay` days away,
-// and no sequence of terms comes to more than `most_days`. The first `fixed_wheels` of the wheels
-// are the yes-or-no rules and the time served, and the rest are postings, roughly in order.
+// and no sequence of terms comes to more than `most_days`. The first two wheels are the time served
+// that's shared and the offer's own, and the rest are postings, roughly in order.
 pub type Plan {
   pub offer: Offer,
+  shared: Size,
+  timeline: Timeline,
   pub grid: Grid,
   pub longest_delay: Int,
   most_days: Size,
@@ -57,9 +62,14 @@ pub type Plan {
   wheels: List<Wheel>,
 }
 
-const fixed_wheels = 4
-
-pub fn Plan.new(offer: Offer, timeline: Timeline, take grid: Grid) -> Plan {
+// The first `shared` assumptions are merged by the checkpoints of `every_offer`.
+pub fn Plan.new(
+  take offer: Offer,
+  shared: Size,
+  take timeline: Timeline,
+  every_offer: [Window],
+) -> Plan {
+  grid = Grid.of(offer, shared, every_offer, timeline.checkpoints(offer))
   var end = offer.sentencing + 1, most_days: Size = 0
   for stages in timeline.sequences {
     for stage in stages { end = max(end, stage.ends.last) }
@@ -77,16 +87,27 @@ pub fn Plan.new(offer: Offer, timeline: Timeline, take grid: Grid) -> Plan {
 
   postings.sort_by(wheel => wheel.least_value())
   wheels.append(postings)
+  sentencing = offer.sentencing
+  sequences = timeline.sequences.map(stages => stages.map(stage => Course(stage, sentencing)))
   Plan {
     offer,
+    shared,
+    timeline,
     grid,
-    longest_delay: end - 1 - offer.sentencing,
+    longest_delay: end - 1 - sentencing,
     most_days,
-    sequences: timeline.sequences.map(
-      stages => stages.map(stage => Course(stage, offer.sentencing))
-    ),
+    sequences,
     wheels,
   }
+}
+
+// The plan for one footing alone. Its windows are narrower, so more of its combinations merge.
+pub fn Plan.narrowed(self, footing: Size) -> Plan {
+  settled = @grid.footings.flat_map(axis => axis.sweeps.map(sweep => sweep.id))
+  offer = @offer.settled(settled, Place.of(@grid.footings, footing).first)
+  timeline = @timeline.narrowed(offer)
+  checkpoints = timeline.checkpoints(offer)
+  Plan(offer, @shared, timeline, checkpoints)
 }
 
 // Credit in the millions of years wouldn't fit in a lane, and losses in the tens of thousands would
@@ -97,14 +118,28 @@ fn Plan.fits(self, rate: GoodTime) -> Bool {
   most_earned <= 1 << 30 and rules.most_lost() <= max_count
 }
 
-// One rate of good time. `first` is what it adds to the number of a combination.
-pub type Rate { first: Size, pace: Pace? }
+// `first` is what the footing adds to the number of a combination.
+pub type Footing {
+  pub readonly first: Size,
+  served_time_earns: Bool,
+  credit_carries_over: Bool,
+  pace: Pace?,
+}
 
-pub fn Plan.rate(self, position: Size) -> Rate {
-  choice = @grid.rates.choices[position]
-  rate = @offer.rules.rate(_ => choice.value)
-  if not @fits(rate) { return Rate { first: choice.first, pace: none } }
-  Rate { first: choice.first, pace: Pace(rate, @most_days, @most_days + @offer.rules.most_lost()) }
+pub fn Plan.footing(self, number: Size) -> Footing {
+  first = Place.of(@grid.footings, number).first
+  values = @offer.rules.values_at(first)
+  rate = @offer.rules.rate(id => values[id])
+  Footing {
+    first,
+    served_time_earns: values[offers.served_time_earns] == 1,
+    credit_carries_over: values[offers.credit_carries_over] == 1,
+    pace: if @fits(rate) {
+      Pace(rate, @most_days, @most_days + @offer.rules.most_lost())
+    } else {
+      none
+    },
+  }
 }
 
 inline fn any_lane(test: fn(Size) -> Bool) -> Bool { masks.bitmask_x64(k => test(k)) != 0 }
@@ -226,32 +261,31 @@ inline fn Ledgers.serve(edit self, course: Course, postings: [Setting], pace: Pa
 }
 
 // Returns each lane's last day in custody.
-inline fn release_days(plan: Plan, pace: Pace, fixed: [Setting], postings: [Setting]) -> Row {
-  [earns, carries_over, shared_days, own_days] = fixed else panic("there are four fixed wheels")
-  var release: Row = [0; width]
+inline fn release_days(
+  plan: Plan,
+  footing: Footing,
+  pace: Pace,
+  served: [Setting],
+  postings: [Setting],
+) -> Row {
+  var first_days: Row = [0; width], release: Row = [0; width]
+  for k in 0..width {
+    first_days[k] = 0 -% served[0].value[k] -% served[1].value[k]
+  }
+
   for courses in plan.sequences {
-    var ledgers = Ledgers { today: [0; width], since: [0; width], owed: [0; width] }
-    for k in 0..width {
-      ledgers.today[k] = 0 -% shared_days.value[k] -% own_days.value[k]
-      ledgers.since[k] = if earns.value[k] == 1 { ledgers.today[k] } else { 0 }
-      ledgers.owed[k] = ledgers.today[k] -% ledgers.since[k]
+    var ledgers = if footing.served_time_earns {
+      Ledgers { today: first_days, since: first_days, owed: [0; width] }
+    } else {
+      Ledgers { today: first_days, since: [0; width], owed: first_days }
     }
 
     for course in courses {
       ledgers.serve(course, postings, pace)
+      if footing.credit_carries_over { continue }
       for k in 0..width {
-        restarts = carries_over.value[k] != 1
-        ledgers.since[k] = if restarts {
-          max(ledgers.since[k], ledgers.today[k])
-        } else {
-          ledgers.since[k]
-        }
-
-        ledgers.owed[k] = if restarts {
-          ledgers.today[k] -% ledgers.since[k]
-        } else {
-          ledgers.owed[k]
-        }
+        ledgers.since[k] = max(ledgers.since[k], ledgers.today[k])
+        ledgers.owed[k] = ledgers.today[k] -% ledgers.since[k]
       }
     }
 
@@ -261,16 +295,22 @@ inline fn release_days(plan: Plan, pace: Pace, fixed: [Setting], postings: [Sett
   release
 }
 
-simd fn walk_lanes<T: Stored + Plain>(plan: Plan, pace: Pace, first: Size, edit out: [T]) {
+simd fn walk_lanes<T: Stored + Plain>(
+  plan: Plan,
+  footing: Footing,
+  pace: Pace,
+  first: Size,
+  edit out: [T],
+) {
   simd.enable_gathers()
   simd512.enable()
   var cursors = plan.wheels.map(wheel => wheel.cursor(first))
   var dealt = List.filled(plan.wheels.size, Setting {})
-  var postings = List.filled(plan.wheels.size - fixed_wheels, Setting {})
+  var postings = List.filled(plan.wheels.size - 2, Setting {})
   for at in 0..out.size by width {
     for number, wheel in plan.wheels { wheel.deal(edit cursors[number], edit dealt[number]) }
-    sort_postings(dealt[fixed_wheels..], edit postings)
-    days = release_days(plan, pace, dealt[..fixed_wheels], postings)
+    sort_postings(dealt[2..], edit postings)
+    days = release_days(plan, footing, pace, dealt[..2], postings)
 
     var stored = [T.from_delay(0); width]
     for k in 0..width { stored[k] = T.from_delay(days[k]) }
@@ -282,12 +322,17 @@ simd fn walk_lanes<T: Stored + Plain>(plan: Plan, pace: Pace, first: Size, edit 
   }
 }
 
-// Fills `out` with the releases of the cells from `first` on. A rate that doesn't fit in lanes is
-// walked plainly.
-pub fn walk<T: Stored + Plain>(plan: Plan, rate: Rate, first: Size, edit out: [T]) {
-  if rate.pace is some(pace) { return walk_lanes(plan, pace, first, edit out) }
-  for at, edit cell in out {
-    combination = rate.first + Place.of(plan.grid.axes, first + at).first
-    cell = T.from_delay(plan.offer.plain_release(combination))
-  }
+// Fills `out` with the releases of the cells from `first` on. A footing that doesn't fit in lanes
+// is walked plainly.
+pub fn walk<T: Stored + Plain>(plan: Plan, footing: Footing, first: Size, edit out: [T]) {
+  out.parallel_chunks(job_size, (start, edit cells) => {
+    if footing.pace is some(pace) {
+      return walk_lanes(plan, footing, pace, first + start, edit cells)
+    }
+
+    for at, edit cell in cells {
+      combination = footing.first + Place.of(plan.grid.axes, first + start + at).first
+      cell = T.from_delay(plan.offer.plain_release(combination))
+    }
+  })
 }

@@ -6,23 +6,23 @@ import ./offers { Delay }
 fn plan_of(offer: Offer) -> Plan {
   timeline = Timeline.of(offer)
   checkpoints = timeline.checkpoints(offer)
-  Plan(offer, timeline, Grid.of(offer, 2, checkpoints, checkpoints))
+  Plan(offer, 2, timeline, checkpoints)
 }
 
-fn fits_in_lanes(offer: Offer) -> Bool { plan_of(offer).rate(0).pace is not none }
+fn fits_in_lanes(offer: Offer) -> Bool { plan_of(offer).footing(0).pace is not none }
 
 // The release that the lanes give for each combination's cell.
 fn releases(offer: Offer) -> List<Delay> {
   plan = plan_of(offer)
-  slabs = List.filled_by(plan.grid.rates.size(), rate => {
+  slabs = List.filled_by(grid.cell_count(plan.grid.footings), footing => {
     var walked = List.filled(grid.cell_count(plan.grid.axes), Delay(0))
-    walk(plan, plan.rate(rate), 0, edit walked)
+    walk(plan, plan.footing(footing), 0, edit walked)
     walked
   })
 
   List.filled_by(offer.rules.combinations(), combination => {
-    (rate, cell) = cells.position_of(plan.grid, offer, combination)
-    slabs[rate][cell]
+    (footing, cell) = cells.position_of(plan.grid, offer, combination)
+    slabs[footing][cell]
   })
 }
 

@@ -110,6 +110,14 @@ pub fn Rules.values_at(self, combination: Size) -> List<Count> {
 
 pub data Offer { name: Text, sentencing: Day, sequences: List<Sequence>, rules: Rules }
 
+// The same offer, with some assumptions settled as they are in one combination.
+pub fn Offer.settled(self, ids: [AssumptionId], combination: Size) -> Offer {
+  var offer = self
+  values = @rules.values_at(combination)
+  for id in ids { offer.rules.assumptions[id].values = [values[id]] }
+  offer
+}
+
 pub fn Offer.begins_on_calendar(self) -> Bool {
   @sentencing >= terms.first_calendar_day + @rules.most_days_served()
 }

@@ -2,6 +2,7 @@
 import cpu/simd
 import cpu/simd512
 import ./grid { Axis }
+import ./slab { Stored }
 
 // The cells that are read side by side.
 const width = 16
@@ -37,7 +38,7 @@ pub fn Projection.new(fine: [Axis], coarse: [Axis]) -> Projection {
   Projection { offsets, columns }
 }
 
-inline fn read_row<T: Plain>(cells: [T], columns: [i32], edit row: [T]) {
+inline fn read_row<T: Stored + Plain>(cells: [T], columns: [i32], edit row: [T]) {
   require row.size == columns.size, row.size > 0
 
   if row.size < width {
@@ -45,16 +46,16 @@ inline fn read_row<T: Plain>(cells: [T], columns: [i32], edit row: [T]) {
     return
   }
 
-  var found = [row[0]; width]
+  var found = [i32(0); width]
   for piece in 0..row.size by width {
     at = min(piece, row.size - width)
-    for k in 0..width { found[k] = cells[Int(columns[at + k])] }
-    for k in 0..width { row[at + k] = found[k] }
+    for k in 0..width { found[k] = cells[Int(columns[at + k])].delay() }
+    for k in 0..width { row[at + k] = T.from_delay(found[k]) }
   }
 }
 
 // Fills `out` with whole rows of the fine grid, from `first_row` on.
-pub simd fn Projection.read<T: Plain>(self, cells: [T], first_row: Size, edit out: [T]) {
+pub simd fn Projection.read<T: Stored + Plain>(self, cells: [T], first_row: Size, edit out: [T]) {
   simd.enable_gathers()
   simd512.enable()
   var positions = List.filled(@offsets.size, Size(0)), rest = first_row, start = 0

@@ -1,6 +1,7 @@
-// What can be read from a slab, which has the release for each cell of a grid at one rate.
+// What can be read from a slab, which has the release for each cell of a grid on one footing.
 import parallel
 import cpu/simd512
+import ./compare { Spans }
 import ./grid { Axis, Place, Sweep }
 import ./offers { Delay }
 
@@ -8,17 +9,22 @@ import ./offers { Delay }
 pub trait Stored {
   from_delay(delay: Delay) -> Self
   delay(self) -> Delay
+  distance(self, other: Self) -> Self
 }
 
 u16 is Stored {
   fn from_delay(delay: Delay) -> u16 { u16(delay) }
   fn delay(self) -> Delay { self }
+  fn distance(self, other: u16) -> u16 { max(self, other) - min(self, other) }
 }
 
 i32 is Stored {
   fn from_delay(delay: Delay) -> i32 { delay }
   fn delay(self) -> Delay { self }
+  fn distance(self, other: i32) -> i32 { max(self, other) - min(self, other) }
 }
+
+pub fn zeros<T: Stored + Plain>(count: Size) -> List<T> { List.filled(count, T.from_delay(0)) }
 
 // The cells that are read side by side.
 const width = 32
@@ -88,9 +94,9 @@ fn transpose<T: Plain>(rows: [T], edit band: [T]) {
   }
 }
 
-// Raises each of `gaps` to the widest that its sweep finds.
+// Raises each of `widest` to the gap that its sweep finds.
 fn widen<T: Stored + Ordered + Plain>(
-  edit gaps: [Delay],
+  edit widest: [Delay],
   cells: [T],
   axes: [Axis],
   stretch: Size,
@@ -106,7 +112,7 @@ fn widen<T: Stored + Ordered + Plain>(
         widest_gap<T, 1>(cells, axis.size(), run, sweep, share)
       }
 
-      gaps[at] = max(gaps[at], gap)
+      widest[at] = max(widest[at], gap)
       at += 1
     }
   }
@@ -120,39 +126,69 @@ fn gaps_in_share<T: Stored + Ordered + Plain>(
   axes: [Axis],
   share: Share,
 ) -> List<Delay> {
-  var gaps = List.filled(sweep_count(axes), Delay(0))
+  var widest = List.filled(sweep_count(axes), Delay(0))
   slow = axes.partition_point(axis => axis.run >= width)
   columns = grid.cell_count(axes[slow..])
   rows = cells.size / columns
   if rows < width {
-    widen(edit gaps, cells, axes, 1, share)
-    return gaps
+    widen(edit widest, cells, axes, 1, share)
+    return widest
   }
 
   slow_sweeps = sweep_count(axes[..slow])
-  widen(edit gaps[..slow_sweeps], cells, axes[..slow], 1, share)
+  widen(edit widest[..slow_sweeps], cells, axes[..slow], 1, share)
 
   (first, end) = share.of(rows.ceil_div(width))
-  var band = List.filled(if first < end { columns * width } else { 0 }, T.from_delay(0))
+  var band = zeros<T>(if first < end { columns * width } else { 0 })
   for number in first..end {
     top = min(number * width, rows - width)
     transpose(cells[top * columns..(top + width) * columns], edit band)
-    widen(edit gaps[slow_sweeps..], band, axes[slow..], width, Share { number: 0, count: 1 })
+    widen(edit widest[slow_sweeps..], band, axes[slow..], width, Share { number: 0, count: 1 })
   }
 
-  gaps
+  widest
 }
 
-// Raises `gaps`, which has one for each sweep of each axis, to the most that the release moves
-// along any of that sweep's lines.
-pub fn add_gaps<T: Stored + Ordered + Plain>(edit gaps: [Delay], cells: [T], axes: [Axis]) {
+// For each sweep of each axis, the most that the release moves along any of its lines.
+pub fn gaps<T: Stored + Ordered + Plain>(cells: [T], axes: [Axis]) -> List<Delay> {
   count = cells.size.ceil_div(job_size)
+  var widest = List.filled(sweep_count(axes), Delay(0))
   for found in parallel.filled_by(count, number => gaps_in_share(cells, axes, Share {
     number,
     count,
   })) {
-    for at, gap in found { gaps[at] = max(gaps[at], gap) }
+    for at, gap in found { widest[at] = max(widest[at], gap) }
   }
+
+  widest
+}
+
+simd fn span_each_block<T: Ordered + Plain>(edit earliest: [T], edit latest: [T], cells: [T]) {
+  size = cells.size / earliest.size
+  for block in 0..earliest.size {
+    var low = cells[block * size], high = low
+    for cell in cells[block * size..(block + 1) * size] {
+      (low, high) = (min(low, cell), max(high, cell))
+    }
+
+    (earliest[block], latest[block]) = (low, high)
+  }
+}
+
+// The spans of the cells, when they're cut into `count` equal blocks.
+pub fn block_spans<T: Stored + Ordered + Plain>(cells: [T], count: Size) -> Spans<T> {
+  size = cells.size / count
+  per_job = job_size.ceil_div(size)
+  var earliest = zeros<T>(count), latest = zeros<T>(count)
+  parallel.each_index(count.ceil_div(per_job), job => {
+    span_each_block(
+      edit earliest.chunk_up_to(job, per_job),
+      edit latest.chunk_up_to(job, per_job),
+      cells.chunk_up_to(job, per_job * size),
+    )
+  })
+
+  Spans { earliest, latest }
 }
 
 // Only looks at cells that would come before `best`.

@@ -53,10 +53,8 @@ test "every line is swept, wherever its one late release is" (_seed: u32) {
   }
 
   expected = axes.map(axis => plain_gap(cells, axis, axis.sweeps[0]))
-  var wide = List.filled(axes.size, Delay(0)), narrow = copy wide
-  add_gaps(edit wide, cells, axes)
-  add_gaps(edit narrow, cells.map(delay => u16(delay)), axes)
-  expect wide == expected and narrow == expected
+  expect gaps(cells, axes) == expected
+  expect gaps(cells.map(delay => u16(delay)), axes) == expected
 }
 
 test "the search finds the cell with the first combination" (_seed: u32) {

@@ -1,5 +1,5 @@
-// The fast way to a case's results. It walks each offer's grid one rate of good time at a time, and
-// keeps only what the report needs. As in compare.stet, a block is one choice of all that's shared.
+// The fast way to a case's results. It walks one offer's tiles at a time, and keeps only what the
+// report needs. As in compare.stet, a block is one choice of all that the offers share.
 import parallel
 import ./case_file { Case }
 import ./compare { Comparison, Pairing, Spans }
@@ -10,125 +10,14 @@ import ./offers { Delay }
 import ./results { Results, Summary }
 import ./slab { Stored }
 import ./swings { Swing }
-import ./timeline { Timeline }
-
-// The cells that a core takes at a time.
-const job_size = 8192
-
-fn zeros<T: Stored + Plain>(count: Size) -> List<T> { List.filled(count, T.from_delay(0)) }
-
-fn blank_spans<T: Stored + Plain>(count: Size) -> Spans<T> {
-  Spans { earliest: zeros<T>(count), latest: zeros<T>(count) }
-}
-
-simd fn take_in<T: Ordered + Plain>(edit earliest: [T], edit latest: [T], cells: [T]) {
-  require earliest.size == cells.size, latest.size == cells.size
-
-  for at, cell in cells {
-    earliest[at] = min(earliest[at], cell)
-    latest[at] = max(latest[at], cell)
-  }
-}
-
-// Walks every cell at one rate, and widens each cell's span over the rates so far.
-fn walk_slab<T: Stored + Ordered + Plain>(
-  plan: Plan,
-  position: Size,
-  edit cells: [T],
-  edit earliest: [T],
-  edit latest: [T],
-) {
-  rate = plan.rate(position)
-  parallel.each_index(cells.size.ceil_div(job_size), job => {
-    edit walked = cells.chunk_up_to(job, job_size)
-    edit low = earliest.chunk_up_to(job, job_size)
-    edit high = latest.chunk_up_to(job, job_size)
-    lanes.walk(plan, rate, job * job_size, edit walked)
-    if position == 0 {
-      low.copy_from(walked)
-      high.copy_from(walked)
-    } else {
-      take_in(edit low, edit high, walked)
-    }
-  })
-}
-
-// Walks the cells from `first` on.
-fn walk_cells<T: Stored + Plain>(plan: Plan, rate: lanes.Rate, first: Size, edit cells: [T]) {
-  cells.parallel_chunks(
-    job_size,
-    (at, edit walked) => lanes.walk(plan, rate, first + at, edit walked),
-  )
-}
-
-simd fn span_each_block<T: Ordered + Plain>(
-  edit earliest: [T],
-  edit latest: [T],
-  lows: [T],
-  highs: [T],
-) {
-  size = lows.size / earliest.size
-  for block in 0..earliest.size {
-    var low = lows[block * size], high = highs[block * size]
-    for cell in lows[block * size..(block + 1) * size] { low = min(low, cell) }
-    for cell in highs[block * size..(block + 1) * size] { high = max(high, cell) }
-    (earliest[block], latest[block]) = (low, high)
-  }
-}
-
-// Sets each block's span, from the low and the high of each of its cells.
-fn span_blocks<T: Ordered + Plain>(edit earliest: [T], edit latest: [T], lows: [T], highs: [T]) {
-  size = lows.size / earliest.size
-  per_job = job_size.ceil_div(size)
-  parallel.each_index(earliest.size.ceil_div(per_job), job => {
-    span_each_block(
-      edit earliest.chunk_up_to(job, per_job),
-      edit latest.chunk_up_to(job, per_job),
-      lows.chunk_up_to(job, per_job * size),
-      highs.chunk_up_to(job, per_job * size),
-    )
-  })
-}
+import ./tiles { Tiles }
+import ./timeline { Timeline, Window }
 
 type Survey<T> { blocks: Spans<T>, swings: List<Swing> }
 
-fn Survey.of<T: Stored + Ordered + Plain>(plan: Plan) -> Survey<T> {
-  Grid { rates, axes, .. } = plan.grid
-  sweeps = axes.flat_map(axis => axis.sweeps.map(sweep => sweep.id))
-  var gaps = List.filled(sweeps.size, Delay(0))
-  var cells = zeros<T>(grid.cell_count(axes))
-  var over_rates = blank_spans<T>(if rates.size() > 1 { cells.size } else { 0 })
-  var blocks = blank_spans<T>(grid.cell_count(plan.grid.block_axes()))
-  has_blocks_by_rate = plan.grid.rates_are_shared or rates.size() == 1
-  for rate in 0..rates.size() {
-    if rates.size() > 1 {
-      walk_slab(plan, rate, edit cells, edit over_rates.earliest, edit over_rates.latest)
-    } else {
-      walk_cells(plan, plan.rate(rate), 0, edit cells)
-    }
-
-    slab.add_gaps(edit gaps, cells, axes)
-    if has_blocks_by_rate {
-      count = blocks.earliest.size / rates.size()
-      span_blocks(
-        edit blocks.earliest.chunk(rate, count),
-        edit blocks.latest.chunk(rate, count),
-        cells,
-        cells,
-      )
-    }
-  }
-
-  if not has_blocks_by_rate {
-    span_blocks(edit blocks.earliest, edit blocks.latest, over_rates.earliest, over_rates.latest)
-  }
-
-  var swings = List.filled_by(sweeps.size, at => Swing { id: sweeps[at], days: gaps[at] })
-  for sweep in rates.sweeps {
-    swings.push(Swing { id: sweep.id, days: compare.most_lead(over_rates, over_rates) })
-  }
-
-  Survey { blocks, swings: swings.sorted_by(swing => (-swing.days, swing.id)) }
+fn Survey.of<T: Stored + Ordered + Plain>(plan: Plan, narrow_from: Size) -> Survey<T> {
+  walked = Tiles<T>.of(plan, narrow_from)
+  Survey { blocks: walked.blocks(plan), swings: walked.swings(plan) }
 }
 
 fn first_block(plan: Plan, passes: fn(Size) -> Bool) -> Place {
@@ -159,8 +48,6 @@ fn Survey.ranges<T: Stored + Ordered + Plain>(
   plan: Plan,
   wanted: Set<Size>,
 ) -> Map<Size, Range> {
-  Grid { rates, rates_are_shared, .. } = plan.grid
-  per_rate = grid.cell_count(plan.grid.axes[..plan.grid.shared])
   past_all = plan.offer.rules.combinations()
   var ranges = Map.of(
     wanted.keys(),
@@ -173,19 +60,21 @@ fn Survey.ranges<T: Stored + Ordered + Plain>(
     ),
   )
 
-  block_axes = plan.grid.block_axes()
-  var cells = zeros<T>(grid.cell_count(plan.grid.own_axes()))
-  for position, choice in rates.choices {
-    blocks = wanted.filter(block => not rates_are_shared or block / per_rate == position)
-    if blocks.is_empty() { continue }
-
-    rate = plan.rate(position)
-    for block in blocks {
-      walk_cells(plan, rate, block % per_rate * cells.size, edit cells)
-      offset = Place.of(block_axes, block).first + if rates_are_shared { 0 } else { choice.first }
-      edit range = ranges.get(block) else panic("each wanted block has a range")
-      look_for(edit range.earliest, cells, plan.grid, offset)
-      look_for(edit range.latest, cells, plan.grid, offset)
+  // Blocks that are on the same footings share the walk of each one's quiet days.
+  per_footing = grid.cell_count(plan.grid.axes[..plan.grid.shared])
+  own_rates = plan.grid.own_rates()
+  var cells = slab.zeros<T>(grid.cell_count(plan.grid.own_axes()))
+  for group, blocks in wanted.keys().group_by(block => block / per_footing) {
+    for number in group * own_rates..(group + 1) * own_rates {
+      footing = plan.footing(number)
+      for block in blocks {
+        lanes.walk(plan, footing, block % per_footing * cells.size, edit cells)
+        offset =
+          footing.first + Place.of(plan.grid.axes[..plan.grid.shared], block % per_footing).first
+        edit range = ranges.get(block) else panic("each wanted block has a range")
+        look_for(edit range.earliest, cells, plan.grid, offset)
+        look_for(edit range.latest, cells, plan.grid, offset)
+      }
     }
   }
 
@@ -210,8 +99,12 @@ fn Match.of<T: Stored + Plain>(plan: Plan, first: Spans<T>, second: Spans<T>) ->
   }
 }
 
-fn results_in<T: Stored + Ordered + Plain>(case: Case, plans: [Plan]) -> Results {
-  surveys = plans.map(plan => Survey<T>.of(plan))
+fn results_in<T: Stored + Ordered + Plain>(
+  case: Case,
+  plans: [Plan],
+  narrow_from: Size,
+) -> Results {
+  surveys = plans.map(plan => Survey<T>.of(plan, narrow_from))
   outer = List.filled_by(plans.size, at => surveys[at].outer_blocks(plans[at]))
   pairs = case.pairs()
   matches = pairs.map(((a, b)) => Match.of(plans[a], surveys[a].blocks, surveys[b].blocks))
@@ -269,22 +162,25 @@ fn Match.comparison(
 
 fn plans_for(case: Case) -> List<Plan> {
   timelines = case.offers.map(offer => Timeline.of(offer))
-  own = List.filled_by(timelines.size, at => timelines[at].checkpoints(case.offers[at]))
-  every_offer = Set.of(own.flatten()).keys()
-  List.filled_by(timelines.size, at => {
-    offer = case.offers[at]
-    Plan(offer, timelines[at], Grid.of(offer, case.shared, every_offer, own[at]))
-  })
+  var checkpoints = Set<Window>()
+  for at, offer in case.offers { checkpoints.extend(timelines[at].checkpoints(offer)) }
+
+  every_offer = checkpoints.keys()
+  List.filled_by(
+    timelines.size,
+    at => Plan(case.offers[at], case.shared, timelines[at], every_offer),
+  )
 }
 
-pub fn run(case: Case) -> Results {
+// A tile with fewer cells than `narrow_from` is quicker to walk than to make a plan for.
+pub fn run(case: Case, narrow_from: Size = 4096) -> Results {
   require case.can_be_walked()
   tested claim same as results.plain
 
   plans = plans_for(case)
   if plans.all(plan => u16.of(plan.longest_delay) is not none) {
-    results_in<u16>(case, plans)
+    results_in<u16>(case, plans, narrow_from)
   } else {
-    results_in<i32>(case, plans)
+    results_in<i32>(case, plans, narrow_from)
   }
 }

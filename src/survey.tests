@@ -49,7 +49,9 @@ test "the results are the plain version's, down to which combination is shown" (
   lines = any_case()
   trace(lines)
   case = case_of(lines)
-  expect run(case) == results.plain(case)
+  expected = results.plain(case)
+  expect run(case) == expected
+  expect run(case, narrow_from: 0) == expected
 }
 
 const example: [u8] = embed "../examples/burglary.txt"
@@ -68,7 +70,7 @@ test "more cells than one job holds, ending in a part of a batch" {
       + "|offer: B|term b: 16 days"
   )
   cells = grid.cell_count(plans_for(case)[0].grid.axes)
-  expect cells > job_size and cells % 64 != 0
+  expect cells > lanes.job_size and cells % 64 != 0
   expect run(case) == results.plain(case)
 }
 

@@ -1,7 +1,7 @@
 // When each group of an offer's terms could begin and end, over all of its combinations.
 import ./credit { GoodTime }
 import ./offers { Offer }
-import ./terms { Bounds, Day, Group }
+import ./terms { Bounds, Day }
 
 // A run of days that includes both of its ends.
 pub data Window { first: Day, last: Day }
@@ -49,7 +49,8 @@ fn least_in_hand(offer: Offer, start: Day, day: Day) -> Int {
   rules.rate(id => rules.least(id)).after(earning_days) - rules.most_lost()
 }
 
-fn stages(offer: Offer, groups: [Group]) -> List<Stage> {
+// `bounds_for` gives a group's bounds for each start in a window.
+fn stages(offer: Offer, count: Size, bounds_for: fn(Size, Window) -> List<Bounds>) -> List<Stage> {
   var starts = Window {
     first: offer.sentencing - offer.rules.most_days_served(),
     last: offer.sentencing - offer.rules.served.sum(id => offer.rules.least(id)),
@@ -58,8 +59,8 @@ fn stages(offer: Offer, groups: [Group]) -> List<Stage> {
   // With no credit at all, the groups so far can't end before this day.
   var owed_until = starts.first
   var all = List<Stage>()
-  for group in groups {
-    bounds = List.filled_by(starts.last - starts.first + 1, at => group.bounds(starts.first + at))
+  for group in 0..count {
+    bounds = bounds_for(group, starts)
     var minimum = Window { first: bounds[0].minimum_end, last: bounds[0].minimum_end }
     var full_end = bounds[0].full_end, shortest = full_end - starts.first
     for at, one in bounds {
@@ -87,7 +88,26 @@ fn stages(offer: Offer, groups: [Group]) -> List<Stage> {
 }
 
 pub fn Timeline.of(offer: Offer) -> Timeline {
-  Timeline { sequences: offer.sequences.map(sequence => stages(offer, sequence.groups)) }
+  Timeline {
+    sequences: offer.sequences.map(
+      sequence => stages(offer, sequence.groups.size, (group, starts) => {
+        List.filled_by(
+          starts.last - starts.first + 1,
+          at => sequence.groups[group].bounds(starts.first + at),
+        )
+      })
+    ),
+  }
+}
+
+// The timeline of the same offer with fewer values to test, whose windows lie inside these.
+pub fn Timeline.narrowed(self, offer: Offer) -> Timeline {
+  Timeline {
+    sequences: @sequences.map(wide => stages(offer, wide.size, (group, starts) => {
+      first = wide[group].starts.first
+      copy wide[group].bounds[starts.first - first..starts.last - first + 1]
+    })),
+  }
 }
 
 // Whether a loss on this day might find less in hand than it would take.
