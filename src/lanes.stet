@@ -142,7 +142,16 @@ pub fn Plan.footing(self, number: Size) -> Footing {
   }
 }
 
-inline fn any_lane(test: fn(Size) -> Bool) -> Bool { masks.bitmask_x64(k => test(k)) != 0 }
+inline fn any_lane(test: fn(Size) -> Bool) -> Bool {
+  var found = [i32(0); 16]
+  for part in 0..width / 16 {
+    for k in 0..16 {
+      found[k] = if test(part * 16 + k) { -1 } else { found[k] }
+    }
+  }
+
+  masks.bitmask_x16(k => found[k] < 0) != 0
+}
 
 inline fn look_up(table: [i32], at: Row) -> Row {
   var found: Row = [0; width]

@@ -1,21 +1,39 @@
 // Reads the cells of a coarse grid as if they were those of a finer one, for the same assumptions.
-import cpu/simd
 import cpu/simd512
 import ./grid { Axis }
-import ./slab { Stored }
 
 // The cells that are read side by side.
-const width = 16
+const width = 32
 
-// The fine grid is cut into rows, which are made of its last axes. `columns` has the coarse cell
-// for each cell of the first row, and `offsets` has what each choice on the other axes adds to
-// that.
-pub type Projection { offsets: List<List<i32>>, columns: List<i32> }
+// `count` cells of a row, whose coarse cells all lie in one vector's worth. They're at `source`
+// plus each of `lanes`, so one shuffle reads them all.
+type Piece { count: Size, source: Size, lanes: [u16; width] }
 
-// The number of axes that aren't part of a row.
+// Adds as many of the columns as will fit to a piece.
+fn Piece.new(columns: [i32]) -> Piece {
+  var low = columns[0], high = low, count: Size = 0
+  for column in columns.first_items(width) {
+    if max(high, column) - min(low, column) >= width { break }
+    (low, high, count) = (min(low, column), max(high, column), count + 1)
+  }
+
+  var lanes = [u16(0); width]
+  for k in 0..count { lanes[k] = u16(columns[k] - low) }
+  Piece { count, source: low, lanes }
+}
+
+// The fine grid is cut into rows, which are made of its last axes. `pieces` read the first row, and
+// `offsets` has what each choice on the other axes adds to their sources.
+pub type Projection { offsets: List<List<i32>>, pieces: List<Piece> }
+
+// The number of axes that aren't part of a row. A long row is quicker to read, but slower to plan.
 fn outer_count(fine: [Axis]) -> Size {
   var count = fine.size
-  while count > 0 and grid.cell_count(fine[count..]) < 2 * width { count -= 1 }
+  while count > 0
+      and (grid.cell_count(fine[count..]) < width or grid.cell_count(fine[count - 1..]) <= 2048) {
+    count -= 1
+  }
+
   count
 }
 
@@ -34,46 +52,49 @@ pub fn Projection.new(fine: [Axis], coarse: [Axis]) -> Projection {
     columns = columns.flat_map(start => inner.map(offset => start + offset))
   }
 
+  var pieces = List<Piece>(), done: Size = 0
+  while done < columns.size {
+    piece = Piece(columns[done..])
+    done += piece.count
+    pieces.push(piece)
+  }
+
   offsets.retain(choices => choices.size > 1)
-  Projection { offsets, columns }
+  Projection { offsets, pieces }
 }
 
-inline fn read_row<T: Stored + Plain>(cells: [T], columns: [i32], edit row: [T]) {
-  require row.size == columns.size, row.size > 0
-
-  if row.size < width {
-    for at, column in columns { row[at] = cells[column] }
+// Where there's room, this writes a whole vector, and the next piece writes over what's spare.
+inline fn Piece.read<T: Plain>(self, cells: [T], start: Size, edit out: [T], at: Size) {
+  source = start + @source
+  if source > cells.size - width or at > out.size - width {
+    for k in 0..@count { out[at + k] = cells[source + @lanes[k]] }
     return
   }
 
-  var found = [i32(0); width]
-  for piece in 0..row.size by width {
-    at = min(piece, row.size - width)
-    for k in 0..width { found[k] = cells[Int(columns[at + k])].delay() }
-    for k in 0..width { row[at + k] = T.from_delay(found[k]) }
-  }
+  var window = [cells[source]; width]
+  for k in 0..width { window[k] = cells[source + k] }
+
+  var found = copy window
+  for k in 0..width { found[k] = window[Int(@lanes[k] % width)] }
+  for k in 0..width { out[at + k] = found[k] }
 }
 
 // Fills `out` with whole rows of the fine grid, from `first_row` on.
-pub simd fn Projection.read<T: Stored + Plain>(self, cells: [T], first_row: Size, edit out: [T]) {
-  simd.enable_gathers()
+pub simd fn Projection.read<T: Plain>(self, cells: [T], first_row: Size, edit out: [T]) {
   simd512.enable()
-  var positions = List.filled(@offsets.size, Size(0)), rest = first_row, start = 0
-  for at, offsets in reverse @offsets {
-    positions[at] = rest % offsets.size
-    rest /= offsets.size
-    start += offsets[positions[at]]
-  }
-
-  size = @columns.size
-  for at in 0..out.size by size {
-    read_row(cells[start..], @columns, edit out[at..at + size])
-    for axis, offsets in reverse @offsets {
-      edit position = positions[axis]
-      start -= offsets[position]
-      position = if position + 1 == offsets.size { 0 } else { position + 1 }
-      start += offsets[position]
-      if position > 0 { break }
+  var done: Size = 0, row = first_row
+  while done < out.size {
+    var start: Size = 0, rest = row
+    for offsets in reverse @offsets {
+      start += offsets[rest % offsets.size]
+      rest /= offsets.size
     }
+
+    for piece in @pieces {
+      piece.read(cells, start, edit out, done)
+      done += piece.count
+    }
+
+    row += 1
   }
 }

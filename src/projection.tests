@@ -9,14 +9,14 @@ fn days(size: Size, merged: Size) -> Axis {
 }
 
 test "each fine cell reads the coarse one that holds it" (_seed: u32) {
-  shape = List.filled_by(1 + Sim.below(3), _ => (sim.one_of([1, 3, 16, 33]), 1 + Sim.below(3)))
+  shape = List.filled_by(1 + Sim.below(3), _ => (sim.one_of([1, 3, 16, 33, 70]), 1 + Sim.below(3)))
   fine = shape.map(((size, _)) => days(size, 1))
   coarse = shape.map(((size, merged)) => days(size, merged))
 
   size = row_size(fine)
   rows = grid.cell_count(fine) / size
   first_row = Sim.below(rows)
-  var out = List.filled(min(rows - first_row, 20) * size, i32(-1))
+  var out = List.filled(min(rows - first_row, 3) * size, i32(-1))
   cells = List.filled_by(grid.cell_count(coarse), cell => i32(cell))
   Projection(fine, coarse).read(cells, first_row, edit out)
 

@@ -27,7 +27,7 @@ i32 is Stored {
 pub fn zeros<T: Stored + Plain>(count: Size) -> List<T> { List.filled(count, T.from_delay(0)) }
 
 // The cells that are read side by side.
-const width = 32
+const width = 64
 
 // About how many cells a core takes at a time.
 const job_size = 16_384
@@ -53,7 +53,7 @@ simd fn widest_gap<T: Stored + Ordered + Plain, n>(
   simd512.enable()
   pieces = run.ceil_div(n)
   (first, end) = share.of(cells.size / (size * run) * pieces)
-  var widest = [Delay(0); n], cycle = first / pieces, piece = first % pieces
+  var widest = [T.from_delay(0); n], cycle = first / pieces, piece = first % pieces
   for _ in first..end {
     for repeat in 0..sweep.repeats {
       origin = (cycle * size + repeat * sweep.step) * run + min(piece * n, run - n)
@@ -73,7 +73,7 @@ simd fn widest_gap<T: Stored + Ordered + Plain, n>(
           }
         }
 
-        for k in 0..n { widest[k] = max(widest[k], high[k].delay() - low[k].delay()) }
+        for k in 0..n { widest[k] = max(widest[k], high[k].distance(low[k])) }
       }
     }
 
@@ -82,15 +82,51 @@ simd fn widest_gap<T: Stored + Ordered + Plain, n>(
   }
 
   var most: Delay = 0
-  for k in 0..n { most = max(most, widest[k]) }
+  for k in 0..n { most = max(most, widest[k].delay()) }
   most
 }
 
+// The side of the squares that are transposed in registers.
+const side = 16
+
+// Deals the square's two halves together like a deck of cards. Four of these transpose it.
+inline fn riffled<T: Plain>(square: [[T; side]; side]) -> [[T; side]; side] {
+  var mixed = square
+  for row in 0..side / 2 {
+    (upper, lower) = (square[row], square[row + side / 2])
+    for k in 0..side {
+      mixed[2 * row][k] = if k % 2 == 0 { upper[k / 2] } else { lower[k / 2] }
+    }
+
+    for k in 0..side {
+      mixed[2 * row + 1][k] = if k % 2 == 0 { upper[(side + k) / 2] } else { lower[(side + k) / 2] }
+    }
+  }
+
+  mixed
+}
+
 // Swaps the rows and columns of `width` rows, so that neighbors in a row end up `width` apart.
-fn transpose<T: Plain>(rows: [T], edit band: [T]) {
+simd fn transpose<T: Plain>(rows: [T], edit band: [T]) {
+  require rows.size == band.size, band.size >= side * width
+
   columns = band.size / width
-  for k in 0..width {
-    for column, cell in rows[k * columns..(k + 1) * columns] { band[column * width + k] = cell }
+  var square = [[rows[0]; side]; side]
+  for piece in 0..columns by side {
+    left = min(piece, columns - side)
+    for top in 0..width by side {
+      for row in 0..side {
+        at = (top + row) * columns + left
+        cells = rows[at..at + side]
+        for k in 0..side { square[row][k] = cells[k] }
+      }
+
+      square = riffled(riffled(riffled(riffled(square))))
+      edit out = band[left * width + top..(left + side - 1) * width + top + side]
+      for row in 0..side {
+        for k in 0..side { out[row * width + k] = square[row][k] }
+      }
+    }
   }
 }
 
@@ -163,15 +199,27 @@ pub fn gaps<T: Stored + Ordered + Plain>(cells: [T], axes: [Axis]) -> List<Delay
   widest
 }
 
-simd fn span_each_block<T: Ordered + Plain>(edit earliest: [T], edit latest: [T], cells: [T]) {
+// It reads `n` cells of a block at once, and the last `n` may overlap those before them.
+simd fn span_each_block<T: Ordered + Plain, n>(edit earliest: [T], edit latest: [T], cells: [T]) {
   size = cells.size / earliest.size
-  for block in 0..earliest.size {
-    var low = cells[block * size], high = low
-    for cell in cells[block * size..(block + 1) * size] {
-      (low, high) = (min(low, cell), max(high, cell))
+  for number in 0..earliest.size {
+    block = cells[number * size..(number + 1) * size]
+    tail = block[size - n..]
+    var low = [block[0]; n]
+    for k in 0..n { low[k] = tail[k] }
+
+    var high = copy low
+    for at in 0..size - n by n {
+      for k in 0..n {
+        low[k] = min(low[k], block[at + k])
+        high[k] = max(high[k], block[at + k])
+      }
     }
 
-    (earliest[block], latest[block]) = (low, high)
+    var least = low[0], most = high[0]
+    for k in 0..n { least = min(least, low[k]) }
+    for k in 0..n { most = max(most, high[k]) }
+    (earliest[number], latest[number]) = (least, most)
   }
 }
 
@@ -181,11 +229,14 @@ pub fn block_spans<T: Stored + Ordered + Plain>(cells: [T], count: Size) -> Span
   per_job = job_size.ceil_div(size)
   var earliest = zeros<T>(count), latest = zeros<T>(count)
   parallel.each_index(count.ceil_div(per_job), job => {
-    span_each_block(
-      edit earliest.chunk_up_to(job, per_job),
-      edit latest.chunk_up_to(job, per_job),
-      cells.chunk_up_to(job, per_job * size),
-    )
+    edit low = earliest.chunk_up_to(job, per_job)
+    edit high = latest.chunk_up_to(job, per_job)
+    blocks = cells.chunk_up_to(job, per_job * size)
+    if size >= 16 {
+      span_each_block<T, 16>(edit low, edit high, blocks)
+    } else {
+      span_each_block<T, 1>(edit low, edit high, blocks)
+    }
   })
 
   Spans { earliest, latest }

@@ -20,7 +20,7 @@ fn any_axis(size: Size) -> Axis {
 fn any_axes() -> List<Axis> {
   var axes = List<Axis>(), run: Size = 1
   for _ in 0..1 + Sim.below(4) {
-    size = if run > 600 { 1 } else { sim.one_of([1, 2, 5, 31, 32, 33]) }
+    size = if run > 600 { 1 } else { sim.one_of([1, 2, 5, 31, 63, 64, 65]) }
     axes.insert(0, Axis { ..any_axis(size), run })
     run *= size
   }
@@ -66,4 +66,13 @@ test "the search finds the cell with the first combination" (_seed: u32) {
   if found is some(place) {
     expect passing.has(place.cell) and place == Place.of(axes, place.cell)
   }
+}
+
+test "a block's span is its least and its greatest release" (_seed: u32) {
+  size = sim.one_of([1, 2, 15, 16, 17, 32, 49])
+  count = 1 + Sim.below(4)
+  cells = List.filled_by(size * count, _ => u16(Sim.below(65_536)))
+  spans = block_spans(cells, count)
+  expect spans.earliest == cells.chunks(size).filter_map(block => block.min())
+  expect spans.latest == cells.chunks(size).filter_map(block => block.max())
 }

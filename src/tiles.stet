@@ -11,7 +11,7 @@ import ./slab { Stored }
 import ./swings { Swing }
 
 // About how many cells of each tile a core reads at a time, so that they stay in its nearest cache.
-const job_size = 1024
+const job_size = 2048
 
 // `gaps` has the widest that each sweep finds in the tile, and `blocks` has the span of its cells
 // for each choice on the shared axes. The projections read both as the offer's grid has them.
@@ -148,7 +148,7 @@ fn span_over<T: Stored + Ordered + Plain>(
   edit earliest: [T],
   edit latest: [T],
 ) {
-  per_job = (8 * job_size).ceil_div(row_size)
+  per_job = (4 * job_size).ceil_div(row_size)
   size = per_job * row_size
   parallel.each_index(earliest.size.ceil_div(size), job => {
     edit low = earliest.chunk_up_to(job, size)
@@ -163,12 +163,7 @@ fn span_over<T: Stored + Ordered + Plain>(
   })
 }
 
-fn Tile.read_blocks<T: Stored + Plain>(
-  self,
-  first_row: Size,
-  edit earliest: [T],
-  edit latest: [T],
-) {
+fn Tile.read_blocks<T: Plain>(self, first_row: Size, edit earliest: [T], edit latest: [T]) {
   @as_blocks.read(@blocks.earliest, first_row, edit earliest)
   @as_blocks.read(@blocks.latest, first_row, edit latest)
 }
