@@ -253,7 +253,7 @@ fn Reader.new(first_line: Str) -> Reader {
 fn settle_idle_questions(edit all: [Offer]) {
   can_earn =
     all.any(offer => offer.rules.good_time is not none and not offer.rules.served.is_empty())
-  can_carry = all.any(offer => offer.sequences.any(sequence => sequence.groups.size > 1))
+  can_carry = all.any(offer => offer.has_consecutive_terms())
   for edit offer in all {
     if not can_earn {
       offer.rules.assumptions[offers.served_time_earns].values = [0]

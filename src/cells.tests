@@ -16,12 +16,12 @@ fn cell_of(axes: [Axis], wanted: [(Int, Int)]) -> Size {
 // A combination's footing and cell, for an offer that shares only the yes-or-no rules.
 pub fn position_of(grid: Grid, offer: Offer, combination: Size) -> (Size, Size) {
   values = offer.rules.values_at(combination)
-  footing: List<(Int, Int)> = [
-    (values[0], 0),
+  footing: List<(Int, Int)> = [(values[0], 0), (offer.rules.rate(id => values[id]).days, 0)]
+  var cell: List<(Int, Int)> = [
     (values[1], 0),
-    (offer.rules.rate(id => values[id]).days, 0),
+    (0, 0),
+    (offer.rules.served.sum(id => values[id]), 0),
   ]
-  var cell: List<(Int, Int)> = [(0, 0), (offer.rules.served.sum(id => values[id]), 0)]
   for loss in offer.rules.losses { cell.push((values[loss.day], values[loss.credit])) }
   for one in offer.rules.programs {
     cell.push((values[one.wait] + values[one.length], values[one.credit]))

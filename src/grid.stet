@@ -2,8 +2,8 @@
 //
 // A walk only sees the total of the days served, and the day on which a program ends. It doesn't
 // see the day of a posting that's worth nothing, or where between two checkpoints one falls. Cells
-// are numbered like an odometer with a wheel for each axis. The two yes-or-no rules and the rate of
-// good time stand apart. One choice of those is a footing, and the cells are walked on each.
+// are numbered like an odometer with a wheel for each axis. Two assumptions stand apart: whether
+// time served earns good time, and the rate. Each choice of those is a footing for all the cells.
 import ./offers { AssumptionId, Offer, Rules }
 import ./timeline { Window }
 
@@ -16,7 +16,7 @@ pub data Choice { value: i32, credit: i32 = 0, first: i32 }
 // are. The lines apply `repeats` times, and are `step` positions further along each time.
 pub data Sweep { id: AssumptionId, lines: List<List<u32>>, repeats: Size = 1, step: Size = 0 }
 
-pub type Kind = footing | served | program | loss
+pub type Kind = rule | served | program | loss
 
 // An axis holds each of its choices for `run` cells in a row.
 pub data Axis { kind: Kind, choices: List<Choice>, sweeps: List<Sweep>, run: Size = 1 }
@@ -29,20 +29,20 @@ pub fn Axis.position_of(self, other: Choice) -> Size {
     - 1
 }
 
-// `footings` has the axes for whether time served earns, whether credit carries over, and the rate.
-// The first `shared` of the other axes are those of the assumptions that all offers share.
-pub data Grid { footings: [Axis; 3], rates_are_shared: Bool, axes: List<Axis>, shared: Size }
+// `footings` has the axes for whether time served earns, and for the rate. Of the other axes, the
+// first is for whether credit carries over, and the first `shared` are common to all the offers.
+pub data Grid { footings: [Axis; 2], rates_are_shared: Bool, axes: List<Axis>, shared: Size }
 
 pub fn Grid.own_axes(self) -> [Axis] { @axes[@shared..] }
 
 // The number of footings that each block covers.
 pub fn Grid.own_rates(self) -> Size {
-  if @rates_are_shared { 1 } else { @footings[2].size() }
+  if @rates_are_shared { 1 } else { @footings[1].size() }
 }
 
 // The axes of all that's shared. Their cells are the blocks, which are the same in each offer.
 pub fn Grid.block_axes(self) -> List<Axis> {
-  @footings[..if @rates_are_shared { 3 } else { 2 }] + @axes[..@shared]
+  @footings[..if @rates_are_shared { 2 } else { 1 }] + @axes[..@shared]
 }
 
 pub fn cell_count(axes: [Axis]) -> Size {
@@ -174,7 +174,8 @@ fn axes_for(offer: Offer, checkpoints: [Window], belongs: fn(AssumptionId) -> Bo
 // The first `shared` assumptions are merged by the checkpoints of `every_offer`, so that they give
 // each offer the same axes. The rest only need the offer's `own`.
 pub fn Grid.of(offer: Offer, shared: Size, every_offer: [Window], own: [Window]) -> Grid {
-  var axes = axes_for(offer, every_offer, id => id < shared)
+  var axes: List<Axis> = [Axis.of_total(:rule, offer.rules, [offers.credit_carries_over])]
+  axes.append(axes_for(offer, every_offer, id => id < shared))
   shared_axes = axes.size
   axes.append(axes_for(offer, own, id => id >= shared))
 
@@ -187,9 +188,8 @@ pub fn Grid.of(offer: Offer, shared: Size, every_offer: [Window], own: [Window])
   rate: List<AssumptionId> = if offer.rules.good_time is some(rule) { [rule.days] } else { [] }
   Grid {
     footings: [
-      Axis.of_total(:footing, offer.rules, [offers.served_time_earns]),
-      Axis.of_total(:footing, offer.rules, [offers.credit_carries_over]),
-      Axis.of_total(:footing, offer.rules, rate),
+      Axis.of_total(:rule, offer.rules, [offers.served_time_earns]),
+      Axis.of_total(:rule, offer.rules, rate),
     ],
     rates_are_shared: rate.any(id => id < shared),
     axes,

@@ -3,10 +3,11 @@
 //
 // In a lane, day 0 is the day of sentencing. `Plan.fits` makes the wrapping arithmetic exact.
 import masks
+import parallel
 import cpu/simd
 import cpu/simd512
 import ./credit { GoodTime }
-import ./grid { Grid, Place }
+import ./grid { Choice, Grid, Place }
 import ./offers { Offer }
 import ./pace { Pace }
 import ./slab { Stored }
@@ -77,7 +78,7 @@ pub fn Plan.new(
   }
 
   var wheels = List<Wheel>(), postings = List<Wheel>()
-  for axis in grid.axes {
+  for axis in grid.axes[1..] {
     if axis.kind is :program | :loss {
       postings.push(Wheel(axis))
     } else {
@@ -103,7 +104,9 @@ pub fn Plan.new(
 
 // The plan for one footing alone. Its windows are narrower, so more of its combinations merge.
 pub fn Plan.narrowed(self, footing: Size) -> Plan {
-  settled = @grid.footings.flat_map(axis => axis.sweeps.map(sweep => sweep.id))
+  var settled = @grid.footings.flat_map(axis => axis.sweeps.map(sweep => sweep.id))
+  if not @offer.has_consecutive_terms() { settled.push(offers.credit_carries_over) }
+
   offer = @offer.settled(settled, Place.of(@grid.footings, footing).first)
   timeline = @timeline.narrowed(offer)
   checkpoints = timeline.checkpoints(offer)
@@ -119,12 +122,7 @@ fn Plan.fits(self, rate: GoodTime) -> Bool {
 }
 
 // `first` is what the footing adds to the number of a combination.
-pub type Footing {
-  pub readonly first: Size,
-  served_time_earns: Bool,
-  credit_carries_over: Bool,
-  pace: Pace?,
-}
+pub type Footing { pub readonly first: Size, served_time_earns: Bool, pace: Pace? }
 
 pub fn Plan.footing(self, number: Size) -> Footing {
   first = Place.of(@grid.footings, number).first
@@ -133,7 +131,6 @@ pub fn Plan.footing(self, number: Size) -> Footing {
   Footing {
     first,
     served_time_earns: values[offers.served_time_earns] == 1,
-    credit_carries_over: values[offers.credit_carries_over] == 1,
     pace: if @fits(rate) {
       Pace(rate, @most_days, @most_days + @offer.rules.most_lost())
     } else {
@@ -269,79 +266,137 @@ inline fn Ledgers.serve(edit self, course: Course, postings: [Setting], pace: Pa
   @today = if knows_ends { ends } else { @ends(pace, earliest) }
 }
 
-// Returns each lane's last day in custody.
+// Without carry-over the next term starts from nothing, even partway through a block of good time.
+inline fn Ledgers.restart(edit self) {
+  for k in 0..width {
+    @since[k] = max(@since[k], @today[k])
+    @owed[k] = @today[k] -% @since[k]
+  }
+}
+
+// Returns each lane's last day in custody, for one or two `answers` to whether credit carries over.
+// That makes no difference to the first group of a sequence, which is only walked once.
 inline fn release_days(
   plan: Plan,
-  footing: Footing,
   pace: Pace,
-  served: [Setting],
+  opening: Ledgers,
   postings: [Setting],
-) -> Row {
-  var first_days: Row = [0; width], release: Row = [0; width]
-  for k in 0..width {
-    first_days[k] = 0 -% served[0].value[k] -% served[1].value[k]
-  }
-
+  answers: [Choice],
+) -> [Row; 2] {
+  var releases: [Row; 2] = [[0; width]; 2]
   for courses in plan.sequences {
-    var ledgers = if footing.served_time_earns {
-      Ledgers { today: first_days, since: first_days, owed: [0; width] }
-    } else {
-      Ledgers { today: first_days, since: [0; width], owed: first_days }
-    }
+    var after_first = copy opening
+    if courses.first() is some(course) { after_first.serve(course, postings, pace) }
 
-    for course in courses {
-      ledgers.serve(course, postings, pace)
-      if footing.credit_carries_over { continue }
+    for at, answer in answers {
+      var ledgers = copy after_first
+      for course in courses[min(1, courses.size)..] {
+        if answer.value == 0 { ledgers.restart() }
+        ledgers.serve(course, postings, pace)
+      }
+
       for k in 0..width {
-        ledgers.since[k] = max(ledgers.since[k], ledgers.today[k])
-        ledgers.owed[k] = ledgers.today[k] -% ledgers.since[k]
+        releases[at][k] = max(releases[at][k], ledgers.today[k] -% 1)
       }
     }
-
-    for k in 0..width { release[k] = max(release[k], ledgers.today[k] -% 1) }
   }
 
-  release
+  releases
+}
+
+inline fn Ledgers.opening(served: [Setting], served_time_earns: Bool) -> Ledgers {
+  var today: Row = [0; width]
+  for k in 0..width { today[k] = 0 -% served[0].value[k] -% served[1].value[k] }
+  if served_time_earns { return Ledgers { today, since: today, owed: [0; width] } }
+  Ledgers { today, since: [0; width], owed: today }
+}
+
+inline fn store<T: Stored + Plain>(days: Row, edit out: [T]) {
+  var stored = [T.from_delay(0); width]
+  for k in 0..width { stored[k] = T.from_delay(days[k]) }
+  if out.size >= width {
+    for k in 0..width { out[k] = stored[k] }
+  } else {
+    for k in 0..out.size { out[k] = stored[k] }
+  }
 }
 
 simd fn walk_lanes<T: Stored + Plain>(
   plan: Plan,
-  footing: Footing,
+  served_time_earns: Bool,
   pace: Pace,
   first: Size,
   edit out: [T],
+  edit twins: [T],
 ) {
   simd.enable_gathers()
   simd512.enable()
+  carrying = plan.grid.axes[0]
+  answers =
+    carrying.choices[first / carrying.run..].first_items(if twins.is_empty() { 1 } else { 2 })
   var cursors = plan.wheels.map(wheel => wheel.cursor(first))
   var dealt = List.filled(plan.wheels.size, Setting {})
   var postings = List.filled(plan.wheels.size - 2, Setting {})
   for at in 0..out.size by width {
     for number, wheel in plan.wheels { wheel.deal(edit cursors[number], edit dealt[number]) }
     sort_postings(dealt[2..], edit postings)
-    days = release_days(plan, footing, pace, dealt[..2], postings)
-
-    var stored = [T.from_delay(0); width]
-    for k in 0..width { stored[k] = T.from_delay(days[k]) }
-    if at + width <= out.size {
-      for k in 0..width { out[at + k] = stored[k] }
-    } else {
-      for k in 0..out.size - at { out[at + k] = stored[k] }
-    }
+    days =
+      release_days(plan, pace, Ledgers.opening(dealt[..2], served_time_earns), postings, answers)
+    store(days[0], edit out[at..])
+    if not twins.is_empty() { store(days[1], edit twins[at..]) }
   }
 }
 
-// Fills `out` with the releases of the cells from `first` on. A footing that doesn't fit in lanes
-// is walked plainly.
-pub fn walk<T: Stored + Plain>(plan: Plan, footing: Footing, first: Size, edit out: [T]) {
-  out.parallel_chunks(job_size, (start, edit cells) => {
-    if footing.pace is some(pace) {
-      return walk_lanes(plan, footing, pace, first + start, edit cells)
-    }
+fn walk_plainly<T: Stored>(plan: Plan, footing: Footing, first: Size, edit out: [T]) {
+  for at, edit cell in out {
+    combination = footing.first + Place.of(plan.grid.axes, first + at).first
+    cell = T.from_delay(plan.offer.plain_release(combination))
+  }
+}
 
-    for at, edit cell in cells {
-      combination = footing.first + Place.of(plan.grid.axes, first + start + at).first
-      cell = T.from_delay(plan.offer.plain_release(combination))
-    }
+// `twins` is empty, or else it's for the same cells as `out`, but with credit carried over. A
+// footing that doesn't fit in lanes is walked plainly.
+fn walk_job<T: Stored + Plain>(
+  plan: Plan,
+  footing: Footing,
+  first: Size,
+  edit out: [T],
+  edit twins: [T],
+) {
+  if footing.pace is some(pace) {
+    walk_lanes(plan, footing.served_time_earns, pace, first, edit out, edit twins)
+  } else {
+    walk_plainly(plan, footing, first, edit out)
+    walk_plainly(plan, footing, first + plan.grid.axes[0].run, edit twins)
+  }
+}
+
+// Fills `out` with the releases of the cells from `first` on, which agree on carrying credit over.
+pub fn walk_part<T: Stored + Plain>(plan: Plan, footing: Footing, first: Size, edit out: [T]) {
+  require first % plan.grid.axes[0].run + out.size <= plan.grid.axes[0].run
+
+  out.parallel_chunks(job_size, (start, edit cells) => {
+    var no_twins = List<T>()
+    walk_job(plan, footing, first + start, edit cells, edit no_twins)
   })
+}
+
+fn walk_twins<T: Stored + Plain>(plan: Plan, footing: Footing, edit out: [T], edit twins: [T]) {
+  parallel.each_index(out.size.ceil_div(job_size), job => {
+    edit cells = out.chunk_up_to(job, job_size)
+    walk_job(plan, footing, job * job_size, edit cells, edit twins.chunk_up_to(job, job_size))
+  })
+}
+
+// The release of every cell.
+pub fn walk<T: Stored + Plain>(plan: Plan, footing: Footing) -> List<T> {
+  var cells = slab.zeros<T>(grid.cell_count(plan.grid.axes))
+  half = plan.grid.axes[0].run
+  if cells.size == half {
+    walk_part(plan, footing, 0, edit cells)
+  } else {
+    walk_twins(plan, footing, edit cells[..half], edit cells[half..])
+  }
+
+  cells
 }

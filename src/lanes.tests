@@ -14,12 +14,8 @@ fn fits_in_lanes(offer: Offer) -> Bool { plan_of(offer).footing(0).pace is not n
 // The release that the lanes give for each combination's cell.
 fn releases(offer: Offer) -> List<Delay> {
   plan = plan_of(offer)
-  slabs = List.filled_by(grid.cell_count(plan.grid.footings), footing => {
-    var walked = List.filled(grid.cell_count(plan.grid.axes), Delay(0))
-    walk(plan, plan.footing(footing), 0, edit walked)
-    walked
-  })
-
+  slabs =
+    List.filled_by(grid.cell_count(plan.grid.footings), at => walk<Delay>(plan, plan.footing(at)))
   List.filled_by(offer.rules.combinations(), combination => {
     (footing, cell) = cells.position_of(plan.grid, offer, combination)
     slabs[footing][cell]
@@ -44,7 +40,7 @@ test "more cells than one batch holds, ending in a part of one" {
     "term a: 20 days|good time: 1 day per 4|served: 0 to 10 days|loss l: 0 to 6 days, on day 3"
       + "|program p: wait 0 to 8 days, takes 2 days, earns 1 to 3 days"
   )
-  count = grid.cell_count(plan_of(offer).grid.axes)
+  count = plan_of(offer).grid.axes[0].run
   expect count > width and count % width != 0
   expect releases(offer) == offers.plain_releases(offer)
 }

@@ -118,6 +118,10 @@ pub fn Offer.settled(self, ids: [AssumptionId], combination: Size) -> Offer {
   offer
 }
 
+pub fn Offer.has_consecutive_terms(self) -> Bool {
+  @sequences.any(sequence => sequence.groups.size > 1)
+}
+
 pub fn Offer.begins_on_calendar(self) -> Bool {
   @sentencing >= terms.first_calendar_day + @rules.most_days_served()
 }

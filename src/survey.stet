@@ -68,7 +68,7 @@ fn Survey.ranges<T: Stored + Ordered + Plain>(
     for number in group * own_rates..(group + 1) * own_rates {
       footing = plan.footing(number)
       for block in blocks {
-        lanes.walk(plan, footing, block % per_footing * cells.size, edit cells)
+        lanes.walk_part(plan, footing, block % per_footing * cells.size, edit cells)
         offset =
           footing.first + Place.of(plan.grid.axes[..plan.grid.shared], block % per_footing).first
         edit range = ranges.get(block) else panic("each wanted block has a range")

@@ -65,11 +65,11 @@ test "the example's results are the plain version's" {
 test "more cells than one job holds, ending in a part of a batch" {
   set_time_limit(120s)
   case = case_of(
-    "served: 0 to 10 days|loss l: 1 to 7 days, on day 3 to 7|offer: A|term a: 20 days"
+    "served: 0 to 12 days|time served earns good time: no|loss l: 1 to 7 days, on day 3 to 7|offer: A|term a: 20 days"
       + "|good time: 1 or 2 days per 4|program p: wait 4 to 12 days, takes 2 days, earns 1 to 3 days"
-      + "|offer: B|term b: 16 days"
+      + "|then c: 2 days|offer: B|term b: 16 days"
   )
-  cells = grid.cell_count(plans_for(case)[0].grid.axes)
+  cells = plans_for(case)[0].narrowed(0).grid.axes[0].run
   expect cells > lanes.job_size and cells % 64 != 0
   expect run(case) == results.plain(case)
 }

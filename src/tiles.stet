@@ -1,9 +1,8 @@
-// An offer's releases, with a tile of cells for each footing: each rate of good time, under each
-// answer to the two yes-or-no rules.
+// An offer's releases, with a tile of cells for each footing.
 import parallel
 import cpu/simd512
 import ./compare { Spans }
-import ./grid { Axis }
+import ./grid { Axis, Grid }
 import ./lanes { Plan }
 import ./offers { Delay }
 import ./projection { Projection }
@@ -13,22 +12,23 @@ import ./swings { Swing }
 // About how many cells of each tile a core reads at a time, so that they stay in its nearest cache.
 const job_size = 2048
 
-// `gaps` has the widest that each sweep finds in the tile, and `blocks` has the span of its cells
+// `swings` has the widest that each sweep finds in the tile, and `blocks` has the span of its cells
 // for each choice on the shared axes. The projections read both as the offer's grid has them.
 type Tile<T> {
   cells: List<T>,
-  gaps: List<Delay>,
+  swings: List<Swing>,
   blocks: Spans<T>,
   as_cells: Projection,
   as_blocks: Projection,
 }
 
 fn Tile.of<T: Stored + Ordered + Plain>(plan: Plan, footing: Size, whole: [Axis]) -> Tile<T> {
-  grid.Grid { axes, shared, .. } = plan.grid
-  var cells = slab.zeros<T>(grid.cell_count(axes))
-  lanes.walk(plan, plan.footing(footing), 0, edit cells)
+  Grid { axes, shared, .. } = plan.grid
+  cells = lanes.walk<T>(plan, plan.footing(footing))
+  ids = axes.flat_map(axis => axis.sweeps.map(sweep => sweep.id))
+  gaps = slab.gaps(cells, axes)
   Tile {
-    gaps: slab.gaps(cells, axes),
+    swings: List.filled_by(ids.size, at => Swing { id: ids[at], days: gaps[at] }),
     blocks: slab.block_spans(cells, grid.cell_count(axes[..shared])),
     cells,
     as_cells: Projection(whole, axes),
@@ -36,20 +36,15 @@ fn Tile.of<T: Stored + Ordered + Plain>(plan: Plan, footing: Size, whole: [Axis]
   }
 }
 
-// The tiles are in the order of their footings. But if the offer has no consecutive terms, it makes
-// no difference whether credit carries over, and `carry_answers` is 1.
-pub type Tiles<T> { all: List<Tile<T>>, earn_answers: Size, carry_answers: Size, rates: Size }
+// The tiles are in the order of their footings, with `rates` of them for each answer to whether
+// time served earns good time.
+pub type Tiles<T> { all: List<Tile<T>>, rates: Size }
 
 // Each tile gets a plan of its own, if the offer's grid has at least `narrow_from` cells.
 pub fn Tiles.of<T: Stored + Ordered + Plain>(plan: Plan, narrow_from: Size) -> Tiles<T> {
-  [earns, carries_over, rates] = plan.grid.footings
-  can_carry = plan.offer.sequences.any(sequence => sequence.groups.size > 1)
-  carry_answers = if can_carry { carries_over.size() } else { 1 }
-  axes = plan.grid.axes
+  Grid { footings, axes, .. } = plan.grid
   narrows = grid.cell_count(axes) >= narrow_from
-  all = parallel.filled_by(earns.size() * carry_answers * rates.size(), at => {
-    answers = at / rates.size() * (carries_over.size() / carry_answers)
-    footing = answers * rates.size() + at % rates.size()
+  all = parallel.filled_by(grid.cell_count(footings), footing => {
     if narrows {
       Tile<T>.of(plan.narrowed(footing), 0, axes)
     } else {
@@ -57,7 +52,7 @@ pub fn Tiles.of<T: Stored + Ordered + Plain>(plan: Plan, narrow_from: Size) -> T
     }
   })
 
-  Tiles { all, earn_answers: earns.size(), carry_answers, rates: rates.size() }
+  Tiles { all, rates: footings[1].size() }
 }
 
 // Widens each span to take in a low and a high.
@@ -85,24 +80,18 @@ fn Tiles.footing_gaps<T: Stored + Ordered + Plain>(
   self,
   first_row: Size,
   count: Size,
-) -> [Delay; 3] {
-  answers = @earn_answers * @carry_answers
+) -> [Delay; 2] {
+  answers = @all.size / @rates
   var cells = slab.zeros<T>(answers * count), earliest = List<T>(), latest = List<T>()
-  var earning: Delay = 0, carrying: Delay = 0
+  var earning: Delay = 0
   for rate in 0..@rates {
     for answer in 0..answers {
       tile = @all[answer * @rates + rate]
       tile.as_cells.read(tile.cells, first_row, edit cells.chunk(answer, count))
     }
 
-    if @earn_answers == 2 {
-      earning = max(earning, widest_distance(cells[..cells.size / 2], cells[cells.size / 2..]))
-    }
-
-    if @carry_answers == 2 {
-      for pair in cells.chunks(2 * count) {
-        carrying = max(carrying, widest_distance(pair[..count], pair[count..]))
-      }
+    if answers == 2 {
+      earning = max(earning, widest_distance(cells[..count], cells[count..]))
     }
 
     if rate == 0 {
@@ -112,33 +101,38 @@ fn Tiles.footing_gaps<T: Stored + Ordered + Plain>(
     }
   }
 
-  [earning, carrying, widest_distance(earliest, latest)]
+  [earning, widest_distance(earliest, latest)]
 }
 
 // A swing for each uncertain assumption, widest first.
 pub fn Tiles.swings<T: Stored + Ordered + Plain>(self, plan: Plan) -> List<Swing> {
-  var swings = List<Swing>()
-  for at, id in plan.grid.axes.flat_map(axis => axis.sweeps.map(sweep => sweep.id)) {
-    swings.push(Swing {
-      id,
-      days: @all.map(tile => tile.gaps[at]).max() else panic("there's a tile"),
-    })
+  Grid { footings, axes, .. } = plan.grid
+  var widest = List.filled(plan.offer.rules.assumptions.size, 0)
+  for tile in @all {
+    for swing in tile.swings { widest[swing.id] = max(widest[swing.id], swing.days) }
   }
 
-  row_size = projection.row_size(plan.grid.axes)
-  rows = if @all.size > 1 { grid.cell_count(plan.grid.axes) / row_size } else { 0 }
+  // With no consecutive terms, the cells in which credit carries over only repeat the others.
+  count = if plan.offer.has_consecutive_terms() { grid.cell_count(axes) } else { axes[0].run }
+  row_size = projection.row_size(axes)
+  rows = if @all.size > 1 { count.ceil_div(row_size) } else { 0 }
   per_job = job_size.ceil_div(row_size)
   found = parallel.filled_by(rows.ceil_div(per_job), job => {
     @footing_gaps(job * per_job, min(per_job, rows - job * per_job) * row_size)
   })
 
-  for at, axis in plan.grid.footings {
-    for sweep in axis.sweeps {
-      swings.push(Swing { id: sweep.id, days: found.map(gaps => gaps[at]).max() else 0 })
+  for gaps in found {
+    for at, axis in footings {
+      for sweep in axis.sweeps { widest[sweep.id] = max(widest[sweep.id], gaps[at]) }
     }
   }
 
-  swings.sorted_by(swing => (-swing.days, swing.id))
+  var swings = List<Swing>()
+  for id, assumption in plan.offer.rules.assumptions {
+    if not assumption.is_certain() { swings.push(Swing { id, days: widest[id] }) }
+  }
+
+  swings.sorted_by(swing => -swing.days)
 }
 
 // Fills in the spans of the blocks that these tiles have in common.
@@ -174,13 +168,10 @@ pub fn Tiles.blocks<T: Stored + Ordered + Plain>(self, plan: Plan) -> Spans<T> {
   size = grid.cell_count(shared_axes)
   own_rates = plan.grid.own_rates()
   count = grid.cell_count(plan.grid.footings) / own_rates
-  copies = plan.grid.footings[1].size() / @carry_answers
   var earliest = slab.zeros<T>(count * size), latest = slab.zeros<T>(count * size)
   parallel.each_index(count, at => {
-    footing = at * own_rates
-    first = footing / @rates / copies * @rates + footing % @rates
     span_over(
-      @all[first..first + own_rates],
+      @all.chunk(at, own_rates),
       projection.row_size(shared_axes),
       edit earliest.chunk(at, size),
       edit latest.chunk(at, size),
