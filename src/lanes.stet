@@ -122,7 +122,7 @@ fn Plan.fits(self, rate: GoodTime) -> Bool {
 }
 
 // `first` is what the footing adds to the number of a combination.
-pub type Footing { pub readonly first: Size, served_time_earns: Bool, pace: Pace? }
+pub type Footing { first: Size, served_time_earns: Bool, pace: Pace? }
 
 pub fn Plan.footing(self, number: Size) -> Footing {
   first = Place.of(@grid.footings, number).first

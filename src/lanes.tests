@@ -101,3 +101,8 @@ test "a program or a loss long after release is ignored" {
   expect fits_in_lanes(offer)
   expect releases(offer) == offers.plain_releases(offer)
 }
+
+test "credit can be lost while only a minimum is left to serve" {
+  offer = offer_of("term a: 1 month, minimum 50%|good time: 6 days per 1|loss l: 1 day, on day 6")
+  expect releases(offer) == offers.plain_releases(offer)
+}

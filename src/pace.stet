@@ -17,20 +17,23 @@ pub fn Pace.new(rate: GoodTime, days: Size, most_owed: Size) -> Pace {
 
   var earned = List.filled(days + 1, i32(0))
   var days_to_pay = List.filled(min(days + rate.after(days), most_owed) + 1, i32(0))
-  var meter = 0, total = 0, paid = 0
+  var meter = 0, total = 0
   for day in 1..=days {
-    meter += tick
-    total += daily
-    if meter >= rate.per {
-      meter -= rate.per
-      total += award
-    }
+    // Today is the first day on which more could be paid than has been so far.
+    paid = day - 1 + total
+    if paid < most_owed { days_to_pay[paid + 1] = i32(day) }
 
+    fills = meter + tick >= rate.per
+    meter += if fills { tick - rate.per } else { tick }
+    total += daily + Int(fills) * award
     earned[day] = i32(total)
-    while paid < min(day + total, most_owed) {
-      paid += 1
-      days_to_pay[paid] = i32(day)
-    }
+  }
+
+  // The amounts that a day's good time passed over are paid on that same day.
+  var latest: i32 = 0
+  for edit paid_on in days_to_pay {
+    latest = max(latest, paid_on)
+    paid_on = latest
   }
 
   Pace { earned, days_to_pay }

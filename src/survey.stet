@@ -13,11 +13,11 @@ import ./swings { Swing }
 import ./tiles { Tiles }
 import ./timeline { Timeline, Window }
 
-type Survey<T> { blocks: Spans<T>, swings: List<Swing> }
+type Survey<T> { footings: Spans<T>, blocks: Spans<T>, swings: List<Swing> }
 
 fn Survey.of<T: Stored + Ordered + Plain>(plan: Plan, narrow_from: Size) -> Survey<T> {
   walked = Tiles<T>.of(plan, narrow_from)
-  Survey { blocks: walked.blocks(plan), swings: walked.swings(plan) }
+  Survey { footings: walked.footings(), blocks: walked.blocks(plan), swings: walked.swings(plan) }
 }
 
 fn first_block(plan: Plan, passes: fn(Size) -> Bool) -> Place {
@@ -42,43 +42,43 @@ fn look_for<T: Stored + Ordered + Plain>(edit best: Found, cells: [T], grid: Gri
   best.combination = min(best.combination, offset + place.first)
 }
 
-// Walks some blocks again, to learn which combinations gave their earliest and latest releases.
+// Whether a footing, whose combinations come no sooner than `offset`, could improve on `best`.
+fn Survey.may_improve<T: Stored>(self, footing: Size, offset: Size, best: Found) -> Bool {
+  offset < best.combination
+    and @footings.earliest[footing].delay() <= best.delay <= @footings.latest[footing].delay()
+}
+
+// Walks a block again, to learn which combinations gave its earliest and latest releases.
+fn Survey.range<T: Stored + Ordered + Plain>(self, plan: Plan, block: Size) -> Range {
+  past_all = plan.offer.rules.combinations()
+  var earliest = Found { combination: past_all, delay: @blocks.earliest[block].delay() }
+  var latest = Found { combination: past_all, delay: @blocks.latest[block].delay() }
+
+  shared_axes = plan.grid.axes[..plan.grid.shared]
+  per_footing = grid.cell_count(shared_axes)
+  place = Place.of(shared_axes, block % per_footing)
+  first_footing = block / per_footing * plan.grid.own_rates()
+  var cells = slab.zeros<T>(grid.cell_count(plan.grid.own_axes()))
+  for footing in first_footing..first_footing + plan.grid.own_rates() {
+    offset = Place.of(plan.grid.footings, footing).first + place.first
+    if not @may_improve(footing, offset, earliest) and not @may_improve(footing, offset, latest) {
+      continue
+    }
+
+    lanes.walk_part(plan, plan.footing(footing), place.cell * cells.size, edit cells)
+    look_for(edit earliest, cells, plan.grid, offset)
+    look_for(edit latest, cells, plan.grid, offset)
+  }
+
+  Range { earliest, latest }
+}
+
 fn Survey.ranges<T: Stored + Ordered + Plain>(
   self,
   plan: Plan,
-  wanted: Set<Size>,
+  blocks: [Size],
 ) -> Map<Size, Range> {
-  past_all = plan.offer.rules.combinations()
-  var ranges = Map.of(
-    wanted.keys(),
-    block => (
-      block,
-      Range {
-        earliest: Found { combination: past_all, delay: @blocks.earliest[block].delay() },
-        latest: Found { combination: past_all, delay: @blocks.latest[block].delay() },
-      },
-    ),
-  )
-
-  // Blocks that are on the same footings share the walk of each one's quiet days.
-  per_footing = grid.cell_count(plan.grid.axes[..plan.grid.shared])
-  own_rates = plan.grid.own_rates()
-  var cells = slab.zeros<T>(grid.cell_count(plan.grid.own_axes()))
-  for group, blocks in wanted.keys().group_by(block => block / per_footing) {
-    for number in group * own_rates..(group + 1) * own_rates {
-      footing = plan.footing(number)
-      for block in blocks {
-        lanes.walk_part(plan, footing, block % per_footing * cells.size, edit cells)
-        offset =
-          footing.first + Place.of(plan.grid.axes[..plan.grid.shared], block % per_footing).first
-        edit range = ranges.get(block) else panic("each wanted block has a range")
-        look_for(edit range.earliest, cells, plan.grid, offset)
-        look_for(edit range.latest, cells, plan.grid, offset)
-      }
-    }
-  }
-
-  ranges
+  Map.of_pairs(parallel.map(blocks, block => (block, @range(plan, block))))
 }
 
 // The verdict on two offers, and the first blocks that favor each the most.
@@ -116,7 +116,7 @@ fn results_in<T: Stored + Ordered + Plain>(
     }
   }
 
-  ranges = parallel.filled_by(plans.size, at => surveys[at].ranges(plans[at], wanted[at]))
+  ranges = parallel.filled_by(plans.size, at => surveys[at].ranges(plans[at], wanted[at].keys()))
   Results {
     summaries: List.filled_by(plans.size, at => Summary {
       range: Range {

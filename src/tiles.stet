@@ -135,6 +135,14 @@ pub fn Tiles.swings<T: Stored + Ordered + Plain>(self, plan: Plan) -> List<Swing
   swings.sorted_by(swing => -swing.days)
 }
 
+// The span of each footing's releases.
+pub fn Tiles.footings<T: Ordered + Plain>(self) -> Spans<T> {
+  Spans {
+    earliest: @all.map(tile => tile.blocks.earliest.min() else panic("a tile has a block")),
+    latest: @all.map(tile => tile.blocks.latest.max() else panic("a tile has a block")),
+  }
+}
+
 // Fills in the spans of the blocks that these tiles have in common.
 fn span_over<T: Stored + Ordered + Plain>(
   tiles: [Tile<T>],
