@@ -80,3 +80,13 @@ test "a release on each side of what 16 bits can hold" {
   expect run(case).summaries[0].range.latest.delay == days - 1
   expect run(case) == results.plain(case)
 }
+
+test "a loss of nothing, and rates on both sides of what a lane can hold" {
+  case = case_of(
+    "served: 0 or 5 days|loss l: 0 days, on day 3 or 4|offer: A|term a: 500 days, minimum 9 days"
+      + "|then b: 9 days|good time: 1 or 3000000 days per 1|offer: B|term b: 99 days"
+  )
+  expected = results.plain(case)
+  expect run(case) == expected
+  expect run(case, narrow_from: 0) == expected
+}
