@@ -12,6 +12,10 @@ SPEC.md leaves these open. Each says what the program does today.
 3. **Where is a consecutive term measured from?** From the day after the one before it really ends,
    and so is its minimum. An office that adds the terms up first can differ by a few days.
 4. **Is an offer shorter if it sometimes ties?** No. It's then called "never longer".
+5. **Does "day by day" mean that every lane has to cross off every day itself?** It's taken to allow
+   sharing. The days between postings are walked one at a time, but only once for each rate, and each
+   lane steps through its combination from posting to posting by that walk. The dates are the same.
+   With lanes that crossed off every day, examples/dozen-questions.txt took about a second.
 
 ## Rules that must always hold
 1. Every date is the one I'd get by crossing days off a calendar one at a time, leap days included.
@@ -19,7 +23,8 @@ SPEC.md leaves these open. Each says what the program does today.
 3. No credit gets my client out before a minimum that I entered has been served.
 4. Lost credit never keeps my client past the end of the full term.
 5. An offer is called shorter only if it's shorter under every tested assumption.
-6. Nothing that I entered is skipped: each combination is walked, or I'm told what's wrong.
+6. Nothing that I entered is skipped: each combination is walked, or shares the walk of one that
+   must have the same date, or I'm told what's wrong.
 
 ## Other rules
 - The release date is the last day in custody. It's the day of sentencing if nothing is left to serve.

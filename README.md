@@ -1,8 +1,8 @@
 # release-dates
 
 Shows a defender the range of release dates that each plea offer could mean. You enter the terms,
-the time already served and the local credit rules, with a range wherever you aren't sure. It walks
-every combination day by day, and prints:
+the time already served and the local credit rules, with a range wherever you aren't sure. It finds
+the date that a day-by-day count gives for every combination, and prints:
 
 - the earliest and latest release under each offer, with a worked calendar for both
 - whether one offer is shorter under every tested assumption, or else what favors each
@@ -56,10 +56,19 @@ pairing of the values that are each one's own. NOTES.md has the other rules for 
 
 ## Speed
 
-Each core walks 64 combinations at a time, in 16-bit SIMD lanes. On four cores with AVX-512, 21
-million combinations of a four-year offer take under a second, and 250 million of a one-year offer
-take 4 seconds and 1 GB. An offer that spans more than 89 years, or as much credit, is walked one
-combination at a time, which is about 50 times slower.
+[examples/dozen-questions.txt](examples/dozen-questions.txt) has 117 million combinations for each of
+two offers. On four cores with AVX-512 it takes about 15 ms and 12 MB, because no work is done twice:
+
+- Combinations that must walk alike are merged, such as those that differ only in the day of a loss
+  of nothing, or in when a program ends, if no term can end and no loss can run short in between.
+- The days on which nothing happens but good time are walked a day at a time, once for each rate.
+- Each SIMD lane then steps through one combination, from one posting or end of a term to the next,
+  and reads the days between from that shared walk. A core has 64 lanes.
+
+A case of that size in which little can be merged takes 0.2 seconds and 170 MB, and 250 million
+combinations can take a second and 600 MB. Each rate costs some time of its own, so 10,000 rates take
+0.1 seconds. Credit in the millions of years, or losses of over 10,000 years, are walked by the plain
+version, which is thousands of times slower.
 
 ## What's proved, and what's tested
 
@@ -69,13 +78,19 @@ combination at a time, which is about 50 times slower.
 - Every minimum is served in days of custody, and the rest of every term in custody or credit.
 - Whatever credit is lost, nobody is held past the full term, or past a minimum that outlasts it.
 
-**Proved** of the results (src/findings.stet, src/compare.stet), given each combination's date:
+**Proved** of the plain version's results (src/findings.stet, src/compare.stet), given each
+combination's date:
 - The earliest and latest dates are among those found, and none lies outside them.
 - The verdict is "shorter" exactly when one offer ends sooner in every pairing.
 
+**Proved** of the verdict that's printed (`leads` in src/compare.stet), given each offer's earliest and
+latest date under each choice of the shared assumptions: it's "shorter" exactly when one offer's latest
+is before the other's earliest under every such choice. Finding those dates is only tested.
+
 **Only tested:**
-- That the lanes give the plain walk's dates, so that the rules above hold for them too. Both are also
-  compared with a separate model that has its own calendar.
+- That the fast version (src/survey.stet), which the report comes from, gives the plain version's
+  dates, ranges, rankings and comparisons, so that the rules above hold for it too. That includes
+  which combinations it merges. Both are also compared with a separate model that has its own calendar.
 - Turning months and years into days, which days earn good time, how much credit is lost, and that
   the client gets all the credit that is due.
 - Reading the case file, listing the combinations, pairing those that share assumptions, ranking the
