@@ -1,5 +1,6 @@
 import sim
 import ./case_file
+import ./drawn
 
 fn case_of(lines: Str) -> Case {
   case_file.parse("sentencing: 2027-03-01\n{lines.replace("|", "\n")}")
@@ -49,6 +50,16 @@ test "the results are the plain version's, down to which combination is shown" (
   lines = any_case()
   trace(lines)
   case = case_of(lines)
+  expected = results.plain(case)
+  expect run(case) == expected
+  expect run(case, narrow_from: 0) == expected
+}
+
+test "so are they for any date, length, minimum, range and answer" (_seed: u32) {
+  set_time_limit(120s)
+  text = drawn.any_case()
+  trace(text)
+  case = case_file.parse(text)
   expected = results.plain(case)
   expect run(case) == expected
   expect run(case, narrow_from: 0) == expected

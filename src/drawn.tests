@@ -1,0 +1,96 @@
+// Draws case files of every shape, each small enough for the plain version to walk.
+import sim
+
+// Numbers of days are drawn up to about `scale`, so that terms, programs and losses meet. The
+// combinations may still multiply by `room`.
+type Budget { scale: Int, room: Int }
+
+fn up_to(most: Int) -> Int { Sim.below(most + 1) }
+
+fn Budget.values(edit self, low: Int, high: Int) -> Text {
+  count = min(sim.one_of([1, 1, 2, 3, 6, 17, 70]), @room)
+  @room /= count
+  if count <= 3 {
+    return List.filled_by(count, _ => "{low + up_to(high)}").join(" or ")
+  }
+
+  first = low + up_to(high / 2)
+  step = sim.one_of([1, 1 + high / count])
+  "{first} to {first + (count - 1) * step} by {step}"
+}
+
+fn Budget.credit(edit self) -> Text {
+  may_be_none = @room > 1 and Sim.below(2) == 0
+  if may_be_none { @room /= 2 }
+  "{if may_be_none { "0 or " } else { "" }}{@values(0, @scale / sim.one_of([1, 4, 16]))} days"
+}
+
+fn Budget.rule(edit self) -> Text {
+  match Sim.below(5) {
+    0 => "served: {@values(0, @scale / 2)} days\n"
+    1 | 2 => "program p: wait {@values(0, @scale)} days, takes {@values(1, @scale / 8)} days, "
+      + "earns {@credit()}\n"
+    else => "loss l: {@credit()}, on day {@values(1, @scale)}\n"
+  }
+}
+
+fn Budget.rate(edit self) -> Text {
+  per = sim.one_of([1, 3, 7, 30, 365])
+  days = @values(0, sim.one_of([per / 3, per + 1]))
+  "good time: {days} days per {per}{sim.one_of(["", ", in blocks"])}\n"
+}
+
+// The rate may come before or after any of the others.
+fn Budget.rules(edit self, has_rate: Bool) -> Text {
+  var lines = List<Text>()
+  if has_rate { lines.push(@rate()) }
+  for _ in 0..up_to(3) { lines.insert(up_to(lines.size), @rule()) }
+  lines.join("")
+}
+
+fn term(keyword: Str, scale: Int) -> Text {
+  months = sim.one_of([0, up_to(scale / 30), scale / 360 * 12])
+  days = sim.one_of([0, up_to(scale)])
+  minimum = sim.one_of([
+    "0%",
+    "100%",
+    "{up_to(100)}%",
+    "{up_to(months)} months",
+    "{up_to(months * 28 + days)} days",
+  ])
+  "{keyword} t: {months} months {days} days, minimum {minimum}\n"
+}
+
+// It leans toward the ends of months, and toward February in years with and without a leap day.
+fn sentencing() -> Text {
+  year = sim.one_of([1900, 1969, 2000, 2027, 2028, 2100])
+  sim.one_of([
+    "{year}-{sim.one_of(["01-29", "01-31", "02-28", "03-01", "03-31"])}",
+    "{year - 1}-{sim.one_of(["08-31", "11-30", "12-31"])}",
+    "{year}-{(1 + Sim.below(12)).zero_pad(2)}-{(1 + Sim.below(28)).zero_pad(2)}",
+    "2028-02-29",
+  ])
+}
+
+pub fn any_case() -> Text {
+  (scale, room) = sim.one_of([(12, 1200), (40, 400), (130, 150), (400, 70), (1500, 18)])
+  var text = "sentencing: {sentencing()}\n"
+  for question in ["time served earns good time", "leftover credit carries over"] {
+    text += "{question}: {sim.one_of(["yes", "no", "unsure"])}\n"
+  }
+
+  rates_are_shared = Sim.below(3) == 0
+  shared_room = sim.one_of([1, room.isqrt(), room])
+  var common = Budget { scale, room: shared_room }
+  text += common.rules(rates_are_shared)
+  for number in 0..sim.one_of([1, 2, 2, 3]) {
+    var own = Budget { scale, room: room / shared_room * common.room }
+    text += "offer: {number}\n{own.rules(not rates_are_shared and Sim.below(5) > 0)}"
+    text += term("term", scale)
+    for _ in 0..up_to(3) {
+      text += term(sim.one_of(["term", "with", "then", "then"]), scale)
+    }
+  }
+
+  text
+}
