@@ -1,5 +1,8 @@
 // Terms of custody, and the days on which they can end.
+part proofs/terms
+
 import time { Date }
+import ./rulebook
 
 // A day as a count from January 1, 1970. A period's `end` is always the first day after it.
 pub type Day = Int
@@ -21,8 +24,15 @@ pub data Length { months: Count = 0, days: Count = 0 }
 // The months come first, and then the days. If the last month is too short to have the starting
 // day, all of it is served: one month from January 31 runs through the last day of February.
 pub fn Length.end(self, start: Day) -> Day {
+  claim result == rulebook.length_end(self, start)
+
   first = date_of(start)
   same_day = first.plus_months(@months) else panic("the term was checked to fit on the calendar")
+  proof time.date_round_trip_from_day(start)
+  proof months_on(first, same_day, @months)
+  prove month_of(same_day) / 12 == same_day.year and month_of(same_day) % 12 == same_day.month - 1
+  prove rulebook.days_in_month(month_of(same_day))
+    == time.month_length(same_day.year, same_day.month)
   same_day.day_number() + Int(same_day.day < first.day) + @days
 }
 
@@ -38,6 +48,7 @@ pub fn Term.minimum_end(self, start: Day) -> Day {
   }
 
   claim if @minimum is :fixed(length) { result == length.end(start) }
+  claim result == rulebook.term_minimum_end(self, start)
 
   match @minimum {
     :fixed(length) => length.end(start)
@@ -64,6 +75,8 @@ pub data Bounds { minimum_end: Day, full_end: Day }
 
 // The longest term and the longest minimum decide, and they may belong to different terms.
 pub fn Group.bounds(self, start: Day) -> Bounds {
+  claim result.minimum_end == rulebook.minimum_end(@terms, start)
+  claim result.full_end == rulebook.full_end(@terms, start)
   claim start <= result.minimum_end <= result.full_end
   claim every term in @terms {
     term.minimum_end(start) <= result.minimum_end and term.length.end(start) <= result.full_end
@@ -74,7 +87,10 @@ pub fn Group.bounds(self, start: Day) -> Bounds {
   }
 
   var minimum_end = start, full_end = start
-  for term in @terms {
+  for at, term in @terms {
+    invariant minimum_end == rulebook.minimum_end(@terms[..at], start)
+    invariant full_end == rulebook.longest_end(@terms[..at], start)
+
     minimum_end = max(minimum_end, term.minimum_end(start))
     full_end = max(full_end, term.length.end(start))
   }
