@@ -1,4 +1,5 @@
 // The credit rules with every open question settled one way, and what they give on each day.
+import ./rulebook { Facts, Posting }
 import ./terms { Count, Day, max_count }
 
 pub type Positive = Int where 1 <= it <= max_count
@@ -11,6 +12,7 @@ pub fn GoodTime.after(self, days_in_custody: Size) -> Int {
   // Good time is never posted ahead of its rate, and never falls a whole period behind.
   claim 0 <= result and result * @per <= days_in_custody * @days
   claim (result + 1) * @per > (days_in_custody - @per) * @days
+  claim result == rulebook.good_time(self, days_in_custody)
 
   if @in_blocks { days_in_custody / @per * @days } else { days_in_custody * @days / @per }
 }
@@ -52,6 +54,38 @@ pub data Scenario {
   losses: List<Loss> = [],
 }
 
+pub spec fn Program.posting(self) -> Posting { Posting { morning: @last_day + 1, credit: @credit } }
+pub spec fn Loss.posting(self) -> Posting { Posting { morning: @day + 1, credit: -@credit } }
+
+// The scenario in the rulebook's words.
+pub spec fn Scenario.facts(self) -> Facts {
+  Facts {
+    sentencing: @sentencing,
+    days_served: @days_served,
+    served_time_earns: @served_time_earns,
+    credit_carries_over: @credit_carries_over,
+    rate: @good_time,
+    postings: @losses.map(loss => loss.posting()) + @programs.map(program => program.posting()),
+  }
+}
+
+pub spec fn Scenario.losses_before(self, day: Day) -> Int {
+  @losses.sum(loss => if loss.day < day { loss.credit } else { 0 })
+}
+
+pub proof fn net_credit_before(scenario: Scenario, day: Day, since: Day) {
+  claim scenario.facts().net_credit(since, day)
+    == scenario.credit_before(day, since) - scenario.losses_before(day)
+
+  losses = scenario.losses.map(loss => loss.posting())
+  programs = scenario.programs.map(program => program.posting())
+  prove rulebook.gained_by(losses, day) == 0 and rulebook.lost_by(programs, day) == 0
+  prove rulebook.gained_by(programs, day) == scenario.program_credit_before(day)
+  prove rulebook.lost_by(losses, day) == scenario.losses_before(day)
+  prove rulebook.good_time(scenario.good_time, day - since)
+    == scenario.good_time.between(since, day)
+}
+
 // Time already served is counted by starting the sentence that many days before sentencing. Each of
 // those days is then walked once, like any other, so it can't go toward two consecutive terms.
 pub fn Scenario.first_day(self) -> Day { @sentencing - @days_served }
@@ -91,6 +125,7 @@ pub spec fn Scenario.could_earn(self, credit: Int, day: Day) -> Bool {
 // The most that can be lost on this day, if there's that much to lose.
 pub fn Scenario.at_risk_on(self, day: Day) -> Int {
   claim result >= 0
+  claim result == @losses_before(day + 1) - @losses_before(day)
 
   @losses.sum(loss => if loss.day == day { loss.credit } else { 0 })
 }

@@ -1,7 +1,9 @@
 // The rules for counting days, as spec functions. None of this runs. It's what the plain version
 // and the fast one are both proved to work out, so it's the file to check against NOTES.md.
 import time
+import ./credit { GoodTime }
 import ./terms { Length, Term }
+import ./walk { Sequence }
 
 // Months are numbered from January of the year 0.
 pub spec fn days_in_month(month: Int) -> Int {
@@ -67,4 +69,125 @@ pub spec fn full_end(terms: [Term], start: Int) -> Int {
   claim result >= minimum_end(terms, start)
 
   max(longest_end(terms, start), minimum_end(terms, start))
+}
+
+// Good time is rounded down, to a whole day or a whole block.
+pub spec fn good_time(rate: GoodTime, days: Int) -> Int {
+  opaque
+
+  claim result >= 0 and if days <= 0 { result == 0 }
+
+  count = max(days, 0)
+  if rate.in_blocks { count / rate.per * rate.days } else { count * rate.days / rate.per }
+}
+
+// A program's credit, or if it's negative a loss, which first shows on this morning.
+pub spec data Posting { morning: Int, credit: Int }
+
+pub spec fn Posting.gained_by(self, morning: Int) -> Int {
+  if @morning <= morning { max(@credit, 0) } else { 0 }
+}
+
+pub spec fn Posting.lost_by(self, morning: Int) -> Int {
+  if @morning <= morning { max(-@credit, 0) } else { 0 }
+}
+
+pub spec fn gained_by(postings: [Posting], morning: Int) -> Int {
+  opaque
+
+  claim result >= 0
+
+  postings.sum(posting => posting.gained_by(morning))
+}
+
+// The losses as they were entered, whether or not there was that much to lose.
+pub spec fn lost_by(postings: [Posting], morning: Int) -> Int {
+  opaque
+
+  claim result >= 0
+
+  postings.sum(posting => posting.lost_by(morning))
+}
+
+// All that a date depends on, besides the terms.
+pub spec data Facts {
+  sentencing: Int,
+  days_served: Int,
+  served_time_earns: Bool,
+  credit_carries_over: Bool,
+  rate: GoodTime,
+  postings: List<Posting>,
+}
+
+// The morning on which a group of terms begins, with good time counted from `since`.
+pub spec data Opening { day: Int, since: Int, in_hand: Int }
+
+// All the credit that has been posted by a morning, less all the losses.
+pub spec fn Facts.net_credit(self, since: Int, morning: Int) -> Int {
+  good_time(@rate, morning - since) + gained_by(@postings, morning) - lost_by(@postings, morning)
+}
+
+// Each day brings its credit and its losses, but only what's in hand can be lost.
+pub spec fn Facts.in_hand(self, opening: Opening, morning: Int) -> Int {
+  decreases morning - opening.day
+  claim if opening.in_hand >= 0 { result >= 0 }
+
+  if morning <= opening.day { return opening.in_hand }
+  change = @net_credit(opening.since, morning) - @net_credit(opening.since, morning - 1)
+  max(@in_hand(opening, morning - 1) + change, 0)
+}
+
+// The minimums have been served, and the credit in hand covers the rest.
+pub spec fn Facts.is_paid(self, terms: [Term], opening: Opening, morning: Int) -> Bool {
+  morning >= minimum_end(terms, opening.day)
+    and morning + @in_hand(opening, morning) >= full_end(terms, opening.day)
+}
+
+pub spec fn Facts.first_paid(self, terms: [Term], opening: Opening, from: Int) -> Int {
+  decreases full_end(terms, opening.day) - from
+  claim from <= result <= max(from, full_end(terms, opening.day))
+  claim every morning in from..result { not @is_paid(terms, opening, morning) }
+  claim if opening.in_hand >= 0 { @is_paid(terms, opening, result) }
+
+  if @is_paid(terms, opening, from) or from >= full_end(terms, opening.day) { return from }
+  @first_paid(terms, opening, from + 1)
+}
+
+// Terms end on the first morning on which they're paid for.
+pub spec fn Facts.end(self, terms: [Term], opening: Opening) -> Int {
+  @first_paid(terms, opening, opening.day)
+}
+
+// Time already served backdates the sentence.
+pub spec fn Facts.first_opening(self) -> Opening {
+  day = @sentencing - @days_served
+  Opening { day, since: if @served_time_earns { day } else { @sentencing }, in_hand: 0 }
+}
+
+// The next group begins as this one ends, with the credit that it didn't use or else with nothing.
+pub spec fn Facts.next_opening(self, terms: [Term], opening: Opening) -> Opening {
+  day = @end(terms, opening)
+  if not @credit_carries_over {
+    return Opening { day, since: max(opening.since, day), in_hand: 0 }
+  }
+
+  used = full_end(terms, opening.day) - day
+  Opening { day, since: opening.since, in_hand: @in_hand(opening, day) - used }
+}
+
+// How things stand once the first `count` groups of a sequence have ended.
+pub spec fn Facts.opening(self, sequence: Sequence, count: Int) -> Opening {
+  require 0 <= count <= sequence.groups.size
+  claim result.in_hand >= 0
+
+  if count == 0 { return @first_opening() }
+  @next_opening(sequence.groups[count - 1].terms, @opening(sequence, count - 1))
+}
+
+// The last day in custody, or the day of sentencing if that's later.
+pub spec fn Facts.release(self, sequences: [Sequence]) -> Int {
+  claim result >= @sentencing
+
+  last = sequences.last() else return @sentencing
+  max(@release(sequences[..sequences.size - 1]), @opening(last, last.groups.size).day - 1)
 }

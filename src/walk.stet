@@ -1,10 +1,15 @@
 // The plain version: one scenario, one day at a time. It says what every date has to be.
 import ./credit { Scenario }
+import ./rulebook { Opening }
 import ./terms { Bounds, Day, Group }
 
 // The account on the morning of `today`. `earned` and `lost` are totals since the first day, and
 // good time is counted from `earning_since`.
 pub data Ledger { today: Day, earning_since: Day, in_hand: Int = 0, earned: Int = 0, lost: Int = 0 }
+
+pub spec fn Ledger.as_opening(self) -> Opening {
+  Opening { day: @today, since: @earning_since, in_hand: @in_hand }
+}
 
 // Only credit that's in hand can be lost, and that includes the day's own.
 pub fn Ledger.serve_day(edit self, scenario: Scenario) {
@@ -35,6 +40,21 @@ pub fn Ledger.days_to_go(self, bounds: Bounds) -> Int {
   max(bounds.minimum_end, bounds.full_end - @in_hand) - @today
 }
 
+// The credit that's due by a morning, even if every loss that was entered is taken in full.
+pub spec fn Ledger.due_by(self, scenario: Scenario, day: Day) -> Int {
+  earned =
+    scenario.credit_before(day, @earning_since) - scenario.credit_before(@today, @earning_since)
+  @in_hand + earned - (scenario.losses_before(day) - scenario.losses_before(@today))
+}
+
+// There was no morning before the end on which the minimums were served, and the credit that was
+// due covered the rest.
+pub spec fn Stretch.is_never_overdue(self, scenario: Scenario) -> Bool {
+  every day in @start()..@end() {
+    day < @bounds.minimum_end or day + @opening.due_by(scenario, day) < @bounds.full_end
+  }
+}
+
 fn serve_group(group: Group, opening: Ledger, scenario: Scenario) -> Stretch {
   proved require opening.in_hand >= 0
   claim result.opening == opening and result.bounds == group.bounds(opening.today)
@@ -43,12 +63,26 @@ fn serve_group(group: Group, opening: Ledger, scenario: Scenario) -> Stretch {
   claim result.closing.in_hand - opening.in_hand
     <= scenario.credit_before(result.end(), opening.earning_since)
       - scenario.credit_before(result.start(), opening.earning_since)
+  claim result.is_never_overdue(scenario)
+  claim result.end() == scenario.facts().end(group.terms, opening.as_opening())
+  claim result.closing.in_hand == scenario.facts().in_hand(opening.as_opening(), result.end())
 
   bounds = group.bounds(opening.today)
   var ledger = opening
   while ledger.days_to_go(bounds) > 0 {
     invariant ledger.today <= bounds.full_end and ledger.in_hand >= 0
+    invariant opening.today <= ledger.today and ledger.earning_since == opening.earning_since
+    invariant ledger.in_hand >= opening.due_by(scenario, ledger.today)
+    invariant every day in opening.today..ledger.today {
+      day < bounds.minimum_end or day + opening.due_by(scenario, day) < bounds.full_end
+    }
 
+    invariant ledger.in_hand == scenario.facts().in_hand(opening.as_opening(), ledger.today)
+    invariant scenario.facts().first_paid(group.terms, opening.as_opening(), ledger.today)
+      == scenario.facts().end(group.terms, opening.as_opening())
+
+    proof credit.net_credit_before(scenario, ledger.today, ledger.earning_since)
+    proof credit.net_credit_before(scenario, ledger.today + 1, ledger.earning_since)
     ledger.serve_day(scenario)
   }
 
@@ -85,10 +119,22 @@ pub fn Sequence.serve(self, scenario: Scenario) -> List<Stretch> {
     stretch.start() <= stretch.end() <= @groups[i].bounds(stretch.start()).full_end
   }
 
+  // Nobody is held a day longer than the credit that's due allows.
+  claim every i, stretch in result {
+    stretch.bounds == @groups[i].bounds(stretch.start()) and stretch.is_never_overdue(scenario)
+  }
+
+  // Each group opens and ends just as the rulebook says.
+  claim every i, stretch in result {
+    stretch.opening.as_opening() == scenario.facts().opening(self, i)
+      and stretch.end() == scenario.facts().opening(self, i + 1).day
+  }
+
   var ledger = Ledger { today: scenario.first_day(), earning_since: scenario.first_earning_day() }
   var stretches = List<Stretch>()
   spec first = scenario.first_earning_day()
-  for group in @groups {
+  for at, group in @groups {
+    invariant stretches.size == at and ledger.as_opening() == scenario.facts().opening(self, at)
     invariant ledger.today
       == if stretches.last() is some(last) { last.end() } else { scenario.first_day() }
     invariant first <= ledger.earning_since <= max(ledger.today, first)
@@ -122,9 +168,20 @@ pub fn release_day(sequences: [Sequence], scenario: Scenario) -> Day {
     any stretch in sequence.serve(scenario) { stretch.end() - 1 == result }
   }
 
+  claim result == scenario.facts().release(sequences)
+
   var release = scenario.sentencing
-  for sequence in sequences {
-    for stretch in sequence.serve(scenario) { release = max(release, stretch.end() - 1) }
+  for at, sequence in sequences {
+    invariant release == scenario.facts().release(sequences[..at])
+
+    for done, stretch in sequence.serve(scenario) {
+      invariant release == max(
+        scenario.facts().release(sequences[..at]),
+        scenario.facts().opening(sequence, done).day - 1,
+      )
+
+      release = max(release, stretch.end() - 1)
+    }
   }
 
   release
