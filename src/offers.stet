@@ -1,5 +1,8 @@
 // An offer with its credit rules, and the numbered combinations of what's assumed about them.
+part proofs/offers
+
 import ./credit { GoodTime, Loss, Positive, Program, Scenario }
+import ./rulebook { Facts, Posting }
 import ./terms { Count, Day }
 import ./walk { Sequence }
 
@@ -38,11 +41,25 @@ pub fn Rules.assume(edit self, take label: Text, unit: Unit, take values: Values
   @assumptions.size - 1
 }
 
+// Whether this value was entered for an assumption.
+pub spec fn Rules.has_value(self, id: AssumptionId, value: Int) -> Bool {
+  id < @assumptions.size and any entered in @assumptions[id].values { entered == value }
+}
+
+// Whether these are one of the entered values for each assumption.
+pub spec fn Rules.allows(self, values: [Count]) -> Bool {
+  values.size == @assumptions.size and every id in 0..values.size { @has_value(id, values[id]) }
+}
+
 pub fn Rules.most(self, id: AssumptionId) -> Count {
+  claim result == @highest(id)
+
   @assumptions[id].values.max() else panic("an assumption has a value")
 }
 
 pub fn Rules.least(self, id: AssumptionId) -> Count {
+  claim result == @lowest(id)
+
   @assumptions[id].values.min() else panic("an assumption has a value")
 }
 
@@ -94,6 +111,8 @@ pub fn Rules.combinations(self, first: AssumptionId = 0) -> Size {
 
 // For each assumption, the position of its value in this combination.
 pub fn Rules.positions_at(self, combination: Size) -> List<Size> {
+  claim result.size == @assumptions.size
+
   var positions = List.filled(@assumptions.size, Size(0)), rest = combination
   for id, assumption in reverse @assumptions {
     positions[id] = rest % assumption.values.size
@@ -104,6 +123,8 @@ pub fn Rules.positions_at(self, combination: Size) -> List<Size> {
 }
 
 pub fn Rules.values_at(self, combination: Size) -> List<Count> {
+  claim @allows(result)
+
   positions = @positions_at(combination)
   List.filled_by(positions.size, id => @assumptions[id].values[positions[id]])
 }
@@ -140,8 +161,64 @@ pub fn Offer.can_be_walked(self) -> Bool {
     and from_day_1.all(id => not @rules.assumptions[id].values.has(0))
 }
 
+pub spec fn value_of(values: [Count], id: AssumptionId) -> Count { values.get(id) else 0 }
+
+pub spec fn total_of(values: [Count], ids: [AssumptionId]) -> Int {
+  claim result >= 0
+
+  ids.sum(id => value_of(values, id))
+}
+
+// A program or a loss, which is posted once the total of `days` have passed since sentencing.
+pub data PostingRule { days: List<AssumptionId>, credit: AssumptionId, is_loss: Bool }
+
+pub spec fn Rules.postings(self) -> List<PostingRule> {
+  @losses.map(loss => PostingRule { days: [loss.day], credit: loss.credit, is_loss: true })
+    + @programs.map(program => PostingRule {
+      days: [program.wait, program.length],
+      credit: program.credit,
+      is_loss: false,
+    })
+}
+
+pub spec fn PostingRule.posting(self, sentencing: Int, values: [Count]) -> Posting {
+  credit = value_of(values, @credit)
+  Posting {
+    morning: sentencing + total_of(values, @days),
+    credit: if @is_loss { -credit } else { credit },
+  }
+}
+
+pub spec fn Rules.rate_of(self, days: Count) -> GoodTime {
+  rule = @good_time else return GoodTime {}
+  GoodTime { days, per: rule.per, in_blocks: rule.in_blocks }
+}
+
+// What the rulebook is told, when each assumption has its value from `values`.
+pub spec fn Offer.facts(self, values: [Count]) -> Facts {
+  Facts {
+    sentencing: @sentencing,
+    days_served: total_of(values, @rules.served),
+    served_time_earns: value_of(values, served_time_earns) == 1,
+    credit_carries_over: value_of(values, credit_carries_over) == 1,
+    rate: @rules.rate_of(
+      if @rules.good_time is some(rule) { value_of(values, rule.days) } else { 0 }
+    ),
+    postings: @rules.postings().map(rule => rule.posting(@sentencing, values)),
+  }
+}
+
+// The rulebook's release, in days after sentencing.
+pub spec fn Offer.delay(self, values: [Count]) -> Int {
+  opaque
+
+  @facts(values).release(@sequences) - @sentencing
+}
+
 // The day of sentencing is day 1 of the sentence, and the first day of a program's wait.
 pub fn Offer.scenario(self, combination: Size) -> Scenario {
+  claim result.facts() == @facts(@rules.values_at(combination))
+
   values = @rules.values_at(combination)
   Scenario {
     sentencing: @sentencing,
@@ -171,6 +248,8 @@ pub fn Offer.scenario(self, combination: Size) -> Scenario {
 pub type Delay = i32
 
 pub fn Offer.plain_release(self, combination: Size) -> Delay {
+  claim result == @delay(@rules.values_at(combination))
+
   Delay(walk.release_day(@sequences, @scenario(combination)) - @sentencing)
 }
 
