@@ -172,13 +172,16 @@ pub spec fn total_of(values: [Count], ids: [AssumptionId]) -> Int {
 // A program or a loss, which is posted once the total of `days` have passed since sentencing.
 pub data PostingRule { days: List<AssumptionId>, credit: AssumptionId, is_loss: Bool }
 
+pub spec fn LossRule.posting_rule(self) -> PostingRule {
+  PostingRule { days: [@day], credit: @credit, is_loss: true }
+}
+
+pub spec fn ProgramRule.posting_rule(self) -> PostingRule {
+  PostingRule { days: [@wait, @length], credit: @credit, is_loss: false }
+}
+
 pub spec fn Rules.postings(self) -> List<PostingRule> {
-  @losses.map(loss => PostingRule { days: [loss.day], credit: loss.credit, is_loss: true })
-    + @programs.map(program => PostingRule {
-      days: [program.wait, program.length],
-      credit: program.credit,
-      is_loss: false,
-    })
+  @losses.map(loss => loss.posting_rule()) + @programs.map(program => program.posting_rule())
 }
 
 pub spec fn PostingRule.posting(self, sentencing: Int, values: [Count]) -> Posting {

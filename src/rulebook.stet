@@ -1,5 +1,7 @@
 // The rules for counting days, as spec functions. None of this runs. It's what the plain version
 // and the fast one are both proved to work out, so it's the file to check against NOTES.md.
+part proofs/rulebook
+
 import time
 import ./credit { GoodTime }
 import ./terms { Length, Term }

@@ -24,3 +24,212 @@ pub spec fn Rules.lowest(self, id: AssumptionId) -> Count {
 
   if id < @assumptions.size { @assumptions[id].values.min() else 0 } else { 0 }
 }
+
+pub spec fn Rules.lowest_total(self, ids: [AssumptionId]) -> Int { ids.sum(id => @lowest(id)) }
+pub spec fn Rules.highest_total(self, ids: [AssumptionId]) -> Int { ids.sum(id => @highest(id)) }
+
+pub spec fn Rules.lowest_rate(self) -> GoodTime {
+  @rate_of(if @good_time is some(rule) { @lowest(rule.days) } else { 0 })
+}
+
+pub spec fn Rules.highest_rate(self) -> GoodTime {
+  @rate_of(if @good_time is some(rule) { @highest(rule.days) } else { 0 })
+}
+
+// The most that programs can have earned, this many days after sentencing.
+pub spec fn Rules.highest_gain(self, days: Int) -> Int {
+  opaque
+
+  @programs.sum(program => {
+    if @lowest(program.wait) + @lowest(program.length) <= days {
+      @highest(program.credit)
+    } else {
+      0
+    }
+  })
+}
+
+pub spec fn Rules.highest_loss(self) -> Int {
+  opaque
+
+  @losses.sum(loss => @highest(loss.credit))
+}
+
+// Whether credit could be lost on this day of the sentence.
+pub spec fn Rules.may_lose_on(self, day: Int) -> Bool {
+  opaque
+
+  any loss in @losses { @highest(loss.credit) > 0 and @has_value(loss.day, day) }
+}
+
+// Every rule's assumptions are there, nothing is posted before day 1 is over, and a yes is 1.
+pub spec fn Rules.is_sensible(self) -> Bool {
+  opaque
+
+  count = @assumptions.size
+  count >= 2
+    and @highest(served_time_earns) <= 1
+    and @highest(credit_carries_over) <= 1
+    and (every id in @served { id < count })
+    and (if @good_time is some(rule) { rule.days < count } else { true })
+    and (every loss in @losses { max(loss.day, loss.credit) < count and @lowest(loss.day) > 0 })
+    and every program in @programs {
+      max(program.wait, max(program.length, program.credit)) < count and @lowest(program.length) > 0
+    }
+}
+
+// Whether a total of these assumptions is in their range, and for just one, was entered.
+pub spec fn Rules.may_total(self, ids: [AssumptionId], total: Int) -> Bool {
+  @lowest_total(ids) <= total <= @highest_total(ids)
+    and (ids.size != 1 or @has_value(ids[0], total))
+}
+
+pub spec fn Offer.may_post(self, rule: PostingRule, posting: Posting) -> Bool {
+  amount = if rule.is_loss { -posting.credit } else { posting.credit }
+  0 <= amount <= @rules.highest(rule.credit)
+    and (amount == 0 or @rules.may_total(rule.days, posting.morning - @sentencing))
+}
+
+pub spec fn Offer.admits_postings(self, postings: [Posting]) -> Bool {
+  opaque
+
+  (every posting in postings {
+    (posting.credit == 0 or posting.morning > @sentencing)
+      and (posting.credit >= 0 or @rules.may_lose_on(posting.morning - @sentencing))
+  })
+    and every morning: Int {
+      rulebook.gained_by(postings, morning) <= @rules.highest_gain(morning - @sentencing)
+        and rulebook.lost_by(postings, morning) <= @rules.highest_loss()
+    }
+}
+
+// All that a timeline has to know of a combination, or of the cell that stands for it.
+pub spec fn Offer.admits(self, facts: Facts) -> Bool {
+  facts.sentencing == @sentencing
+    and @rules.lowest_total(@rules.served)
+      <= facts.days_served
+      <= @rules.highest_total(@rules.served)
+    and (not facts.served_time_earns or @rules.highest(served_time_earns) == 1)
+    and facts.rate == @rules.rate_of(facts.rate.days)
+    and @rules.lowest_rate().days <= facts.rate.days <= @rules.highest_rate().days
+    and @admits_postings(facts.postings)
+}
+
+spec fn PostingRule.highest_gain(self, rules: Rules, days: Int) -> Int {
+  if not @is_loss and rules.lowest_total(@days) <= days { rules.highest(@credit) } else { 0 }
+}
+
+spec fn PostingRule.highest_loss(self, rules: Rules) -> Int {
+  if @is_loss { rules.highest(@credit) } else { 0 }
+}
+
+proof fn rules_add_up(rules: Rules, order: [PostingRule], days: Int) {
+  require is_permutation(order, rules.postings())
+  claim order.sum(rule => rule.highest_gain(rules, days)) == rules.highest_gain(days)
+  claim order.sum(rule => rule.highest_loss(rules)) == rules.highest_loss()
+
+  permutation_sum(order, rules.postings(), rule => rule.highest_gain(rules, days))
+  permutation_sum(order, rules.postings(), rule => rule.highest_loss(rules))
+  losses = rules.losses.map(loss => loss.posting_rule())
+  programs = rules.programs.map(program => program.posting_rule())
+  prove losses.sum(rule => rule.highest_gain(rules, days)) == 0
+  prove every program in rules.programs {
+    rules.lowest_total(program.posting_rule().days)
+      == rules.lowest(program.wait) + rules.lowest(program.length)
+  }
+
+  prove programs.sum(rule => rule.highest_gain(rules, days)) == rules.highest_gain(days) by {
+    unfold rules.highest_gain(days)
+  }
+
+  unfold rules.highest_loss()
+}
+
+proof fn postings_add_up(offer: Offer, order: [PostingRule], postings: [Posting], morning: Int) {
+  require order.size == postings.size,
+    every at, rule in order { offer.may_post(rule, postings[at]) }
+  decreases order.size
+  claim rulebook.gained_by(postings, morning)
+    <= order.sum(rule => rule.highest_gain(offer.rules, morning - offer.sentencing))
+  claim rulebook.lost_by(postings, morning) <= order.sum(rule => rule.highest_loss(offer.rules))
+
+  if order.size > 0 {
+    postings_add_up(offer, order[..order.size - 1], postings[..order.size - 1], morning)
+  }
+}
+
+proof fn posting_is_on_a_real_day(offer: Offer, rule: PostingRule, posting: Posting) {
+  require offer.rules.is_sensible(), offer.rules.postings().has(rule), offer.may_post(rule, posting)
+  claim posting.credit == 0 or posting.morning > offer.sentencing
+  claim posting.credit >= 0 or offer.rules.may_lose_on(posting.morning - offer.sentencing)
+
+  unfold offer.rules.is_sensible()
+  unfold offer.rules.may_lose_on(posting.morning - offer.sentencing)
+}
+
+// One posting for each rule is admitted, in any order.
+pub proof fn postings_are_admitted(offer: Offer, order: [PostingRule], postings: [Posting]) {
+  require offer.rules.is_sensible(), is_permutation(order, offer.rules.postings())
+  require order.size == postings.size,
+    every at, rule in order { offer.may_post(rule, postings[at]) }
+  claim offer.admits_postings(postings)
+
+  prove every at, posting in postings {
+    (posting.credit == 0 or posting.morning > offer.sentencing)
+      and (posting.credit >= 0 or offer.rules.may_lose_on(posting.morning - offer.sentencing))
+  } by {
+    posting_is_on_a_real_day(offer, order[at], posting)
+  }
+
+  prove every morning: Int {
+    rulebook.gained_by(postings, morning) <= offer.rules.highest_gain(morning - offer.sentencing)
+      and rulebook.lost_by(postings, morning) <= offer.rules.highest_loss()
+  } by {
+    postings_add_up(offer, order, postings, morning)
+    rules_add_up(offer.rules, order, morning - offer.sentencing)
+  }
+
+  unfold offer.admits_postings(postings)
+}
+
+pub proof fn value_is_in_range(rules: Rules, values: [Count], id: AssumptionId) {
+  require rules.allows(values)
+  claim rules.lowest(id) <= value_of(values, id) <= rules.highest(id)
+
+  if id >= values.size { unfold rules.lowest(id) }
+}
+
+pub proof fn total_is_in_range(rules: Rules, values: [Count], ids: [AssumptionId]) {
+  require rules.allows(values), every id in ids { id < values.size }
+  claim rules.may_total(ids, total_of(values, ids))
+
+  prove every id in ids {
+    rules.lowest(id) <= value_of(values, id) <= rules.highest(id)
+  }
+}
+
+pub proof fn rule_may_post(offer: Offer, values: [Count], rule: PostingRule) {
+  require offer.rules.is_sensible(), offer.rules.allows(values), offer.rules.postings().has(rule)
+  claim offer.may_post(rule, rule.posting(offer.sentencing, values))
+
+  unfold offer.rules.is_sensible()
+  total_is_in_range(offer.rules, values, rule.days)
+  value_is_in_range(offer.rules, values, rule.credit)
+}
+
+pub proof fn values_are_admitted(offer: Offer, values: [Count]) {
+  require offer.rules.is_sensible(), offer.rules.allows(values)
+  claim offer.admits(offer.facts(values))
+
+  prove every rule in offer.rules.postings() {
+    offer.may_post(rule, rule.posting(offer.sentencing, values))
+  } by {
+    rule_may_post(offer, values, rule)
+  }
+
+  postings_are_admitted(offer, offer.rules.postings(), offer.facts(values).postings)
+  unfold offer.rules.is_sensible()
+  total_is_in_range(offer.rules, values, offer.rules.served)
+  value_is_in_range(offer.rules, values, served_time_earns)
+  if offer.rules.good_time is some(rule) { value_is_in_range(offer.rules, values, rule.days) }
+}

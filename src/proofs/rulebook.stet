@@ -1,0 +1,76 @@
+// Facts about good time and postings, which the other proofs share.
+part of rulebook
+
+// Starting the count over never gains anything, and so more days never earn less.
+pub proof fn good_time_adds_up(rate: GoodTime, first: Int, then: Int) {
+  require first >= 0, then >= 0
+  claim good_time(rate, first) + good_time(rate, then) <= good_time(rate, first + then)
+
+  unfold good_time(rate, first)
+  unfold good_time(rate, then)
+  unfold good_time(rate, first + then)
+  quotients_add(first, then, rate.per)
+  quotients_add(first * rate.days, then * rate.days, rate.per)
+}
+
+proof fn quotients_add(a: Int, b: Int, divisor: Int) {
+  require a >= 0, b >= 0, divisor > 0
+  claim a / divisor + b / divisor <= (a + b) / divisor
+}
+
+pub proof fn good_time_grows(rate: GoodTime, days: Int, more: Int) {
+  require days <= more
+  claim good_time(rate, days) <= good_time(rate, more)
+
+  if days >= 0 { good_time_adds_up(rate, days, more - days) }
+}
+
+pub proof fn higher_rate_earns_more(low: GoodTime, high: GoodTime, days: Int) {
+  require low.days <= high.days, low.per == high.per, low.in_blocks == high.in_blocks
+  claim good_time(low, days) <= good_time(high, days)
+
+  unfold good_time(low, days)
+  unfold good_time(high, days)
+}
+
+pub proof fn postings_grow(postings: [Posting], morning: Int, later: Int) {
+  require morning <= later
+  claim gained_by(postings, morning) <= gained_by(postings, later)
+  claim lost_by(postings, morning) <= lost_by(postings, later)
+}
+
+pub proof fn nothing_posted(postings: [Posting], morning: Int) {
+  require every posting in postings { posting.credit == 0 or posting.morning > morning }
+  claim gained_by(postings, morning) == 0 and lost_by(postings, morning) == 0
+}
+
+pub proof fn nothing_lost_on(postings: [Posting], morning: Int) {
+  require every posting in postings { posting.credit >= 0 or posting.morning != morning }
+  claim lost_by(postings, morning) == lost_by(postings, morning - 1)
+}
+
+pub proof fn order_is_ignored(one: [Posting], other: [Posting], morning: Int) {
+  require is_permutation(one, other)
+  claim gained_by(one, morning) == gained_by(other, morning)
+  claim lost_by(one, morning) == lost_by(other, morning)
+}
+
+// What's in hand is at most all that has been earned, and at least that less every loss.
+pub proof fn in_hand_is_between(facts: Facts, opening: Opening, morning: Int) {
+  require opening.in_hand >= 0, morning >= opening.day
+  decreases morning - opening.day
+
+  spec least = opening.in_hand
+    + facts.net_credit(opening.since, morning)
+    - facts.net_credit(opening.since, opening.day)
+  claim least
+    <= facts.in_hand(opening, morning)
+    <= least + lost_by(facts.postings, morning) - lost_by(facts.postings, opening.day)
+
+  if morning > opening.day {
+    in_hand_is_between(facts, opening, morning - 1)
+    postings_grow(facts.postings, opening.day, morning)
+    postings_grow(facts.postings, morning - 1, morning)
+    good_time_grows(facts.rate, opening.day - opening.since, morning - opening.since)
+  }
+}
