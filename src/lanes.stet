@@ -53,15 +53,16 @@ fn Course.new(stage: Stage, sentencing: Day) -> Course {
 // and no sequence of terms comes to more than `most_days`. The first two wheels are the time served
 // that's shared and the offer's own, and the rest are postings, roughly in order.
 pub type Plan {
-  pub offer: Offer,
+  pub readonly offer: Offer,
   shared: Size,
   timeline: Timeline,
-  pub grid: Grid,
-  pub longest_delay: Int,
+  pub readonly grid: Grid,
+  pub readonly longest_delay: Int,
   most_days: Size,
   sequences: List<List<Course>>,
   wheels: List<Wheel>,
 }
+  claim @timeline.is_for(@offer)
 
 // The first `shared` assumptions are merged by the checkpoints of `every_offer`.
 pub fn Plan.new(
@@ -70,6 +71,8 @@ pub fn Plan.new(
   take timeline: Timeline,
   every_offer: [Window],
 ) -> Plan {
+  proved require timeline.is_for(offer)
+
   grid = Grid.of(offer, shared, every_offer, timeline.checkpoints(offer))
   var end = offer.sentencing + 1, most_days: Size = 0
   for stages in timeline.sequences {

@@ -1,14 +1,20 @@
 // When each group of an offer's terms could begin and end, over all of its combinations.
-import ./credit { GoodTime }
+part proofs/timeline
+
 import ./offers { Offer }
-import ./terms { Bounds, Day }
+import ./rulebook { Facts, Opening }
+import ./terms { Bounds, Day, Group, Term }
+import ./walk { Sequence }
 
 // A run of days that includes both of its ends.
 pub data Window { first: Day, last: Day }
 
+pub spec fn Window.holds(self, day: Int) -> Bool { @first <= day <= @last }
+
 // A group of terms, with its `bounds` for each day on which it could start. Leap days and month
 // lengths are all in there. It never ends outside `ends`, though it may not reach the edges.
-pub data Stage { starts: Window, bounds: List<Bounds>, ends: Window }
+// With no credit at all, it and the groups before it can't end before `owed_until`.
+pub data Stage { starts: Window, bounds: List<Bounds>, owed_until: Day, ends: Window }
 
 // The most days that the group can run with no credit.
 pub fn Stage.longest(self) -> Int {
@@ -21,8 +27,15 @@ pub data Timeline { sequences: List<List<Stage>> }
 
 // The first day in the window that passes, or else the last. Once one passes, all later ones must.
 fn Window.first_where(self, passes: fn(Day) -> Bool) -> Day {
+  claim result >= @first and (result == @first or not passes(result - 1))
+  claim result >= @last or passes(result)
+
   var low = @first, high = @last
   while low < high {
+    invariant @first <= low and (low == @first or not passes(low - 1))
+    invariant high == @last or (passes(high) and low <= high < @last)
+    invariant low <= max(@first, high)
+
     middle = low + (high - low) / 2
     if passes(middle) { high = middle } else { low = middle + 1 }
   }
@@ -32,6 +45,8 @@ fn Window.first_where(self, passes: fn(Day) -> Bool) -> Day {
 
 // No combination has earned more than this by the morning of `day`.
 fn most_earned(offer: Offer, day: Day) -> Int {
+  claim result == earned_at_most(offer, day)
+
   rules = offer.rules
   head_start = if rules.most(offers.served_time_earns) == 1 { rules.most_days_served() } else { 0 }
   good_time = rules.rate(id => rules.most(id)).after(max(day - offer.sentencing + head_start, 0))
@@ -44,69 +59,101 @@ fn most_earned(offer: Offer, day: Day) -> Int {
 // On the morning of `day`, any group that began by `start` has this much in hand, whatever is lost.
 // It's negative if the losses could come to more than has been earned.
 fn least_in_hand(offer: Offer, start: Day, day: Day) -> Int {
+  claim result == in_hand_at_least(offer, start, day)
+
   rules = offer.rules
   earning_days = max(day - max(start, offer.sentencing), 0)
   rules.rate(id => rules.least(id)).after(earning_days) - rules.most_lost()
 }
 
-// `bounds_for` gives a group's bounds for each start in a window.
-fn stages(offer: Offer, count: Size, bounds_for: fn(Size, Window) -> List<Bounds>) -> List<Stage> {
+fn Stage.new(offer: Offer, starts: Window, take bounds: List<Bounds>, owed_before: Day) -> Stage {
+  claim result.starts == starts and result.bounds == bounds
+  claim result.has_safe_ends(offer, owed_before)
+
+  var minimum = Window { first: bounds[0].minimum_end, last: bounds[0].minimum_end }
+  var full_end = bounds[0].full_end, shortest = full_end - starts.first
+  for at, one in bounds {
+    invariant every i in 0..at {
+      minimum.holds(bounds[i].minimum_end)
+        and starts.first + i + shortest <= bounds[i].full_end <= full_end
+    }
+
+    minimum.first = min(minimum.first, one.minimum_end)
+    minimum.last = max(minimum.last, one.minimum_end)
+    full_end = max(full_end, one.full_end)
+    shortest = min(shortest, one.full_end - (starts.first + at))
+  }
+
+  owed_until = owed_before + shortest
+  ends = Window {
+    first: Window { first: minimum.first, last: full_end }.first_where(
+      day => day + most_earned(offer, day) >= owed_until
+    ),
+    last: Window { first: minimum.last, last: full_end }.first_where(
+      day => day + least_in_hand(offer, starts.last, day) >= full_end
+    ),
+  }
+
+  prove ends.first == minimum.first
+    or ends.first - 1 + earned_at_most(offer, ends.first - 1) < owed_until
+  prove ends.last >= full_end
+    or ends.last + in_hand_at_least(offer, starts.last, ends.last) >= full_end
+  Stage { starts, bounds, owed_until, ends }
+}
+
+// A group's bounds for each start in a window. They're copied if a `wider` stage has them already.
+fn bounds_in(starts: Window, group: Group, wider: read Stage?) -> List<Bounds> {
+  proved require if wider is some(stage) { are_bounds(stage.bounds, stage.starts, group.terms) }
+  claim are_bounds(result, starts, group.terms)
+
+  if wider is some(stage) {
+    first = stage.starts.first
+    return copy stage.bounds[starts.first - first..starts.last - first + 1]
+  }
+
+  List.filled_by(starts.last - starts.first + 1, at => group.bounds(starts.first + at))
+}
+
+// `wider` is empty, or has the stages of the same sequence for more values.
+fn stages(offer: Offer, sequence: Sequence, wider: [Stage]) -> List<Stage> {
+  proved require wider.is_empty() or have_bounds(wider, sequence)
+  claim are_stages(result, offer, sequence)
+
   var starts = Window {
     first: offer.sentencing - offer.rules.most_days_served(),
     last: offer.sentencing - offer.rules.served.sum(id => offer.rules.least(id)),
   }
 
-  // With no credit at all, the groups so far can't end before this day.
   var owed_until = starts.first
   var all = List<Stage>()
-  for group in 0..count {
-    bounds = bounds_for(group, starts)
-    var minimum = Window { first: bounds[0].minimum_end, last: bounds[0].minimum_end }
-    var full_end = bounds[0].full_end, shortest = full_end - starts.first
-    for at, one in bounds {
-      minimum.first = min(minimum.first, one.minimum_end)
-      minimum.last = max(minimum.last, one.minimum_end)
-      full_end = max(full_end, one.full_end)
-      shortest = min(shortest, one.full_end - (starts.first + at))
-    }
+  for at, group in sequence.groups {
+    invariant all.size == at and every i in 0..at { is_stage(all, offer, sequence, i) }
+    invariant begins_after(all, offer, at, starts, owed_until)
 
-    owed_until += shortest
-    ends = Window {
-      first: Window { first: minimum.first, last: full_end }.first_where(
-        day => day + most_earned(offer, day) >= owed_until
-      ),
-      last: Window { first: minimum.last, last: full_end }.first_where(
-        day => day + least_in_hand(offer, starts.last, day) >= full_end
-      ),
-    }
-
-    all.push(Stage { starts, bounds, ends })
-    starts = ends
+    stage = Stage(offer, starts, bounds_in(starts, group, wider.get(at)), owed_until)
+    (starts, owed_until) = (stage.ends, stage.owed_until)
+    all.push(stage)
   }
 
   all
 }
 
 pub fn Timeline.of(offer: Offer) -> Timeline {
-  Timeline {
-    sequences: offer.sequences.map(
-      sequence => stages(offer, sequence.groups.size, (group, starts) => {
-        List.filled_by(
-          starts.last - starts.first + 1,
-          at => sequence.groups[group].bounds(starts.first + at),
-        )
-      })
-    ),
-  }
+  claim result.is_for(offer)
+
+  Timeline { sequences: offer.sequences.map(sequence => stages(offer, sequence, [])) }
 }
 
 // The timeline of the same offer with fewer values to test, whose windows lie inside these.
 pub fn Timeline.narrowed(self, offer: Offer) -> Timeline {
+  proved require @has_bounds_for(offer.sequences)
+  claim result.is_for(offer)
+
   Timeline {
-    sequences: @sequences.map(wide => stages(offer, wide.size, (group, starts) => {
-      first = wide[group].starts.first
-      copy wide[group].bounds[starts.first - first..starts.last - first + 1]
-    })),
+    sequences: List.filled_by(
+      @sequences.size,
+      at => stages(offer, offer.sequences[at], @sequences[at]),
+    ),
   }
 }
 

@@ -1,6 +1,9 @@
 // Facts about good time and postings, which the other proofs share.
 part of rulebook
 
+// Whether code could hold this day, so that `every morning: Int` covers it.
+pub spec fn is_day(day: Int) -> Bool { Int.min_value() <= day <= Int.max_value() }
+
 // Starting the count over never gains anything, and so more days never earn less.
 pub proof fn good_time_adds_up(rate: GoodTime, first: Int, then: Int) {
   require first >= 0, then >= 0
