@@ -139,7 +139,13 @@ pub fn Offer.settled(self, ids: [AssumptionId], combination: Size) -> Offer {
   offer
 }
 
+pub spec fn Offer.is_concurrent(self) -> Bool {
+  every sequence in @sequences { sequence.groups.size <= 1 }
+}
+
 pub fn Offer.has_consecutive_terms(self) -> Bool {
+  claim result != @is_concurrent()
+
   @sequences.any(sequence => sequence.groups.size > 1)
 }
 

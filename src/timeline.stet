@@ -1,8 +1,8 @@
 // When each group of an offer's terms could begin and end, over all of its combinations.
-part proofs/timeline
+part proofs/timeline, proofs/checkpoints
 
-import ./offers { Offer }
-import ./rulebook { Facts, Opening }
+import ./offers { LossRule, Offer }
+import ./rulebook { Facts, Opening, Posting }
 import ./terms { Bounds, Day, Group, Term }
 import ./walk { Sequence }
 
@@ -159,6 +159,8 @@ pub fn Timeline.narrowed(self, offer: Offer) -> Timeline {
 
 // Whether a loss on this day might find less in hand than it would take.
 fn Timeline.may_run_short(self, offer: Offer, day: Day) -> Bool {
+  claim result == @could_run_short(offer, day)
+
   @sequences.any(stages => stages.any(stage => {
     stage.starts.first <= day < stage.ends.last
       and least_in_hand(offer, min(stage.starts.last, day), day + 1) < 0
@@ -169,10 +171,20 @@ fn Timeline.may_run_short(self, offer: Offer, day: Day) -> Bool {
 // group may end, and those just after a loss that may run short. Moving a program's last day or a
 // loss changes no date, unless it's moved past one of these.
 pub fn Timeline.checkpoints(self, offer: Offer) -> List<Window> {
+  claim @are_checkpoints(offer, result)
+
   var windows = @sequences.flat_map(stages => stages.map(stage => stage.ends))
-  for loss in offer.rules.losses {
+  for done, loss in offer.rules.losses {
+    invariant @ends_are_in(windows)
+    invariant every earlier in offer.rules.losses[..done] { @loss_is_in(offer, earlier, windows) }
+
     if offer.rules.most(loss.credit) == 0 { continue }
-    for number in offer.rules.assumptions[loss.day].values {
+    days = offer.rules.assumptions[loss.day].values
+    spec before = windows
+    for at, number in days {
+      invariant every window in before { windows.has(window) }
+      invariant every i in 0..at { @loss_day_is_in(offer, days[i], windows) }
+
       day = offer.sentencing + number - 1
       if @may_run_short(offer, day) { windows.push(Window { first: day + 1, last: day + 1 }) }
     }
