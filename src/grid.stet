@@ -4,7 +4,11 @@
 // see the day of a posting that's worth nothing, or where between two checkpoints one falls. Cells
 // are numbered like an odometer with a wheel for each axis. Two assumptions stand apart: whether
 // time served earns good time, and the rate. Each choice of those is a footing for all the cells.
-import ./offers { AssumptionId, Offer, Rules }
+part proofs/axes
+
+import ./offers { AssumptionId, Offer, PostingRule, Rules }
+import ./rulebook { Posting }
+import ./terms { Count }
 import ./timeline { Window }
 
 // Every number here is some offer's count of days or of combinations, so 32 bits are enough.
@@ -18,8 +22,16 @@ pub data Sweep { id: AssumptionId, lines: List<List<u32>>, repeats: Size = 1, st
 
 pub type Kind = rule | served | program | loss
 
-// An axis holds each of its choices for `run` cells in a row.
-pub data Axis { kind: Kind, choices: List<Choice>, sweeps: List<Sweep>, run: Size = 1 }
+// An axis holds each of its choices for `run` cells in a row. Their values are totals of the
+// assumptions `ids`, and a program's or a loss's credit is that of the assumption `credit`.
+pub data Axis {
+  kind: Kind,
+  ids: List<AssumptionId> = [],
+  credit: AssumptionId? = none,
+  choices: List<Choice>,
+  sweeps: List<Sweep>,
+  run: Size = 1,
+}
 
 pub fn Axis.size(self) -> Size { @choices.size }
 
@@ -51,24 +63,63 @@ pub fn cell_count(axes: [Axis]) -> Size {
   count
 }
 
-// Every total that these assumptions can come to, in order.
-fn totals(rules: Rules, ids: [AssumptionId]) -> List<Choice> {
-  var found: List<Choice> = [Choice { value: 0, first: 0 }]
-  for id in ids {
-    run = rules.combinations(id + 1)
-    var firsts = Map<i32, i32>()
-    for before in found {
-      for position, value in rules.assumptions[id].values {
-        first = i32(before.first + position * run)
-        edit least = firsts.get_or_insert(i32(before.value + value), first)
-        least = min(least, first)
-      }
-    }
-
-    found = firsts.map((value, first) => Choice { value, first })
+// Every sum of a total that's been `found` and one of these values, each of which lasts for `run`
+// combinations.
+fn sums(found: [Choice], values: [Count], run: Size) -> List<Choice> {
+  claim every before in found {
+    every value in values { has_value(result, before.value + value) }
   }
 
+  claim every choice in result { choice.credit == 0 and is_sum(found, values, choice.value) }
+  claim are_distinct(result)
+
+  var firsts = Map<i32, i32>()
+  for done, before in found {
+    invariant every sum: i32 {
+      if firsts.has(sum) { is_sum(found, values, sum) }
+    }
+
+    invariant every i in 0..done {
+      every value in values { has_key(firsts, found[i].value + value) }
+    }
+
+    for position, value in values {
+      invariant every sum: i32 {
+        if firsts.has(sum) { is_sum(found, values, sum) }
+      }
+
+      invariant every i in 0..done {
+        every one in values { has_key(firsts, found[i].value + one) }
+      }
+
+      invariant every i in 0..position { has_key(firsts, before.value + values[i]) }
+
+      first = i32(before.first + position * run)
+      edit least = firsts.get_or_insert(i32(before.value + value), first)
+      least = min(least, first)
+    }
+  }
+
+  firsts.map((value, first) => Choice { value, first })
+}
+
+// Every total that these assumptions can come to, in order.
+fn totals(rules: Rules, ids: [AssumptionId]) -> List<Choice> {
+  claim are_totals(result, rules, ids) and are_in_order(result)
+
+  var found: List<Choice> = [Choice { value: 0, first: 0 }]
+  for done, id in ids {
+    invariant are_totals(found, rules, ids[..done]) and are_distinct(found)
+
+    next = sums(found, rules.assumptions[id].values, rules.combinations(id + 1))
+    proof one_more_total(found, next, rules, ids[..done], id)
+    prove ids[..done] + [id] == ids[..done + 1]
+    found = next
+  }
+
+  spec unsorted = found
   found.sort_by_int(choice => choice.value)
+  proof totals_in_any_order(unsorted, found, rules, ids)
   found
 }
 
@@ -90,66 +141,143 @@ fn sweep(rules: Rules, ids: [AssumptionId], id: AssumptionId, choices: [Choice])
 // An axis for the total of some assumptions. Each choice stands for the totals from its own value
 // up to the next one's.
 fn Axis.new(kind: Kind, rules: Rules, ids: [AssumptionId], take choices: List<Choice>) -> Axis {
+  claim result.kind == kind and result.ids == ids and result.credit is none
+  claim result.choices == choices
+
   uncertain = ids.filter(id => not rules.assumptions[id].is_certain())
   sweeps = uncertain.map(id => sweep(rules, ids, id, choices))
-  Axis { kind, choices, sweeps }
+  Axis { kind, ids, choices, sweeps }
 }
 
 fn Axis.of_total(kind: Kind, rules: Rules, ids: [AssumptionId]) -> Axis {
+  claim result.kind == kind and result.is_total_of(rules, ids)
+
   Axis(kind, rules, ids, totals(rules, ids))
 }
 
 // Merges the days of a posting that have no checkpoint between them. Day 1 is that of sentencing,
 // and the checkpoints are in order of their first days.
 fn merged(days: [Choice], offer: Offer, checkpoints: [Window]) -> List<Choice> {
+  proved require are_in_order(days), every choice in days { choice.credit == 0 }
+  proved require begin_in_order(checkpoints)
+  claim are_in_order(result)
+    and every choice in result { choice.credit == 0 and has_value(days, choice.value) }
+  claim every choice in days { has_day(result, choice.value, offer, checkpoints) }
+
   var kept = List<Choice>(), next: Size = 0
-  for choice in days {
+  for at, choice in days {
+    invariant are_in_order(kept) and (at == 0) == kept.is_empty() and next <= checkpoints.size
+    invariant every one in kept { one.credit == 0 and has_value(days[..at], one.value) }
+    invariant every i in 0..at { has_day(kept, days[i].value, offer, checkpoints) }
+    invariant if at > 0 {
+      go_together(kept[kept.size - 1].value, days[at - 1].value, offer, checkpoints)
+    }
+
+    invariant every i in 0..next {
+      at > 0 and checkpoints[i].last < offer.sentencing + days[at - 1].value
+    }
+
     day = offer.sentencing + choice.value - 1
+    spec before = kept
     if kept.is_empty() or (checkpoints.get(next) is some(window) and window.first <= day) {
       kept.push(choice)
     } else {
+      prove go_together(days[at - 1].value, choice.value, offer, checkpoints)
       edit last = kept[kept.size - 1]
       last.first = min(last.first, choice.first)
     }
 
-    while checkpoints.get(next) is some(window) and window.last <= day { next += 1 }
+    prove every i, one in before { kept[i].value == one.value }
+    prove go_together(kept[kept.size - 1].value, choice.value, offer, checkpoints)
+    while checkpoints.get(next) is some(window) and window.last <= day {
+      invariant next <= checkpoints.size and every i in 0..next { checkpoints[i].last <= day }
+
+      next += 1
+    }
   }
 
   kept
 }
 
 // Pairs each day with each amount of credit. Amounts of 0 need no day, so they come first, once.
-fn Axis.with_credit(self, rules: Rules, id: AssumptionId) -> Axis {
-  amounts = totals(rules, [id])
-  var choices = amounts.filter(amount => amount.value == 0)
-  skipped = choices.size
-  for amount in amounts[skipped..] {
-    for day in @choices {
-      choices.push(Choice {
+fn paired(days: [Choice], amounts: [Choice]) -> List<Choice> {
+  proved require are_in_order(days), every day in days { day.credit == 0 }
+  proved require are_in_order(amounts),
+    every amount in amounts { amount.credit == 0 and amount.value >= 0 }
+  claim are_in_order(result)
+  claim every choice in result { is_pair(choice, days, amounts) }
+  claim every amount in amounts { has_pairs(result, days, amount.value) }
+
+  var choices = List<Choice>()
+  for done, amount in amounts {
+    invariant are_in_order(choices)
+      and every choice in choices { is_pair(choice, days, amounts[..done]) }
+    invariant every i in 0..done { has_pairs(choices, days, amounts[i].value) }
+
+    spec before = choices
+    prove every choice in before { choice.credit < amount.value }
+    if amount.value == 0 {
+      choices.push(amount)
+    } else {
+      choices.append(days.map(day => Choice {
         value: day.value,
         credit: amount.value,
         first: day.first + amount.first,
-      })
+      }))
+
+      prove every i, day in days {
+        choices[before.size + i].value == day.value
+          and choices[before.size + i].credit == amount.value
+      }
     }
+
+    prove every i, choice in before { choices[i] == choice }
+    prove has_pairs(choices, days, amount.value)
   }
 
-  repeats = amounts.size - skipped
-  var sweeps = @sweeps.map(one => Sweep {
+  choices
+}
+
+// The sweeps of a posting's axis, from those of its `days` alone. `id` is its credit.
+fn paired_sweeps(days: Axis, amounts: [Choice], id: AssumptionId) -> List<Sweep> {
+  skipped = amounts.count(amount => amount.value == 0)
+  var sweeps = days.sweeps.map(one => Sweep {
     id: one.id,
     lines: one.lines.map(line => line.map(position => u32(skipped + position))),
-    repeats,
-    step: @size(),
+    repeats: amounts.size - skipped,
+    step: days.size(),
   })
 
   if amounts.size > 1 {
-    lines = List.filled_by(@size(), day => List.filled_by(amounts.size, at => {
-      u32(if at < skipped { 0 } else { skipped + (at - skipped) * @size() + day })
+    lines = List.filled_by(days.size(), day => List.filled_by(amounts.size, at => {
+      u32(if at < skipped { 0 } else { skipped + (at - skipped) * days.size() + day })
     }))
 
     sweeps.push(Sweep { id, lines })
   }
 
-  Axis { kind: @kind, choices, sweeps }
+  sweeps
+}
+
+// The checkpoints are in order of their first days.
+fn Axis.of_posting(rule: PostingRule, offer: Offer, checkpoints: [Window]) -> Axis {
+  proved require begin_in_order(checkpoints)
+  claim result.is_posting() and result.rule() == rule and result.covers(offer, checkpoints)
+
+  kind: Kind = if rule.is_loss { :loss } else { :program }
+  all_days = totals(offer.rules, rule.days)
+  days = Axis(kind, offer.rules, rule.days, merged(all_days, offer, checkpoints))
+  amounts = totals(offer.rules, [rule.credit])
+  axis = Axis {
+    kind,
+    ids: rule.days,
+    credit: rule.credit,
+    choices: paired(days.choices, amounts),
+    sweeps: paired_sweeps(days, amounts, rule.credit),
+  }
+
+  proof pairs_cover(axis, offer, checkpoints, all_days, days.choices, amounts)
+  axis
 }
 
 // The axes for the time served, programs and losses whose assumptions `belongs` accepts.
@@ -157,15 +285,8 @@ fn axes_for(offer: Offer, checkpoints: [Window], belongs: fn(AssumptionId) -> Bo
   rules = offer.rules
   in_order = checkpoints.sorted_by(window => window.first)
   var axes: List<Axis> = [Axis.of_total(:served, rules, rules.served.filter(id => belongs(id)))]
-  for loss in rules.losses.filter(loss => belongs(loss.credit)) {
-    days = merged(totals(rules, [loss.day]), offer, in_order)
-    axes.push(Axis(:loss, rules, [loss.day], days).with_credit(rules, loss.credit))
-  }
-
-  for program in rules.programs.filter(program => belongs(program.credit)) {
-    ids = [program.wait, program.length]
-    days = merged(totals(rules, ids), offer, in_order)
-    axes.push(Axis(:program, rules, ids, days).with_credit(rules, program.credit))
+  for rule in rules.posting_rules().filter(rule => belongs(rule.credit)) {
+    axes.push(Axis.of_posting(rule, offer, in_order))
   }
 
   axes

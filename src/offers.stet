@@ -190,6 +190,17 @@ pub spec fn Rules.postings(self) -> List<PostingRule> {
   @losses.map(loss => loss.posting_rule()) + @programs.map(program => program.posting_rule())
 }
 
+pub fn Rules.posting_rules(self) -> List<PostingRule> {
+  claim result == @postings()
+
+  losses = @losses.map(loss => PostingRule { days: [loss.day], credit: loss.credit, is_loss: true })
+  losses + @programs.map(one => PostingRule {
+    days: [one.wait, one.length],
+    credit: one.credit,
+    is_loss: false,
+  })
+}
+
 pub spec fn PostingRule.posting(self, sentencing: Int, values: [Count]) -> Posting {
   credit = value_of(values, @credit)
   Posting {
