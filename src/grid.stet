@@ -4,12 +4,13 @@
 // see the day of a posting that's worth nothing, or where between two checkpoints one falls. Cells
 // are numbered like an odometer with a wheel for each axis. Two assumptions stand apart: whether
 // time served earns good time, and the rate. Each choice of those is a footing for all the cells.
-part proofs/axes
+part proofs/axes, proofs/cells
 
+import ./credit { GoodTime }
 import ./offers { AssumptionId, Offer, PostingRule, Rules }
-import ./rulebook { Posting }
+import ./rulebook { Facts, Posting }
 import ./terms { Count }
-import ./timeline { Window }
+import ./timeline { Timeline, Window }
 
 // Every number here is some offer's count of days or of combinations, so 32 bits are enough.
 // `value` is a yes or no, a number of days, or the days from sentencing to a posting.
@@ -43,7 +44,10 @@ pub fn Axis.position_of(self, other: Choice) -> Size {
 
 // `footings` has the axes for whether time served earns, and for the rate. Of the other axes, the
 // first is for whether credit carries over, and the first `shared` are common to all the offers.
+// The second axis is for time served, as is the first of the offer's own, and the rest are
+// postings.
 pub data Grid { footings: [Axis; 2], rates_are_shared: Bool, axes: List<Axis>, shared: Size }
+  where 2 <= @shared < @axes.size and @axes.all(axis => axis.size() > 0)
 
 pub fn Grid.own_axes(self) -> [Axis] { @axes[@shared..] }
 
@@ -52,14 +56,30 @@ pub fn Grid.own_rates(self) -> Size {
   if @rates_are_shared { 1 } else { @footings[1].size() }
 }
 
+// Whether time served earns good time on a footing, and the days in its rate.
+pub fn Grid.choices_on(self, footing: Size) -> (Count, Count) {
+  [earning, rates] = @footings
+  (
+    Count(earning.choices[footing / rates.size()].value),
+    Count(rates.choices[footing % rates.size()].value),
+  )
+}
+
 // The axes of all that's shared. Their cells are the blocks, which are the same in each offer.
 pub fn Grid.block_axes(self) -> List<Axis> {
   @footings[..if @rates_are_shared { 2 } else { 1 }] + @axes[..@shared]
 }
 
 pub fn cell_count(axes: [Axis]) -> Size {
+  claim result == cells_of(axes)
+
   var count: Size = 1
-  for axis in axes { count *= axis.size() }
+  for done, axis in axes {
+    invariant count == cells_of(axes[..done])
+
+    count *= axis.size()
+  }
+
   count
 }
 
@@ -280,34 +300,71 @@ fn Axis.of_posting(rule: PostingRule, offer: Offer, checkpoints: [Window]) -> Ax
   axis
 }
 
-// The axes for the time served, programs and losses whose assumptions `belongs` accepts.
-fn axes_for(offer: Offer, checkpoints: [Window], belongs: fn(AssumptionId) -> Bool) -> List<Axis> {
-  rules = offer.rules
+// The axes for the time served, programs and losses that the offers share, or else for the rest.
+fn axes_for(offer: Offer, checkpoints: [Window], shared: Size, are_shared: Bool) -> List<Axis> {
+  claim are_axes_for(result, offer, checkpoints, shared, are_shared)
+
   in_order = checkpoints.sorted_by(window => window.first)
-  var axes: List<Axis> = [Axis.of_total(:served, rules, rules.served.filter(id => belongs(id)))]
-  for rule in rules.posting_rules().filter(rule => belongs(rule.credit)) {
-    axes.push(Axis.of_posting(rule, offer, in_order))
+  served = offer.rules.served.filter(id => (id < shared) == are_shared)
+  rules = offer.rules.posting_rules().filter(rule => (rule.credit < shared) == are_shared)
+  var axes: List<Axis> = [Axis.of_total(:served, offer.rules, served)]
+  for done, rule in rules {
+    invariant axes.size == done + 1
+      and axes[0].kind is :served
+      and axes[0].is_total_of(offer.rules, served)
+    invariant every i in 0..done { axes[i + 1].is_for(rules[i], offer, checkpoints) }
+
+    axis = Axis.of_posting(rule, offer, in_order)
+    proof still_covers(axis, axis, offer, in_order, checkpoints)
+    axes.push(axis)
   }
 
   axes
 }
 
-// The first `shared` assumptions are merged by the checkpoints of `every_offer`, so that they give
-// each offer the same axes. The rest only need the offer's `own`.
-pub fn Grid.of(offer: Offer, shared: Size, every_offer: [Window], own: [Window]) -> Grid {
-  var axes: List<Axis> = [Axis.of_total(:rule, offer.rules, [offers.credit_carries_over])]
-  axes.append(axes_for(offer, every_offer, id => id < shared))
-  shared_axes = axes.size
-  axes.append(axes_for(offer, own, id => id >= shared))
+fn set_runs(edit axes: [Axis]) {
+  claim have_runs(axes) and are_same_but_for_runs(axes, old axes)
 
   var run: Size = 1
-  for edit axis in reverse axes {
-    axis.run = run
-    run *= axis.size()
+  for at in reverse 0..axes.size {
+    invariant are_same_but_for_runs(axes, old axes) and run == run_before(axes, at)
+    invariant every i in at..axes.size { axes[i].run == run_before(axes, i + 1) }
+
+    axes[at].run = run
+    run *= axes[at].size()
+  }
+}
+
+// The first `shared` assumptions are merged by the checkpoints of `every_offer`, so that they give
+// each offer the same axes. The rest only need the offer's `own`. A grid that's never lined up with
+// another offer's `stands_alone`, and only asks about carrying credit over if that could matter.
+pub fn Grid.of(
+  offer: Offer,
+  shared: Size,
+  every_offer: [Window],
+  own: [Window],
+  stands_alone: Bool = false,
+) -> Grid {
+  proved require every window in own { every_offer.has(window) }
+  claim result.is_for(offer, own)
+
+  var carrying = Axis.of_total(:rule, offer.rules, [offers.credit_carries_over])
+  if stands_alone and not offer.has_consecutive_terms() {
+    carrying.choices.truncate(1)
+    carrying.sweeps.clear()
   }
 
+  common = axes_for(offer, every_offer, shared, are_shared: true)
+  rest = axes_for(offer, own, shared, are_shared: false)
+  shared_axes = 1 + common.size
+  spec parts = (carrying, common, rest)
+  var axes: List<Axis> = [carrying]
+  axes.append(common)
+  axes.append(rest)
+  set_runs(edit axes)
+
   rate: List<AssumptionId> = if offer.rules.good_time is some(rule) { [rule.days] } else { [] }
-  Grid {
+  made = Grid {
     footings: [
       Axis.of_total(:rule, offer.rules, [offers.served_time_earns]),
       Axis.of_total(:rule, offer.rules, rate),
@@ -316,6 +373,9 @@ pub fn Grid.of(offer: Offer, shared: Size, every_offer: [Window], own: [Window])
     axes,
     shared: shared_axes,
   }
+
+  proof parts_make_a_grid(made, offer, shared, every_offer, own, parts.0, parts.1, parts.2)
+  made
 }
 
 // A cell of some axes, and what its choices add to the number of its first combination.

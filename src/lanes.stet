@@ -70,10 +70,12 @@ pub fn Plan.new(
   shared: Size,
   take timeline: Timeline,
   every_offer: [Window],
+  stands_alone: Bool = false,
 ) -> Plan {
   proved require timeline.is_for(offer)
+  proved require every window in timeline.checkpoints(offer) { every_offer.has(window) }
 
-  grid = Grid.of(offer, shared, every_offer, timeline.checkpoints(offer))
+  grid = Grid.of(offer, shared, every_offer, timeline.checkpoints(offer), stands_alone)
   var end = offer.sentencing + 1, most_days: Size = 0
   for stages in timeline.sequences {
     for stage in stages { end = max(end, stage.ends.last) }
@@ -107,13 +109,11 @@ pub fn Plan.new(
 
 // The plan for one footing alone. Its windows are narrower, so more of its combinations merge.
 pub fn Plan.narrowed(self, footing: Size) -> Plan {
-  var settled = @grid.footings.flat_map(axis => axis.sweeps.map(sweep => sweep.id))
-  if not @offer.has_consecutive_terms() { settled.push(offers.credit_carries_over) }
-
-  offer = @offer.settled(settled, Place.of(@grid.footings, footing).first)
+  (earns, rate) = @grid.choices_on(footing)
+  offer = @offer.settled(earns, rate)
   timeline = @timeline.narrowed(offer)
   checkpoints = timeline.checkpoints(offer)
-  Plan(offer, @shared, timeline, checkpoints)
+  Plan(offer, @shared, timeline, checkpoints, stands_alone: true)
 }
 
 // Credit in the millions of years wouldn't fit in a lane, and losses in the tens of thousands would

@@ -131,11 +131,11 @@ pub fn Rules.values_at(self, combination: Size) -> List<Count> {
 
 pub data Offer { name: Text, sentencing: Day, sequences: List<Sequence>, rules: Rules }
 
-// The same offer, with some assumptions settled as they are in one combination.
-pub fn Offer.settled(self, ids: [AssumptionId], combination: Size) -> Offer {
+// The same offer, with one value for whether time served earns good time, and one for the rate.
+pub fn Offer.settled(self, earns: Count, rate: Count) -> Offer {
   var offer = self
-  values = @rules.values_at(combination)
-  for id in ids { offer.rules.assumptions[id].values = [values[id]] }
+  offer.rules.assumptions[served_time_earns].values = [earns]
+  if @rules.good_time is some(rule) { offer.rules.assumptions[rule.days].values = [rate] }
   offer
 }
 

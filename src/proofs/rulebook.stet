@@ -58,6 +58,21 @@ pub proof fn order_is_ignored(one: [Posting], other: [Posting], morning: Int) {
   claim lost_by(one, morning) == lost_by(other, morning)
 }
 
+pub proof fn each_adds_the_same(one: [Posting], other: [Posting], morning: Int) {
+  require one.size == other.size,
+    every i in 0..one.size {
+      one[i].gained_by(morning) == other[i].gained_by(morning)
+        and one[i].lost_by(morning) == other[i].lost_by(morning)
+    }
+
+  claim gained_by(one, morning) == gained_by(other, morning)
+  claim lost_by(one, morning) == lost_by(other, morning)
+
+  if one.size > 0 {
+    each_adds_the_same(one[..one.size - 1], other[..one.size - 1], morning)
+  }
+}
+
 // What's in hand is at most all that has been earned, and at least that less every loss.
 pub proof fn in_hand_is_between(facts: Facts, opening: Opening, morning: Int) {
   require opening.in_hand >= 0, morning >= opening.day
