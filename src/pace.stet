@@ -1,6 +1,9 @@
 // The days on which nothing happens but good time. They go the same way in every cell, so they're
 // walked once for each rate, a day at a time, and the lanes share that walk.
+part proofs/pace
+
 import ./credit { GoodTime }
+import ./rulebook
 
 // `earned[n]` is the good time after n earning days. Each of those days pays off a day of what's
 // owed, as does each day of good time, and `days_to_pay[owed]` is how many it takes to pay it all.
@@ -8,6 +11,8 @@ pub data Pace { earned: List<i32>, days_to_pay: List<i32> }
 
 // Walks `days` days. Nobody will ask how long it takes to pay more than `most_owed`.
 pub fn Pace.new(rate: GoodTime, days: Size, most_owed: Size) -> Pace {
+  claim result.is_for(rate)
+
   // Each day gives `daily` and adds `tick` to a meter, which gives `award` each time that it fills.
   (daily, tick, award) = if rate.in_blocks {
     (0, 1, rate.days)
@@ -18,10 +23,17 @@ pub fn Pace.new(rate: GoodTime, days: Size, most_owed: Size) -> Pace {
   var earned = List.filled(days + 1, i32(0))
   var days_to_pay = List.filled(min(days + rate.after(days), most_owed) + 1, i32(0))
   var meter = 0, total = 0
-  for day in 1..=days {
+  for day in 1..days + 1 {
+    invariant total == rulebook.good_time(rate, day - 1) and meter == (day - 1) * tick % rate.per
+    invariant every n in 0..day { earned[n] == rulebook.good_time(rate, n) }
+    invariant are_marked(days_to_pay, rate, day - 1)
+
     // Today is the first day on which more could be paid than has been so far.
     paid = day - 1 + total
+    spec marks = days_to_pay
     if paid < most_owed { days_to_pay[paid + 1] = i32(day) }
+    proof one_more_mark(marks, days_to_pay, rate, day)
+    proof one_more_day(rate, day - 1)
 
     fills = meter + tick >= rate.per
     meter += if fills { tick - rate.per } else { tick }
@@ -31,7 +43,14 @@ pub fn Pace.new(rate: GoodTime, days: Size, most_owed: Size) -> Pace {
 
   // The amounts that a day's good time passed over are paid on that same day.
   var latest: i32 = 0
-  for edit paid_on in days_to_pay {
+  spec marks = days_to_pay
+  for owed, edit paid_on in days_to_pay {
+    invariant days_to_pay.size == marks.size
+      and every i in owed..marks.size { days_to_pay[i] == marks[i] }
+    invariant every i in 0..owed { is_first_to_pay(rate, days_to_pay[i], i) }
+    invariant is_first_to_pay(rate, latest, max(owed - 1, 0))
+
+    proof next_amount(marks, rate, days, latest, owed)
     latest = max(latest, paid_on)
     paid_on = latest
   }

@@ -4,6 +4,11 @@ part of rulebook
 // Whether code could hold this day, so that `every morning: Int` covers it.
 pub spec fn is_day(day: Int) -> Bool { Int.min_value() <= day <= Int.max_value() }
 
+pub proof fn divides_into(number: Int, divisor: Int, whole: Int, rest: Int) {
+  require whole >= 0, 0 <= rest < divisor, number == whole * divisor + rest
+  claim number / divisor == whole and number % divisor == rest
+}
+
 // Starting the count over never gains anything, and so more days never earn less.
 pub proof fn good_time_adds_up(rate: GoodTime, first: Int, then: Int) {
   require first >= 0, then >= 0
