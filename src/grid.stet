@@ -15,7 +15,9 @@ import ./timeline { Timeline, Window }
 // Every number here is some offer's count of days or of combinations, so 32 bits are enough.
 // `value` is a yes or no, a number of days, or the days from sentencing to a posting.
 // `first` is what the choice adds to the number of the first combination that makes it.
-pub data Choice { value: i32, credit: i32 = 0, first: i32 }
+pub data Choice { value: i32, credit: Amount = 0, first: i32 }
+
+pub type Amount = i32 where it >= 0
 
 // Each line has the positions on an axis that an assumption reaches while the others stay as they
 // are. The lines apply `repeats` times, and are `step` positions further along each time.

@@ -341,7 +341,9 @@ simd fn walk_lanes<T: Stored + Plain>(
   var dealt = List.filled(plan.wheels.size, Setting {})
   var postings = List.filled(plan.wheels.size - 2, Setting {})
   for at in 0..out.size by width {
-    for number, wheel in plan.wheels { wheel.deal(edit cursors[number], edit dealt[number]) }
+    invariant wheels.are_at(plan.wheels, cursors, dealt, first + at)
+
+    wheels.deal_all(plan.wheels, edit cursors, edit dealt, proof_only(first + at))
     sort_postings(dealt[2..], edit postings)
     days =
       release_days(plan, pace, Ledgers.opening(dealt[..2], served_time_earns), postings, answers)
