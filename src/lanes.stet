@@ -2,6 +2,8 @@
 // next, by walk.stet's rules. The days in between come from the walk that they share (pace.stet).
 //
 // In a lane, day 0 is the day of sentencing. `Plan.fits` makes the wrapping arithmetic exact.
+part proofs/legs, proofs/serve
+
 import masks
 import parallel
 import cpu/simd
@@ -10,22 +12,31 @@ import ./credit { GoodTime }
 import ./grid { Choice, Grid, Place }
 import ./offers { Offer }
 import ./pace { Pace }
+import ./rulebook { Facts, Opening, Posting }
 import ./slab { Stored }
-import ./terms { Day, max_count }
+import ./terms { Day, Term, max_count }
 import ./timeline { Stage, Timeline, Window }
 import ./wheels { Row, Setting, Wheel, width }
 
 // The cells that a core takes at a time.
 pub const job_size = 8192
 
+// No day is further from sentencing than twice the calendar's length, which is well under this.
+const max_days = 1 << 24
+
+// The most credit that a lane can earn.
+const max_earned = 1 << 30
+
+type Days = i32 where -max_days <= it <= max_days
+
 // A group of terms. Its minimum and its full length are `minimum` and `length` days, and more by
 // the low and high halves of `extra[start - first_start]`, which is empty if they never are.
 type Course {
-  first_start: i32,
+  first_start: Days,
   first_end: i32,
-  last_end: i32,
-  minimum: i32,
-  length: i32,
+  last_end: Days,
+  minimum: Days,
+  length: Days,
   extra: List<i32>,
 }
 
@@ -121,7 +132,7 @@ pub fn Plan.narrowed(self, footing: Size) -> Plan {
 fn Plan.fits(self, rate: GoodTime) -> Bool {
   rules = @offer.rules
   most_earned = rate.after(@most_days) + rules.programs.sum(program => rules.most(program.credit))
-  most_earned <= 1 << 30 and rules.most_lost() <= max_count
+  most_earned <= max_earned and rules.most_lost() <= max_count
 }
 
 // `first` is what the footing adds to the number of a combination.
@@ -143,17 +154,29 @@ pub fn Plan.footing(self, number: Size) -> Footing {
 }
 
 inline fn any_lane(test: fn(Size) -> Bool) -> Bool {
+  claim result == any k in 0..width { test(k) }
+
   var found = [i32(0); 16]
   for part in 0..width / 16 {
+    invariant every k in 0..16 {
+      (found[k] < 0) == any done in 0..part { test(done * 16 + k) }
+    }
+
     for k in 0..16 {
       found[k] = if test(part * 16 + k) { -1 } else { found[k] }
     }
+  }
+
+  prove every k in 0..width {
+    k == k / 16 * 16 + k % 16 and (found[k % 16] < 0 or not test(k))
   }
 
   masks.bitmask_x16(k => found[k] < 0) != 0
 }
 
 inline fn look_up(table: [i32], at: Row) -> Row {
+  claim every k in 0..width { 0 <= at[k] < table.size and result[k] == table[Int(at[k])] }
+
   var found: Row = [0; width]
   for k in 0..width { found[k] = table[Int(at[k])] }
   found
@@ -191,6 +214,8 @@ type Ledgers { today: Row, since: Row, owed: Row }
 
 // When each lane would be done, if nothing more were posted, and it had to stay until `earliest`.
 inline fn Ledgers.ends(self, pace: Pace, earliest: Row) -> Row {
+  claim @all_would_end(pace, earliest, result)
+
   var owed: Row = [0; width]
   for k in 0..width { owed[k] = max(@owed[k], 0) }
 
@@ -202,14 +227,64 @@ inline fn Ledgers.ends(self, pace: Pace, earliest: Row) -> Row {
   ends
 }
 
-// Walks each lane from its own `today` until its group of terms has ended.
-inline fn Ledgers.serve(edit self, course: Course, postings: [Setting], pace: Pace) {
-  var extra: Row = [0; width]
-  if not course.extra.is_empty() {
-    for k in 0..width { extra[k] = @today[k] -% course.first_start }
-    extra = look_up(course.extra, extra)
+// Makes a posting in each lane that's still in custody on its morning.
+inline fn Ledgers.post(
+  edit self,
+  credit: Row,
+  morning: Row,
+  ends: Row,
+  full_term: Row,
+  pace: Pace,
+) {
+  claim @today == old @today and @since == old @since
+  claim every k in 0..width {
+    @is_posted(k, old self, credit, morning, ends, full_term, pace)
   }
 
+  for k in 0..width {
+    @owed[k] = @owed[k] -% if morning[k] <= ends[k] { credit[k] } else { 0 }
+  }
+
+  // Only credit in hand can be lost, so the most that can be owed is the full term, and the good
+  // time that has been earned so far.
+  if any_lane(k => (morning[k] <= ends[k]) & (credit[k] < 0)) {
+    var days: Row = [0; width]
+    for k in 0..width {
+      days[k] = if morning[k] <= ends[k] { morning[k] -% @since[k] } else { 0 }
+    }
+
+    earned = look_up(pace.earned, days)
+    for k in 0..width {
+      @owed[k] = if morning[k] <= ends[k] {
+        min(@owed[k], full_term[k] +% earned[k])
+      } else {
+        @owed[k]
+      }
+    }
+  }
+}
+
+// Each lane's entry of `extra`, if it starts `today`.
+inline fn Course.extras(self, today: Row) -> Row {
+  claim every k in 0..width {
+    if -max_days <= today[k] <= max_days { result[k] == @extra_on(today[k]) }
+  }
+
+  var extra: Row = [0; width]
+  if not @extra.is_empty() {
+    for k in 0..width { extra[k] = today[k] -% @first_start }
+    extra = look_up(@extra, extra)
+  }
+
+  extra
+}
+
+// Walks each lane from its own `today` until its group of terms has ended.
+inline fn Ledgers.serve(edit self, course: Course, postings: [Setting], pace: Pace) {
+  spec batch = Batch { opening: old self, course, postings, pace }
+  claim batch.is_served(self)
+
+  extra = course.extras(@today)
   var earliest: Row = [0; width], full_term: Row = [0; width]
   for k in 0..width {
     length = course.length +% (extra[k] >> 16)
@@ -218,8 +293,14 @@ inline fn Ledgers.serve(edit self, course: Course, postings: [Setting], pace: Pa
     @owed[k] = @owed[k] +% length
   }
 
+  proof batch_begins(batch, Progress { ledgers: self, earliest, full_term })
   var ends = earliest, knows_ends = false
-  for posting in postings {
+  for done, posting in postings {
+    spec before = Progress { ledgers: self, earliest, full_term }
+
+    invariant batch.has_reached(done, before)
+    invariant if knows_ends { @all_would_end(pace, earliest, ends) } else { ends == earliest }
+
     // A posting that an earlier group took is given a morning that never comes.
     var morning: Row = [0; width]
     for k in 0..width {
@@ -230,43 +311,42 @@ inline fn Ledgers.serve(edit self, course: Course, postings: [Setting], pace: Pa
       }
     }
 
-    if not any_lane(k => morning[k] <= course.last_end) { continue }
+    prove are_mornings(morning, posting, @today)
+    if not any_lane(k => morning[k] <= course.last_end) {
+      proof batch_passes_over(batch, done, before, morning)
+      continue
+    }
+
     if not knows_ends
         and any_lane(k => (morning[k] > earliest[k]) & (morning[k] <= course.last_end)) {
       (ends, knows_ends) = (@ends(pace, earliest), true)
     }
 
-    if not any_lane(k => morning[k] <= ends[k]) { continue }
-    for k in 0..width {
-      @owed[k] = @owed[k] -% if morning[k] <= ends[k] { posting.credit[k] } else { 0 }
+    prove every k in 0..width { batch.tells_apart(k, before, morning, ends) }
+    if not any_lane(k => morning[k] <= ends[k]) {
+      proof batch_posts(batch, done, before, before, morning, ends)
+      continue
     }
 
-    // Only credit in hand can be lost, so the most that can be owed is the full term, and the good
-    // time that has been earned so far.
-    if any_lane(k => (morning[k] <= ends[k]) & (posting.credit[k] < 0)) {
-      var days: Row = [0; width]
-      for k in 0..width {
-        days[k] = if morning[k] <= ends[k] { morning[k] -% @since[k] } else { 0 }
-      }
-
-      earned = look_up(pace.earned, days)
-      for k in 0..width {
-        @owed[k] = if morning[k] <= ends[k] {
-          min(@owed[k], full_term[k] +% earned[k])
-        } else {
-          @owed[k]
-        }
-      }
-    }
-
+    @post(posting.credit, morning, ends, full_term, pace)
     for k in 0..width {
       earliest[k] = if morning[k] <= ends[k] { max(earliest[k], morning[k]) } else { earliest[k] }
     }
 
+    proof batch_posts(
+      batch,
+      done,
+      before,
+      Progress { ledgers: self, earliest, full_term },
+      morning,
+      ends,
+    )
     (ends, knows_ends) = (earliest, false)
   }
 
+  spec last = Progress { ledgers: self, earliest, full_term }
   @today = if knows_ends { ends } else { @ends(pace, earliest) }
+  proof batch_ends(batch, last, @today)
 }
 
 // Without carry-over the next term starts from nothing, even partway through a block of good time.

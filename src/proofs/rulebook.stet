@@ -52,6 +52,17 @@ pub proof fn nothing_posted(postings: [Posting], morning: Int) {
   claim gained_by(postings, morning) == 0 and lost_by(postings, morning) == 0
 }
 
+pub proof fn postings_join(one: [Posting], other: [Posting], morning: Int) {
+  claim gained_by(one + other, morning) == gained_by(one, morning) + gained_by(other, morning)
+  claim lost_by(one + other, morning) == lost_by(one, morning) + lost_by(other, morning)
+}
+
+pub proof fn nothing_posted_on(postings: [Posting], morning: Int) {
+  require every posting in postings { posting.morning != morning }
+  claim gained_by(postings, morning) == gained_by(postings, morning - 1)
+  claim lost_by(postings, morning) == lost_by(postings, morning - 1)
+}
+
 pub proof fn nothing_lost_on(postings: [Posting], morning: Int) {
   require every posting in postings { posting.credit >= 0 or posting.morning != morning }
   claim lost_by(postings, morning) == lost_by(postings, morning - 1)
