@@ -2,7 +2,7 @@
 // next, by walk.stet's rules. The days in between come from the walk that they share (pace.stet).
 //
 // In a lane, day 0 is the day of sentencing. `Plan.fits` makes the wrapping arithmetic exact.
-part proofs/legs, proofs/serve
+part proofs/legs, proofs/serve, proofs/batches
 
 import masks
 import parallel
@@ -40,16 +40,24 @@ type Course {
   extra: List<i32>,
 }
 
+fn halves(high: i16, low: u16) -> i32 {
+  claim result >> 16 == high and result & 0xffff == low
+
+  i32(high) << 16 | i32(low)
+}
+
 fn Course.new(stage: Stage, sentencing: Day) -> Course {
+  claim result.follows(stage, sentencing)
+
   first = stage.starts.first
   minimums = List.filled_by(stage.bounds.size, at => stage.bounds[at].minimum_end - first - at)
   lengths = List.filled_by(stage.bounds.size, at => stage.bounds[at].full_end - first - at)
   minimum = minimums.min() else panic("a group has a start")
   length = lengths.min() else panic("a group has a start")
-  extra = List.filled_by(lengths.size, at => {
-    i32(i16(lengths[at] - length)) << 16 | i32(u16(minimums[at] - minimum))
-  })
-
+  extra = List.filled_by(
+    lengths.size,
+    at => halves(i16(lengths[at] - length), u16(minimums[at] - minimum)),
+  )
   Course {
     first_start: i32(first - sentencing),
     first_end: i32(stage.ends.first - sentencing),
@@ -74,6 +82,7 @@ pub type Plan {
   wheels: List<Wheel>,
 }
   claim @timeline.is_for(@offer)
+  claim are_courses(@sequences, @timeline, @offer.sentencing, @longest_delay + 1)
 
 // The first `shared` assumptions are merged by the checkpoints of `every_offer`.
 pub fn Plan.new(
@@ -88,7 +97,11 @@ pub fn Plan.new(
 
   grid = Grid.of(offer, shared, every_offer, timeline.checkpoints(offer), stands_alone)
   var end = offer.sentencing + 1, most_days: Size = 0
-  for stages in timeline.sequences {
+  for done, stages in timeline.sequences {
+    invariant every earlier in timeline.sequences[..done] {
+      every stage in earlier { stage.ends.last <= end }
+    }
+
     for stage in stages { end = max(end, stage.ends.last) }
     most_days = max(most_days, stages.sum(stage => stage.longest()))
   }
@@ -128,11 +141,14 @@ pub fn Plan.narrowed(self, footing: Size) -> Plan {
 }
 
 // Credit in the millions of years wouldn't fit in a lane, and losses in the tens of thousands would
-// need too large a Pace. No day is further from sentencing than twice the calendar's length.
+// need too large a Pace.
 fn Plan.fits(self, rate: GoodTime) -> Bool {
+  claim if result { @has_room_for(rate) }
+
   rules = @offer.rules
-  most_earned = rate.after(@most_days) + rules.programs.sum(program => rules.most(program.credit))
-  most_earned <= max_earned and rules.most_lost() <= max_count
+  days = Size(@longest_delay) + 1 + rules.most_days_served()
+  programs = rules.programs.sum(program => rules.most(program.credit))
+  days <= max_days and rate.after(days) + programs <= max_earned and rules.most_lost() <= max_count
 }
 
 // `first` is what the footing adds to the number of a combination.
@@ -351,10 +367,19 @@ inline fn Ledgers.serve(edit self, course: Course, postings: [Setting], pace: Pa
 
 // Without carry-over the next term starts from nothing, even partway through a block of good time.
 inline fn Ledgers.restart(edit self) {
+  claim @is_restart_of(old self)
+
   for k in 0..width {
     @since[k] = max(@since[k], @today[k])
     @owed[k] = @today[k] -% @since[k]
   }
+}
+
+// Moves each release to the day before one of these `ends`, if that's later.
+inline fn take_later(edit releases: Row, ends: Row) {
+  claim every k in 0..width { releases[k] == max((old releases)[k], ends[k] -% 1) }
+
+  for k in 0..width { releases[k] = max(releases[k], ends[k] -% 1) }
 }
 
 // Returns each lane's last day in custody, for one or two `answers` to whether credit carries over.
@@ -366,21 +391,49 @@ inline fn release_days(
   postings: [Setting],
   answers: [Choice],
 ) -> [Row; 2] {
+  require answers.size <= 2
+  spec deal = Deal { plan, pace, opening, postings }
+  claim every at, answer in answers {
+    deal.has_released(plan.offer.sequences.size, answer.value != 0, result[at])
+  }
+
   var releases: [Row; 2] = [[0; width]; 2]
-  for courses in plan.sequences {
+  proof plan_has_the_shape(plan)
+  prove every at, answer in answers { deal.has_released(0, answer.value != 0, releases[at]) } by {
+    none_released(deal, answer.value != 0, releases[at])
+  }
+
+  for number, courses in plan.sequences {
+    invariant every at, answer in answers {
+      deal.has_released(number, answer.value != 0, releases[at])
+    }
+
     var after_first = copy opening
     if courses.first() is some(course) { after_first.serve(course, postings, pace) }
 
     for at, answer in answers {
-      var ledgers = copy after_first
-      for course in courses[min(1, courses.size)..] {
-        if answer.value == 0 { ledgers.restart() }
-        ledgers.serve(course, postings, pace)
+      invariant every i, one in answers {
+        deal.has_released(if i < at { number + 1 } else { number }, one.value != 0, releases[i])
       }
 
-      for k in 0..width {
-        releases[at][k] = max(releases[at][k], ledgers.today[k] -% 1)
+      spec carries = answer.value != 0
+      proof sequence_begins(deal, number, carries)
+      proof if courses.size > 0 { group_closes(deal, number, 0, carries, opening, after_first) }
+      var ledgers = copy after_first
+      for done, course in courses[min(1, courses.size)..] {
+        invariant deal.has_closed(number, min(1, courses.size) + done, carries, ledgers)
+
+        spec closed = ledgers
+        if answer.value == 0 { ledgers.restart() }
+        proof group_opens(deal, number, done + 1, carries, closed, ledgers)
+        spec opened = ledgers
+        ledgers.serve(course, postings, pace)
+        proof group_closes(deal, number, done + 1, carries, opened, ledgers)
       }
+
+      spec before = releases[at]
+      take_later(edit releases[at], ledgers.today)
+      proof sequence_ends(deal, number, carries, ledgers, before, releases[at])
     }
   }
 

@@ -36,9 +36,15 @@ pub spec fn Rules.highest_rate(self) -> GoodTime {
   @rate_of(if @good_time is some(rule) { @highest(rule.days) } else { 0 })
 }
 
+pub spec fn Rules.all_program_credit(self) -> Int {
+  @programs.sum(program => @highest(program.credit))
+}
+
 // The most that programs can have earned, this many days after sentencing.
 pub spec fn Rules.highest_gain(self, days: Int) -> Int {
   opaque
+
+  claim result <= @all_program_credit()
 
   @programs.sum(program => {
     if @lowest(program.wait) + @lowest(program.length) <= days {

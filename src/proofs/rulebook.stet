@@ -108,3 +108,19 @@ pub proof fn in_hand_is_between(facts: Facts, opening: Opening, morning: Int) {
     good_time_grows(facts.rate, opening.day - opening.since, morning - opening.since)
   }
 }
+
+// No group opens before the first day, or with more in hand than has been earned.
+pub proof fn openings_follow_on(facts: Facts, sequence: Sequence, count: Int) {
+  require 0 <= count <= sequence.groups.size
+  decreases count
+
+  spec opening = facts.opening(sequence, count)
+  claim opening.day >= facts.first_opening().day
+  claim opening.in_hand
+    <= good_time(facts.rate, opening.day - opening.since) + gained_by(facts.postings, opening.day)
+
+  if count > 0 {
+    openings_follow_on(facts, sequence, count - 1)
+    in_hand_is_between(facts, facts.opening(sequence, count - 1), opening.day)
+  }
+}

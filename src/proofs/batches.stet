@@ -1,0 +1,294 @@
+// Proves that a batch of lanes goes through each sequence of terms as the rulebook does.
+part of lanes
+
+spec fn Course.follows(self, stage: Stage, sentencing: Int) -> Bool {
+  @first_start == stage.starts.first - sentencing
+    and @first_end == stage.ends.first - sentencing
+    and @last_end == stage.ends.last - sentencing
+    and every at, bounds in stage.bounds {
+      extra = @extra_on(@first_start + at)
+      bounds.minimum_end == stage.starts.first + at + @minimum + (extra & 0xffff)
+        and bounds.full_end == stage.starts.first + at + @length + (extra >> 16)
+    }
+}
+
+spec fn are_courses(
+  sequences: [List<Course>],
+  times: Timeline,
+  sentencing: Int,
+  last_end: Int,
+) -> Bool {
+  opaque
+
+  sequences.size == times.sequences.size and every number, stages in times.sequences {
+    sequences[number].size == stages.size and every at, stage in stages {
+      sequences[number][at].follows(stage, sentencing) and stage.ends.last - sentencing <= last_end
+    }
+  }
+}
+
+spec fn Plan.has_room_for(self, rate: GoodTime) -> Bool {
+  rules = @offer.rules
+  days = @longest_delay + 1 + rules.highest_total(rules.served)
+  0 <= @longest_delay
+    and days <= max_days
+    and rulebook.good_time(rate, days) + rules.all_program_credit() <= max_earned
+    and rules.highest_loss() <= max_count
+}
+
+// A lane, and the facts that it's meant to be walking.
+spec data Lane { k: Int, facts: Facts }
+
+// What `release_days` is called with.
+spec data Deal { plan: Plan, pace: Pace, opening: Ledgers, postings: List<Setting> }
+
+spec fn Deal.has(self, lane: Lane) -> Bool {
+  opaque
+
+  claim if result {
+    0 <= lane.k < width and lane.facts.sentencing == @plan.offer.sentencing
+  }
+
+  facts = lane.facts
+  @opening.is_at(lane.k, facts, facts.first_opening())
+    and @plan.offer.admits(facts)
+    and @plan.has_room_for(facts.rate)
+    and @pace.is_for(facts.rate)
+    and are_in_turn(postings_in(@postings, lane.k, facts.sentencing))
+    and always_agree(postings_in(@postings, lane.k, facts.sentencing), facts.postings)
+}
+
+spec fn Deal.has_group(self, number: Int, at: Int) -> Bool {
+  0 <= number < @plan.offer.sequences.size and 0 <= at < @plan.offer.sequences[number].groups.size
+}
+
+spec fn Deal.leg(self, lane: Lane, number: Int, at: Int) -> Leg {
+  require @has_group(number, at), 0 <= lane.k < width
+
+  sequence = @plan.offer.sequences[number]
+  Leg {
+    k: lane.k,
+    facts: lane.facts,
+    postings: postings_in(@postings, lane.k, lane.facts.sentencing),
+    terms: sequence.groups[at].terms,
+    opening: lane.facts.opening(sequence, at),
+  }
+}
+
+proof fn plan_has_the_shape(plan: Plan) {
+  claim plan.sequences.size == plan.offer.sequences.size
+  claim every number, courses in plan.sequences {
+    courses.size == plan.offer.sequences[number].groups.size
+  }
+
+  unfold are_courses(plan.sequences, plan.timeline, plan.offer.sentencing, plan.longest_delay + 1)
+}
+
+proof fn leg_is_on_course(deal: Deal, lane: Lane, number: Int, at: Int) {
+  require deal.has(lane), deal.has_group(number, at)
+  require number < deal.plan.sequences.size, at < deal.plan.sequences[number].size
+
+  spec (leg, course) = (deal.leg(lane, number, at), deal.plan.sequences[number][at])
+  claim leg.is_sound() and leg.fits() and deal.pace.is_for(leg.facts.rate)
+  claim course.is_for(leg.terms, lane.facts.sentencing, leg.opening.day)
+  claim course.first_end <= leg.end() - lane.facts.sentencing <= course.last_end
+
+  (plan, facts) = (deal.plan, lane.facts)
+  offer = plan.offer
+  unfold deal.has(lane)
+  unfold leg.is_sound()
+  unfold are_courses(plan.sequences, plan.timeline, offer.sentencing, plan.longest_delay + 1)
+  timeline.groups_stay_inside(plan.timeline, offer, facts, number, at)
+  stage = plan.timeline.sequences[number][at]
+  prove course.follows(stage, offer.sentencing)
+    and timeline.are_bounds(stage.bounds, stage.starts, leg.terms)
+  bounds = stage.bounds[leg.opening.day - stage.starts.first]
+  prove bounds.minimum_end == rulebook.minimum_end(leg.terms, leg.opening.day)
+  prove course.is_for(leg.terms, offer.sentencing, leg.opening.day)
+
+  rulebook.openings_follow_on(facts, offer.sequences[number], at)
+  prove leg.end() == facts.opening(offer.sequences[number], at + 1).day
+    and leg.end() <= stage.ends.last
+  prove offer.rules.lowest_total(offer.rules.served) >= 0
+  rulebook.good_time_grows(
+    facts.rate,
+    leg.end() - leg.opening.since,
+    plan.longest_delay + 1 + offer.rules.highest_total(offer.rules.served),
+  )
+  unfold offer.admits_postings(facts.postings)
+  prove rulebook.is_day(leg.end())
+  prove rulebook.gained_by(facts.postings, leg.end())
+    <= offer.rules.highest_gain(leg.end() - offer.sentencing)
+}
+
+// The lanes with this answer on carrying credit over are about to begin a group.
+spec fn Deal.has_opened(self, number: Int, at: Int, carries: Bool, ledgers: Ledgers) -> Bool {
+  opaque
+
+  @has_group(number, at) and every lane: Lane {
+    if @has(lane) and lane.facts.credit_carries_over == carries {
+      ledgers.is_at(lane.k, lane.facts, @leg(lane, number, at).opening)
+    }
+  }
+}
+
+spec fn Deal.closing(self, lane: Lane, number: Int, count: Int) -> Opening {
+  require 0 <= lane.k < width
+
+  if @has_group(number, count - 1) {
+    @leg(lane, number, count - 1).closing()
+  } else {
+    lane.facts.first_opening()
+  }
+}
+
+// They have ended the first `count` groups.
+spec fn Deal.has_closed(self, number: Int, count: Int, carries: Bool, ledgers: Ledgers) -> Bool {
+  opaque
+
+  every lane: Lane {
+    if @has(lane) and lane.facts.credit_carries_over == carries {
+      closing = @closing(lane, number, count)
+      ledgers.is_at(lane.k, lane.facts, closing)
+        and -max_days <= ledgers.today[lane.k] <= max_days
+        and -max_days <= ledgers.since[lane.k] <= max_days
+    }
+  }
+}
+
+proof fn sequence_begins(deal: Deal, number: Int, carries: Bool) {
+  claim deal.has_closed(number, 0, carries, deal.opening)
+  claim if deal.has_group(number, 0) { deal.has_opened(number, 0, carries, deal.opening) }
+
+  prove every lane: Lane {
+    if deal.has(lane) {
+      deal.opening.is_at(lane.k, lane.facts, lane.facts.first_opening())
+        and 0 <= lane.facts.days_served <= max_days
+    }
+  } by {
+    unfold deal.has(lane)
+    prove deal.plan.offer.rules.lowest_total(deal.plan.offer.rules.served) >= 0
+  }
+
+  unfold deal.has_closed(number, 0, carries, deal.opening)
+  unfold deal.has_opened(number, 0, carries, deal.opening)
+}
+
+proof fn group_closes(
+  deal: Deal,
+  number: Int,
+  at: Int,
+  carries: Bool,
+  before: Ledgers,
+  after: Ledgers,
+) {
+  require 0 <= number < deal.plan.sequences.size, 0 <= at < deal.plan.sequences[number].size
+
+  spec batch = Batch {
+    opening: before,
+    course: deal.plan.sequences[number][at],
+    postings: deal.postings,
+    pace: deal.pace,
+  }
+
+  require deal.has_opened(number, at, carries, before), batch.is_served(after)
+
+  claim deal.has_closed(number, at + 1, carries, after)
+
+  unfold deal.has_opened(number, at, carries, before)
+  unfold batch.is_served(after)
+  prove every lane: Lane {
+    if deal.has(lane) and lane.facts.credit_carries_over == carries {
+      after.is_at(lane.k, lane.facts, deal.closing(lane, number, at + 1))
+        and -max_days <= after.today[lane.k] <= max_days
+        and -max_days <= after.since[lane.k] <= max_days
+    }
+  } by {
+    leg_is_on_course(deal, lane, number, at)
+    prove batch.has(deal.leg(lane, number, at))
+  }
+
+  unfold deal.has_closed(number, at + 1, carries, after)
+}
+
+spec fn Ledgers.is_restart_of(self, before: Ledgers) -> Bool {
+  @today == before.today and every k in 0..width {
+    @since[k] == max(before.since[k], @today[k]) and @owed[k] == @today[k] -% @since[k]
+  }
+}
+
+proof fn group_opens(
+  deal: Deal,
+  number: Int,
+  at: Int,
+  carries: Bool,
+  before: Ledgers,
+  after: Ledgers,
+) {
+  require at > 0, deal.has_group(number, at), deal.has_closed(number, at, carries, before)
+  require if carries { after == before } else { after.is_restart_of(before) }
+  claim deal.has_opened(number, at, carries, after)
+
+  unfold deal.has_closed(number, at, carries, before)
+  prove every lane: Lane {
+    if deal.has(lane) and lane.facts.credit_carries_over == carries {
+      after.is_at(lane.k, lane.facts, deal.leg(lane, number, at).opening)
+    }
+  } by {
+    leg = deal.leg(lane, number, at - 1)
+    prove before.is_at(lane.k, lane.facts, leg.closing())
+    prove deal.leg(lane, number, at).opening == lane.facts.next_opening(leg.terms, leg.opening)
+  }
+
+  unfold deal.has_opened(number, at, carries, after)
+}
+
+// These are their releases from the first `count` sequences.
+spec fn Deal.has_released(self, count: Int, carries: Bool, days: Row) -> Bool {
+  opaque
+
+  0 <= count <= @plan.offer.sequences.size and every lane: Lane {
+    if @has(lane) and lane.facts.credit_carries_over == carries {
+      days[lane.k] == lane.facts.release(@plan.offer.sequences[..count]) - lane.facts.sentencing
+    }
+  }
+}
+
+proof fn none_released(deal: Deal, carries: Bool, days: Row) {
+  require every k in 0..width { days[k] == 0 }
+  claim deal.has_released(0, carries, days)
+
+  unfold deal.has_released(0, carries, days)
+}
+
+proof fn sequence_ends(
+  deal: Deal,
+  number: Int,
+  carries: Bool,
+  ledgers: Ledgers,
+  before: Row,
+  after: Row,
+) {
+  require 0 <= number < deal.plan.offer.sequences.size, deal.has_released(number, carries, before)
+
+  spec sequences = deal.plan.offer.sequences
+
+  require deal.has_closed(number, sequences[number].groups.size, carries, ledgers)
+  require every k in 0..width { after[k] == max(before[k], ledgers.today[k] -% 1) }
+
+  claim deal.has_released(number + 1, carries, after)
+
+  count = sequences[number].groups.size
+  unfold deal.has_released(number, carries, before)
+  unfold deal.has_closed(number, count, carries, ledgers)
+  prove every lane: Lane {
+    if deal.has(lane) and lane.facts.credit_carries_over == carries {
+      after[lane.k] == lane.facts.release(sequences[..number + 1]) - lane.facts.sentencing
+    }
+  } by {
+    prove deal.closing(lane, number, count).day == lane.facts.opening(sequences[number], count).day
+    prove sequences[..number + 1][..number] == sequences[..number]
+  }
+
+  unfold deal.has_released(number + 1, carries, after)
+}
