@@ -2,7 +2,7 @@
 // next, by walk.stet's rules. The days in between come from the walk that they share (pace.stet).
 //
 // In a lane, day 0 is the day of sentencing. `Plan.fits` makes the wrapping arithmetic exact.
-part proofs/legs, proofs/serve, proofs/batches
+part proofs/legs, proofs/serve, proofs/batches, proofs/turns
 
 import masks
 import parallel
@@ -200,9 +200,23 @@ inline fn look_up(table: [i32], at: Row) -> Row {
 
 // Puts each lane's postings in the order of their turns.
 inline fn sort_postings(dealt: [Setting], edit sorted: [Setting]) {
+  proved require sorted.size == dealt.size
+  claim are_sorted_from(sorted, dealt)
+
   for count, posting in dealt {
+    invariant are_sorted_from(sorted[..count], dealt[..count])
+
     var turn = posting.value, credit = posting.credit, at = count
+    proof sinking_begins(sorted[..count], dealt[..count], posting)
+    spec var so_far = sorted[..count] + [posting]
+    prove dealt[..count] + [posting] == dealt[..count + 1]
     while at > 0 {
+      invariant 0 <= at <= count
+        and so_far.size == count + 1
+        and are_sinking(so_far, at, dealt[..count + 1])
+      invariant so_far[at] == Setting { value: turn, credit }
+      invariant every i in 0..count + 1 { i == at or so_far[i] == sorted[i] }
+
       before = sorted[at - 1]
       if not any_lane(k => before.value[k] > turn[k]) { break }
 
@@ -215,11 +229,17 @@ inline fn sort_postings(dealt: [Setting], edit sorted: [Setting]) {
         credit[k] = if swaps { credit[k] } else { before.credit[k] }
       }
 
+      spec next =
+        so_far.with_item_at(at - 1, Setting { value: turn, credit }).with_item_at(at, later)
+      proof all_sink(so_far, next, at, dealt[..count + 1])
+      spec so_far = next
       sorted[at] = later
       at -= 1
     }
 
+    proof sinking_ends(so_far, at, dealt[..count + 1])
     sorted[at] = Setting { value: turn, credit }
+    prove sorted[..count + 1] == so_far
   }
 }
 
