@@ -38,6 +38,13 @@ pub data Axis {
 
 pub fn Axis.size(self) -> Size { @choices.size }
 
+// A cell's choice on this axis.
+pub fn Axis.chosen(self, cell: Size) -> Choice {
+  claim result == @choice_at(cell)
+
+  @choices[cell / @run % @size()]
+}
+
 // The choice that stands for one from another grid's axis, for the same assumptions.
 pub fn Axis.position_of(self, other: Choice) -> Size {
   @choices.partition_point(choice => (choice.credit, choice.value) <= (other.credit, other.value))

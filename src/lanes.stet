@@ -2,20 +2,21 @@
 // next, by walk.stet's rules. The days in between come from the walk that they share (pace.stet).
 //
 // In a lane, day 0 is the day of sentencing. `Plan.fits` makes the wrapping arithmetic exact.
-part proofs/legs, proofs/serve, proofs/batches, proofs/turns
+part proofs/legs, proofs/serve, proofs/batches, proofs/turns, proofs/plans
 
 import masks
 import parallel
 import cpu/simd
 import cpu/simd512
-import ./credit { GoodTime }
-import ./grid { Choice, Grid, Place }
-import ./offers { Offer }
+import ./credit { GoodTime, Loss, Program, Scenario }
+import ./grid { Axis, Choice, Grid }
+import ./offers { Delay, Offer }
 import ./pace { Pace }
 import ./rulebook { Facts, Opening, Posting }
 import ./slab { Stored }
-import ./terms { Day, Term, max_count }
+import ./terms { Count, Day, Term, max_count }
 import ./timeline { Stage, Timeline, Window }
+import ./walk as plain { Sequence }
 import ./wheels { Row, Setting, Wheel, width }
 
 // The cells that a core takes at a time.
@@ -80,9 +81,30 @@ pub type Plan {
   most_days: Size,
   sequences: List<List<Course>>,
   wheels: List<Wheel>,
+  checkpoints: ProofOnly<List<Window>>,
 }
   claim @timeline.is_for(@offer)
   claim are_courses(@sequences, @timeline, @offer.sentencing, @longest_delay + 1)
+  claim @timeline.are_checkpoints(@offer, @checkpoints)
+  claim @grid.is_for(@offer, @checkpoints) and are_wheels_of(@wheels, @grid)
+
+fn wheels_of(made: Grid) -> List<Wheel> {
+  claim are_wheels_of(result, made)
+
+  Grid { axes, shared, .. } = made
+  var postings = axes[2..shared].map(axis => Wheel(axis))
+  postings.append(axes[shared + 1..].map(axis => Wheel(axis)))
+  spec unsorted = postings
+  prove axes_of(unsorted) == made.posting_axes()
+  postings.sort_by(wheel => wheel.least_value())
+  proof permutation_map(postings, unsorted, wheel => wheel.axis)
+
+  var all: List<Wheel> = [Wheel(axes[1]), Wheel(axes[shared])]
+  spec sorted = postings
+  all.append(postings)
+  prove all[2..] == sorted
+  all
+}
 
 // The first `shared` assumptions are merged by the checkpoints of `every_offer`.
 pub fn Plan.new(
@@ -95,7 +117,10 @@ pub fn Plan.new(
   proved require timeline.is_for(offer)
   proved require every window in timeline.checkpoints(offer) { every_offer.has(window) }
 
-  grid = Grid.of(offer, shared, every_offer, timeline.checkpoints(offer), stands_alone)
+  claim result.offer == offer
+
+  checkpoints = timeline.checkpoints(offer)
+  grid = Grid.of(offer, shared, every_offer, checkpoints, stands_alone)
   var end = offer.sentencing + 1, most_days: Size = 0
   for done, stages in timeline.sequences {
     invariant every earlier in timeline.sequences[..done] {
@@ -106,17 +131,7 @@ pub fn Plan.new(
     most_days = max(most_days, stages.sum(stage => stage.longest()))
   }
 
-  var wheels = List<Wheel>(), postings = List<Wheel>()
-  for axis in grid.axes[1..] {
-    if axis.kind is :program | :loss {
-      postings.push(Wheel(axis))
-    } else {
-      wheels.push(Wheel(axis))
-    }
-  }
-
-  postings.sort_by(wheel => wheel.least_value())
-  wheels.append(postings)
+  wheels = wheels_of(grid)
   sentencing = offer.sentencing
   sequences = timeline.sequences.map(stages => stages.map(stage => Course(stage, sentencing)))
   Plan {
@@ -128,6 +143,7 @@ pub fn Plan.new(
     most_days,
     sequences,
     wheels,
+    checkpoints: proof_only(checkpoints),
   }
 }
 
@@ -151,16 +167,17 @@ fn Plan.fits(self, rate: GoodTime) -> Bool {
   days <= max_days and rate.after(days) + programs <= max_earned and rules.most_lost() <= max_count
 }
 
-// `first` is what the footing adds to the number of a combination.
-pub type Footing { first: Size, served_time_earns: Bool, pace: Pace? }
+// There's no `pace` if the footing doesn't fit in lanes.
+pub type Footing { served_time_earns: Bool, rate: GoodTime, pace: Pace? }
 
 pub fn Plan.footing(self, number: Size) -> Footing {
-  first = Place.of(@grid.footings, number).first
-  values = @offer.rules.values_at(first)
-  rate = @offer.rules.rate(id => values[id])
+  claim @can_walk(result)
+
+  (earns, days) = @grid.choices_on(number)
+  rate = @offer.rules.rate(_ => days)
   Footing {
-    first,
-    served_time_earns: values[offers.served_time_earns] == 1,
+    served_time_earns: earns == 1,
+    rate,
     pace: if @fits(rate) {
       Pace(rate, @most_days, @most_days + @offer.rules.most_lost())
     } else {
@@ -461,6 +478,8 @@ inline fn release_days(
 }
 
 inline fn Ledgers.opening(served: [Setting], served_time_earns: Bool) -> Ledgers {
+  claim result.is_opening(served, served_time_earns)
+
   var today: Row = [0; width]
   for k in 0..width { today[k] = 0 -% served[0].value[k] -% served[1].value[k] }
   if served_time_earns { return Ledgers { today, since: today, owed: [0; width] } }
@@ -468,6 +487,10 @@ inline fn Ledgers.opening(served: [Setting], served_time_earns: Bool) -> Ledgers
 }
 
 inline fn store<T: Stored + Plain>(days: Row, edit out: [T]) {
+  claim every i in 0..out.size {
+    if i < width { out[i].delay() == days[i] } else { identical(out[i], (old out)[i]) }
+  }
+
   var stored = [T.from_delay(0); width]
   for k in 0..width { stored[k] = T.from_delay(days[k]) }
   if out.size >= width {
@@ -479,12 +502,17 @@ inline fn store<T: Stored + Plain>(days: Row, edit out: [T]) {
 
 simd fn walk_lanes<T: Stored + Plain>(
   plan: Plan,
-  served_time_earns: Bool,
+  footing: Footing,
   pace: Pace,
   first: Size,
   edit out: [T],
   edit twins: [T],
 ) {
+  spec half = plan.grid.axes[0].run
+  proved require plan.can_walk(footing), footing.pace == pace
+  proved require plan.is_job(first, out.size, twins.size)
+  claim plan.are_releases(footing, first, out) and plan.are_releases(footing, first + half, twins)
+
   simd.enable_gathers()
   simd512.enable()
   carrying = plan.grid.axes[0]
@@ -495,21 +523,99 @@ simd fn walk_lanes<T: Stored + Plain>(
   var postings = List.filled(plan.wheels.size - 2, Setting {})
   for at in 0..out.size by width {
     invariant wheels.are_at(plan.wheels, cursors, dealt, first + at)
+    invariant every i in 0..min(at, out.size) {
+      plan.is_release(footing, first + i, out[i].delay())
+    }
+
+    invariant every i in 0..min(at, twins.size) {
+      plan.is_release(footing, first + half + i, twins[i].delay())
+    }
 
     wheels.deal_all(plan.wheels, edit cursors, edit dealt, proof_only(first + at))
     sort_postings(dealt[2..], edit postings)
-    days =
-      release_days(plan, pace, Ledgers.opening(dealt[..2], served_time_earns), postings, answers)
+    opening = Ledgers.opening(dealt[..2], footing.served_time_earns)
+    days = release_days(plan, pace, opening, postings, answers)
+    spec (deal, count) = (Deal { plan, pace, opening, postings }, min(width, out.size - at))
+    proof lanes_have_their_cells(deal, footing, dealt, first, at, count, 0, days[0])
+    proof if twins.size > 0 {
+      lanes_have_their_cells(deal, footing, dealt, first, at, count, 1, days[1])
+    }
+
     store(days[0], edit out[at..])
     if not twins.is_empty() { store(days[1], edit twins[at..]) }
   }
 }
 
-fn walk_plainly<T: Stored>(plan: Plan, footing: Footing, first: Size, edit out: [T]) {
-  for at, edit cell in out {
-    combination = footing.first + Place.of(plan.grid.axes, first + at).first
-    cell = T.from_delay(plan.offer.plain_release(combination))
+// Adds a cell's choice on each of these axes to a scenario.
+fn add_postings(edit scenario: Scenario, axes: [Axis], cell: Size) {
+  proved require every axis in axes { axis.is_posting() }
+  claim scenario
+    == Scenario { ..old scenario, programs: scenario.programs, losses: scenario.losses }
+  claim is_permutation(
+    scenario.facts().postings,
+    (old scenario).facts().postings + grid.postings_at(axes, cell, scenario.sentencing),
+  )
+
+  for done, axis in axes {
+    invariant scenario
+      == Scenario { ..old scenario, programs: scenario.programs, losses: scenario.losses }
+    invariant is_permutation(
+      scenario.facts().postings,
+      (old scenario).facts().postings + grid.postings_at(axes[..done], cell, scenario.sentencing),
+    )
+
+    choice = axis.chosen(cell)
+    day = scenario.sentencing + choice.value - 1
+    spec before = scenario
+    if axis.kind is :loss {
+      scenario.losses.push(Loss { name: "", day, credit: Count(choice.credit) })
+    } else {
+      scenario.programs.push(Program {
+        name: "",
+        first_day: day,
+        last_day: day,
+        credit: Count(choice.credit),
+      })
+    }
+
+    spec added = axis.posting(choice, scenario.sentencing)
+    prove is_permutation(scenario.facts().postings, before.facts().postings + [added])
+    prove grid.postings_at(axes[..done + 1], cell, scenario.sentencing)
+      == grid.postings_at(axes[..done], cell, scenario.sentencing) + [added]
   }
+}
+
+fn Plan.plain_release(self, footing: Footing, cell: Size) -> Delay {
+  claim @is_release(footing, cell, result)
+
+  Grid { axes, shared, .. } = @grid
+  var scenario = Scenario {
+    sentencing: @offer.sentencing,
+    days_served: Size(Int(axes[1].chosen(cell).value) + axes[shared].chosen(cell).value),
+    served_time_earns: footing.served_time_earns,
+    credit_carries_over: axes[0].chosen(cell).value != 0,
+    good_time: footing.rate,
+  }
+
+  prove every at in 2..axes.size { at == shared or axes[at].is_posting() } by {
+    if at != shared {
+      prove axes[at] == @grid.posting_axes()[if at < shared { at - 2 } else { at - 3 }]
+    }
+  }
+
+  add_postings(edit scenario, axes[2..shared], cell)
+  add_postings(edit scenario, axes[shared + 1..], cell)
+  prove @facts(footing, cell).postings
+    == grid.postings_at(axes[2..shared], cell, @offer.sentencing)
+      + grid.postings_at(axes[shared + 1..], cell, @offer.sentencing)
+  proof scenario_is_the_cell(self, footing, cell, scenario.facts())
+  Delay(plain.release_day(@offer.sequences, scenario) - @offer.sentencing)
+}
+
+fn walk_plainly<T: Stored>(plan: Plan, footing: Footing, first: Size, edit out: [T]) {
+  claim plan.are_releases(footing, first, out)
+
+  for at, edit cell in out { cell = T.from_delay(plan.plain_release(footing, first + at)) }
 }
 
 // `twins` is empty, or else it's for the same cells as `out`, but with credit carried over. A
@@ -521,8 +627,12 @@ fn walk_job<T: Stored + Plain>(
   edit out: [T],
   edit twins: [T],
 ) {
+  proved require plan.can_walk(footing), plan.is_job(first, out.size, twins.size)
+  claim plan.are_releases(footing, first, out)
+  claim plan.are_releases(footing, first + plan.grid.axes[0].run, twins)
+
   if footing.pace is some(pace) {
-    walk_lanes(plan, footing.served_time_earns, pace, first, edit out, edit twins)
+    walk_lanes(plan, footing, pace, first, edit out, edit twins)
   } else {
     walk_plainly(plan, footing, first, edit out)
     walk_plainly(plan, footing, first + plan.grid.axes[0].run, edit twins)
@@ -532,15 +642,32 @@ fn walk_job<T: Stored + Plain>(
 // Fills `out` with the releases of the cells from `first` on, which agree on carrying credit over.
 pub fn walk_part<T: Stored + Plain>(plan: Plan, footing: Footing, first: Size, edit out: [T]) {
   require first % plan.grid.axes[0].run + out.size <= plan.grid.axes[0].run
+  require first / plan.grid.axes[0].run < plan.grid.axes[0].size()
+  proved require plan.can_walk(footing)
+  claim plan.are_releases(footing, first, out)
 
+  spec (half, size) = (plan.grid.axes[0].run, out.size)
   out.parallel_chunks(job_size, (start, edit cells) => {
+    invariant every i in 0..min(start, size) { plan.is_release(footing, first + i, out[i].delay()) }
+
+    proof rulebook.divides_into(first + start, half, first / half, first % half + start)
     var no_twins = List<T>()
     walk_job(plan, footing, first + start, edit cells, edit no_twins)
   })
 }
 
 fn walk_twins<T: Stored + Plain>(plan: Plan, footing: Footing, edit out: [T], edit twins: [T]) {
+  require out.size == plan.grid.axes[0].run, twins.size == out.size, plan.grid.axes[0].size() == 2
+  proved require plan.can_walk(footing)
+  claim plan.are_releases(footing, 0, out) and plan.are_releases(footing, out.size, twins)
+
+  spec half = out.size
   parallel.each_index(out.size.ceil_div(job_size), job => {
+    invariant every i in 0..min(job * job_size, half) {
+      plan.is_release(footing, i, out[i].delay())
+        and plan.is_release(footing, half + i, twins[i].delay())
+    }
+
     edit cells = out.chunk_up_to(job, job_size)
     walk_job(plan, footing, job * job_size, edit cells, edit twins.chunk_up_to(job, job_size))
   })
@@ -548,6 +675,9 @@ fn walk_twins<T: Stored + Plain>(plan: Plan, footing: Footing, edit out: [T], ed
 
 // The release of every cell.
 pub fn walk<T: Stored + Plain>(plan: Plan, footing: Footing) -> List<T> {
+  proved require plan.can_walk(footing)
+  claim result.size == grid.cells_of(plan.grid.axes) and plan.are_releases(footing, 0, result)
+
   var cells = slab.zeros<T>(grid.cell_count(plan.grid.axes))
   half = plan.grid.axes[0].run
   if cells.size == half {

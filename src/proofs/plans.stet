@@ -1,0 +1,326 @@
+// Proves that walking a plan gives each cell its release.
+part of lanes
+
+spec fn are_wheels_of(dealers: [Wheel], made: Grid) -> Bool {
+  dealers.size >= 2
+    and dealers[0].axis == made.axes[1]
+    and dealers[1].axis == made.axes[made.shared]
+    and is_permutation(axes_of(dealers[2..]), made.posting_axes())
+}
+
+spec fn axes_of(dealers: [Wheel]) -> List<Axis> { dealers.map(wheel => wheel.axis) }
+
+spec fn Plan.facts(self, footing: Footing, cell: Int) -> Facts {
+  @grid.facts(@offer.sentencing, footing.served_time_earns, footing.rate, cell)
+}
+
+// Whether this is the rulebook's release for a cell. A cell that nothing stands for may have any.
+pub spec fn Plan.is_release(self, footing: Footing, cell: Int, delay: Int) -> Bool {
+  opaque
+
+  facts = @facts(footing, cell)
+  not @offer.admits(facts) or delay == facts.release(@offer.sequences) - @offer.sentencing
+}
+
+pub spec fn Plan.are_releases<T: Stored>(self, footing: Footing, first: Int, cells: [T]) -> Bool {
+  every at, cell in cells { @is_release(footing, first + at, cell.delay()) }
+}
+
+pub spec fn Plan.can_walk(self, footing: Footing) -> Bool {
+  if footing.pace is some(pace) {
+    pace.is_for(footing.rate) and @has_room_for(footing.rate)
+  } else {
+    true
+  }
+}
+
+// Whether `count` cells agree on carrying credit over, and `twins` more have the next answer.
+spec fn Plan.is_job(self, first: Int, count: Int, twins: Int) -> Bool {
+  carrying = @grid.axes[0]
+  carrying.run > 0
+    and first % carrying.run + count <= carrying.run
+    and (twins == 0 or twins == count)
+    and first / carrying.run + Int(twins > 0) < carrying.choices.size
+}
+
+// Whether the footing is the one for these values.
+pub spec fn Footing.is_for(self, offer: Offer, values: [Count]) -> Bool {
+  @served_time_earns == offer.facts(values).served_time_earns and @rate == offer.facts(values).rate
+}
+
+// Any entered values have the date of their cell.
+pub proof fn values_have_their_cell(plan: Plan, footing: Footing, values: List<Count>, delay: Int) {
+  require plan.offer.rules.is_sensible(),
+    plan.offer.rules.allows(values),
+    footing.is_for(plan.offer, values)
+  require plan.is_release(footing, grid.cell_for(plan.grid.axes, values), delay)
+  claim delay == plan.offer.delay(values)
+
+  grid.cell_has_the_release(plan.grid, plan.timeline, plan.offer, plan.checkpoints, values)
+  unfold plan.is_release(footing, grid.cell_for(plan.grid.axes, values), delay)
+}
+
+spec fn Turn.posting(self, sentencing: Int) -> Posting {
+  Posting { morning: sentencing + (@value >> 1), credit: @credit }
+}
+
+// A program's turn is even, and a loss's is odd.
+spec fn Turn.is_marked(self) -> Bool {
+  @credit == 0 or (@credit < 0) == (@value != 2 * (@value >> 1))
+}
+
+spec fn have_dealt(dealers: [Wheel], dealt: [Setting], cell: Int) -> Bool {
+  dealers.size == dealt.size
+    and every number, wheel in dealers { wheel.has_dealt(dealt[number], cell) }
+}
+
+proof fn lane_is_dealt(plan: Plan, dealt: [Setting], cell: Int, k: Int) {
+  require have_dealt(plan.wheels, dealt, cell), 0 <= k < width
+
+  spec sentencing = plan.offer.sentencing
+  claim every turn in turns_in(dealt[2..], k) { turn.is_marked() }
+  claim always_agree(
+    postings_in(dealt[2..], k, sentencing),
+    grid.postings_at(plan.grid.posting_axes(), cell + k, sentencing),
+  )
+  claim dealt[0].value[k] == plan.grid.axes[1].choice_at(cell + k).value
+  claim dealt[1].value[k] == plan.grid.axes[plan.grid.shared].choice_at(cell + k).value
+
+  prove every number, wheel in plan.wheels {
+    wheels.is_dealt(
+      wheel.axis,
+      wheel.axis.position_at(cell + k),
+      dealt[number].value[k],
+      dealt[number].credit[k],
+    )
+  } by {
+    unfold wheel.has_dealt(dealt[number], cell)
+  }
+
+  order = axes_of(plan.wheels[2..])
+  permutation_all(order, plan.grid.posting_axes(), axis => axis.is_posting())
+  (mine, theirs) =
+    (postings_in(dealt[2..], k, sentencing), grid.postings_at(order, cell + k, sentencing))
+  prove every i in 0..order.size {
+    turns_in(dealt[2..], k)[i].is_marked()
+      and mine[i].credit == theirs[i].credit
+      and (mine[i].credit == 0 or mine[i].morning == theirs[i].morning)
+  } by {
+    prove order[i] == plan.wheels[i + 2].axis and order[i].is_posting()
+  }
+
+  permutation_map(
+    order,
+    plan.grid.posting_axes(),
+    axis => axis.posting(axis.choice_at(cell + k), sentencing),
+  )
+  real = grid.postings_at(plan.grid.posting_axes(), cell + k, sentencing)
+  prove every morning: Morning { timeline.agree_on(mine, real, morning.day) } by {
+    rulebook.each_adds_the_same(mine, theirs, morning.day)
+    rulebook.order_is_ignored(theirs, real, morning.day)
+  }
+}
+
+proof fn lane_is_in_turn(sorted: [Setting], dealt: [Setting], k: Int, sentencing: Int) {
+  require are_sorted_from(sorted, dealt),
+    0 <= k < width,
+    every turn in turns_in(dealt, k) { turn.is_marked() }
+  claim are_in_turn(postings_in(sorted, k, sentencing))
+  claim always_agree(postings_in(sorted, k, sentencing), postings_in(dealt, k, sentencing))
+
+  unfold are_sorted_from(sorted, dealt)
+  (after, before) = (turns_in(sorted, k), turns_in(dealt, k))
+  prove are_sorted(after) and is_permutation(after, before)
+  prove postings_in(sorted, k, sentencing) == after.map(turn => turn.posting(sentencing))
+  prove postings_in(dealt, k, sentencing) == before.map(turn => turn.posting(sentencing))
+  permutation_all(after, before, turn => turn.is_marked())
+  permutation_map(after, before, turn => turn.posting(sentencing))
+  prove every morning: Morning {
+    timeline.agree_on(
+      postings_in(sorted, k, sentencing),
+      postings_in(dealt, k, sentencing),
+      morning.day,
+    )
+  } by {
+    rulebook.order_is_ignored(
+      postings_in(sorted, k, sentencing),
+      postings_in(dealt, k, sentencing),
+      morning.day,
+    )
+  }
+}
+
+// Two cells that are a whole number of the first axis's runs apart differ on that axis alone.
+proof fn twins_are_alike(plan: Plan, footing: Footing, cell: Int, answer: Int) {
+  spec carrying = plan.grid.axes[0]
+
+  require cell >= 0,
+    answer >= 0,
+    carrying.run > 0,
+    cell / carrying.run + answer < carrying.choices.size
+
+  spec twin = cell + answer * carrying.run
+  claim plan.facts(footing, twin) == Facts {
+    ..plan.facts(footing, cell),
+    credit_carries_over: carrying.choices[cell / carrying.run + answer].value != 0,
+  }
+
+  axes = plan.grid.axes
+  prove every at in 1..axes.size { axes[at].position_at(twin) == axes[at].position_at(cell) } by {
+    grid.run_is_the_rest(axes, 0)
+    grid.run_is_the_rest(axes, at)
+    grid.cells_split(axes[1..], at - 1, [])
+    prove axes[1..][at - 1..] == axes[at..]
+    if axes[at].run > 0 {
+      wheels.laps_are_ignored(
+        cell,
+        answer * grid.cells_of(axes[1..][..at - 1]),
+        axes[at].run,
+        axes[at].choices.size,
+      )
+    }
+
+    unfold axes[at].position_at(twin)
+    unfold axes[at].position_at(cell)
+  }
+
+  prove every axis in plan.grid.posting_axes() { axis.position_at(twin) == axis.position_at(cell) }
+  rulebook.divides_into(twin, carrying.run, cell / carrying.run + answer, cell % carrying.run)
+  unfold carrying.position_at(twin)
+}
+
+spec fn Ledgers.is_opening(self, served: [Setting], served_time_earns: Bool) -> Bool {
+  served.size >= 2 and every k in 0..width {
+    @today[k] == 0 -% served[0].value[k] -% served[1].value[k]
+      and @since[k] == (if served_time_earns { @today[k] } else { 0 })
+      and @owed[k] == (if served_time_earns { 0 } else { @today[k] })
+  }
+}
+
+proof fn lane_has_its_cell(
+  deal: Deal,
+  footing: Footing,
+  dealt: [Setting],
+  cell: Int,
+  k: Int,
+  answer: Int,
+  days: Row,
+) {
+  spec (plan, carrying) = (deal.plan, deal.plan.grid.axes[0])
+
+  require plan.can_walk(footing), footing.pace == deal.pace, cell >= 0, 0 <= k < width, answer >= 0
+  require have_dealt(plan.wheels, dealt, cell), are_sorted_from(deal.postings, dealt[2..])
+  require deal.opening.is_opening(dealt[..2], footing.served_time_earns)
+  require carrying.run > 0, (cell + k) / carrying.run + answer < carrying.choices.size
+
+  spec carries = carrying.choices[(cell + k) / carrying.run + answer].value != 0
+
+  require deal.has_released(plan.offer.sequences.size, carries, days)
+
+  spec twin = cell + k + answer * carrying.run
+  claim plan.is_release(footing, twin, days[k])
+
+  lane = Lane { k, facts: plan.facts(footing, twin) }
+  unfold plan.is_release(footing, twin, days[k])
+  if plan.offer.admits(lane.facts) {
+    twins_are_alike(plan, footing, cell + k, answer)
+    lane_is_dealt(plan, dealt, cell, k)
+    lane_is_in_turn(deal.postings, dealt[2..], k, plan.offer.sentencing)
+    prove plan.offer.rules.lowest_total(plan.offer.rules.served) >= 0
+    prove deal.opening.is_at(k, lane.facts, lane.facts.first_opening())
+    prove deal.has(lane) by { unfold deal.has(lane) }
+    unfold deal.has_released(plan.offer.sequences.size, carries, days)
+  }
+}
+
+// The same, for the first `count` lanes of the batch that's `at` cells into a job.
+proof fn lanes_have_their_cells(
+  deal: Deal,
+  footing: Footing,
+  dealt: [Setting],
+  first: Int,
+  at: Int,
+  count: Int,
+  answer: Int,
+  days: Row,
+) {
+  spec (plan, carrying) = (deal.plan, deal.plan.grid.axes[0])
+
+  require plan.can_walk(footing),
+    footing.pace == deal.pace,
+    first >= 0,
+    at >= 0,
+    count <= width,
+    answer >= 0
+  require have_dealt(plan.wheels, dealt, first + at), are_sorted_from(deal.postings, dealt[2..])
+  require deal.opening.is_opening(dealt[..2], footing.served_time_earns)
+  require carrying.run > 0, first % carrying.run + at + count <= carrying.run
+  require first / carrying.run + answer < carrying.choices.size
+
+  spec carries = carrying.choices[first / carrying.run + answer].value != 0
+
+  require deal.has_released(plan.offer.sequences.size, carries, days)
+
+  claim every k in 0..count {
+    plan.is_release(footing, first + at + k + answer * carrying.run, days[k])
+  } by {
+    rulebook.divides_into(
+      first + at + k,
+      carrying.run,
+      first / carrying.run,
+      first % carrying.run + at + k,
+    )
+    lane_has_its_cell(deal, footing, dealt, first + at, k, answer, days)
+  }
+}
+
+proof fn same_postings_same_opening(
+  facts: Facts,
+  postings: [Posting],
+  sequence: Sequence,
+  count: Int,
+) {
+  require always_agree(postings, facts.postings), 0 <= count <= sequence.groups.size
+  decreases count
+
+  spec other = Facts { ..facts, postings }
+  claim other.opening(sequence, count) == facts.opening(sequence, count)
+
+  if count > 0 {
+    same_postings_same_opening(facts, postings, sequence, count - 1)
+    (terms, opening) = (sequence.groups[count - 1].terms, facts.opening(sequence, count - 1))
+    sooner = min(facts.end(terms, opening), other.end(terms, opening))
+    same_postings_same_credit(facts, postings, opening, sooner)
+    prove facts.is_paid(terms, opening, sooner) and other.is_paid(terms, opening, sooner)
+  }
+}
+
+proof fn same_postings_same_release(facts: Facts, postings: [Posting], sequences: [Sequence]) {
+  require always_agree(postings, facts.postings)
+  decreases sequences.size
+  claim Facts { ..facts, postings }.release(sequences) == facts.release(sequences)
+
+  if sequences.last() is some(last) {
+    same_postings_same_release(facts, postings, sequences[..sequences.size - 1])
+    same_postings_same_opening(facts, postings, last, last.groups.size)
+  }
+}
+
+proof fn scenario_is_the_cell(plan: Plan, footing: Footing, cell: Int, facts: Facts) {
+  spec real = plan.facts(footing, cell)
+
+  require facts == Facts { ..real, postings: facts.postings },
+    is_permutation(facts.postings, real.postings)
+
+  spec delay = facts.release(plan.offer.sequences) - plan.offer.sentencing
+  claim plan.is_release(footing, cell, delay)
+
+  prove every morning: Morning {
+    timeline.agree_on(facts.postings, real.postings, morning.day)
+  } by {
+    rulebook.order_is_ignored(facts.postings, real.postings, morning.day)
+  }
+
+  same_postings_same_release(real, facts.postings, plan.offer.sequences)
+  unfold plan.is_release(footing, cell, delay)
+}
