@@ -47,8 +47,25 @@ pub fn Axis.chosen(self, cell: Size) -> Choice {
 
 // The choice that stands for one from another grid's axis, for the same assumptions.
 pub fn Axis.position_of(self, other: Choice) -> Size {
+  proved require are_in_order(@choices)
+  claim result == last_at_most(@choices, other.credit, other.value) and result < @choices.size
+
   @choices.partition_point(choice => (choice.credit, choice.value) <= (other.credit, other.value))
     - 1
+}
+
+fn Choice.is_same_as(self, other: Choice) -> Bool {
+  @credit == other.credit and @value == other.value
+}
+
+// Whether this axis merges all that a `finer` one does.
+pub fn Axis.is_coarser_than(self, finer: Axis) -> Bool {
+  proved require are_in_order(@choices), are_in_order(finer.choices)
+  claim if result { @is_part_of(finer) }
+
+  @ids == finer.ids
+    and @credit == finer.credit
+    and @choices.all(choice => finer.choices[finer.position_of(choice)].is_same_as(choice))
 }
 
 // `footings` has the axes for whether time served earns, and for the rate. Of the other axes, the

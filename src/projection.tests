@@ -18,7 +18,7 @@ test "each fine cell reads the coarse one that holds it" (_seed: u32) {
   first_row = Sim.below(rows)
   var out = List.filled(min(rows - first_row, 3) * size, i32(-1))
   cells = List.filled_by(grid.cell_count(coarse), cell => i32(cell))
-  Projection(fine, coarse).read(cells, first_row, edit out)
+  Projection(fine, coarse).read(cells, first_row * size, edit out)
 
   for at, found in out {
     var rest = first_row * size + at, expected = 0, run = 1

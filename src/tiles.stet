@@ -23,6 +23,8 @@ type Tile<T> {
 }
 
 fn Tile.of<T: Stored + Ordered + Plain>(plan: Plan, footing: Size, whole: [Axis]) -> Tile<T> {
+  proved require every axis in whole { axis.choices.size > 0 and grid.are_in_order(axis.choices) }
+
   Grid { axes, shared, .. } = plan.grid
   cells = lanes.walk<T>(plan, plan.footing(footing))
   ids = axes.flat_map(axis => axis.sweeps.map(sweep => sweep.id))
@@ -75,19 +77,15 @@ simd fn widest_distance<T: Stored + Ordered + Plain>(one: [T], other: [T]) -> De
   widest.delay()
 }
 
-// The most that each part of the footing moves the release, in `count` cells from `first_row` on.
-fn Tiles.footing_gaps<T: Stored + Ordered + Plain>(
-  self,
-  first_row: Size,
-  count: Size,
-) -> [Delay; 2] {
+// The most that each part of the footing moves the release, in `count` cells from `first` on.
+fn Tiles.footing_gaps<T: Stored + Ordered + Plain>(self, first: Size, count: Size) -> [Delay; 2] {
   answers = @all.size / @rates
   var cells = slab.zeros<T>(answers * count), earliest = List<T>(), latest = List<T>()
   var earning: Delay = 0
   for rate in 0..@rates {
     for answer in 0..answers {
       tile = @all[answer * @rates + rate]
-      tile.as_cells.read(tile.cells, first_row, edit cells.chunk(answer, count))
+      tile.as_cells.read(tile.cells, first, edit cells.chunk(answer, count))
     }
 
     if answers == 2 {
@@ -118,7 +116,7 @@ pub fn Tiles.swings<T: Stored + Ordered + Plain>(self, plan: Plan) -> List<Swing
   rows = if @all.size > 1 { count.ceil_div(row_size) } else { 0 }
   per_job = job_size.ceil_div(row_size)
   found = parallel.filled_by(rows.ceil_div(per_job), job => {
-    @footing_gaps(job * per_job, min(per_job, rows - job * per_job) * row_size)
+    @footing_gaps(job * per_job * row_size, min(per_job, rows - job * per_job) * row_size)
   })
 
   for gaps in found {
@@ -150,24 +148,23 @@ fn span_over<T: Stored + Ordered + Plain>(
   edit earliest: [T],
   edit latest: [T],
 ) {
-  per_job = (4 * job_size).ceil_div(row_size)
-  size = per_job * row_size
+  size = (4 * job_size).ceil_div(row_size) * row_size
   parallel.each_index(earliest.size.ceil_div(size), job => {
     edit low = earliest.chunk_up_to(job, size)
     edit high = latest.chunk_up_to(job, size)
-    tiles[0].read_blocks(job * per_job, edit low, edit high)
+    tiles[0].read_blocks(job * size, edit low, edit high)
 
     var lows = slab.zeros<T>(low.size), highs = slab.zeros<T>(low.size)
     for tile in tiles[1..] {
-      tile.read_blocks(job * per_job, edit lows, edit highs)
+      tile.read_blocks(job * size, edit lows, edit highs)
       take_in(edit low, edit high, lows, highs)
     }
   })
 }
 
-fn Tile.read_blocks<T: Plain>(self, first_row: Size, edit earliest: [T], edit latest: [T]) {
-  @as_blocks.read(@blocks.earliest, first_row, edit earliest)
-  @as_blocks.read(@blocks.latest, first_row, edit latest)
+fn Tile.read_blocks<T: Plain>(self, first: Size, edit earliest: [T], edit latest: [T]) {
+  @as_blocks.read(@blocks.earliest, first, edit earliest)
+  @as_blocks.read(@blocks.latest, first, edit latest)
 }
 
 // The span of each cell of the grid's `block_axes`.

@@ -253,3 +253,30 @@ proof fn pairs_cover(
 
   unfold choices_cover(axis, offer, checkpoints)
 }
+
+// It's for the same assumptions as a `finer` axis, and its choices are among that one's.
+pub spec fn Axis.is_part_of(self, finer: Axis) -> Bool {
+  opaque
+
+  @ids == finer.ids
+    and @credit == finer.credit
+    and are_in_order(@choices)
+    and are_in_order(finer.choices)
+    and every choice in @choices { has_choice(finer.choices, choice.credit, choice.value) }
+}
+
+pub proof fn part_has_the_same_position(coarse: Axis, fine: Axis, values: [Count]) {
+  require coarse.is_part_of(fine), fine.choices.size > 0
+
+  spec choice = fine.choice_for(values)
+  claim last_at_most(coarse.choices, choice.credit, choice.value) == coarse.position_for(values)
+
+  unfold coarse.is_part_of(fine)
+  prove every at in 1..coarse.choices.size {
+    coarse.choices[at].is_at_most(choice.credit, choice.value)
+      == coarse.choices[at].is_at_most(fine.amount(values), offers.total_of(values, fine.ids))
+  } by {
+    prove has_choice(fine.choices, coarse.choices[0].credit, coarse.choices[0].value)
+    prove has_choice(fine.choices, coarse.choices[at].credit, coarse.choices[at].value)
+  }
+}
