@@ -111,6 +111,11 @@ fn extremes(first: Side, second: Side, block: Size) -> (Pairing, Pairing) {
 // The earliest and latest release in each of an offer's blocks, which is all that a verdict needs.
 pub data Spans<T> { earliest: List<T>, latest: List<T> }
 
+pub spec fn Spans.holds<T: Stored>(self, block: Int, delay: Int) -> Bool {
+  0 <= block < min(@earliest.size, @latest.size)
+    and @earliest[block].delay() <= delay <= @latest[block].delay()
+}
+
 // The most days by which `one` can end before `other` in a block.
 pub fn lead<T: Stored>(one: Spans<T>, other: Spans<T>, block: Size) -> Int {
   Int(other.latest[block].delay()) - one.earliest[block].delay()

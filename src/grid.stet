@@ -84,6 +84,9 @@ pub fn Grid.own_rates(self) -> Size {
 
 // Whether time served earns good time on a footing, and the days in its rate.
 pub fn Grid.choices_on(self, footing: Size) -> (Count, Count) {
+  claim result.0 == @footings[0].choice(footing / @footings[1].choices.size).value
+  claim result.1 == @footings[1].choice(footing % @footings[1].choices.size).value
+
   [earning, rates] = @footings
   (
     Count(earning.choices[footing / rates.size()].value),

@@ -149,11 +149,23 @@ pub fn Plan.new(
 
 // The plan for one footing alone. Its windows are narrower, so more of its combinations merge.
 pub fn Plan.narrowed(self, footing: Size) -> Plan {
+  claim result.stands_in_for(self, footing)
+
   (earns, rate) = @grid.choices_on(footing)
   offer = @offer.settled(earns, rate)
   timeline = @timeline.narrowed(offer)
   checkpoints = timeline.checkpoints(offer)
-  Plan(offer, @shared, timeline, checkpoints, stands_alone: true)
+  narrow = Plan(offer, @shared, timeline, checkpoints, stands_alone: true)
+  prove every values: List<Count> {
+    if @takes(footing, values) {
+      narrow.takes(0, values) and narrow.offer.delay(values) == @offer.delay(values)
+    }
+  } by {
+    offers.settling_keeps_the_date(narrow.offer, @offer, earns, rate, values)
+    grid.first_footing_is_enough(narrow.grid, narrow.offer, values)
+  }
+
+  narrow
 }
 
 // Credit in the millions of years wouldn't fit in a lane, and losses in the tens of thousands would
@@ -172,6 +184,9 @@ pub type Footing { served_time_earns: Bool, rate: GoodTime, pace: Pace? }
 
 pub fn Plan.footing(self, number: Size) -> Footing {
   claim @can_walk(result)
+  claim every values: List<Count> {
+    if @takes(number, values) { result.is_for(@offer, values) }
+  }
 
   (earns, days) = @grid.choices_on(number)
   rate = @offer.rules.rate(_ => days)

@@ -133,6 +133,8 @@ pub data Offer { name: Text, sentencing: Day, sequences: List<Sequence>, rules: 
 
 // The same offer, with one value for whether time served earns good time, and one for the rate.
 pub fn Offer.settled(self, earns: Count, rate: Count) -> Offer {
+  claim result.is_settled_from(self, earns, rate) and result.is_settled()
+
   var offer = self
   offer.rules.assumptions[served_time_earns].values = [earns]
   if @rules.good_time is some(rule) { offer.rules.assumptions[rule.days].values = [rate] }

@@ -199,43 +199,101 @@ pub fn gaps<T: Stored + Ordered + Plain>(cells: [T], axes: [Axis]) -> List<Delay
   widest
 }
 
-// It reads `n` cells of a block at once, and the last `n` may overlap those before them.
-simd fn span_each_block<T: Ordered + Plain, n>(edit earliest: [T], edit latest: [T], cells: [T]) {
-  size = cells.size / earliest.size
-  for number in 0..earliest.size {
-    block = cells[number * size..(number + 1) * size]
-    tail = block[size - n..]
-    var low = [block[0]; n]
-    for k in 0..n { low[k] = tail[k] }
+// Whether none of the `size` cells from `first` on is outside these two.
+pub spec fn is_span<T: Stored>(earliest: T, latest: T, cells: [T], first: Int, size: Int) -> Bool {
+  0 <= first
+    and first + size <= cells.size
+    and every i in first..first + size { earliest.delay() <= cells[i].delay() <= latest.delay() }
+}
 
-    var high = copy low
-    for at in 0..size - n by n {
-      for k in 0..n {
-        low[k] = min(low[k], block[at + k])
-        high[k] = max(high[k], block[at + k])
-      }
+pub spec fn are_spans<T: Stored>(spans: Spans<T>, cells: [T], count: Int) -> Bool {
+  spans.earliest.size == count and spans.latest.size == count and every block in 0..count {
+    is_span(
+      spans.earliest[block],
+      spans.latest[block],
+      cells,
+      block * (cells.size / count),
+      cells.size / count,
+    )
+  }
+}
+
+// It reads `n` cells of the block at once, and the last `n` may overlap those before them.
+inline fn span<T: Stored + Ordered + Plain, n>(block: [T]) -> (T, T) {
+  claim every cell in block { result.0 <= cell <= result.1 }
+
+  tail = block[block.size - n..]
+  var low = [block[0]; n]
+  for k in 0..n { low[k] = tail[k] }
+
+  var high = copy low
+  for at in 0..block.size - n by n {
+    invariant every k in 0..n { low[k] <= tail[k] <= high[k] }
+    invariant at % n == 0
+      and every i in 0..min(at, block.size) { low[i % n] <= block[i] <= high[i % n] }
+
+    for k in 0..n {
+      low[k] = min(low[k], block[at + k])
+      high[k] = max(high[k], block[at + k])
     }
+  }
 
-    var least = low[0], most = high[0]
-    for k in 0..n { least = min(least, low[k]) }
-    for k in 0..n { most = max(most, high[k]) }
-    (earliest[number], latest[number]) = (least, most)
+  var least = low[0], most = high[0]
+  for k in 0..n { least = min(least, low[k]) }
+  for k in 0..n { most = max(most, high[k]) }
+  prove every k in 0..n { least <= low[k] and high[k] <= most }
+  prove every i in 0..block.size { least <= block[i] <= most } by {
+    if i < block.size - n {
+      prove low[i % n] <= block[i] <= high[i % n]
+    } else {
+      prove block[i] == tail[i - (block.size - n)]
+    }
+  }
+
+  (least, most)
+}
+
+// Each block has `size` cells.
+simd fn span_each_block<T: Stored + Ordered + Plain, n>(
+  edit earliest: [T],
+  edit latest: [T],
+  cells: [T],
+  size: Size,
+) {
+  claim every number in 0..earliest.size {
+    number < latest.size and is_span(earliest[number], latest[number], cells, number * size, size)
+  }
+
+  for number in 0..earliest.size {
+    (earliest[number], latest[number]) = span<T, n>(cells[number * size..(number + 1) * size])
   }
 }
 
 // The spans of the cells, when they're cut into `count` equal blocks.
 pub fn block_spans<T: Stored + Ordered + Plain>(cells: [T], count: Size) -> Spans<T> {
+  claim are_spans(result, cells, count)
+
   size = cells.size / count
   per_job = job_size.ceil_div(size)
   var earliest = zeros<T>(count), latest = zeros<T>(count)
   parallel.each_index(count.ceil_div(per_job), job => {
+    invariant every block in 0..min(job * per_job, count) {
+      is_span(earliest[block], latest[block], cells, block * size, size)
+    }
+
     edit low = earliest.chunk_up_to(job, per_job)
     edit high = latest.chunk_up_to(job, per_job)
-    blocks = cells.chunk_up_to(job, per_job * size)
+    blocks = cells[job * per_job * size..]
     if size >= 16 {
-      span_each_block<T, 16>(edit low, edit high, blocks)
+      span_each_block<T, 16>(edit low, edit high, blocks, size)
     } else {
-      span_each_block<T, 1>(edit low, edit high, blocks)
+      span_each_block<T, 1>(edit low, edit high, blocks, size)
+    }
+
+    prove every i in 0..low.size {
+      is_span(low[i], high[i], cells, (job * per_job + i) * size, size)
+    } by {
+      prove is_span(low[i], high[i], blocks, i * size, size)
     }
   })
 

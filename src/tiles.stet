@@ -1,13 +1,17 @@
 // An offer's releases, with a tile of cells for each footing.
+part proofs/tiles
+
 import parallel
 import cpu/simd512
 import ./compare { Spans }
-import ./grid { Axis, Grid }
-import ./lanes { Plan }
+import ./grid { Grid }
+import ./lanes { Footing, Plan }
 import ./offers { Delay }
 import ./projection { Projection }
+import ./rulebook
 import ./slab { Stored }
 import ./swings { Swing }
+import ./terms { Count }
 
 // About how many cells of each tile a core reads at a time, so that they stay in its nearest cache.
 const job_size = 2048
@@ -22,20 +26,42 @@ type Tile<T> {
   as_blocks: Projection,
 }
 
-fn Tile.of<T: Stored + Ordered + Plain>(plan: Plan, footing: Size, whole: [Axis]) -> Tile<T> {
-  proved require every axis in whole { axis.choices.size > 0 and grid.are_in_order(axis.choices) }
+fn Tile.of<T: Stored + Ordered + Plain>(plan: Plan, number: Size, whole: Grid) -> Tile<T> {
+  proved require whole.is_laid_out()
+  claim result.is_right(plan, number, whole)
 
   Grid { axes, shared, .. } = plan.grid
-  cells = lanes.walk<T>(plan, plan.footing(footing))
+  footing = plan.footing(number)
+  cells = lanes.walk<T>(plan, footing)
   ids = axes.flat_map(axis => axis.sweeps.map(sweep => sweep.id))
   gaps = slab.gaps(cells, axes)
-  Tile {
+  tile = Tile {
     swings: List.filled_by(ids.size, at => Swing { id: ids[at], days: gaps[at] }),
     blocks: slab.block_spans(cells, grid.cell_count(axes[..shared])),
     cells,
-    as_cells: Projection(whole, axes),
-    as_blocks: Projection(whole[..shared], axes[..shared]),
+    as_cells: Projection(whole.axes, axes),
+    as_blocks: Projection(whole.axes[..whole.shared], axes[..shared]),
   }
+
+  prove every values: List<Count> {
+    if plan.takes(number, values) {
+      tile.holds(grid.cell_for(whole.shared_axes(), values), plan.offer.delay(values))
+    }
+  } by {
+    values_are_in_their_block(plan, footing, tile.cells, tile.blocks, values)
+  }
+
+  tile
+}
+
+// The same tile, walked by a plan for its footing alone.
+fn Tile.narrowed<T: Stored + Ordered + Plain>(plan: Plan, footing: Size) -> Tile<T> {
+  claim result.is_right(plan, footing, plan.grid)
+
+  narrow = plan.narrowed(footing)
+  tile = Tile<T>.of(narrow, 0, plan.grid)
+  proof narrow_tile_is_right(tile, narrow, plan, footing)
+  tile
 }
 
 // The tiles are in the order of their footings, with `rates` of them for each answer to whether
@@ -44,14 +70,12 @@ pub type Tiles<T> { all: List<Tile<T>>, rates: Size }
 
 // Each tile gets a plan of its own, if the offer's grid has at least `narrow_from` cells.
 pub fn Tiles.of<T: Stored + Ordered + Plain>(plan: Plan, narrow_from: Size) -> Tiles<T> {
+  claim result.are_right(plan)
+
   Grid { footings, axes, .. } = plan.grid
   narrows = grid.cell_count(axes) >= narrow_from
-  all = parallel.filled_by(grid.cell_count(footings), footing => {
-    if narrows {
-      Tile<T>.of(plan.narrowed(footing), 0, axes)
-    } else {
-      Tile<T>.of(plan, footing, axes)
-    }
+  all = parallel.filled_by(footings[0].size() * footings[1].size(), footing => {
+    if narrows { Tile<T>.narrowed(plan, footing) } else { Tile<T>.of(plan, footing, plan.grid) }
   })
 
   Tiles { all, rates: footings[1].size() }
@@ -60,6 +84,10 @@ pub fn Tiles.of<T: Stored + Ordered + Plain>(plan: Plan, narrow_from: Size) -> T
 // Widens each span to take in a low and a high.
 simd fn take_in<T: Ordered + Plain>(edit earliest: [T], edit latest: [T], lows: [T], highs: [T]) {
   require earliest.size == lows.size, latest.size == lows.size, highs.size == lows.size
+  claim every at in 0..lows.size {
+    earliest[at] == min((old earliest)[at], lows[at])
+      and latest[at] == max((old latest)[at], highs[at])
+  }
 
   simd512.enable()
   for at in 0..lows.size {
@@ -141,40 +169,76 @@ pub fn Tiles.footings<T: Ordered + Plain>(self) -> Spans<T> {
   }
 }
 
-// Fills in the spans of the blocks that these tiles have in common.
+// Fills in the spans that these tiles have in common, for the blocks from `first` on.
+fn span_part<T: Stored + Ordered + Plain>(
+  tiles: [Tile<T>],
+  first: Size,
+  edit earliest: [T],
+  edit latest: [T],
+) {
+  require earliest.size == latest.size
+  claim are_spanned(tiles, first, earliest, latest)
+
+  tiles[0].read_blocks(first, edit earliest, edit latest)
+  var lows = slab.zeros<T>(earliest.size), highs = slab.zeros<T>(earliest.size)
+  for done, tile in tiles[1..] {
+    invariant lows.size == earliest.size and highs.size == earliest.size
+    invariant every i in 0..earliest.size {
+      every t in 0..done + 1 { tiles[t].is_within(first + i, earliest[i], latest[i]) }
+    }
+
+    tile.read_blocks(first, edit lows, edit highs)
+    take_in(edit earliest, edit latest, lows, highs)
+  }
+}
+
+// The same, for all their blocks.
 fn span_over<T: Stored + Ordered + Plain>(
   tiles: [Tile<T>],
   row_size: Size,
   edit earliest: [T],
   edit latest: [T],
 ) {
-  size = (4 * job_size).ceil_div(row_size) * row_size
-  parallel.each_index(earliest.size.ceil_div(size), job => {
-    edit low = earliest.chunk_up_to(job, size)
-    edit high = latest.chunk_up_to(job, size)
-    tiles[0].read_blocks(job * size, edit low, edit high)
+  require earliest.size == latest.size
+  claim are_spanned(tiles, 0, earliest, latest)
 
-    var lows = slab.zeros<T>(low.size), highs = slab.zeros<T>(low.size)
-    for tile in tiles[1..] {
-      tile.read_blocks(job * size, edit lows, edit highs)
-      take_in(edit low, edit high, lows, highs)
-    }
+  size = (4 * job_size).ceil_div(row_size) * row_size
+  spec count = earliest.size
+  parallel.each_index(earliest.size.ceil_div(size), job => {
+    invariant every i in 0..min(job * size, count) { are_within(tiles, i, earliest[i], latest[i]) }
+
+    span_part(
+      tiles,
+      job * size,
+      edit earliest.chunk_up_to(job, size),
+      edit latest.chunk_up_to(job, size),
+    )
   })
 }
 
-fn Tile.read_blocks<T: Plain>(self, first: Size, edit earliest: [T], edit latest: [T]) {
+fn Tile.read_blocks<T: Stored + Plain>(self, first: Size, edit earliest: [T], edit latest: [T]) {
+  require earliest.size == latest.size
+  claim every i in 0..earliest.size { @is_within(first + i, earliest[i], latest[i]) }
+
   @as_blocks.read(@blocks.earliest, first, edit earliest)
   @as_blocks.read(@blocks.latest, first, edit latest)
 }
 
 // The span of each cell of the grid's `block_axes`.
 pub fn Tiles.blocks<T: Stored + Ordered + Plain>(self, plan: Plan) -> Spans<T> {
+  proved require @are_right(plan)
+  claim are_blocks_of(result, plan)
+
   shared_axes = plan.grid.axes[..plan.grid.shared]
   size = grid.cell_count(shared_axes)
   own_rates = plan.grid.own_rates()
-  count = grid.cell_count(plan.grid.footings) / own_rates
+  count = @all.size / own_rates
   var earliest = slab.zeros<T>(count * size), latest = slab.zeros<T>(count * size)
   parallel.each_index(count, at => {
+    invariant every done in 0..at {
+      done * size + size <= at * size and @span_group(done, own_rates, size, earliest, latest)
+    }
+
     span_over(
       @all.chunk(at, own_rates),
       projection.row_size(shared_axes),
@@ -183,5 +247,14 @@ pub fn Tiles.blocks<T: Stored + Ordered + Plain>(self, plan: Plan) -> Spans<T> {
     )
   })
 
-  Spans { earliest, latest }
+  blocks = Spans { earliest, latest }
+  prove every values: List<Count> {
+    if plan.offer.rules.is_sensible() and plan.offer.rules.allows(values) {
+      blocks.holds(plan.grid.block_for(values), plan.offer.delay(values))
+    }
+  } by {
+    values_are_in_the_spans(self, plan, blocks, own_rates, values)
+  }
+
+  blocks
 }

@@ -424,3 +424,59 @@ pub proof fn cell_has_the_release(
   timeline.releases_are_alike(times, offer, real, merged_in, checkpoints)
   unfold offer.delay(values)
 }
+
+pub spec fn Grid.shared_axes(self) -> [Axis] { @axes[..@shared] }
+
+pub spec fn Grid.footing_for(self, values: [Count]) -> Int {
+  @footings[0].position_for(values) * @footings[1].choices.size + @footings[1].position_for(values)
+}
+
+// The block that stands for these values.
+pub spec fn Grid.block_for(self, values: [Count]) -> Int {
+  footing = if @rates_are_shared { @footing_for(values) } else { @footings[0].position_for(values) }
+  footing * cells_of(@shared_axes()) + cell_for(@shared_axes(), values)
+}
+
+// Whether these values have a footing's answer on time served, and its rate.
+pub spec fn Grid.is_on(self, footing: Int, rules: Rules, values: [Count]) -> Bool {
+  rates = @footings[1].choices.size
+  footing >= 0
+    and rates > 0
+    and @footings[0].choice(footing / rates).value
+      == offers.value_of(values, offers.served_time_earns)
+    and @footings[1].choice(footing % rates).value == offers.total_of(values, rate_ids(rules))
+}
+
+pub proof fn values_are_on_their_footing(made: Grid, offer: Offer, values: List<Count>) {
+  require made.has_footings_for(offer), offer.rules.allows(values)
+
+  spec (earning, rates) = (made.footings[0], made.footings[1])
+  claim made.is_on(made.footing_for(values), offer.rules, values)
+  claim made.footing_for(values) < earning.choices.size * rates.choices.size
+  claim made.footing_for(values) / rates.choices.size == earning.position_for(values)
+  claim earning.position_for(values) < earning.choices.size
+
+  total_is_chosen(earning, offer.rules, [offers.served_time_earns], values)
+  total_is_chosen(rates, offer.rules, rate_ids(offer.rules), values)
+  digits_fit(
+    earning.position_for(values),
+    earning.choices.size,
+    rates.position_for(values),
+    rates.choices.size,
+  )
+}
+
+// With one value for each of a footing's assumptions, the first footing is the only one.
+pub proof fn first_footing_is_enough(made: Grid, offer: Offer, values: List<Count>) {
+  require made.has_footings_for(offer), offer.rules.allows(values), offer.is_settled()
+  claim made.is_on(0, offer.rules, values)
+
+  total_is_chosen(made.footings[0], offer.rules, [offers.served_time_earns], values)
+  total_is_chosen(made.footings[1], offer.rules, rate_ids(offer.rules), values)
+  prove offer.rules.may_total([offers.served_time_earns], made.footings[0].choices[0].value)
+  prove offer.rules.may_total(rate_ids(offer.rules), made.footings[1].choices[0].value)
+  prove offer.rules.has_value(offers.served_time_earns, values[offers.served_time_earns])
+  if offer.rules.good_time is some(rule) {
+    prove offer.rules.has_value(rule.days, values[rule.days])
+  }
+}

@@ -239,3 +239,61 @@ pub proof fn values_are_admitted(offer: Offer, values: [Count]) {
   value_is_in_range(offer.rules, values, served_time_earns)
   if offer.rules.good_time is some(rule) { value_is_in_range(offer.rules, values, rule.days) }
 }
+
+spec fn Rules.has_one_value(self, id: AssumptionId) -> Bool {
+  id < @assumptions.size and @assumptions[id].values.size == 1
+}
+
+pub spec fn Offer.is_settled(self) -> Bool {
+  @rules.has_one_value(served_time_earns)
+    and if @rules.good_time is some(rule) { @rules.has_one_value(rule.days) } else { true }
+}
+
+pub spec fn Offer.is_settled_from(self, wide: Offer, earns: Count, rate: Count) -> Bool {
+  self == Offer { ..wide, rules: Rules { ..wide.rules, assumptions: @rules.assumptions } }
+    and @rules.assumptions.size == wide.rules.assumptions.size
+    and every id, assumption in @rules.assumptions {
+      if wide.rules.good_time is some(rule) and rule.days == id {
+        assumption.values == [rate]
+      } else if id == served_time_earns {
+        assumption.values == [earns]
+      } else {
+        assumption.values == wide.rules.assumptions[id].values
+      }
+    }
+}
+
+pub proof fn settling_keeps_the_date(
+  narrow: Offer,
+  wide: Offer,
+  earns: Count,
+  rate: Count,
+  values: [Count],
+) {
+  require narrow.is_settled_from(wide, earns, rate),
+    wide.rules.is_sensible(),
+    wide.rules.allows(values)
+  require value_of(values, served_time_earns) == earns
+  require if wide.rules.good_time is some(rule) { value_of(values, rule.days) == rate }
+  claim narrow.rules.is_sensible()
+    and narrow.rules.allows(values)
+    and narrow.delay(values) == wide.delay(values)
+
+  prove every id in 0..values.size { narrow.rules.has_value(id, values[id]) } by {
+    prove wide.rules.has_value(id, values[id])
+  }
+
+  prove every id in 0..values.size {
+    wide.rules.lowest(id) <= narrow.rules.lowest(id)
+      and narrow.rules.highest(id) <= wide.rules.highest(id)
+  } by {
+    prove wide.rules.has_value(id, values[id])
+    prove wide.rules.has_value(id, narrow.rules.lowest(id))
+      and wide.rules.has_value(id, narrow.rules.highest(id))
+  }
+
+  unfold wide.rules.is_sensible()
+  unfold narrow.rules.is_sensible()
+  unfold wide.delay(values)
+  unfold narrow.delay(values)
+}

@@ -48,6 +48,33 @@ pub spec fn Footing.is_for(self, offer: Offer, values: [Count]) -> Bool {
   @served_time_earns == offer.facts(values).served_time_earns and @rate == offer.facts(values).rate
 }
 
+// Whether these values were entered, and are on the footing with this number.
+pub spec fn Plan.takes(self, footing: Int, values: [Count]) -> Bool {
+  @offer.rules.is_sensible()
+    and @offer.rules.allows(values)
+    and @grid.is_on(footing, @offer.rules, values)
+}
+
+pub spec fn Plan.stands_in_for(self, wide: Plan, footing: Int) -> Bool {
+  every values: List<Count> {
+    if wide.takes(footing, values) {
+      @takes(0, values) and @offer.delay(values) == wide.offer.delay(values)
+    }
+  }
+}
+
+pub proof fn values_have_a_footing(plan: Plan, values: List<Count>) {
+  require plan.offer.rules.is_sensible(), plan.offer.rules.allows(values)
+
+  spec (earning, rates) = (plan.grid.footings[0], plan.grid.footings[1])
+  spec footing = plan.grid.footing_for(values)
+  claim plan.takes(footing, values) and footing < earning.choices.size * rates.choices.size
+  claim footing / rates.choices.size == earning.position_for(values)
+  claim earning.position_for(values) < earning.choices.size
+
+  grid.values_are_on_their_footing(plan.grid, plan.offer, values)
+}
+
 // Any entered values have the date of their cell.
 pub proof fn values_have_their_cell(plan: Plan, footing: Footing, values: List<Count>, delay: Int) {
   require plan.offer.rules.is_sensible(),
