@@ -10,6 +10,10 @@ pub data Case { sentencing: Day, shared: Size, offers: List<Offer> }
 
 // Whether it has the shape that `parse` gives every case.
 pub fn Case.can_be_walked(self) -> Bool {
+  claim if result {
+    every offer in @offers { offer.rules.is_sensible() }
+  }
+
   not has_too_many_walks(@offers) and @offers.all(offer => {
     offer.rules.is_well_formed(@shared)
       and offer.can_be_walked()

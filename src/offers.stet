@@ -72,16 +72,32 @@ pub fn Rules.rate(self, choose: fn(AssumptionId) -> Count) -> GoodTime {
   GoodTime { days: choose(rule.days), per: rule.per, in_blocks: rule.in_blocks }
 }
 
+fn Rules.has_its_assumptions(self) -> Bool {
+  claim if result { @has_every_id() }
+
+  count = @assumptions.size
+  count >= 2
+    and @served.all(id => id < count)
+    and (@good_time?.days else 0) < count
+    and @losses.all(loss => loss.day < count and loss.credit < count)
+    and @programs.all(one => one.wait < count and one.length < count and one.credit < count)
+}
+
 // Whether each assumption is in one rule, with its values in order, and the first `shared` of them
 // make up whole rules.
 pub fn Rules.is_well_formed(self, shared: Size) -> Bool {
+  claim if result {
+    @has_every_id() and @highest(served_time_earns) <= 1 and @highest(credit_carries_over) <= 1
+  }
+
   var rules: List<List<AssumptionId>> = [[served_time_earns, credit_carries_over]]
   if @good_time is some(rule) { rules.push([rule.days]) }
   for id in @served { rules.push([id]) }
   for rule in @programs { rules.push([rule.wait, rule.length, rule.credit]) }
   for rule in @losses { rules.push([rule.credit, rule.day]) }
 
-  rules.flatten().sorted() == List.filled_by(@assumptions.size, id => id)
+  @has_its_assumptions()
+    and rules.flatten().sorted() == List.filled_by(@assumptions.size, id => id)
     and 2 <= shared <= @assumptions.size
     and rules.all(ids => ids.all(id => (id < shared) == (ids[0] < shared)))
     and @assumptions.all(
@@ -163,6 +179,8 @@ pub fn Offer.ends_on_calendar(self) -> Bool {
 
 // A case file that breaks any of these is refused.
 pub fn Offer.can_be_walked(self) -> Bool {
+  claim if result and @rules.has_every_id() { @rules.posts_after_day_1() }
+
   from_day_1 = @rules.programs.map(rule => rule.length) + @rules.losses.map(rule => rule.day)
   @begins_on_calendar()
     and @ends_on_calendar()

@@ -106,10 +106,6 @@ fn what_matters(walked: Walked) -> Text {
 
 fn worked_calendar(walked: Walked, which: Str, found: Found, spacing: Spacing) -> Text {
   offer = walked.offer
-  if offer.plain_release(found.combination) != found.delay {
-    panic("the lanes and the plain walk disagree about a date")
-  }
-
   var text = "\n{which} RELEASE for \"{offer.name}\": {walked.date(found)}\n"
   var rows = List<List<Text>>()
   add_assumed(edit rows, offer, 0, [found], shared: offer.rules.assumptions.size)

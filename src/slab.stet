@@ -302,6 +302,8 @@ pub fn block_spans<T: Stored + Ordered + Plain>(cells: [T], count: Size) -> Span
 
 // Only looks at cells that would come before `best`.
 fn search(axes: [read Axis], so_far: Place, edit best: Place?, passes: fn(Size) -> Bool) {
+  claim if best is some(found) { best == old best or passes(found.cell) }
+
   [axis, ..] = axes else {
     if passes(so_far.cell) { best = so_far }
     return
@@ -320,6 +322,8 @@ fn search(axes: [read Axis], so_far: Place, edit best: Place?, passes: fn(Size) 
 
 // Of the cells of these axes that pass, the one with the first combination.
 pub fn first_where(axes: [Axis], passes: fn(Size) -> Bool) -> Place? {
+  claim if result is some(found) { passes(found.cell) }
+
   var varied = List<read Axis>()
   for axis in axes {
     if axis.size() > 1 { varied.push(axis) }

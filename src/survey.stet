@@ -1,36 +1,45 @@
 // The fast way to a case's results. It walks one offer's tiles at a time, and keeps only what the
 // report needs. As in compare.stet, a block is one choice of all that the offers share.
+part proofs/survey
+
 import parallel
 import ./case_file { Case }
 import ./compare { Comparison, Pairing, Spans }
 import ./findings { Found, Range }
 import ./grid { Grid, Place }
 import ./lanes { Plan }
-import ./offers { Delay }
+import ./offers { Offer }
 import ./results { Results, Summary }
 import ./slab { Stored }
 import ./swings { Swing }
+import ./terms { Count }
 import ./tiles { Tiles }
 import ./timeline { Timeline, Window }
 
 type Survey<T> { footings: Spans<T>, blocks: Spans<T>, swings: List<Swing> }
 
 fn Survey.of<T: Stored + Ordered + Plain>(plan: Plan, narrow_from: Size) -> Survey<T> {
+  claim tiles.are_blocks_of(result.blocks, plan)
+
   walked = Tiles<T>.of(plan, narrow_from)
   Survey { footings: walked.footings(), blocks: walked.blocks(plan), swings: walked.swings(plan) }
 }
 
 fn first_block(plan: Plan, passes: fn(Size) -> Bool) -> Place {
+  claim passes(result.cell)
+
   slab.first_where(plan.grid.block_axes(), passes) else panic("the best value came from some block")
 }
 
 // The first blocks that have an offer's earliest and latest release.
 fn Survey.outer_blocks<T: Stored + Ordered + Plain>(self, plan: Plan) -> (Place, Place) {
+  claim @are_outer(result.0.cell, result.1.cell)
+
   earliest = @blocks.earliest.min() else panic("there's a block")
   latest = @blocks.latest.max() else panic("there's a block")
   (
-    first_block(plan, block => @blocks.earliest[block] == earliest),
-    first_block(plan, block => @blocks.latest[block] == latest),
+    first_block(plan, block => @blocks.earliest.get(block) == earliest),
+    first_block(plan, block => @blocks.latest.get(block) == latest),
   )
 }
 
@@ -48,8 +57,19 @@ fn Survey.may_improve<T: Stored>(self, footing: Size, offset: Size, best: Found)
     and @footings.earliest[footing].delay() <= best.delay <= @footings.latest[footing].delay()
 }
 
+// Which combination gave a date is only tested, so the plain version walks it again.
+fn confirm(found: Found, offer: Offer) {
+  claim results.is_real(found, offer)
+
+  if offer.plain_release(found.combination) != found.delay {
+    panic("the lanes and the plain walk disagree about a date")
+  }
+}
+
 // Walks a block again, to learn which combinations gave its earliest and latest releases.
 fn Survey.range<T: Stored + Ordered + Plain>(self, plan: Plan, block: Size) -> Range {
+  claim @is_range_in(result, plan.offer, block)
+
   past_all = plan.offer.rules.combinations()
   var earliest = Found { combination: past_all, delay: @blocks.earliest[block].delay() }
   var latest = Found { combination: past_all, delay: @blocks.latest[block].delay() }
@@ -70,6 +90,8 @@ fn Survey.range<T: Stored + Ordered + Plain>(self, plan: Plan, block: Size) -> R
     look_for(edit latest, cells, plan.grid, offset)
   }
 
+  confirm(earliest, plan.offer)
+  confirm(latest, plan.offer)
   Range { earliest, latest }
 }
 
@@ -78,6 +100,8 @@ fn Survey.ranges<T: Stored + Ordered + Plain>(
   plan: Plan,
   blocks: [Size],
 ) -> Map<Size, Range> {
+  claim @are_ranges_in(result, plan.offer)
+
   Map.of_pairs(parallel.map(blocks, block => (block, @range(plan, block))))
 }
 
@@ -104,6 +128,11 @@ fn results_in<T: Stored + Ordered + Plain>(
   plans: [Plan],
   narrow_from: Size,
 ) -> Results {
+  proved require are_plans_for(plans, case),
+    every offer in case.offers { offer.rules.is_sensible() }
+  claim result.summaries.size == case.offers.size
+  claim every at, offer in case.offers { results.is_range_of(result.summaries[at].range, offer) }
+
   surveys = plans.map(plan => Survey<T>.of(plan, narrow_from))
   outer = List.filled_by(plans.size, at => surveys[at].outer_blocks(plans[at]))
   pairs = case.pairs()
@@ -118,13 +147,10 @@ fn results_in<T: Stored + Ordered + Plain>(
 
   ranges = parallel.filled_by(plans.size, at => surveys[at].ranges(plans[at], wanted[at].keys()))
   Results {
-    summaries: List.filled_by(plans.size, at => Summary {
-      range: Range {
-        earliest: range_in(ranges[at], outer[at].0.cell).earliest,
-        latest: range_in(ranges[at], outer[at].1.cell).latest,
-      },
-      swings: surveys[at].swings,
-    }),
+    summaries: List.filled_by(
+      plans.size,
+      at => surveys[at].summary(plans[at], outer[at], ranges[at]),
+    ),
     comparisons: List.filled_by(pairs.size, at => {
       (a, b) = pairs[at]
       matches[at].comparison(ranges[a], ranges[b], case.offers[a].rules.combinations(case.shared))
@@ -134,6 +160,26 @@ fn results_in<T: Stored + Ordered + Plain>(
 
 fn range_in(ranges: Map<Size, Range>, block: Size) -> Range {
   ranges.get(block) else panic("the block was walked again")
+}
+
+fn Survey.summary<T: Stored>(
+  self,
+  _plan: Plan,
+  outer: (Place, Place),
+  ranges: Map<Size, Range>,
+) -> Summary {
+  proved require _plan.offer.rules.is_sensible(), tiles.are_blocks_of(@blocks, _plan)
+  proved require @are_outer(outer.0.cell, outer.1.cell), @are_ranges_in(ranges, _plan.offer)
+  claim results.is_range_of(result.range, _plan.offer)
+
+  proof unfold tiles.are_blocks_of(@blocks, _plan)
+  Summary {
+    range: Range {
+      earliest: range_in(ranges, outer.0.cell).earliest,
+      latest: range_in(ranges, outer.1.cell).latest,
+    },
+    swings: @swings,
+  }
 }
 
 // `block_size` is the number of the first offer's combinations that are in a block.
@@ -161,6 +207,8 @@ fn Match.comparison(
 }
 
 fn plans_for(case: Case) -> List<Plan> {
+  claim are_plans_for(result, case)
+
   timelines = case.offers.map(offer => Timeline.of(offer))
   var checkpoints = Set<Window>()
   for at, offer in case.offers { checkpoints.extend(timelines[at].checkpoints(offer)) }
@@ -176,6 +224,10 @@ fn plans_for(case: Case) -> List<Plan> {
 pub fn run(case: Case, narrow_from: Size = 4096) -> Results {
   require case.can_be_walked()
   tested claim same as results.plain
+
+  // Under no choice of the entered values is the release outside an offer's range.
+  claim result.summaries.size == case.offers.size
+  claim every at, offer in case.offers { results.is_range_of(result.summaries[at].range, offer) }
 
   plans = plans_for(case)
   if plans.all(plan => u16.of(plan.longest_delay) is not none) {

@@ -68,20 +68,31 @@ pub spec fn Rules.may_lose_on(self, day: Int) -> Bool {
   any loss in @losses { @highest(loss.credit) > 0 and @has_value(loss.day, day) }
 }
 
-// Every rule's assumptions are there, nothing is posted before day 1 is over, and a yes is 1.
+// Every rule's assumptions are there.
+pub spec fn Rules.has_every_id(self) -> Bool {
+  count = @assumptions.size
+  count >= 2
+    and (every id in @served { id < count })
+    and (if @good_time is some(rule) { rule.days < count } else { true })
+    and (every loss in @losses { max(loss.day, loss.credit) < count })
+    and every program in @programs {
+      max(program.wait, max(program.length, program.credit)) < count
+    }
+}
+
+pub spec fn Rules.posts_after_day_1(self) -> Bool {
+  (every loss in @losses { @lowest(loss.day) > 0 })
+    and every program in @programs { @lowest(program.length) > 0 }
+}
+
+// What the proofs need of a case file's rules.
 pub spec fn Rules.is_sensible(self) -> Bool {
   opaque
 
-  count = @assumptions.size
-  count >= 2
+  @has_every_id()
+    and @posts_after_day_1()
     and @highest(served_time_earns) <= 1
     and @highest(credit_carries_over) <= 1
-    and (every id in @served { id < count })
-    and (if @good_time is some(rule) { rule.days < count } else { true })
-    and (every loss in @losses { max(loss.day, loss.credit) < count and @lowest(loss.day) > 0 })
-    and every program in @programs {
-      max(program.wait, max(program.length, program.credit)) < count and @lowest(program.length) > 0
-    }
 }
 
 // Whether a total of these assumptions is in their range, and for just one, was entered.
