@@ -24,9 +24,26 @@ pub fn Case.can_be_walked(self) -> Bool {
 
 // The positions of every two offers.
 pub fn Case.pairs(self) -> List<(Size, Size)> {
+  claim every (first, second) in result { first < second < @offers.size }
+  claim every second in 0..@offers.size {
+    every first in 0..second { result.has((first, second)) }
+  }
+
   var pairs = List<(Size, Size)>()
   for first in 0..@offers.size {
-    for second in first + 1..@offers.size { pairs.push((first, second)) }
+    invariant every a in 0..first {
+      every b in a + 1..@offers.size { pairs.has((a, b)) }
+    }
+
+    for second in first + 1..@offers.size {
+      invariant every a in 0..first {
+        every b in a + 1..@offers.size { pairs.has((a, b)) }
+      }
+
+      invariant every b in first + 1..second { pairs.has((first, b)) }
+
+      pairs.push((first, second))
+    }
   }
 
   pairs

@@ -23,6 +23,18 @@ pub type Verdict =
 
 pub data Comparison { verdict: Verdict, best_for_first: Pairing, best_for_second: Pairing }
 
+// `least` and `most` are the fewest and the most days by which the first offer ends sooner.
+pub spec fn Verdict.follows_from(self, least: Int, most: Int) -> Bool {
+  match self {
+    :first_is_shorter => least > 0
+    :second_is_shorter => most < 0
+    :first_is_never_longer => least == 0 and most > 0
+    :second_is_never_longer => least < 0 and most == 0
+    :always_the_same => least == 0 and most == 0
+    :depends => least < 0 and most > 0
+  }
+}
+
 fn verdict(least_lead: Int, most_lead: Int) -> Verdict {
   match (least_lead.sign(), most_lead.sign()) {
     (1, _) => :first_is_shorter
@@ -136,7 +148,7 @@ pub simd fn most_lead<T: Stored>(one: Spans<T>, other: Spans<T>) -> Int {
 pub data Leads { verdict: Verdict, least: Int, most: Int }
 
 // In every block, even the latest release of `one` is at least `days` before any of `other`.
-spec fn Spans.always_lead<T: Stored>(self, other: Spans<T>, days: Int) -> Bool {
+pub spec fn Spans.always_lead<T: Stored>(self, other: Spans<T>, days: Int) -> Bool {
   every block in 0..@latest.size {
     @latest[block].delay() + days <= other.earliest[block].delay()
   }
@@ -157,6 +169,9 @@ pub fn leads<T: Stored>(first: Spans<T>, second: Spans<T>) -> Leads {
   claim if result.verdict is :second_is_never_longer | :always_the_same {
     second.always_lead(first, 0)
   }
+
+  claim first.always_lead(second, result.least) and second.always_lead(first, -result.most)
+  claim result.verdict.follows_from(result.least, result.most)
 
   least = -most_lead(second, first)
   most = most_lead(first, second)

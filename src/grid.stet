@@ -99,6 +99,29 @@ pub fn Grid.block_axes(self) -> List<Axis> {
   @footings[..if @rates_are_shared { 2 } else { 1 }] + @axes[..@shared]
 }
 
+// Whether it has the same choices as another offer's axis, and only the first `shared` assumptions.
+fn Axis.lines_up_with(self, other: Axis, shared: Size) -> Bool {
+  claim if result { @is_lined_up_with(other, shared) }
+
+  @ids == other.ids
+    and @credit == other.credit
+    and @ids.all(id => id < shared)
+    and (@credit is none or @credit is some(id) and id < shared)
+    and @size() == other.size()
+    and every at in 0..@size() { @choices[at].is_same_as(other.choices[at]) }
+}
+
+// Whether each block has the same shared values in this grid as in another offer's.
+pub fn Grid.lines_up_with(self, other: Grid, shared: Size) -> Bool {
+  claim if result { @is_lined_up_with(other, shared) }
+
+  @shared == other.shared
+    and @rates_are_shared == other.rates_are_shared
+    and @footings[0].lines_up_with(other.footings[0], shared)
+    and (not @rates_are_shared or @footings[1].lines_up_with(other.footings[1], shared))
+    and every at in 0..@shared { @axes[at].lines_up_with(other.axes[at], shared) }
+}
+
 pub fn cell_count(axes: [Axis]) -> Size {
   claim result == cells_of(axes)
 

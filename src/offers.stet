@@ -189,6 +189,10 @@ pub fn Offer.can_be_walked(self) -> Bool {
 
 pub spec fn value_of(values: [Count], id: AssumptionId) -> Count { values.get(id) else 0 }
 
+pub spec fn agree_on_shared(one: [Count], other: [Count], shared: Size) -> Bool {
+  every id in 0..shared { value_of(one, id) == value_of(other, id) }
+}
+
 pub spec fn total_of(values: [Count], ids: [AssumptionId]) -> Int {
   claim result >= 0
 

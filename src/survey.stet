@@ -4,7 +4,7 @@ part proofs/survey
 
 import parallel
 import ./case_file { Case }
-import ./compare { Comparison, Pairing, Spans }
+import ./compare { Comparison, Leads, Pairing, Spans }
 import ./findings { Found, Range }
 import ./grid { Grid, Place }
 import ./lanes { Plan }
@@ -16,13 +16,19 @@ import ./terms { Count }
 import ./tiles { Tiles }
 import ./timeline { Timeline, Window }
 
-type Survey<T> { footings: Spans<T>, blocks: Spans<T>, swings: List<Swing> }
+type Survey<T> { plan: read Plan, footings: Spans<T>, blocks: Spans<T>, swings: List<Swing> }
 
 fn Survey.of<T: Stored + Ordered + Plain>(plan: Plan, narrow_from: Size) -> Survey<T> {
-  claim tiles.are_blocks_of(result.blocks, plan)
+  proved require plan.offer.rules.is_sensible()
+  claim result.plan.offer == plan.offer and result.is_sound()
 
   walked = Tiles<T>.of(plan, narrow_from)
-  Survey { footings: walked.footings(), blocks: walked.blocks(plan), swings: walked.swings(plan) }
+  Survey {
+    plan,
+    footings: walked.footings(),
+    blocks: walked.blocks(plan),
+    swings: walked.swings(plan),
+  }
 }
 
 fn first_block(plan: Plan, passes: fn(Size) -> Bool) -> Place {
@@ -32,14 +38,14 @@ fn first_block(plan: Plan, passes: fn(Size) -> Bool) -> Place {
 }
 
 // The first blocks that have an offer's earliest and latest release.
-fn Survey.outer_blocks<T: Stored + Ordered + Plain>(self, plan: Plan) -> (Place, Place) {
+fn Survey.outer_blocks<T: Stored + Ordered + Plain>(self) -> (Place, Place) {
   claim @are_outer(result.0.cell, result.1.cell)
 
   earliest = @blocks.earliest.min() else panic("there's a block")
   latest = @blocks.latest.max() else panic("there's a block")
   (
-    first_block(plan, block => @blocks.earliest.get(block) == earliest),
-    first_block(plan, block => @blocks.latest.get(block) == latest),
+    first_block(@plan, block => @blocks.earliest.get(block) == earliest),
+    first_block(@plan, block => @blocks.latest.get(block) == latest),
   )
 }
 
@@ -67,9 +73,10 @@ fn confirm(found: Found, offer: Offer) {
 }
 
 // Walks a block again, to learn which combinations gave its earliest and latest releases.
-fn Survey.range<T: Stored + Ordered + Plain>(self, plan: Plan, block: Size) -> Range {
-  claim @is_range_in(result, plan.offer, block)
+fn Survey.range<T: Stored + Ordered + Plain>(self, block: Size) -> Range {
+  claim @is_range_in(result, block)
 
+  plan = @plan
   past_all = plan.offer.rules.combinations()
   var earliest = Found { combination: past_all, delay: @blocks.earliest[block].delay() }
   var latest = Found { combination: past_all, delay: @blocks.latest[block].delay() }
@@ -95,31 +102,94 @@ fn Survey.range<T: Stored + Ordered + Plain>(self, plan: Plan, block: Size) -> R
   Range { earliest, latest }
 }
 
-fn Survey.ranges<T: Stored + Ordered + Plain>(
-  self,
-  plan: Plan,
-  blocks: [Size],
-) -> Map<Size, Range> {
-  claim @are_ranges_in(result, plan.offer)
+fn Survey.ranges<T: Stored + Ordered + Plain>(self, blocks: [Size]) -> Map<Size, Range> {
+  claim @are_ranges_in(result)
 
-  Map.of_pairs(parallel.map(blocks, block => (block, @range(plan, block))))
+  Map.of_pairs(parallel.map(blocks, block => (block, @range(block))))
 }
 
 // The verdict on two offers, and the first blocks that favor each the most.
-type Match { verdict: compare.Verdict, best_for_first: Size, best_for_second: Size }
+type Match { leads: Leads, best_for_first: Size, best_for_second: Size }
 
-fn Match.of<T: Stored + Plain>(plan: Plan, first: Spans<T>, second: Spans<T>) -> Match {
-  leads = compare.leads(first, second)
+// The first block in which `one` can end this many `days` before `other`.
+fn block_with_lead<T: Stored>(plan: Plan, one: Spans<T>, other: Spans<T>, days: Int) -> Size {
+  claim has_lead(one, other, result, days)
+
+  count = min(one.earliest.size, other.latest.size)
+  first_block(plan, block => block < count and compare.lead(one, other, block) == days).cell
+}
+
+fn Match.of<T: Stored + Plain>(shared: Size, first: Survey<T>, second: Survey<T>) -> Match {
+  proved require first.is_sound(), second.is_sound()
+  claim result.is_for(shared, first, second)
+
+  if not first.plan.grid.lines_up_with(second.plan.grid, shared) {
+    panic("the offers' blocks are made from the same shared assumptions")
+  }
+
+  leads = compare.leads(first.blocks, second.blocks)
+  proof blocks_give_the_lead(shared, first, second, leads.least)
+  proof blocks_give_the_lead(shared, second, first, -leads.most)
   Match {
-    verdict: leads.verdict,
-    best_for_first: first_block(
-      plan,
-      block => compare.lead(first, second, block) == leads.most,
-    ).cell,
-    best_for_second: first_block(
-      plan,
-      block => compare.lead(second, first, block) == -leads.least,
-    ).cell,
+    leads,
+    best_for_first: block_with_lead(first.plan, first.blocks, second.blocks, leads.most),
+    best_for_second: block_with_lead(first.plan, second.blocks, first.blocks, -leads.least),
+  }
+}
+
+fn range_in(ranges: Map<Size, Range>, block: Size) -> Range {
+  ranges.get(block) else panic("the block was walked again")
+}
+
+fn Survey.summary<T: Stored>(self, outer: (Place, Place), ranges: Map<Size, Range>) -> Summary {
+  proved require @is_sound(), @are_outer(outer.0.cell, outer.1.cell), @are_ranges_in(ranges)
+  claim results.is_range_of(result.range, @plan.offer)
+
+  proof unfold tiles.are_blocks_of(@blocks, @plan)
+  Summary {
+    range: Range {
+      earliest: range_in(ranges, outer.0.cell).earliest,
+      latest: range_in(ranges, outer.1.cell).latest,
+    },
+    swings: @swings,
+  }
+}
+
+// Pairs a combination of each of two offers, which were found in the same block.
+fn pairing(shared: Size, offer: Offer, other: Offer, first: Found, second: Found) -> Pairing {
+  proved require results.is_real(first, offer), results.is_real(second, other)
+  claim result.first == first and result.second == second
+  claim results.is_real_pairing(result, offer, other, shared)
+
+  if offer.rules.values_at(first.combination)[..shared]
+      != other.rules.values_at(second.combination)[..shared] {
+    panic("a block's first combination has the same shared values in every offer")
+  }
+
+  Pairing { block: first.combination / offer.rules.combinations(shared), first, second }
+}
+
+// Each survey comes with the ranges of the blocks that were walked again.
+fn Match.comparison<T: Stored>(
+  self,
+  shared: Size,
+  first: Survey<T>,
+  first_ranges: Map<Size, Range>,
+  second: Survey<T>,
+  second_ranges: Map<Size, Range>,
+) -> Comparison {
+  proved require @is_for(shared, first, second)
+  proved require first.are_ranges_in(first_ranges), second.are_ranges_in(second_ranges)
+  claim results.is_comparison_of(result, first.plan.offer, second.plan.offer, shared)
+
+  soonest = range_in(first_ranges, @best_for_first).earliest
+  other_longest = range_in(second_ranges, @best_for_first).latest
+  longest = range_in(first_ranges, @best_for_second).latest
+  other_soonest = range_in(second_ranges, @best_for_second).earliest
+  Comparison {
+    verdict: @leads.verdict,
+    best_for_first: pairing(shared, first.plan.offer, second.plan.offer, soonest, other_longest),
+    best_for_second: pairing(shared, first.plan.offer, second.plan.offer, longest, other_soonest),
   }
 }
 
@@ -130,13 +200,16 @@ fn results_in<T: Stored + Ordered + Plain>(
 ) -> Results {
   proved require are_plans_for(plans, case),
     every offer in case.offers { offer.rules.is_sensible() }
-  claim result.summaries.size == case.offers.size
+  claim result.summaries.size == case.offers.size and result.comparisons.size == case.pairs().size
   claim every at, offer in case.offers { results.is_range_of(result.summaries[at].range, offer) }
+  claim every at, (a, b) in case.pairs() {
+    results.is_comparison_of(result.comparisons[at], case.offers[a], case.offers[b], case.shared)
+  }
 
   surveys = plans.map(plan => Survey<T>.of(plan, narrow_from))
-  outer = List.filled_by(plans.size, at => surveys[at].outer_blocks(plans[at]))
+  outer = surveys.map(one => one.outer_blocks())
   pairs = case.pairs()
-  matches = pairs.map(((a, b)) => Match.of(plans[a], surveys[a].blocks, surveys[b].blocks))
+  matches = pairs.map(((a, b)) => Match.of(case.shared, surveys[a], surveys[b]))
 
   var wanted = outer.map(((earliest, latest)) => Set.of([earliest.cell, latest.cell]))
   for at, (a, b) in pairs {
@@ -145,64 +218,13 @@ fn results_in<T: Stored + Ordered + Plain>(
     }
   }
 
-  ranges = parallel.filled_by(plans.size, at => surveys[at].ranges(plans[at], wanted[at].keys()))
+  ranges = parallel.filled_by(plans.size, at => surveys[at].ranges(wanted[at].keys()))
   Results {
-    summaries: List.filled_by(
-      plans.size,
-      at => surveys[at].summary(plans[at], outer[at], ranges[at]),
-    ),
+    summaries: List.filled_by(plans.size, at => surveys[at].summary(outer[at], ranges[at])),
     comparisons: List.filled_by(pairs.size, at => {
       (a, b) = pairs[at]
-      matches[at].comparison(ranges[a], ranges[b], case.offers[a].rules.combinations(case.shared))
+      matches[at].comparison(case.shared, surveys[a], ranges[a], surveys[b], ranges[b])
     }),
-  }
-}
-
-fn range_in(ranges: Map<Size, Range>, block: Size) -> Range {
-  ranges.get(block) else panic("the block was walked again")
-}
-
-fn Survey.summary<T: Stored>(
-  self,
-  _plan: Plan,
-  outer: (Place, Place),
-  ranges: Map<Size, Range>,
-) -> Summary {
-  proved require _plan.offer.rules.is_sensible(), tiles.are_blocks_of(@blocks, _plan)
-  proved require @are_outer(outer.0.cell, outer.1.cell), @are_ranges_in(ranges, _plan.offer)
-  claim results.is_range_of(result.range, _plan.offer)
-
-  proof unfold tiles.are_blocks_of(@blocks, _plan)
-  Summary {
-    range: Range {
-      earliest: range_in(ranges, outer.0.cell).earliest,
-      latest: range_in(ranges, outer.1.cell).latest,
-    },
-    swings: @swings,
-  }
-}
-
-// `block_size` is the number of the first offer's combinations that are in a block.
-fn Match.comparison(
-  self,
-  first: Map<Size, Range>,
-  second: Map<Size, Range>,
-  block_size: Size,
-) -> Comparison {
-  soonest = range_in(first, @best_for_first).earliest
-  longest = range_in(first, @best_for_second).latest
-  Comparison {
-    verdict: @verdict,
-    best_for_first: Pairing {
-      block: soonest.combination / block_size,
-      first: soonest,
-      second: range_in(second, @best_for_first).latest,
-    },
-    best_for_second: Pairing {
-      block: longest.combination / block_size,
-      first: longest,
-      second: range_in(second, @best_for_second).earliest,
-    },
   }
 }
 
@@ -228,6 +250,12 @@ pub fn run(case: Case, narrow_from: Size = 4096) -> Results {
   // Under no choice of the entered values is the release outside an offer's range.
   claim result.summaries.size == case.offers.size
   claim every at, offer in case.offers { results.is_range_of(result.summaries[at].range, offer) }
+
+  // Each verdict, and the widest gap each way, is true of every pairing of the entered values.
+  claim result.comparisons.size == case.pairs().size
+  claim every at, (a, b) in case.pairs() {
+    results.is_comparison_of(result.comparisons[at], case.offers[a], case.offers[b], case.shared)
+  }
 
   plans = plans_for(case)
   if plans.all(plan => u16.of(plan.longest_delay) is not none) {

@@ -480,3 +480,52 @@ pub proof fn first_footing_is_enough(made: Grid, offer: Offer, values: List<Coun
     prove offer.rules.has_value(rule.days, values[rule.days])
   }
 }
+
+spec fn Axis.is_lined_up_with(self, other: Axis, shared: Size) -> Bool {
+  @ids == other.ids
+    and @credit == other.credit
+    and (every id in @ids { id < shared })
+    and (if @credit is some(id) { id < shared } else { true })
+    and @choices.size == other.choices.size
+    and every at, choice in @choices {
+      choice.credit == other.choices[at].credit and choice.value == other.choices[at].value
+    }
+}
+
+pub spec fn Grid.is_lined_up_with(self, other: Grid, shared: Size) -> Bool {
+  @shared == other.shared
+    and @rates_are_shared == other.rates_are_shared
+    and @footings[0].is_lined_up_with(other.footings[0], shared)
+    and (not @rates_are_shared or @footings[1].is_lined_up_with(other.footings[1], shared))
+    and every at in 0..@shared { @axes[at].is_lined_up_with(other.axes[at], shared) }
+}
+
+proof fn positions_line_up(first: Axis, second: Axis, shared: Size, one: [Count], other: [Count]) {
+  require first.is_lined_up_with(second, shared), offers.agree_on_shared(one, other, shared)
+  claim first.position_for(one) == second.position_for(other)
+
+  sum_same(first.ids, id => offers.value_of(one, id), id => offers.value_of(other, id))
+  prove first.amount(one) == second.amount(other)
+}
+
+// Values that agree on what's shared are in the same block of each offer.
+pub proof fn blocks_line_up(first: Grid, second: Grid, shared: Size, one: [Count], other: [Count]) {
+  require first.is_lined_up_with(second, shared), offers.agree_on_shared(one, other, shared)
+  claim first.block_for(one) == second.block_for(other)
+
+  positions_line_up(first.footings[0], second.footings[0], shared, one, other)
+  if first.rates_are_shared {
+    positions_line_up(first.footings[1], second.footings[1], shared, one, other)
+  }
+
+  prove every at in 0..first.shared {
+    first.axes[at].position_for(one) == second.axes[at].position_for(other)
+  } by {
+    positions_line_up(first.axes[at], second.axes[at], shared, one, other)
+  }
+
+  prove every count in 0..=first.shared {
+    cells_of(first.axes[..count]) == cells_of(second.axes[..count])
+      and cell_for(first.axes[..count], one) == cell_for(second.axes[..count], other)
+  }
+}
