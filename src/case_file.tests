@@ -1,3 +1,5 @@
+import ./drawn
+
 const whole = """
   # A comment.
   Sentencing: 2027-03-01
@@ -41,6 +43,33 @@ test "a rule that's left out is tested both ways, if an offer raises it" {
   expect with_lines("offer: A|term a: 1 day").offers[0].rules.combinations() == 1
   raised = with_lines("served: 9 days|good time: 1 day per 2|offer: A|term a: 1 day|then b: 1 day")
   expect raised.offers[0].rules.combinations() == 4
+}
+
+test "a question is only left out if its answer changes no date" (_seed: u32) {
+  set_time_limit(120s)
+  text = drawn.any_case()
+  trace(text)
+  case = parse(text)
+  for (id, question) in [
+    (offers.served_time_earns, "time served earns good time"),
+    (offers.credit_carries_over, "leftover credit carries over"),
+  ] {
+    entered: Values = if text.contains("{question}: no") {
+      [0]
+    } else if text.contains("{question}: yes") {
+      [1]
+    } else {
+      [0, 1]
+    }
+
+    for offer in case.offers {
+      if offer.rules.assumptions[id].values == entered { continue }
+      var answered = copy offer
+      answered.rules.assumptions[id].values = [1]
+      expect offer.rules.assumptions[id].values == [0]
+      expect offers.plain_releases(answered) == offers.plain_releases(offer)
+    }
+  }
 }
 
 test "a mistake is refused, with its line" {

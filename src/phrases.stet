@@ -40,6 +40,13 @@ pub fn period(text: Str) -> Period {
 
 // The end of a range is always tested, even if the steps pass over it.
 fn range(low: Count, high: Count, step: Count) -> List<Count> {
+  claim fails == (high < low or step == 0)
+  claim if succeeds {
+    every value: Count {
+      result.has(value) == (value == high or low <= value < high and (value - low) % step == 0)
+    }
+  }
+
   if high < low {
     fail Mistake { message: "the range {low} to {high} runs backward" }
   }

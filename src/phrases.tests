@@ -12,6 +12,18 @@ test "a range holds both of its ends, and nothing beyond them" (low: u8, width: 
   expect found.first() == Int(low) and found.last() == high and found.is_sorted()
 }
 
+test "every number and range that's joined by \"or\" is kept, once" (parts: List<(u8, u8, u8)>) {
+  var choices: List<Text> = ["7"], expected = Set.of([7])
+  for (low, width, step) in parts {
+    choices.push("{low} to {Int(low) + width} by {Int(step) + 1}")
+    for past in 0..=Int(width) {
+      if past == width or past % (Int(step) + 1) == 0 { expected.add(low + past) }
+    }
+  }
+
+  expect values(choices.join(" or ")).map(value => Int(value)) == expected.keys().sorted()
+}
+
 test "values that make no sense are refused" {
   text = each(
     "",

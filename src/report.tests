@@ -1,6 +1,8 @@
 import sim
+import ./drawn
 import ./model
 import ./phrases
+import ./results
 
 fn report_on(lines: Str) -> Text {
   write(case_file.parse("sentencing: 2027-03-01\n{lines.replace("|", "\n")}"))
@@ -111,6 +113,72 @@ test "the first and last of the model's dates each get a calendar" (_seed: u32) 
   } else {
     expect report.contains("EARLIEST RELEASE for \"A\": {earliest}")
     expect report.contains("LATEST RELEASE for \"A\": {latest}")
+  }
+}
+
+// The proofs stop at the survey's results, so this follows those onto the page.
+test "the dates and gaps that are printed are the plain version's" (_seed: u32) {
+  set_time_limit(120s)
+  text = drawn.any_case()
+  trace(text)
+  case = case_file.parse(text)
+  expected = results.plain(case)
+  lines = write(case).lines().map(line => line.words().list().join(" "))
+  for at, offer in case.offers {
+    Range { earliest, latest } = expected.summaries[at].range
+    dates = [earliest, latest].map(found => wording.date(case.sentencing + found.delay)).join(" ")
+    delays = [earliest, latest].map(found => Int(found.delay).with_commas()).join(" to ")
+    expect lines.has("{offer.name} {dates} {delays} {offer.rules.combinations().with_commas()}")
+  }
+
+  verdicts =
+    lines.filter(line => line.contains("tested assumption") or line.contains("can end up to"))
+  var said = List<Text>()
+  for at, (first, second) in case.pairs() {
+    Comparison { best_for_first, best_for_second, .. } = expected.comparisons[at]
+    said.append(
+      verdict_lines("\"{first}\"", "\"{second}\"", best_for_second.lead(), best_for_first.lead())
+    )
+  }
+
+  expect verdicts == said
+}
+
+// What's said of two offers, if `a` ends from `least` to `most` days sooner than `b`.
+fn verdict_lines(a: Str, b: Str, least: Int, most: Int) -> List<Text> {
+  if least < 0 and most <= 0 { return verdict_lines(b, a, -most, -least) }
+  up_to = most.with_noun("day")
+  if least < 0 {
+    return ["{a} can end up to {up_to} sooner, and {b} up to {(-least).with_noun("day")} sooner."]
+  }
+
+  if most == 0 {
+    return ["{a} and {b} end on the same day under every tested assumption."]
+  }
+
+  if least == 0 {
+    return [
+      "{a} is never longer than {b} under the tested assumptions.",
+      "It can end up to {up_to} sooner, but under some they end on the same day.",
+    ]
+  }
+
+  from = if least < most { "{least.with_commas()} to " } else { "" }
+  ["{a} is shorter than {b} under every tested assumption, by {from}{up_to}."]
+}
+
+test "a worked calendar runs to the date above it, and no further" (_seed: u32) {
+  text = drawn.any_case()
+  trace(text)
+  case = case_file.parse(text)
+  walked = Walked { offer: case.offers[0], summary: survey.run(case).summaries[0] }
+  for found in [walked.summary.range.earliest, walked.summary.range.latest] {
+    page = worked_calendar(walked, "A", found, :day)
+    rows = page.lines().map(line => line.trim())
+    release = case.sentencing + found.delay
+    expect found.delay == 0
+      or rows.any(row => row.starts_with(wording.date(release)) and row.ends_with("Last day"))
+    expect not rows.any(row => row.starts_with(wording.date(release + 1)))
   }
 }
 
