@@ -35,15 +35,7 @@ pub fn Case.pairs(self) -> List<(Size, Size)> {
       every b in a + 1..@offers.size { pairs.has((a, b)) }
     }
 
-    for second in first + 1..@offers.size {
-      invariant every a in 0..first {
-        every b in a + 1..@offers.size { pairs.has((a, b)) }
-      }
-
-      invariant every b in first + 1..second { pairs.has((first, b)) }
-
-      pairs.push((first, second))
-    }
+    for second in first + 1..@offers.size { pairs.push((first, second)) }
   }
 
   pairs

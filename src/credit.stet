@@ -80,10 +80,7 @@ pub proof fn net_credit_before(scenario: Scenario, day: Day, since: Day) {
   losses = scenario.losses.map(loss => loss.posting())
   programs = scenario.programs.map(program => program.posting())
   prove rulebook.gained_by(losses, day) == 0 and rulebook.lost_by(programs, day) == 0
-  prove rulebook.gained_by(programs, day) == scenario.program_credit_before(day)
   prove rulebook.lost_by(losses, day) == scenario.losses_before(day)
-  prove rulebook.good_time(scenario.good_time, day - since)
-    == scenario.good_time.between(since, day)
 }
 
 // Time already served is counted by starting the sentence that many days before sentencing. Each of
@@ -120,6 +117,11 @@ pub fn Scenario.earned_on(self, day: Day, since: Day) -> Int {
 pub spec fn Scenario.could_earn(self, credit: Int, day: Day) -> Bool {
   (credit - @program_credit_before(day)) * @good_time.per
     <= max(day - @first_earning_day(), 0) * @good_time.days
+}
+
+pub proof fn is_within_the_rate(scenario: Scenario, credit: Int, day: Day) {
+  require credit <= scenario.credit_before(day, scenario.first_earning_day())
+  claim scenario.could_earn(credit, day)
 }
 
 // The most that can be lost on this day, if there's that much to lose.

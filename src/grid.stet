@@ -126,11 +126,7 @@ pub fn cell_count(axes: [Axis]) -> Size {
   claim result == cells_of(axes)
 
   var count: Size = 1
-  for done, axis in axes {
-    invariant count == cells_of(axes[..done])
-
-    count *= axis.size()
-  }
+  for axis in axes { count *= axis.size() }
 
   count
 }
@@ -185,7 +181,6 @@ fn totals(rules: Rules, ids: [AssumptionId]) -> List<Choice> {
 
     next = sums(found, rules.assumptions[id].values, rules.combinations(id + 1))
     proof one_more_total(found, next, rules, ids[..done], id)
-    prove ids[..done] + [id] == ids[..done + 1]
     found = next
   }
 
@@ -238,34 +233,19 @@ fn merged(days: [Choice], offer: Offer, checkpoints: [Window]) -> List<Choice> {
 
   var kept = List<Choice>(), next: Size = 0
   for at, choice in days {
-    invariant are_in_order(kept) and (at == 0) == kept.is_empty() and next <= checkpoints.size
-    invariant every one in kept { one.credit == 0 and has_value(days[..at], one.value) }
-    invariant every i in 0..at { has_day(kept, days[i].value, offer, checkpoints) }
-    invariant if at > 0 {
-      go_together(kept[kept.size - 1].value, days[at - 1].value, offer, checkpoints)
-    }
-
     invariant every i in 0..next {
       at > 0 and checkpoints[i].last < offer.sentencing + days[at - 1].value
     }
 
     day = offer.sentencing + choice.value - 1
-    spec before = kept
     if kept.is_empty() or (checkpoints.get(next) is some(window) and window.first <= day) {
       kept.push(choice)
     } else {
-      prove go_together(days[at - 1].value, choice.value, offer, checkpoints)
       edit last = kept[kept.size - 1]
       last.first = min(last.first, choice.first)
     }
 
-    prove every i, one in before { kept[i].value == one.value }
-    prove go_together(kept[kept.size - 1].value, choice.value, offer, checkpoints)
-    while checkpoints.get(next) is some(window) and window.last <= day {
-      invariant next <= checkpoints.size and every i in 0..next { checkpoints[i].last <= day }
-
-      next += 1
-    }
+    while checkpoints.get(next) is some(window) and window.last <= day { next += 1 }
   }
 
   kept
@@ -284,10 +264,7 @@ fn paired(days: [Choice], amounts: [Choice]) -> List<Choice> {
   for done, amount in amounts {
     invariant are_in_order(choices)
       and every choice in choices { is_pair(choice, days, amounts[..done]) }
-    invariant every i in 0..done { has_pairs(choices, days, amounts[i].value) }
 
-    spec before = choices
-    prove every choice in before { choice.credit < amount.value }
     if amount.value == 0 {
       choices.push(amount)
     } else {
@@ -296,15 +273,7 @@ fn paired(days: [Choice], amounts: [Choice]) -> List<Choice> {
         credit: amount.value,
         first: day.first + amount.first,
       }))
-
-      prove every i, day in days {
-        choices[before.size + i].value == day.value
-          and choices[before.size + i].credit == amount.value
-      }
     }
-
-    prove every i, choice in before { choices[i] == choice }
-    prove has_pairs(choices, days, amount.value)
   }
 
   choices

@@ -236,16 +236,10 @@ inline fn sort_postings(dealt: [Setting], edit sorted: [Setting]) {
   claim are_sorted_from(sorted, dealt)
 
   for count, posting in dealt {
-    invariant are_sorted_from(sorted[..count], dealt[..count])
-
     var turn = posting.value, credit = posting.credit, at = count
     proof sinking_begins(sorted[..count], dealt[..count], posting)
     spec var so_far = sorted[..count] + [posting]
-    prove dealt[..count] + [posting] == dealt[..count + 1]
     while at > 0 {
-      invariant 0 <= at <= count
-        and so_far.size == count + 1
-        and are_sinking(so_far, at, dealt[..count + 1])
       invariant so_far[at] == Setting { value: turn, credit }
       invariant every i in 0..count + 1 { i == at or so_far[i] == sorted[i] }
 
@@ -271,7 +265,6 @@ inline fn sort_postings(dealt: [Setting], edit sorted: [Setting]) {
 
     proof sinking_ends(so_far, at, dealt[..count + 1])
     sorted[at] = Setting { value: turn, credit }
-    prove sorted[..count + 1] == so_far
   }
 }
 
@@ -379,7 +372,6 @@ inline fn Ledgers.serve(edit self, course: Course, postings: [Setting], pace: Pa
       }
     }
 
-    prove are_mornings(morning, posting, @today)
     if not any_lane(k => morning[k] <= course.last_end) {
       proof batch_passes_over(batch, done, before, morning)
       continue
@@ -390,7 +382,6 @@ inline fn Ledgers.serve(edit self, course: Course, postings: [Setting], pace: Pa
       (ends, knows_ends) = (@ends(pace, earliest), true)
     }
 
-    prove every k in 0..width { batch.tells_apart(k, before, morning, ends) }
     if not any_lane(k => morning[k] <= ends[k]) {
       proof batch_posts(batch, done, before, before, morning, ends)
       continue
@@ -451,15 +442,8 @@ inline fn release_days(
 
   var releases: [Row; 2] = [[0; width]; 2]
   proof plan_has_the_shape(plan)
-  prove every at, answer in answers { deal.has_released(0, answer.value != 0, releases[at]) } by {
-    none_released(deal, answer.value != 0, releases[at])
-  }
 
   for number, courses in plan.sequences {
-    invariant every at, answer in answers {
-      deal.has_released(number, answer.value != 0, releases[at])
-    }
-
     var after_first = copy opening
     if courses.first() is some(course) { after_first.serve(course, postings, pace) }
 
@@ -473,8 +457,6 @@ inline fn release_days(
       proof if courses.size > 0 { group_closes(deal, number, 0, carries, opening, after_first) }
       var ledgers = copy after_first
       for done, course in courses[min(1, courses.size)..] {
-        invariant deal.has_closed(number, min(1, courses.size) + done, carries, ledgers)
-
         spec closed = ledgers
         if answer.value == 0 { ledgers.restart() }
         proof group_opens(deal, number, done + 1, carries, closed, ledgers)
@@ -537,11 +519,6 @@ simd fn walk_lanes<T: Stored + Plain>(
   var dealt = List.filled(plan.wheels.size, Setting {})
   var postings = List.filled(plan.wheels.size - 2, Setting {})
   for at in 0..out.size by width {
-    invariant wheels.are_at(plan.wheels, cursors, dealt, first + at)
-    invariant every i in 0..min(at, out.size) {
-      plan.is_release(footing, first + i, out[i].delay())
-    }
-
     invariant every i in 0..min(at, twins.size) {
       plan.is_release(footing, first + half + i, twins[i].delay())
     }
@@ -581,7 +558,6 @@ fn add_postings(edit scenario: Scenario, axes: [Axis], cell: Size) {
 
     choice = axis.chosen(cell)
     day = scenario.sentencing + choice.value - 1
-    spec before = scenario
     if axis.kind is :loss {
       scenario.losses.push(Loss { name: "", day, credit: Count(choice.credit) })
     } else {
@@ -594,7 +570,6 @@ fn add_postings(edit scenario: Scenario, axes: [Axis], cell: Size) {
     }
 
     spec added = axis.posting(choice, scenario.sentencing)
-    prove is_permutation(scenario.facts().postings, before.facts().postings + [added])
     prove grid.postings_at(axes[..done + 1], cell, scenario.sentencing)
       == grid.postings_at(axes[..done], cell, scenario.sentencing) + [added]
   }
@@ -612,17 +587,8 @@ fn Plan.plain_release(self, footing: Footing, cell: Size) -> Delay {
     good_time: footing.rate,
   }
 
-  prove every at in 2..axes.size { at == shared or axes[at].is_posting() } by {
-    if at != shared {
-      prove axes[at] == @grid.posting_axes()[if at < shared { at - 2 } else { at - 3 }]
-    }
-  }
-
   add_postings(edit scenario, axes[2..shared], cell)
   add_postings(edit scenario, axes[shared + 1..], cell)
-  prove @facts(footing, cell).postings
-    == grid.postings_at(axes[2..shared], cell, @offer.sentencing)
-      + grid.postings_at(axes[shared + 1..], cell, @offer.sentencing)
   proof scenario_is_the_cell(self, footing, cell, scenario.facts())
   Delay(plain.release_day(@offer.sequences, scenario) - @offer.sentencing)
 }

@@ -25,8 +25,6 @@ pub fn Pace.new(rate: GoodTime, days: Size, most_owed: Size) -> Pace {
   var meter = 0, total = 0
   for day in 1..days + 1 {
     invariant total == rulebook.good_time(rate, day - 1) and meter == (day - 1) * tick % rate.per
-    invariant every n in 0..day { earned[n] == rulebook.good_time(rate, n) }
-    invariant are_marked(days_to_pay, rate, day - 1)
 
     // Today is the first day on which more could be paid than has been so far.
     paid = day - 1 + total
@@ -47,8 +45,6 @@ pub fn Pace.new(rate: GoodTime, days: Size, most_owed: Size) -> Pace {
   for owed, edit paid_on in days_to_pay {
     invariant days_to_pay.size == marks.size
       and every i in owed..marks.size { days_to_pay[i] == marks[i] }
-    invariant every i in 0..owed { is_first_to_pay(rate, days_to_pay[i], i) }
-    invariant is_first_to_pay(rate, latest, max(owed - 1, 0))
 
     proof next_amount(marks, rate, days, latest, owed)
     latest = max(latest, paid_on)

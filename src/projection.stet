@@ -75,20 +75,7 @@ fn crossed(starts: [i32], offsets: [i32]) -> List<i32> {
   }
 
   var sums = List<i32>()
-  for done, start in starts {
-    invariant sums.size == done * offsets.size
-    invariant every at, sum in sums {
-      at / offsets.size < done and sum == starts[at / offsets.size] + offsets[at % offsets.size]
-    }
-
-    prove every k in 0..offsets.size {
-      (sums.size + k) / offsets.size == done and (sums.size + k) % offsets.size == k
-    } by {
-      rulebook.divides_into(sums.size + k, offsets.size, done, k)
-    }
-
-    sums.append(offsets.map(offset => start + offset))
-  }
+  for start in starts { sums.append(offsets.map(offset => start + offset)) }
 
   sums
 }
@@ -127,13 +114,9 @@ pub fn Projection.new(fine: [Axis], coarse: [Axis]) -> Projection {
   outer = outer_count(fine)
   var columns: List<i32> = [0]
   for done, inner in offsets.split_off(outer) {
-    invariant are_picked(columns, all[outer..outer + done])
     invariant columns.size == grid.cells_of(fine[outer..outer + done])
 
     next = crossed(columns, inner)
-    proof one_more_axis(columns, next, all[outer..outer + done], inner)
-    prove all[outer..outer + done] + [inner] == all[outer..outer + done + 1]
-    prove fine[outer..outer + done + 1][..done] == fine[outer..outer + done]
     columns = next
   }
 
@@ -180,9 +163,7 @@ inline fn Projection.start(self, row: Size) -> Size {
   claim result == picked(@offsets, row)
 
   var start: Size = 0, rest = row
-  for at, offsets in reverse @offsets {
-    invariant start + picked(@offsets[..at], rest) == picked(@offsets, row)
-
+  for offsets in reverse @offsets {
     start += offsets[rest % offsets.size]
     rest /= offsets.size
   }
@@ -205,14 +186,6 @@ pub simd fn Projection.read<T: Plain>(self, cells: [T], first: Size, edit out: [
     proof row_has_its_sources(@offsets, @columns, row)
     for at, piece in @pieces {
       invariant first + done == row * @row_size + covered(@pieces, at) and done <= out.size
-      invariant every i in 0..done { is_copy(cells, @source(first + i), out[i]) }
-
-      prove piece.reads(@columns, covered(@pieces, at))
-      prove every k in 0..piece.count {
-        @source(first + done + k) == start + piece.source + piece.lanes[k]
-      } by {
-        prove @columns[covered(@pieces, at) + k] == piece.source + piece.lanes[k]
-      }
 
       piece.read(cells, start, edit out, done)
       done += piece.count

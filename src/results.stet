@@ -92,22 +92,6 @@ pub proof fn shorter_means_always(
   require is_comparison_of(comparison, first, second, shared)
   claim (comparison.verdict is :first_is_shorter) == always_leads(first, second, shared, 1)
   claim (comparison.verdict is :second_is_shorter) == always_leads(second, first, shared, 1)
-
-  (low, high) = (comparison.best_for_second, comparison.best_for_first)
-  prove are_paired(
-    values_of(low.first, first),
-    values_of(low.second, second),
-    first,
-    second,
-    shared,
-  )
-  prove are_paired(
-    values_of(high.second, second),
-    values_of(high.first, first),
-    second,
-    first,
-    shared,
-  )
 }
 
 // Walks every combination plainly, and keeps every release. survey.stet has to give the same.

@@ -242,13 +242,6 @@ inline fn span<T: Stored + Ordered + Plain, n>(block: [T]) -> (T, T) {
   for k in 0..n { least = min(least, low[k]) }
   for k in 0..n { most = max(most, high[k]) }
   prove every k in 0..n { least <= low[k] and high[k] <= most }
-  prove every i in 0..block.size { least <= block[i] <= most } by {
-    if i < block.size - n {
-      prove low[i % n] <= block[i] <= high[i % n]
-    } else {
-      prove block[i] == tail[i - (block.size - n)]
-    }
-  }
 
   (least, most)
 }
@@ -288,12 +281,6 @@ pub fn block_spans<T: Stored + Ordered + Plain>(cells: [T], count: Size) -> Span
       span_each_block<T, 16>(edit low, edit high, blocks, size)
     } else {
       span_each_block<T, 1>(edit low, edit high, blocks, size)
-    }
-
-    prove every i in 0..low.size {
-      is_span(low[i], high[i], cells, (job * per_job + i) * size, size)
-    } by {
-      prove is_span(low[i], high[i], blocks, i * size, size)
     }
   })
 

@@ -128,7 +128,6 @@ fn Match.of<T: Stored + Plain>(shared: Size, first: Survey<T>, second: Survey<T>
   }
 
   leads = compare.leads(first.blocks, second.blocks)
-  proof blocks_give_the_lead(shared, first, second, leads.least)
   proof blocks_give_the_lead(shared, second, first, -leads.most)
   Match {
     leads,
@@ -145,7 +144,6 @@ fn Survey.summary<T: Stored>(self, outer: (Place, Place), ranges: Map<Size, Rang
   proved require @is_sound(), @are_outer(outer.0.cell, outer.1.cell), @are_ranges_in(ranges)
   claim results.is_range_of(result.range, @plan.offer)
 
-  proof unfold tiles.are_blocks_of(@blocks, @plan)
   Summary {
     range: Range {
       earliest: range_in(ranges, outer.0.cell).earliest,

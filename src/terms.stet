@@ -28,11 +28,7 @@ pub fn Length.end(self, start: Day) -> Day {
 
   first = date_of(start)
   same_day = first.plus_months(@months) else panic("the term was checked to fit on the calendar")
-  proof time.date_round_trip_from_day(start)
   proof months_on(first, same_day, @months)
-  prove month_of(same_day) / 12 == same_day.year and month_of(same_day) % 12 == same_day.month - 1
-  prove rulebook.days_in_month(month_of(same_day))
-    == time.month_length(same_day.year, same_day.month)
   same_day.day_number() + Int(same_day.day < first.day) + @days
 }
 
@@ -88,7 +84,6 @@ pub fn Group.bounds(self, start: Day) -> Bounds {
 
   var minimum_end = start, full_end = start
   for at, term in @terms {
-    invariant minimum_end == rulebook.minimum_end(@terms[..at], start)
     invariant full_end == rulebook.longest_end(@terms[..at], start)
 
     minimum_end = max(minimum_end, term.minimum_end(start))

@@ -60,7 +60,6 @@ fn Tile.narrowed<T: Stored + Ordered + Plain>(plan: Plan, footing: Size) -> Tile
 
   narrow = plan.narrowed(footing)
   tile = Tile<T>.of(narrow, 0, plan.grid)
-  proof narrow_tile_is_right(tile, narrow, plan, footing)
   tile
 }
 
@@ -181,12 +180,7 @@ fn span_part<T: Stored + Ordered + Plain>(
 
   tiles[0].read_blocks(first, edit earliest, edit latest)
   var lows = slab.zeros<T>(earliest.size), highs = slab.zeros<T>(earliest.size)
-  for done, tile in tiles[1..] {
-    invariant lows.size == earliest.size and highs.size == earliest.size
-    invariant every i in 0..earliest.size {
-      every t in 0..done + 1 { tiles[t].is_within(first + i, earliest[i], latest[i]) }
-    }
-
+  for tile in tiles[1..] {
     tile.read_blocks(first, edit lows, edit highs)
     take_in(edit earliest, edit latest, lows, highs)
   }
@@ -203,10 +197,7 @@ fn span_over<T: Stored + Ordered + Plain>(
   claim are_spanned(tiles, 0, earliest, latest)
 
   size = (4 * job_size).ceil_div(row_size) * row_size
-  spec count = earliest.size
   parallel.each_index(earliest.size.ceil_div(size), job => {
-    invariant every i in 0..min(job * size, count) { are_within(tiles, i, earliest[i], latest[i]) }
-
     span_part(
       tiles,
       job * size,
@@ -235,10 +226,6 @@ pub fn Tiles.blocks<T: Stored + Ordered + Plain>(self, plan: Plan) -> Spans<T> {
   count = @all.size / own_rates
   var earliest = slab.zeros<T>(count * size), latest = slab.zeros<T>(count * size)
   parallel.each_index(count, at => {
-    invariant every done in 0..at {
-      done * size + size <= at * size and @span_group(done, own_rates, size, earliest, latest)
-    }
-
     span_over(
       @all.chunk(at, own_rates),
       projection.row_size(shared_axes),

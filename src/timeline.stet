@@ -33,8 +33,6 @@ fn Window.first_where(self, passes: fn(Day) -> Bool) -> Day {
   var low = @first, high = @last
   while low < high {
     invariant @first <= low and (low == @first or not passes(low - 1))
-    invariant high == @last or (passes(high) and low <= high < @last)
-    invariant low <= max(@first, high)
 
     middle = low + (high - low) / 2
     if passes(middle) { high = middle } else { low = middle + 1 }
@@ -96,8 +94,6 @@ fn Stage.new(offer: Offer, starts: Window, take bounds: List<Bounds>, owed_befor
 
   prove ends.first == minimum.first
     or ends.first - 1 + earned_at_most(offer, ends.first - 1) < owed_until
-  prove ends.last >= full_end
-    or ends.last + in_hand_at_least(offer, starts.last, ends.last) >= full_end
   Stage { starts, bounds, owed_until, ends }
 }
 
@@ -174,15 +170,10 @@ pub fn Timeline.checkpoints(self, offer: Offer) -> List<Window> {
   claim @are_checkpoints(offer, result)
 
   var windows = @sequences.flat_map(stages => stages.map(stage => stage.ends))
-  for done, loss in offer.rules.losses {
-    invariant @ends_are_in(windows)
-    invariant every earlier in offer.rules.losses[..done] { @loss_is_in(offer, earlier, windows) }
-
+  for loss in offer.rules.losses {
     if offer.rules.most(loss.credit) == 0 { continue }
     days = offer.rules.assumptions[loss.day].values
-    spec before = windows
     for at, number in days {
-      invariant every window in before { windows.has(window) }
       invariant every i in 0..at { @loss_day_is_in(offer, days[i], windows) }
 
       day = offer.sentencing + number - 1

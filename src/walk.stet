@@ -153,6 +153,16 @@ pub fn Sequence.serve(self, scenario: Scenario) -> List<Stretch> {
     stretches.push(stretch)
   }
 
+  // However often the count started over, it gave no more good time than one unbroken count.
+  proof credit.restart_gains_nothing(scenario.good_time, first, ledger.earning_since, ledger.today)
+  prove scenario.could_earn(stretches.sum(stretch => stretch.credit_used()), ledger.today) by {
+    credit.is_within_the_rate(
+      scenario,
+      stretches.sum(stretch => stretch.credit_used()),
+      ledger.today,
+    )
+  }
+
   stretches
 }
 

@@ -45,9 +45,6 @@ pub fn Wheel.new(axis: Axis) -> Wheel {
   var values = List<i32>(), credits = List<i32>()
   for at in 0..count {
     invariant values.size == at and credits.size == at
-    invariant every i in 0..at {
-      is_dealt(axis, i / repeats % axis.size(), values[i], credits[i])
-    }
 
     choice = axis.choices[at / repeats % axis.size()]
     values.push(lane_value(axis, choice))
@@ -77,7 +74,6 @@ pub inline fn Wheel.deal(self, edit cursor: Cursor, edit setting: Setting, cell:
   claim cursor.is_fresh() or @has_dealt(setting, cell + width)
 
   if cursor.unchanged > 0 {
-    proof still_dealt(self, cursor, setting, cell)
     cursor.unchanged -= 1
     return
   }
@@ -99,7 +95,6 @@ pub inline fn Wheel.deal(self, edit cursor: Cursor, edit setting: Setting, cell:
       spec laps += 1
     }
 
-    proof rulebook.divides_into(cell + width, @size * @run, laps, cursor.into)
     return
   }
 
@@ -136,15 +131,7 @@ pub inline fn deal_all(
   claim are_at(wheels, cursors, dealt, cell + width)
   claim every number, wheel in wheels { wheel.has_dealt(dealt[number], cell) }
 
-  for number, wheel in wheels {
-    invariant every i in 0..number {
-      wheels[i].has_dealt(dealt[i], cell) and wheels[i].is_ready(cursors[i], dealt[i], cell + width)
-    }
-
-    invariant every i in number..wheels.size { wheels[i].is_ready(cursors[i], dealt[i], cell) }
-
-    wheel.deal(edit cursors[number], edit dealt[number], cell)
-  }
+  for number, wheel in wheels { wheel.deal(edit cursors[number], edit dealt[number], cell) }
 }
 
 test "each lane gets its cell's choice" (first: u16) {

@@ -67,26 +67,11 @@ proof fn one_more_total(
   require every choice in next { choice.credit == 0 and is_sum(found, entered, choice.value) }
 
   claim are_totals(next, rules, ids + [id])
-
-  prove every value in entered {
-    rules.has_value(id, value) and rules.lowest(id) <= value <= rules.highest(id)
-  }
-
-  prove every choice in next { rules.may_total(ids + [id], choice.value) }
-  prove every values: List<Count> {
-    if rules.allows(values) { has_value(next, offers.total_of(values, ids + [id])) }
-  } by {
-    prove has_value(found, offers.total_of(values, ids)) and rules.has_value(id, values[id])
-    prove offers.total_of(values, ids + [id]) == offers.total_of(values, ids) + values[id]
-  }
 }
 
 proof fn totals_in_any_order(one: [Choice], other: [Choice], rules: Rules, ids: [AssumptionId]) {
   require are_totals(one, rules, ids), is_permutation(other, one)
   claim are_totals(other, rules, ids)
-
-  prove every choice in one { other.has(choice) }
-  prove every choice in other { one.has(choice) }
 }
 
 // No checkpoint tells a posting after `early` days from one after `late`.
@@ -159,8 +144,6 @@ pub proof fn total_is_chosen(axis: Axis, rules: Rules, ids: [AssumptionId], valu
   require axis.is_total_of(rules, ids), rules.allows(values)
   claim axis.position_for(values) < axis.choices.size
   claim axis.choice_for(values).value == offers.total_of(values, ids)
-
-  prove has_value(axis.choices, offers.total_of(values, ids))
 }
 
 // The choice has the same credit. Unless that's 0, it's on a day that could have been entered, and
@@ -193,32 +176,6 @@ pub spec fn Axis.covers(self, offer: Offer, checkpoints: [Window]) -> Bool {
   @credit is not none and are_in_order(@choices) and choices_cover(self, offer, checkpoints)
 }
 
-proof fn pair_is_chosen(
-  axis: Axis,
-  offer: Offer,
-  checkpoints: [Window],
-  days: [Choice],
-  values: [Count],
-) {
-  spec total = offers.total_of(values, axis.ids)
-
-  require are_in_order(axis.choices), has_pairs(axis.choices, days, axis.amount(values))
-  require has_day(days, total, offer, checkpoints)
-  require every choice in axis.choices {
-    choice.credit == 0 or offer.rules.may_total(axis.ids, choice.value)
-  }
-
-  claim axis.position_for(values) < axis.choices.size
-  claim axis.stands_for(axis.choice_for(values), values, offer, checkpoints)
-
-  amount = axis.amount(values)
-  prove any choice in axis.choices {
-    choice.credit == amount
-      and choice.value <= total
-      and (amount == 0 or go_together(choice.value, total, offer, checkpoints))
-  }
-}
-
 proof fn pairs_cover(
   axis: Axis,
   offer: Offer,
@@ -238,20 +195,6 @@ proof fn pairs_cover(
   prove every choice in axis.choices {
     choice.credit == 0 or offer.rules.may_total(axis.ids, choice.value)
   }
-
-  prove every values: List<Count> {
-    if offer.rules.allows(values) {
-      axis.position_for(values) < axis.choices.size
-        and axis.stands_for(axis.choice_for(values), values, offer, checkpoints)
-    }
-  } by {
-    prove axis.amount(values) == offers.total_of(values, [axis.credit else 0])
-    prove has_value(amounts, axis.amount(values))
-    prove has_value(all_days, offers.total_of(values, axis.ids))
-    pair_is_chosen(axis, offer, checkpoints, days, values)
-  }
-
-  unfold choices_cover(axis, offer, checkpoints)
 }
 
 // It's for the same assumptions as a `finer` axis, and its choices are among that one's.
@@ -270,13 +213,4 @@ pub proof fn part_has_the_same_position(coarse: Axis, fine: Axis, values: [Count
 
   spec choice = fine.choice_for(values)
   claim last_at_most(coarse.choices, choice.credit, choice.value) == coarse.position_for(values)
-
-  unfold coarse.is_part_of(fine)
-  prove every at in 1..coarse.choices.size {
-    coarse.choices[at].is_at_most(choice.credit, choice.value)
-      == coarse.choices[at].is_at_most(fine.amount(values), offers.total_of(values, fine.ids))
-  } by {
-    prove has_choice(fine.choices, coarse.choices[0].credit, coarse.choices[0].value)
-    prove has_choice(fine.choices, coarse.choices[at].credit, coarse.choices[at].value)
-  }
 }

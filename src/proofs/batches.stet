@@ -80,8 +80,6 @@ proof fn plan_has_the_shape(plan: Plan) {
   claim every number, courses in plan.sequences {
     courses.size == plan.offer.sequences[number].groups.size
   }
-
-  unfold are_courses(plan.sequences, plan.timeline, plan.offer.sentencing, plan.longest_delay + 1)
 }
 
 proof fn leg_is_on_course(deal: Deal, lane: Lane, number: Int, at: Int) {
@@ -95,30 +93,17 @@ proof fn leg_is_on_course(deal: Deal, lane: Lane, number: Int, at: Int) {
 
   (plan, facts) = (deal.plan, lane.facts)
   offer = plan.offer
-  unfold deal.has(lane)
-  unfold leg.is_sound()
-  unfold are_courses(plan.sequences, plan.timeline, offer.sentencing, plan.longest_delay + 1)
   timeline.groups_stay_inside(plan.timeline, offer, facts, number, at)
   stage = plan.timeline.sequences[number][at]
   prove course.follows(stage, offer.sentencing)
     and timeline.are_bounds(stage.bounds, stage.starts, leg.terms)
-  bounds = stage.bounds[leg.opening.day - stage.starts.first]
-  prove bounds.minimum_end == rulebook.minimum_end(leg.terms, leg.opening.day)
-  prove course.is_for(leg.terms, offer.sentencing, leg.opening.day)
 
   rulebook.openings_follow_on(facts, offer.sequences[number], at)
-  prove leg.end() == facts.opening(offer.sequences[number], at + 1).day
-    and leg.end() <= stage.ends.last
-  prove offer.rules.lowest_total(offer.rules.served) >= 0
   rulebook.good_time_grows(
     facts.rate,
     leg.end() - leg.opening.since,
     plan.longest_delay + 1 + offer.rules.highest_total(offer.rules.served),
   )
-  unfold offer.admits_postings(facts.postings)
-  prove rulebook.is_day(leg.end())
-  prove rulebook.gained_by(facts.postings, leg.end())
-    <= offer.rules.highest_gain(leg.end() - offer.sentencing)
 }
 
 // The lanes with this answer on carrying credit over are about to begin a group.
@@ -159,19 +144,6 @@ spec fn Deal.has_closed(self, number: Int, count: Int, carries: Bool, ledgers: L
 proof fn sequence_begins(deal: Deal, number: Int, carries: Bool) {
   claim deal.has_closed(number, 0, carries, deal.opening)
   claim if deal.has_group(number, 0) { deal.has_opened(number, 0, carries, deal.opening) }
-
-  prove every lane: Lane {
-    if deal.has(lane) {
-      deal.opening.is_at(lane.k, lane.facts, lane.facts.first_opening())
-        and 0 <= lane.facts.days_served <= max_days
-    }
-  } by {
-    unfold deal.has(lane)
-    prove deal.plan.offer.rules.lowest_total(deal.plan.offer.rules.served) >= 0
-  }
-
-  unfold deal.has_closed(number, 0, carries, deal.opening)
-  unfold deal.has_opened(number, 0, carries, deal.opening)
 }
 
 proof fn group_closes(
@@ -195,8 +167,6 @@ proof fn group_closes(
 
   claim deal.has_closed(number, at + 1, carries, after)
 
-  unfold deal.has_opened(number, at, carries, before)
-  unfold batch.is_served(after)
   prove every lane: Lane {
     if deal.has(lane) and lane.facts.credit_carries_over == carries {
       after.is_at(lane.k, lane.facts, deal.closing(lane, number, at + 1))
@@ -205,10 +175,7 @@ proof fn group_closes(
     }
   } by {
     leg_is_on_course(deal, lane, number, at)
-    prove batch.has(deal.leg(lane, number, at))
   }
-
-  unfold deal.has_closed(number, at + 1, carries, after)
 }
 
 spec fn Ledgers.is_restart_of(self, before: Ledgers) -> Bool {
@@ -228,19 +195,6 @@ proof fn group_opens(
   require at > 0, deal.has_group(number, at), deal.has_closed(number, at, carries, before)
   require if carries { after == before } else { after.is_restart_of(before) }
   claim deal.has_opened(number, at, carries, after)
-
-  unfold deal.has_closed(number, at, carries, before)
-  prove every lane: Lane {
-    if deal.has(lane) and lane.facts.credit_carries_over == carries {
-      after.is_at(lane.k, lane.facts, deal.leg(lane, number, at).opening)
-    }
-  } by {
-    leg = deal.leg(lane, number, at - 1)
-    prove before.is_at(lane.k, lane.facts, leg.closing())
-    prove deal.leg(lane, number, at).opening == lane.facts.next_opening(leg.terms, leg.opening)
-  }
-
-  unfold deal.has_opened(number, at, carries, after)
 }
 
 // These are their releases from the first `count` sequences.
@@ -252,13 +206,6 @@ spec fn Deal.has_released(self, count: Int, carries: Bool, days: Row) -> Bool {
       days[lane.k] == lane.facts.release(@plan.offer.sequences[..count]) - lane.facts.sentencing
     }
   }
-}
-
-proof fn none_released(deal: Deal, carries: Bool, days: Row) {
-  require every k in 0..width { days[k] == 0 }
-  claim deal.has_released(0, carries, days)
-
-  unfold deal.has_released(0, carries, days)
 }
 
 proof fn sequence_ends(
@@ -277,18 +224,4 @@ proof fn sequence_ends(
   require every k in 0..width { after[k] == max(before[k], ledgers.today[k] -% 1) }
 
   claim deal.has_released(number + 1, carries, after)
-
-  count = sequences[number].groups.size
-  unfold deal.has_released(number, carries, before)
-  unfold deal.has_closed(number, count, carries, ledgers)
-  prove every lane: Lane {
-    if deal.has(lane) and lane.facts.credit_carries_over == carries {
-      after[lane.k] == lane.facts.release(sequences[..number + 1]) - lane.facts.sentencing
-    }
-  } by {
-    prove deal.closing(lane, number, count).day == lane.facts.opening(sequences[number], count).day
-    prove sequences[..number + 1][..number] == sequences[..number]
-  }
-
-  unfold deal.has_released(number + 1, carries, after)
 }

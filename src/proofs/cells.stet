@@ -27,12 +27,6 @@ pub proof fn cell_is_there(axes: [Axis], values: [Count]) {
   if axes.last() is some(last) {
     front = axes[..axes.size - 1]
     cell_is_there(front, values)
-    digits_fit(
-      cell_for(front, values),
-      cells_of(front),
-      last.position_for(values),
-      last.choices.size,
-    )
   }
 }
 
@@ -53,7 +47,6 @@ pub proof fn cells_split(axes: [Axis], at: Int, values: [Count]) {
   if at < axes.size {
     front = axes[..axes.size - 1]
     cells_split(front, at, values)
-    prove front[..at] == axes[..at] and axes[at..][..axes.size - at - 1] == front[at..]
   }
 }
 
@@ -73,7 +66,6 @@ pub proof fn run_is_the_rest(axes: [Axis], at: Int) {
 
   if at + 1 < axes.size { run_is_the_rest(axes, at + 1) }
   cells_split(axes[at..], 1, [])
-  prove axes[at..][1..] == axes[at + 1..] and cells_of(axes[at..][..1]) == axes[at].choices.size
 }
 
 // The position of a cell's choice. It's defined for any number, as if the cells came round again.
@@ -101,7 +93,6 @@ proof fn cell_has_its_choice(axes: [Axis], at: Int, values: [Count]) {
   )
   high = cell_for(front[..at], values)
   digits_fit(high, high + 1, axes[at].position_for(values), axes[at].choices.size)
-  unfold axes[at].position_at(cell_for(axes, values))
 }
 
 spec fn Axis.is_for(self, rule: PostingRule, offer: Offer, checkpoints: [Window]) -> Bool {
@@ -124,18 +115,6 @@ proof fn still_covers(axis: Axis, other: Axis, offer: Offer, more: [Window], few
     other.is_same_but_for_run(axis),
     every window in fewer { more.has(window) }
   claim other.covers(offer, fewer)
-
-  unfold choices_cover(axis, offer, more)
-  unfold choices_cover(other, offer, fewer)
-  prove every values: List<Count> {
-    if offer.rules.allows(values) {
-      other.position_for(values) < other.choices.size
-        and other.stands_for(other.choice_for(values), values, offer, fewer)
-    }
-  } by {
-    prove axis.position_for(values) == other.position_for(values)
-    prove axis.stands_for(axis.choice_for(values), values, offer, more)
-  }
 }
 
 spec fn are_axes_for(
@@ -315,8 +294,6 @@ proof fn postings_agree(
     one[i].gained_by(morning) == other[i].gained_by(morning)
       and one[i].lost_by(morning) == other[i].lost_by(morning)
   }
-
-  rulebook.each_adds_the_same(one, other, morning)
 }
 
 proof fn cell_postings_are_alike(
@@ -340,24 +317,14 @@ proof fn cell_postings_are_alike(
   }
 
   order = axes.map(axis => axis.rule())
-  prove every at, rule in order { offer.may_post(rule, postings[at]) } by {
-    offers.value_is_in_range(offer.rules, values, rule.credit)
-    prove axes[at].stands_for(axes[at].choice_at(cell), values, offer, checkpoints)
-  }
 
   offers.postings_are_admitted(offer, order, postings)
-  permutation_map(order, offer.rules.postings(), rule => rule.posting(offer.sentencing, values))
   prove every morning: Int {
     if timeline.is_checkpoint(checkpoints, morning) {
       timeline.agree_on(offer.facts(values).postings, postings, morning)
     }
   } by {
     postings_agree(axes, cell, values, offer, checkpoints, morning)
-    rulebook.order_is_ignored(
-      real_postings(axes, offer.sentencing, values),
-      offer.facts(values).postings,
-      morning,
-    )
   }
 }
 
@@ -371,7 +338,6 @@ proof fn cell_stands_for(made: Grid, offer: Offer, checkpoints: [Window], values
   claim offer.is_concurrent()
     or made.axes[0].choice_at(cell).value == offers.value_of(values, offers.credit_carries_over)
 
-  unfold made.has_axes_for(offer, checkpoints)
   prove every at, axis in made.axes { axis.position_at(cell) == axis.position_for(values) } by {
     cell_has_its_choice(made.axes, at, values)
   }
@@ -411,9 +377,7 @@ pub proof fn cell_has_the_release(
 
   cell_stands_for(made, offer, checkpoints, values)
   offers.values_are_admitted(offer, values)
-  offers.value_is_in_range(offer.rules, values, offers.credit_carries_over)
   unfold made.has_axes_for(offer, checkpoints)
-  unfold offer.rules.is_sensible()
   cell_postings_are_alike(
     made.posting_axes(),
     cell_for(made.axes, values),
@@ -422,7 +386,6 @@ pub proof fn cell_has_the_release(
     checkpoints,
   )
   timeline.releases_are_alike(times, offer, real, merged_in, checkpoints)
-  unfold offer.delay(values)
 }
 
 pub spec fn Grid.shared_axes(self) -> [Axis] { @axes[..@shared] }
@@ -455,30 +418,12 @@ pub proof fn values_are_on_their_footing(made: Grid, offer: Offer, values: List<
   claim made.footing_for(values) < earning.choices.size * rates.choices.size
   claim made.footing_for(values) / rates.choices.size == earning.position_for(values)
   claim earning.position_for(values) < earning.choices.size
-
-  total_is_chosen(earning, offer.rules, [offers.served_time_earns], values)
-  total_is_chosen(rates, offer.rules, rate_ids(offer.rules), values)
-  digits_fit(
-    earning.position_for(values),
-    earning.choices.size,
-    rates.position_for(values),
-    rates.choices.size,
-  )
 }
 
 // With one value for each of a footing's assumptions, the first footing is the only one.
 pub proof fn first_footing_is_enough(made: Grid, offer: Offer, values: List<Count>) {
   require made.has_footings_for(offer), offer.rules.allows(values), offer.is_settled()
   claim made.is_on(0, offer.rules, values)
-
-  total_is_chosen(made.footings[0], offer.rules, [offers.served_time_earns], values)
-  total_is_chosen(made.footings[1], offer.rules, rate_ids(offer.rules), values)
-  prove offer.rules.may_total([offers.served_time_earns], made.footings[0].choices[0].value)
-  prove offer.rules.may_total(rate_ids(offer.rules), made.footings[1].choices[0].value)
-  prove offer.rules.has_value(offers.served_time_earns, values[offers.served_time_earns])
-  if offer.rules.good_time is some(rule) {
-    prove offer.rules.has_value(rule.days, values[rule.days])
-  }
 }
 
 spec fn Axis.is_lined_up_with(self, other: Axis, shared: Size) -> Bool {
@@ -503,9 +448,6 @@ pub spec fn Grid.is_lined_up_with(self, other: Grid, shared: Size) -> Bool {
 proof fn positions_line_up(first: Axis, second: Axis, shared: Size, one: [Count], other: [Count]) {
   require first.is_lined_up_with(second, shared), offers.agree_on_shared(one, other, shared)
   claim first.position_for(one) == second.position_for(other)
-
-  sum_same(first.ids, id => offers.value_of(one, id), id => offers.value_of(other, id))
-  prove first.amount(one) == second.amount(other)
 }
 
 // Values that agree on what's shared are in the same block of each offer.
@@ -514,15 +456,6 @@ pub proof fn blocks_line_up(first: Grid, second: Grid, shared: Size, one: [Count
   claim first.block_for(one) == second.block_for(other)
 
   positions_line_up(first.footings[0], second.footings[0], shared, one, other)
-  if first.rates_are_shared {
-    positions_line_up(first.footings[1], second.footings[1], shared, one, other)
-  }
-
-  prove every at in 0..first.shared {
-    first.axes[at].position_for(one) == second.axes[at].position_for(other)
-  } by {
-    positions_line_up(first.axes[at], second.axes[at], shared, one, other)
-  }
 
   prove every count in 0..=first.shared {
     cells_of(first.axes[..count]) == cells_of(second.axes[..count])

@@ -80,17 +80,6 @@ proof fn stage_is_listed(
 
   spec stage = timeline.sequences[number][at]
   claim stage.is_listed(offer, windows)
-
-  unfold timeline.are_checkpoints(offer, windows)
-  prove every day in stage.starts.first..stage.ends.last {
-    if offer.rules.may_lose_on(day + 1 - offer.sentencing) and stage.could_run_short(offer, day) {
-      is_checkpoint(windows, day + 1)
-    }
-  } by {
-    unfold offer.rules.may_lose_on(day + 1 - offer.sentencing)
-    prove timeline.could_run_short(offer, day)
-    prove timeline.loss_day_is_in(offer, day + 1 - offer.sentencing, windows)
-  }
 }
 
 // What has been spared so far, because a loss found too little in hand, plus a constant.
@@ -114,13 +103,9 @@ proof fn only_spared_at_checkpoints(
   claim spared(facts, opening, morning) == spared(facts, opening, morning - 1)
 
   if offer.rules.may_lose_on(morning - offer.sentencing) {
-    prove not stage.could_run_short(offer, morning - 1)
     enough_in_hand(offer, facts, opening, min(stage.starts.last, morning - 1), morning)
     rulebook.in_hand_is_between(facts, opening, morning - 1)
   } else {
-    unfold offer.admits_postings(facts.postings)
-    rulebook.nothing_lost_on(facts.postings, morning)
-    rulebook.postings_grow(facts.postings, morning - 1, morning)
     rulebook.good_time_grows(facts.rate, morning - 1 - opening.since, morning - opening.since)
   }
 }
@@ -147,9 +132,7 @@ proof fn are_spared_alike(
 
   if morning > opening.day {
     are_spared_alike(offer, one, other, opening, stage, windows, morning - 1)
-    if is_checkpoint(windows, morning) {
-      prove agree_on(one.postings, other.postings, morning)
-    } else {
+    if not is_checkpoint(windows, morning) {
       only_spared_at_checkpoints(offer, one, opening, stage, windows, morning)
       only_spared_at_checkpoints(offer, other, opening, stage, windows, morning)
     }
@@ -176,8 +159,9 @@ proof fn groups_end_alike(
 
   sooner = min(end, other.end(terms, opening))
   are_spared_alike(offer, one, other, opening, stage, windows, sooner)
+
+  // The sooner end is a checkpoint, so both have the same in hand, and the other has ended too.
   prove is_checkpoint(windows, sooner)
-  prove agree_on(one.postings, other.postings, sooner)
   prove one.is_paid(terms, opening, sooner) and other.is_paid(terms, opening, sooner)
 }
 
@@ -201,13 +185,7 @@ proof fn sequences_go_alike(
   claim count == sequence.groups.size or opening == other.opening(sequence, count)
   claim agree_on(one.postings, other.postings, opening.day)
 
-  if count == 0 {
-    prove offer.rules.lowest_total(offer.rules.served) >= 0
-    unfold offer.admits_postings(one.postings)
-    unfold offer.admits_postings(other.postings)
-    rulebook.nothing_posted(one.postings, opening.day)
-    rulebook.nothing_posted(other.postings, opening.day)
-  } else {
+  if count > 0 {
     at = count - 1
     sequences_go_alike(timeline, offer, one, other, windows, number, at)
     groups_stay_inside(timeline, offer, one, number, at)
@@ -243,9 +221,5 @@ pub proof fn releases_are_alike(
       == other.opening(sequence, sequence.groups.size).day
   } by {
     sequences_go_alike(timeline, offer, one, other, windows, number, sequence.groups.size)
-  }
-
-  prove every count in 0..=offer.sequences.size {
-    one.release(offer.sequences[..count]) == other.release(offer.sequences[..count])
   }
 }

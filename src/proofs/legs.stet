@@ -62,7 +62,6 @@ proof fn quiet_days_only_earn(facts: Facts, opening: Opening, from: Int, until: 
   if until > from {
     quiet_days_only_earn(facts, opening, from, until - 1)
     rulebook.nothing_posted_on(facts.postings, until)
-    rulebook.good_time_grows(facts.rate, until - 1 - opening.since, until - opening.since)
   }
 }
 
@@ -76,8 +75,6 @@ proof fn other_postings_are_ignored(facts: Facts, more: [Posting], opening: Open
   if until > opening.day {
     other_postings_are_ignored(facts, more, opening, until - 1)
     rulebook.nothing_posted_on(more, until)
-    rulebook.postings_join(facts.postings, more, until)
-    rulebook.postings_join(facts.postings, more, until - 1)
   }
 }
 
@@ -93,8 +90,6 @@ proof fn same_postings_same_credit(
 
   if until > opening.day {
     same_postings_same_credit(facts, postings, opening, until - 1)
-    prove timeline.agree_on(postings, facts.postings, Morning { day: until }.day)
-    prove timeline.agree_on(postings, facts.postings, Morning { day: until - 1 }.day)
   }
 }
 
@@ -112,12 +107,9 @@ proof fn one_more_posting(facts: Facts, posting: Posting, opening: Opening) {
   other_postings_are_ignored(facts, [posting], opening, morning - 1)
   rulebook.postings_join(facts.postings, [posting], morning)
   rulebook.postings_join(facts.postings, [posting], morning - 1)
-  prove rulebook.gained_by([posting], morning - 1) == 0
-    and rulebook.lost_by([posting], morning - 1) == 0
   prove rulebook.gained_by([posting], morning) - rulebook.lost_by([posting], morning)
     == posting.credit
   if posting.credit > 0 {
-    rulebook.nothing_lost_on(facts.postings, morning)
     rulebook.postings_grow(facts.postings, morning - 1, morning)
     rulebook.good_time_grows(facts.rate, morning - 1 - opening.since, morning - opening.since)
   }
@@ -129,19 +121,7 @@ proof fn owed_at_first(leg: Leg) {
   require leg.is_sound()
   claim leg.owed(0) == leg.most_owed(leg.opening.day) - leg.opening.in_hand
 
-  unfold leg.is_sound()
-  unfold leg.owed(0)
   quiet_days_only_earn(leg.so_far(0), leg.opening, leg.opening.day, leg.end())
-}
-
-proof fn owed_at_last(leg: Leg) {
-  require leg.is_sound()
-  claim leg.owed(leg.postings.size)
-    == leg.most_owed(leg.end()) - leg.facts.in_hand(leg.opening, leg.end())
-
-  unfold leg.is_sound()
-  unfold leg.owed(leg.postings.size)
-  same_postings_same_credit(leg.facts, leg.postings, leg.opening, leg.end())
 }
 
 proof fn owed_after_posting(leg: Leg, at: Int) {
@@ -155,12 +135,7 @@ proof fn owed_after_posting(leg: Leg, at: Int) {
     leg.owed(at + 1) == leg.owed(at)
   }
 
-  unfold leg.is_sound()
-  unfold leg.owed(at)
-  unfold leg.owed(at + 1)
   (before, after) = (leg.so_far(at), leg.so_far(at + 1))
-  prove after.postings == before.postings + [posting]
-  prove after == Facts { ..before, postings: before.postings + [posting] }
   if leg.takes(posting) {
     one_more_posting(before, posting, leg.opening)
     quiet_days_only_earn(before, leg.opening, posting.morning, leg.end())
@@ -183,14 +158,10 @@ proof fn paid_between_postings(leg: Leg, count: Int, morning: Int) {
   claim (morning == leg.end())
     == (pace.paid_in(leg.facts.rate, morning - leg.opening.since) >= leg.owed(count))
 
-  unfold leg.is_sound()
-  unfold leg.owed(count)
   before = leg.so_far(count)
   quiet_days_only_earn(before, leg.opening, morning, leg.end())
   other_postings_are_ignored(before, leg.postings[count..], leg.opening, morning)
-  prove before.postings + leg.postings[count..] == leg.postings
   same_postings_same_credit(leg.facts, leg.postings, leg.opening, morning)
-  prove (morning == leg.end()) == leg.facts.is_paid(leg.terms, leg.opening, morning)
 }
 
 // When the group would end if nothing more were posted, and it had to reach `earliest`.
@@ -235,23 +206,13 @@ proof fn owed_is_between(leg: Leg, count: Int) {
     <= leg.most_owed(leg.end())
 
   unfold leg.is_sound()
-  unfold leg.owed(count)
   (before, rest) = (leg.so_far(count), leg.postings[count..])
-  prove before.postings + rest == leg.postings
   rulebook.in_hand_is_between(before, leg.opening, leg.end())
   rulebook.postings_join(before.postings, rest, leg.end())
   rulebook.postings_join(before.postings, rest, leg.opening.day)
-  rulebook.postings_grow(rest, leg.opening.day, leg.end())
-  prove timeline.agree_on(leg.postings, leg.facts.postings, Morning { day: leg.end() }.day)
-  prove timeline.agree_on(leg.postings, leg.facts.postings, Morning { day: leg.opening.day }.day)
 }
 
 proof fn loss_is_counted(leg: Leg, at: Int) {
   require leg.is_sound(), 0 <= at < leg.postings.size, leg.takes(leg.postings[at])
   claim -leg.postings[at].credit <= rulebook.lost_by(leg.facts.postings, leg.end())
-
-  unfold leg.is_sound()
-  unfold rulebook.lost_by(leg.postings, leg.end())
-  sum_without(leg.postings, at, posting => posting.lost_by(leg.end()))
-  prove timeline.agree_on(leg.postings, leg.facts.postings, Morning { day: leg.end() }.day)
 }

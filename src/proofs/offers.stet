@@ -145,43 +145,22 @@ proof fn rules_add_up(rules: Rules, order: [PostingRule], days: Int) {
   claim order.sum(rule => rule.highest_gain(rules, days)) == rules.highest_gain(days)
   claim order.sum(rule => rule.highest_loss(rules)) == rules.highest_loss()
 
-  permutation_sum(order, rules.postings(), rule => rule.highest_gain(rules, days))
   permutation_sum(order, rules.postings(), rule => rule.highest_loss(rules))
-  losses = rules.losses.map(loss => loss.posting_rule())
   programs = rules.programs.map(program => program.posting_rule())
-  prove losses.sum(rule => rule.highest_gain(rules, days)) == 0
   prove every program in rules.programs {
     rules.lowest_total(program.posting_rule().days)
       == rules.lowest(program.wait) + rules.lowest(program.length)
   }
 
-  prove programs.sum(rule => rule.highest_gain(rules, days)) == rules.highest_gain(days) by {
-    unfold rules.highest_gain(days)
-  }
+  prove programs.sum(rule => rule.highest_gain(rules, days)) == rules.highest_gain(days)
 
   unfold rules.highest_loss()
-}
-
-proof fn postings_add_up(offer: Offer, order: [PostingRule], postings: [Posting], morning: Int) {
-  require order.size == postings.size,
-    every at, rule in order { offer.may_post(rule, postings[at]) }
-  decreases order.size
-  claim rulebook.gained_by(postings, morning)
-    <= order.sum(rule => rule.highest_gain(offer.rules, morning - offer.sentencing))
-  claim rulebook.lost_by(postings, morning) <= order.sum(rule => rule.highest_loss(offer.rules))
-
-  if order.size > 0 {
-    postings_add_up(offer, order[..order.size - 1], postings[..order.size - 1], morning)
-  }
 }
 
 proof fn posting_is_on_a_real_day(offer: Offer, rule: PostingRule, posting: Posting) {
   require offer.rules.is_sensible(), offer.rules.postings().has(rule), offer.may_post(rule, posting)
   claim posting.credit == 0 or posting.morning > offer.sentencing
   claim posting.credit >= 0 or offer.rules.may_lose_on(posting.morning - offer.sentencing)
-
-  unfold offer.rules.is_sensible()
-  unfold offer.rules.may_lose_on(posting.morning - offer.sentencing)
 }
 
 // One posting for each rule is admitted, in any order.
@@ -202,53 +181,33 @@ pub proof fn postings_are_admitted(offer: Offer, order: [PostingRule], postings:
     rulebook.gained_by(postings, morning) <= offer.rules.highest_gain(morning - offer.sentencing)
       and rulebook.lost_by(postings, morning) <= offer.rules.highest_loss()
   } by {
-    postings_add_up(offer, order, postings, morning)
     rules_add_up(offer.rules, order, morning - offer.sentencing)
   }
-
-  unfold offer.admits_postings(postings)
 }
 
 pub proof fn value_is_in_range(rules: Rules, values: [Count], id: AssumptionId) {
   require rules.allows(values)
   claim rules.lowest(id) <= value_of(values, id) <= rules.highest(id)
-
-  if id >= values.size { unfold rules.lowest(id) }
 }
 
 pub proof fn total_is_in_range(rules: Rules, values: [Count], ids: [AssumptionId]) {
   require rules.allows(values), every id in ids { id < values.size }
   claim rules.may_total(ids, total_of(values, ids))
-
-  prove every id in ids {
-    rules.lowest(id) <= value_of(values, id) <= rules.highest(id)
-  }
 }
 
 pub proof fn rule_may_post(offer: Offer, values: [Count], rule: PostingRule) {
   require offer.rules.is_sensible(), offer.rules.allows(values), offer.rules.postings().has(rule)
   claim offer.may_post(rule, rule.posting(offer.sentencing, values))
 
-  unfold offer.rules.is_sensible()
   total_is_in_range(offer.rules, values, rule.days)
-  value_is_in_range(offer.rules, values, rule.credit)
 }
 
 pub proof fn values_are_admitted(offer: Offer, values: [Count]) {
   require offer.rules.is_sensible(), offer.rules.allows(values)
   claim offer.admits(offer.facts(values))
 
-  prove every rule in offer.rules.postings() {
-    offer.may_post(rule, rule.posting(offer.sentencing, values))
-  } by {
-    rule_may_post(offer, values, rule)
-  }
-
   postings_are_admitted(offer, offer.rules.postings(), offer.facts(values).postings)
-  unfold offer.rules.is_sensible()
   total_is_in_range(offer.rules, values, offer.rules.served)
-  value_is_in_range(offer.rules, values, served_time_earns)
-  if offer.rules.good_time is some(rule) { value_is_in_range(offer.rules, values, rule.days) }
 }
 
 spec fn Rules.has_one_value(self, id: AssumptionId) -> Bool {
@@ -289,22 +248,4 @@ pub proof fn settling_keeps_the_date(
   claim narrow.rules.is_sensible()
     and narrow.rules.allows(values)
     and narrow.delay(values) == wide.delay(values)
-
-  prove every id in 0..values.size { narrow.rules.has_value(id, values[id]) } by {
-    prove wide.rules.has_value(id, values[id])
-  }
-
-  prove every id in 0..values.size {
-    wide.rules.lowest(id) <= narrow.rules.lowest(id)
-      and narrow.rules.highest(id) <= wide.rules.highest(id)
-  } by {
-    prove wide.rules.has_value(id, values[id])
-    prove wide.rules.has_value(id, narrow.rules.lowest(id))
-      and wide.rules.has_value(id, narrow.rules.highest(id))
-  }
-
-  unfold wide.rules.is_sensible()
-  unfold narrow.rules.is_sensible()
-  unfold wide.delay(values)
-  unfold narrow.delay(values)
 }

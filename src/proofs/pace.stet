@@ -25,10 +25,7 @@ proof fn one_more_day(rate: GoodTime, days: Int) {
   claim rulebook.good_time(rate, days + 1) - rulebook.good_time(rate, days)
     == if rate.in_blocks { Int(fills) * rate.days } else { rate.days / rate.per + Int(fills) }
 
-  unfold rulebook.good_time(rate, days)
-  unfold rulebook.good_time(rate, days + 1)
   (whole, rest) = (days * tick / rate.per + Int(fills), meter - Int(fills) * rate.per)
-  rulebook.divides_into((days + 1) * tick, rate.per, whole, rest)
   if not rate.in_blocks {
     daily = rate.days / rate.per
     rulebook.divides_into(
@@ -58,10 +55,6 @@ proof fn one_more_mark(marks: [i32], next: [i32], rate: GoodTime, day: Int) {
   }
 
   claim are_marked(next, rate, day)
-
-  prove every before in 0..day - 1 { paid_in(rate, before) + 1 < owed } by {
-    rulebook.good_time_grows(rate, before, day - 1)
-  }
 }
 
 proof fn next_amount(marks: [i32], rate: GoodTime, days: Int, latest: Int, owed: Int) {
@@ -70,10 +63,7 @@ proof fn next_amount(marks: [i32], rate: GoodTime, days: Int, latest: Int, owed:
   claim is_first_to_pay(rate, max(latest, marks[owed]), owed)
 
   mark = Int(marks[owed])
-  prove latest >= 0
   if latest >= days { rulebook.good_time_grows(rate, days, latest) }
   if mark > latest { rulebook.good_time_grows(rate, latest, mark - 1) }
   rulebook.good_time_grows(rate, latest, latest + 1)
-  rulebook.good_time_grows(rate, mark - 1, mark)
-  if paid_in(rate, latest) < owed { prove marks[paid_in(rate, latest) + 1] == latest + 1 }
 }

@@ -84,7 +84,6 @@ pub proof fn values_have_their_cell(plan: Plan, footing: Footing, values: List<C
   claim delay == plan.offer.delay(values)
 
   grid.cell_has_the_release(plan.grid, plan.timeline, plan.offer, plan.checkpoints, values)
-  unfold plan.is_release(footing, grid.cell_for(plan.grid.axes, values), delay)
 }
 
 spec fn Turn.posting(self, sentencing: Int) -> Posting {
@@ -120,8 +119,6 @@ proof fn lane_is_dealt(plan: Plan, dealt: [Setting], cell: Int, k: Int) {
       dealt[number].value[k],
       dealt[number].credit[k],
     )
-  } by {
-    unfold wheel.has_dealt(dealt[number], cell)
   }
 
   order = axes_of(plan.wheels[2..])
@@ -136,15 +133,9 @@ proof fn lane_is_dealt(plan: Plan, dealt: [Setting], cell: Int, k: Int) {
     prove order[i] == plan.wheels[i + 2].axis and order[i].is_posting()
   }
 
-  permutation_map(
-    order,
-    plan.grid.posting_axes(),
-    axis => axis.posting(axis.choice_at(cell + k), sentencing),
-  )
   real = grid.postings_at(plan.grid.posting_axes(), cell + k, sentencing)
   prove every morning: Morning { timeline.agree_on(mine, real, morning.day) } by {
     rulebook.each_adds_the_same(mine, theirs, morning.day)
-    rulebook.order_is_ignored(theirs, real, morning.day)
   }
 }
 
@@ -155,26 +146,10 @@ proof fn lane_is_in_turn(sorted: [Setting], dealt: [Setting], k: Int, sentencing
   claim are_in_turn(postings_in(sorted, k, sentencing))
   claim always_agree(postings_in(sorted, k, sentencing), postings_in(dealt, k, sentencing))
 
-  unfold are_sorted_from(sorted, dealt)
   (after, before) = (turns_in(sorted, k), turns_in(dealt, k))
   prove are_sorted(after) and is_permutation(after, before)
   prove postings_in(sorted, k, sentencing) == after.map(turn => turn.posting(sentencing))
   prove postings_in(dealt, k, sentencing) == before.map(turn => turn.posting(sentencing))
-  permutation_all(after, before, turn => turn.is_marked())
-  permutation_map(after, before, turn => turn.posting(sentencing))
-  prove every morning: Morning {
-    timeline.agree_on(
-      postings_in(sorted, k, sentencing),
-      postings_in(dealt, k, sentencing),
-      morning.day,
-    )
-  } by {
-    rulebook.order_is_ignored(
-      postings_in(sorted, k, sentencing),
-      postings_in(dealt, k, sentencing),
-      morning.day,
-    )
-  }
 }
 
 // Two cells that are a whole number of the first axis's runs apart differ on that axis alone.
@@ -197,7 +172,6 @@ proof fn twins_are_alike(plan: Plan, footing: Footing, cell: Int, answer: Int) {
     grid.run_is_the_rest(axes, 0)
     grid.run_is_the_rest(axes, at)
     grid.cells_split(axes[1..], at - 1, [])
-    prove axes[1..][at - 1..] == axes[at..]
     if axes[at].run > 0 {
       wheels.laps_are_ignored(
         cell,
@@ -206,14 +180,7 @@ proof fn twins_are_alike(plan: Plan, footing: Footing, cell: Int, answer: Int) {
         axes[at].choices.size,
       )
     }
-
-    unfold axes[at].position_at(twin)
-    unfold axes[at].position_at(cell)
   }
-
-  prove every axis in plan.grid.posting_axes() { axis.position_at(twin) == axis.position_at(cell) }
-  rulebook.divides_into(twin, carrying.run, cell / carrying.run + answer, cell % carrying.run)
-  unfold carrying.position_at(twin)
 }
 
 spec fn Ledgers.is_opening(self, served: [Setting], served_time_earns: Bool) -> Bool {
@@ -248,15 +215,11 @@ proof fn lane_has_its_cell(
   claim plan.is_release(footing, twin, days[k])
 
   lane = Lane { k, facts: plan.facts(footing, twin) }
-  unfold plan.is_release(footing, twin, days[k])
   if plan.offer.admits(lane.facts) {
     twins_are_alike(plan, footing, cell + k, answer)
     lane_is_dealt(plan, dealt, cell, k)
     lane_is_in_turn(deal.postings, dealt[2..], k, plan.offer.sentencing)
-    prove plan.offer.rules.lowest_total(plan.offer.rules.served) >= 0
-    prove deal.opening.is_at(k, lane.facts, lane.facts.first_opening())
-    prove deal.has(lane) by { unfold deal.has(lane) }
-    unfold deal.has_released(plan.offer.sequences.size, carries, days)
+    prove deal.has(lane)
   }
 }
 
@@ -291,12 +254,6 @@ proof fn lanes_have_their_cells(
   claim every k in 0..count {
     plan.is_release(footing, first + at + k + answer * carrying.run, days[k])
   } by {
-    rulebook.divides_into(
-      first + at + k,
-      carrying.run,
-      first / carrying.run,
-      first % carrying.run + at + k,
-    )
     lane_has_its_cell(deal, footing, dealt, first + at, k, answer, days)
   }
 }
@@ -318,7 +275,6 @@ proof fn same_postings_same_opening(
     (terms, opening) = (sequence.groups[count - 1].terms, facts.opening(sequence, count - 1))
     sooner = min(facts.end(terms, opening), other.end(terms, opening))
     same_postings_same_credit(facts, postings, opening, sooner)
-    prove facts.is_paid(terms, opening, sooner) and other.is_paid(terms, opening, sooner)
   }
 }
 
@@ -342,12 +298,5 @@ proof fn scenario_is_the_cell(plan: Plan, footing: Footing, cell: Int, facts: Fa
   spec delay = facts.release(plan.offer.sequences) - plan.offer.sentencing
   claim plan.is_release(footing, cell, delay)
 
-  prove every morning: Morning {
-    timeline.agree_on(facts.postings, real.postings, morning.day)
-  } by {
-    rulebook.order_is_ignored(facts.postings, real.postings, morning.day)
-  }
-
   same_postings_same_release(real, facts.postings, plan.offer.sequences)
-  unfold plan.is_release(footing, cell, delay)
 }

@@ -44,9 +44,6 @@ proof fn row_has_its_sources(offsets: [List<i32>], columns: [i32], row: Int) {
   require row >= 0
   claim every at, column in columns {
     source_in(offsets, columns, row * columns.size + at) == picked(offsets, row) + column
-  } by {
-    rulebook.divides_into(row * columns.size + at, columns.size, row, at)
-    unfold source_in(offsets, columns, row * columns.size + at)
   }
 }
 
@@ -80,27 +77,15 @@ proof fn picks_the_coarse_cell(
   if end > first {
     at = end - 1
     picks_the_coarse_cell(offsets, fine, coarse, first, at, values)
-    prove fine[first..end][..at - first] == fine[first..at]
-      and coarse[first..end][..at - first] == coarse[first..at]
-    prove offsets[first..end][..at - first] == offsets[first..at]
     (high, low) = (grid.cell_for(fine[first..at], values), fine[at].position_for(values))
     grid.digits_fit(high, high + 1, low, fine[at].choices.size)
     grid.part_has_the_same_position(coarse[at], fine[at], values)
-    prove offsets[at][low] == coarse[at].position_for(values) * grid.cells_of(coarse[end..])
     grid.cells_split(coarse[at..], 1, values)
-    prove coarse[at..][1..] == coarse[end..]
-      and grid.cells_of(coarse[at..][..1]) == coarse[at].choices.size
   }
 }
 
 spec fn are_picked(columns: [i32], offsets: [List<i32>]) -> Bool {
   every at, column in columns { column == picked(offsets, at) }
-}
-
-proof fn one_more_axis(columns: [i32], next: [i32], offsets: [List<i32>], inner: List<i32>) {
-  require are_picked(columns, offsets), next.size == columns.size * inner.size
-  require every at, column in next { column == columns[at / inner.size] + inner[at % inner.size] }
-  claim are_picked(next, offsets + [inner])
 }
 
 spec fn is_idle(offsets: [i32]) -> Bool { offsets.size == 1 and offsets[0] == 0 }
@@ -113,8 +98,6 @@ proof fn idle_axes_are_ignored(offsets: [List<i32>], number: Int) {
   if offsets.last() is some(last) {
     front = offsets[..offsets.size - 1]
     if last.size > 0 { idle_axes_are_ignored(front, number / last.size) }
-    prove offsets.filter(one => not is_idle(one))
-      == front.filter(one => not is_idle(one)) + if is_idle(last) { [] } else { [last] }
   }
 }
 
@@ -136,8 +119,6 @@ proof fn source_is_the_coarse_cell(
   grid.cells_split(fine, outer, values)
   grid.cells_split(coarse, outer, values)
   grid.cell_is_there(fine[outer..], values)
-  row_has_its_sources(busy, columns, row)
-  prove source_in(busy, columns, row * columns.size + column) == picked(busy, row) + columns[column]
   idle_axes_are_ignored(offsets[..outer], row)
   picks_the_coarse_cell(offsets, fine, coarse, 0, outer, values)
   picks_the_coarse_cell(offsets, fine, coarse, outer, fine.size, values)

@@ -14,9 +14,6 @@ pub proof fn good_time_adds_up(rate: GoodTime, first: Int, then: Int) {
   require first >= 0, then >= 0
   claim good_time(rate, first) + good_time(rate, then) <= good_time(rate, first + then)
 
-  unfold good_time(rate, first)
-  unfold good_time(rate, then)
-  unfold good_time(rate, first + then)
   quotients_add(first, then, rate.per)
   quotients_add(first * rate.days, then * rate.days, rate.per)
 }
@@ -29,16 +26,11 @@ proof fn quotients_add(a: Int, b: Int, divisor: Int) {
 pub proof fn good_time_grows(rate: GoodTime, days: Int, more: Int) {
   require days <= more
   claim good_time(rate, days) <= good_time(rate, more)
-
-  if days >= 0 { good_time_adds_up(rate, days, more - days) }
 }
 
 pub proof fn higher_rate_earns_more(low: GoodTime, high: GoodTime, days: Int) {
   require low.days <= high.days, low.per == high.per, low.in_blocks == high.in_blocks
   claim good_time(low, days) <= good_time(high, days)
-
-  unfold good_time(low, days)
-  unfold good_time(high, days)
 }
 
 pub proof fn postings_grow(postings: [Posting], morning: Int, later: Int) {
@@ -104,7 +96,6 @@ pub proof fn in_hand_is_between(facts: Facts, opening: Opening, morning: Int) {
   if morning > opening.day {
     in_hand_is_between(facts, opening, morning - 1)
     postings_grow(facts.postings, opening.day, morning)
-    postings_grow(facts.postings, morning - 1, morning)
     good_time_grows(facts.rate, opening.day - opening.since, morning - opening.since)
   }
 }

@@ -100,7 +100,6 @@ proof fn leg_fits(batch: Batch, leg: Leg, count: Int) {
   claim -max_earned - 4 * max_days <= leg.owed(count) <= max_earned + 4 * max_days
 
   owed_is_between(leg, count)
-  prove -(1 << 15) <= batch.course.extra_on(leg.opening.day - leg.facts.sentencing) >> 16 < 1 << 15
 }
 
 spec fn Batch.has_begun(self, k: Int, now: Progress) -> Bool {
@@ -126,15 +125,8 @@ proof fn batch_begins(batch: Batch, now: Progress) {
   prove every leg: Leg {
     if batch.has(leg) { leg.has_reached(0, now) }
   } by {
-    unfold leg.is_sound()
     owed_at_first(leg)
-    leg_fits(batch, leg, 0)
-    prove batch.has_begun(leg.k, now)
-    prove 0 <= batch.course.extra_on(batch.opening.today[leg.k]) & 0xffff <= 0xffff
-    prove -(1 << 15) <= batch.course.extra_on(batch.opening.today[leg.k]) >> 16 < 1 << 15
   }
-
-  unfold batch.has_reached(0, now)
 }
 
 spec fn Ledgers.would_end(self, k: Int, pace: Pace, earliest: Row, ends: Row) -> Bool {
@@ -157,17 +149,11 @@ proof fn lane_would_end(batch: Batch, leg: Leg, count: Int, now: Progress, ends:
   claim sentencing + ends[leg.k] <= rulebook.full_end(leg.terms, leg.opening.day)
 
   leg_fits(batch, leg, count)
-  unfold batch.pace.is_for(leg.facts.rate)
   (rate, owed) = (leg.facts.rate, leg.owed(count))
   days = batch.pace.days_to_pay[max(owed, 0)]
-  prove pace.is_first_to_pay(rate, days, max(owed, 0))
-  prove 0 <= days <= max(owed, 0)
-  prove pace.is_first_to_pay(rate, days + min(owed, 0), owed)
-  prove ends[leg.k] == max(now.ledgers.since[leg.k] + days + min(owed, 0), now.earliest[leg.k])
   rulebook.good_time_grows(rate, days + min(owed, 0), ends[leg.k] - now.ledgers.since[leg.k])
 
   full_term = rulebook.full_end(leg.terms, leg.opening.day) - leg.opening.since
-  owed_is_between(leg, count)
   rulebook.good_time_grows(rate, leg.end() - leg.opening.since, full_term)
   if days + min(owed, 0) > full_term {
     rulebook.good_time_grows(rate, full_term, days + min(owed, 0) - 1)
@@ -195,15 +181,11 @@ proof fn batch_passes_over(batch: Batch, count: Int, now: Progress, morning: Row
   require every k in 0..width { morning[k] > batch.course.last_end }
   claim batch.has_reached(count + 1, now)
 
-  unfold batch.has_reached(count, now)
   prove every leg: Leg {
     if batch.has(leg) { leg.has_reached(count + 1, now) }
   } by {
-    prove leg.has_reached(count, now) and morning[leg.k] > batch.course.last_end
     lane_passes_over(leg, count, now)
   }
-
-  unfold batch.has_reached(count + 1, now)
 }
 
 // `ends` is the real thing, or else `earliest` does as well for telling who takes this posting.
@@ -222,8 +204,6 @@ proof fn lane_takes(batch: Batch, leg: Leg, count: Int, now: Progress, morning: 
   spec posting = leg.postings[count]
   claim leg.takes(posting) == (morning[leg.k] <= ends[leg.k])
 
-  leg_fits(batch, leg, count)
-  prove posting == posting_in(batch.postings[count], leg.k, leg.facts.sentencing)
   if now.ledgers.would_end(leg.k, batch.pace, now.earliest, ends) {
     lane_would_end(batch, leg, count, now, ends)
     ends_unless_posted(
@@ -303,28 +283,12 @@ proof fn lane_posts(
   claim leg.has_reached(count + 1, after)
 
   (k, posting) = (leg.k, leg.postings[count])
-  prove posting == posting_in(batch.postings[count], k, leg.facts.sentencing)
-  prove after.ledgers.is_posted(
-    k,
-    before.ledgers,
-    batch.postings[count].credit,
-    morning,
-    ends,
-    before.full_term,
-    batch.pace,
-  )
   owed_after_posting(leg, count)
   if leg.takes(posting) {
-    leg_fits(batch, leg, count)
     leg_fits(batch, leg, count + 1)
     loss_is_counted(leg, count)
-    unfold batch.pace.is_for(leg.facts.rate)
     days = posting.morning - leg.opening.since
     rulebook.good_time_grows(leg.facts.rate, days, leg.end() - leg.opening.since)
-    prove morning[k] -% before.ledgers.since[k] == days
-    prove before.ledgers.owed[k] -% batch.postings[count].credit[k]
-      == leg.owed(count) - posting.credit
-    prove after.ledgers.owed[k] == leg.owed(count + 1)
   }
 }
 
@@ -342,16 +306,12 @@ proof fn batch_posts(
   require batch.has_posted(count, before, after, morning, ends)
   claim batch.has_reached(count + 1, after)
 
-  unfold batch.has_reached(count, before)
   prove every leg: Leg {
     if batch.has(leg) { leg.has_reached(count + 1, after) }
   } by {
-    prove leg.has_reached(count, before)
     lane_takes(batch, leg, count, before, morning, ends)
     lane_posts(batch, leg, count, before, after, morning, ends)
   }
-
-  unfold batch.has_reached(count + 1, after)
 }
 
 proof fn batch_ends(batch: Batch, now: Progress, ends: Row) {
@@ -362,11 +322,9 @@ proof fn batch_ends(batch: Batch, now: Progress, ends: Row) {
   claim batch.is_served(closing)
 
   count = batch.postings.size
-  unfold batch.has_reached(count, now)
   prove every leg: Leg {
     if batch.has(leg) { closing.is_at(leg.k, leg.facts, leg.closing()) }
   } by {
-    prove leg.has_reached(count, now)
     lane_would_end(batch, leg, count, now, ends)
     ends_unless_posted(
       leg,
@@ -374,8 +332,5 @@ proof fn batch_ends(batch: Batch, now: Progress, ends: Row) {
       leg.facts.sentencing + now.earliest[leg.k],
       leg.facts.sentencing + ends[leg.k],
     )
-    owed_at_last(leg)
   }
-
-  unfold batch.is_served(closing)
 }

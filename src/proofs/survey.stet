@@ -57,8 +57,6 @@ proof fn blocks_give_the_lead<T: Stored>(
   spec (offer, other) = (first.plan.offer, second.plan.offer)
   claim results.always_leads(offer, other, shared, days)
 
-  unfold tiles.are_blocks_of(first.blocks, first.plan)
-  unfold tiles.are_blocks_of(second.blocks, second.plan)
   prove every one: List<Count> {
     every another: List<Count> {
       if results.are_paired(one, another, offer, other, shared) {

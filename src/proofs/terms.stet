@@ -9,8 +9,6 @@ proof fn one_month_on(date: Date, next: Date) {
   claim month_start(next) == month_start(date) + rulebook.days_in_month(month_of(date))
 
   time.year_length(date.year)
-  prove month_of(date) / 12 == date.year and month_of(date) % 12 == date.month - 1
-  cases date.month
 }
 
 proof fn months_on(date: Date, later: Date, months: Int) {

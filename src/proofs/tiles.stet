@@ -33,27 +33,11 @@ proof fn values_are_in_their_block<T: Stored>(
   (axes, shared) = (plan.grid.axes, plan.grid.shared)
   cell = grid.cell_for(axes, values)
   grid.cell_is_there(axes, values)
-  grid.cell_is_there(axes[..shared], values)
   grid.cell_is_there(axes[shared..], values)
   grid.cells_split(axes, shared, values)
   lanes.values_have_their_cell(plan, footing, values, cells[cell].delay())
   (count, size) = (grid.cells_of(axes[..shared]), grid.cells_of(axes[shared..]))
   rulebook.divides_into(cells.size, count, size, 0)
-  prove slab.is_span(
-    blocks.earliest[grid.cell_for(axes[..shared], values)],
-    blocks.latest[grid.cell_for(axes[..shared], values)],
-    cells,
-    grid.cell_for(axes[..shared], values) * size,
-    size,
-  )
-}
-
-proof fn narrow_tile_is_right<T: Stored>(tile: Tile<T>, narrow: Plan, plan: Plan, footing: Int) {
-  require tile.is_right(narrow, 0, plan.grid), narrow.stands_in_for(plan, footing)
-  claim tile.is_right(plan, footing, plan.grid)
-
-  unfold tile.is_right(narrow, 0, plan.grid)
-  unfold tile.is_right(plan, footing, plan.grid)
 }
 
 pub spec fn Tiles.are_right<T: Stored>(self, plan: Plan) -> Bool {
@@ -131,26 +115,15 @@ proof fn values_are_in_the_spans<T: Stored>(
   cell = grid.cell_for(plan.grid.shared_axes(), values)
   grid.cell_is_there(plan.grid.shared_axes(), values)
   unfold walked.all[footing].is_right(plan, footing, plan.grid)
-  prove walked.all[footing].holds(cell, plan.offer.delay(values))
 
   at = footing / own_rates
-  if not plan.grid.rates_are_shared {
-    rulebook.divides_into(walked.all.size, own_rates, plan.grid.footings[0].choices.size, 0)
-  }
 
-  prove at < walked.all.size / own_rates and plan.grid.block_for(values) == at * size + cell
   prove walked.span_group(at, own_rates, size, blocks.earliest, blocks.latest)
   group = walked.all[at * own_rates..at * own_rates + own_rates]
-  prove group[footing % own_rates] == walked.all[footing]
   prove are_within(
     group,
     cell,
     blocks.earliest[at * size..at * size + size][cell],
     blocks.latest[at * size..at * size + size][cell],
-  )
-  prove group[footing % own_rates].is_within(
-    cell,
-    blocks.earliest[at * size + cell],
-    blocks.latest[at * size + cell],
   )
 }

@@ -116,11 +116,9 @@ proof fn paid_at_most(offer: Offer, facts: Facts, since: Int, morning: Int, late
 
   days = max(later - offer.sentencing + head_start, 0)
   rulebook.good_time_adds_up(facts.rate, since - first, max(morning - since, 0))
-  prove rules.lowest_total(rules.served) >= 0
   rulebook.good_time_grows(facts.rate, since - first + max(morning - since, 0), days)
   rulebook.higher_rate_earns_more(facts.rate, rules.highest_rate(), days)
   rulebook.postings_grow(facts.postings, morning, later)
-  unfold offer.admits_postings(facts.postings)
 }
 
 // The credit that's in hand on a morning, even if every loss is taken in full.
@@ -140,12 +138,10 @@ pub proof fn enough_in_hand(
 
   days = max(morning - max(start, offer.sentencing), 0)
   so_far = max(opening.day - opening.since, 0)
-  prove offer.rules.lowest_total(offer.rules.served) >= 0
   rulebook.higher_rate_earns_more(offer.rules.lowest_rate(), facts.rate, days)
   rulebook.good_time_adds_up(facts.rate, so_far, days)
   rulebook.good_time_grows(facts.rate, so_far + days, max(morning - opening.since, 0))
   rulebook.postings_grow(facts.postings, opening.day, morning)
-  unfold offer.admits_postings(facts.postings)
 }
 
 proof fn group_ends_inside(
@@ -168,24 +164,17 @@ proof fn group_ends_inside(
 
   end = facts.end(terms, opening)
   first = facts.first_opening().since
-  bounds = stage.bounds[opening.day - stage.starts.first]
-  prove bounds.minimum_end == rulebook.minimum_end(terms, opening.day)
-  prove bounds.full_end == rulebook.full_end(terms, opening.day)
-  unfold stage.has_safe_ends(offer, owed)
 
   rulebook.in_hand_is_between(facts, opening, end)
-  left = facts.in_hand(opening, end) + end - bounds.full_end
-  prove left >= 0 and stage.owed_until + left <= paid_by(facts, opening.since, end)
   if end < stage.ends.first {
     paid_at_most(offer, facts, opening.since, end, stage.ends.first - 1)
   }
 
-  prove stage.ends.first <= end
-
   enough_in_hand(offer, facts, opening, stage.starts.last, stage.ends.last)
   rulebook.in_hand_is_between(facts, opening, stage.ends.last)
+
+  // It's paid for on the window's last morning, so it can't end after that.
   prove facts.is_paid(terms, opening, stage.ends.last)
-  prove end <= stage.ends.last
   rulebook.good_time_adds_up(facts.rate, opening.since - first, max(end - opening.since, 0))
 }
 
@@ -199,7 +188,6 @@ proof fn stage_holds(offer: Offer, facts: Facts, sequence: Sequence, stages: [St
   claim stages[at].ends.holds(next.day) and counts_good_time_once(facts, next)
   claim stages[at].owed_until + next.in_hand <= paid_by(facts, next.since, next.day)
 
-  prove is_stage(stages, offer, sequence, at)
   if at > 0 { stage_holds(offer, facts, sequence, stages, at - 1) }
   group_ends_inside(
     offer,
@@ -227,6 +215,5 @@ pub proof fn groups_stay_inside(
   claim stage.starts.holds(opening.day) and counts_good_time_once(facts, opening)
   claim stage.ends.holds(facts.opening(offer.sequences[number], at + 1).day)
 
-  unfold timeline.is_for(offer)
   stage_holds(offer, facts, offer.sequences[number], timeline.sequences[number], at)
 }

@@ -41,15 +41,11 @@ proof fn sinking_begins(settings: [Setting], dealt: [Setting], next: Setting) {
   require are_sorted_from(settings, dealt)
   claim are_sinking(settings + [next], settings.size, dealt + [next])
 
-  unfold are_sorted_from(settings, dealt)
   prove every k in 0..width {
     is_sinking(turns_in(settings + [next], k), settings.size, turns_in(dealt + [next], k))
   } by {
     prove turns_in(settings + [next], k) == turns_in(settings, k) + turns_in([next], k)
-    prove turns_in(dealt + [next], k) == turns_in(dealt, k) + turns_in([next], k)
   }
-
-  unfold are_sinking(settings + [next], settings.size, dealt + [next])
 }
 
 spec fn are_in_order_of(
@@ -89,12 +85,9 @@ proof fn all_sink(settings: [Setting], next: [Setting], at: Int, dealt: [Setting
 
   claim are_sinking(next, at - 1, dealt)
 
-  unfold are_sinking(settings, at, dealt)
   prove every k in 0..width { is_sinking(turns_in(next, k), at - 1, turns_in(dealt, k)) } by {
     one_sinks(turns_in(settings, k), turns_in(next, k), at, turns_in(dealt, k))
   }
-
-  unfold are_sinking(next, at - 1, dealt)
 }
 
 proof fn sinking_ends(settings: [Setting], at: Int, dealt: [Setting]) {
@@ -103,9 +96,4 @@ proof fn sinking_ends(settings: [Setting], at: Int, dealt: [Setting]) {
   claim are_sorted_from(settings, dealt)
 
   unfold are_sinking(settings, at, dealt)
-  prove every k in 0..width { are_sorted(turns_in(settings, k)) } by {
-    prove is_sinking(turns_in(settings, k), at, turns_in(dealt, k))
-  }
-
-  unfold are_sorted_from(settings, dealt)
 }

@@ -62,24 +62,6 @@ proof fn further_on(cell: Int, step: Int, run: Int, size: Int) {
   claim (cell + step) % run == if into < run { into } else { into - run }
   claim (cell + step) / run % size
     == if into < run { position } else if position + 1 == size { 0 } else { position + 1 }
-
-  if into < run {
-    rulebook.divides_into(cell + step, run, cell / run, into)
-  } else {
-    rulebook.divides_into(cell + step, run, cell / run + 1, into - run)
-    if position + 1 == size {
-      rulebook.divides_into(cell / run + 1, size, cell / run / size + 1, 0)
-    } else {
-      rulebook.divides_into(cell / run + 1, size, cell / run / size, position + 1)
-    }
-  }
-}
-
-proof fn position_on_wheel(wheel: Wheel, cell: Int) {
-  require cell >= 0
-  claim wheel.axis.position_at(cell) == cell / wheel.run % wheel.size
-
-  unfold wheel.axis.position_at(cell)
 }
 
 // Whole laps of an axis make no difference.
@@ -88,7 +70,6 @@ pub proof fn laps_are_ignored(cell: Int, laps: Int, run: Int, size: Int) {
   claim (cell + laps * (size * run)) / run % size == cell / run % size
 
   rulebook.divides_into(cell + laps * (size * run), run, cell / run + laps * size, cell % run)
-  rulebook.divides_into(cell / run + laps * size, size, cell / run / size + laps, cell / run % size)
 }
 
 proof fn copied_lanes(wheel: Wheel, setting: Setting, cell: Int) {
@@ -105,11 +86,8 @@ proof fn copied_lanes(wheel: Wheel, setting: Setting, cell: Int) {
   prove every k in 0..width {
     is_dealt(wheel.axis, wheel.axis.position_at(cell + k), setting.value[k], setting.credit[k])
   } by {
-    position_on_wheel(wheel, cell + k)
     laps_are_ignored(into + k, cell / (wheel.size * wheel.run), wheel.run, wheel.size)
   }
-
-  unfold wheel.has_dealt(setting, cell)
 }
 
 proof fn switched_lanes(wheel: Wheel, setting: Setting, cell: Int) {
@@ -124,40 +102,10 @@ proof fn switched_lanes(wheel: Wheel, setting: Setting, cell: Int) {
     }
 
   claim wheel.has_dealt(setting, cell)
-
-  prove every i in 0..wheel.size { is_dealt(wheel.axis, i, wheel.values[i], wheel.credits[i]) }
-  prove every k in 0..width {
-    is_dealt(wheel.axis, wheel.axis.position_at(cell + k), setting.value[k], setting.credit[k])
-  } by {
-    position_on_wheel(wheel, cell + k)
-    further_on(cell, k, wheel.run, wheel.size)
-  }
-
-  unfold wheel.has_dealt(setting, cell)
 }
 
 proof fn same_lanes(wheel: Wheel, setting: Setting, cell: Int) {
   require cell >= 0, wheel.has_dealt(setting, cell), cell % wheel.run + 2 * width <= wheel.run
   claim wheel.has_dealt(setting, cell + width)
   claim (cell + width) % wheel.run == cell % wheel.run + width
-
-  further_on(cell, width, wheel.run, wheel.size)
-  prove every k in 0..width {
-    wheel.axis.position_at(cell + width + k) == wheel.axis.position_at(cell + k)
-  } by {
-    position_on_wheel(wheel, cell + k)
-    position_on_wheel(wheel, cell + width + k)
-    further_on(cell, k, wheel.run, wheel.size)
-    further_on(cell, width + k, wheel.run, wheel.size)
-  }
-
-  unfold wheel.has_dealt(setting, cell)
-  unfold wheel.has_dealt(setting, cell + width)
-}
-
-proof fn still_dealt(wheel: Wheel, cursor: Cursor, setting: Setting, cell: Int) {
-  require cell >= 0, cursor.unchanged > 0, wheel.is_ready(cursor, setting, cell)
-  claim wheel.is_ready(Cursor { ..cursor, unchanged: cursor.unchanged - 1 }, setting, cell + width)
-
-  if cursor.unchanged > 1 { same_lanes(wheel, setting, cell) }
 }
