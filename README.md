@@ -65,36 +65,69 @@ two offers. On four cores with AVX-512 it takes about 15 ms and 12 MB, because n
 - Each SIMD lane then steps through one combination, from one posting or end of a term to the next,
   and reads the days between from that shared walk. A core has 64 lanes.
 
-A case of that size in which little can be merged takes 0.2 seconds and 170 MB, and 250 million
-combinations can take a second and 600 MB. Each rate costs some time of its own, so 10,000 rates take
-0.1 seconds. Credit in the millions of years, or losses of over 10,000 years, are walked by the plain
-version, which is thousands of times slower.
+Other cases gain far less from that, and the limit on combinations is no limit on time or memory.
+These were measured on four cores, where times vary by a factor of two. They're examples, and not
+upper bounds. slow/heaviest.sh runs the three that are starred.
+
+| Case | Combinations | Time | Memory |
+|-|-:|-:|-:|
+| The largest in test/largest.sh | 250 million | 0.5 s | 0.6 GB |
+| Little can be merged, and all the ranges are above the first offer* | 242 million | 1 to 2 s | 2.4 GB |
+| The same, with a release that's over 179 years away* | 246 million | 1 to 2 s | 5 GB |
+| `served` and `disputed` are both 0 to 9,999 days* | 100 million | 13 to 18 s | 2 GB |
+| Both are 0 to 15,800 days | 250 million | 35 s | 4.3 GB |
+| 10,000 rates of good time, and two offers | 20,000 | 0.1 s | under 20 MB |
+| 3.65 million rates | 3.65 million | 10 s | 2.9 GB |
+
+The slowest have wide ranges that are added together, such as two lines of time served, or a
+program's wait and its length. Taking those in steps, as in `0 to 9999 by 30 days`, avoids that.
+Credit in the millions of years, or losses of over 10,000 years, are walked by the plain version,
+which is thousands of times slower.
 
 ## What's proved, and what's tested
 
-**Proved** of the plain day-by-day walk (src/walk.stet):
+[src/rulebook.stet](src/rulebook.stet) states the rules for counting days, one day at a time, and
+`Offer.facts` in src/offers.stet says what it's told for each choice of values. The proofs show that
+the program follows those. Whether they're the rules that you meant is for you to read. The proofs
+start from the case as it was read, and stop at the results that the report is worded from. They
+cover any run that prints a report, and don't show that a run ends, or has enough memory.
+
+**Proved** of the results that are printed (`run` in src/survey.stet):
+- No choice of the entered values gives a date before an offer's earliest or after its latest.
+- An offer is called shorter only if it ends sooner in every pairing, and "never longer" only if it
+  never ends later. No pairing has a wider gap than the two that are found. This rests on the check
+  that the offers' shared values line up, below.
+- On the way to those: every group of terms ends inside its window, merged combinations have the same
+  date, and each lane gives the day-by-day date for its combination, with no overflow.
+
+**Proved** of the plain day-by-day walk (src/walk.stet). It's proved to give the rulebook's dates too,
+so these hold for the printed dates:
 - Each consecutive term begins just where the one before it ended, so no day in custody goes toward
   two of them. Together they use no more credit than the entered rate and programs give.
 - Every minimum is served in days of custody, and the rest of every term in custody or credit.
 - Whatever credit is lost, nobody is held past the full term, or past a minimum that outlasts it.
+- The client gets all the credit that is due: a term ends on the first day that its minimum is served
+  and its credit covers the rest, and no more is lost than was entered.
+- Months and years are counted by the real length of each month, leap days included.
 
-**Proved** of the plain version's results (src/findings.stet, src/compare.stet), given each
-combination's date:
-- The earliest and latest dates are among those found, and none lies outside them.
-- The verdict is "shorter" exactly when one offer ends sooner in every pairing.
+**Proved** of the plain version's results (src/findings.stet, src/compare.stet), which only the tests
+use. Given each combination's date, the earliest and latest are among those found, none lies outside
+them, and the verdict is "shorter" exactly when one offer ends sooner in every pairing.
 
-**Proved** of the verdict that's printed (`leads` in src/compare.stet), given each offer's earliest and
-latest date under each choice of the shared assumptions: it's "shorter" exactly when one offer's latest
-is before the other's earliest under every such choice. Finding those dates is only tested.
+**Checked on every run,** which stops with no report if a check fails:
+- The earliest and latest dates, and those behind each widest gap, are walked again by the plain
+  version, and each gap's two combinations have the same shared values. So those dates and gaps are
+  real, and an offer that's always shorter is called so.
+- The offers' shared values line up, so that like is compared with like.
+- What's merged for all of an offer's rates is also merged for each one alone.
+- The case that was read has the shape that the proofs need.
 
 **Only tested:**
-- That the fast version (src/survey.stet), which the report comes from, gives the plain version's
-  dates, ranges, rankings and comparisons, so that the rules above hold for it too. That includes
-  which combinations it merges. Both are also compared with a separate model that has its own calendar.
-- Turning months and years into days, which days earn good time, how much credit is lost, and that
-  the client gets all the credit that is due.
-- Reading the case file, listing the combinations, pairing those that share assumptions, ranking the
-  assumptions, and the wording of the report.
-
-**Checked on every run:** the earliest and latest dates are walked again by the plain version, and the
-program stops if they differ.
+- Reading the case file, apart from a proof that a range has just the values that were entered. That
+  includes leaving out a yes-or-no question that can't change any date.
+- How far each assumption moves the date, their ranking, and which combination is shown when several
+  give the same date. These are compared with the plain version's on drawn cases.
+- The wording of the report, the count of combinations, and the rows of the worked calendars.
+- That a valid case gets a report, and isn't refused or stopped by a check.
+- That the rulebook means what this page says. Dates are compared with those of a separate model that
+  has its own calendar.
