@@ -174,7 +174,11 @@ fn Plan.fits(self, rate: GoodTime) -> Bool {
   claim if result { @has_room_for(rate) }
 
   rules = @offer.rules
-  days = Size(@longest_delay) + 1 + rules.most_days_served()
+  longest_walk = Size(@longest_delay) + 1 + rules.most_days_served()
+
+  // The Pace walks the full terms, even if credit ends them much sooner.
+  days = max(longest_walk, @most_days)
+  proof rulebook.good_time_grows(rate, longest_walk, days)
   programs = rules.programs.sum(program => rules.most(program.credit))
   days <= max_days and rate.after(days) + programs <= max_earned and rules.most_lost() <= max_count
 }

@@ -93,6 +93,12 @@ test "dates match on both sides of each limit of a lane" {
   }
 }
 
+test "a long term doesn't fit in lanes at a huge rate, however soon it ends" {
+  offer = offer_of("term a: 2000 days|good time: 3000000 days per 1")
+  expect not fits_in_lanes(offer)
+  expect releases(offer) == [0]
+}
+
 test "a program or a loss long after release is ignored" {
   offer = offer_of(
     "term a: 30 days|program p: wait 28 to 40 or 3000000 days, takes 1 day, earns 9 days"

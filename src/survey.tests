@@ -101,3 +101,14 @@ test "a loss of nothing, and rates on both sides of what a lane can hold" {
   expect run(case) == expected
   expect run(case, narrow_from: 0) == expected
 }
+
+test "programs and losses count when a loss is too large for a lane" {
+  case = case_of(
+    "disputed: 4 days|program p: wait 2 or 9 days, takes 3 days, earns 0 or 8 days|offer: A"
+      + "|term a: 20 days|then b: 9 days|loss l: 3 or 3652425 days, on day 6 or 13"
+      + "|loss m: 1 day, on day 15|offer: B|term b: 25 days"
+  )
+  expected = results.plain(case)
+  expect run(case) == expected
+  expect run(case, narrow_from: 0) == expected
+}
