@@ -376,10 +376,7 @@ inline fn Ledgers.serve(edit self, course: Course, postings: [Setting], pace: Pa
       }
     }
 
-    if not any_lane(k => morning[k] <= course.last_end) {
-      proof batch_passes_over(batch, done, before, morning)
-      continue
-    }
+    if not any_lane(k => morning[k] <= course.last_end) { continue }
 
     if not knows_ends
         and any_lane(k => (morning[k] > earliest[k]) & (morning[k] <= course.last_end)) {
@@ -457,7 +454,6 @@ inline fn release_days(
       }
 
       spec carries = answer.value != 0
-      proof sequence_begins(deal, number, carries)
       proof if courses.size > 0 { group_closes(deal, number, 0, carries, opening, after_first) }
       var ledgers = copy after_first
       for done, course in courses[min(1, courses.size)..] {
@@ -553,8 +549,6 @@ fn add_postings(edit scenario: Scenario, axes: [Axis], cell: Size) {
   )
 
   for done, axis in axes {
-    invariant scenario
-      == Scenario { ..old scenario, programs: scenario.programs, losses: scenario.losses }
     invariant is_permutation(
       scenario.facts().postings,
       (old scenario).facts().postings + grid.postings_at(axes[..done], cell, scenario.sentencing),

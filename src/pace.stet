@@ -43,9 +43,6 @@ pub fn Pace.new(rate: GoodTime, days: Size, most_owed: Size) -> Pace {
   var latest: i32 = 0
   spec marks = days_to_pay
   for owed, edit paid_on in days_to_pay {
-    invariant days_to_pay.size == marks.size
-      and every i in owed..marks.size { days_to_pay[i] == marks[i] }
-
     proof next_amount(marks, rate, days, latest, owed)
     latest = max(latest, paid_on)
     paid_on = latest

@@ -110,7 +110,6 @@ pub fn Projection.new(fine: [Axis], coarse: [Axis]) -> Projection {
     at => offsets_of(fine[at], coarse[at], grid.cell_count(coarse[at + 1..])),
   )
   spec all = offsets
-  prove are_all_offsets(all, fine, coarse)
   outer = outer_count(fine)
   var columns: List<i32> = [0]
   for done, inner in offsets.split_off(outer) {

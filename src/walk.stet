@@ -70,12 +70,7 @@ fn serve_group(group: Group, opening: Ledger, scenario: Scenario) -> Stretch {
   bounds = group.bounds(opening.today)
   var ledger = opening
   while ledger.days_to_go(bounds) > 0 {
-    invariant ledger.today <= bounds.full_end and ledger.in_hand >= 0
-    invariant opening.today <= ledger.today and ledger.earning_since == opening.earning_since
     invariant ledger.in_hand >= opening.due_by(scenario, ledger.today)
-    invariant every day in opening.today..ledger.today {
-      day < bounds.minimum_end or day + opening.due_by(scenario, day) < bounds.full_end
-    }
 
     invariant ledger.in_hand == scenario.facts().in_hand(opening.as_opening(), ledger.today)
     invariant scenario.facts().first_paid(group.terms, opening.as_opening(), ledger.today)
@@ -137,7 +132,6 @@ pub fn Sequence.serve(self, scenario: Scenario) -> List<Stretch> {
     invariant stretches.size == at and ledger.as_opening() == scenario.facts().opening(self, at)
     invariant ledger.today
       == if stretches.last() is some(last) { last.end() } else { scenario.first_day() }
-    invariant first <= ledger.earning_since <= max(ledger.today, first)
     invariant stretches.sum(stretch => stretch.credit_used()) + ledger.in_hand
       <= scenario.good_time.between(first, ledger.earning_since)
         + scenario.credit_before(ledger.today, ledger.earning_since)

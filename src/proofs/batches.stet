@@ -141,11 +141,6 @@ spec fn Deal.has_closed(self, number: Int, count: Int, carries: Bool, ledgers: L
   }
 }
 
-proof fn sequence_begins(deal: Deal, number: Int, carries: Bool) {
-  claim deal.has_closed(number, 0, carries, deal.opening)
-  claim if deal.has_group(number, 0) { deal.has_opened(number, 0, carries, deal.opening) }
-}
-
 proof fn group_closes(
   deal: Deal,
   number: Int,

@@ -162,7 +162,6 @@ proof fn groups_end_alike(
 
   // The sooner end is a checkpoint, so both have the same in hand, and the other has ended too.
   prove is_checkpoint(windows, sooner)
-  prove one.is_paid(terms, opening, sooner) and other.is_paid(terms, opening, sooner)
 }
 
 proof fn sequences_go_alike(

@@ -147,10 +147,6 @@ proof fn rules_add_up(rules: Rules, order: [PostingRule], days: Int) {
 
   permutation_sum(order, rules.postings(), rule => rule.highest_loss(rules))
   programs = rules.programs.map(program => program.posting_rule())
-  prove every program in rules.programs {
-    rules.lowest_total(program.posting_rule().days)
-      == rules.lowest(program.wait) + rules.lowest(program.length)
-  }
 
   prove programs.sum(rule => rule.highest_gain(rules, days)) == rules.highest_gain(days)
 

@@ -167,27 +167,6 @@ spec fn are_mornings(morning: Row, posting: Setting, today: Row) -> Bool {
   }
 }
 
-proof fn lane_passes_over(leg: Leg, count: Int, now: Progress) {
-  require leg.is_sound(), 0 <= count < leg.postings.size, leg.has_reached(count, now)
-  require not leg.takes(leg.postings[count])
-  claim leg.has_reached(count + 1, now)
-
-  owed_after_posting(leg, count)
-}
-
-proof fn batch_passes_over(batch: Batch, count: Int, now: Progress, morning: Row) {
-  require 0 <= count < batch.postings.size, batch.has_reached(count, now)
-  require are_mornings(morning, batch.postings[count], now.ledgers.today)
-  require every k in 0..width { morning[k] > batch.course.last_end }
-  claim batch.has_reached(count + 1, now)
-
-  prove every leg: Leg {
-    if batch.has(leg) { leg.has_reached(count + 1, now) }
-  } by {
-    lane_passes_over(leg, count, now)
-  }
-}
-
 // `ends` is the real thing, or else `earliest` does as well for telling who takes this posting.
 spec fn Batch.tells_apart(self, k: Int, now: Progress, morning: Row, ends: Row) -> Bool {
   require 0 <= k < width
