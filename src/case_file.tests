@@ -109,6 +109,22 @@ test "a mistake is refused, with its line" {
   panic("the mistake was accepted")
 }
 
+test "a stray colon doesn't turn what was entered into a name" {
+  line = each(
+    "term Burglary: 3 years, minimum: 18 months",
+    "term Burglary 3 years, minimum: 18 months",
+    "term Burglary, minimum 18 months: 3 years",
+    "term Murder: life, minimum: 25 years",
+    "term Burglary: 3 years, then Escape: 1 year",
+    "term Count 1:3 years, then Count 2:1 year",
+    "served jail: 30 days # was: 40 days",
+    "served jail: 2026-10-12 to 2027-02-28, disputed hospital: 21 days",
+    "offer: B, good time: 10 days per 30",
+  )
+  lines = "offer: A|term a: 1 day|{line}|term b: 1 day"
+  expect with_lines(lines) fails Problem { line: some(4), .. }
+}
+
 test "a file that's incomplete is refused" {
   expect parse("") fails Problem { line: none, .. }
   expect parse("offer: A") fails Problem { line: some(1), .. }
