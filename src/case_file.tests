@@ -1,3 +1,4 @@
+import sim
 import ./drawn
 
 const whole = """
@@ -123,6 +124,60 @@ test "a stray colon doesn't turn what was entered into a name" {
   )
   lines = "offer: A|term a: 1 day|{line}|term b: 1 day"
   expect with_lines(lines) fails Problem { line: some(4), .. }
+}
+
+// All that a case says, apart from what things are called.
+fn without_names(take case: Case) -> Case {
+  for edit offer in case.offers {
+    offer.name = ""
+    for edit assumption in offer.rules.assumptions { assumption.label = "" }
+    for edit program in offer.rules.programs { program.name = "" }
+    for edit loss in offer.rules.losses { loss.name = "" }
+    for edit sequence in offer.sequences {
+      for edit group in sequence.groups {
+        for edit term in group.terms { term.name = "" }
+      }
+    }
+  }
+
+  case
+}
+
+// A drawn case, with the names and the spacing that a lawyer might use.
+fn any_typed_case() -> Text {
+  name = sim.one_of(["Theft", "Count 1", "in 1:24-cr-7", "1:CR-24-7, count 2", "14:62 or 2C:18-2"])
+  var text = drawn.any_case().replace("served:", "served s:").replace("offer: ", "offer: {name} ")
+  for letter in ["s", "p", "l", "t"] { text = text.replace(" {letter}:", " {name}:") }
+  text.replace(": ", sim.one_of([": ", ":", " : "]))
+}
+
+// Runs two lines together, or adds a colon after a word, or moves a term's colon to its minimum.
+fn with_a_slip(text: Str) -> Text {
+  var lines = text.lines().map(line => "{line}")
+  at = Sim.below(lines.size)
+  if at > 0 and Sim.below(2) == 0 {
+    second = lines.remove(at)
+    lines[at - 1] += sim.one_of([" ", ", ", "; ", " # "]) + second
+  } else if lines[at].contains("minimum") and Sim.below(2) == 0 {
+    lines[at] = lines[at].replace(":", " ").replace("minimum", "minimum:")
+  } else {
+    var words = lines[at].words().map(word => "{word}")
+    words[Sim.below(words.size)] += ":"
+    lines[at] = words.join(" ")
+  }
+
+  lines.join("\n")
+}
+
+test "a case with a slip in it is read in full, or else refused" (_seed: u32) {
+  text = any_typed_case()
+  meant = without_names(parse(text))
+  for _ in 0..20 {
+    typed = with_a_slip(text)
+    trace(typed)
+    case = parse(typed) catch _ { continue }
+    expect without_names(case) == meant
+  }
 }
 
 test "a file that's incomplete is refused" {
