@@ -33,6 +33,7 @@ SPEC.md leaves these open. Each says what the program does today.
 - A minimum that's a percentage is rounded up to a whole day. Good time is rounded down.
 - A minimum that's longer than its term, measured from sentencing, is refused. If it only comes out
   longer from the term's real start, as with a year against 365 days, the minimum wins.
+- A term with "minimum" in its name is refused unless it's given one, which may be `minimum 0%`.
 - Within a day, good time and program credit are posted first, and then losses are taken.
 - Credit is earned while a minimum is being served. Terms that run together each get all of it.
 - Credit that a finished term used can't be lost afterward.

@@ -31,7 +31,8 @@ or a file that can't be read, and 3 if the report couldn't be written.
 
 Start from [examples/burglary.txt](examples/burglary.txt). The `sentencing:` line comes first. Lines
 above the first `offer:` apply to every offer, and lines under one apply to it alone. A line that
-begins with `#` is a comment.
+begins with `#` is a comment. Any other line has one colon, apart from those inside a docket or
+statute number, as in `term Violation in 1:24-cr-7: 90 days`.
 
 | Line | What it means |
 |-|-|

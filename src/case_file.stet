@@ -148,6 +148,9 @@ fn Draft.add_loss(edit self, name: Str, body: Str) {
 
 fn read_term(name: Str, body: Str) -> Term {
   match clauses(body) {
+    [_] if name.lower_ascii().contains("minimum") => fail mistake(
+      "a minimum goes after the length, as in \"term Theft: 3 years, minimum 18 months\""
+    )
     [length] => Term { name, length: phrases.length(length) }
     [length, minimum] => Term {
       name,
@@ -205,6 +208,12 @@ fn Reader.answer(edit self, question: AssumptionId, body: Str) {
   @common.offer.rules.assumptions[question].values = phrases.yes_or_no(body)
 }
 
+fn read_name(text: Str) -> Text {
+  name = text.words().list().join(" ")
+  phrases.check_name(name.lower_ascii())
+  name
+}
+
 fn Reader.add_line(edit self, line: Str) {
   if line.chars.any(char => char != '\t' and char.is_unsafe_to_print()) {
     fail mistake("the line has a control character in it")
@@ -212,12 +221,12 @@ fn Reader.add_line(edit self, line: Str) {
 
   // A name may hold a colon, as a docket number does.
   if line.cut(':') is (label, some(name)) and label.trim().equals_no_case_ascii("offer") {
-    return @add_offer(name.words().list().join(" "))
+    return @add_offer(read_name(name))
   }
 
   (head, some(rest)) = line.cut_last(':') else fail expected("a line with a colon", line)
-  words = head.words().list()
-  heading = words.join(" ").lower_ascii()
+  named = read_name(head)
+  heading = named.lower_ascii()
   body = rest.words().list().join(" ").lower_ascii()
   if heading == "time served earns good time" { return @answer(offers.served_time_earns, body) }
   if heading == "leftover credit carries over" { return @answer(offers.credit_carries_over, body) }
@@ -226,7 +235,7 @@ fn Reader.add_line(edit self, line: Str) {
   if heading == "good time" { return draft.add_good_time(body) }
 
   keyword = heading.cut(' ').0
-  name = words[min(1, words.size)..].join(" ")
+  name = named.cut(' ').1 else ""
   match keyword {
     "served" => draft.add_served(name, body, is_disputed: false)
     "disputed" => draft.add_served(name, body, is_disputed: true)

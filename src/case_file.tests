@@ -118,6 +118,7 @@ test "a stray colon doesn't turn what was entered into a name" {
     "term Murder: life, minimum: 25 years",
     "term Burglary: 3 years, then Escape: 1 year",
     "term Count 1:3 years, then Count 2:1 year",
+    "served Count 1:0 or: 1 days",
     "served jail: 30 days # was: 40 days",
     "served jail: 2026-10-12 to 2027-02-28, disputed hospital: 21 days",
     "offer: B, good time: 10 days per 30",
@@ -126,21 +127,9 @@ test "a stray colon doesn't turn what was entered into a name" {
   expect with_lines(lines) fails Problem { line: some(4), .. }
 }
 
-// All that a case says, apart from what things are called.
-fn without_names(take case: Case) -> Case {
-  for edit offer in case.offers {
-    offer.name = ""
-    for edit assumption in offer.rules.assumptions { assumption.label = "" }
-    for edit program in offer.rules.programs { program.name = "" }
-    for edit loss in offer.rules.losses { loss.name = "" }
-    for edit sequence in offer.sequences {
-      for edit group in sequence.groups {
-        for edit term in group.terms { term.name = "" }
-      }
-    }
-  }
-
-  case
+test "a term that has a minimum may be named for it" {
+  case = with_lines("offer: A|term Mandatory Minimum: 5 years, minimum 100%")
+  expect case.offers[0].sequences[0].groups[0].terms[0].minimum == :share(100)
 }
 
 // A drawn case, with the names and the spacing that a lawyer might use.
@@ -169,14 +158,14 @@ fn with_a_slip(text: Str) -> Text {
   lines.join("\n")
 }
 
-test "a case with a slip in it is read in full, or else refused" (_seed: u32) {
+test "a case is accepted with any such names, and refused with any such slip" (_seed: u32) {
   text = any_typed_case()
-  meant = without_names(parse(text))
+  trace(text)
+  expect parse(text).offers.size == text.count("offer")
   for _ in 0..20 {
     typed = with_a_slip(text)
     trace(typed)
-    case = parse(typed) catch _ { continue }
-    expect without_names(case) == meant
+    expect parse(typed) fails Problem { line: some(_), .. }
   }
 }
 

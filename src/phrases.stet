@@ -109,6 +109,31 @@ pub fn minimum(text: Str) -> Minimum {
   :share(Percent.of(count(digits.trim())) else fail expected("at most 100%", text))
 }
 
+const word_breaks = ascii_set(" ,;")
+
+fn joins_numbers(word: Str) -> Bool { word is "to" | "or" | "by" }
+
+// Whether it begins with a date or with days, months or years, or is numbers that break off.
+fn begins_with_amount(text: Str) -> Bool {
+  words = text.split_in(word_breaks)
+  past_numbers =
+    words.first_where(word => word.parse_digits(10) is none and not joins_numbers(word))
+  word = past_numbers else return joins_numbers(words[words.size - 1])
+  Date.parse(word) is not none or word.trim_suffix("s") is "day" | "month" | "year"
+}
+
+// A name may hold a colon inside a number, as in "1:24-cr-7". Any other is a slip, and would turn
+// what was meant to count into part of the name.
+pub fn check_name(name: Str) {
+  for piece in name.split(':').list()[1..] {
+    if not piece.cut(' ').0.bytes.any(byte => byte.is_digit()) or begins_with_amount(piece) {
+      fail Mistake {
+        message: "a line takes one colon, apart from any inside a number like 1:24-cr-7",
+      }
+    }
+  }
+}
+
 pub fn yes_or_no(text: Str) -> Values {
   match text {
     "no" => [0]
