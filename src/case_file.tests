@@ -169,6 +169,11 @@ test "a case is accepted with any such names, and refused with any such slip" (_
   }
 }
 
+test "a comment doesn't hide what an editor shows as the next line" {
+  lines = "offer: A|term a: 1 year|# The second count{each("\r", "\u{2028}")}then b: 1 year"
+  expect with_lines(lines) fails Problem { line: some(4), .. }
+}
+
 test "a file that's incomplete is refused" {
   expect parse("") fails Problem { line: none, .. }
   expect parse("offer: A") fails Problem { line: some(1), .. }
