@@ -174,6 +174,22 @@ test "a comment doesn't hide what an editor shows as the next line" {
   expect with_lines(lines) fails Problem { line: some(4), .. }
 }
 
+test "however one line ends, the next is read, or else the case is refused" (_seed: u32) {
+  text = drawn.any_case()
+  ending = sim.one_of(["\n", "\r\n", "\r", "\u{b}", "\u{c}", "\u{85}", "\u{2028}", "\u{2029}"])
+  var lines = text.lines().map(line => "{line}")
+  lines.insert(Sim.below(lines.size + 1), "# A note.")
+  at = Sim.below(lines.size)
+  typed = lines[..at].join("\n") + ending + lines[at..].join("\n")
+  trace(typed)
+  case = parse(typed) catch _ {
+    expect not ending.ends_with("\n")
+    return
+  }
+
+  expect case == parse(text)
+}
+
 test "a file that's incomplete is refused" {
   expect parse("") fails Problem { line: none, .. }
   expect parse("offer: A") fails Problem { line: some(1), .. }
