@@ -215,10 +215,6 @@ fn read_name(text: Str) -> Text {
 }
 
 fn Reader.add_line(edit self, line: Str) {
-  if line.chars.any(char => char != '\t' and char.is_unsafe_to_print()) {
-    fail mistake("the line has a control character in it")
-  }
-
   // A name may hold a colon, as a docket number does.
   if line.cut(':') is (label, some(name)) and label.trim().equals_no_case_ascii("offer") {
     return @add_offer(read_name(name))
@@ -328,6 +324,12 @@ pub fn parse(text: Str) -> Case {
   var reader: Reader? = none
   for index, untrimmed in text.lines() {
     line = untrimmed.trim()
+
+    // This covers comments too, since an editor may show such a character as the end of a line.
+    if line.chars.any(char => char != '\t' and char.is_unsafe_to_print()) {
+      fail Problem { line: index + 1, message: "the line has a control character in it" }
+    }
+
     if line.is_empty() or line.starts_with("#") { continue }
 
     {
