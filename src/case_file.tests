@@ -38,6 +38,11 @@ test "a file with every kind of line" {
   expect b.rules.assumptions[..8] == a.rules.assumptions[..8]
 }
 
+test "a no-break space is a space like any other" {
+  space = each("\u{a0}", "\u{202f}")
+  expect parse("{space}\n{whole.replace(" ", space)}") == parse(whole)
+}
+
 fn with_lines(lines: Str) -> Case { parse("sentencing: 2027-03-01\n{lines.replace("|", "\n")}") }
 
 test "a rule that's left out is tested both ways, if an offer raises it" {
