@@ -1,4 +1,5 @@
 // Reads a case file. README.md describes its lines.
+import unicode
 import ./credit { Positive }
 import ./offers { AssumptionId, GoodTimeRule, LossRule, Offer, ProgramRule, Rules, Values }
 import ./phrases { Mistake, Period, expected }
@@ -208,22 +209,18 @@ fn Reader.answer(edit self, question: AssumptionId, body: Str) {
   @common.offer.rules.assumptions[question].values = phrases.yes_or_no(body)
 }
 
-fn read_name(text: Str) -> Text {
-  name = text.words().list().join(" ")
-  phrases.check_name(name.lower_ascii())
-  name
-}
-
+// The line has one plain space between words.
 fn Reader.add_line(edit self, line: Str) {
   // A name may hold a colon, as a docket number does.
   if line.cut(':') is (label, some(name)) and label.trim().equals_no_case_ascii("offer") {
-    return @add_offer(read_name(name))
+    phrases.check_name(name.trim().lower_ascii())
+    return @add_offer(name.trim())
   }
 
   (head, some(rest)) = line.cut_last(':') else fail expected("a line with a colon", line)
-  named = read_name(head)
-  heading = named.lower_ascii()
-  body = rest.words().list().join(" ").lower_ascii()
+  heading = head.trim().lower_ascii()
+  body = rest.trim().lower_ascii()
+  phrases.check_name(heading)
   if heading == "time served earns good time" { return @answer(offers.served_time_earns, body) }
   if heading == "leftover credit carries over" { return @answer(offers.credit_carries_over, body) }
 
@@ -231,7 +228,7 @@ fn Reader.add_line(edit self, line: Str) {
   if heading == "good time" { return draft.add_good_time(body) }
 
   keyword = heading.cut(' ').0
-  name = named.cut(' ').1 else ""
+  name = head.trim().cut(' ').1 else ""
   match keyword {
     "served" => draft.add_served(name, body, is_disputed: false)
     "disputed" => draft.add_served(name, body, is_disputed: true)
@@ -322,14 +319,13 @@ fn Reader.finish(self) -> Case {
 
 pub fn parse(text: Str) -> Case {
   var reader: Reader? = none
-  for index, untrimmed in text.lines() {
-    line = untrimmed.trim()
-
+  for index, typed in text.lines() {
     // This covers comments too, since an editor may show such a character as the end of a line.
-    if line.chars.any(char => char != '\t' and char.is_unsafe_to_print()) {
+    if typed.trim().chars.any(char => char != '\t' and char.is_unsafe_to_print()) {
       fail Problem { line: index + 1, message: "the line has a control character in it" }
     }
 
+    line = unicode.words(typed).join(" ")
     if line.is_empty() or line.starts_with("#") { continue }
 
     {
