@@ -16,6 +16,11 @@ SPEC.md leaves these open. Each says what the program does today.
    sharing. The days between postings are walked one at a time, but only once for each rate, and each
    lane steps through its combination from posting to posting by that walk. The dates are the same.
    With lanes that crossed off every day, examples/dozen-questions.txt took about a second.
+6. **Are terms that run together one sentence, or several?** Those joined by `with` are one, and end
+   together, so a loss can take credit that had already covered one of them. Separate `term` lines are
+   several, and each ends once it's covered. Take 3 years beside 25 months that are all minimum, at 15
+   days per 30, with 90 days lost on day 750: `with` gives a date 29 days later than `term` does. The
+   alternative is to end each `with` term by itself, and then to say whose leftover credit carries over.
 
 ## Rules that must always hold
 1. Every date is the one I'd get by crossing days off a calendar one at a time, leap days included.
@@ -36,7 +41,7 @@ SPEC.md leaves these open. Each says what the program does today.
 - A term with "minimum" in its name is refused unless it's given one, which may be `minimum 0%`.
 - Within a day, good time and program credit are posted first, and then losses are taken.
 - Credit is earned while a minimum is being served. Terms that run together each get all of it.
-- Credit that a finished term used can't be lost afterward.
+- Credit that a finished term used can't be lost afterward. Terms joined by `with` finish together.
 - Credit that carries over can cover a whole term, which then takes no days.
 - Without carry-over, the count toward the next good time also starts again with each term.
 - Programs don't wait for each other, so two can run at once.

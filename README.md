@@ -46,7 +46,7 @@ statute number, as in `term Violation in 1:24-cr-7: 90 days`.
 | `leftover credit carries over: no` | Whether credit that one term didn't use goes to the next consecutive one. The answers are the same. |
 | `offer: Prison` | Begins an offer. There can be any number. |
 | `term Burglary: 2 years 6 months` | A term that runs from the first day. Add `, minimum 18 months` or `, minimum 85%` for time that credit can't cut. |
-| `with Trespass: 90 days` | A term that runs together with the one above it. |
+| `with Trespass: 90 days` | A term that runs together with the one above it, as one sentence. Credit can be lost until both have ended. With two `term` lines, each ends by itself, which can be sooner. |
 | `then Escape: 1 year` | A term that begins when the one above it, and any that run `with` that, have ended. |
 
 Days served, disputed, earned, lost or spent on a program, and the day of a loss, can each be `30`,
@@ -102,7 +102,8 @@ cover any run that prints a report, and don't show that a run ends, or has enoug
   date, and each lane gives the day-by-day date for its combination, with no overflow.
 
 **Proved** of the plain day-by-day walk (src/walk.stet). It's proved to give the rulebook's dates too,
-so these hold for the printed dates:
+so these hold for the printed dates. Terms joined by `with` count here as one, which has the longest
+of their lengths and the longest of their minimums.
 - Each consecutive term begins just where the one before it ended, so no day in custody goes toward
   two of them. Together they use no more credit than the entered rate and programs give.
 - Every minimum is served in days of custody, and the rest of every term in custody or credit.

@@ -46,6 +46,17 @@ test "three offers are compared in pairs" {
   }
 }
 
+// Burglary is paid for after 731 days, and Firearm after 762. The loss falls between those.
+test "terms joined by \"with\" share one account, and separate ones each keep their own" {
+  report = report_on(
+    "good time: 15 days per 30|loss fight: 90 days, on day 750"
+      + "|offer: Joined|term Burglary: 3 years|with Firearm: 25 months, minimum 100%"
+      + "|offer: Separate|term Burglary: 3 years|term Firearm: 25 months, minimum 100%"
+  )
+  expect report.contains(`ONLY RELEASE for "Joined": Sun Apr 29, 2029`)
+  expect report.contains(`ONLY RELEASE for "Separate": Sat Mar 31, 2029`)
+}
+
 test "assumptions are ranked by how far each can move the date" {
   report = report_on(
     "disputed: 1 to 4 days|offer: A|term a: 100 days|loss l: 0 days, on day 3 or 4"
