@@ -140,7 +140,7 @@ test "a term that has a minimum may be named for it" {
 // A drawn case, with the names and the spacing that a lawyer might use.
 fn any_typed_case() -> Text {
   name = sim.one_of(["Theft", "Count 1", "in 1:24-cr-7", "1:CR-24-7, count 2", "14:62 or 2C:18-2"])
-  var text = drawn.any_case().replace("served:", "served s:").replace("offer: ", "offer: {name} ")
+  var text = drawn.any_case().replace("offer: ", "offer: {name} ")
   for letter in ["s", "p", "l", "t"] { text = text.replace(" {letter}:", " {name}:") }
   text.replace(": ", sim.one_of([": ", ":", " : "]))
 }
@@ -202,10 +202,14 @@ test "a file that's incomplete is refused" {
   expect with_lines("offer: A|offer: B|term a: 1 day") fails Problem { line: none, .. }
 }
 
+fn wide_ranges(count: Size) -> Text {
+  List.filled_by(count, number => "disputed {number}: 1 to 500 days").join("|")
+}
+
 test "the limit on combinations covers all the offers together" {
-  shared = "disputed: 1 to 500 days|disputed: 1 to 500 days|disputed: 1 to 500 days"
-  two = "{shared}|offer: A|term a: 1 day|offer: B|term a: 1 day"
+  two_offers = "offer: A|term a: 1 day|offer: B|term a: 1 day"
+  two = "{wide_ranges(3)}|{two_offers}"
   expect with_lines(two).offers.sum(offer => offer.rules.combinations()) == max_walks
   expect with_lines("{two}|offer: C|term a: 1 day") fails Problem { line: none, .. }
-  expect with_lines("{shared}|{shared}|{shared}|{two}") fails Problem { line: none, .. }
+  expect with_lines("{wide_ranges(12)}|{two_offers}") fails Problem { line: none, .. }
 }

@@ -2,8 +2,8 @@
 import sim
 
 // Numbers of days are drawn up to about `scale`, so that terms, programs and losses meet. The
-// combinations may still multiply by `room`.
-type Budget { scale: Int, room: Int }
+// combinations may still multiply by `room`. Rules are numbered, so that their names differ.
+type Budget { scale: Int, room: Int, rule_count: Int = 0 }
 
 fn up_to(most: Int) -> Int { Sim.below(most + 1) }
 
@@ -26,11 +26,13 @@ fn Budget.credit(edit self) -> Text {
 }
 
 fn Budget.rule(edit self) -> Text {
+  @rule_count += 1
+  number = @rule_count
   match Sim.below(5) {
-    0 => "served: {@values(0, @scale / 2)} days\n"
-    1 | 2 => "program p: wait {@values(0, @scale)} days, takes {@values(1, @scale / 8)} days, "
-      + "earns {@credit()}\n"
-    else => "loss l: {@credit()}, on day {@values(1, @scale)}\n"
+    0 => "served {number} s: {@values(0, @scale / 2)} days\n"
+    1 | 2 => "program {number} p: wait {@values(0, @scale)} days, "
+      + "takes {@values(1, @scale / 8)} days, earns {@credit()}\n"
+    else => "loss {number} l: {@credit()}, on day {@values(1, @scale)}\n"
   }
 }
 
@@ -84,7 +86,7 @@ pub fn any_case() -> Text {
   var common = Budget { scale, room: shared_room }
   text += common.rules(rates_are_shared)
   for number in 0..sim.one_of([1, 2, 2, 3]) {
-    var own = Budget { scale, room: room / shared_room * common.room }
+    var own = Budget { ..common, room: room / shared_room * common.room }
     text += "offer: {number}\n{own.rules(not rates_are_shared and Sim.below(5) > 0)}"
     text += term("term", scale)
     for _ in 0..up_to(3) {

@@ -33,7 +33,7 @@ fn cells_in(lines: Str) -> Size {
 }
 
 test "what a walk can't tell apart is one cell" {
-  expect cells_in("term a: 99 days|served: 0 to 4 days|served: 0 to 4 days") == 9
+  expect cells_in("term a: 99 days|served a: 0 to 4 days|served b: 0 to 4 days") == 9
   expect cells_in("term a: 99 days|loss l: 0 days, on day 1 to 50") == 1
 
   // The term can end on the morning of day 91 at the soonest, and of day 101 at the latest.

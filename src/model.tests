@@ -103,19 +103,20 @@ pub fn any_case() -> Case {
 
   // A short reach makes programs and losses fall on the same day.
   reach = sim.one_of([2, 40, 200])
-  for _ in 0..Sim.below(3) {
+  for number in 0..Sim.below(3) {
     (wait, wait_text) = case.choose(0, reach)
     (takes, takes_text) = case.choose(1, reach)
     (earns, earns_text) = case.choose(0, 90)
     case.programs.push((wait, takes, earns))
-    case.text += "program P: wait {wait_text} days, takes {takes_text} days, earns {earns_text} days\n"
+    case.text += "program P{number}: wait {wait_text} days, takes {takes_text} days, "
+      + "earns {earns_text} days\n"
   }
 
-  for _ in 0..Sim.below(3) {
+  for number in 0..Sim.below(3) {
     (credit, credit_text) = case.choose(0, 60)
     (on_day, day_text) = case.choose(1, reach * 2)
     case.losses.push((credit, on_day))
-    case.text += "loss L: {credit_text} days, on day {day_text}\n"
+    case.text += "loss L{number}: {credit_text} days, on day {day_text}\n"
   }
 
   case.add_term("term")

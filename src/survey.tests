@@ -12,13 +12,14 @@ fn any_values(low: Int, high: Int) -> Text {
 
 fn any_credit() -> Text { "{sim.one_of(["", "0 or "])}{any_values(0, 12)} days" }
 
-fn any_rule() -> Text {
+fn any_rule(name: Str) -> Text {
   sim.one_of([
     "",
-    "disputed: {Sim.below(9)} days|",
-    "served: {any_values(0, 20)} days|",
-    "program p: wait {any_values(0, 40)} days, takes {any_values(1, 4)} days, earns {any_credit()}|",
-    "loss l: {any_credit()}, on day {any_values(1, 50)}|",
+    "disputed {name}: {Sim.below(9)} days|",
+    "served {name}: {any_values(0, 20)} days|",
+    "program {name}: wait {any_values(0, 40)} days, takes {any_values(1, 4)} days, "
+      + "earns {any_credit()}|",
+    "loss {name}: {any_credit()}, on day {any_values(1, 50)}|",
   ])
 }
 
@@ -34,10 +35,11 @@ fn any_term(keyword: Str) -> Text {
 // Any rule may be shared or an offer's own, and the rate may come before or after the others.
 fn any_case() -> Text {
   rates_are_shared = Sim.below(3) == 0
-  var lines = "{any_rule()}{if rates_are_shared { any_rate() } else { "" }}{any_rule()}"
+  var lines = "{any_rule("a")}{if rates_are_shared { any_rate() } else { "" }}{any_rule("b")}"
   for number in 0..sim.one_of([1, 2, 2, 3]) {
     rate = if rates_are_shared or Sim.below(5) == 0 { "" } else { any_rate() }
-    lines += "offer: {number}|{any_rule()}{rate}{sim.one_of(["", any_rule()])}{any_term("term")}"
+    lines += "offer: {number}|{any_rule("c")}{rate}{sim.one_of(["", any_rule("d")])}"
+    lines += any_term("term")
     for _ in 0..Sim.below(3) {
       lines += any_term(sim.one_of(["term", "with", "then", "then"]))
     }
