@@ -59,3 +59,143 @@ test "each way to fail has its message and exit code" with scenarios {
     expect run_command("--help").stdout.contains("usage")
   })
 }
+
+test "a line that's entered twice is refused" with scenarios {
+  program = """
+    sentencing: 2027-03-01
+    program GED: wait 30 days, takes 90 days, earns 60 days
+    offer: A
+    term Theft: 12 months
+    offer: B
+    term Theft: 13 months
+    program GED: wait 60 days, takes 90 days, earns 60 days
+    """
+  served = """
+    sentencing: 2027-03-01
+    served: 2026-10-12 to 2027-02-28
+    offer: A
+    term Theft: 12 months
+    offer: B
+    term Theft: 16 months
+    served: 161 days
+    """
+  advice = "is already on line 2: use different names if both should count"
+  with_tool(() => {
+    expect run_command("", input: program) == refusal(1, "line 7: \"program GED\" {advice}")
+    for case in [served, served.replace("2026-10-12 to 2027-02-28", "140 days")] {
+      expect run_command("", input: case) == refusal(1, "line 7: \"served\" {advice}")
+    }
+  })
+}
+
+test "a name may be shared by dated lines, by kinds, by offers and by terms" with scenarios {
+  case = """
+    sentencing: 2027-03-01
+    served: 2026-11-01 to 2026-11-10
+    served: 2027-02-01 to 2027-02-28
+    served jail: 5 days
+    disputed jail: 7 days
+    leftover credit carries over: no
+    offer: A
+    term Theft: 6 months
+    then Theft: 6 months
+    program GED: wait 30 days, takes 90 days, earns 60 days
+    offer: B
+    term Theft: 13 months
+    program GED: wait 60 days, takes 90 days, earns 60 days
+    """
+  stdout = """
+    RELEASE DATES, for sentencing on Mon Mar 1, 2027
+
+      Offer  Earliest          Latest            Days after sentencing  Combinations
+      A      Tue Dec 28, 2027  Tue Dec 28, 2027             302 to 302             2
+      B      Sat Dec 11, 2027  Sat Dec 18, 2027             285 to 292             2
+
+      These follow from the rules as entered, and cover only the values that were tested.
+
+    HOW THE OFFERS COMPARE
+
+      "B" is shorter than "A" under every tested assumption, by 10 to 17 days.
+
+    WHAT MATTERS MOST for "A"
+
+      Assumption           Tested       Alone, it moves the date by
+      Disputed days, jail  0 or 7 days  nothing
+
+    WHAT MATTERS MOST for "B"
+
+      Assumption           Tested       Alone, it moves the date by
+      Disputed days, jail  0 or 7 days  up to 7 days
+
+    WORKED CALENDARS
+
+      "Served" is the days in custody on these terms, and "Credit" is earned credit in hand.
+      "To go" is the days that would be left if no more credit were earned or lost.
+
+    ONLY RELEASE for "A": Tue Dec 28, 2027
+
+      One way to get this date:
+
+      Disputed days, jail  0 days
+
+      Theft: 181 days from Sun Jan 17, 2027
+
+      End of            Served  Credit  To go
+      Sun Jan 17, 2027       1       0    180  Backdated for 43 days already served
+      Mon Mar 1, 2027       44       0    137  Sentencing
+      Wed Mar 31, 2027      74       0    107  Starts GED
+      Mon Jun 28, 2027     163      60      0  Finishes GED, and earns 60 days. Last day
+
+      181 days = 163 in custody + 18 of credit
+      Credit: 0 good time + 60 from programs - 0 lost = 18 used + 42 unused
+
+      Then:
+      Theft: 183 days from Tue Jun 29, 2027
+
+      End of            Served  Credit  To go
+      Tue Jun 29, 2027       1       0    182
+      Tue Dec 28, 2027     183       0      0  Last day
+
+      183 days = 183 in custody + 0 of credit
+
+    EARLIEST RELEASE for "B": Sat Dec 11, 2027
+
+      One way to get this date:
+
+      Disputed days, jail  7 days
+
+      Theft: 396 days from Sun Jan 10, 2027
+
+      End of            Served  Credit  To go
+      Sun Jan 10, 2027       1       0    395  Backdated for 50 days already served
+      Mon Mar 1, 2027       51       0    345  Sentencing
+      Fri Apr 30, 2027     111       0    285  Starts GED
+      Wed Jul 28, 2027     200      60    136  Finishes GED, and earns 60 days
+      Sat Dec 11, 2027     336      60      0  Last day
+
+      396 days = 336 in custody + 60 of credit
+      Credit: 0 good time + 60 from programs - 0 lost = 60 used + 0 unused
+
+    LATEST RELEASE for "B": Sat Dec 18, 2027
+
+      One way to get this date:
+
+      Disputed days, jail  0 days
+
+      Theft: 396 days from Sun Jan 17, 2027
+
+      End of            Served  Credit  To go
+      Sun Jan 17, 2027       1       0    395  Backdated for 43 days already served
+      Mon Mar 1, 2027       44       0    352  Sentencing
+      Fri Apr 30, 2027     104       0    292  Starts GED
+      Wed Jul 28, 2027     193      60    143  Finishes GED, and earns 60 days
+      Sat Dec 18, 2027     336      60      0  Last day
+
+      396 days = 336 in custody + 60 of credit
+      Credit: 0 good time + 60 from programs - 0 lost = 60 used + 0 unused
+
+    """
+  with_tool(() => {
+    expect run_command("", input: case) == CommandResult { exit_code: 0, stdout }
+  })
+}
