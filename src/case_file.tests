@@ -195,6 +195,91 @@ test "however one line ends, the next is read, or else the case is refused" (_se
   expect case == parse(text)
 }
 
+// Those in one row are the same name. Only time served may go without one.
+const spellings: List<List<Text>> = [
+  ["GED", "ged", " Ged "],
+  ["GED 2", "ged\t2"],
+  ["École", "ÉCOLE"],
+  ["école"],
+  ["", " "],
+]
+
+// `name` is a row of `spellings`.
+type Entered { line: Int, kind: Text, name: Size, has_dates: Bool }
+
+fn Entered.any(line: Int) -> Entered {
+  kind = sim.one_of(["served", "disputed", "program", "loss"])
+  is_time = kind is "served" | "disputed"
+  name = Sim.below(spellings.size - Int(not is_time))
+  Entered { line, kind, name, has_dates: is_time and Sim.below(3) > 0 }
+}
+
+// Each line is worth one day, and no dates overlap.
+fn Entered.typed(self) -> Text {
+  date = terms.date_of(@line)
+  body = match @kind {
+    "program" => "wait {@line} days, takes 1 day, earns 1 day"
+    "loss" => "1 day, on day {@line}"
+    else => if @has_dates { sim.one_of(["{date}", "{date} to {date}"]) } else { "1 day" }
+  }
+
+  "{sim.one_of([@kind, @kind.upper_ascii()])} {sim.one_of(spellings[@name])}: {body}"
+}
+
+fn Entered.repeats(self, other: Entered) -> Bool {
+  @kind == other.kind and @name == other.name and not (@has_dates and other.has_dates)
+}
+
+// Adds some lines to a file. Returns them, after the `shared` ones that apply too.
+fn enter_any(edit lines: List<Text>, shared: [Entered]) -> List<Entered> {
+  var applying = copy shared
+  for _ in 0..Sim.below(4) {
+    if Sim.below(4) == 0 { lines.push(sim.one_of(["", "# A note."])) }
+    entered = Entered.any(lines.size + 1)
+    lines.push(entered.typed())
+    applying.push(entered)
+  }
+
+  applying
+}
+
+// The number of the first line that repeats another, and that one's.
+fn first_repeat(applying: [Entered]) -> (Int, Int)? {
+  for at, later in applying {
+    if applying[..at].first_where(one => later.repeats(one)) is some(earlier) {
+      return (later.line, earlier.line)
+    }
+  }
+
+  none
+}
+
+test "each line counts once toward its offers, or else its first repeat is refused" (_seed: u32) {
+  for _ in 0..20 {
+    var lines: List<Text> = ["sentencing: 2027-03-01"], by_offer = List<List<Entered>>()
+    shared = enter_any(edit lines, [])
+    for number in 0..=Sim.below(3) {
+      lines.append(["offer: {number}", "term GED: 1 year", "then GED: 1 year"])
+      by_offer.push(enter_any(edit lines, shared))
+    }
+
+    text = lines.join("\n")
+    trace(text)
+    repeat = by_offer.filter_map(applying => first_repeat(applying)).first()
+    case = parse(text) catch problem {
+      (later, earlier) = repeat else panic("a case with no repeat was refused")
+      expect problem.line == later and problem.message.contains("already on line {earlier}:")
+      continue
+    }
+
+    expect repeat is none
+    for at, offer in case.offers {
+      rules = offer.rules
+      expect rules.most_days_served() + rules.programs.size + rules.most_lost() == by_offer[at].size
+    }
+  }
+}
+
 test "a file that's incomplete is refused" {
   expect parse("") fails Problem { line: none, .. }
   expect parse("offer: A") fails Problem { line: some(1), .. }
