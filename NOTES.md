@@ -21,11 +21,7 @@ SPEC.md leaves these open. Each says what the program does today.
    several, and each ends once it's covered. Take 3 years beside 25 months that are all minimum, at 15
    days per 30, with 90 days lost on day 750: `with` gives a date 29 days later than `term` does. The
    alternative is to end each `with` term by itself, and then to say whose leftover credit carries over.
-7. **Is a line that's entered twice a mistake?** Only repeated dates, good time and yes-or-no rules
-   are refused. A program, a loss or a number of days served counts each time, even with the same name,
-   so a line under an offer adds to one above the offers and doesn't replace it. The alternative is to
-   refuse a repeated name.
-8. **Should it warn when only some offers have good time?** It doesn't. A `good time` line at the foot
+7. **Should it warn when only some offers have good time?** It doesn't. A `good time` line at the foot
    of the file belongs to the last offer alone, so 14 months can be called shorter than a year. The
    alternative is to make the other offers say `0 days`.
 
@@ -37,6 +33,8 @@ SPEC.md leaves these open. Each says what the program does today.
 5. An offer is called shorter only if it's shorter under every tested assumption.
 6. Nothing that I entered is skipped: each combination is walked, or shares the walk of one that
    must have the same date, or I'm told what's wrong.
+7. If I repeat a program, loss, served or disputed line under the same name, it never counts twice,
+   unless both lines give dates.
 
 ## Other rules
 - The release date is the last day in custody. It's the day of sentencing if nothing is left to serve.

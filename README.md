@@ -49,6 +49,12 @@ statute number, as in `term Violation in 1:24-cr-7: 90 days`.
 | `with Trespass: 90 days` | A term that runs together with the one above it, as one sentence. Credit can be lost until both have ended. With two `term` lines, each ends by itself, which can be sooner. |
 | `then Escape: 1 year` | A term that begins when the one above it, and any that run `with` that, have ended. |
 
+Among the lines that apply to an offer, which are its own and those above the offers, no two
+`program` lines may have the same name. Nor may two `loss` lines, two `served` lines or two `disputed`
+lines, unless both give dates. Use different names if both should count. Names that differ only in
+the case of A to Z are the same, and so are two missing names. A name may be used under each of
+several offers, by lines of different kinds, or by several terms.
+
 Days served, disputed, earned, lost or spent on a program, and the day of a loss, can each be `30`,
 `0 or 30`, `0 to 90` or `0 to 90 by 15`. A case may have 250 million combinations over all its offers.
 

@@ -48,11 +48,30 @@ pub data Problem { line: Int?, message: Text }
 // At worst, a release is kept for each combination, so that the assumptions can be weighed.
 pub const max_walks = 250_000_000
 
+type FirstUse { line_number: Int, gives_dates: Bool }
+
 // An offer as far as it's been read. The lines above the first offer go in a draft with no name,
-// and each offer starts as a copy of that.
-type Draft { offer: Offer, periods: List<Period> = [] }
+// and each offer starts as a copy of that. A heading is a line's keyword and name, in lower case.
+type Draft { offer: Offer, periods: List<Period> = [], headings: Map<Text, FirstUse> = Map() }
 
 fn mistake(take message: Text) -> Mistake { Mistake { message } }
+
+fn gives_dates(body: Str) -> Bool { body.has('-') }
+
+// A heading may only be used again if both lines give dates, which `add_period` keeps apart.
+fn Draft.use_heading(edit self, head: Str, body: Str, line_number: Int) {
+  heading = head.lower_ascii()
+  first = @headings.get(heading) else {
+    @headings[heading] = FirstUse { line_number, gives_dates: gives_dates(body) }
+    return
+  }
+
+  if not (first.gives_dates and gives_dates(body)) {
+    fail mistake(
+      "\"{head}\" is already on line {first.line_number}: use different names if both should count"
+    )
+  }
+}
 
 // Returns the number of days between dates, which mustn't have been entered before.
 fn Draft.add_period(edit self, text: Str) -> Int {
@@ -73,7 +92,7 @@ fn Draft.add_period(edit self, text: Str) -> Int {
 }
 
 fn Draft.add_served(edit self, name: Str, body: Str, is_disputed: Bool) {
-  var values: Values = if body.has('-') { [@add_period(body)] } else { phrases.days(body) }
+  var values: Values = if gives_dates(body) { [@add_period(body)] } else { phrases.days(body) }
   if is_disputed and values.size == 1 and values[0] > 0 { values = [0, values[0]] }
 
   kind = if is_disputed { "Disputed days" } else { "Days served" }
@@ -210,7 +229,7 @@ fn Reader.answer(edit self, question: AssumptionId, body: Str) {
 }
 
 // The line has one plain space between words.
-fn Reader.add_line(edit self, line: Str) {
+fn Reader.add_line(edit self, line: Str, line_number: Int) {
   // A name may hold a colon, as a docket number does.
   if line.cut(':') is (label, some(name)) and label.trim().equals_no_case_ascii("offer") {
     phrases.check_name(name.trim().lower_ascii())
@@ -245,6 +264,10 @@ fn Reader.add_line(edit self, line: Str) {
       "served, disputed, good time, program, loss, offer, term, with, then or a yes-or-no rule",
       head.trim(),
     )
+  }
+
+  if keyword is "served" | "disputed" | "program" | "loss" {
+    draft.use_heading(head.trim(), body, line_number)
   }
 }
 
@@ -329,7 +352,11 @@ pub fn parse(text: Str) -> Case {
     if line.is_empty() or line.starts_with("#") { continue }
 
     {
-      if edit reader is some(started) { started.add_line(line) } else { reader = Reader(line) }
+      if edit reader is some(started) {
+        started.add_line(line, index + 1)
+      } else {
+        reader = Reader(line)
+      }
     } catch e {
       fail Problem { line: index + 1, message: e.message }
     }
