@@ -199,3 +199,83 @@ test "a name may be shared by dated lines, by kinds, by offers and by terms" wit
     expect run_command("", input: case) == CommandResult { exit_code: 0, stdout }
   })
 }
+
+test "good time at the foot of the file doesn't go to the last offer alone" with scenarios {
+  case = """
+    sentencing: 2027-03-01
+    offer: Misdemeanor
+    term Theft: 12 months
+    offer: Felony
+    term Theft: 14 months
+
+    good time: 10 days per 30
+    """
+  message = "the offer \"Misdemeanor\" has no good time, but another has: put the \"good time\" "
+    + "line above the offers, or write \"good time: 0 days per 30\" under this offer"
+  with_tool(() => { expect run_command("", input: case) == refusal(1, message) })
+}
+
+test "an offer may say that it has no good time" with scenarios {
+  case = """
+    sentencing: 2027-03-01
+    offer: Misdemeanor
+    term Theft: 12 months
+    good time: 0 days per 30
+    offer: Felony
+    term Theft: 14 months
+    good time: 10 days per 30
+    """
+  stdout = """
+    RELEASE DATES, for sentencing on Mon Mar 1, 2027
+
+      Offer        Earliest          Latest            Days after sentencing  Combinations
+      Misdemeanor  Tue Feb 29, 2028  Tue Feb 29, 2028             365 to 365             1
+      Felony       Sat Jan 15, 2028  Sat Jan 15, 2028             320 to 320             1
+
+      These follow from the rules as entered, and cover only the values that were tested.
+
+    HOW THE OFFERS COMPARE
+
+      "Felony" is shorter than "Misdemeanor" under every tested assumption, by 45 days.
+
+    WHAT MATTERS MOST for "Misdemeanor"
+
+      Nothing was entered as uncertain.
+
+    WHAT MATTERS MOST for "Felony"
+
+      Nothing was entered as uncertain.
+
+    WORKED CALENDARS
+
+      "Served" is the days in custody on these terms, and "Credit" is earned credit in hand.
+      "To go" is the days that would be left if no more credit were earned or lost.
+
+    ONLY RELEASE for "Misdemeanor": Tue Feb 29, 2028
+
+      Theft: 366 days from Mon Mar 1, 2027
+
+      End of            Served  Credit  To go
+      Mon Mar 1, 2027        1       0    365  Sentencing
+      Fri Dec 31, 2027     306       0     60
+      Tue Feb 29, 2028     366       0      0  Last day
+
+      366 days = 366 in custody + 0 of credit
+
+    ONLY RELEASE for "Felony": Sat Jan 15, 2028
+
+      Theft: 427 days from Mon Mar 1, 2027
+
+      End of            Served  Credit  To go
+      Mon Mar 1, 2027        1       0    426  Sentencing
+      Fri Dec 31, 2027     306     102     19
+      Sat Jan 15, 2028     321     107      0  Last day
+
+      427 days = 321 in custody + 106 of credit
+      Credit: 107 good time + 0 from programs - 0 lost = 106 used + 1 unused
+
+    """
+  with_tool(() => {
+    expect run_command("", input: case) == CommandResult { exit_code: 0, stdout }
+  })
+}
