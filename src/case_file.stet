@@ -341,6 +341,15 @@ fn Reader.finish(self) -> Case {
 }
 
 pub fn parse(text: Str) -> Case {
+  // No offer that lacks a rate of good time is compared with one that has a rate.
+  claim if succeeds {
+    every one in result.offers {
+      every other in result.offers {
+        (one.rules.good_time is none) == (other.rules.good_time is none)
+      }
+    }
+  }
+
   var reader: Reader? = none
   for index, typed in text.lines() {
     // This covers comments too, since an editor may show such a character as the end of a line.

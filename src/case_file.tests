@@ -280,6 +280,30 @@ test "each line counts once toward its offers, or else its first repeat is refus
   }
 }
 
+test "each offer has the good time that it was given, or else the first with none is named" {
+  rates: List<Int?> = List.filled_by(each(1..=4), _ => each(none, some(0), some(10)))
+  var lines = ""
+  for at, rate in rates {
+    lines += "offer: Plea {at}|term a: 1 year|"
+    if rate is some(days) { lines += "good time: {days} days per 30|" }
+  }
+
+  is_mixed = rates.has(none) and rates.any(rate => rate is not none)
+  case = with_lines(lines) catch problem {
+    expect is_mixed
+    for at in 0..rates.size {
+      expect problem.message.contains("Plea {at}") == (rates.find(none) == at)
+    }
+
+    return
+  }
+
+  expect not is_mixed
+  for at, offer in case.offers {
+    expect offer.rules.good_time.map(rule => Int(offer.rules.most(rule.days))) == rates[at]
+  }
+}
+
 test "a file that's incomplete is refused" {
   expect parse("") fails Problem { line: none, .. }
   expect parse("offer: A") fails Problem { line: some(1), .. }
