@@ -21,9 +21,6 @@ SPEC.md leaves these open. Each says what the program does today.
    several, and each ends once it's covered. Take 3 years beside 25 months that are all minimum, at 15
    days per 30, with 90 days lost on day 750: `with` gives a date 29 days later than `term` does. The
    alternative is to end each `with` term by itself, and then to say whose leftover credit carries over.
-7. **Should it warn when only some offers have good time?** It doesn't. A `good time` line at the foot
-   of the file belongs to the last offer alone, so 14 months can be called shorter than a year. The
-   alternative is to make the other offers say `0 days`.
 
 ## Rules that must always hold
 1. Every date is the one I'd get by crossing days off a calendar one at a time, leap days included.
@@ -35,6 +32,7 @@ SPEC.md leaves these open. Each says what the program does today.
    must have the same date, or I'm told what's wrong.
 7. If I repeat a program, loss, served or disputed line under the same name, it never counts twice,
    unless both lines give dates.
+8. No offer is compared without good time against one that has it, unless I said so.
 
 ## Other rules
 - The release date is the last day in custody. It's the day of sentencing if nothing is left to serve.

@@ -55,6 +55,10 @@ lines, unless both give dates. Use different names if both should count. Names t
 the case of A to Z are the same, and so are two missing names. A name may be used under each of
 several offers, by lines of different kinds, or by several terms.
 
+If one offer has a `good time` line, they all need one. A line at the foot of the file is under the
+last offer, so put it above the offers, or write `good time: 0 days per 30` under an offer that earns
+none. A case may also have no good time at all.
+
 Days served, disputed, earned, lost or spent on a program, and the day of a loss, can each be `30`,
 `0 or 30`, `0 to 90` or `0 to 90 by 15`. A case may have 250 million combinations over all its offers.
 
@@ -122,6 +126,10 @@ of their lengths and the longest of their minimums.
 use. Given each combination's date, the earliest and latest are among those found, none lies outside
 them, and the verdict is "shorter" exactly when one offer ends sooner in every pairing.
 
+**Proved** of reading the case file (`parse` in src/case_file.stet): a case is only accepted if all of
+its offers have a rate of good time, which may be 0, or none has. That each has the rate that was
+typed for it is only tested.
+
 **Checked on every run,** which stops with no report if a check fails:
 - The earliest and latest dates, and those behind each widest gap, are walked again by the plain
   version, and each gap's two combinations have the same shared values. So those dates and gaps are
@@ -131,8 +139,9 @@ them, and the verdict is "shorter" exactly when one offer ends sooner in every p
 - The case that was read has the shape that the proofs need.
 
 **Only tested:**
-- Reading the case file, apart from a proof that a range has just the values that were entered. That
-  includes leaving out a yes-or-no question that can't change any date.
+- The rest of reading the case file, apart from a proof that a range has just the values that were
+  entered. That includes refusing a repeated name, and leaving out a yes-or-no question that can't
+  change any date.
 - How far each assumption moves the date, their ranking, and which combination is shown when several
   give the same date. These are compared with the plain version's on drawn cases.
 - The wording of the report, the count of combinations, and the rows of the worked calendars.

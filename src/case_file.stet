@@ -326,6 +326,14 @@ fn Reader.finish(self) -> Case {
   }
 
   settle_idle_questions(edit all)
+  if all.first_where(offer => offer.rules.good_time is none) is some(without)
+      and all.any(offer => offer.rules.good_time is not none) {
+    fail mistake(
+      "the offer \"{without.name}\" has no good time, but another has: put the \"good time\" line "
+        + "above the offers, or write \"good time: 0 days per 30\" under this offer"
+    )
+  }
+
   if has_too_many_walks(all) {
     fail mistake(
       "there are more than {max_walks.with_commas()} combinations: "

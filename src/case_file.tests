@@ -20,6 +20,7 @@ const whole = """
   offer: B
   term Count 1: 1 year
   loss Fight: 0 or 30 days, on day 50 to 51
+  good time: 0 days per 30
   """
 
 test "a file with every kind of line" {
@@ -33,7 +34,7 @@ test "a file with every kind of line" {
     == "[1] [0, 1] [59] [0, 10] [3, 4, 5] [30, 60] [100] [45] [10, 11, 12]"
   expect a.rules.good_time == GoodTimeRule { days: 8, per: 30, in_blocks: true }
   expect a.rules.losses.is_empty()
-  expect b.rules.good_time is none
+  expect b.rules.good_time == GoodTimeRule { days: 10, per: 30, in_blocks: false }
   expect b.rules.losses == [LossRule { name: "Fight", credit: 8, day: 9 }]
   expect b.rules.assumptions[..8] == a.rules.assumptions[..8]
 }

@@ -42,10 +42,13 @@ fn Budget.rate(edit self) -> Text {
   "good time: {days} days per {per}{sim.one_of(["", ", in blocks"])}\n"
 }
 
-// The rate may come before or after any of the others.
+// The rate may come before or after any of the others, and may be that nothing is earned.
 fn Budget.rules(edit self, has_rate: Bool) -> Text {
   var lines = List<Text>()
-  if has_rate { lines.push(@rate()) }
+  if has_rate {
+    lines.push(if Sim.below(8) > 0 { @rate() } else { "good time: 0 days per 30\n" })
+  }
+
   for _ in 0..up_to(3) { lines.insert(up_to(lines.size), @rule()) }
   lines.join("")
 }
@@ -74,6 +77,13 @@ fn sentencing() -> Text {
   ])
 }
 
+// Where a case gives its good time.
+pub type Rates = above_offers | under_each | nowhere
+
+pub fn any_rates() -> Rates {
+  sim.one_of([Rates.above_offers, :above_offers, :under_each, :under_each, :under_each, :nowhere])
+}
+
 pub fn any_case() -> Text {
   (scale, room) = sim.one_of([(12, 1200), (40, 400), (130, 150), (400, 70), (1500, 18)])
   var text = "sentencing: {sentencing()}\n"
@@ -81,13 +91,13 @@ pub fn any_case() -> Text {
     text += "{question}: {sim.one_of(["yes", "no", "unsure"])}\n"
   }
 
-  rates_are_shared = Sim.below(3) == 0
+  rates = any_rates()
   shared_room = sim.one_of([1, room.isqrt(), room])
   var common = Budget { scale, room: shared_room }
-  text += common.rules(rates_are_shared)
+  text += common.rules(rates is :above_offers)
   for number in 0..sim.one_of([1, 2, 2, 3]) {
     var own = Budget { ..common, room: room / shared_room * common.room }
-    text += "offer: {number}\n{own.rules(not rates_are_shared and Sim.below(5) > 0)}"
+    text += "offer: {number}\n{own.rules(rates is :under_each)}"
     text += term("term", scale)
     for _ in 0..up_to(3) {
       text += term(sim.one_of(["term", "with", "then", "then"]), scale)

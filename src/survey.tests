@@ -34,10 +34,10 @@ fn any_term(keyword: Str) -> Text {
 
 // Any rule may be shared or an offer's own, and the rate may come before or after the others.
 fn any_case() -> Text {
-  rates_are_shared = Sim.below(3) == 0
-  var lines = "{any_rule("a")}{if rates_are_shared { any_rate() } else { "" }}{any_rule("b")}"
+  rates = drawn.any_rates()
+  var lines = "{any_rule("a")}{if rates is :above_offers { any_rate() } else { "" }}{any_rule("b")}"
   for number in 0..sim.one_of([1, 2, 2, 3]) {
-    rate = if rates_are_shared or Sim.below(5) == 0 { "" } else { any_rate() }
+    rate = if rates is :under_each { any_rate() } else { "" }
     lines += "offer: {number}|{any_rule("c")}{rate}{sim.one_of(["", any_rule("d")])}"
     lines += any_term("term")
     for _ in 0..Sim.below(3) {
@@ -80,7 +80,7 @@ test "more cells than one job holds, ending in a part of a batch" {
   case = case_of(
     "served: 0 to 12 days|time served earns good time: no|loss l: 1 to 7 days, on day 3 to 7|offer: A|term a: 20 days"
       + "|good time: 1 or 2 days per 4|program p: wait 4 to 12 days, takes 2 days, earns 1 to 3 days"
-      + "|then c: 2 days|offer: B|term b: 16 days"
+      + "|then c: 2 days|offer: B|term b: 16 days|good time: 0 days per 30"
   )
   cells = plans_for(case)[0].narrowed(0).grid.axes[0].run
   expect cells > lanes.job_size and cells % 64 != 0
@@ -98,6 +98,7 @@ test "a loss of nothing, and rates on both sides of what a lane can hold" {
   case = case_of(
     "served: 0 or 5 days|loss l: 0 days, on day 3 or 4|offer: A|term a: 500 days, minimum 9 days"
       + "|then b: 9 days|good time: 1 or 3000000 days per 1|offer: B|term b: 99 days"
+      + "|good time: 0 days per 30"
   )
   expected = results.plain(case)
   expect run(case) == expected
