@@ -279,3 +279,60 @@ test "an offer may say that it has no good time" with scenarios {
     expect run_command("", input: case) == CommandResult { exit_code: 0, stdout }
   })
 }
+
+test "an invisible character doesn't get a good case refused, and isn't printed" with scenarios {
+  case = """
+    sentencing: 2027-03-01
+    \u{200b}
+    of\u{ad}fer: Pl\u{2060}ea
+    \u{feff}# pasted from an email
+    term The\u{200c}ft: 1\u{200d}2 months \u{200b}
+    """
+  stdout = """
+    RELEASE DATES, for sentencing on Mon Mar 1, 2027
+
+      Offer  Earliest          Latest            Days after sentencing  Combinations
+      Plea   Tue Feb 29, 2028  Tue Feb 29, 2028             365 to 365             1
+
+      These follow from the rules as entered, and cover only the values that were tested.
+
+    WHAT MATTERS MOST for "Plea"
+
+      Nothing was entered as uncertain.
+
+    WORKED CALENDARS
+
+      "Served" is the days in custody on these terms, and "Credit" is earned credit in hand.
+      "To go" is the days that would be left if no more credit were earned or lost.
+
+    ONLY RELEASE for "Plea": Tue Feb 29, 2028
+
+      Theft: 366 days from Mon Mar 1, 2027
+
+      End of            Served  Credit  To go
+      Mon Mar 1, 2027        1       0    365  Sentencing
+      Fri Dec 31, 2027     306       0     60
+      Tue Feb 29, 2028     366       0      0  Last day
+
+      366 days = 366 in custody + 0 of credit
+
+    """
+  with_tool(() => {
+    expect run_command("", input: "{leap_year}\u{200b}") == run_command("case")
+    expect run_command("", input: case) == CommandResult { exit_code: 0, stdout }
+  })
+}
+
+test "an invisible character doesn't hide a repeated name" with scenarios {
+  case = """
+    sentencing: 2027-03-01
+    good time: 10 days per 30
+    offer: A
+    term Theft: 12 months
+    loss Write-up: 30 days, on day 100
+    loss write-\u{200b}up: 30 days, on day 200
+    """
+  message =
+    "line 6: \"loss write-up\" is already on line 5: use different names if both should count"
+  with_tool(() => { expect run_command("", input: case) == refusal(1, message) })
+}
