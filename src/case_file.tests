@@ -196,6 +196,44 @@ test "however one line ends, the next is read, or else the case is refused" (_se
   expect case == parse(text)
 }
 
+type Outcome = accepted(Case) | refused(Problem)
+
+fn outcome(text: Str) -> Outcome {
+  :accepted(parse(text) catch problem { return :refused(problem) })
+}
+
+// At worst, every character has one on each side, even between a carriage return and a line feed.
+fn with_invisibles(text: Str) -> Text {
+  rarity = sim.one_of([1, 10, 100])
+  var typed = ""
+  for piece in text.char_list().map(char => "{char}") + [""] {
+    count = if Sim.below(rarity) == 0 { 1 + Sim.below(2) } else { 0 }
+    for _ in 0..count {
+      typed += sim.one_of(["\u{200b}", "\u{200c}", "\u{200d}", "\u{2060}", "\u{feff}", "\u{ad}"])
+    }
+
+    typed += piece
+  }
+
+  typed
+}
+
+test "invisible characters change neither a case nor its refusal, wherever they are" (_seed: u32) {
+  good = sim.one_of([any_typed_case(), "{whole}"])
+  for text in [good, with_a_slip(good), good.replace("\n", "\r\n")] {
+    typed = with_invisibles(text)
+    trace(typed)
+    expect outcome(typed) == outcome(text)
+  }
+}
+
+test "the characters next to the invisible ones are kept in a name, or refused as before" {
+  name = "a{each("\u{ac}", "\u{ae}", "\u{2010}", "\u{2061}", "\u{fefe}", "\u{ff00}")}b"
+  expect with_lines("offer: {name}|term a: 1 day").offers[0].name == name
+  expect with_lines("offer: a\u{200a}b|term a: 1 day").offers[0].name == "a b"
+  expect with_lines("offer: a\u{200e}b|term a: 1 day") fails Problem { line: some(2), .. }
+}
+
 // Those in one row are the same name. Only time served may go without one.
 const spellings: List<List<Text>> = [
   ["GED", "ged", " Ged "],
