@@ -59,6 +59,10 @@ If one offer has a `good time` line, they all need one. A line at the foot of th
 last offer, so put it above the offers, or write `good time: 0 days per 30` under an offer that earns
 none. A case may also have no good time at all.
 
+Six invisible characters that pasted text can hold are read as if they weren't there, anywhere in the
+file, so names are compared and printed without them. They're U+200B, U+200C, U+200D, U+2060, U+FEFF
+and U+00AD.
+
 Days served, disputed, earned, lost or spent on a program, and the day of a loss, can each be `30`,
 `0 or 30`, `0 to 90` or `0 to 90 by 15`. A case may have 250 million combinations over all its offers.
 
@@ -140,8 +144,8 @@ typed for it is only tested.
 
 **Only tested:**
 - The rest of reading the case file, apart from a proof that a range has just the values that were
-  entered. That includes refusing a repeated name, and leaving out a yes-or-no question that can't
-  change any date.
+  entered. That includes refusing a repeated name, ignoring invisible characters, and leaving out a
+  yes-or-no question that can't change any date.
 - How far each assumption moves the date, their ranking, and which combination is shown when several
   give the same date. These are compared with the plain version's on drawn cases.
 - The wording of the report, the count of combinations, and the rows of the worked calendars.

@@ -348,6 +348,21 @@ fn Reader.finish(self) -> Case {
   }
 }
 
+// Pasted text can hold these: the zero-width space, non-joiner and joiner, the word joiner, the
+// byte-order mark and the soft hyphen.
+fn is_invisible(char: Char) -> Bool {
+  char is '\u{200b}' | '\u{200c}' | '\u{200d}' | '\u{2060}' | '\u{feff}' | '\u{ad}'
+}
+
+fn without_invisibles(text: Str) -> Text {
+  var visible = ""
+  for char in text.chars {
+    if not is_invisible(char) { visible.push_char(char) }
+  }
+
+  visible
+}
+
 pub fn parse(text: Str) -> Case {
   // No offer that lacks a rate of good time is compared with one that has a rate.
   claim if succeeds {
@@ -359,7 +374,7 @@ pub fn parse(text: Str) -> Case {
   }
 
   var reader: Reader? = none
-  for index, typed in text.lines() {
+  for index, typed in without_invisibles(text).lines() {
     // This covers comments too, since an editor may show such a character as the end of a line.
     if typed.trim().chars.any(char => char != '\t' and char.is_unsafe_to_print()) {
       fail Problem { line: index + 1, message: "the line has a control character in it" }

@@ -220,7 +220,7 @@ fn with_invisibles(text: Str) -> Text {
 
 test "invisible characters change neither a case nor its refusal, wherever they are" (_seed: u32) {
   good = sim.one_of([any_typed_case(), "{whole}"])
-  for text in [good, with_a_slip(good), good.replace("\n", "\r\n")] {
+  for text in [good, good.replace("\n", "\r\n"), with_a_slip(any_typed_case())] {
     typed = with_invisibles(text)
     trace(typed)
     expect outcome(typed) == outcome(text)
