@@ -1,26 +1,7 @@
 # Notes
 
 ## Open questions
-SPEC.md leaves these open. Each says what the program does today.
-
-1. **Does time already served count toward a minimum?** It does, since those were real days in
-   custody. Earned credit never does. Where a minimum has to be served after sentencing, the dates
-   are too early unless the lawyer lengthens that minimum.
-2. **How is time already served taken off?** The sentence is backdated by that many days, and months
-   and years are measured from there. An office that measures from sentencing and subtracts afterward
-   can differ by a few days, because months differ in length.
-3. **Where is a consecutive term measured from?** From the day after the one before it really ends,
-   and so is its minimum. An office that adds the terms up first can differ by a few days.
-4. **Is an offer shorter if it sometimes ties?** No. It's then called "never longer".
-5. **Does "day by day" mean that every lane has to cross off every day itself?** It's taken to allow
-   sharing. The days between postings are walked one at a time, but only once for each rate, and each
-   lane steps through its combination from posting to posting by that walk. The dates are the same.
-   With lanes that crossed off every day, examples/dozen-questions.txt took about a second.
-6. **Are terms that run together one sentence, or several?** Those joined by `with` are one, and end
-   together, so a loss can take credit that had already covered one of them. Separate `term` lines are
-   several, and each ends once it's covered. Take 3 years beside 25 months that are all minimum, at 15
-   days per 30, with 90 days lost on day 750: `with` gives a date 29 days later than `term` does. The
-   alternative is to end each `with` term by itself, and then to say whose leftover credit carries over.
+None.
 
 ## Rules that must always hold
 1. Every date is the one I'd get by crossing days off a calendar one at a time, leap days included.
@@ -35,6 +16,15 @@ SPEC.md leaves these open. Each says what the program does today.
 8. No offer is compared without good time against one that has it, unless I said so.
 
 ## Other rules
+- Time already served counts toward a minimum. Earned credit never does.
+- Time already served backdates the sentence by that many days, and months and years are measured
+  from there.
+- A consecutive term, and its minimum, are measured from the day after the one before it really ends.
+- An offer that sometimes ties isn't called shorter, but "never longer".
+- "Day by day" allows sharing. The days between postings are walked one at a time, but only once for
+  each rate, and each lane steps through its combination from posting to posting by that walk.
+- Terms joined by `with` are one sentence and end together, so a loss can take credit that had already
+  covered one of them. Separate `term` lines are several, and each ends once it's covered.
 - The release date is the last day in custody. It's the day of sentencing if nothing is left to serve.
 - A term of months ends the day before the same day of the month. If its last month has no such day,
   it runs to the end of that month.
@@ -44,7 +34,7 @@ SPEC.md leaves these open. Each says what the program does today.
 - A term with "minimum" in its name is refused unless it's given one, which may be `minimum 0%`.
 - Within a day, good time and program credit are posted first, and then losses are taken.
 - Credit is earned while a minimum is being served. Terms that run together each get all of it.
-- Credit that a finished term used can't be lost afterward. Terms joined by `with` finish together.
+- Credit that a finished term used can't be lost afterward.
 - Credit that carries over can cover a whole term, which then takes no days.
 - Without carry-over, the count toward the next good time also starts again with each term.
 - Programs don't wait for each other, so two can run at once.

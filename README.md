@@ -8,7 +8,15 @@ the date that a day-by-day count gives for every combination, and prints:
 - whether one offer is shorter under every tested assumption, or else what favors each
 - the assumptions that move the date most
 
-It knows no jurisdiction's law. The dates are only as good as the rules that you enter.
+It knows no jurisdiction's law. The dates are only as good as the rules that you enter. These three
+are built in, so check them against your jurisdiction's:
+
+- Time already served counts toward a minimum, so if yours has to be served after sentencing, the
+  dates can be too early unless you lengthen that minimum.
+- Time already served backdates the sentence, and months and years are measured from there, so an
+  office that measures from sentencing and subtracts afterward can differ by a few days.
+- A consecutive term and its minimum are measured from the day after the term before it really ends,
+  so an office that adds the terms up first can differ by a few days.
 
 ## Running it
 
