@@ -14,12 +14,18 @@ None.
 7. If I repeat a program, loss, served or disputed line under the same name, it never counts twice,
    unless both lines give dates.
 8. No offer is compared without good time against one that has it, unless I said so.
+9. Added up, consecutive terms with no minimums end just when one term of their total length would.
+10. No credit gets my client out before the added-up minimums are served, and in an added-up sentence
+    no day or credit counts twice.
 
 ## Other rules
 - Time already served counts toward a minimum. Earned credit never does.
 - Time already served backdates the sentence by that many days, and months and years are measured
   from there.
-- A consecutive term, and its minimum, are measured from the day after the one before it really ends.
+- Unless terms are added up, a consecutive term and its minimum are measured from the day after the
+  one before it really ends.
+- Terms that are added up are measured by a running total from the backdated first day. So with time
+  served, or after another term, a month may have other days than it would from sentencing.
 - An offer that sometimes ties isn't called shorter, but "never longer".
 - "Day by day" allows sharing. The days between postings are walked one at a time, but only once for
   each rate, and each lane steps through its combination from posting to posting by that walk.
@@ -29,18 +35,24 @@ None.
 - A term of months ends the day before the same day of the month. If its last month has no such day,
   it runs to the end of that month.
 - A minimum that's a percentage is rounded up to a whole day. Good time is rounded down.
-- A minimum that's longer than its term, measured from sentencing, is refused. If it only comes out
-  longer from the term's real start, as with a year against 365 days, the minimum wins.
+- A minimum that's longer than its term, measured from sentencing, is refused, even if
+  terms are added up. If it only comes out longer from the term's real start, as with a year against
+  365 days, the minimum wins. In an added-up sentence, it's the sum of the minimums that has to.
 - A term with "minimum" in its name is refused unless it's given one, which may be `minimum 0%`.
 - Within a day, good time and program credit are posted first, and then losses are taken.
 - Credit is earned while a minimum is being served. Terms that run together each get all of it.
-- Credit that a finished term used can't be lost afterward.
+- Credit that a finished term used can't be lost afterward. Terms that are added up all finish on the
+  sentence's last day.
 - Credit that carries over can cover a whole term, which then takes no days.
-- Without carry-over, the count toward the next good time also starts again with each term.
+- Without carry-over, the count toward the next good time also starts again with each term,
+  unless the terms are added up.
 - Programs don't wait for each other, so two can run at once.
 - Dates of time served have to end before sentencing, and no date may be in two lines of one offer.
 - Good time is entered once for all offers or once under each, and not both. With no line, there's none.
-- The two yes-or-no rules go above the offers, and cover them all.
+- The rules on whether time served earns good time and whether credit carries over go above the
+  offers, and cover them all. The one on adding up may go under an offer instead.
+- An offer's own line on adding up counts as given even if that offer has no `then`, so every offer
+  that has a `then` still needs its own.
 - The end of a range is always tested, even if `by` steps over it.
 - When several combinations give the earliest or latest date, the calendar shows the one with the
   lowest values, in the order that they were entered.
