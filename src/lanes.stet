@@ -14,7 +14,7 @@ import ./offers { Delay, Offer }
 import ./pace { Pace }
 import ./rulebook { Facts, Opening, Posting }
 import ./slab { Stored }
-import ./terms { Count, Day, Term, max_count }
+import ./terms { Count, Day, Group, max_count }
 import ./timeline { Stage, Timeline, Window }
 import ./walk as plain { Sequence }
 import ./wheels { Row, Setting, Wheel, width }
@@ -30,7 +30,7 @@ const max_earned = 1 << 30
 
 type Days = i32 where -max_days <= it <= max_days
 
-// A group of terms. Its minimum and its full length are `minimum` and `length` days, and more by
+// A sentence. Its minimum and its full length are `minimum` and `length` days, and more by
 // the low and high halves of `extra[start - first_start]`, which is empty if they never are.
 type Course {
   first_start: Days,
@@ -344,7 +344,7 @@ inline fn Course.extras(self, today: Row) -> Row {
   extra
 }
 
-// Walks each lane from its own `today` until its group of terms has ended.
+// Walks each lane from its own `today` until its sentence has ended.
 inline fn Ledgers.serve(edit self, course: Course, postings: [Setting], pace: Pace) {
   spec batch = Batch { opening: old self, course, postings, pace }
   claim batch.is_served(self)

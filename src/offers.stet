@@ -158,13 +158,13 @@ pub fn Offer.settled(self, earns: Count, rate: Count) -> Offer {
 }
 
 pub spec fn Offer.is_concurrent(self) -> Bool {
-  every sequence in @sequences { sequence.groups.size <= 1 }
+  every sequence in @sequences { rulebook.sentences(sequence).size <= 1 }
 }
 
 pub fn Offer.has_consecutive_terms(self) -> Bool {
   claim result != @is_concurrent()
 
-  @sequences.any(sequence => sequence.groups.size > 1)
+  @sequences.any(sequence => sequence.sentence_count() > 1)
 }
 
 pub fn Offer.begins_on_calendar(self) -> Bool {

@@ -4,7 +4,7 @@ part proofs/rulebook
 
 import time
 import ./credit { GoodTime }
-import ./terms { Length, Term }
+import ./terms { Group, Length, Term }
 import ./walk { Sequence }
 
 // Months are numbered from January of the year 0.
@@ -27,18 +27,19 @@ pub spec fn days_in_months(first: Int, count: Int) -> Int {
 }
 
 // From the first of the starting month, count the whole months. Then go as far into the last one as
-// the start was into its own, but no further than its end. The days come after that.
-pub spec fn length_end(length: Length, start: Int) -> Int {
+// the start was into its own, but no further than its end.
+pub spec fn months_end(months: Int, start: Int) -> Int {
   opaque
 
   date = time.date_of_epoch_day(start)
   month = date.year * 12 + date.month - 1
   into = date.day - 1
-  start
-    - into
-    + days_in_months(month, length.months)
-    + min(into, days_in_month(month + length.months))
-    + length.days
+  start - into + days_in_months(month, months) + min(into, days_in_month(month + months))
+}
+
+// The months come first, and then the days.
+pub spec fn length_end(length: Length, start: Int) -> Int {
+  months_end(length.months, start) + length.days
 }
 
 // A share is rounded up to a whole day.
@@ -52,11 +53,11 @@ pub spec fn term_minimum_end(term: Term, start: Int) -> Int {
 }
 
 // The last of the minimums of terms that run together.
-pub spec fn minimum_end(terms: [Term], start: Int) -> Int {
+pub spec fn last_minimum_end(terms: [Term], start: Int) -> Int {
   claim result >= start
 
   last = terms.last() else return start
-  max(minimum_end(terms[..terms.size - 1], start), term_minimum_end(last, start))
+  max(last_minimum_end(terms[..terms.size - 1], start), term_minimum_end(last, start))
 }
 
 pub spec fn longest_end(terms: [Term], start: Int) -> Int {
@@ -64,13 +65,92 @@ pub spec fn longest_end(terms: [Term], start: Int) -> Int {
   max(longest_end(terms[..terms.size - 1], start), length_end(last.length, start))
 }
 
-// When terms that run together end with no credit. A minimum that outlasts its term wins.
-pub spec fn full_end(terms: [Term], start: Int) -> Int {
+// The running total of terms that are added up. It's always measured from the first day, `start`.
+pub spec data Total { start: Int, months: Int, days: Int }
+
+pub spec fn Total.end(self) -> Int { months_end(@months, @start) + @days }
+
+pub spec fn Total.plus(self, length: Length) -> Total {
+  Total { start: @start, months: @months + length.months, days: @days + length.days }
+}
+
+// A length's days are those that it adds to the total.
+pub spec fn Total.days_of(self, length: Length) -> Int { @plus(length).end() - @end() }
+
+pub spec fn Total.minimum_of(self, term: Term) -> Int {
+  match term.minimum {
+    :fixed(length) => @days_of(length)
+    :share(percent) => (@days_of(term.length) * percent).ceil_div(100)
+  }
+}
+
+// Of terms that run together, the one that adds most counts, and on a tie the one with more months.
+pub spec fn Total.longest(self, terms: [Term]) -> Length {
+  last = terms.last() else return Length {}
+  other = @longest(terms[..terms.size - 1])
+  more_days = @days_of(last.length) - @days_of(other)
+  if more_days > 0 or more_days == 0 and last.length.months > other.months {
+    last.length
+  } else {
+    other
+  }
+}
+
+pub spec fn Total.longest_minimum(self, terms: [Term]) -> Int {
+  claim result >= 0
+
+  last = terms.last() else return 0
+  max(@longest_minimum(terms[..terms.size - 1]), @minimum_of(last))
+}
+
+pub spec fn total(groups: [Group], start: Int) -> Total {
+  claim result.start == start and result.months >= 0 and result.days >= 0
+
+  last = groups.last() else return Total { start, months: 0, days: 0 }
+  before = total(groups[..groups.size - 1], start)
+  before.plus(before.longest(last.terms))
+}
+
+// The days of each group's longest minimum, in that group's place in the total.
+pub spec fn total_minimum(groups: [Group], start: Int) -> Int {
+  claim result >= 0
+
+  last = groups.last() else return 0
+  before = groups[..groups.size - 1]
+  total_minimum(before, start) + total(before, start).longest_minimum(last.terms)
+}
+
+// A sentence has one account of credit. It's one group of terms, or several that are added up.
+pub spec fn sentences(sequence: Sequence) -> List<List<Group>> {
   opaque
 
-  claim result >= minimum_end(terms, start)
+  claim result.size == if sequence.is_added_up { 1 } else { sequence.groups.size }
 
-  max(longest_end(terms, start), minimum_end(terms, start))
+  if sequence.is_added_up { [sequence.groups] } else { sequence.groups.map(group => [group]) }
+}
+
+pub spec fn minimum_end(sentence: [Group], start: Int) -> Int {
+  opaque
+
+  claim result >= start
+
+  if sentence.size == 1 { return last_minimum_end(sentence[0].terms, start) }
+  start + total_minimum(sentence, start)
+}
+
+// When a sentence ends with no credit. A minimum that outlasts it wins.
+pub spec fn full_end(sentence: [Group], start: Int) -> Int {
+  opaque
+
+  claim result >= minimum_end(sentence, start)
+
+  end = if sentence.size == 1 {
+    longest_end(sentence[0].terms, start)
+  } else {
+    total(sentence, start).end()
+  }
+
+  max(end, minimum_end(sentence, start))
 }
 
 // Good time is rounded down, to a whole day or a whole block.
@@ -121,7 +201,7 @@ pub spec data Facts {
   postings: List<Posting>,
 }
 
-// The morning on which a group of terms begins, with good time counted from `since`.
+// The morning on which a sentence begins, with good time counted from `since`.
 pub spec data Opening { day: Int, since: Int, in_hand: Int }
 
 // All the credit that has been posted by a morning, less all the losses.
@@ -140,24 +220,24 @@ pub spec fn Facts.in_hand(self, opening: Opening, morning: Int) -> Int {
 }
 
 // The minimums have been served, and the credit in hand covers the rest.
-pub spec fn Facts.is_paid(self, terms: [Term], opening: Opening, morning: Int) -> Bool {
-  morning >= minimum_end(terms, opening.day)
-    and morning + @in_hand(opening, morning) >= full_end(terms, opening.day)
+pub spec fn Facts.is_paid(self, sentence: [Group], opening: Opening, morning: Int) -> Bool {
+  morning >= minimum_end(sentence, opening.day)
+    and morning + @in_hand(opening, morning) >= full_end(sentence, opening.day)
 }
 
-pub spec fn Facts.first_paid(self, terms: [Term], opening: Opening, from: Int) -> Int {
-  decreases full_end(terms, opening.day) - from
-  claim from <= result <= max(from, full_end(terms, opening.day))
-  claim every morning in from..result { not @is_paid(terms, opening, morning) }
-  claim if opening.in_hand >= 0 { @is_paid(terms, opening, result) }
+pub spec fn Facts.first_paid(self, sentence: [Group], opening: Opening, from: Int) -> Int {
+  decreases full_end(sentence, opening.day) - from
+  claim from <= result <= max(from, full_end(sentence, opening.day))
+  claim every morning in from..result { not @is_paid(sentence, opening, morning) }
+  claim if opening.in_hand >= 0 { @is_paid(sentence, opening, result) }
 
-  if @is_paid(terms, opening, from) or from >= full_end(terms, opening.day) { return from }
-  @first_paid(terms, opening, from + 1)
+  if @is_paid(sentence, opening, from) or from >= full_end(sentence, opening.day) { return from }
+  @first_paid(sentence, opening, from + 1)
 }
 
-// Terms end on the first morning on which they're paid for.
-pub spec fn Facts.end(self, terms: [Term], opening: Opening) -> Int {
-  @first_paid(terms, opening, opening.day)
+// A sentence ends on the first morning on which it's paid for.
+pub spec fn Facts.end(self, sentence: [Group], opening: Opening) -> Int {
+  @first_paid(sentence, opening, opening.day)
 }
 
 // Time already served backdates the sentence.
@@ -166,24 +246,24 @@ pub spec fn Facts.first_opening(self) -> Opening {
   Opening { day, since: if @served_time_earns { day } else { @sentencing }, in_hand: 0 }
 }
 
-// The next group begins as this one ends, with the credit that it didn't use or else with nothing.
-pub spec fn Facts.next_opening(self, terms: [Term], opening: Opening) -> Opening {
-  day = @end(terms, opening)
+// The next one begins as this one ends, with the credit that it didn't use or else with nothing.
+pub spec fn Facts.next_opening(self, sentence: [Group], opening: Opening) -> Opening {
+  day = @end(sentence, opening)
   if not @credit_carries_over {
     return Opening { day, since: max(opening.since, day), in_hand: 0 }
   }
 
-  used = full_end(terms, opening.day) - day
+  used = full_end(sentence, opening.day) - day
   Opening { day, since: opening.since, in_hand: @in_hand(opening, day) - used }
 }
 
-// How things stand once the first `count` groups of a sequence have ended.
+// How things stand once the first `count` sentences of a sequence have ended.
 pub spec fn Facts.opening(self, sequence: Sequence, count: Int) -> Opening {
-  require 0 <= count <= sequence.groups.size
+  require 0 <= count <= sentences(sequence).size
   claim result.in_hand >= 0
 
   if count == 0 { return @first_opening() }
-  @next_opening(sequence.groups[count - 1].terms, @opening(sequence, count - 1))
+  @next_opening(sentences(sequence)[count - 1], @opening(sequence, count - 1))
 }
 
 // The last day in custody, or the day of sentencing if that's later.
@@ -191,5 +271,5 @@ pub spec fn Facts.release(self, sequences: [Sequence]) -> Int {
   claim result >= @sentencing
 
   last = sequences.last() else return @sentencing
-  max(@release(sequences[..sequences.size - 1]), @opening(last, last.groups.size).day - 1)
+  max(@release(sequences[..sequences.size - 1]), @opening(last, sentences(last).size).day - 1)
 }

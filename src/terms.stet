@@ -66,13 +66,13 @@ pub fn Group.most_days(self) -> Int {
   most
 }
 
-// When a group ends with all the credit in the world, and with none.
+// When terms end with all the credit in the world, and with none.
 pub data Bounds { minimum_end: Day, full_end: Day }
 
 // The longest term and the longest minimum decide, and they may belong to different terms.
 pub fn Group.bounds(self, start: Day) -> Bounds {
-  claim result.minimum_end == rulebook.minimum_end(@terms, start)
-  claim result.full_end == rulebook.full_end(@terms, start)
+  claim result.minimum_end == rulebook.last_minimum_end(@terms, start)
+  claim result.full_end == max(rulebook.longest_end(@terms, start), result.minimum_end)
   claim start <= result.minimum_end <= result.full_end
   claim every term in @terms {
     term.minimum_end(start) <= result.minimum_end and term.length.end(start) <= result.full_end
@@ -92,4 +92,54 @@ pub fn Group.bounds(self, start: Day) -> Bounds {
 
   // A minimum of a year can outlast a term of 365 days, and then the minimum wins.
   Bounds { minimum_end, full_end: max(full_end, minimum_end) }
+}
+
+fn Length.plus(self, other: Length) -> Length {
+  Length { months: @months + other.months, days: @days + other.days }
+}
+
+// The running total of groups that are added up, and the days of their minimums.
+pub data Total { start: Day, length: Length = Length {}, minimum: Int = 0 }
+
+pub fn Total.end(self) -> Day { @length.end(@start) }
+
+// The days that a length would add to the total.
+pub fn Total.days_of(self, length: Length) -> Int { @length.plus(length).end(@start) - @end() }
+
+// The days of a term's minimum, if the term came next.
+pub fn Total.minimum_of(self, term: Term) -> Int {
+  match term.minimum {
+    :fixed(length) => @days_of(length)
+    :share(percent) => (@days_of(term.length) * percent).ceil_div(100)
+  }
+}
+
+// Adds the group's longest term and its longest minimum. On a tie, more months make a term longer.
+pub fn Total.add(edit self, group: Group) {
+  var longest = Length {}, most_days = 0, minimum = 0
+  for term in group.terms {
+    days = @days_of(term.length)
+    if (days, term.length.months) > (most_days, longest.months) {
+      (longest, most_days) = (term.length, days)
+    }
+
+    minimum = max(minimum, @minimum_of(term))
+  }
+
+  @length = @length.plus(longest)
+  @minimum += minimum
+}
+
+// A sentence is one group of terms, or several that are added up.
+pub fn bounds(sentence: [Group], start: Day) -> Bounds {
+  claim result.minimum_end == rulebook.minimum_end(sentence, start)
+  claim result.full_end == rulebook.full_end(sentence, start)
+
+  if sentence is [group] { return group.bounds(start) }
+
+  var total = Total { start }
+  for group in sentence { total.add(group) }
+
+  minimum_end = start + total.minimum
+  Bounds { minimum_end, full_end: max(total.end(), minimum_end) }
 }

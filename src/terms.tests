@@ -41,3 +41,43 @@ test "a minimum that outlasts its term wins" {
   start = day("2028-01-01")
   expect Group { terms: [term] }.bounds(start).full_end == start + 366
 }
+
+fn term_of(months: Count, days: Count, minimum: Minimum = :share(0)) -> Term {
+  Term { name: "a", length: Length { months, days }, minimum }
+}
+
+// The days of the minimum, and of the whole sentence.
+fn added_up(start: Str, groups: [List<Term>]) -> (Int, Int) {
+  Bounds { minimum_end, full_end } = bounds(groups.map(terms => Group { terms }), day(start))
+  (minimum_end - day(start), full_end - day(start))
+}
+
+test "terms that are added up are measured from the first day, months first" {
+  expect added_up("2027-08-31", [[term_of(6, 0)], [term_of(6, 0)]]) == (0, 366)
+  expect added_up("2027-01-25", [[term_of(0, 10)], [term_of(1, 0)]]) == (0, 41)
+}
+
+test "of terms that run together, the one that adds most goes into the total" {
+  either: List<Term> = [term_of(1, 0), term_of(0, 30)]
+  expect added_up("2027-01-01", [[term_of(1, 0)], either]) == (0, 31 + 30)
+  expect added_up("2027-02-01", [[term_of(1, 0)], either]) == (0, 28 + 31)
+
+  // April ties with 30 days. The month counts, so the next term is May, and not April again.
+  expect added_up("2027-04-01", [each(either, either.reversed()), [term_of(1, 0)]]) == (0, 30 + 31)
+}
+
+test "each minimum is measured in its term's place, and each group's longest counts" {
+  month: Minimum = :fixed(Length { months: 1 })
+  expect added_up("2027-01-01", [[term_of(1, 0)], [term_of(2, 0, month)]]) == (28, 90)
+  expect added_up("2027-01-01", [[term_of(0, 3, :share(50))], [term_of(0, 3, :share(50))]])
+    == (4, 6)
+
+  together: List<Term> = [term_of(0, 90, :share(10)), term_of(0, 20, :share(100))]
+  expect added_up("2027-01-01", [together, together]) == (40, 180)
+}
+
+test "a minimum only wins if the sum of them outlasts the whole sentence" {
+  year = term_of(0, 365, :fixed(Length { months: 12 }))
+  expect added_up("2028-01-01", [[year], [term_of(0, 30)]]) == (366, 395)
+  expect added_up("2028-01-01", [[year], [term_of(0, 30, :share(100))]]) == (396, 396)
+}

@@ -1,9 +1,9 @@
-// When each group of an offer's terms could begin and end, over all of its combinations.
+// When each of an offer's sentences could begin and end, over all of its combinations.
 part proofs/timeline, proofs/checkpoints
 
 import ./offers { LossRule, Offer }
 import ./rulebook { Facts, Opening, Posting }
-import ./terms { Bounds, Day, Group, Term }
+import ./terms { Bounds, Day, Group }
 import ./walk { Sequence }
 
 // A run of days that includes both of its ends.
@@ -11,12 +11,12 @@ pub data Window { first: Day, last: Day }
 
 pub spec fn Window.holds(self, day: Int) -> Bool { @first <= day <= @last }
 
-// A group of terms, with its `bounds` for each day on which it could start. Leap days and month
+// A sentence, with its `bounds` for each day on which it could start. Leap days and month
 // lengths are all in there. It never ends outside `ends`, though it may not reach the edges.
-// With no credit at all, it and the groups before it can't end before `owed_until`.
+// With no credit at all, it and those before it can't end before `owed_until`.
 pub data Stage { starts: Window, bounds: List<Bounds>, owed_until: Day, ends: Window }
 
-// The most days that the group can run with no credit.
+// The most days that the sentence can run with no credit.
 pub fn Stage.longest(self) -> Int {
   var most = 0
   for at, bounds in @bounds { most = max(most, bounds.full_end - (@starts.first + at)) }
@@ -97,17 +97,18 @@ fn Stage.new(offer: Offer, starts: Window, take bounds: List<Bounds>, owed_befor
   Stage { starts, bounds, owed_until, ends }
 }
 
-// A group's bounds for each start in a window. They're copied if a `wider` stage has them already.
-fn bounds_in(starts: Window, group: Group, wider: read Stage?) -> List<Bounds> {
-  proved require if wider is some(stage) { are_bounds(stage.bounds, stage.starts, group.terms) }
-  claim are_bounds(result, starts, group.terms)
+// A sentence's bounds for each start in a window. They're copied if a `wider` stage has them
+// already.
+fn bounds_in(starts: Window, sentence: [Group], wider: read Stage?) -> List<Bounds> {
+  proved require if wider is some(stage) { are_bounds(stage.bounds, stage.starts, sentence) }
+  claim are_bounds(result, starts, sentence)
 
   if wider is some(stage) {
     first = stage.starts.first
     return copy stage.bounds[starts.first - first..starts.last - first + 1]
   }
 
-  List.filled_by(starts.last - starts.first + 1, at => group.bounds(starts.first + at))
+  List.filled_by(starts.last - starts.first + 1, at => terms.bounds(sentence, starts.first + at))
 }
 
 // `wider` is empty, or has the stages of the same sequence for more values.
@@ -122,11 +123,12 @@ fn stages(offer: Offer, sequence: Sequence, wider: [Stage]) -> List<Stage> {
 
   var owed_until = starts.first
   var all = List<Stage>()
-  for at, group in sequence.groups {
+  for at in 0..sequence.sentence_count() {
     invariant all.size == at and every i in 0..at { is_stage(all, offer, sequence, i) }
     invariant begins_after(all, offer, at, starts, owed_until)
 
-    stage = Stage(offer, starts, bounds_in(starts, group, wider.get(at)), owed_until)
+    bounds = bounds_in(starts, sequence.sentence(at), wider.get(at))
+    stage = Stage(offer, starts, bounds, owed_until)
     (starts, owed_until) = (stage.ends, stage.owed_until)
     all.push(stage)
   }

@@ -21,7 +21,7 @@ pub fn Ledger.serve_day(edit self, scenario: Scenario) {
   @today += 1
 }
 
-// The time that's spent on one group of terms. `closing` is from before the group is paid for.
+// The time that's spent on one sentence. `closing` is from before it's paid for.
 pub data Stretch { bounds: Bounds, opening: Ledger, closing: Ledger }
 
 pub fn Stretch.start(self) -> Day { @opening.today }
@@ -55,26 +55,26 @@ pub spec fn Stretch.is_never_overdue(self, scenario: Scenario) -> Bool {
   }
 }
 
-fn serve_group(group: Group, opening: Ledger, scenario: Scenario) -> Stretch {
+fn serve_sentence(sentence: [Group], opening: Ledger, scenario: Scenario) -> Stretch {
   proved require opening.in_hand >= 0
-  claim result.opening == opening and result.bounds == group.bounds(opening.today)
+  claim result.opening == opening and result.bounds == terms.bounds(sentence, opening.today)
   claim result.bounds.minimum_end <= result.end() <= result.bounds.full_end
   claim result.credit_left() >= 0 and result.closing.earning_since == opening.earning_since
   claim result.closing.in_hand - opening.in_hand
     <= scenario.credit_before(result.end(), opening.earning_since)
       - scenario.credit_before(result.start(), opening.earning_since)
   claim result.is_never_overdue(scenario)
-  claim result.end() == scenario.facts().end(group.terms, opening.as_opening())
+  claim result.end() == scenario.facts().end(sentence, opening.as_opening())
   claim result.closing.in_hand == scenario.facts().in_hand(opening.as_opening(), result.end())
 
-  bounds = group.bounds(opening.today)
+  bounds = terms.bounds(sentence, opening.today)
   var ledger = opening
   while ledger.days_to_go(bounds) > 0 {
     invariant ledger.in_hand >= opening.due_by(scenario, ledger.today)
 
     invariant ledger.in_hand == scenario.facts().in_hand(opening.as_opening(), ledger.today)
-    invariant scenario.facts().first_paid(group.terms, opening.as_opening(), ledger.today)
-      == scenario.facts().end(group.terms, opening.as_opening())
+    invariant scenario.facts().first_paid(sentence, opening.as_opening(), ledger.today)
+      == scenario.facts().end(sentence, opening.as_opening())
 
     proof credit.net_credit_before(scenario, ledger.today, ledger.earning_since)
     proof credit.net_credit_before(scenario, ledger.today + 1, ledger.earning_since)
@@ -84,42 +84,61 @@ fn serve_group(group: Group, opening: Ledger, scenario: Scenario) -> Stretch {
   Stretch { bounds, opening, closing: ledger }
 }
 
-// Groups of terms that run one after another.
-pub data Sequence { groups: List<Group> }
+// Groups of terms that run one after another. Each is a sentence, unless they're added up into one.
+pub data Sequence { groups: List<Group>, is_added_up: Bool = false }
+
+pub fn Sequence.sentence_count(self) -> Size {
+  claim result == rulebook.sentences(self).size
+
+  if @is_added_up { 1 } else { @groups.size }
+}
+
+pub fn Sequence.sentence(self, at: Size) -> [Group] {
+  require at < @sentence_count()
+  claim result == rulebook.sentences(self)[at]
+
+  if @is_added_up { @groups[..] } else { @groups[at..at + 1] }
+}
 
 pub fn Sequence.serve(self, scenario: Scenario) -> List<Stretch> {
-  claim result.size == @groups.size
+  claim result.size == rulebook.sentences(self).size
 
-  // No day in custody is counted twice: each group begins where the one before it ended.
+  // No day in custody is counted twice: each sentence begins where the one before it ended.
   claim every i, stretch in result {
     stretch.start()
       == if i == 0 { scenario.sentencing - scenario.days_served } else { result[i - 1].end() }
   }
 
-  // No credit is counted twice: all the groups together use no more than had been earned.
+  // No credit is counted twice: all the sentences together use no more than had been earned.
   claim if result.last() is some(last) {
     scenario.could_earn(result.sum(stretch => stretch.credit_used()), last.end())
   }
 
   // Every minimum is served in real days, and the rest of every term in days or in credit.
   claim every i, stretch in result {
-    every term in @groups[i].terms {
-      term.minimum_end(stretch.start()) <= stretch.end()
-        and term.length.end(stretch.start()) <= stretch.end() + stretch.credit_used()
+    if rulebook.sentences(self)[i] is [group] {
+      every term in group.terms {
+        term.minimum_end(stretch.start()) <= stretch.end()
+          and term.length.end(stretch.start()) <= stretch.end() + stretch.credit_used()
+      }
+    } else {
+      stretch.start() + rulebook.total_minimum(@groups, stretch.start()) <= stretch.end()
+        and rulebook.total(@groups, stretch.start()).end() <= stretch.end() + stretch.credit_used()
     }
   }
 
   // Whatever credit is lost, nobody is held past the full term.
   claim every i, stretch in result {
-    stretch.start() <= stretch.end() <= @groups[i].bounds(stretch.start()).full_end
+    stretch.start() <= stretch.end() <= terms.bounds(@sentence(i), stretch.start()).full_end
   }
 
   // Nobody is held a day longer than the credit that's due allows.
   claim every i, stretch in result {
-    stretch.bounds == @groups[i].bounds(stretch.start()) and stretch.is_never_overdue(scenario)
+    stretch.bounds == terms.bounds(@sentence(i), stretch.start())
+      and stretch.is_never_overdue(scenario)
   }
 
-  // Each group opens and ends just as the rulebook says.
+  // Each sentence opens and ends just as the rulebook says.
   claim every i, stretch in result {
     stretch.opening.as_opening() == scenario.facts().opening(self, i)
       and stretch.end() == scenario.facts().opening(self, i + 1).day
@@ -128,7 +147,7 @@ pub fn Sequence.serve(self, scenario: Scenario) -> List<Stretch> {
   var ledger = Ledger { today: scenario.first_day(), earning_since: scenario.first_earning_day() }
   var stretches = List<Stretch>()
   spec first = scenario.first_earning_day()
-  for at, group in @groups {
+  for at in 0..@sentence_count() {
     invariant stretches.size == at and ledger.as_opening() == scenario.facts().opening(self, at)
     invariant ledger.today
       == if stretches.last() is some(last) { last.end() } else { scenario.first_day() }
@@ -136,7 +155,7 @@ pub fn Sequence.serve(self, scenario: Scenario) -> List<Stretch> {
       <= scenario.good_time.between(first, ledger.earning_since)
         + scenario.credit_before(ledger.today, ledger.earning_since)
 
-    stretch = serve_group(group, ledger, scenario)
+    stretch = serve_sentence(@sentence(at), ledger, scenario)
     proof credit.restart_gains_nothing(
       scenario.good_time,
       first,

@@ -91,3 +91,20 @@ test "a later term is measured from the day that it really starts" {
   [_, second] = in_a_row([term(62), month]).serve(scenario) else panic("there are two terms")
   expect second.bounds.full_end - second.start() == 29
 }
+
+fn added_up(terms: [Term]) -> Sequence { Sequence { ..in_a_row(terms), is_added_up: true } }
+
+test "added up, credit goes toward the whole sentence, but never cuts the minimums" {
+  scenario = Scenario { ..day_for_day, credit_carries_over: each(false, true) }
+  expect release_day([added_up([term(100), term(50, 50)])], scenario) == 75
+  expect release_day([added_up([term(100, 40), term(50, 50)])], scenario) == 90
+}
+
+test "added up, good time has no break, and credit can be lost through the last day" {
+  blocks = Scenario { ..no_credit, good_time: GoodTime { days: 40, per: 100, in_blocks: true } }
+  expect release_day([added_up([term(99), term(50)])], blocks) == 109
+
+  loss = Loss { name: "write-up", day: 100, credit: 999 }
+  expect release_day([added_up([term(100), term(100)])], Scenario { ..day_for_day, losses: [loss] })
+    == 150
+}

@@ -59,7 +59,8 @@ spec fn Deal.has(self, lane: Lane) -> Bool {
 }
 
 spec fn Deal.has_group(self, number: Int, at: Int) -> Bool {
-  0 <= number < @plan.offer.sequences.size and 0 <= at < @plan.offer.sequences[number].groups.size
+  0 <= number < @plan.offer.sequences.size
+    and 0 <= at < rulebook.sentences(@plan.offer.sequences[number]).size
 }
 
 spec fn Deal.leg(self, lane: Lane, number: Int, at: Int) -> Leg {
@@ -70,7 +71,7 @@ spec fn Deal.leg(self, lane: Lane, number: Int, at: Int) -> Leg {
     k: lane.k,
     facts: lane.facts,
     postings: postings_in(@postings, lane.k, lane.facts.sentencing),
-    terms: sequence.groups[at].terms,
+    sentence: rulebook.sentences(sequence)[at],
     opening: lane.facts.opening(sequence, at),
   }
 }
@@ -78,7 +79,7 @@ spec fn Deal.leg(self, lane: Lane, number: Int, at: Int) -> Leg {
 proof fn plan_has_the_shape(plan: Plan) {
   claim plan.sequences.size == plan.offer.sequences.size
   claim every number, courses in plan.sequences {
-    courses.size == plan.offer.sequences[number].groups.size
+    courses.size == rulebook.sentences(plan.offer.sequences[number]).size
   }
 }
 
@@ -88,7 +89,7 @@ proof fn leg_is_on_course(deal: Deal, lane: Lane, number: Int, at: Int) {
 
   spec (leg, course) = (deal.leg(lane, number, at), deal.plan.sequences[number][at])
   claim leg.is_sound() and leg.fits() and deal.pace.is_for(leg.facts.rate)
-  claim course.is_for(leg.terms, lane.facts.sentencing, leg.opening.day)
+  claim course.is_for(leg.sentence, lane.facts.sentencing, leg.opening.day)
   claim course.first_end <= leg.end() - lane.facts.sentencing <= course.last_end
 
   (plan, facts) = (deal.plan, lane.facts)
@@ -96,7 +97,7 @@ proof fn leg_is_on_course(deal: Deal, lane: Lane, number: Int, at: Int) {
   timeline.groups_stay_inside(plan.timeline, offer, facts, number, at)
   stage = plan.timeline.sequences[number][at]
   prove course.follows(stage, offer.sentencing)
-    and timeline.are_bounds(stage.bounds, stage.starts, leg.terms)
+    and timeline.are_bounds(stage.bounds, stage.starts, leg.sentence)
 
   rulebook.openings_follow_on(facts, offer.sequences[number], at)
   rulebook.good_time_grows(
@@ -215,7 +216,7 @@ proof fn sequence_ends(
 
   spec sequences = deal.plan.offer.sequences
 
-  require deal.has_closed(number, sequences[number].groups.size, carries, ledgers)
+  require deal.has_closed(number, rulebook.sentences(sequences[number]).size, carries, ledgers)
   require every k in 0..width { after[k] == max(before[k], ledgers.today[k] -% 1) }
 
   claim deal.has_released(number + 1, carries, after)

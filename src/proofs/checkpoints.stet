@@ -143,21 +143,22 @@ proof fn groups_end_alike(
   offer: Offer,
   one: Facts,
   other: Facts,
-  terms: [Term],
+  sentence: [Group],
   opening: Opening,
   stage: Stage,
   windows: [Window],
 ) {
   require are_alike(offer, one, other, windows), stage.is_listed(offer, windows)
   require open_alike(one, other, opening, stage)
-  require stage.ends.holds(one.end(terms, opening)), stage.ends.holds(other.end(terms, opening))
+  require stage.ends.holds(one.end(sentence, opening)),
+    stage.ends.holds(other.end(sentence, opening))
 
-  spec end = one.end(terms, opening)
-  claim end == other.end(terms, opening)
+  spec end = one.end(sentence, opening)
+  claim end == other.end(sentence, opening)
     and one.in_hand(opening, end) == other.in_hand(opening, end)
   claim agree_on(one.postings, other.postings, end)
 
-  sooner = min(end, other.end(terms, opening))
+  sooner = min(end, other.end(sentence, opening))
   are_spared_alike(offer, one, other, opening, stage, windows, sooner)
 
   // The sooner end is a checkpoint, so both have the same in hand, and the other has ended too.
@@ -175,13 +176,14 @@ proof fn sequences_go_alike(
 ) {
   require timeline.is_for(offer), timeline.are_checkpoints(offer, windows)
   require are_alike(offer, one, other, windows)
-  require 0 <= number < offer.sequences.size, 0 <= count <= offer.sequences[number].groups.size
+  require 0 <= number < offer.sequences.size,
+    0 <= count <= rulebook.sentences(offer.sequences[number]).size
   decreases count
 
   spec sequence = offer.sequences[number]
   spec opening = one.opening(sequence, count)
   claim opening.day == other.opening(sequence, count).day
-  claim count == sequence.groups.size or opening == other.opening(sequence, count)
+  claim count == rulebook.sentences(sequence).size or opening == other.opening(sequence, count)
   claim agree_on(one.postings, other.postings, opening.day)
 
   if count > 0 {
@@ -195,7 +197,7 @@ proof fn sequences_go_alike(
       offer,
       one,
       other,
-      sequence.groups[at].terms,
+      rulebook.sentences(sequence)[at],
       one.opening(sequence, at),
       stage,
       windows,
@@ -216,9 +218,17 @@ pub proof fn releases_are_alike(
   claim one.release(offer.sequences) == other.release(offer.sequences)
 
   prove every number, sequence in offer.sequences {
-    one.opening(sequence, sequence.groups.size).day
-      == other.opening(sequence, sequence.groups.size).day
+    one.opening(sequence, rulebook.sentences(sequence).size).day
+      == other.opening(sequence, rulebook.sentences(sequence).size).day
   } by {
-    sequences_go_alike(timeline, offer, one, other, windows, number, sequence.groups.size)
+    sequences_go_alike(
+      timeline,
+      offer,
+      one,
+      other,
+      windows,
+      number,
+      rulebook.sentences(sequence).size,
+    )
   }
 }

@@ -3,7 +3,13 @@
 part of lanes
 
 // One lane's walk through one group of terms. `postings` are those of the facts, in turn.
-spec data Leg { k: Int, facts: Facts, postings: List<Posting>, terms: List<Term>, opening: Opening }
+spec data Leg {
+  k: Int,
+  facts: Facts,
+  postings: List<Posting>,
+  sentence: List<Group>,
+  opening: Opening,
+}
 
 // On one morning, programs come before losses.
 spec fn are_in_turn(postings: [Posting]) -> Bool {
@@ -28,7 +34,7 @@ spec fn Leg.is_sound(self) -> Bool {
   @opening.in_hand >= 0 and are_in_turn(@postings) and always_agree(@postings, @facts.postings)
 }
 
-spec fn Leg.end(self) -> Int { @facts.end(@terms, @opening) }
+spec fn Leg.end(self) -> Int { @facts.end(@sentence, @opening) }
 
 // The facts, with only the first `count` postings.
 spec fn Leg.so_far(self, count: Int) -> Facts {
@@ -37,7 +43,7 @@ spec fn Leg.so_far(self, count: Int) -> Facts {
 
 // What's owed if there's nothing in hand on this morning.
 spec fn Leg.most_owed(self, morning: Int) -> Int {
-  rulebook.full_end(@terms, @opening.day)
+  rulebook.full_end(@sentence, @opening.day)
     - @opening.since
     + rulebook.good_time(@facts.rate, morning - @opening.since)
 }
@@ -147,7 +153,7 @@ proof fn owed_after_posting(leg: Leg, at: Int) {
 
 // The group can't end before this morning, and none of the first `count` postings is still to come.
 spec fn Leg.must_reach(self, count: Int, morning: Int) -> Bool {
-  rulebook.minimum_end(@terms, @opening.day) <= morning <= @end()
+  rulebook.minimum_end(@sentence, @opening.day) <= morning <= @end()
     and is_quiet(@so_far(count).postings, morning, @end())
 }
 

@@ -264,7 +264,7 @@ proof fn same_postings_same_opening(
   sequence: Sequence,
   count: Int,
 ) {
-  require always_agree(postings, facts.postings), 0 <= count <= sequence.groups.size
+  require always_agree(postings, facts.postings), 0 <= count <= rulebook.sentences(sequence).size
   decreases count
 
   spec other = Facts { ..facts, postings }
@@ -272,8 +272,9 @@ proof fn same_postings_same_opening(
 
   if count > 0 {
     same_postings_same_opening(facts, postings, sequence, count - 1)
-    (terms, opening) = (sequence.groups[count - 1].terms, facts.opening(sequence, count - 1))
-    sooner = min(facts.end(terms, opening), other.end(terms, opening))
+    (sentence, opening) =
+      (rulebook.sentences(sequence)[count - 1], facts.opening(sequence, count - 1))
+    sooner = min(facts.end(sentence, opening), other.end(sentence, opening))
     same_postings_same_credit(facts, postings, opening, sooner)
   }
 }
@@ -285,7 +286,7 @@ proof fn same_postings_same_release(facts: Facts, postings: [Posting], sequences
 
   if sequences.last() is some(last) {
     same_postings_same_release(facts, postings, sequences[..sequences.size - 1])
-    same_postings_same_opening(facts, postings, last, last.groups.size)
+    same_postings_same_opening(facts, postings, last, rulebook.sentences(last).size)
   }
 }
 

@@ -102,7 +102,7 @@ pub proof fn in_hand_is_between(facts: Facts, opening: Opening, morning: Int) {
 
 // No group opens before the first day, or with more in hand than has been earned.
 pub proof fn openings_follow_on(facts: Facts, sequence: Sequence, count: Int) {
-  require 0 <= count <= sequence.groups.size
+  require 0 <= count <= sentences(sequence).size
   decreases count
 
   spec opening = facts.opening(sequence, count)

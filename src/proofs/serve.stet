@@ -23,11 +23,11 @@ spec fn Ledgers.is_at(self, k: Int, facts: Facts, opening: Opening) -> Bool {
 // The entry of `extra` for a start, in days after sentencing.
 spec fn Course.extra_on(self, start: Int) -> i32 { @extra.get(start - @first_start) else 0 }
 
-spec fn Course.is_for(self, terms: [Term], sentencing: Int, start: Int) -> Bool {
+spec fn Course.is_for(self, sentence: [Group], sentencing: Int, start: Int) -> Bool {
   extra = @extra_on(start - sentencing)
   sentencing + @first_start <= start
-    and rulebook.minimum_end(terms, start) == start + @minimum + (extra & 0xffff)
-    and rulebook.full_end(terms, start) == start + @length + (extra >> 16)
+    and rulebook.minimum_end(sentence, start) == start + @minimum + (extra & 0xffff)
+    and rulebook.full_end(sentence, start) == start + @length + (extra >> 16)
 }
 
 spec fn Leg.fits(self) -> Bool {
@@ -46,7 +46,7 @@ spec fn Leg.fits(self) -> Bool {
 
 // How things stand when the group ends, if its credit carries over.
 spec fn Leg.closing(self) -> Opening {
-  used = rulebook.full_end(@terms, @opening.day) - @end()
+  used = rulebook.full_end(@sentence, @opening.day) - @end()
   Opening { day: @end(), since: @opening.since, in_hand: @facts.in_hand(@opening, @end()) - used }
 }
 
@@ -60,7 +60,7 @@ spec fn Batch.has(self, leg: Leg) -> Bool {
     and leg.fits()
     and leg.postings == postings_in(@postings, leg.k, sentencing)
     and @pace.is_for(leg.facts.rate)
-    and @course.is_for(leg.terms, sentencing, leg.opening.day)
+    and @course.is_for(leg.sentence, sentencing, leg.opening.day)
     and @course.first_end <= leg.end() - sentencing <= @course.last_end
 }
 
@@ -80,7 +80,7 @@ spec fn Leg.has_reached(self, count: Int, now: Progress) -> Bool {
     and now.ledgers.today[@k] == @opening.day - @facts.sentencing
     and now.ledgers.since[@k] == @opening.since - @facts.sentencing
     and now.ledgers.owed[@k] == @owed(count)
-    and now.full_term[@k] == rulebook.full_end(@terms, @opening.day) - @opening.since
+    and now.full_term[@k] == rulebook.full_end(@sentence, @opening.day) - @opening.since
     and @must_reach(count, @facts.sentencing + now.earliest[@k])
 }
 
@@ -95,7 +95,7 @@ spec fn Batch.has_reached(self, count: Int, now: Progress) -> Bool {
 proof fn leg_fits(batch: Batch, leg: Leg, count: Int) {
   require batch.has(leg), 0 <= count <= leg.postings.size
 
-  spec length = rulebook.full_end(leg.terms, leg.opening.day) - leg.opening.day
+  spec length = rulebook.full_end(leg.sentence, leg.opening.day) - leg.opening.day
   claim 0 <= length <= 2 * max_days
   claim -max_earned - 4 * max_days <= leg.owed(count) <= max_earned + 4 * max_days
 
@@ -146,14 +146,14 @@ proof fn lane_would_end(batch: Batch, leg: Leg, count: Int, now: Progress, ends:
 
   spec sentencing = leg.facts.sentencing
   claim leg.would_end(count, sentencing + now.earliest[leg.k], sentencing + ends[leg.k])
-  claim sentencing + ends[leg.k] <= rulebook.full_end(leg.terms, leg.opening.day)
+  claim sentencing + ends[leg.k] <= rulebook.full_end(leg.sentence, leg.opening.day)
 
   leg_fits(batch, leg, count)
   (rate, owed) = (leg.facts.rate, leg.owed(count))
   days = batch.pace.days_to_pay[max(owed, 0)]
   rulebook.good_time_grows(rate, days + min(owed, 0), ends[leg.k] - now.ledgers.since[leg.k])
 
-  full_term = rulebook.full_end(leg.terms, leg.opening.day) - leg.opening.since
+  full_term = rulebook.full_end(leg.sentence, leg.opening.day) - leg.opening.since
   rulebook.good_time_grows(rate, leg.end() - leg.opening.since, full_term)
   if days + min(owed, 0) > full_term {
     rulebook.good_time_grows(rate, full_term, days + min(owed, 0) - 1)

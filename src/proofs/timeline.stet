@@ -14,16 +14,16 @@ pub spec fn in_hand_at_least(offer: Offer, start: Int, day: Int) -> Int {
     - offer.rules.highest_loss()
 }
 
-pub spec fn are_bounds(bounds: [Bounds], starts: Window, terms: [Term]) -> Bool {
+pub spec fn are_bounds(bounds: [Bounds], starts: Window, sentence: [Group]) -> Bool {
   bounds.size == starts.last - starts.first + 1 and every at, one in bounds {
-    one.minimum_end == rulebook.minimum_end(terms, starts.first + at)
-      and one.full_end == rulebook.full_end(terms, starts.first + at)
+    one.minimum_end == rulebook.minimum_end(sentence, starts.first + at)
+      and one.full_end == rulebook.full_end(sentence, starts.first + at)
   }
 }
 
 spec fn have_bounds(stages: [Stage], sequence: Sequence) -> Bool {
-  stages.size == sequence.groups.size and every at, stage in stages {
-    are_bounds(stage.bounds, stage.starts, sequence.groups[at].terms)
+  stages.size == rulebook.sentences(sequence).size and every at, stage in stages {
+    are_bounds(stage.bounds, stage.starts, rulebook.sentences(sequence)[at])
   }
 }
 
@@ -61,16 +61,16 @@ spec fn owed_before(stages: [Stage], at: Int) -> Int {
 }
 
 spec fn is_stage(stages: [Stage], offer: Offer, sequence: Sequence, at: Int) -> Bool {
-  require 0 <= at < stages.size, at < sequence.groups.size
+  require 0 <= at < stages.size, at < rulebook.sentences(sequence).size
 
   stage = stages[at]
   begins_after(stages, offer, at, stage.starts, owed_before(stages, at))
-    and are_bounds(stage.bounds, stage.starts, sequence.groups[at].terms)
+    and are_bounds(stage.bounds, stage.starts, rulebook.sentences(sequence)[at])
     and stage.has_safe_ends(offer, owed_before(stages, at))
 }
 
 pub spec fn are_stages(stages: [Stage], offer: Offer, sequence: Sequence) -> Bool {
-  stages.size == sequence.groups.size
+  stages.size == rulebook.sentences(sequence).size
     and every at in 0..stages.size { is_stage(stages, offer, sequence, at) }
 }
 
@@ -147,7 +147,7 @@ pub proof fn enough_in_hand(
 proof fn group_ends_inside(
   offer: Offer,
   facts: Facts,
-  terms: [Term],
+  sentence: [Group],
   opening: Opening,
   stage: Stage,
   owed: Int,
@@ -155,14 +155,14 @@ proof fn group_ends_inside(
   require offer.admits(facts),
     counts_good_time_once(facts, opening),
     stage.starts.holds(opening.day)
-  require are_bounds(stage.bounds, stage.starts, terms), stage.has_safe_ends(offer, owed)
+  require are_bounds(stage.bounds, stage.starts, sentence), stage.has_safe_ends(offer, owed)
   require owed + opening.in_hand <= paid_by(facts, opening.since, opening.day)
 
-  spec next = facts.next_opening(terms, opening)
+  spec next = facts.next_opening(sentence, opening)
   claim stage.ends.holds(next.day) and counts_good_time_once(facts, next)
   claim stage.owed_until + next.in_hand <= paid_by(facts, next.since, next.day)
 
-  end = facts.end(terms, opening)
+  end = facts.end(sentence, opening)
   first = facts.first_opening().since
 
   rulebook.in_hand_is_between(facts, opening, end)
@@ -174,7 +174,7 @@ proof fn group_ends_inside(
   rulebook.in_hand_is_between(facts, opening, stage.ends.last)
 
   // It's paid for on the window's last morning, so it can't end after that.
-  prove facts.is_paid(terms, opening, stage.ends.last)
+  prove facts.is_paid(sentence, opening, stage.ends.last)
   rulebook.good_time_adds_up(facts.rate, opening.since - first, max(end - opening.since, 0))
 }
 
@@ -192,7 +192,7 @@ proof fn stage_holds(offer: Offer, facts: Facts, sequence: Sequence, stages: [St
   group_ends_inside(
     offer,
     facts,
-    sequence.groups[at].terms,
+    rulebook.sentences(sequence)[at],
     opening,
     stages[at],
     owed_before(stages, at),
@@ -208,7 +208,8 @@ pub proof fn groups_stay_inside(
   at: Int,
 ) {
   require timeline.is_for(offer), offer.admits(facts)
-  require 0 <= number < offer.sequences.size, 0 <= at < offer.sequences[number].groups.size
+  require 0 <= number < offer.sequences.size,
+    0 <= at < rulebook.sentences(offer.sequences[number]).size
 
   spec stage = timeline.sequences[number][at]
   spec opening = facts.opening(offer.sequences[number], at)
