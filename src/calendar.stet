@@ -1,6 +1,6 @@
 // A worked calendar: the plain walk of one scenario, written out so that it can be checked by hand.
 import ./credit { Scenario }
-import ./terms { Day, Term }
+import ./terms { Day, Group, Total }
 import ./walk { Ledger, Sequence, Stretch }
 import ./wording
 
@@ -92,11 +92,38 @@ fn sums(stretch: Stretch, scenario: Scenario, is_last: Bool) -> Text {
     + " = {used.with_commas()} used + {stretch.credit_left().with_commas()} {fate}\n"
 }
 
-fn describe(term: Term, start: Day) -> Text {
-  length =
-    "  {term.name}: {wording.days(term.length.end(start) - start)} from {wording.date(start)}"
-  minimum = term.minimum_end(start) - start
+fn with_minimum(length: Str, minimum: Int) -> Text {
   if minimum == 0 { "{length}\n" } else { "{length}, with a minimum of {minimum.with_commas()}\n" }
+}
+
+fn heading(name: Str, start: Day, end: Day, minimum: Int) -> Text {
+  with_minimum("  {name}: {wording.days(end - start)} from {wording.date(start)}", minimum)
+}
+
+// The totals, and then each term's own days.
+fn describe_added_up(groups: [Group], start: Day) -> Text {
+  var total = Total { start }, lines = ""
+  for number, group in groups {
+    for at, term in group.terms {
+      keyword = if at > 0 { "with " } else if number > 0 { "then " } else { "" }
+      days = wording.days(total.days_of(term.length))
+      lines += with_minimum("    {keyword}{term.name}: {days}", total.minimum_of(term))
+    }
+
+    total.add(group)
+  }
+
+  heading("Added up", start, total.end(), total.minimum) + lines
+}
+
+fn describe(sentence: [Group], start: Day) -> Text {
+  [group] = sentence else return describe_added_up(sentence, start)
+  var lines = ""
+  for term in group.terms {
+    lines += heading(term.name, start, term.length.end(start), term.minimum_end(start) - start)
+  }
+
+  lines
 }
 
 pub fn write(sequences: [Sequence], scenario: Scenario, spacing: Spacing) -> Text {
@@ -105,9 +132,9 @@ pub fn write(sequences: [Sequence], scenario: Scenario, spacing: Spacing) -> Tex
     if number > 0 { text += "\n  At the same time, from the first day:\n" }
     for at, stretch in sequence.serve(scenario) {
       text += if at == 0 { "\n" } else { "\n  Then:\n" }
-      for term in sequence.groups[at].terms { text += describe(term, stretch.start()) }
+      text += describe(sequence.sentence(at), stretch.start())
       if stretch.end() > stretch.start() { text += "\n{day_by_day(stretch, scenario, spacing)}\n" }
-      text += sums(stretch, scenario, is_last: at == sequence.groups.size - 1)
+      text += sums(stretch, scenario, is_last: at == sequence.sentence_count() - 1)
     }
   }
 

@@ -1,8 +1,8 @@
 import ./case_file
 
-fn calendar_of(lines: Str, spacing: Spacing = :year) -> Text {
+fn calendar_of(lines: Str, spacing: Spacing = :year, is_added_up: Bool = false) -> Text {
   offer = case_file.parse("sentencing: 2028-02-01\n{lines.replace("|", "\n")}").offers[0]
-  write(offer.sequences, offer.scenario(0), spacing)
+  write(offer.sequences.map(one => Sequence { ..one, is_added_up }), offer.scenario(0), spacing)
 }
 
 test "a calendar that was worked by hand" {
@@ -56,4 +56,34 @@ test "a term that's covered by credit takes no days" {
 test "sequences that run side by side are each shown" {
   calendar = calendar_of("offer: A|term a: 9 days|term b: 3 days")
   expect calendar.contains("At the same time, from the first day:\n\n  b: 3 days from Tue Feb 1")
+}
+
+test "an added-up sentence has one table and one set of sums, and carries nothing over" {
+  calendar = calendar_of(
+    "leftover credit carries over: yes|good time: 1 day per 1|offer: A|term Theft: 1 month"
+      + "|with Trespass: 1 day|then Escape: 1 month, minimum 100%|with Mischief: 9 days, minimum 2 days",
+    is_added_up: true,
+  )
+  expected = """
+
+      Added up: 60 days from Tue Feb 1, 2028, with a minimum of 31
+        Theft: 29 days
+        with Trespass: 1 day
+        then Escape: 31 days, with a minimum of 31
+        with Mischief: 9 days, with a minimum of 2
+
+      End of           Served  Credit  To go
+      Tue Feb 1, 2028       1       1     58  Sentencing
+      Thu Mar 2, 2028      31      31      0  Minimum served. Last day
+
+      60 days = 31 in custody + 29 of credit
+      Credit: 31 good time + 0 from programs - 0 lost = 29 used + 2 unused
+
+    """
+  expect calendar == expected
+}
+
+test "with no \"then\", adding up changes nothing" {
+  lines = "offer: A|term a: 9 days, minimum 50%|with b: 1 month|term c: 3 days"
+  expect calendar_of(lines, is_added_up: true) == calendar_of(lines)
 }
