@@ -130,6 +130,19 @@ fn Draft.add_good_time(edit self, body: Str) {
   @offer.rules.good_time = GoodTimeRule { days, per, in_blocks }
 }
 
+fn Draft.add_adding_up(edit self, body: Str) {
+  if @offer.rules.adding_up is not none {
+    fail mistake(
+      "whether terms are added up is already given: enter it once for all offers, or once under each"
+    )
+  }
+
+  answers = phrases.yes_or_no(body)
+  if answers.size > 1 { fail expected("yes or no", body) }
+  id = @offer.rules.assume("Consecutive terms are added up", :yes_or_no, answers)
+  @offer.rules.adding_up = id
+}
+
 fn Draft.add_program(edit self, name: Str, body: Str) {
   [wait, takes, earns] = clauses(body)
     else fail expected("\"wait 30 to 90 days, takes 120 days, earns 60 days\" or the like", body)
@@ -245,6 +258,7 @@ fn Reader.add_line(edit self, line: Str, line_number: Int) {
 
   edit draft = if @drafts.is_empty() { @common } else { @drafts[@drafts.size - 1] }
   if heading == "good time" { return draft.add_good_time(body) }
+  if heading == "consecutive terms are added up" { return draft.add_adding_up(body) }
 
   keyword = heading.cut(' ').0
   name = head.trim().cut(' ').1 else ""
@@ -291,7 +305,7 @@ fn Reader.new(first_line: Str) -> Reader {
 fn settle_idle_questions(edit all: [Offer]) {
   can_earn =
     all.any(offer => offer.rules.good_time is not none and not offer.rules.served.is_empty())
-  can_carry = all.any(offer => offer.has_consecutive_terms())
+  can_carry = all.any(offer => offer.has_consecutive_terms() and offer.rules.answers().has(false))
   for edit offer in all {
     if not can_earn {
       offer.rules.assumptions[offers.served_time_earns].values = [0]
@@ -334,6 +348,15 @@ fn Reader.finish(self) -> Case {
     )
   }
 
+  if all.first_where(offer => offer.has_consecutive_terms() and offer.rules.adding_up is none)
+        is some(without)
+      and all.any(offer => offer.rules.adding_up is not none) {
+    fail mistake(
+      "the offer \"{without.name}\" doesn't say whether its terms are added up, but another does: put "
+        + "the \"consecutive terms are added up\" line above the offers, or under this offer too"
+    )
+  }
+
   if has_too_many_walks(all) {
     fail mistake(
       "there are more than {max_walks.with_commas()} combinations: "
@@ -371,6 +394,11 @@ pub fn parse(text: Str) -> Case {
         (one.rules.good_time is none) == (other.rules.good_time is none)
       }
     }
+  }
+
+  // If any offer is told whether its terms are added up, so is each that has consecutive terms.
+  claim if succeeds and result.offers.any(offer => offer.rules.adding_up is not none) {
+    every offer in result.offers { offer.is_concurrent() or offer.rules.adding_up is not none }
   }
 
   var reader: Reader? = none

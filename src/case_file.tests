@@ -98,6 +98,14 @@ test "a mistake is refused, with its line" {
     ("loss a: 5 days, on day 0", "day 1"),
     ("leftover credit carries over: no|leftover credit carries over: yes", "already given"),
     ("offer: A|leftover credit carries over: no", "above them"),
+    ("consecutive terms are added up: maybe", "yes, no or unsure"),
+    ("consecutive terms are added up: no|consecutive terms are added up: no", "already given"),
+    ("consecutive terms are added up: no|offer: A|consecutive terms are added up: no", "already"),
+    ("offer: A|consecutive terms are added up: yes|consecutive terms are added up: no", "already"),
+    (
+      "consecutive terms are added up: yes|offer: A|term a: 9 years|then b: 1 year, minimum 2 years",
+      "longer than the term",
+    ),
     ("term a: 1 year", "under an"),
     ("offer:", "needs a name"),
     ("offer: A|offer: A", "already an offer"),
@@ -340,6 +348,34 @@ test "each offer has the good time that it was given, or else the first with non
   expect not is_mixed
   for at, offer in case.offers {
     expect offer.rules.good_time.map(rule => Int(offer.rules.most(rule.days))) == rates[at]
+  }
+}
+
+test "each offer has its own answer on adding up, or else the first that needs one is named" {
+  typed: List<(Bool, Str)> =
+    List.filled_by(each(1..=3), _ => (each(false, true), each("", "no", "yes")))
+  var lines = ""
+  for at, (has_then, answer) in typed {
+    lines += "offer: Plea {at}|term a: 1 year|{if has_then { "then" } else { "with" }} b: 1 year|"
+    if answer != "" { lines += "consecutive terms are added up: {answer}|" }
+  }
+
+  lacking = if typed.any(one => one.1 != "") { typed.find((true, "")) } else { none }
+  case = with_lines(lines) catch problem {
+    expect lacking is not none
+    for at in 0..typed.size {
+      expect problem.message.contains("Plea {at}") == (lacking == at)
+    }
+
+    return
+  }
+
+  expect lacking is none
+  may_carry = typed.any(((has_then, answer)) => has_then and answer != "yes")
+  for at, (has_then, answer) in typed {
+    rules = case.offers[at].rules
+    expect rules.assumptions[offers.credit_carries_over].is_certain() == not may_carry
+    if has_then { expect rules.answers() == [answer == "yes"] }
   }
 }
 

@@ -83,7 +83,7 @@ pub type Plan {
   wheels: List<Wheel>,
   checkpoints: ProofOnly<List<Window>>,
 }
-  claim @timeline.is_for(@offer)
+  claim @offer.rules.adding_up is none and @timeline.is_for(@offer)
   claim are_courses(@sequences, @timeline, @offer.sentencing, @longest_delay + 1)
   claim @timeline.are_checkpoints(@offer, @checkpoints)
   claim @grid.is_for(@offer, @checkpoints) and are_wheels_of(@wheels, @grid)
@@ -106,7 +106,8 @@ fn wheels_of(made: Grid) -> List<Wheel> {
   all
 }
 
-// The first `shared` assumptions are merged by the checkpoints of `every_offer`.
+// The offer is one `reading` of what was entered. The first `shared` assumptions are merged by the
+// checkpoints of `every_offer`.
 pub fn Plan.new(
   take offer: Offer,
   shared: Size,
@@ -114,6 +115,7 @@ pub fn Plan.new(
   every_offer: [Window],
   stands_alone: Bool = false,
 ) -> Plan {
+  require offer.rules.adding_up is none
   proved require timeline.is_for(offer)
   proved require every window in timeline.checkpoints(offer) { every_offer.has(window) }
 

@@ -31,6 +31,19 @@ test "dates match a model with its own calendar" (_seed: u32) {
   expect dates == made_up.release_dates()
 }
 
+test "so do the dates of terms that are added up" (_seed: u32) {
+  set_time_limit(120s)
+  made_up = model.any_case_with_adding_up()
+  trace(made_up.text)
+  offer = case_file.parse(made_up.text).offers[0]
+  by_answer = [false, true].map(adds_up => releases(offer.reading(adds_up)))
+  expect fits_in_lanes(offer.reading(true))
+  for combination, date in made_up.release_dates() {
+    delay = by_answer[Int(offer.rules.answer_at(combination))][combination]
+    expect "{terms.date_of(offer.sentencing + delay)}" == date
+  }
+}
+
 fn offer_of(lines: Str) -> Offer {
   case_file.parse("sentencing: 2027-03-01\noffer: A\n{lines.replace("|", "\n")}").offers[0]
 }

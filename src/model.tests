@@ -49,6 +49,7 @@ pub type Case {
   programs: List<(Int, Int, Int)> = [],
   losses: List<(Int, Int)> = [],
   sequences: List<List<List<Term>>> = [],
+  adding_up: Int? = none,
 }
 
 // Adds a number with up to three values, fewer once there are many combinations.
@@ -125,6 +126,17 @@ pub fn any_case() -> Case {
   case
 }
 
+// The same, with a last line that says whether its terms are added up.
+pub fn any_case_with_adding_up() -> Case {
+  var case = any_case()
+  answer = sim.one_of(["yes", "yes", "no"])
+  case.text += "consecutive terms are added up: {answer}\n"
+  case.adding_up = case.choices.size
+  case.choices.push([Int(answer == "yes")])
+  if answer == "yes" { case.choices[1] = [0] }
+  case
+}
+
 fn Case.combinations(self) -> List<List<Int>> {
   var all: List<List<Int>> = [[]]
   for values in @choices {
@@ -132,6 +144,27 @@ fn Case.combinations(self) -> List<List<Int>> {
   }
 
   all
+}
+
+// Terms that are added up are served as one term of so many days. This gives those, and its
+// minimum.
+fn added_up(groups: [List<Term>], start: Date) -> (Int, Int) {
+  var months = 0, days = 0, minimum = 0
+  for terms in groups {
+    so_far = days_in(months, start)
+    adds = terms.map(term => days_in(months + term.months, start) - so_far + term.days)
+    minimums = List.filled_by(terms.size, i => {
+      if terms[i].percent is some(percent) { return (adds[i] * percent + 99) / 100 }
+      days_in(months + terms[i].minimum_months, start) - so_far
+    })
+
+    minimum += minimums.max() else panic("a group has a term")
+    ranked = List.filled_by(terms.size, i => (adds[i], terms[i].months, terms[i].days)).sorted()
+    months += ranked[ranked.size - 1].1
+    days += ranked[ranked.size - 1].2
+  }
+
+  (days_in(months, start) + days, minimum)
 }
 
 // Returns the number of the last day in custody, where sentencing is day 1.
@@ -142,13 +175,20 @@ fn Case.last_day(self, groups: [List<Term>], chosen: [Int]) -> Int {
     number -= 1
   }
 
-  for terms in groups {
+  is_added_up = @adding_up is some(at) and chosen[at] == 1
+  for terms in groups.first_items(if is_added_up { 1 } else { groups.size }) {
     // For each term, the days that are still owed, and those that have to be spent inside.
     var owed = terms.map(term => days_in(term.months, date) + term.days)
     var inside = List.filled_by(terms.size, i => {
       if terms[i].percent is some(percent) { return (owed[i] * percent + 99) / 100 }
       days_in(terms[i].minimum_months, date)
     })
+
+    if is_added_up {
+      (length, minimum) = added_up(groups, date)
+      owed = [length]
+      inside = [minimum]
+    }
 
     while inside.any(days => days > 0) or owed.any(days => days > credit) {
       date = date.next()

@@ -34,6 +34,7 @@ pub data Rules {
   good_time: GoodTimeRule? = none,
   programs: List<ProgramRule> = [],
   losses: List<LossRule> = [],
+  adding_up: AssumptionId? = none,  // whether consecutive terms are added up, if a line says
 }
 
 pub fn Rules.assume(edit self, take label: Text, unit: Unit, take values: Values) -> AssumptionId {
@@ -92,6 +93,7 @@ pub fn Rules.is_well_formed(self, shared: Size) -> Bool {
 
   var rules: List<List<AssumptionId>> = [[served_time_earns, credit_carries_over]]
   if @good_time is some(rule) { rules.push([rule.days]) }
+  if @adding_up is some(id) { rules.push([id]) }
   for id in @served { rules.push([id]) }
   for rule in @programs { rules.push([rule.wait, rule.length, rule.credit]) }
   for rule in @losses { rules.push([rule.credit, rule.day]) }
@@ -114,6 +116,7 @@ pub fn Rules.before(self, end: AssumptionId) -> Rules {
     good_time: if @good_time is some(rule) and rule.days < end { rule } else { none },
     programs: @programs.filter(rule => rule.credit < end),
     losses: @losses.filter(rule => rule.credit < end),
+    adding_up: if @adding_up is some(id) and id < end { id } else { none },
   }
 }
 
@@ -145,7 +148,38 @@ pub fn Rules.values_at(self, combination: Size) -> List<Count> {
   List.filled_by(positions.size, id => @assumptions[id].values[positions[id]])
 }
 
+// Whether consecutive terms are added up, for each answer that was entered, in order.
+pub fn Rules.answers(self) -> List<Bool> {
+  id = @adding_up else return [false]
+  @assumptions[id].values.map(value => value == 1)
+}
+
+// The answer in one combination.
+pub fn Rules.answer_at(self, combination: Size) -> Bool {
+  claim result == @adds_up(@values_at(combination))
+
+  @adding_up is some(id) and @values_at(combination)[id] == 1
+}
+
 pub data Offer { name: Text, sentencing: Day, sequences: List<Sequence>, rules: Rules }
+
+pub fn Offer.sequences_for(self, adds_up: Bool) -> List<Sequence> {
+  claim result == rulebook.as_served(@sequences, adds_up)
+
+  if adds_up { @sequences.map(one => Sequence { ..one, is_added_up: true }) } else { @sequences }
+}
+
+// The offer as it's read with one answer on adding up. The answer is built into its sequences, so
+// no rule asks for that assumption any more. It stays in the list, so that combinations keep their
+// numbers.
+pub fn Offer.reading(self, adds_up: Bool) -> Offer {
+  Offer {
+    name: @name,
+    sentencing: @sentencing,
+    sequences: @sequences_for(adds_up),
+    rules: Rules { ..@rules, adding_up: none },
+  }
+}
 
 // The same offer, with one value for whether time served earns good time, and one for the rate.
 pub fn Offer.settled(self, earns: Count, rate: Count) -> Offer {
@@ -238,6 +272,10 @@ pub spec fn Rules.rate_of(self, days: Count) -> GoodTime {
   GoodTime { days, per: rule.per, in_blocks: rule.in_blocks }
 }
 
+pub spec fn Rules.adds_up(self, values: [Count]) -> Bool {
+  @adding_up is some(id) and value_of(values, id) == 1
+}
+
 // What the rulebook is told, when each assumption has its value from `values`.
 pub spec fn Offer.facts(self, values: [Count]) -> Facts {
   Facts {
@@ -256,7 +294,7 @@ pub spec fn Offer.facts(self, values: [Count]) -> Facts {
 pub spec fn Offer.delay(self, values: [Count]) -> Int {
   opaque
 
-  @facts(values).release(@sequences) - @sentencing
+  @facts(values).release(rulebook.as_served(@sequences, @rules.adds_up(values))) - @sentencing
 }
 
 // The day of sentencing is day 1 of the sentence, and the first day of a program's wait.
@@ -294,7 +332,8 @@ pub type Delay = i32
 pub fn Offer.plain_release(self, combination: Size) -> Delay {
   claim result == @delay(@rules.values_at(combination))
 
-  Delay(walk.release_day(@sequences, @scenario(combination)) - @sentencing)
+  sequences = @sequences_for(@rules.answer_at(combination))
+  Delay(walk.release_day(sequences, @scenario(combination)) - @sentencing)
 }
 
 // The release under each combination, in order.

@@ -113,7 +113,8 @@ fn worked_calendar(walked: Walked, which: Str, found: Found, spacing: Spacing) -
     text += "\n  One way to get this date:\n\n{wording.columns(rows, [])}"
   }
 
-  text += calendar.write(offer.sequences, offer.scenario(found.combination), spacing)
+  sequences = offer.sequences_for(offer.rules.answer_at(found.combination))
+  text += calendar.write(sequences, offer.scenario(found.combination), spacing)
   if found.delay == 0 {
     text += "\n  Nothing is left to serve after the day of sentencing.\n"
   }

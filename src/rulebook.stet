@@ -120,6 +120,11 @@ pub spec fn total_minimum(groups: [Group], start: Int) -> Int {
   total_minimum(before, start) + total(before, start).longest_minimum(last.terms)
 }
 
+// An offer's sequences, with one answer to whether consecutive terms are added up.
+pub spec fn as_served(sequences: [Sequence], adds_up: Bool) -> [Sequence] {
+  if adds_up { sequences.map(one => Sequence { ..one, is_added_up: true }) } else { sequences }
+}
+
 // A sentence has one account of credit. It's one group of terms, or several that are added up.
 pub spec fn sentences(sequence: Sequence) -> List<List<Group>> {
   opaque

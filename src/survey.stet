@@ -229,15 +229,13 @@ fn results_in<T: Stored + Ordered + Plain>(
 fn plans_for(case: Case) -> List<Plan> {
   claim are_plans_for(result, case)
 
-  timelines = case.offers.map(offer => Timeline.of(offer))
+  readings = case.offers.map(offer => offer.reading(offer.rules.answers()[0]))
+  timelines = readings.map(offer => Timeline.of(offer))
   var checkpoints = Set<Window>()
-  for at, offer in case.offers { checkpoints.extend(timelines[at].checkpoints(offer)) }
+  for at, offer in readings { checkpoints.extend(timelines[at].checkpoints(offer)) }
 
   every_offer = checkpoints.keys()
-  List.filled_by(
-    timelines.size,
-    at => Plan(case.offers[at], case.shared, timelines[at], every_offer),
-  )
+  List.filled_by(timelines.size, at => Plan(readings[at], case.shared, timelines[at], every_offer))
 }
 
 // A tile with fewer cells than `narrow_from` is quicker to walk than to make a plan for.

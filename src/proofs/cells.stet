@@ -366,7 +366,7 @@ pub proof fn cell_has_the_release(
   values: List<Count>,
 ) {
   require times.is_for(offer), times.are_checkpoints(offer, checkpoints)
-  require made.is_for(offer, checkpoints)
+  require made.is_for(offer, checkpoints), offer.rules.adding_up is none
   require offer.rules.is_sensible(), offer.rules.allows(values)
 
   spec real = offer.facts(values)
