@@ -336,3 +336,322 @@ test "an invisible character doesn't hide a repeated name" with scenarios {
     "line 6: \"loss write-up\" is already on line 5: use different names if both should count"
   with_tool(() => { expect run_command("", input: case) == refusal(1, message) })
 }
+
+test "added up, 3 years and a mandatory 2 are shorter than 66 months" with scenarios {
+  case = """
+    sentencing: 2027-03-01
+    consecutive terms are added up: yes
+    good time: 15 days per 30
+    offer: Stacked
+    term Burglary: 3 years
+    with Trespass: 90 days
+    then Weapon: 2 years, minimum 100%
+    offer: One count
+    term Robbery: 66 months
+    """
+  stdout = """
+    RELEASE DATES, for sentencing on Mon Mar 1, 2027
+
+      Offer      Earliest          Latest            Days after sentencing  Combinations
+      Stacked    Sun Jun 30, 2030  Sun Jun 30, 2030         1,217 to 1,217             1
+      One count  Thu Oct 31, 2030  Thu Oct 31, 2030         1,340 to 1,340             1
+
+      These follow from the rules as entered, and cover only the values that were tested.
+
+    HOW THE OFFERS COMPARE
+
+      "Stacked" is shorter than "One count" under every tested assumption, by 123 days.
+
+    WHAT MATTERS MOST for "Stacked"
+
+      Nothing was entered as uncertain.
+
+    WHAT MATTERS MOST for "One count"
+
+      Nothing was entered as uncertain.
+
+    WORKED CALENDARS
+
+      "Served" is the days in custody on these terms, and "Credit" is earned credit in hand.
+      "To go" is the days that would be left if no more credit were earned or lost.
+
+    ONLY RELEASE for "Stacked": Sun Jun 30, 2030
+
+      Added up: 1,827 days from Mon Mar 1, 2027, with a minimum of 731
+        Burglary: 1,096 days
+        with Trespass: 90 days
+        then Weapon: 731 days, with a minimum of 731
+
+      End of            Served  Credit  To go
+      Mon Mar 1, 2027        1       0  1,826  Sentencing
+      Fri Dec 31, 2027     306     153  1,368
+      Sun Dec 31, 2028     672     336    819
+      Wed Feb 28, 2029     731     365    731  Minimum served
+      Mon Dec 31, 2029   1,037     518    272
+      Sun Jun 30, 2030   1,218     609      0  Last day
+
+      1,827 days = 1,218 in custody + 609 of credit
+      Credit: 609 good time + 0 from programs - 0 lost = 609 used + 0 unused
+
+    ONLY RELEASE for "One count": Thu Oct 31, 2030
+
+      Robbery: 2,011 days from Mon Mar 1, 2027
+
+      End of            Served  Credit  To go
+      Mon Mar 1, 2027        1       0  2,010  Sentencing
+      Fri Dec 31, 2027     306     153  1,552
+      Sun Dec 31, 2028     672     336  1,003
+      Mon Dec 31, 2029   1,037     518    456
+      Thu Oct 31, 2030   1,341     670      0  Last day
+
+      2,011 days = 1,341 in custody + 670 of credit
+      Credit: 670 good time + 0 from programs - 0 lost = 670 used + 0 unused
+
+    """
+  with_tool(() => {
+    expect run_command("", input: case) == CommandResult { exit_code: 0, stdout }
+  })
+}
+
+test "added up, terms end when one term of their total length would" with scenarios {
+  case = """
+    sentencing: 2027-08-31
+    consecutive terms are added up: yes
+    good time: 5 days per 30, in blocks
+    offer: Split
+    term Trespass: 10 days
+    then Theft: 6 months
+    then Forgery: 6 months
+    offer: Whole
+    term Theft: 1 year 10 days
+    """
+  stdout = """
+    RELEASE DATES, for sentencing on Tue Aug 31, 2027
+
+      Offer  Earliest          Latest            Days after sentencing  Combinations
+      Split  Fri Jul 21, 2028  Fri Jul 21, 2028             325 to 325             1
+      Whole  Fri Jul 21, 2028  Fri Jul 21, 2028             325 to 325             1
+
+      These follow from the rules as entered, and cover only the values that were tested.
+
+    HOW THE OFFERS COMPARE
+
+      "Split" and "Whole" end on the same day under every tested assumption.
+
+    WHAT MATTERS MOST for "Split"
+
+      Nothing was entered as uncertain.
+
+    WHAT MATTERS MOST for "Whole"
+
+      Nothing was entered as uncertain.
+
+    WORKED CALENDARS
+
+      "Served" is the days in custody on these terms, and "Credit" is earned credit in hand.
+      "To go" is the days that would be left if no more credit were earned or lost.
+
+    ONLY RELEASE for "Split": Fri Jul 21, 2028
+
+      Added up: 376 days from Tue Aug 31, 2027
+        Trespass: 10 days
+        then Theft: 183 days
+        then Forgery: 183 days
+
+      End of            Served  Credit  To go
+      Tue Aug 31, 2027       1       0    375  Sentencing
+      Fri Dec 31, 2027     123      20    233
+      Fri Jul 21, 2028     326      50      0  Last day
+
+      376 days = 326 in custody + 50 of credit
+      Credit: 50 good time + 0 from programs - 0 lost = 50 used + 0 unused
+
+    ONLY RELEASE for "Whole": Fri Jul 21, 2028
+
+      Theft: 376 days from Tue Aug 31, 2027
+
+      End of            Served  Credit  To go
+      Tue Aug 31, 2027       1       0    375  Sentencing
+      Fri Dec 31, 2027     123      20    233
+      Fri Jul 21, 2028     326      50      0  Last day
+
+      376 days = 326 in custody + 50 of credit
+      Credit: 50 good time + 0 from programs - 0 lost = 50 used + 0 unused
+
+    """
+  with_tool(() => {
+    expect run_command("", input: case) == CommandResult { exit_code: 0, stdout }
+  })
+}
+
+test "added up, the minimums are summed, and another \"term\" runs beside them" with scenarios {
+  case = """
+    sentencing: 2027-05-01
+    served: 2027-04-01 to 2027-04-30
+    time served earns good time: yes
+    good time: 30 days per 30
+    offer: Four counts
+    consecutive terms are added up: yes
+    term Trespass: 30 days, minimum 50%
+    with Mischief: 1 month, minimum 20 days
+    then Theft: 1 month, minimum 85%
+    then Escape: 9 months, minimum 8 months
+    term Violation: 90 days
+    """
+  stdout = """
+    RELEASE DATES, for sentencing on Sat May 1, 2027
+
+      Offer        Earliest          Latest            Days after sentencing  Combinations
+      Four counts  Mon Jan 17, 2028  Mon Jan 17, 2028             261 to 261             1
+
+      These follow from the rules as entered, and cover only the values that were tested.
+
+    WHAT MATTERS MOST for "Four counts"
+
+      Nothing was entered as uncertain.
+
+    WORKED CALENDARS
+
+      "Served" is the days in custody on these terms, and "Credit" is earned credit in hand.
+      "To go" is the days that would be left if no more credit were earned or lost.
+
+    ONLY RELEASE for "Four counts": Mon Jan 17, 2028
+
+      Added up: 335 days from Thu Apr 1, 2027, with a minimum of 292
+        Trespass: 30 days, with a minimum of 15
+        with Mischief: 30 days, with a minimum of 20
+        then Theft: 31 days, with a minimum of 27
+        then Escape: 274 days, with a minimum of 245
+
+      End of            Served  Credit  To go
+      Thu Apr 1, 2027        1       1    333  Backdated for 30 days already served
+      Sat May 1, 2027       31      31    273  Sentencing
+      Fri Dec 31, 2027     275     275     17
+      Mon Jan 17, 2028     292     292      0  Minimum served. Last day
+
+      335 days = 292 in custody + 43 of credit
+      Credit: 292 good time + 0 from programs - 0 lost = 43 used + 249 unused
+
+      At the same time, from the first day:
+
+      Violation: 90 days from Thu Apr 1, 2027
+
+      End of            Served  Credit  To go
+      Thu Apr 1, 2027        1       1     88  Backdated for 30 days already served
+      Sat May 1, 2027       31      31     28  Sentencing
+      Sat May 15, 2027      45      45      0  Last day
+
+      90 days = 45 in custody + 45 of credit
+      Credit: 45 good time + 0 from programs - 0 lost = 45 used + 0 unused
+
+    """
+  with_tool(() => {
+    expect run_command("", input: case) == CommandResult { exit_code: 0, stdout }
+  })
+}
+
+test "added up, minimums that outlast the sentence win, and time served can cover it all"
+    with scenarios {
+  case = """
+    sentencing: 2028-03-01
+    served: 30 days
+    consecutive terms are added up: yes
+    offer: Leap year
+    term Theft: 365 days, minimum 1 year
+    then Trespass: 30 days, minimum 100%
+    offer: Already done
+    term Theft: 10 days
+    then Trespass: 20 days
+    """
+  stdout = """
+    RELEASE DATES, for sentencing on Wed Mar 1, 2028
+
+      Offer         Earliest         Latest           Days after sentencing  Combinations
+      Leap year     Thu Mar 1, 2029  Thu Mar 1, 2029             365 to 365             1
+      Already done  Wed Mar 1, 2028  Wed Mar 1, 2028                 0 to 0             1
+
+      These follow from the rules as entered, and cover only the values that were tested.
+
+    HOW THE OFFERS COMPARE
+
+      "Already done" is shorter than "Leap year" under every tested assumption, by 365 days.
+
+    WHAT MATTERS MOST for "Leap year"
+
+      Nothing was entered as uncertain.
+
+    WHAT MATTERS MOST for "Already done"
+
+      Nothing was entered as uncertain.
+
+    WORKED CALENDARS
+
+      "Served" is the days in custody on these terms, and "Credit" is earned credit in hand.
+      "To go" is the days that would be left if no more credit were earned or lost.
+
+    ONLY RELEASE for "Leap year": Thu Mar 1, 2029
+
+      Added up: 395 days from Mon Jan 31, 2028, with a minimum of 396
+        Theft: 365 days, with a minimum of 366
+        then Trespass: 30 days, with a minimum of 30
+
+      End of            Served  Credit  To go
+      Mon Jan 31, 2028       1       0    395  Backdated for 30 days already served
+      Wed Mar 1, 2028       31       0    365  Sentencing
+      Sun Dec 31, 2028     336       0     60
+      Thu Mar 1, 2029      396       0      0  Minimum served. Last day
+
+      396 days = 396 in custody + 0 of credit
+
+    ONLY RELEASE for "Already done": Wed Mar 1, 2028
+
+      Added up: 30 days from Mon Jan 31, 2028
+        Theft: 10 days
+        then Trespass: 20 days
+
+      End of            Served  Credit  To go
+      Mon Jan 31, 2028       1       0     29  Backdated for 30 days already served
+      Tue Feb 29, 2028      30       0      0  Last day
+
+      30 days = 30 in custody + 0 of credit
+
+      Nothing is left to serve after the day of sentencing.
+
+    """
+  with_tool(() => {
+    expect run_command("", input: case) == CommandResult { exit_code: 0, stdout }
+  })
+}
+
+test "adding up at the foot of the file doesn't go to the last offer alone" with scenarios {
+  case = """
+    sentencing: 2027-03-01
+    offer: One count
+    term Theft: 18 months
+    offer: Misdemeanors
+    term Theft: 1 year
+    then Trespass: 1 year
+    offer: Felonies
+    term Burglary: 2 years
+    then Forgery: 1 year
+
+    consecutive terms are added up: yes
+    """
+  message = "the offer \"Misdemeanors\" doesn't say whether its terms are added up, but another "
+    + "does: put the \"consecutive terms are added up\" line above the offers, or under this offer too"
+  with_tool(() => { expect run_command("", input: case) == refusal(1, message) })
+}
+
+test "a second line on adding up is refused" with scenarios {
+  case = """
+    sentencing: 2027-03-01
+    consecutive terms are added up: yes
+    offer: Jail
+    term Theft: 6 months
+    then Forgery: 6 months
+    consecutive terms are added up: no
+    """
+  message = "line 6: whether terms are added up is already given: "
+    + "enter it once for all offers, or once under each"
+  with_tool(() => { expect run_command("", input: case) == refusal(1, message) })
+}
