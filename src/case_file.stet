@@ -137,9 +137,7 @@ fn Draft.add_adding_up(edit self, body: Str) {
     )
   }
 
-  answers = phrases.yes_or_no(body)
-  if answers.size > 1 { fail expected("yes or no", body) }
-  id = @offer.rules.assume("Consecutive terms are added up", :yes_or_no, answers)
+  id = @offer.rules.assume("Consecutive terms are added up", :yes_or_no, phrases.yes_or_no(body))
   @offer.rules.adding_up = id
 }
 
@@ -302,10 +300,11 @@ fn Reader.new(first_line: Str) -> Reader {
 }
 
 // Testing a question both ways doubles the work, so that's skipped if no offer raises it.
-fn settle_idle_questions(edit all: [Offer]) {
+fn settle_idle_questions(edit all: [Offer], shared: Size) {
   can_earn =
     all.any(offer => offer.rules.good_time is not none and not offer.rules.served.is_empty())
-  can_carry = all.any(offer => offer.has_consecutive_terms() and offer.rules.answers().has(false))
+  can_carry = all.any(offer => offer.may_carry_over())
+  any_can_add = all.any(offer => offer.has_consecutive_terms())
   for edit offer in all {
     if not can_earn {
       offer.rules.assumptions[offers.served_time_earns].values = [0]
@@ -313,6 +312,11 @@ fn settle_idle_questions(edit all: [Offer]) {
 
     if not can_carry {
       offer.rules.assumptions[offers.credit_carries_over].values = [0]
+    }
+
+    if offer.rules.adding_up is some(id) {
+      can_add = if id < shared { any_can_add } else { offer.has_consecutive_terms() }
+      if not can_add { offer.rules.assumptions[id].values = [0] }
     }
   }
 }
@@ -333,13 +337,14 @@ fn has_too_many_walks(all: [Offer]) -> Bool {
 }
 
 fn Reader.finish(self) -> Case {
+  shared = @common.offer.rules.assumptions.size
   var all = @drafts.map(draft => draft.offer)
   if all.is_empty() { fail mistake("there's no \"offer:\" line") }
   if all.first_where(offer => offer.sequences.is_empty()) is some(offer) {
     fail mistake("the offer \"{offer.name}\" has no terms")
   }
 
-  settle_idle_questions(edit all)
+  settle_idle_questions(edit all, shared)
   if all.first_where(offer => offer.rules.good_time is none) is some(without)
       and all.any(offer => offer.rules.good_time is not none) {
     fail mistake(
@@ -364,11 +369,7 @@ fn Reader.finish(self) -> Case {
     )
   }
 
-  Case {
-    sentencing: @common.offer.sentencing,
-    shared: @common.offer.rules.assumptions.size,
-    offers: all,
-  }
+  Case { sentencing: @common.offer.sentencing, shared, offers: all }
 }
 
 // Pasted text can hold these: the zero-width space, non-joiner and joiner, the word joiner, the

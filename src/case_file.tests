@@ -79,6 +79,25 @@ test "a question is only left out if its answer changes no date" (_seed: u32) {
   }
 }
 
+test "adding up is only left out if it changes no date" (_seed: u32) {
+  set_time_limit(120s)
+  text = drawn.any_case().replace("added up: no", "added up: yes")
+  trace(text)
+  for offer in parse(text).offers {
+    if offer.rules.adding_up is some(id) and offer.rules.assumptions[id].values == [0] {
+      expect offers.plain_releases(offer.reading(true)) == offers.plain_releases(offer)
+    }
+  }
+}
+
+test "\"unsure\" above the offers is tested for all of them, if any has a \"then\"" {
+  lines = "consecutive terms are added up: unsure|leftover credit carries over: no"
+    + "|offer: A|term a: 1 day|offer: B|term a: 1 day"
+  expect with_lines(lines).offers.map(offer => offer.rules.combinations()) == [1, 1]
+  expect with_lines("{lines}|then b: 1 day").offers.map(offer => offer.rules.combinations())
+    == [2, 2]
+}
+
 test "a mistake is refused, with its line" {
   (lines, message) = each(
     ("sentencing: 2027-03-02", "already given"),
@@ -353,7 +372,7 @@ test "each offer has the good time that it was given, or else the first with non
 
 test "each offer has its own answer on adding up, or else the first that needs one is named" {
   typed: List<(Bool, Str)> =
-    List.filled_by(each(1..=3), _ => (each(false, true), each("", "no", "yes")))
+    List.filled_by(each(1..=3), _ => (each(false, true), each("", "no", "yes", "unsure")))
   var lines = ""
   for at, (has_then, answer) in typed {
     lines += "offer: Plea {at}|term a: 1 year|{if has_then { "then" } else { "with" }} b: 1 year|"
@@ -375,7 +394,12 @@ test "each offer has its own answer on adding up, or else the first that needs o
   for at, (has_then, answer) in typed {
     rules = case.offers[at].rules
     expect rules.assumptions[offers.credit_carries_over].is_certain() == not may_carry
-    if has_then { expect rules.answers() == [answer == "yes"] }
+    expected: List<Bool> = match answer {
+      "unsure" if has_then => [false, true]
+      else => [has_then and answer == "yes"]
+    }
+
+    expect rules.answers() == expected
   }
 }
 
@@ -396,4 +420,11 @@ test "the limit on combinations covers all the offers together" {
   expect with_lines(two).offers.sum(offer => offer.rules.combinations()) == max_walks
   expect with_lines("{two}|offer: C|term a: 1 day") fails Problem { line: none, .. }
   expect with_lines("{wide_ranges(12)}|{two_offers}") fails Problem { line: none, .. }
+}
+
+test "both answers on adding up count toward that limit" {
+  lines = "{wide_ranges(3)}|leftover credit carries over: no|consecutive terms are added up: unsure"
+    + "|offer: A|term a: 1 day|then b: 1 day"
+  expect with_lines(lines).offers[0].rules.combinations() == max_walks
+  expect with_lines("{lines}|offer: B|term a: 1 day") fails Problem { line: none, .. }
 }

@@ -46,6 +46,23 @@ fn verdict(least_lead: Int, most_lead: Int) -> Verdict {
   }
 }
 
+// The order in which `compare` would come to a pairing.
+fn Pairing.place(self) -> (Size, Size, Size) { (@block, @first.combination, @second.combination) }
+
+// The comparison of two offers over the pairings behind both of these.
+pub fn Comparison.widened(self, other: Comparison) -> Comparison {
+  (high, low) = (other.best_for_first, other.best_for_second)
+  is_higher = (high.lead(), @best_for_first.place()) > (@best_for_first.lead(), high.place())
+  is_lower = (low.lead(), low.place()) < (@best_for_second.lead(), @best_for_second.place())
+  best_for_first = if is_higher { high } else { @best_for_first }
+  best_for_second = if is_lower { low } else { @best_for_second }
+  Comparison {
+    verdict: verdict(best_for_second.lead(), best_for_first.lead()),
+    best_for_first,
+    best_for_second,
+  }
+}
+
 // An offer's releases, with `block_size` of them for each combination of the shared assumptions.
 pub data Side { releases: [Delay], block_size: Size }
 

@@ -42,14 +42,20 @@ fn Budget.rate(edit self) -> Text {
   "good time: {days} days per {per}{sim.one_of(["", ", in blocks"])}\n"
 }
 
-// The rate may come before or after any of the others, and may be that nothing is earned.
-fn Budget.rules(edit self, has_rate: Bool) -> Text {
+pub fn adding_up() -> Text {
+  "consecutive terms are added up: {sim.one_of(["yes", "no", "unsure", "unsure"])}\n"
+}
+
+// The rate and the line on adding up may come before or after any of the others. The rate may be
+// that nothing is earned.
+fn Budget.rules(edit self, has_rate: Bool, has_adding_up: Bool) -> Text {
   var lines = List<Text>()
   if has_rate {
     lines.push(if Sim.below(8) > 0 { @rate() } else { "good time: 0 days per 30\n" })
   }
 
   for _ in 0..up_to(3) { lines.insert(up_to(lines.size), @rule()) }
+  if has_adding_up { lines.insert(up_to(lines.size), adding_up()) }
   lines.join("")
 }
 
@@ -77,12 +83,14 @@ fn sentencing() -> Text {
   ])
 }
 
-// Where a case gives its good time.
-pub type Rates = above_offers | under_each | nowhere
+// Where a case gives its good time, or says whether terms are added up.
+pub type Where = above_offers | under_each | nowhere
 
-pub fn any_rates() -> Rates {
-  sim.one_of([Rates.above_offers, :above_offers, :under_each, :under_each, :under_each, :nowhere])
+pub fn any_rates() -> Where {
+  sim.one_of([Where.above_offers, :above_offers, :under_each, :under_each, :under_each, :nowhere])
 }
+
+pub fn any_adding_up() -> Where { sim.one_of(Where.all) }
 
 pub fn any_case() -> Text {
   (scale, room) = sim.one_of([(12, 1200), (40, 400), (130, 150), (400, 70), (1500, 18)])
@@ -91,13 +99,13 @@ pub fn any_case() -> Text {
     text += "{question}: {sim.one_of(["yes", "no", "unsure"])}\n"
   }
 
-  rates = any_rates()
+  (rates, adding) = (any_rates(), any_adding_up())
   shared_room = sim.one_of([1, room.isqrt(), room])
   var common = Budget { scale, room: shared_room }
-  text += common.rules(rates is :above_offers)
+  text += common.rules(rates is :above_offers, adding is :above_offers)
   for number in 0..sim.one_of([1, 2, 2, 3]) {
     var own = Budget { ..common, room: room / shared_room * common.room }
-    text += "offer: {number}\n{own.rules(rates is :under_each)}"
+    text += "offer: {number}\n{own.rules(rates is :under_each, adding is :under_each)}"
     text += term("term", scale)
     for _ in 0..up_to(3) {
       text += term(sim.one_of(["term", "with", "then", "then"]), scale)

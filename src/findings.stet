@@ -25,6 +25,17 @@ pub fn range(releases: [Delay], first: Size, end: Size) -> Range {
   Range { earliest, latest }
 }
 
+// The range that takes in both. As above, a tie goes to the first combination.
+pub fn Range.widened(self, other: Range) -> Range {
+  (low, high) = (other.earliest, other.latest)
+  is_earlier = (low.delay, low.combination) < (@earliest.delay, @earliest.combination)
+  is_later = (high.delay, @latest.combination) > (@latest.delay, high.combination)
+  Range {
+    earliest: if is_earlier { low } else { @earliest },
+    latest: if is_later { high } else { @latest },
+  }
+}
+
 test "a tie goes to the first combination" {
   expect range([0, 7, 3, 9, 3, 9, 10], 1, 6) == Range {
     earliest: Found { combination: 2, delay: 3 },

@@ -399,6 +399,39 @@ pub fn Grid.of(
   made
 }
 
+// The choices that are in either list, in order.
+fn either(one: [Choice], other: [Choice]) -> List<Choice> {
+  proved require are_in_order(one), are_in_order(other)
+  claim are_in_order(result) and result.size >= one.size
+
+  var all = List<Choice>(), next: Size = 0
+  for choice in one {
+    while other.get(next) is some(extra)
+        and (extra.credit, extra.value) <= (choice.credit, choice.value) {
+      if not extra.is_same_as(choice) { all.push(extra) }
+      next += 1
+    }
+
+    all.push(choice)
+  }
+
+  all.extend(other[next..])
+  all
+}
+
+// Axes that merge only what's merged in both of two grids for the same assumptions. The cells of
+// each can be read on these, side by side, but they have no sweeps or runs.
+pub fn finer_than_both(one: Grid, other: Grid) -> List<Axis> {
+  proved require one.is_laid_out(), other.is_laid_out()
+  claim are_readable(result)
+
+  List.filled_by(one.axes.size, at => {
+    axis = one.axes[at]
+    choices = either(axis.choices, other.axes[at].choices)
+    Axis { kind: axis.kind, ids: axis.ids, credit: axis.credit, choices, sweeps: [] }
+  })
+}
+
 // A cell of some axes, and what its choices add to the number of its first combination.
 pub data Place { cell: Size, first: Size }
 

@@ -655,3 +655,352 @@ test "a second line on adding up is refused" with scenarios {
     + "enter it once for all offers, or once under each"
   with_tool(() => { expect run_command("", input: case) == refusal(1, message) })
 }
+
+test "\"unsure\" above the offers tests both answers for all of them" with scenarios {
+  case = """
+    sentencing: 2027-03-01
+    served: 43 days
+    disputed jail: 7 days
+    consecutive terms are added up: unsure
+    offer: A
+    term Theft: 6 months
+    then Theft: 6 months
+    program GED: wait 30 days, takes 90 days, earns 60 days
+    offer: B
+    term Theft: 13 months
+    program GED: wait 60 days, takes 90 days, earns 60 days
+    """
+  stdout = """
+    RELEASE DATES, for sentencing on Mon Mar 1, 2027
+
+      Offer  Earliest          Latest            Days after sentencing  Combinations
+      A      Tue Nov 9, 2027   Tue Dec 28, 2027             253 to 302             8
+      B      Sat Dec 11, 2027  Sat Dec 18, 2027             285 to 292             8
+
+      These follow from the rules as entered, and cover only the values that were tested.
+
+    HOW THE OFFERS COMPARE
+
+      Between "A" and "B", it depends on the assumptions.
+      "A" can end up to 32 days sooner, and "B" up to 17 days sooner.
+
+                                      Best for A        Best for B
+      Leftover credit carries over    yes               no
+      Disputed days, jail             0 days            7 days
+      Consecutive terms are added up  no                no
+      Release under A                 Tue Nov 16, 2027  Tue Dec 28, 2027
+      Release under B                 Sat Dec 18, 2027  Sat Dec 11, 2027
+
+    WHAT MATTERS MOST for "A"
+
+      Assumption                      Tested       Alone, it moves the date by
+      Leftover credit carries over    yes or no    up to 49 days
+      Consecutive terms are added up  yes or no    up to 48 days
+      Disputed days, jail             0 or 7 days  up to 7 days
+
+    WHAT MATTERS MOST for "B"
+
+      Assumption                      Tested       Alone, it moves the date by
+      Disputed days, jail             0 or 7 days  up to 7 days
+      Leftover credit carries over    yes or no    nothing
+      Consecutive terms are added up  yes or no    nothing
+
+    WORKED CALENDARS
+
+      "Served" is the days in custody on these terms, and "Credit" is earned credit in hand.
+      "To go" is the days that would be left if no more credit were earned or lost.
+
+    EARLIEST RELEASE for "A": Tue Nov 9, 2027
+
+      One way to get this date:
+
+      Leftover credit carries over    yes
+      Disputed days, jail             7 days
+      Consecutive terms are added up  no
+
+      Theft: 181 days from Sun Jan 10, 2027
+
+      End of            Served  Credit  To go
+      Sun Jan 10, 2027       1       0    180  Backdated for 50 days already served
+      Mon Mar 1, 2027       51       0    130  Sentencing
+      Wed Mar 31, 2027      81       0    100  Starts GED
+      Mon Jun 28, 2027     170      60      0  Finishes GED, and earns 60 days. Last day
+
+      181 days = 170 in custody + 11 of credit
+      Credit: 0 good time + 60 from programs - 0 lost = 11 used + 49 carried over
+
+      Then:
+      Theft: 183 days from Tue Jun 29, 2027
+
+      End of            Served  Credit  To go
+      Tue Jun 29, 2027       1      49    133
+      Tue Nov 9, 2027      134      49      0  Last day
+
+      183 days = 134 in custody + 49 of credit
+      Credit: 49 carried over + 0 good time + 0 from programs - 0 lost = 49 used + 0 unused
+
+    LATEST RELEASE for "A": Tue Dec 28, 2027
+
+      One way to get this date:
+
+      Leftover credit carries over    no
+      Disputed days, jail             0 days
+      Consecutive terms are added up  no
+
+      Theft: 181 days from Sun Jan 17, 2027
+
+      End of            Served  Credit  To go
+      Sun Jan 17, 2027       1       0    180  Backdated for 43 days already served
+      Mon Mar 1, 2027       44       0    137  Sentencing
+      Wed Mar 31, 2027      74       0    107  Starts GED
+      Mon Jun 28, 2027     163      60      0  Finishes GED, and earns 60 days. Last day
+
+      181 days = 163 in custody + 18 of credit
+      Credit: 0 good time + 60 from programs - 0 lost = 18 used + 42 unused
+
+      Then:
+      Theft: 183 days from Tue Jun 29, 2027
+
+      End of            Served  Credit  To go
+      Tue Jun 29, 2027       1       0    182
+      Tue Dec 28, 2027     183       0      0  Last day
+
+      183 days = 183 in custody + 0 of credit
+
+    EARLIEST RELEASE for "B": Sat Dec 11, 2027
+
+      One way to get this date:
+
+      Leftover credit carries over    no
+      Disputed days, jail             7 days
+      Consecutive terms are added up  no
+
+      Theft: 396 days from Sun Jan 10, 2027
+
+      End of            Served  Credit  To go
+      Sun Jan 10, 2027       1       0    395  Backdated for 50 days already served
+      Mon Mar 1, 2027       51       0    345  Sentencing
+      Fri Apr 30, 2027     111       0    285  Starts GED
+      Wed Jul 28, 2027     200      60    136  Finishes GED, and earns 60 days
+      Sat Dec 11, 2027     336      60      0  Last day
+
+      396 days = 336 in custody + 60 of credit
+      Credit: 0 good time + 60 from programs - 0 lost = 60 used + 0 unused
+
+    LATEST RELEASE for "B": Sat Dec 18, 2027
+
+      One way to get this date:
+
+      Leftover credit carries over    no
+      Disputed days, jail             0 days
+      Consecutive terms are added up  no
+
+      Theft: 396 days from Sun Jan 17, 2027
+
+      End of            Served  Credit  To go
+      Sun Jan 17, 2027       1       0    395  Backdated for 43 days already served
+      Mon Mar 1, 2027       44       0    352  Sentencing
+      Fri Apr 30, 2027     104       0    292  Starts GED
+      Wed Jul 28, 2027     193      60    143  Finishes GED, and earns 60 days
+      Sat Dec 18, 2027     336      60      0  Last day
+
+      396 days = 336 in custody + 60 of credit
+      Credit: 0 good time + 60 from programs - 0 lost = 60 used + 0 unused
+
+    """
+  with_tool(() => {
+    expect run_command("", input: case) == CommandResult { exit_code: 0, stdout }
+  })
+}
+
+test "\"unsure\" under an offer is its own, and is left out with no \"then\"" with scenarios {
+  case = """
+    sentencing: 2027-03-01
+    leftover credit carries over: no
+    good time: 10 days per 30
+    loss write-up: 0 or 60 days, on day 150
+    offer: Prison
+    term Theft: 6 months
+    then Forgery: 6 months
+    consecutive terms are added up: unsure
+    offer: Jail
+    term Theft: 6 months
+    then Forgery: 6 months
+    consecutive terms are added up: no
+    offer: One count
+    term Theft: 18 months
+    consecutive terms are added up: unsure
+    """
+  stdout = """
+    RELEASE DATES, for sentencing on Mon Mar 1, 2027
+
+      Offer      Earliest          Latest            Days after sentencing  Combinations
+      Prison     Tue Nov 30, 2027  Thu Jan 6, 2028              274 to 311             4
+      Jail       Wed Dec 1, 2027   Sat Dec 4, 2027              275 to 278             2
+      One count  Sun Apr 16, 2028  Tue May 23, 2028             412 to 449             2
+
+      These follow from the rules as entered, and cover only the values that were tested.
+
+    HOW THE OFFERS COMPARE
+
+      Between "Prison" and "Jail", it depends on the assumptions.
+      "Prison" can end up to 1 day sooner, and "Jail" up to 33 days sooner.
+
+                                               Best for Prison   Best for Jail
+      Credit lost for write-up                 0 days            60 days
+      Consecutive terms are added up (Prison)  yes               yes
+      Release under Prison                     Tue Nov 30, 2027  Thu Jan 6, 2028
+      Release under Jail                       Wed Dec 1, 2027   Sat Dec 4, 2027
+
+      "Prison" is shorter than "One count" under every tested assumption, by 137 to 171 days.
+
+      "Jail" is shorter than "One count" under every tested assumption, by 137 to 171 days.
+
+    WHAT MATTERS MOST for "Prison"
+
+      Assumption                      Tested        Alone, it moves the date by
+      Credit lost for write-up        0 or 60 days  up to 37 days
+      Consecutive terms are added up  yes or no     up to 33 days
+
+    WHAT MATTERS MOST for "Jail"
+
+      Assumption                Tested        Alone, it moves the date by
+      Credit lost for write-up  0 or 60 days  up to 3 days
+
+    WHAT MATTERS MOST for "One count"
+
+      Assumption                Tested        Alone, it moves the date by
+      Credit lost for write-up  0 or 60 days  up to 37 days
+
+    WORKED CALENDARS
+
+      "Served" is the days in custody on these terms, and "Credit" is earned credit in hand.
+      "To go" is the days that would be left if no more credit were earned or lost.
+
+    EARLIEST RELEASE for "Prison": Tue Nov 30, 2027
+
+      One way to get this date:
+
+      Credit lost for write-up        0 days
+      Consecutive terms are added up  yes
+
+      Added up: 366 days from Mon Mar 1, 2027
+        Theft: 184 days
+        then Forgery: 182 days
+
+      End of            Served  Credit  To go
+      Mon Mar 1, 2027        1       0    365  Sentencing
+      Tue Nov 30, 2027     275      91      0  Last day
+
+      366 days = 275 in custody + 91 of credit
+      Credit: 91 good time + 0 from programs - 0 lost = 91 used + 0 unused
+
+    LATEST RELEASE for "Prison": Thu Jan 6, 2028
+
+      One way to get this date:
+
+      Credit lost for write-up        60 days
+      Consecutive terms are added up  yes
+
+      Added up: 366 days from Mon Mar 1, 2027
+        Theft: 184 days
+        then Forgery: 182 days
+
+      End of            Served  Credit  To go
+      Mon Mar 1, 2027        1       0    365  Sentencing
+      Wed Jul 28, 2027     150       0    216  Loses 50 days for write-up, all that's in hand
+      Fri Dec 31, 2027     306      52      8
+      Thu Jan 6, 2028      312      54      0  Last day
+
+      366 days = 312 in custody + 54 of credit
+      Credit: 104 good time + 0 from programs - 50 lost = 54 used + 0 unused
+
+    EARLIEST RELEASE for "Jail": Wed Dec 1, 2027
+
+      One way to get this date:
+
+      Credit lost for write-up  0 days
+
+      Theft: 184 days from Mon Mar 1, 2027
+
+      End of            Served  Credit  To go
+      Mon Mar 1, 2027        1       0    183  Sentencing
+      Fri Jul 16, 2027     138      46      0  Last day
+
+      184 days = 138 in custody + 46 of credit
+      Credit: 46 good time + 0 from programs - 0 lost = 46 used + 0 unused
+
+      Then:
+      Forgery: 184 days from Sat Jul 17, 2027
+
+      End of            Served  Credit  To go
+      Sat Jul 17, 2027       1       0    183
+      Wed Dec 1, 2027      138      46      0  Last day
+
+      184 days = 138 in custody + 46 of credit
+      Credit: 46 good time + 0 from programs - 0 lost = 46 used + 0 unused
+
+    LATEST RELEASE for "Jail": Sat Dec 4, 2027
+
+      One way to get this date:
+
+      Credit lost for write-up  60 days
+
+      Theft: 184 days from Mon Mar 1, 2027
+
+      End of            Served  Credit  To go
+      Mon Mar 1, 2027        1       0    183  Sentencing
+      Fri Jul 16, 2027     138      46      0  Last day
+
+      184 days = 138 in custody + 46 of credit
+      Credit: 46 good time + 0 from programs - 0 lost = 46 used + 0 unused
+
+      Then:
+      Forgery: 184 days from Sat Jul 17, 2027
+
+      End of            Served  Credit  To go
+      Sat Jul 17, 2027       1       0    183
+      Wed Jul 28, 2027      12       0    172  Loses 4 days for write-up, all that's in hand
+      Sat Dec 4, 2027      141      43      0  Last day
+
+      184 days = 141 in custody + 43 of credit
+      Credit: 47 good time + 0 from programs - 4 lost = 43 used + 0 unused
+
+    EARLIEST RELEASE for "One count": Sun Apr 16, 2028
+
+      One way to get this date:
+
+      Credit lost for write-up  0 days
+
+      Theft: 550 days from Mon Mar 1, 2027
+
+      End of            Served  Credit  To go
+      Mon Mar 1, 2027        1       0    549  Sentencing
+      Fri Dec 31, 2027     306     102    142
+      Sun Apr 16, 2028     413     137      0  Last day
+
+      550 days = 413 in custody + 137 of credit
+      Credit: 137 good time + 0 from programs - 0 lost = 137 used + 0 unused
+
+    LATEST RELEASE for "One count": Tue May 23, 2028
+
+      One way to get this date:
+
+      Credit lost for write-up  60 days
+
+      Theft: 550 days from Mon Mar 1, 2027
+
+      End of            Served  Credit  To go
+      Mon Mar 1, 2027        1       0    549  Sentencing
+      Wed Jul 28, 2027     150       0    400  Loses 50 days for write-up, all that's in hand
+      Fri Dec 31, 2027     306      52    192
+      Tue May 23, 2028     450     100      0  Last day
+
+      550 days = 450 in custody + 100 of credit
+      Credit: 150 good time + 0 from programs - 50 lost = 100 used + 0 unused
+
+    """
+  with_tool(() => {
+    expect run_command("", input: case) == CommandResult { exit_code: 0, stdout }
+  })
+}

@@ -129,10 +129,11 @@ pub fn any_case() -> Case {
 // The same, with a last line that says whether its terms are added up.
 pub fn any_case_with_adding_up() -> Case {
   var case = any_case()
-  answer = sim.one_of(["yes", "yes", "no"])
+  answer = sim.one_of(["yes", "yes", "no", "unsure"])
   case.text += "consecutive terms are added up: {answer}\n"
   case.adding_up = case.choices.size
-  case.choices.push([Int(answer == "yes")])
+  has_then = case.sequences.any(groups => groups.size > 1)
+  case.choices.push(if answer == "unsure" and has_then { [0, 1] } else { [Int(answer == "yes")] })
   if answer == "yes" { case.choices[1] = [0] }
   case
 }

@@ -150,8 +150,20 @@ pub fn Rules.values_at(self, combination: Size) -> List<Count> {
 
 // Whether consecutive terms are added up, for each answer that was entered, in order.
 pub fn Rules.answers(self) -> List<Bool> {
+  claim result == @entered_answers()
+
   id = @adding_up else return [false]
   @assumptions[id].values.map(value => value == 1)
+}
+
+// What the answer at this position adds to the number of a combination.
+pub fn Rules.answer_offset(self, position: Size) -> Size {
+  if @adding_up is some(id) { position * @combinations(id + 1) } else { 0 }
+}
+
+// Whether two offers have one line on adding up, so that they always have the same answer.
+pub fn Rules.shares_answer_with(self, other: Rules, shared: Size) -> Bool {
+  @adding_up is some(id) and id < shared and other.adding_up == id
 }
 
 // The answer in one combination.
@@ -173,6 +185,8 @@ pub fn Offer.sequences_for(self, adds_up: Bool) -> List<Sequence> {
 // no rule asks for that assumption any more. It stays in the list, so that combinations keep their
 // numbers.
 pub fn Offer.reading(self, adds_up: Bool) -> Offer {
+  claim result.is_reading_of(self, adds_up)
+
   Offer {
     name: @name,
     sentencing: @sentencing,
@@ -199,6 +213,11 @@ pub fn Offer.has_consecutive_terms(self) -> Bool {
   claim result != @is_concurrent()
 
   @sequences.any(sequence => sequence.sentence_count() > 1)
+}
+
+// Whether any answer on adding up leaves a later sentence for credit to be carried over to.
+pub fn Offer.may_carry_over(self) -> Bool {
+  @has_consecutive_terms() and @rules.answers().has(false)
 }
 
 pub fn Offer.begins_on_calendar(self) -> Bool {

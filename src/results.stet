@@ -24,7 +24,11 @@ pub spec fn is_real(found: Found, offer: Offer) -> Bool {
 
 // Both dates are real, and no choice of the entered values gives one outside them.
 pub spec fn is_range_of(range: Range, offer: Offer) -> Bool {
-  is_real(range.earliest, offer) and is_real(range.latest, offer) and every values: List<Count> {
+  is_real(range.earliest, offer) and is_real(range.latest, offer) and takes_in(range, offer)
+}
+
+pub spec fn takes_in(range: Range, offer: Offer) -> Bool {
+  every values: List<Count> {
     if offer.rules.allows(values) {
       range.earliest.delay <= offer.delay(values) <= range.latest.delay
     }

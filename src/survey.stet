@@ -1,12 +1,15 @@
 // The fast way to a case's results. It walks one offer's tiles at a time, and keeps only what the
 // report needs. As in compare.stet, a block is one choice of all that the offers share.
+//
+// Adding terms up changes when they can end, so each answer on that is a `reading` of the offer
+// with a plan of its own. The offer's results are the widest of those of its readings.
 part proofs/survey
 
 import parallel
 import ./case_file { Case }
 import ./compare { Comparison, Leads, Pairing, Spans }
 import ./findings { Found, Range }
-import ./grid { Grid, Place }
+import ./grid { Axis, Grid, Place }
 import ./lanes { Plan }
 import ./offers { Offer }
 import ./results { Results, Summary }
@@ -16,19 +19,64 @@ import ./terms { Count }
 import ./tiles { Tiles }
 import ./timeline { Timeline, Window }
 
-type Survey<T> { plan: read Plan, footings: Spans<T>, blocks: Spans<T>, swings: List<Swing> }
+// What was found for one `reading` of an offer, whose answer adds `offset` to the number of each
+// combination. `outer` has the first blocks with the earliest and the latest release.
+type Survey<T> {
+  offer: read Offer,
+  adds_up: Bool,
+  offset: Size,
+  plan: read Plan,
+  footings: Spans<T>,
+  blocks: Spans<T>,
+  outer: (Place, Place),
+}
 
-fn Survey.of<T: Stored + Ordered + Plain>(plan: Plan, narrow_from: Size) -> Survey<T> {
-  proved require plan.offer.rules.is_sensible()
-  claim result.plan.offer == plan.offer and result.is_sound()
+// An offer, with a survey for each of its answers on adding up.
+type Study<T> { offer: read Offer, surveys: List<Survey<T>>, swings: List<Swing> }
 
-  walked = Tiles<T>.of(plan, narrow_from)
-  Survey {
-    plan,
-    footings: walked.footings(),
-    blocks: walked.blocks(plan),
-    swings: walked.swings(plan),
+fn Study.of<T: Stored + Ordered + Plain>(
+  offer: Offer,
+  plans: [Plan],
+  narrow_from: Size,
+) -> Study<T> {
+  proved require offer.rules.is_sensible(), are_plans_of(plans, offer)
+  claim result.offer == offer and result.is_sound()
+
+  if plans is [no, yes] {
+    return Study<T>.on(offer, plans, grid.finer_than_both(no.grid, yes.grid), narrow_from)
   }
+
+  Study<T>.on(offer, plans, plans[0].grid.axes, narrow_from)
+}
+
+// Each reading is walked on its own grid. They only meet on the `fine` axes, to be weighed.
+fn Study.on<T: Stored + Ordered + Plain>(
+  offer: Offer,
+  plans: [Plan],
+  fine: [Axis],
+  narrow_from: Size,
+) -> Study<T> {
+  from offer, plans
+  proved require offer.rules.is_sensible(), are_plans_of(plans, offer), grid.are_readable(fine)
+  claim result.offer == offer and result.is_sound()
+
+  walked = plans.map(plan => Tiles<T>.of(plan, fine, narrow_from))
+  answers = offer.rules.answers()
+  var surveys = List<Survey<T>>()
+  for at, plan in plans {
+    blocks = walked[at].blocks(plan)
+    surveys.push(Survey {
+      offer,
+      adds_up: answers[at],
+      offset: offer.rules.answer_offset(at),
+      plan,
+      footings: walked[at].footings(),
+      outer: outer_blocks(plan, blocks),
+      blocks,
+    })
+  }
+
+  Study { offer, surveys, swings: tiles.swings_of(offer, walked, plans[0].grid.footings, fine) }
 }
 
 fn first_block(plan: Plan, passes: fn(Size) -> Bool) -> Place {
@@ -37,15 +85,14 @@ fn first_block(plan: Plan, passes: fn(Size) -> Bool) -> Place {
   slab.first_where(plan.grid.block_axes(), passes) else panic("the best value came from some block")
 }
 
-// The first blocks that have an offer's earliest and latest release.
-fn Survey.outer_blocks<T: Stored + Ordered + Plain>(self) -> (Place, Place) {
-  claim @are_outer(result.0.cell, result.1.cell)
+fn outer_blocks<T: Stored + Ordered + Plain>(plan: Plan, blocks: Spans<T>) -> (Place, Place) {
+  claim are_outer(blocks, result.0.cell, result.1.cell)
 
-  earliest = @blocks.earliest.min() else panic("there's a block")
-  latest = @blocks.latest.max() else panic("there's a block")
+  earliest = blocks.earliest.min() else panic("there's a block")
+  latest = blocks.latest.max() else panic("there's a block")
   (
-    first_block(@plan, block => @blocks.earliest.get(block) == earliest),
-    first_block(@plan, block => @blocks.latest.get(block) == latest),
+    first_block(plan, block => blocks.earliest.get(block) == earliest),
+    first_block(plan, block => blocks.latest.get(block) == latest),
   )
 }
 
@@ -87,7 +134,7 @@ fn Survey.range<T: Stored + Ordered + Plain>(self, block: Size) -> Range {
   first_footing = block / per_footing * plan.grid.own_rates()
   var cells = slab.zeros<T>(grid.cell_count(plan.grid.own_axes()))
   for footing in first_footing..first_footing + plan.grid.own_rates() {
-    offset = Place.of(plan.grid.footings, footing).first + place.first
+    offset = Place.of(plan.grid.footings, footing).first + place.first + @offset
     if not @may_improve(footing, offset, earliest) and not @may_improve(footing, offset, latest) {
       continue
     }
@@ -97,8 +144,8 @@ fn Survey.range<T: Stored + Ordered + Plain>(self, block: Size) -> Range {
     look_for(edit latest, cells, plan.grid, offset)
   }
 
-  confirm(earliest, plan.offer)
-  confirm(latest, plan.offer)
+  confirm(earliest, @offer)
+  confirm(latest, @offer)
   Range { earliest, latest }
 }
 
@@ -108,8 +155,9 @@ fn Survey.ranges<T: Stored + Ordered + Plain>(self, blocks: [Size]) -> Map<Size,
   Map.of_pairs(parallel.map(blocks, block => (block, @range(block))))
 }
 
-// The verdict on two offers, and the first blocks that favor each the most.
-type Match { leads: Leads, best_for_first: Size, best_for_second: Size }
+// The verdict on a reading of each of two offers, and the first blocks that favor each the most.
+// `readings` has the position of each in its study.
+type Match { readings: (Size, Size), leads: Leads, best_for_first: Size, best_for_second: Size }
 
 // The first block in which `one` can end this many `days` before `other`.
 fn block_with_lead<T: Stored>(plan: Plan, one: Spans<T>, other: Spans<T>, days: Int) -> Size {
@@ -119,9 +167,14 @@ fn block_with_lead<T: Stored>(plan: Plan, one: Spans<T>, other: Spans<T>, days: 
   first_block(plan, block => block < count and compare.lead(one, other, block) == days).cell
 }
 
-fn Match.of<T: Stored + Plain>(shared: Size, first: Survey<T>, second: Survey<T>) -> Match {
+fn Match.of<T: Stored + Plain>(
+  shared: Size,
+  readings: (Size, Size),
+  first: Survey<T>,
+  second: Survey<T>,
+) -> Match {
   proved require first.is_sound(), second.is_sound()
-  claim result.is_for(shared, first, second)
+  claim result.readings == readings and result.is_for(shared, first, second)
 
   if not first.plan.grid.lines_up_with(second.plan.grid, shared) {
     panic("the offers' blocks are made from the same shared assumptions")
@@ -130,27 +183,67 @@ fn Match.of<T: Stored + Plain>(shared: Size, first: Survey<T>, second: Survey<T>
   leads = compare.leads(first.blocks, second.blocks)
   proof blocks_give_the_lead(shared, second, first, -leads.most)
   Match {
+    readings,
     leads,
     best_for_first: block_with_lead(first.plan, first.blocks, second.blocks, leads.most),
     best_for_second: block_with_lead(first.plan, second.blocks, first.blocks, -leads.least),
   }
 }
 
+// A match for each two readings that can go together, which is all of them unless the line is
+// shared.
+fn matches_of<T: Stored + Plain>(
+  case: Case,
+  pair: (Size, Size),
+  studies: [Study<T>],
+) -> List<Match> {
+  proved require are_studies_of(studies, case)
+  claim are_matches(result, case, pair, studies)
+
+  (a, b) = pair
+  is_shared = case.offers[a].rules.shares_answer_with(case.offers[b].rules, case.shared)
+  var matches = List<Match>()
+  for i, first in studies[a].surveys {
+    for j, second in studies[b].surveys {
+      if is_shared and first.adds_up != second.adds_up { continue }
+      matches.push(Match.of(case.shared, (i, j), first, second))
+    }
+  }
+
+  matches
+}
+
 fn range_in(ranges: Map<Size, Range>, block: Size) -> Range {
   ranges.get(block) else panic("the block was walked again")
 }
 
-fn Survey.summary<T: Stored>(self, outer: (Place, Place), ranges: Map<Size, Range>) -> Summary {
-  proved require @is_sound(), @are_outer(outer.0.cell, outer.1.cell), @are_ranges_in(ranges)
-  claim results.is_range_of(result.range, @plan.offer)
+fn Survey.whole_range<T: Stored>(self, ranges: Map<Size, Range>) -> Range {
+  proved require @is_sound(), @are_ranges_in(ranges)
+  claim results.is_real(result.earliest, @offer) and results.is_real(result.latest, @offer)
+  claim results.takes_in(result, @plan.offer)
 
-  Summary {
-    range: Range {
-      earliest: range_in(ranges, outer.0.cell).earliest,
-      latest: range_in(ranges, outer.1.cell).latest,
-    },
-    swings: @swings,
+  Range {
+    earliest: range_in(ranges, @outer.0.cell).earliest,
+    latest: range_in(ranges, @outer.1.cell).latest,
   }
+}
+
+// For each survey of a study, the ranges of the blocks that were walked again.
+type Rewalked = List<Map<Size, Range>>
+
+fn Study.rewalk<T: Stored + Ordered + Plain>(self, blocks: [Set<Size>]) -> Rewalked {
+  claim @are_ranges_in(result)
+
+  List.filled_by(@surveys.size, at => @surveys[at].ranges(blocks[at].keys()))
+}
+
+fn Study.summary<T: Stored>(self, ranges: Rewalked) -> Summary {
+  proved require @is_sound(), @are_ranges_in(ranges)
+  claim results.is_range_of(result.range, @offer)
+
+  var range = @surveys[0].whole_range(ranges[0])
+  for at in 1..@surveys.size { range = range.widened(@surveys[at].whole_range(ranges[at])) }
+  Summary { range, swings: @swings }
 }
 
 // Pairs a combination of each of two offers, which were found in the same block.
@@ -178,7 +271,7 @@ fn Match.comparison<T: Stored>(
 ) -> Comparison {
   proved require @is_for(shared, first, second)
   proved require first.are_ranges_in(first_ranges), second.are_ranges_in(second_ranges)
-  claim results.is_comparison_of(result, first.plan.offer, second.plan.offer, shared)
+  claim is_comparison_for(result, shared, first, second)
 
   soonest = range_in(first_ranges, @best_for_first).earliest
   other_longest = range_in(second_ranges, @best_for_first).latest
@@ -186,14 +279,62 @@ fn Match.comparison<T: Stored>(
   other_soonest = range_in(second_ranges, @best_for_second).earliest
   Comparison {
     verdict: @leads.verdict,
-    best_for_first: pairing(shared, first.plan.offer, second.plan.offer, soonest, other_longest),
-    best_for_second: pairing(shared, first.plan.offer, second.plan.offer, longest, other_soonest),
+    best_for_first: pairing(shared, first.offer, second.offer, soonest, other_longest),
+    best_for_second: pairing(shared, first.offer, second.offer, longest, other_soonest),
   }
+}
+
+// Compares two offers over all the matches between their readings.
+fn comparison_of<T: Stored>(
+  case: Case,
+  pair: (Size, Size),
+  studies: [Study<T>],
+  ranges: [Rewalked],
+  matches: [Match],
+) -> Comparison {
+  proved require are_studies_of(studies, case), are_matches(matches, case, pair, studies)
+  proved require ranges.size == studies.size,
+    every at, one in studies { one.are_ranges_in(ranges[at]) }
+  claim results.is_comparison_of(result, case.offers[pair.0], case.offers[pair.1], case.shared)
+
+  (a, b) = pair
+  all = matches.map(one => {
+    (i, j) = one.readings
+    one.comparison(
+      case.shared,
+      studies[a].surveys[i],
+      ranges[a][i],
+      studies[b].surveys[j],
+      ranges[b][j],
+    )
+  })
+
+  var widest = all[0]
+  for at in 1..all.size { widest = widest.widened(all[at]) }
+  widest
+}
+
+// For each reading of each offer, the blocks that are behind its range or one of its matches.
+fn wanted_blocks<T>(
+  studies: [Study<T>],
+  pairs: [(Size, Size)],
+  matches: [List<Match>],
+) -> List<List<Set<Size>>> {
+  var wanted =
+    studies.map(study => study.surveys.map(one => Set.of([one.outer.0.cell, one.outer.1.cell])))
+  for at, (a, b) in pairs {
+    for one in matches[at] {
+      wanted[a][one.readings.0].extend([one.best_for_first, one.best_for_second])
+      wanted[b][one.readings.1].extend([one.best_for_first, one.best_for_second])
+    }
+  }
+
+  wanted
 }
 
 fn results_in<T: Stored + Ordered + Plain>(
   case: Case,
-  plans: [Plan],
+  plans: [List<Plan>],
   narrow_from: Size,
 ) -> Results {
   proved require are_plans_for(plans, case),
@@ -204,38 +345,52 @@ fn results_in<T: Stored + Ordered + Plain>(
     results.is_comparison_of(result.comparisons[at], case.offers[a], case.offers[b], case.shared)
   }
 
-  surveys = plans.map(plan => Survey<T>.of(plan, narrow_from))
-  outer = surveys.map(one => one.outer_blocks())
+  studies = List.filled_by(plans.size, at => Study<T>.of(case.offers[at], plans[at], narrow_from))
   pairs = case.pairs()
-  matches = pairs.map(((a, b)) => Match.of(case.shared, surveys[a], surveys[b]))
-
-  var wanted = outer.map(((earliest, latest)) => Set.of([earliest.cell, latest.cell]))
-  for at, (a, b) in pairs {
-    for offer in [a, b] {
-      wanted[offer].extend([matches[at].best_for_first, matches[at].best_for_second])
-    }
-  }
-
-  ranges = parallel.filled_by(plans.size, at => surveys[at].ranges(wanted[at].keys()))
+  matches = pairs.map(pair => matches_of(case, pair, studies))
+  wanted = wanted_blocks(studies, pairs, matches)
+  ranges = parallel.filled_by(plans.size, at => studies[at].rewalk(wanted[at]))
   Results {
-    summaries: List.filled_by(plans.size, at => surveys[at].summary(outer[at], ranges[at])),
-    comparisons: List.filled_by(pairs.size, at => {
-      (a, b) = pairs[at]
-      matches[at].comparison(case.shared, surveys[a], ranges[a], surveys[b], ranges[b])
-    }),
+    summaries: List.filled_by(plans.size, at => studies[at].summary(ranges[at])),
+    comparisons: List.filled_by(
+      pairs.size,
+      at => comparison_of(case, pairs[at], studies, ranges, matches[at]),
+    ),
   }
 }
 
-fn plans_for(case: Case) -> List<Plan> {
+// Readings are only compared with those on the same `side`. There's a second side for the yes of a
+// line that's shared, so that neither answer's checkpoints slow the other down.
+type Reading { offer: Offer, timeline: Timeline, side: Size }
+
+fn readings_of(offer: Offer, shared: Size) -> List<Reading> {
+  claim are_readings_of(result, offer)
+
+  is_shared = offer.rules.adding_up is some(id) and id < shared
+  offer.rules.answers().map(adds_up => {
+    reading = offer.reading(adds_up)
+    Reading { timeline: Timeline.of(reading), offer: reading, side: Int(is_shared and adds_up) }
+  })
+}
+
+// For each offer, a plan for each of its readings.
+fn plans_for(case: Case) -> List<List<Plan>> {
   claim are_plans_for(result, case)
 
-  readings = case.offers.map(offer => offer.reading(offer.rules.answers()[0]))
-  timelines = readings.map(offer => Timeline.of(offer))
-  var checkpoints = Set<Window>()
-  for at, offer in readings { checkpoints.extend(timelines[at].checkpoints(offer)) }
+  all = case.offers.map(offer => readings_of(offer, case.shared))
+  var checkpoints = [Set<Window>(), Set<Window>()]
+  for readings in all {
+    for one in readings {
+      checkpoints[one.side].extend(one.timeline.checkpoints(one.offer))
+    }
+  }
 
-  every_offer = checkpoints.keys()
-  List.filled_by(timelines.size, at => Plan(readings[at], case.shared, timelines[at], every_offer))
+  every_offer = [checkpoints[0].keys(), checkpoints[1].keys()]
+  all.map(
+    readings => readings.map(
+      one => Plan(one.offer, case.shared, one.timeline, every_offer[one.side])
+    )
+  )
 }
 
 // A tile with fewer cells than `narrow_from` is quicker to walk than to make a plan for.
@@ -254,7 +409,7 @@ pub fn run(case: Case, narrow_from: Size = 4096) -> Results {
   }
 
   plans = plans_for(case)
-  if plans.all(plan => u16.of(plan.longest_delay) is not none) {
+  if plans.all(readings => readings.all(plan => u16.of(plan.longest_delay) is not none)) {
     results_in<u16>(case, plans, narrow_from)
   } else {
     results_in<i32>(case, plans, narrow_from)

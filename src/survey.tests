@@ -32,13 +32,22 @@ fn any_term(keyword: Str) -> Text {
   "{keyword} t: {length}, minimum {sim.one_of([0, 50, 100])}%|"
 }
 
+fn with_adding_up(rules: Str) -> Text {
+  var lines = rules.split('|').map(line => "{line}|")
+  lines.insert(Sim.below(lines.size), drawn.adding_up())
+  lines.join("")
+}
+
 // Any rule may be shared or an offer's own, and the rate may come before or after the others.
 fn any_case() -> Text {
   rates = drawn.any_rates()
   var lines = "{any_rule("a")}{if rates is :above_offers { any_rate() } else { "" }}{any_rule("b")}"
+  adding = drawn.any_adding_up()
+  if adding is :above_offers { lines = with_adding_up(lines) }
   for number in 0..sim.one_of([1, 2, 2, 3]) {
     rate = if rates is :under_each { any_rate() } else { "" }
-    lines += "offer: {number}|{any_rule("c")}{rate}{sim.one_of(["", any_rule("d")])}"
+    own = "{any_rule("c")}{rate}{sim.one_of(["", any_rule("d")])}"
+    lines += "offer: {number}|{if adding is :under_each { with_adding_up(own) } else { own }}"
     lines += any_term("term")
     for _ in 0..Sim.below(3) {
       lines += any_term(sim.one_of(["term", "with", "then", "then"]))
@@ -82,7 +91,7 @@ test "more cells than one job holds, ending in a part of a batch" {
       + "|good time: 1 or 2 days per 4|program p: wait 4 to 12 days, takes 2 days, earns 1 to 3 days"
       + "|then c: 2 days|offer: B|term b: 16 days|good time: 0 days per 30"
   )
-  cells = plans_for(case)[0].narrowed(0).grid.axes[0].run
+  cells = plans_for(case)[0][0].narrowed(0).grid.axes[0].run
   expect cells > lanes.job_size and cells % 64 != 0
   expect run(case) == results.plain(case)
 }

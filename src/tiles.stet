@@ -1,12 +1,12 @@
-// An offer's releases, with a tile of cells for each footing.
+// The releases under one reading of an offer, with a tile of cells for each footing.
 part proofs/tiles
 
 import parallel
 import cpu/simd512
 import ./compare { Spans }
-import ./grid { Grid }
+import ./grid { Axis, Grid }
 import ./lanes { Footing, Plan }
-import ./offers { Delay }
+import ./offers { Delay, Offer }
 import ./projection { Projection }
 import ./rulebook
 import ./slab { Stored }
@@ -17,7 +17,8 @@ import ./terms { Count }
 const job_size = 2048
 
 // `swings` has the widest that each sweep finds in the tile, and `blocks` has the span of its cells
-// for each choice on the shared axes. The projections read both as the offer's grid has them.
+// for each choice on the shared axes. The projections read the cells as the offer's `fine` axes
+// have them, and the blocks as its `whole` grid does.
 type Tile<T> {
   cells: List<T>,
   swings: List<Swing>,
@@ -26,8 +27,13 @@ type Tile<T> {
   as_blocks: Projection,
 }
 
-fn Tile.of<T: Stored + Ordered + Plain>(plan: Plan, number: Size, whole: Grid) -> Tile<T> {
-  proved require whole.is_laid_out()
+fn Tile.of<T: Stored + Ordered + Plain>(
+  plan: Plan,
+  number: Size,
+  whole: Grid,
+  fine: [Axis],
+) -> Tile<T> {
+  proved require whole.is_laid_out(), grid.are_readable(fine)
   claim result.is_right(plan, number, whole)
 
   Grid { axes, shared, .. } = plan.grid
@@ -39,7 +45,7 @@ fn Tile.of<T: Stored + Ordered + Plain>(plan: Plan, number: Size, whole: Grid) -
     swings: List.filled_by(ids.size, at => Swing { id: ids[at], days: gaps[at] }),
     blocks: slab.block_spans(cells, grid.cell_count(axes[..shared])),
     cells,
-    as_cells: Projection(whole.axes, axes),
+    as_cells: Projection(fine, axes),
     as_blocks: Projection(whole.axes[..whole.shared], axes[..shared]),
   }
 
@@ -55,11 +61,12 @@ fn Tile.of<T: Stored + Ordered + Plain>(plan: Plan, number: Size, whole: Grid) -
 }
 
 // The same tile, walked by a plan for its footing alone.
-fn Tile.narrowed<T: Stored + Ordered + Plain>(plan: Plan, footing: Size) -> Tile<T> {
+fn Tile.narrowed<T: Stored + Ordered + Plain>(plan: Plan, footing: Size, fine: [Axis]) -> Tile<T> {
+  proved require grid.are_readable(fine)
   claim result.is_right(plan, footing, plan.grid)
 
   narrow = plan.narrowed(footing)
-  tile = Tile<T>.of(narrow, 0, plan.grid)
+  tile = Tile<T>.of(narrow, 0, plan.grid, fine)
   tile
 }
 
@@ -68,13 +75,22 @@ fn Tile.narrowed<T: Stored + Ordered + Plain>(plan: Plan, footing: Size) -> Tile
 pub type Tiles<T> { all: List<Tile<T>>, rates: Size }
 
 // Each tile gets a plan of its own, if the offer's grid has at least `narrow_from` cells.
-pub fn Tiles.of<T: Stored + Ordered + Plain>(plan: Plan, narrow_from: Size) -> Tiles<T> {
+pub fn Tiles.of<T: Stored + Ordered + Plain>(
+  plan: Plan,
+  fine: [Axis],
+  narrow_from: Size,
+) -> Tiles<T> {
+  proved require grid.are_readable(fine)
   claim result.are_right(plan)
 
   Grid { footings, axes, .. } = plan.grid
   narrows = grid.cell_count(axes) >= narrow_from
   all = parallel.filled_by(footings[0].size() * footings[1].size(), footing => {
-    if narrows { Tile<T>.narrowed(plan, footing) } else { Tile<T>.of(plan, footing, plan.grid) }
+    if narrows {
+      Tile<T>.narrowed(plan, footing, fine)
+    } else {
+      Tile<T>.of(plan, footing, plan.grid, fine)
+    }
   })
 
   Tiles { all, rates: footings[1].size() }
@@ -104,19 +120,33 @@ simd fn widest_distance<T: Stored + Ordered + Plain>(one: [T], other: [T]) -> De
   widest.delay()
 }
 
-// The most that each part of the footing moves the release, in `count` cells from `first` on.
-fn Tiles.footing_gaps<T: Stored + Ordered + Plain>(self, first: Size, count: Size) -> [Delay; 2] {
-  answers = @all.size / @rates
-  var cells = slab.zeros<T>(answers * count), earliest = List<T>(), latest = List<T>()
-  var earning: Delay = 0
-  for rate in 0..@rates {
-    for answer in 0..answers {
-      tile = @all[answer * @rates + rate]
-      tile.as_cells.read(tile.cells, first, edit cells.chunk(answer, count))
+// The most that each part of the footing moves the release, and then the most that the reading
+// does, in `count` cells from `first` on.
+fn gaps_between<T: Stored + Ordered + Plain>(
+  readings: [Tiles<T>],
+  first: Size,
+  count: Size,
+) -> [Delay; 3] {
+  rates = readings[0].rates
+  answers = readings[0].all.size / rates
+  size = answers * count
+  var cells = slab.zeros<T>(readings.size * size), earliest = List<T>(), latest = List<T>()
+  var earning: Delay = 0, adding_up: Delay = 0
+  for rate in 0..rates {
+    for at, reading in readings {
+      edit part = cells.chunk(at, size)
+      for answer in 0..answers {
+        tile = reading.all[answer * rates + rate]
+        tile.as_cells.read(tile.cells, first, edit part.chunk(answer, count))
+      }
+
+      if answers == 2 {
+        earning = max(earning, widest_distance(part[..count], part[count..]))
+      }
     }
 
-    if answers == 2 {
-      earning = max(earning, widest_distance(cells[..count], cells[count..]))
+    if readings.size == 2 {
+      adding_up = max(adding_up, widest_distance(cells[..size], cells[size..]))
     }
 
     if rate == 0 {
@@ -126,34 +156,43 @@ fn Tiles.footing_gaps<T: Stored + Ordered + Plain>(self, first: Size, count: Siz
     }
   }
 
-  [earning, widest_distance(earliest, latest)]
+  [earning, widest_distance(earliest, latest), adding_up]
 }
 
-// A swing for each uncertain assumption, widest first.
-pub fn Tiles.swings<T: Stored + Ordered + Plain>(self, plan: Plan) -> List<Swing> {
-  Grid { footings, axes, .. } = plan.grid
-  var widest = List.filled(plan.offer.rules.assumptions.size, 0)
-  for tile in @all {
-    for swing in tile.swings { widest[swing.id] = max(widest[swing.id], swing.days) }
+// A swing for each uncertain assumption, widest first, from the tiles of each reading of an offer.
+// They all have the same `footings`, and were made for the same `fine` axes.
+pub fn swings_of<T: Stored + Ordered + Plain>(
+  offer: Offer,
+  readings: [Tiles<T>],
+  footings: [Axis],
+  fine: [Axis],
+) -> List<Swing> {
+  var widest = List.filled(offer.rules.assumptions.size, 0)
+  for reading in readings {
+    for tile in reading.all {
+      for swing in tile.swings { widest[swing.id] = max(widest[swing.id], swing.days) }
+    }
   }
 
-  // With no consecutive terms, the cells in which credit carries over only repeat the others.
-  count = if plan.offer.has_consecutive_terms() { grid.cell_count(axes) } else { axes[0].run }
-  row_size = projection.row_size(axes)
-  rows = if @all.size > 1 { count.ceil_div(row_size) } else { 0 }
+  // If there's nothing to carry credit over to, the cells in which it does only repeat the others.
+  count = grid.cell_count(if offer.may_carry_over() { fine } else { fine[1..] })
+  row_size = projection.row_size(fine)
+  rows = if readings.size * readings[0].all.size > 1 { count.ceil_div(row_size) } else { 0 }
   per_job = job_size.ceil_div(row_size)
   found = parallel.filled_by(rows.ceil_div(per_job), job => {
-    @footing_gaps(job * per_job * row_size, min(per_job, rows - job * per_job) * row_size)
+    gaps_between(readings, job * per_job * row_size, min(per_job, rows - job * per_job) * row_size)
   })
 
   for gaps in found {
     for at, axis in footings {
       for sweep in axis.sweeps { widest[sweep.id] = max(widest[sweep.id], gaps[at]) }
     }
+
+    if offer.rules.adding_up is some(id) { widest[id] = max(widest[id], gaps[2]) }
   }
 
   var swings = List<Swing>()
-  for id, assumption in plan.offer.rules.assumptions {
+  for id, assumption in offer.rules.assumptions {
     if not assumption.is_certain() { swings.push(Swing { id, days: widest[id] }) }
   }
 

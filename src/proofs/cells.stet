@@ -20,6 +20,11 @@ pub spec fn have_choices(axes: [Axis]) -> Bool {
   every axis in axes { axis.choices.size > 0 }
 }
 
+// Whether a projection can be made onto these axes.
+pub spec fn are_readable(axes: [Axis]) -> Bool {
+  every axis in axes { axis.choices.size > 0 and are_in_order(axis.choices) }
+}
+
 pub proof fn cell_is_there(axes: [Axis], values: [Count]) {
   require have_choices(axes)
   claim cell_for(axes, values) < cells_of(axes)

@@ -245,3 +245,28 @@ pub proof fn settling_keeps_the_date(
     and narrow.rules.allows(values)
     and narrow.delay(values) == wide.delay(values)
 }
+
+pub spec fn Rules.entered_answers(self) -> List<Bool> {
+  opaque
+
+  claim result.size > 0
+  claim every values: List<Count> {
+    if @allows(values) { result.has(@adds_up(values)) }
+  }
+
+  if @adding_up is some(id) and id < @assumptions.size {
+    @assumptions[id].values.map(value => value == 1)
+  } else {
+    [false]
+  }
+}
+
+pub spec fn Offer.is_reading_of(self, entered: Offer, adds_up: Bool) -> Bool {
+  opaque
+
+  claim if result { @rules.adding_up is none }
+
+  @sentencing == entered.sentencing
+    and @sequences == rulebook.as_served(entered.sequences, adds_up)
+    and @rules == Rules { ..entered.rules, adding_up: none }
+}

@@ -1,32 +1,67 @@
 // What's known of a survey, on the way to its results.
 part of survey
 
-spec fn are_plans_for(plans: [Plan], case: Case) -> Bool {
-  plans.size == case.offers.size and every at, plan in plans { plan.offer == case.offers[at] }
+spec fn are_readings_of(readings: [Reading], offer: Offer) -> Bool {
+  readings.size == offer.rules.entered_answers().size and every at, one in readings {
+    one.offer.is_reading_of(offer, offer.rules.entered_answers()[at])
+      and one.timeline.is_for(one.offer)
+  }
+}
+
+spec fn are_plans_of(plans: [Plan], offer: Offer) -> Bool {
+  plans.size == offer.rules.entered_answers().size and every at, plan in plans {
+    plan.offer.is_reading_of(offer, offer.rules.entered_answers()[at])
+  }
+}
+
+spec fn are_plans_for(plans: [List<Plan>], case: Case) -> Bool {
+  plans.size == case.offers.size
+    and every at, offer in case.offers { are_plans_of(plans[at], offer) }
 }
 
 // These blocks have the earliest and the latest release of all.
-spec fn Survey.are_outer<T: Stored>(self, first: Size, last: Size) -> Bool {
-  first < @blocks.earliest.size
-    and last < @blocks.latest.size
-    and (every one in @blocks.earliest { @blocks.earliest[first].delay() <= one.delay() })
-    and every one in @blocks.latest { one.delay() <= @blocks.latest[last].delay() }
+spec fn are_outer<T: Stored>(blocks: Spans<T>, first: Size, last: Size) -> Bool {
+  first < blocks.earliest.size
+    and last < blocks.latest.size
+    and (every one in blocks.earliest { blocks.earliest[first].delay() <= one.delay() })
+    and every one in blocks.latest { one.delay() <= blocks.latest[last].delay() }
 }
 
 spec fn Survey.is_range_in<T: Stored>(self, range: Range, block: Size) -> Bool {
   block < min(@blocks.earliest.size, @blocks.latest.size)
     and range.earliest.delay == @blocks.earliest[block].delay()
     and range.latest.delay == @blocks.latest[block].delay()
-    and results.is_real(range.earliest, @plan.offer)
-    and results.is_real(range.latest, @plan.offer)
+    and results.is_real(range.earliest, @offer)
+    and results.is_real(range.latest, @offer)
 }
 
 spec fn Survey.are_ranges_in<T: Stored>(self, ranges: Map<Size, Range>) -> Bool {
   every block, range in ranges { @is_range_in(range, block) }
 }
 
+spec fn Study.are_ranges_in<T: Stored>(self, ranges: [Map<Size, Range>]) -> Bool {
+  ranges.size == @surveys.size and every at, one in @surveys { one.are_ranges_in(ranges[at]) }
+}
+
 spec fn Survey.is_sound<T: Stored>(self) -> Bool {
-  @plan.offer.rules.is_sensible() and tiles.are_blocks_of(@blocks, @plan)
+  @plan.offer.rules.is_sensible()
+    and tiles.are_blocks_of(@blocks, @plan)
+    and are_outer(@blocks, @outer.0.cell, @outer.1.cell)
+}
+
+// There's a sound survey for each answer that was entered.
+spec fn Study.is_sound<T: Stored>(self) -> Bool {
+  @surveys.size == @offer.rules.entered_answers().size and every at, one in @surveys {
+    one.offer == @offer
+      and one.adds_up == @offer.rules.entered_answers()[at]
+      and one.plan.offer.is_reading_of(@offer, one.adds_up)
+      and one.is_sound()
+  }
+}
+
+spec fn are_studies_of<T: Stored>(studies: [Study<T>], case: Case) -> Bool {
+  studies.size == case.offers.size
+    and every at, offer in case.offers { studies[at].offer == offer and studies[at].is_sound() }
 }
 
 spec fn has_lead<T: Stored>(one: Spans<T>, other: Spans<T>, block: Size, days: Int) -> Bool {
@@ -40,6 +75,44 @@ spec fn Match.is_for<T: Stored>(self, shared: Size, first: Survey<T>, second: Su
     and results.always_leads(second.plan.offer, first.plan.offer, shared, -@leads.most)
     and has_lead(first.blocks, second.blocks, @best_for_first, @leads.most)
     and has_lead(second.blocks, first.blocks, @best_for_second, -@leads.least)
+}
+
+spec fn are_matches<T: Stored>(
+  matches: [Match],
+  case: Case,
+  pair: (Size, Size),
+  studies: [Study<T>],
+) -> Bool {
+  (a, b) = pair
+  if max(a, b) >= min(studies.size, case.offers.size) { return false }
+  (first, second) = (studies[a].surveys, studies[b].surveys)
+  is_shared = case.offers[a].rules.shares_answer_with(case.offers[b].rules, case.shared)
+  (every one in matches {
+    one.readings.0 < first.size
+      and one.readings.1 < second.size
+      and one.is_for(case.shared, first[one.readings.0], second[one.readings.1])
+  })
+    and every i in 0..first.size {
+      every j in 0..second.size {
+        is_shared and first[i].adds_up != second[j].adds_up
+          or any one in matches { one.readings.0 == i and one.readings.1 == j }
+      }
+    }
+}
+
+// The two pairings are real, and no other of these two readings gives a wider gap.
+spec fn is_comparison_for<T: Stored>(
+  comparison: Comparison,
+  shared: Size,
+  first: Survey<T>,
+  second: Survey<T>,
+) -> Bool {
+  (least, most) = (results.gap(comparison.best_for_second), results.gap(comparison.best_for_first))
+  results.is_real_pairing(comparison.best_for_first, first.offer, second.offer, shared)
+    and results.is_real_pairing(comparison.best_for_second, first.offer, second.offer, shared)
+    and results.always_leads(first.plan.offer, second.plan.offer, shared, least)
+    and results.always_leads(second.plan.offer, first.plan.offer, shared, -most)
+    and comparison.verdict.follows_from(least, most)
 }
 
 proof fn blocks_give_the_lead<T: Stored>(
