@@ -47,6 +47,16 @@ fn halves(high: i16, low: u16) -> i32 {
   i32(high) << 16 | i32(low)
 }
 
+// Whether the halves of `extra` can hold what the start adds. It's only a few days, unless
+// thousands of minimums are added up, and each of them changes with the start.
+fn varies_little(stage: Stage) -> Bool {
+  first = stage.bounds[0]
+  every at, bounds in stage.bounds {
+    (bounds.minimum_end - at - first.minimum_end).abs() < 1 << 14
+      and (bounds.full_end - at - first.full_end).abs() < 1 << 14
+  }
+}
+
 fn Course.new(stage: Stage, sentencing: Day) -> Course {
   claim result.follows(stage, sentencing)
 
@@ -71,7 +81,8 @@ fn Course.new(stage: Stage, sentencing: Day) -> Course {
 
 // All that's needed to walk an offer's cells. No release is more than `longest_delay` days away,
 // and no sequence of terms comes to more than `most_days`. The first two wheels are the time served
-// that's shared and the offer's own, and the rest are postings, roughly in order.
+// that's shared and the offer's own, and the rest are postings, roughly in order. There are no
+// `sequences` if one of their stages varies too much for a Course.
 pub type Plan {
   pub readonly offer: Offer,
   shared: Size,
@@ -84,7 +95,8 @@ pub type Plan {
   checkpoints: ProofOnly<List<Window>>,
 }
   claim @offer.rules.adding_up is none and @timeline.is_for(@offer)
-  claim are_courses(@sequences, @timeline, @offer.sentencing, @longest_delay + 1)
+  claim @sequences.is_empty()
+    or are_courses(@sequences, @timeline, @offer.sentencing, @longest_delay + 1)
   claim @timeline.are_checkpoints(@offer, @checkpoints)
   claim @grid.is_for(@offer, @checkpoints) and are_wheels_of(@wheels, @grid)
 
@@ -135,7 +147,12 @@ pub fn Plan.new(
 
   wheels = wheels_of(grid)
   sentencing = offer.sentencing
-  sequences = timeline.sequences.map(stages => stages.map(stage => Course(stage, sentencing)))
+  sequences = if timeline.sequences.all(stages => stages.all(varies_little)) {
+    timeline.sequences.map(stages => stages.map(stage => Course(stage, sentencing)))
+  } else {
+    List<List<Course>>()
+  }
+
   Plan {
     offer,
     shared,
@@ -174,6 +191,8 @@ pub fn Plan.narrowed(self, footing: Size) -> Plan {
 // need too large a Pace.
 fn Plan.fits(self, rate: GoodTime) -> Bool {
   claim if result { @has_room_for(rate) }
+
+  if @sequences.is_empty() { return false }
 
   rules = @offer.rules
   longest_walk = Size(@longest_delay) + 1 + rules.most_days_served()
@@ -438,6 +457,7 @@ inline fn release_days(
   answers: [Choice],
 ) -> [Row; 2] {
   require answers.size <= 2
+  proved require not plan.sequences.is_empty()
   spec deal = Deal { plan, pace, opening, postings }
   claim every at, answer in answers {
     deal.has_released(plan.offer.sequences.size, answer.value != 0, result[at])

@@ -124,3 +124,17 @@ test "programs and losses count when a loss is too large for a lane" {
   expect run(case) == expected
   expect run(case, narrow_from: 0) == expected
 }
+
+// Each minimum is the first month, which has 28 days from February 1, and 31 from January 22.
+test "thousands of added-up minimums that each change with the first day" {
+  set_time_limit(120s)
+  term = "a: 28 days, minimum 1 month\n"
+  case = case_file.parse(
+    "sentencing: 2027-02-01\ndisputed: 10 days\nconsecutive terms are added up: yes\n"
+      + "offer: A\nterm {term}{"then {term}".repeat(10_999)}"
+  )
+  found = run(case)
+  expect found.summaries[0].range.earliest.delay == 11_000 * 28 - 1
+  expect found.summaries[0].range.latest.delay == 11_000 * 31 - 10 - 1
+  expect found == results.plain(case)
+}

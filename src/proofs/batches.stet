@@ -30,7 +30,8 @@ spec fn are_courses(
 spec fn Plan.has_room_for(self, rate: GoodTime) -> Bool {
   rules = @offer.rules
   days = @longest_delay + 1 + rules.highest_total(rules.served)
-  0 <= @longest_delay
+  not @sequences.is_empty()
+    and 0 <= @longest_delay
     and days <= max_days
     and rulebook.good_time(rate, days) + rules.all_program_credit() <= max_earned
     and rules.highest_loss() <= max_count
@@ -77,6 +78,7 @@ spec fn Deal.leg(self, lane: Lane, number: Int, at: Int) -> Leg {
 }
 
 proof fn plan_has_the_shape(plan: Plan) {
+  require not plan.sequences.is_empty()
   claim plan.sequences.size == plan.offer.sequences.size
   claim every number, courses in plan.sequences {
     courses.size == rulebook.sentences(plan.offer.sequences[number]).size
