@@ -49,17 +49,30 @@ fn verdict(least_lead: Int, most_lead: Int) -> Verdict {
 // The order in which `compare` would come to a pairing.
 fn Pairing.place(self) -> (Size, Size, Size) { (@block, @first.combination, @second.combination) }
 
-// The comparison of two offers over the pairings behind both of these.
-pub fn Comparison.widened(self, other: Comparison) -> Comparison {
-  (high, low) = (other.best_for_first, other.best_for_second)
-  is_higher = (high.lead(), @best_for_first.place()) > (@best_for_first.lead(), high.place())
-  is_lower = (low.lead(), low.place()) < (@best_for_second.lead(), @best_for_second.place())
-  best_for_first = if is_higher { high } else { @best_for_first }
-  best_for_second = if is_lower { low } else { @best_for_second }
+// The comparison of two offers over all the pairings that are behind any of these.
+pub fn widest(all: [Comparison]) -> Comparison {
+  proved require every one in all {
+    one.verdict.follows_from(one.best_for_second.lead(), one.best_for_first.lead())
+  }
+
+  claim any one in all { one.best_for_first == result.best_for_first }
+  claim any one in all { one.best_for_second == result.best_for_second }
+  claim every one in all {
+    one.best_for_first.lead() <= result.best_for_first.lead()
+      and one.best_for_second.lead() >= result.best_for_second.lead()
+  }
+
+  claim result.verdict.follows_from(result.best_for_second.lead(), result.best_for_first.lead())
+
+  if all is [only] { return only }
+  high = all.min_by(one => (-one.best_for_first.lead(), one.best_for_first.place()))
+    else panic("there's a comparison")
+  low = all.min_by(one => (one.best_for_second.lead(), one.best_for_second.place()))
+    else panic("there's a comparison")
   Comparison {
-    verdict: verdict(best_for_second.lead(), best_for_first.lead()),
-    best_for_first,
-    best_for_second,
+    verdict: verdict(low.best_for_second.lead(), high.best_for_first.lead()),
+    best_for_first: high.best_for_first,
+    best_for_second: low.best_for_second,
   }
 }
 

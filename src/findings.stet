@@ -25,15 +25,19 @@ pub fn range(releases: [Delay], first: Size, end: Size) -> Range {
   Range { earliest, latest }
 }
 
-// The range that takes in both. As above, a tie goes to the first combination.
-pub fn Range.widened(self, other: Range) -> Range {
-  (low, high) = (other.earliest, other.latest)
-  is_earlier = (low.delay, low.combination) < (@earliest.delay, @earliest.combination)
-  is_later = (high.delay, @latest.combination) > (@latest.delay, high.combination)
-  Range {
-    earliest: if is_earlier { low } else { @earliest },
-    latest: if is_later { high } else { @latest },
+// The range that takes in all of these. As above, a tie goes to the first combination.
+pub fn widest(ranges: [Range]) -> Range {
+  claim any one in ranges { one.earliest == result.earliest }
+  claim any one in ranges { one.latest == result.latest }
+  claim every one in ranges {
+    result.earliest.delay <= one.earliest.delay and one.latest.delay <= result.latest.delay
   }
+
+  low = ranges.min_by(one => (one.earliest.delay, one.earliest.combination))
+    else panic("there's a range")
+  high =
+    ranges.min_by(one => (-one.latest.delay, one.latest.combination)) else panic("there's a range")
+  Range { earliest: low.earliest, latest: high.latest }
 }
 
 test "a tie goes to the first combination" {

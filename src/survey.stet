@@ -31,6 +31,24 @@ type Survey<T> {
   outer: (Place, Place),
 }
 
+fn Survey.of<T: Stored + Ordered + Plain>(
+  offer: Offer,
+  adds_up: Bool,
+  offset: Size,
+  plan: Plan,
+  walked: Tiles<T>,
+) -> Survey<T> {
+  from offer, plan
+  proved require offer.rules.is_sensible(), plan.offer.is_reading_of(offer, adds_up)
+  proved require walked.are_right(plan)
+  claim result.offer == offer and result.adds_up == adds_up and result.is_sound()
+
+  proof offers.reading_is_sensible(plan.offer, offer, adds_up)
+  blocks = walked.blocks(plan)
+  outer = outer_blocks(plan, blocks)
+  Survey { offer, adds_up, offset, plan, footings: walked.footings(), blocks, outer }
+}
+
 // An offer, with a survey for each of its answers on adding up.
 type Study<T> { offer: read Offer, surveys: List<Survey<T>>, swings: List<Swing> }
 
@@ -62,19 +80,9 @@ fn Study.on<T: Stored + Ordered + Plain>(
 
   walked = plans.map(plan => Tiles<T>.of(plan, fine, narrow_from))
   answers = offer.rules.answers()
-  var surveys = List<Survey<T>>()
-  for at, plan in plans {
-    blocks = walked[at].blocks(plan)
-    surveys.push(Survey {
-      offer,
-      adds_up: answers[at],
-      offset: offer.rules.answer_offset(at),
-      plan,
-      footings: walked[at].footings(),
-      outer: outer_blocks(plan, blocks),
-      blocks,
-    })
-  }
+  surveys = List.filled_by(plans.size, at => {
+    Survey<T>.of(offer, answers[at], offer.rules.answer_offset(at), plans[at], walked[at])
+  })
 
   Study { offer, surveys, swings: tiles.swings_of(offer, walked, plans[0].grid.footings, fine) }
 }
@@ -241,8 +249,9 @@ fn Study.summary<T: Stored>(self, ranges: Rewalked) -> Summary {
   proved require @is_sound(), @are_ranges_in(ranges)
   claim results.is_range_of(result.range, @offer)
 
-  var range = @surveys[0].whole_range(ranges[0])
-  for at in 1..@surveys.size { range = range.widened(@surveys[at].whole_range(ranges[at])) }
+  all = List.filled_by(@surveys.size, at => @surveys[at].whole_range(ranges[at]))
+  range = findings.widest(all)
+  proof readings_give_the_range(self, all, range)
   Summary { range, swings: @swings }
 }
 
@@ -309,8 +318,8 @@ fn comparison_of<T: Stored>(
     )
   })
 
-  var widest = all[0]
-  for at in 1..all.size { widest = widest.widened(all[at]) }
+  widest = compare.widest(all)
+  proof matches_give_the_comparison(case, pair, studies, matches, all, widest)
   widest
 }
 
@@ -361,7 +370,7 @@ fn results_in<T: Stored + Ordered + Plain>(
 
 // Readings are only compared with those on the same `side`. There's a second side for the yes of a
 // line that's shared, so that neither answer's checkpoints slow the other down.
-type Reading { offer: Offer, timeline: Timeline, side: Size }
+type Reading { offer: Offer, timeline: Timeline, side: Bool }
 
 fn readings_of(offer: Offer, shared: Size) -> List<Reading> {
   claim are_readings_of(result, offer)
@@ -369,8 +378,44 @@ fn readings_of(offer: Offer, shared: Size) -> List<Reading> {
   is_shared = offer.rules.adding_up is some(id) and id < shared
   offer.rules.answers().map(adds_up => {
     reading = offer.reading(adds_up)
-    Reading { timeline: Timeline.of(reading), offer: reading, side: Int(is_shared and adds_up) }
+    Reading { timeline: Timeline.of(reading), offer: reading, side: is_shared and adds_up }
   })
+}
+
+// The checkpoints of every reading on one side.
+fn checkpoints_on(side: Bool, all: [List<Reading>]) -> List<Window> {
+  claim every readings in all { have_checkpoints(readings, side, result) }
+
+  var checkpoints = Set<Window>()
+  for done, readings in all {
+    invariant every i in 0..done { have_checkpoints(all[i], side, checkpoints.keys()) }
+
+    for at, one in readings {
+      invariant every i in 0..done { have_checkpoints(all[i], side, checkpoints.keys()) }
+      invariant have_checkpoints(readings[..at], side, checkpoints.keys())
+
+      if one.side == side { checkpoints.extend(one.timeline.checkpoints(one.offer)) }
+    }
+  }
+
+  checkpoints.keys()
+}
+
+fn plans_of(
+  readings: [Reading],
+  shared: Size,
+  first_side: [Window],
+  second_side: [Window],
+) -> List<Plan> {
+  proved require every one in readings { one.timeline.is_for(one.offer) }
+  proved require have_checkpoints(readings, false, first_side),
+    have_checkpoints(readings, true, second_side)
+  claim result.size == readings.size
+    and every at, plan in result { plan.offer == readings[at].offer }
+
+  readings.map(
+    one => Plan(one.offer, shared, one.timeline, if one.side { second_side } else { first_side })
+  )
 }
 
 // For each offer, a plan for each of its readings.
@@ -378,19 +423,8 @@ fn plans_for(case: Case) -> List<List<Plan>> {
   claim are_plans_for(result, case)
 
   all = case.offers.map(offer => readings_of(offer, case.shared))
-  var checkpoints = [Set<Window>(), Set<Window>()]
-  for readings in all {
-    for one in readings {
-      checkpoints[one.side].extend(one.timeline.checkpoints(one.offer))
-    }
-  }
-
-  every_offer = [checkpoints[0].keys(), checkpoints[1].keys()]
-  all.map(
-    readings => readings.map(
-      one => Plan(one.offer, case.shared, one.timeline, every_offer[one.side])
-    )
-  )
+  (first_side, second_side) = (checkpoints_on(false, all), checkpoints_on(true, all))
+  List.filled_by(all.size, at => plans_of(all[at], case.shared, first_side, second_side))
 }
 
 // A tile with fewer cells than `narrow_from` is quicker to walk than to make a plan for.

@@ -101,13 +101,23 @@ fn Length.plus(self, other: Length) -> Length {
 // The running total of groups that are added up, and the days of their minimums.
 pub data Total { start: Day, length: Length = Length {}, minimum: Int = 0 }
 
+pub spec fn Total.as_ruled(self) -> rulebook.Total {
+  rulebook.Total { start: @start, months: @length.months, days: @length.days }
+}
+
 pub fn Total.end(self) -> Day { @length.end(@start) }
 
 // The days that a length would add to the total.
-pub fn Total.days_of(self, length: Length) -> Int { @length.plus(length).end(@start) - @end() }
+pub fn Total.days_of(self, length: Length) -> Int {
+  claim result == @as_ruled().days_of(length)
+
+  @length.plus(length).end(@start) - @end()
+}
 
 // The days of a term's minimum, if the term came next.
 pub fn Total.minimum_of(self, term: Term) -> Int {
+  claim result == @as_ruled().minimum_of(term)
+
   match term.minimum {
     :fixed(length) => @days_of(length)
     :share(percent) => (@days_of(term.length) * percent).ceil_div(100)
@@ -116,8 +126,15 @@ pub fn Total.minimum_of(self, term: Term) -> Int {
 
 // Adds the group's longest term and its longest minimum. On a tie, more months make a term longer.
 pub fn Total.add(edit self, group: Group) {
+  spec before = (old self).as_ruled()
+  claim @as_ruled() == before.plus(before.longest(group.terms))
+  claim @minimum == old @minimum + before.longest_minimum(group.terms)
+
   var longest = Length {}, most_days = 0, minimum = 0
-  for term in group.terms {
+  for at, term in group.terms {
+    invariant longest == before.longest(group.terms[..at]) and most_days == before.days_of(longest)
+    invariant minimum == before.longest_minimum(group.terms[..at])
+
     days = @days_of(term.length)
     if (days, term.length.months) > (most_days, longest.months) {
       (longest, most_days) = (term.length, days)
@@ -138,7 +155,12 @@ pub fn bounds(sentence: [Group], start: Day) -> Bounds {
   if sentence is [group] { return group.bounds(start) }
 
   var total = Total { start }
-  for group in sentence { total.add(group) }
+  for at, group in sentence {
+    invariant total.as_ruled() == rulebook.total(sentence[..at], start)
+    invariant total.minimum == rulebook.total_minimum(sentence[..at], start)
+
+    total.add(group)
+  }
 
   minimum_end = start + total.minimum
   Bounds { minimum_end, full_end: max(total.end(), minimum_end) }

@@ -8,6 +8,12 @@ spec fn are_readings_of(readings: [Reading], offer: Offer) -> Bool {
   }
 }
 
+spec fn have_checkpoints(readings: [Reading], side: Bool, windows: [Window]) -> Bool {
+  every one in readings {
+    one.side != side or every window in one.timeline.checkpoints(one.offer) { windows.has(window) }
+  }
+}
+
 spec fn are_plans_of(plans: [Plan], offer: Offer) -> Bool {
   plans.size == offer.rules.entered_answers().size and every at, plan in plans {
     plan.offer.is_reading_of(offer, offer.rules.entered_answers()[at])
@@ -44,7 +50,8 @@ spec fn Study.are_ranges_in<T: Stored>(self, ranges: [Map<Size, Range>]) -> Bool
 }
 
 spec fn Survey.is_sound<T: Stored>(self) -> Bool {
-  @plan.offer.rules.is_sensible()
+  @plan.offer.is_reading_of(@offer, @adds_up)
+    and @plan.offer.rules.is_sensible()
     and tiles.are_blocks_of(@blocks, @plan)
     and are_outer(@blocks, @outer.0.cell, @outer.1.cell)
 }
@@ -52,10 +59,7 @@ spec fn Survey.is_sound<T: Stored>(self) -> Bool {
 // There's a sound survey for each answer that was entered.
 spec fn Study.is_sound<T: Stored>(self) -> Bool {
   @surveys.size == @offer.rules.entered_answers().size and every at, one in @surveys {
-    one.offer == @offer
-      and one.adds_up == @offer.rules.entered_answers()[at]
-      and one.plan.offer.is_reading_of(@offer, one.adds_up)
-      and one.is_sound()
+    one.offer == @offer and one.adds_up == @offer.rules.entered_answers()[at] and one.is_sound()
   }
 }
 
@@ -139,4 +143,133 @@ proof fn blocks_give_the_lead<T: Stored>(
   } by {
     grid.blocks_line_up(first.plan.grid, second.plan.grid, shared, one, another)
   }
+}
+
+// The position of the survey for the answer in these values.
+spec fn Study.position_for<T: Stored>(self, values: [Count]) -> Int {
+  @offer.rules.entered_answers().find(@offer.rules.adds_up(values)) else 0
+}
+
+proof fn values_have_a_survey<T: Stored>(study: Study<T>, values: List<Count>) {
+  require study.is_sound(), study.offer.rules.allows(values)
+
+  spec at = study.position_for(values)
+  claim 0 <= at < study.surveys.size
+  claim study.surveys[at].adds_up == study.offer.rules.adds_up(values)
+  claim study.surveys[at].plan.offer.rules.allows(values)
+  claim study.surveys[at].plan.offer.delay(values) == study.offer.delay(values)
+
+  offers.reading_keeps_the_date(study.surveys[at].plan.offer, study.offer, values)
+}
+
+proof fn readings_give_the_range<T: Stored>(study: Study<T>, all: [Range], range: Range) {
+  require study.is_sound(), all.size == study.surveys.size
+  require every at, one in all {
+    results.takes_in(one, study.surveys[at].plan.offer)
+      and range.earliest.delay <= one.earliest.delay
+      and one.latest.delay <= range.latest.delay
+  }
+
+  claim results.takes_in(range, study.offer)
+
+  prove every values: List<Count> {
+    if study.offer.rules.allows(values) {
+      range.earliest.delay <= study.offer.delay(values) <= range.latest.delay
+    }
+  } by {
+    values_have_a_survey(study, values)
+    at = study.position_for(values)
+    prove results.takes_in(all[at], study.surveys[at].plan.offer)
+  }
+}
+
+// In every two readings that can go together, the first ends `least` to `most` days sooner.
+spec fn readings_lead<T: Stored>(
+  first: Study<T>,
+  second: Study<T>,
+  shared: Size,
+  least: Int,
+  most: Int,
+) -> Bool {
+  is_shared = first.offer.rules.shares_answer_with(second.offer.rules, shared)
+  every one in first.surveys {
+    every other in second.surveys {
+      is_shared and one.adds_up != other.adds_up
+        or results.always_leads(one.plan.offer, other.plan.offer, shared, least)
+          and results.always_leads(other.plan.offer, one.plan.offer, shared, -most)
+    }
+  }
+}
+
+proof fn pairing_is_in_a_match<T: Stored>(
+  first: Study<T>,
+  second: Study<T>,
+  shared: Size,
+  least: Int,
+  most: Int,
+  one: List<Count>,
+  other: List<Count>,
+) {
+  require first.is_sound(), second.is_sound(), readings_lead(first, second, shared, least, most)
+  require results.are_paired(one, other, first.offer, second.offer, shared)
+  claim least <= second.offer.delay(other) - first.offer.delay(one) <= most
+
+  values_have_a_survey(first, one)
+  values_have_a_survey(second, other)
+  (a, b) = (first.surveys[first.position_for(one)], second.surveys[second.position_for(other)])
+  prove results.are_paired(one, other, a.plan.offer, b.plan.offer, shared)
+  prove results.are_paired(other, one, b.plan.offer, a.plan.offer, shared)
+}
+
+proof fn readings_give_the_leads<T: Stored>(
+  first: Study<T>,
+  second: Study<T>,
+  shared: Size,
+  least: Int,
+  most: Int,
+) {
+  require first.is_sound(), second.is_sound(), readings_lead(first, second, shared, least, most)
+  claim results.always_leads(first.offer, second.offer, shared, least)
+  claim results.always_leads(second.offer, first.offer, shared, -most)
+
+  prove every one: List<Count> {
+    every other: List<Count> {
+      if results.are_paired(one, other, first.offer, second.offer, shared) {
+        least <= second.offer.delay(other) - first.offer.delay(one) <= most
+      }
+    }
+  } by {
+    pairing_is_in_a_match(first, second, shared, least, most, one, other)
+  }
+}
+
+proof fn matches_give_the_comparison<T: Stored>(
+  case: Case,
+  pair: (Size, Size),
+  studies: [Study<T>],
+  matches: [Match],
+  all: [Comparison],
+  widest: Comparison,
+) {
+  require are_studies_of(studies, case), are_matches(matches, case, pair, studies)
+
+  spec (first, second) = (studies[pair.0], studies[pair.1])
+  spec (least, most) = (results.gap(widest.best_for_second), results.gap(widest.best_for_first))
+
+  require all.size == matches.size,
+    every at, one in matches {
+      is_comparison_for(
+        all[at],
+        case.shared,
+        first.surveys[one.readings.0],
+        second.surveys[one.readings.1],
+      )
+        and least <= results.gap(all[at].best_for_second)
+        and results.gap(all[at].best_for_first) <= most
+    }
+
+  claim results.always_leads(first.offer, second.offer, case.shared, least)
+  claim results.always_leads(second.offer, first.offer, case.shared, -most)
+
+  readings_give_the_leads(first, second, case.shared, least, most)
 }
