@@ -43,7 +43,6 @@ fn Survey.of<T: Stored + Ordered + Plain>(
   proved require walked.are_right(plan)
   claim result.offer == offer and result.adds_up == adds_up and result.is_sound()
 
-  proof offers.reading_is_sensible(plan.offer, offer, adds_up)
   blocks = walked.blocks(plan)
   outer = outer_blocks(plan, blocks)
   Survey { offer, adds_up, offset, plan, footings: walked.footings(), blocks, outer }
@@ -388,8 +387,6 @@ fn checkpoints_on(side: Bool, all: [List<Reading>]) -> List<Window> {
 
   var checkpoints = Set<Window>()
   for done, readings in all {
-    invariant every i in 0..done { have_checkpoints(all[i], side, checkpoints.keys()) }
-
     for at, one in readings {
       invariant every i in 0..done { have_checkpoints(all[i], side, checkpoints.keys()) }
       invariant have_checkpoints(readings[..at], side, checkpoints.keys())

@@ -271,11 +271,6 @@ pub spec fn Offer.is_reading_of(self, entered: Offer, adds_up: Bool) -> Bool {
     and @rules == Rules { ..entered.rules, adding_up: none }
 }
 
-pub proof fn reading_is_sensible(reading: Offer, entered: Offer, adds_up: Bool) {
-  require reading.is_reading_of(entered, adds_up), entered.rules.is_sensible()
-  claim reading.rules.is_sensible()
-}
-
 // Any entered values have the same date in the reading for their answer.
 pub proof fn reading_keeps_the_date(reading: Offer, entered: Offer, values: [Count]) {
   require reading.is_reading_of(entered, entered.rules.adds_up(values)),

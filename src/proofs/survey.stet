@@ -159,6 +159,7 @@ proof fn values_have_a_survey<T: Stored>(study: Study<T>, values: List<Count>) {
   claim study.surveys[at].plan.offer.rules.allows(values)
   claim study.surveys[at].plan.offer.delay(values) == study.offer.delay(values)
 
+  // This is what lets a survey of the reading speak for the offer as it was entered.
   offers.reading_keeps_the_date(study.surveys[at].plan.offer, study.offer, values)
 }
 
@@ -178,8 +179,6 @@ proof fn readings_give_the_range<T: Stored>(study: Study<T>, all: [Range], range
     }
   } by {
     values_have_a_survey(study, values)
-    at = study.position_for(values)
-    prove results.takes_in(all[at], study.surveys[at].plan.offer)
   }
 }
 

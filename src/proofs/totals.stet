@@ -40,32 +40,14 @@ proof fn lone_terms_add_up(terms: [Term], start: Int) {
     prove alone(terms)[..terms.size - 1] == alone(front)
     before = total(alone(front), start)
     length_adds_enough(before, last.length)
-    prove before.longest([last]) == last.length and before.longest_minimum([last]) == 0
   }
 }
-
-proof fn no_months_take_no_days(start: Int) { claim months_end(0, start) == start }
 
 // One term has the same bounds whether or not it's added up.
 proof fn lone_term_has_its_total(term: Term, start: Int) {
   require has_no_minimum(term)
   claim minimum_end(alone([term]), start) == start
   claim full_end(alone([term]), start) == max(length_end(term.length, start), start)
-
-  no_months_take_no_days(start)
-  prove term_minimum_end(term, start) == start
-  prove last_minimum_end([term], start) == start
-  prove longest_end([term], start) == max(length_end(term.length, start), start)
-}
-
-proof fn same_bounds_same_end(facts: Facts, one: [Group], other: [Group], opening: Opening) {
-  require opening.in_hand >= 0
-  require minimum_end(one, opening.day) == minimum_end(other, opening.day)
-  require full_end(one, opening.day) == full_end(other, opening.day)
-  claim facts.end(one, opening) == facts.end(other, opening)
-
-  sooner = min(facts.end(one, opening), facts.end(other, opening))
-  prove facts.is_paid(one, opening, sooner) == facts.is_paid(other, opening, sooner)
 }
 
 // Added up, consecutive terms with no minimums end just when one term of their total length would.
@@ -87,18 +69,6 @@ pub proof fn ends_as_one_term(
   lone_terms_add_up(terms, opening.day)
   lone_term_has_its_total(whole, opening.day)
   if terms is [only] { lone_term_has_its_total(only, opening.day) }
-  same_bounds_same_end(facts, alone(terms), alone([whole]), opening)
-  prove sentences(added)[0] == alone(terms) and sentences(single)[0] == alone([whole])
-  prove facts.opening(added, 1).day == facts.opening(single, 1).day
-}
-
-proof fn release_is_last(facts: Facts, sequences: [Sequence], at: Int) {
-  require 0 <= at < sequences.size
-  decreases sequences.size
-  claim facts.release(sequences)
-    >= facts.opening(sequences[at], sentences(sequences[at]).size).day - 1
-
-  if at < sequences.size - 1 { release_is_last(facts, sequences[..sequences.size - 1], at) }
 }
 
 // From the backdated first day through the day of release.
@@ -111,11 +81,6 @@ pub proof fn minimums_are_served(facts: Facts, sequences: [Sequence], at: Int) {
   require 0 <= at < sequences.size, sequences[at].is_added_up, sequences[at].groups.size > 1
   claim facts.days_in_custody(sequences)
     >= total_minimum(sequences[at].groups, facts.first_opening().day)
-
-  release_is_last(facts, sequences, at)
-  prove sentences(sequences[at])[0] == sequences[at].groups
-  prove facts.opening(sequences[at], 1).day
-    == facts.end(sequences[at].groups, facts.first_opening())
 }
 
 // The fewest days that anyone could take a minimum to be, with no calendar and no running total.
@@ -132,7 +97,6 @@ proof fn longest_minimum_covers(before: Total, terms: [Term], term: Term) {
   claim before.longest_minimum(terms) >= least_minimum(term)
 
   length_adds_enough(before, term.length)
-  if term.minimum is :fixed(length) { length_adds_enough(before, length) }
   if terms[terms.size - 1] != term {
     longest_minimum_covers(before, terms[..terms.size - 1], term)
   }
