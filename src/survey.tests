@@ -138,3 +138,29 @@ test "thousands of added-up minimums that each change with the first day" {
   expect found.summaries[0].range.latest.delay == 11_000 * 31 - 10 - 1
   expect found == results.plain(case)
 }
+
+// The first term can only end early, and the added-up sentence only late. So each reading tells
+// apart the days of one program, and merges those of the other.
+test "the two answers on adding up are weighed where their grids differ" {
+  set_time_limit(120s)
+  rules = "consecutive terms are added up: unsure|good time: 0 or 1 days per 9"
+    + "|program p: wait 0 to 29 days, takes 1 day, earns 0 or 12 days"
+    + "|program q: wait 30 to 69 days, takes 1 day, earns 25 days"
+  terms = "term a: 30 days|then b: 50 days, minimum 90%"
+  case = case_of(each("{rules}|offer: A|{terms}", "offer: A|{rules}|{terms}"))
+  [no, yes] = plans_for(case)[0] else panic("there are two readings")
+  fine = grid.cell_count(grid.finer_than_both(no.grid, yes.grid))
+  expect fine > max(grid.cell_count(no.grid.axes), grid.cell_count(yes.grid.axes))
+
+  expected = results.plain(case)
+  expect run(case) == expected
+  expect run(case, narrow_from: 0) == expected
+}
+
+test "adding up is unsure, with a rate that's too large for a lane and a release past 16 bits" {
+  case = case_of(
+    "disputed: 3 days|consecutive terms are added up: unsure|good time: 0 or 3000000 days per 1"
+      + "|offer: A|term a: 90 years|then b: 90 years, minimum 1 month|offer: B|term b: 9 days"
+  )
+  expect run(case) == results.plain(case)
+}

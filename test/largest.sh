@@ -25,6 +25,27 @@ expect_text '145 to 365   125,000,000'
 expect_text '350 to 399   125,000,000'
 expect_text '"A" is shorter than "B" under every tested assumption, by 34 to 222 days.'
 
+# As many again, half of them added up. Only then can credit cut A's 366 days to the 146 above. With
+# nothing served it would take 178, but its minimum is 183, so that the gap is at most 217.
+cat > in <<'CASE'
+sentencing: 2027-03-01
+time served earns good time: no
+leftover credit carries over: no
+disputed: 0 to 49 days
+consecutive terms are added up: unsure
+good time: 0 to 49 days per 98
+program class: wait 0 to 249 days, takes 10 days, earns 0 to 99 days
+offer: A
+term Theft: 183 days
+then Escape: 183 days, minimum 100%
+offer: B
+term Theft: 400 days, minimum 100%
+CASE
+"$PROGRAM" in > out
+expect_text '145 to 365   125,000,000'
+expect_text '350 to 399   125,000,000'
+expect_text '"A" is shorter than "B" under every tested assumption, by 34 to 217 days.'
+
 cat > in <<'CASE'
 sentencing: 2027-03-01
 offer: Long
