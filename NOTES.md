@@ -37,7 +37,8 @@ None.
 - A minimum that's a percentage is rounded up to a whole day. Good time is rounded down.
 - A minimum that's longer than its term, measured from sentencing, is refused, even if
   terms are added up. If it only comes out longer from the term's real start, as with a year against
-  365 days, the minimum wins. In an added-up sentence, it's the sum of the minimums that has to.
+  365 days, the minimum wins. Added up, that's only asked of the sum of the minimums and the whole
+  sentence.
 - A term with "minimum" in its name is refused unless it's given one, which may be `minimum 0%`.
 - Within a day, good time and program credit are posted first, and then losses are taken.
 - Credit is earned while a minimum is being served. Terms that run together each get all of it.

@@ -8,15 +8,17 @@ the date that a day-by-day count gives for every combination, and prints:
 - whether one offer is shorter under every tested assumption, or else what favors each
 - the assumptions that move the date most
 
-It knows no jurisdiction's law. The dates are only as good as the rules that you enter. These three
+It knows no jurisdiction's law. The dates are only as good as the rules that you enter. These two
 are built in, so check them against your jurisdiction's:
 
 - Time already served counts toward a minimum, so if yours has to be served after sentencing, the
   dates can be too early unless you lengthen that minimum.
 - Time already served backdates the sentence, and months and years are measured from there, so an
   office that measures from sentencing and subtracts afterward can differ by a few days.
-- A consecutive term and its minimum are measured from the day after the term before it really ends,
-  so an office that adds the terms up first can differ by a few days.
+
+Check too whether consecutive terms are [added up](#adding-up-consecutive-terms) into one sentence.
+Unless you say so, they aren't. That can move a date by months or years, and change which offer is
+shorter.
 
 ## Running it
 
@@ -52,6 +54,7 @@ statute number, as in `term Violation in 1:24-cr-7: 90 days`.
 | `loss write-up: 0 or 30 days, on day 200` | Takes away earned credit that's in hand on that day, and no more. |
 | `time served earns good time: yes` | Or `no`, or `unsure`, which tests both. It's `unsure` if left out. |
 | `leftover credit carries over: no` | Whether credit that one term didn't use goes to the next consecutive one. The answers are the same. |
+| `consecutive terms are added up: yes` | Or `no`, or `unsure`. It's `no` if left out. See [below](#adding-up-consecutive-terms). |
 | `offer: Prison` | Begins an offer. There can be any number. |
 | `term Burglary: 2 years 6 months` | A term that runs from the first day. Add `, minimum 18 months` or `, minimum 85%` for time that credit can't cut. |
 | `with Trespass: 90 days` | A term that runs together with the one above it, as one sentence. Credit can be lost until both have ended. With two `term` lines, each ends by itself, which can be sooner. |
@@ -76,6 +79,43 @@ Days served, disputed, earned, lost or spent on a program, and the day of a loss
 
 Offers are compared under the same values for the lines above the first offer, and under every
 pairing of the values that are each one's own. NOTES.md has the other rules for counting days.
+
+## Adding up consecutive terms
+
+With `no`, a consecutive term and its minimum are measured from the day after the term before it
+really ends. Many offices add the terms into one sentence before applying credit. At 15 days per 30,
+66 months is 120 days shorter than 3 years followed by a mandatory 2 years, but where terms are added
+up, it's 123 days longer.
+
+Put `consecutive terms are added up:` once above the offers, or once under an offer, since a prison
+and a jail may differ. A second line for the same offer is refused. If one offer has its own line,
+every offer with a `then` needs one.
+
+With `yes`, a `term` line and the `then` and `with` lines that follow it are one sentence, which begins
+on the backdated first day. Another `term` line begins another sentence, and one with no `then` is
+worked as it is with `no`.
+
+- **Length.** There's a running total of months and of days, always measured from the first day,
+  months first. A term's days are those that it adds to that total, so from August 31, 6 months then
+  6 months is exactly 12 months. Of terms joined by `with`, only the one that adds most goes into the
+  total, and on a tie the one with more months.
+- **Minimum.** One that's a length has the days that it would add in its term's place. A percentage is
+  of its term's days, rounded up. The sentence's minimum is the sum of these, counting only the
+  longest among terms joined by `with`. If that's longer than the sentence, the minimum wins.
+- **Credit.** It all goes toward the whole sentence, whenever it's earned, and can be lost through the
+  last day. Good time is counted without a break, and carry-over has no effect.
+
+The calendar for such a sentence has one table, headed by the totals and each term's own days:
+
+    Added up: 1,827 days from Mon Mar 1, 2027, with a minimum of 731
+      Burglary: 1,096 days
+      with Trespass: 90 days
+      then Weapon: 731 days, with a minimum of 731
+
+`unsure` tests both, as the assumption "Consecutive terms are added up", which doubles the
+combinations. Above the offers, they're compared under the same answer. Under an offer, it's that
+offer's own. It's left out if no offer that it applies to has a `then`, and the question on carry-over
+is left out if every offer with a `then` has `yes`.
 
 ## Speed
 
@@ -105,27 +145,31 @@ upper bounds. slow/heaviest.sh runs the three that are starred.
 The slowest have wide ranges that are added together, such as two lines of time served, or a
 program's wait and its length. Taking those in steps, as in `0 to 9999 by 30 days`, avoids that.
 Credit in the millions of years, or losses of over 10,000 years, are walked by the plain version,
-which is thousands of times slower.
+which is thousands of times slower. So are thousands of added-up minimums, if their sum changes by
+over 44 years with the time served.
+
+A case that's `unsure` about adding up takes about as long, and as much memory, as its two answers
+together.
 
 ## What's proved, and what's tested
 
 [src/rulebook.stet](src/rulebook.stet) states the rules for counting days, one day at a time, and
-`Offer.facts` in src/offers.stet says what it's told for each choice of values. The proofs show that
+`Offer.delay` in src/offers.stet says what it's told for each choice of values. The proofs show that
 the program follows those. Whether they're the rules that you meant is for you to read. The proofs
 start from the case as it was read, and stop at the results that the report is worded from. They
 cover any run that prints a report, and don't show that a run ends, or has enough memory.
 
-**Proved** of the results that are printed (`run` in src/survey.stet):
+**Proved** of the results that are printed (`run` in src/survey.stet), with any answer on adding up:
 - No choice of the entered values gives a date before an offer's earliest or after its latest.
 - An offer is called shorter only if it ends sooner in every pairing, and "never longer" only if it
   never ends later. No pairing has a wider gap than the two that are found. This rests on the check
   that the offers' shared values line up, below.
-- On the way to those: every group of terms ends inside its window, merged combinations have the same
+- On the way to those: every sentence ends inside its window, merged combinations have the same
   date, and each lane gives the day-by-day date for its combination, with no overflow.
 
 **Proved** of the plain day-by-day walk (src/walk.stet). It's proved to give the rulebook's dates too,
 so these hold for the printed dates. Terms joined by `with` count here as one, which has the longest
-of their lengths and the longest of their minimums.
+of their lengths and the longest of their minimums. So do terms that are added up, with their totals.
 - Each consecutive term begins just where the one before it ended, so no day in custody goes toward
   two of them. Together they use no more credit than the entered rate and programs give.
 - Every minimum is served in days of custody, and the rest of every term in custody or credit.
@@ -134,13 +178,19 @@ of their lengths and the longest of their minimums.
   and its credit covers the rest, and no more is lost than was entered.
 - Months and years are counted by the real length of each month, leap days included.
 
+**Proved** of the rulebook's dates for terms that are added up (src/proofs/totals.stet):
+- Consecutive terms with no minimums and no `with` end just when one term of their total length would.
+- Nobody is released before the sum of the minimums has been served. Whichever of the terms joined by
+  `with` you pick, that sum has room for each minimum in turn, at no less than 28 days to a month.
+
 **Proved** of the plain version's results (src/findings.stet, src/compare.stet), which only the tests
 use. Given each combination's date, the earliest and latest are among those found, none lies outside
 them, and the verdict is "shorter" exactly when one offer ends sooner in every pairing.
 
 **Proved** of reading the case file (`parse` in src/case_file.stet): a case is only accepted if all of
-its offers have a rate of good time, which may be 0, or none has. That each has the rate that was
-typed for it is only tested.
+its offers have a rate of good time, which may be 0, or none has. And if any offer has an answer on adding
+up, so has each with a `then`. That each has the rate and the answer that were typed for it is only
+tested.
 
 **Checked on every run,** which stops with no report if a check fails:
 - The earliest and latest dates, and those behind each widest gap, are walked again by the plain
@@ -152,7 +202,7 @@ typed for it is only tested.
 
 **Only tested:**
 - The rest of reading the case file, apart from a proof that a range has just the values that were
-  entered. That includes refusing a repeated name, ignoring invisible characters, and leaving out a
+  entered. That includes refusing a repeated name or rule, ignoring invisible characters, and leaving out a
   yes-or-no question that can't change any date.
 - How far each assumption moves the date, their ranking, and which combination is shown when several
   give the same date. These are compared with the plain version's on drawn cases.
