@@ -1,14 +1,18 @@
 # Notes
 
 ## Open questions
-None.
+- May weekend credit cut a minimum? The ticket moves a weekend release to Friday and makes no
+  exception for minimums, but rules 3 and 10 say that no credit cuts one. Those rules are kept: if a
+  minimum runs through the Saturday or the Sunday, the date stays. Where a jail lets the client go on
+  Friday even then, the report is a day or two late.
 
 ## Rules that must always hold
 1. Every date is the one I'd get by crossing days off a calendar one at a time, leap days included.
 2. No day in custody, and no day of credit, is counted toward two terms that run one after another.
 3. No credit gets my client out before a minimum that I entered has been served.
 4. Lost credit never keeps my client past the end of the full term.
-5. An offer is called shorter only if it's shorter under every tested assumption.
+5. An offer is called shorter only if it's shorter under every tested assumption, once any weekend
+   releases have moved.
 6. Nothing that I entered is skipped: each combination is walked, or shares the walk of one that
    must have the same date, or I'm told what's wrong.
 7. If I repeat a program, loss, served or disputed line under the same name, it never counts twice,
@@ -17,6 +21,9 @@ None.
 9. Added up, consecutive terms with no minimums end just when one term of their total length would.
 10. No credit gets my client out before the added-up minimums are served, and in an added-up sentence
     no day or credit counts twice.
+11. Moving a weekend release to Friday never makes a date later, or more than two days earlier.
+12. A case without the line on weekend releases, or with `no`, gets the report that it would if there
+    were no such rule, just as fast.
 
 ## Other rules
 - Time already served counts toward a minimum. Earned credit never does.
@@ -32,6 +39,12 @@ None.
 - Terms joined by `with` are one sentence and end together, so a loss can take credit that had already
   covered one of them. Separate `term` lines are several, and each ends once it's covered.
 - The release date is the last day in custody. It's the day of sentencing if nothing is left to serve.
+- A weekend release moves all the way to Friday or not at all. So a Sunday stays if the sentencing,
+  or the last day of a minimum, is on the Saturday.
+- Any minimum of the offer can keep a release from moving, even one on a term that isn't the last to
+  end. A last term with no minimum can't, even if it only begins at the weekend.
+- If a release moves back to the day of sentencing, its calendar gives the move, and then says that
+  nothing is left to serve after that day.
 - A term of months ends the day before the same day of the month. If its last month has no such day,
   it runs to the end of that month.
 - A minimum that's a percentage is rounded up to a whole day. Good time is rounded down.
@@ -56,4 +69,4 @@ None.
   that has a `then` still needs its own.
 - The end of a range is always tested, even if `by` steps over it.
 - When several combinations give the earliest or latest date, the calendar shows the one with the
-  lowest values, in the order that they were entered.
+  lowest values, in the order that they were entered. That goes by the dates once they've moved.
