@@ -278,3 +278,39 @@ pub spec fn Facts.release(self, sequences: [Sequence]) -> Int {
   last = sequences.last() else return @sentencing
   max(@release(sequences[..sequences.size - 1]), @opening(last, sentences(last).size).day - 1)
 }
+
+// The last day of any minimum in the first `count` sentences of a sequence, or the day of
+// sentencing if that's later. A minimum of no days has no last day.
+pub spec fn Facts.last_minimum_day(self, sequence: Sequence, count: Int) -> Int {
+  require 0 <= count <= sentences(sequence).size
+  claim result >= @sentencing
+
+  if count == 0 { return @sentencing }
+  start = @opening(sequence, count - 1).day
+  end = minimum_end(sentences(sequence)[count - 1], start)
+  before = @last_minimum_day(sequence, count - 1)
+  if end > start { max(before, end - 1) } else { before }
+}
+
+// The same, over all the sequences. No credit can bring the release before this day.
+pub spec fn Facts.held_through(self, sequences: [Sequence]) -> Int {
+  claim result >= @sentencing
+
+  last = sequences.last() else return @sentencing
+  max(@held_through(sequences[..sequences.size - 1]), @last_minimum_day(last, sentences(last).size))
+}
+
+// Day 1 is January 2, 1970, which was a Friday.
+pub spec fn days_since_friday(day: Int) -> Int { (day - 1).floor_mod(7) }
+
+// A Saturday or a Sunday moves to the Friday before, unless the client has to be held past that.
+pub spec fn moved_to_friday(day: Int, held_through: Int) -> Int {
+  friday = day - days_since_friday(day)
+  if day - friday <= 2 and friday >= held_through { friday } else { day }
+}
+
+// The date that the report gives.
+pub spec fn Facts.final_release(self, sequences: [Sequence], moves_to_friday: Bool) -> Int {
+  release = @release(sequences)
+  if moves_to_friday { moved_to_friday(release, @held_through(sequences)) } else { release }
+}

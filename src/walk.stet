@@ -209,3 +209,41 @@ pub fn release_day(sequences: [Sequence], scenario: Scenario) -> Day {
 
   release
 }
+
+// The last day of any minimum, or the day of sentencing if that's later.
+fn held_through(sequences: [Sequence], scenario: Scenario) -> Day {
+  claim result == scenario.facts().held_through(sequences)
+
+  var day = scenario.sentencing
+  for at, sequence in sequences {
+    invariant day == scenario.facts().held_through(sequences[..at])
+
+    for done, stretch in sequence.serve(scenario) {
+      invariant day == max(
+        scenario.facts().held_through(sequences[..at]),
+        scenario.facts().last_minimum_day(sequence, done),
+      )
+
+      end = stretch.bounds.minimum_end
+      if end > stretch.start() { day = max(day, end - 1) }
+    }
+  }
+
+  day
+}
+
+// Weekdays are numbered from 1, which is Monday.
+const friday = 5
+
+// The release, once a weekend has moved it. The days skipped are credit, so they can't cut a
+// minimum.
+pub fn final_release(sequences: [Sequence], scenario: Scenario, moves_to_friday: Bool) -> Day {
+  claim result == scenario.facts().final_release(sequences, moves_to_friday)
+
+  release = release_day(sequences, scenario)
+  if not moves_to_friday { return release }
+
+  skipped = terms.date_of(release).weekday() - friday
+  can_move = skipped > 0 and release - skipped >= held_through(sequences, scenario)
+  if can_move { release - skipped } else { release }
+}

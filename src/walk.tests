@@ -108,3 +108,39 @@ test "added up, good time has no break, and credit can be lost through the last 
   expect release_day([added_up([term(100), term(100)])], Scenario { ..day_for_day, losses: [loss] })
     == 150
 }
+
+// Day 1 is a Friday, so the next weekend is days 9 and 10.
+fn moved(sequences: [Sequence], scenario: Scenario = no_credit) -> Day {
+  final_release(sequences, scenario, moves_to_friday: true)
+}
+
+test "a Saturday or a Sunday moves to the Friday before, if the rule says so" {
+  for days, expected in [1, 1, 1, 1, 4, 5, 6, 7, 8, 8, 8, 11] {
+    expect moved([in_a_row([term(days)])]) == expected
+    expect final_release([in_a_row([term(days)])], no_credit, false) == max(days, 1)
+  }
+}
+
+test "only the release moves, and not the end of an earlier term" {
+  expect moved([in_a_row([term(9), term(3)])]) == 12
+  expect moved([in_a_row([term(9)]), in_a_row([term(11)])]) == 11
+  expect moved([in_a_row([term(9), term(1)])]) == 8
+}
+
+test "a release doesn't move to before sentencing" {
+  expect moved([in_a_row([term(2)])], Scenario { sentencing: 2 }) == 3
+  expect moved([in_a_row([term(2)])], Scenario { sentencing: 3, days_served: 30 }) == 3
+  expect moved([in_a_row([term(8)])], Scenario { sentencing: 2 }) == 8
+}
+
+test "weekend credit cuts no minimum, whichever term has it" {
+  (minimum, expected) = each((8, 8), (9, 10))
+  expect moved([in_a_row([term(10, minimum)])]) == expected
+  expect moved([in_a_row([term(9, minimum), term(1)])]) == expected
+  expect moved([in_a_row([term(4), term(6, minimum - 4)])]) == expected
+  expect moved([in_a_row([term(9, minimum)]), in_a_row([term(10)])]) == expected
+  expect moved([Sequence { groups: [Group { terms: [term(10), term(9, minimum)] }] }]) == expected
+  expect moved([added_up([term(5, 4), term(5, minimum - 4)])]) == expected
+  expect moved([in_a_row([term(30, minimum + 20)])], Scenario { ..no_credit, days_served: 20 })
+    == expected
+}
