@@ -447,6 +447,26 @@ inline fn take_later(edit releases: Row, ends: Row) {
   for k in 0..width { releases[k] = max(releases[k], ends[k] -% 1) }
 }
 
+// Holds each lane through the last day of the sentence's minimum, if it has one and starts `today`.
+inline fn Course.hold(self, today: Row, edit held: Row) {
+  extra = @extras(today)
+  for k in 0..width {
+    minimum = @minimum +% (extra[k] & 0xffff)
+    held[k] = if minimum > 0 { max(held[k], today[k] +% minimum -% 1) } else { held[k] }
+  }
+}
+
+// Moves each Saturday or Sunday to the Friday before, unless its lane is `held` past that.
+inline fn move_to_friday(edit releases: Row, held: Row, sentencing: Day) {
+  // Day 1 of the calendar was a Friday.
+  offset = u32((sentencing - 1).floor_mod(7))
+  for k in 0..width {
+    skipped = i32((u32.wrap(releases[k]) +% offset) % 7)
+    friday = releases[k] -% skipped
+    releases[k] = if (skipped <= 2) & (friday >= held[k]) { friday } else { releases[k] }
+  }
+}
+
 // Returns each lane's last day in custody, for one or two `answers` to whether credit carries over.
 // That makes no difference to the first group of a sequence, which is only walked once.
 inline fn release_days(
@@ -463,7 +483,8 @@ inline fn release_days(
     deal.has_released(plan.offer.sequences.size, answer.value != 0, result[at])
   }
 
-  var releases: [Row; 2] = [[0; width]; 2]
+  moves = plan.offer.moves_to_friday
+  var releases: [Row; 2] = [[0; width]; 2], held: [Row; 2] = [[0; width]; 2]
   proof plan_has_the_shape(plan)
 
   for number, courses in plan.sequences {
@@ -477,12 +498,14 @@ inline fn release_days(
 
       spec carries = answer.value != 0
       proof if courses.size > 0 { group_closes(deal, number, 0, carries, opening, after_first) }
+      if moves and courses.size > 0 { courses[0].hold(opening.today, edit held[at]) }
       var ledgers = copy after_first
       for done, course in courses[min(1, courses.size)..] {
         spec closed = ledgers
         if answer.value == 0 { ledgers.restart() }
         proof group_opens(deal, number, done + 1, carries, closed, ledgers)
         spec opened = ledgers
+        if moves { course.hold(ledgers.today, edit held[at]) }
         ledgers.serve(course, postings, pace)
         proof group_closes(deal, number, done + 1, carries, opened, ledgers)
       }
@@ -490,6 +513,12 @@ inline fn release_days(
       spec before = releases[at]
       take_later(edit releases[at], ledgers.today)
       proof sequence_ends(deal, number, carries, ledgers, before, releases[at])
+    }
+  }
+
+  if moves {
+    for at in 0..answers.size {
+      move_to_friday(edit releases[at], held[at], plan.offer.sentencing)
     }
   }
 
@@ -610,7 +639,7 @@ fn Plan.plain_release(self, footing: Footing, cell: Size) -> Delay {
   add_postings(edit scenario, axes[2..shared], cell)
   add_postings(edit scenario, axes[shared + 1..], cell)
   proof scenario_is_the_cell(self, footing, cell, scenario.facts())
-  Delay(plain.release_day(@offer.sequences, scenario) - @offer.sentencing)
+  Delay(plain.final_release(@offer.sequences, scenario, @offer.moves_to_friday) - @offer.sentencing)
 }
 
 fn walk_plainly<T: Stored>(plan: Plan, footing: Footing, first: Size, edit out: [T]) {

@@ -125,3 +125,17 @@ test "credit can be lost while only a minimum is left to serve" {
   offer = offer_of("term a: 1 month, minimum 50%|good time: 6 days per 1|loss l: 1 day, on day 6")
   expect releases(offer) == offers.plain_releases(offer)
 }
+
+// Each day of the week is tried for sentencing, before and after day 0 of the calendar.
+test "weekend releases move as they do in the plain walk" {
+  lines = each(
+    "served: 0 to 30 days|term a: 20 days",
+    "served: 0 to 40 days|term a: 1 month, minimum 100%|then b: 1 day",
+    "served: 0 to 40 days|good time: 0 to 2 days per 1|term a: 9 days|then b: 2 months, minimum 1 month",
+    "served: 0 to 9 days|good time: 0 or 1 days per 9|term a: 20 days|term b: 18 days, minimum 100%",
+    "served: 0 to 9 days|good time: 3000000 days per 1|term a: 2000 days, minimum 5 days|then b: 9 days",
+  )
+  sentencing = each(-35..-28) + each(0, 20_888)
+  offer = Offer { ..offer_of(lines), sentencing, moves_to_friday: true }
+  expect releases(offer) == offers.plain_releases(offer)
+}

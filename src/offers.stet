@@ -173,7 +173,13 @@ pub fn Rules.answer_at(self, combination: Size) -> Bool {
   @adding_up is some(id) and @values_at(combination)[id] == 1
 }
 
-pub data Offer { name: Text, sentencing: Day, sequences: List<Sequence>, rules: Rules }
+pub data Offer {
+  name: Text,
+  sentencing: Day,
+  sequences: List<Sequence>,
+  rules: Rules,
+  moves_to_friday: Bool = false,  // whether a weekend release does
+}
 
 pub fn Offer.sequences_for(self, adds_up: Bool) -> List<Sequence> {
   claim result == rulebook.as_served(@sequences, adds_up)
@@ -192,6 +198,7 @@ pub fn Offer.reading(self, adds_up: Bool) -> Offer {
     sentencing: @sentencing,
     sequences: @sequences_for(adds_up),
     rules: Rules { ..@rules, adding_up: none },
+    moves_to_friday: @moves_to_friday,
   }
 }
 
@@ -313,7 +320,8 @@ pub spec fn Offer.facts(self, values: [Count]) -> Facts {
 pub spec fn Offer.delay(self, values: [Count]) -> Int {
   opaque
 
-  @facts(values).release(rulebook.as_served(@sequences, @rules.adds_up(values))) - @sentencing
+  sequences = rulebook.as_served(@sequences, @rules.adds_up(values))
+  @facts(values).final_release(sequences, @moves_to_friday) - @sentencing
 }
 
 // The day of sentencing is day 1 of the sentence, and the first day of a program's wait.
@@ -352,7 +360,7 @@ pub fn Offer.plain_release(self, combination: Size) -> Delay {
   claim result == @delay(@rules.values_at(combination))
 
   sequences = @sequences_for(@rules.answer_at(combination))
-  Delay(walk.release_day(sequences, @scenario(combination)) - @sentencing)
+  Delay(walk.final_release(sequences, @scenario(combination), @moves_to_friday) - @sentencing)
 }
 
 // The release under each combination, in order.
