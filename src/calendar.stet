@@ -140,3 +140,10 @@ pub fn write(sequences: [Sequence], scenario: Scenario, spacing: Spacing) -> Tex
 
   text
 }
+
+// What follows the last sums, if the release was moved from the last day in the tables.
+pub fn weekend_credit(last_day: Day, release: Day) -> Text {
+  if release == last_day { return "" }
+  "\n  Release moves from {wording.date(last_day)} to {wording.date(release)}, "
+    + "for {wording.days(last_day - release)} of weekend credit.\n"
+}

@@ -6,6 +6,7 @@ import ./findings { Found, Range }
 import ./offers { Offer }
 import ./results { Summary }
 import ./survey
+import ./walk
 import ./wording
 
 type Walked { offer: read Offer, summary: read Summary }
@@ -114,7 +115,13 @@ fn worked_calendar(walked: Walked, which: Str, found: Found, spacing: Spacing) -
   }
 
   sequences = offer.sequences_for(offer.rules.answer_at(found.combination))
-  text += calendar.write(sequences, offer.scenario(found.combination), spacing)
+  scenario = offer.scenario(found.combination)
+  text += calendar.write(sequences, scenario, spacing)
+  if offer.moves_to_friday {
+    last_day = walk.release_day(sequences, scenario)
+    text += calendar.weekend_credit(last_day, offer.sentencing + found.delay)
+  }
+
   if found.delay == 0 {
     text += "\n  Nothing is left to serve after the day of sentencing.\n"
   }

@@ -201,3 +201,23 @@ test "a sentence that's already served, and ones at the ends of the calendar" {
     expect write(case, :day).contains("Last day")
   }
 }
+
+test "a calendar ends by saying how its release moved" {
+  (days, ending) = each(
+    (8, "8 days = 8 in custody + 0 of credit\n"),
+    (
+      9,
+      "9 days = 9 in custody + 0 of credit\n\n"
+        + "  Release moves from Sat Mar 13, 2027 to Fri Mar 12, 2027, for 1 day of weekend credit.\n",
+    ),
+    (
+      3,
+      "3 days = 3 in custody + 0 of credit\n\n"
+        + "  Release moves from Sun Mar 7, 2027 to Fri Mar 5, 2027, for 2 days of weekend credit.\n\n"
+        + "  Nothing is left to serve after the day of sentencing.\n",
+    ),
+  )
+  var case = case_file.parse("sentencing: 2027-03-05\noffer: A\nterm a: {days} days")
+  case.offers[0].moves_to_friday = true
+  expect write(case).ends_with(ending)
+}
