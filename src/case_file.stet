@@ -214,7 +214,7 @@ fn Draft.add_term(edit self, joining: Joining, take term: Term) {
   }
 }
 
-type Reader { common: Draft, drafts: List<Draft> = [], answered: List<AssumptionId> = [] }
+type Reader { common: Draft, drafts: List<Draft> = [], answered: List<Text> = [] }
 
 fn Reader.add_offer(edit self, name: Str) {
   if name.is_empty() {
@@ -228,15 +228,26 @@ fn Reader.add_offer(edit self, name: Str) {
   @drafts.push(Draft { ..@common, offer: Offer { ..@common.offer, name } })
 }
 
-fn Reader.answer(edit self, question: AssumptionId, body: Str) {
+// A rule that covers every offer is given once, above them.
+fn Reader.note_answered(edit self, heading: Str) {
   if not @drafts.is_empty() {
     fail mistake("this rule covers every offer, so put it above them")
   }
 
-  if @answered.has(question) { fail mistake("this rule is already given") }
+  if @answered.has(heading) { fail mistake("this rule is already given") }
 
-  @answered.push(question)
+  @answered.push(heading)
+}
+
+fn Reader.answer(edit self, heading: Str, question: AssumptionId, body: Str) {
+  @note_answered(heading)
   @common.offer.rules.assumptions[question].values = phrases.yes_or_no(body)
+}
+
+fn Reader.answer_weekend(edit self, heading: Str, body: Str) {
+  @note_answered(heading)
+  if body is not "yes" | "no" { fail expected("yes or no", body) }
+  @common.offer.moves_to_friday = body == "yes"
 }
 
 // The line has one plain space between words.
@@ -251,8 +262,15 @@ fn Reader.add_line(edit self, line: Str, line_number: Int) {
   heading = head.trim().lower_ascii()
   body = rest.trim().lower_ascii()
   phrases.check_name(heading)
-  if heading == "time served earns good time" { return @answer(offers.served_time_earns, body) }
-  if heading == "leftover credit carries over" { return @answer(offers.credit_carries_over, body) }
+  if heading == "time served earns good time" {
+    return @answer(heading, offers.served_time_earns, body)
+  }
+
+  if heading == "leftover credit carries over" {
+    return @answer(heading, offers.credit_carries_over, body)
+  }
+
+  if heading == "weekend release moves to friday" { return @answer_weekend(heading, body) }
 
   edit draft = if @drafts.is_empty() { @common } else { @drafts[@drafts.size - 1] }
   if heading == "good time" { return draft.add_good_time(body) }

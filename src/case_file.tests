@@ -125,6 +125,9 @@ test "a mistake is refused, with its line" {
       "consecutive terms are added up: yes|offer: A|term a: 9 years|then b: 1 year, minimum 2 years",
       "longer than the term",
     ),
+    ("weekend release moves to Friday:", "yes or no"),
+    ("weekend release moves to Friday: no|Weekend release moves to friday: no", "already given"),
+    ("offer: A|weekend release moves to Friday: no", "above them"),
     ("term a: 1 year", "under an"),
     ("offer:", "needs a name"),
     ("offer: A|offer: A", "already an offer"),

@@ -1004,3 +1004,500 @@ test "\"unsure\" under an offer is its own, and is left out with no \"then\"" wi
     expect run_command("", input: case) == CommandResult { exit_code: 0, stdout }
   })
 }
+
+test "a Saturday release moves to Friday, for 1 day of weekend credit" with scenarios {
+  case = """
+    sentencing: 2027-03-01
+    weekend release moves to Friday: yes
+    offer: Jail
+    term Theft: 90 days
+    """
+  stdout = """
+    RELEASE DATES, for sentencing on Mon Mar 1, 2027
+
+      Offer  Earliest          Latest            Days after sentencing  Combinations
+      Jail   Fri May 28, 2027  Fri May 28, 2027               88 to 88             1
+
+      These follow from the rules as entered, and cover only the values that were tested.
+
+    WHAT MATTERS MOST for "Jail"
+
+      Nothing was entered as uncertain.
+
+    WORKED CALENDARS
+
+      "Served" is the days in custody on these terms, and "Credit" is earned credit in hand.
+      "To go" is the days that would be left if no more credit were earned or lost.
+
+    ONLY RELEASE for "Jail": Fri May 28, 2027
+
+      Theft: 90 days from Mon Mar 1, 2027
+
+      End of            Served  Credit  To go
+      Mon Mar 1, 2027        1       0     89  Sentencing
+      Sat May 29, 2027      90       0      0  Last day
+
+      90 days = 90 in custody + 0 of credit
+
+      Release moves from Sat May 29, 2027 to Fri May 28, 2027, for 1 day of weekend credit.
+
+    """
+  with_tool(() => {
+    expect run_command("", input: case) == CommandResult { exit_code: 0, stdout }
+  })
+}
+
+test "offers that end on a Friday and the Sunday after it end on the same day" with scenarios {
+  case = """
+    sentencing: 2027-03-01
+    weekend release moves to Friday: yes
+    offer: Short
+    term Theft: 89 days
+    offer: Middle
+    term Theft: 91 days
+    offer: Long
+    term Theft: 92 days
+    """
+  stdout = """
+    RELEASE DATES, for sentencing on Mon Mar 1, 2027
+
+      Offer   Earliest          Latest            Days after sentencing  Combinations
+      Short   Fri May 28, 2027  Fri May 28, 2027               88 to 88             1
+      Middle  Fri May 28, 2027  Fri May 28, 2027               88 to 88             1
+      Long    Mon May 31, 2027  Mon May 31, 2027               91 to 91             1
+
+      These follow from the rules as entered, and cover only the values that were tested.
+
+    HOW THE OFFERS COMPARE
+
+      "Short" and "Middle" end on the same day under every tested assumption.
+
+      "Short" is shorter than "Long" under every tested assumption, by 3 days.
+
+      "Middle" is shorter than "Long" under every tested assumption, by 3 days.
+
+    WHAT MATTERS MOST for "Short"
+
+      Nothing was entered as uncertain.
+
+    WHAT MATTERS MOST for "Middle"
+
+      Nothing was entered as uncertain.
+
+    WHAT MATTERS MOST for "Long"
+
+      Nothing was entered as uncertain.
+
+    WORKED CALENDARS
+
+      "Served" is the days in custody on these terms, and "Credit" is earned credit in hand.
+      "To go" is the days that would be left if no more credit were earned or lost.
+
+    ONLY RELEASE for "Short": Fri May 28, 2027
+
+      Theft: 89 days from Mon Mar 1, 2027
+
+      End of            Served  Credit  To go
+      Mon Mar 1, 2027        1       0     88  Sentencing
+      Fri May 28, 2027      89       0      0  Last day
+
+      89 days = 89 in custody + 0 of credit
+
+    ONLY RELEASE for "Middle": Fri May 28, 2027
+
+      Theft: 91 days from Mon Mar 1, 2027
+
+      End of            Served  Credit  To go
+      Mon Mar 1, 2027        1       0     90  Sentencing
+      Sun May 30, 2027      91       0      0  Last day
+
+      91 days = 91 in custody + 0 of credit
+
+      Release moves from Sun May 30, 2027 to Fri May 28, 2027, for 2 days of weekend credit.
+
+    ONLY RELEASE for "Long": Mon May 31, 2027
+
+      Theft: 92 days from Mon Mar 1, 2027
+
+      End of            Served  Credit  To go
+      Mon Mar 1, 2027        1       0     91  Sentencing
+      Mon May 31, 2027      92       0      0  Last day
+
+      92 days = 92 in custody + 0 of credit
+
+    """
+  with_tool(() => {
+    expect run_command("", input: case) == CommandResult { exit_code: 0, stdout }
+  })
+}
+
+test "with \"no\", or no line, a weekend release stays" with scenarios {
+  case = """
+    sentencing: 2027-03-01
+    weekend release moves to Friday: no
+    offer: Short
+    term Theft: 89 days
+    offer: Middle
+    term Theft: 91 days
+    offer: Long
+    term Theft: 92 days
+    """
+  stdout = """
+    RELEASE DATES, for sentencing on Mon Mar 1, 2027
+
+      Offer   Earliest          Latest            Days after sentencing  Combinations
+      Short   Fri May 28, 2027  Fri May 28, 2027               88 to 88             1
+      Middle  Sun May 30, 2027  Sun May 30, 2027               90 to 90             1
+      Long    Mon May 31, 2027  Mon May 31, 2027               91 to 91             1
+
+      These follow from the rules as entered, and cover only the values that were tested.
+
+    HOW THE OFFERS COMPARE
+
+      "Short" is shorter than "Middle" under every tested assumption, by 2 days.
+
+      "Short" is shorter than "Long" under every tested assumption, by 3 days.
+
+      "Middle" is shorter than "Long" under every tested assumption, by 1 day.
+
+    WHAT MATTERS MOST for "Short"
+
+      Nothing was entered as uncertain.
+
+    WHAT MATTERS MOST for "Middle"
+
+      Nothing was entered as uncertain.
+
+    WHAT MATTERS MOST for "Long"
+
+      Nothing was entered as uncertain.
+
+    WORKED CALENDARS
+
+      "Served" is the days in custody on these terms, and "Credit" is earned credit in hand.
+      "To go" is the days that would be left if no more credit were earned or lost.
+
+    ONLY RELEASE for "Short": Fri May 28, 2027
+
+      Theft: 89 days from Mon Mar 1, 2027
+
+      End of            Served  Credit  To go
+      Mon Mar 1, 2027        1       0     88  Sentencing
+      Fri May 28, 2027      89       0      0  Last day
+
+      89 days = 89 in custody + 0 of credit
+
+    ONLY RELEASE for "Middle": Sun May 30, 2027
+
+      Theft: 91 days from Mon Mar 1, 2027
+
+      End of            Served  Credit  To go
+      Mon Mar 1, 2027        1       0     90  Sentencing
+      Sun May 30, 2027      91       0      0  Last day
+
+      91 days = 91 in custody + 0 of credit
+
+    ONLY RELEASE for "Long": Mon May 31, 2027
+
+      Theft: 92 days from Mon Mar 1, 2027
+
+      End of            Served  Credit  To go
+      Mon Mar 1, 2027        1       0     91  Sentencing
+      Mon May 31, 2027      92       0      0  Last day
+
+      92 days = 92 in custody + 0 of credit
+
+    """
+  with_tool(() => {
+    expect run_command("", input: case) == CommandResult { exit_code: 0, stdout }
+    expect run_command("", input: case.replace("weekend release moves to Friday: no\n", "")).stdout
+      == stdout
+  })
+}
+
+test "the range, the comparison and the ranking go by the moved dates" with scenarios {
+  case = """
+    sentencing: 2027-03-01
+    weekend release moves to Friday: yes
+    time served earns good time: no
+    good time: 10 days per 30
+    disputed hospital stay: 0 to 8 days
+    offer: One year
+    term Burglary: 1 year, minimum 3 months
+    offer: Under a year
+    term Burglary: 364 days
+    """
+  stdout = """
+    RELEASE DATES, for sentencing on Mon Mar 1, 2027
+
+      Offer         Earliest          Latest            Days after sentencing  Combinations
+      One year      Tue Nov 23, 2027  Tue Nov 30, 2027             267 to 274             9
+      Under a year  Mon Nov 22, 2027  Fri Nov 26, 2027             266 to 270             9
+
+      These follow from the rules as entered, and cover only the values that were tested.
+
+    HOW THE OFFERS COMPARE
+
+      "Under a year" is never longer than "One year" under the tested assumptions.
+      It can end up to 4 days sooner, but under some they end on the same day.
+
+    WHAT MATTERS MOST for "One year"
+
+      Assumption                    Tested       Alone, it moves the date by
+      Disputed days, hospital stay  0 to 8 days  up to 7 days
+
+    WHAT MATTERS MOST for "Under a year"
+
+      Assumption                    Tested       Alone, it moves the date by
+      Disputed days, hospital stay  0 to 8 days  up to 4 days
+
+    WORKED CALENDARS
+
+      "Served" is the days in custody on these terms, and "Credit" is earned credit in hand.
+      "To go" is the days that would be left if no more credit were earned or lost.
+
+    EARLIEST RELEASE for "One year": Tue Nov 23, 2027
+
+      One way to get this date:
+
+      Disputed days, hospital stay  8 days
+
+      Burglary: 365 days from Sun Feb 21, 2027, with a minimum of 89
+
+      End of            Served  Credit  To go
+      Sun Feb 21, 2027       1       0    364  Backdated for 8 days already served
+      Mon Mar 1, 2027        9       0    356  Sentencing
+      Thu May 20, 2027      89      27    249  Minimum served
+      Tue Nov 23, 2027     276      89      0  Last day
+
+      365 days = 276 in custody + 89 of credit
+      Credit: 89 good time + 0 from programs - 0 lost = 89 used + 0 unused
+
+    LATEST RELEASE for "One year": Tue Nov 30, 2027
+
+      One way to get this date:
+
+      Disputed days, hospital stay  0 days
+
+      Burglary: 366 days from Mon Mar 1, 2027, with a minimum of 92
+
+      End of            Served  Credit  To go
+      Mon Mar 1, 2027        1       0    365  Sentencing
+      Mon May 31, 2027      92      30    244  Minimum served
+      Tue Nov 30, 2027     275      91      0  Last day
+
+      366 days = 275 in custody + 91 of credit
+      Credit: 91 good time + 0 from programs - 0 lost = 91 used + 0 unused
+
+    EARLIEST RELEASE for "Under a year": Mon Nov 22, 2027
+
+      One way to get this date:
+
+      Disputed days, hospital stay  8 days
+
+      Burglary: 364 days from Sun Feb 21, 2027
+
+      End of            Served  Credit  To go
+      Sun Feb 21, 2027       1       0    363  Backdated for 8 days already served
+      Mon Mar 1, 2027        9       0    355  Sentencing
+      Mon Nov 22, 2027     275      89      0  Last day
+
+      364 days = 275 in custody + 89 of credit
+      Credit: 89 good time + 0 from programs - 0 lost = 89 used + 0 unused
+
+    LATEST RELEASE for "Under a year": Fri Nov 26, 2027
+
+      One way to get this date:
+
+      Disputed days, hospital stay  0 days
+
+      Burglary: 364 days from Mon Mar 1, 2027
+
+      End of            Served  Credit  To go
+      Mon Mar 1, 2027        1       0    363  Sentencing
+      Sun Nov 28, 2027     273      91      0  Last day
+
+      364 days = 273 in custody + 91 of credit
+      Credit: 91 good time + 0 from programs - 0 lost = 91 used + 0 unused
+
+      Release moves from Sun Nov 28, 2027 to Fri Nov 26, 2027, for 2 days of weekend credit.
+
+    """
+  with_tool(() => {
+    expect run_command("", input: case) == CommandResult { exit_code: 0, stdout }
+  })
+}
+
+test "a term that ends at a weekend doesn't move if another is still to be served" with scenarios {
+  case = """
+    sentencing: 2027-03-01
+    weekend release moves to Friday: yes
+    leftover credit carries over: no
+    offer: Two counts
+    term Theft: 90 days
+    then Trespass: 29 days
+    offer: Three counts
+    term Theft: 90 days
+    then Trespass: 32 days
+    term Contempt: 34 days
+    """
+  stdout = """
+    RELEASE DATES, for sentencing on Mon Mar 1, 2027
+
+      Offer         Earliest          Latest            Days after sentencing  Combinations
+      Two counts    Fri Jun 25, 2027  Fri Jun 25, 2027             116 to 116             1
+      Three counts  Wed Jun 30, 2027  Wed Jun 30, 2027             121 to 121             1
+
+      These follow from the rules as entered, and cover only the values that were tested.
+
+    HOW THE OFFERS COMPARE
+
+      "Two counts" is shorter than "Three counts" under every tested assumption, by 5 days.
+
+    WHAT MATTERS MOST for "Two counts"
+
+      Nothing was entered as uncertain.
+
+    WHAT MATTERS MOST for "Three counts"
+
+      Nothing was entered as uncertain.
+
+    WORKED CALENDARS
+
+      "Served" is the days in custody on these terms, and "Credit" is earned credit in hand.
+      "To go" is the days that would be left if no more credit were earned or lost.
+
+    ONLY RELEASE for "Two counts": Fri Jun 25, 2027
+
+      Theft: 90 days from Mon Mar 1, 2027
+
+      End of            Served  Credit  To go
+      Mon Mar 1, 2027        1       0     89  Sentencing
+      Sat May 29, 2027      90       0      0  Last day
+
+      90 days = 90 in custody + 0 of credit
+
+      Then:
+      Trespass: 29 days from Sun May 30, 2027
+
+      End of            Served  Credit  To go
+      Sun May 30, 2027       1       0     28
+      Sun Jun 27, 2027      29       0      0  Last day
+
+      29 days = 29 in custody + 0 of credit
+
+      Release moves from Sun Jun 27, 2027 to Fri Jun 25, 2027, for 2 days of weekend credit.
+
+    ONLY RELEASE for "Three counts": Wed Jun 30, 2027
+
+      Theft: 90 days from Mon Mar 1, 2027
+
+      End of            Served  Credit  To go
+      Mon Mar 1, 2027        1       0     89  Sentencing
+      Sat May 29, 2027      90       0      0  Last day
+
+      90 days = 90 in custody + 0 of credit
+
+      Then:
+      Trespass: 32 days from Sun May 30, 2027
+
+      End of            Served  Credit  To go
+      Sun May 30, 2027       1       0     31
+      Wed Jun 30, 2027      32       0      0  Last day
+
+      32 days = 32 in custody + 0 of credit
+
+      At the same time, from the first day:
+
+      Contempt: 34 days from Mon Mar 1, 2027
+
+      End of           Served  Credit  To go
+      Mon Mar 1, 2027       1       0     33  Sentencing
+      Sat Apr 3, 2027      34       0      0  Last day
+
+      34 days = 34 in custody + 0 of credit
+
+    """
+  with_tool(() => {
+    expect run_command("", input: case) == CommandResult { exit_code: 0, stdout }
+  })
+}
+
+test "a release doesn't move to a Friday before sentencing" with scenarios {
+  case = """
+    sentencing: 2027-03-06
+    weekend release moves to Friday: yes
+    offer: Weekend
+    term Trespass: 2 days
+    offer: Nine days
+    term Trespass: 9 days
+    """
+  stdout = """
+    RELEASE DATES, for sentencing on Sat Mar 6, 2027
+
+      Offer      Earliest          Latest            Days after sentencing  Combinations
+      Weekend    Sun Mar 7, 2027   Sun Mar 7, 2027                  1 to 1             1
+      Nine days  Fri Mar 12, 2027  Fri Mar 12, 2027                 6 to 6             1
+
+      These follow from the rules as entered, and cover only the values that were tested.
+
+    HOW THE OFFERS COMPARE
+
+      "Weekend" is shorter than "Nine days" under every tested assumption, by 5 days.
+
+    WHAT MATTERS MOST for "Weekend"
+
+      Nothing was entered as uncertain.
+
+    WHAT MATTERS MOST for "Nine days"
+
+      Nothing was entered as uncertain.
+
+    WORKED CALENDARS
+
+      "Served" is the days in custody on these terms, and "Credit" is earned credit in hand.
+      "To go" is the days that would be left if no more credit were earned or lost.
+
+    ONLY RELEASE for "Weekend": Sun Mar 7, 2027
+
+      Trespass: 2 days from Sat Mar 6, 2027
+
+      End of           Served  Credit  To go
+      Sat Mar 6, 2027       1       0      1  Sentencing
+      Sun Mar 7, 2027       2       0      0  Last day
+
+      2 days = 2 in custody + 0 of credit
+
+    ONLY RELEASE for "Nine days": Fri Mar 12, 2027
+
+      Trespass: 9 days from Sat Mar 6, 2027
+
+      End of            Served  Credit  To go
+      Sat Mar 6, 2027        1       0      8  Sentencing
+      Sun Mar 14, 2027       9       0      0  Last day
+
+      9 days = 9 in custody + 0 of credit
+
+      Release moves from Sun Mar 14, 2027 to Fri Mar 12, 2027, for 2 days of weekend credit.
+
+    """
+  with_tool(() => {
+    expect run_command("", input: case) == CommandResult { exit_code: 0, stdout }
+  })
+}
+
+test "the line on weekends goes once above the offers, and takes only yes or no" with scenarios {
+  (first, line, offer) = (
+    "sentencing: 2027-03-01\n",
+    "weekend release moves to Friday",
+    "offer: Jail\nterm Theft: 90 days\n",
+  )
+  with_tool(() => {
+    expect run_command("", input: "{first}{line}: yes\n{line}: no\n{offer}")
+      == refusal(1, "line 3: this rule is already given")
+    expect run_command("", input: "{first}{offer}{line}: yes\n")
+      == refusal(1, "line 4: this rule covers every offer, so put it above them")
+    expect run_command("", input: "{first}{line}: unsure\n{offer}")
+      == refusal(1, "line 2: expected yes or no, but found \"unsure\"")
+  })
+}
