@@ -92,6 +92,11 @@ pub fn any_rates() -> Where {
 
 pub fn any_adding_up() -> Where { sim.one_of(Where.all) }
 
+pub fn any_weekends() -> Text {
+  line = "weekend release moves to Friday"
+  sim.one_of(["", "{line}: no\n", "{line}: yes\n", "{line}: yes\n"])
+}
+
 pub fn any_case() -> Text {
   (scale, room) = sim.one_of([(12, 1200), (40, 400), (130, 150), (400, 70), (1500, 18)])
   var text = "sentencing: {sentencing()}\n"
@@ -99,6 +104,7 @@ pub fn any_case() -> Text {
     text += "{question}: {sim.one_of(["yes", "no", "unsure"])}\n"
   }
 
+  text += any_weekends()
   (rates, adding) = (any_rates(), any_adding_up())
   shared_room = sim.one_of([1, room.isqrt(), room])
   var common = Budget { scale, room: shared_room }

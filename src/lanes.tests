@@ -31,9 +31,7 @@ test "dates match a model with its own calendar" (_seed: u32) {
   expect dates == made_up.release_dates()
 }
 
-test "so do the dates of terms that are added up" (_seed: u32) {
-  set_time_limit(120s)
-  made_up = model.any_case_with_adding_up()
+fn expect_dates_of(made_up: model.Case) {
   trace(made_up.text)
   offer = case_file.parse(made_up.text).offers[0]
   by_answer = [false, true].map(adds_up => releases(offer.reading(adds_up)))
@@ -42,6 +40,16 @@ test "so do the dates of terms that are added up" (_seed: u32) {
     delay = by_answer[Int(offer.rules.answer_at(combination))][combination]
     expect "{terms.date_of(offer.sentencing + delay)}" == date
   }
+}
+
+test "so do the dates of terms that are added up" (_seed: u32) {
+  set_time_limit(120s)
+  expect_dates_of(model.any_case_with_adding_up())
+}
+
+test "so do releases that move to Friday" (_seed: u32) {
+  set_time_limit(120s)
+  expect_dates_of(model.any_case_with_weekends())
 }
 
 fn offer_of(lines: Str) -> Offer {

@@ -22,6 +22,14 @@ fn Date.previous(self) -> Date {
 
 fn Date.written(self) -> Text { "{@year}-{@month.zero_pad(2)}-{@day.zero_pad(2)}" }
 
+// Sunday is 0 and Saturday is 6. January 1, 1995, was a Sunday.
+fn Date.weekday(self) -> Int {
+  var days = @day - 1
+  for month in 1..@month { days += month_length(@year, month) }
+  for year in 1995..@year { days += 337 + month_length(year, 2) }
+  days % 7
+}
+
 // Counts the days until the same day of the month has come around this many times.
 fn days_in(months: Int, start: Date) -> Int {
   var date = start, count = 0
@@ -50,6 +58,7 @@ pub type Case {
   losses: List<(Int, Int)> = [],
   sequences: List<List<List<Term>>> = [],
   adding_up: Int? = none,
+  moves_to_friday: Bool = false,
 }
 
 // Adds a number with up to three values, fewer once there are many combinations.
@@ -138,6 +147,14 @@ pub fn any_case_with_adding_up() -> Case {
   case
 }
 
+// Either of those, with weekend releases moved to Friday.
+pub fn any_case_with_weekends() -> Case {
+  var case = if Sim.below(2) == 0 { any_case() } else { any_case_with_adding_up() }
+  case.text = case.text.replace("offer:", "weekend release moves to Friday: yes\noffer:")
+  case.moves_to_friday = true
+  case
+}
+
 fn Case.combinations(self) -> List<List<Int>> {
   var all: List<List<Int>> = [[]]
   for values in @choices {
@@ -168,8 +185,9 @@ fn added_up(groups: [List<Term>], start: Date) -> (Int, Int) {
   (days_in(months, start) + days, minimum)
 }
 
-// Returns the number of the last day in custody, where sentencing is day 1.
-fn Case.last_day(self, groups: [List<Term>], chosen: [Int]) -> Int {
+// Returns the number of the last day in custody, where sentencing is day 1. Each day that goes
+// toward a minimum is added to `mandatory`.
+fn Case.last_day(self, groups: [List<Term>], chosen: [Int], edit mandatory: List<Int>) -> Int {
   var date = @sentencing, number = 0, credit = 0, days_earning = 0, fractions = 0
   for _ in 0..@served.sum(at => chosen[at]) {
     date = date.previous()
@@ -194,6 +212,7 @@ fn Case.last_day(self, groups: [List<Term>], chosen: [Int]) -> Int {
     while inside.any(days => days > 0) or owed.any(days => days > credit) {
       date = date.next()
       number += 1
+      if inside.any(days => days > 0) { mandatory.push(number) }
       for edit days in owed { days -= 1 }
       for edit days in inside { days -= 1 }
 
@@ -225,10 +244,20 @@ fn Case.last_day(self, groups: [List<Term>], chosen: [Int]) -> Int {
 // The release date under each combination, with the last choice changing fastest.
 pub fn Case.release_dates(self) -> List<Text> {
   @combinations().map(chosen => {
-    last_day =
-      @sequences.map(groups => @last_day(groups, chosen)).max() else panic("there's a term")
+    var mandatory = List<Int>(), last_day = 1
+    for groups in @sequences {
+      last_day = max(last_day, @last_day(groups, chosen, edit mandatory))
+    }
+
     var date = @sentencing
     for _ in 1..last_day { date = date.next() }
+
+    skipped = [2, 0, 0, 0, 0, 0, 1][date.weekday()]
+    friday = last_day - skipped
+    if @moves_to_friday and friday >= 1 and mandatory.all(day => day <= friday) {
+      for _ in 0..skipped { date = date.previous() }
+    }
+
     date.written()
   })
 }

@@ -62,3 +62,12 @@ test "so do they when a line says whether terms are added up" (_seed: u32) {
   dates = plain_releases(offer).map(delay => "{terms.date_of(offer.sentencing + delay)}")
   expect dates == made_up.release_dates()
 }
+
+test "so do they when weekend releases move to Friday" (_seed: u32) {
+  set_time_limit(120s)
+  made_up = model.any_case_with_weekends()
+  trace(made_up.text)
+  offer = case_file.parse(made_up.text).offers[0]
+  dates = plain_releases(offer).map(delay => "{terms.date_of(offer.sentencing + delay)}")
+  expect dates == made_up.release_dates()
+}

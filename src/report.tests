@@ -179,18 +179,30 @@ fn verdict_lines(a: Str, b: Str, least: Int, most: Int) -> List<Text> {
   ["{a} is shorter than {b} under every tested assumption, by {from}{up_to}."]
 }
 
-test "a worked calendar runs to the date above it, and no further" (_seed: u32) {
+test "a worked calendar runs to the date above it, or the one that moved there, and no further" (
+  _seed: u32,
+) {
   text = drawn.any_case()
   trace(text)
   case = case_file.parse(text)
   walked = Walked { offer: case.offers[0], summary: survey.run(case).summaries[0] }
+  unmoved = Offer { ..case.offers[0], moves_to_friday: false }
   for found in [walked.summary.range.earliest, walked.summary.range.latest] {
     page = worked_calendar(walked, "A", found, :day)
     rows = page.lines().map(line => line.trim())
     release = case.sentencing + found.delay
-    expect found.delay == 0
-      or rows.any(row => row.starts_with(wording.date(release)) and row.ends_with("Last day"))
-    expect not rows.any(row => row.starts_with(wording.date(release + 1)))
+    last_day = case.sentencing + unmoved.plain_release(found.combination)
+    expect last_day == case.sentencing
+      or rows.any(row => row.starts_with(wording.date(last_day)) and row.ends_with("Last day"))
+    expect not rows.any(row => row.starts_with(wording.date(last_day + 1)))
+
+    move = "Release moves from {wording.date(last_day)} to {wording.date(release)}"
+    expect rows.filter(row => row.starts_with("Release")).map(row => "{row}")
+      == match last_day - release {
+        0 => List<Text>()
+        1 => ["{move}, for 1 day of weekend credit."]
+        else => ["{move}, for 2 days of weekend credit."]
+      }
   }
 }
 
@@ -220,4 +232,24 @@ test "a calendar ends by saying how its release moved" {
   var case = case_file.parse("sentencing: 2027-03-05\noffer: A\nterm a: {days} days")
   case.offers[0].moves_to_friday = true
   expect write(case).ends_with(ending)
+}
+
+// Both would end on Sun May 30, but only one has a minimum that runs through the Saturday.
+test "a minimum keeps a weekend release from moving, so the other offer is shorter" {
+  report = report_on(
+    "weekend release moves to Friday: yes|offer: A|term a: 91 days, minimum 90 days"
+      + "|offer: B|term b: 91 days, minimum 89 days"
+  )
+  expect report.contains(`ONLY RELEASE for "A": Sun May 30, 2027`)
+  expect report.contains(`ONLY RELEASE for "B": Fri May 28, 2027`)
+  expect report.contains(`"B" is shorter than "A" under every tested assumption, by 2 days.`)
+  expect report.count("weekend credit") == 1
+}
+
+test "dates that move to the same Friday tie, so the lowest values are shown" {
+  report =
+    report_on("weekend release moves to Friday: yes|disputed: 0 to 2 days|offer: A|term a: 91 days")
+  expect report.contains(`ONLY RELEASE for "A": Fri May 28, 2027`)
+  expect report.contains("Disputed days  0 to 2 days  nothing")
+  expect report.contains("One way to get this date:\n\n  Disputed days  0 days")
 }

@@ -44,6 +44,7 @@ fn any_case() -> Text {
   var lines = "{any_rule("a")}{if rates is :above_offers { any_rate() } else { "" }}{any_rule("b")}"
   adding = drawn.any_adding_up()
   if adding is :above_offers { lines = with_adding_up(lines) }
+  lines += drawn.any_weekends()
   for number in 0..sim.one_of([1, 2, 2, 3]) {
     rate = if rates is :under_each { any_rate() } else { "" }
     own = "{any_rule("c")}{rate}{sim.one_of(["", any_rule("d")])}"
