@@ -449,6 +449,8 @@ inline fn take_later(edit releases: Row, ends: Row) {
 
 // Holds each lane through the last day of the sentence's minimum, if it has one and starts `today`.
 inline fn Course.hold(self, today: Row, edit held: Row) {
+  claim @holds(today, old held, held)
+
   extra = @extras(today)
   for k in 0..width {
     minimum = @minimum +% (extra[k] & 0xffff)
@@ -458,6 +460,8 @@ inline fn Course.hold(self, today: Row, edit held: Row) {
 
 // Moves each Saturday or Sunday to the Friday before, unless its lane is `held` past that.
 inline fn move_to_friday(edit releases: Row, held: Row, sentencing: Day) {
+  claim have_moved(old releases, held, sentencing, releases)
+
   // Day 1 of the calendar was a Friday.
   offset = u32((sentencing - 1).floor_mod(7))
   for k in 0..width {
@@ -479,15 +483,18 @@ inline fn release_days(
   require answers.size <= 2
   proved require not plan.sequences.is_empty()
   spec deal = Deal { plan, pace, opening, postings }
-  claim every at, answer in answers {
-    deal.has_released(plan.offer.sequences.size, answer.value != 0, result[at])
-  }
+  claim every at, answer in answers { deal.has_finished(answer.value != 0, result[at]) }
 
   moves = plan.offer.moves_to_friday
   var releases: [Row; 2] = [[0; width]; 2], held: [Row; 2] = [[0; width]; 2]
   proof plan_has_the_shape(plan)
 
   for number, courses in plan.sequences {
+    invariant every i, one in answers {
+      deal.has_released(number, one.value != 0, releases[i])
+        and deal.has_held(number, 0, one.value != 0, held[i])
+    }
+
     var after_first = copy opening
     if courses.first() is some(course) { after_first.serve(course, postings, pace) }
 
@@ -496,16 +503,30 @@ inline fn release_days(
         deal.has_released(if i < at { number + 1 } else { number }, one.value != 0, releases[i])
       }
 
+      invariant every i, one in answers {
+        deal.has_held(if i < at { number + 1 } else { number }, 0, one.value != 0, held[i])
+      }
+
       spec carries = answer.value != 0
+      spec earlier = held
       proof if courses.size > 0 { group_closes(deal, number, 0, carries, opening, after_first) }
       if moves and courses.size > 0 { courses[0].hold(opening.today, edit held[at]) }
+      proof if courses.size > 0 {
+        group_is_held(deal, number, 0, carries, opening, earlier[at], held[at])
+      }
+
       var ledgers = copy after_first
       for done, course in courses[min(1, courses.size)..] {
+        invariant deal.has_held(number, min(1, courses.size) + done, carries, held[at])
+        invariant every i in 0..2 { i == at or held[i] == earlier[i] }
+
         spec closed = ledgers
         if answer.value == 0 { ledgers.restart() }
         proof group_opens(deal, number, done + 1, carries, closed, ledgers)
         spec opened = ledgers
+        spec so_far = held[at]
         if moves { course.hold(ledgers.today, edit held[at]) }
+        proof group_is_held(deal, number, done + 1, carries, opened, so_far, held[at])
         ledgers.serve(course, postings, pace)
         proof group_closes(deal, number, done + 1, carries, opened, ledgers)
       }
@@ -513,13 +534,20 @@ inline fn release_days(
       spec before = releases[at]
       take_later(edit releases[at], ledgers.today)
       proof sequence_ends(deal, number, carries, ledgers, before, releases[at])
+      proof sequence_is_held(deal, number, carries, held[at])
     }
   }
 
-  if moves {
-    for at in 0..answers.size {
+  spec unmoved = releases
+  for at, answer in answers {
+    invariant every i in 0..at { deal.has_finished(answers[i].value != 0, releases[i]) }
+    invariant every i in at..2 { releases[i] == unmoved[i] }
+
+    if moves {
       move_to_friday(edit releases[at], held[at], plan.offer.sentencing)
     }
+
+    proof deal_finishes(deal, answer.value != 0, unmoved[at], held[at], releases[at])
   }
 
   releases

@@ -316,6 +316,11 @@ pub spec fn Offer.facts(self, values: [Count]) -> Facts {
   }
 }
 
+// The rulebook's release for some facts, in days after sentencing, if the offer is a `reading`.
+pub spec fn Offer.delay_for(self, facts: Facts) -> Int {
+  facts.final_release(@sequences, @moves_to_friday) - @sentencing
+}
+
 // The rulebook's release, in days after sentencing.
 pub spec fn Offer.delay(self, values: [Count]) -> Int {
   opaque

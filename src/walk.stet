@@ -142,6 +142,8 @@ pub fn Sequence.serve(self, scenario: Scenario) -> List<Stretch> {
   claim every i, stretch in result {
     stretch.opening.as_opening() == scenario.facts().opening(self, i)
       and stretch.end() == scenario.facts().opening(self, i + 1).day
+      and stretch.bounds.minimum_end
+        == rulebook.minimum_end(rulebook.sentences(self)[i], stretch.start())
   }
 
   var ledger = Ledger { today: scenario.first_day(), earning_since: scenario.first_earning_day() }

@@ -223,3 +223,103 @@ proof fn sequence_ends(
 
   claim deal.has_released(number + 1, carries, after)
 }
+
+spec fn Deal.held_through(self, lane: Lane, number: Int, count: Int) -> Int {
+  require 0 <= number <= @plan.offer.sequences.size
+
+  before = lane.facts.held_through(@plan.offer.sequences[..number])
+  if not @has_group(number, count - 1) { return before }
+  max(before, lane.facts.last_minimum_day(@plan.offer.sequences[number], count))
+}
+
+// If releases move, the lanes are `held` through the minimums of the sequences before `number`, and
+// of its first `count` groups.
+spec fn Deal.has_held(self, number: Int, count: Int, carries: Bool, held: Row) -> Bool {
+  opaque
+
+  0 <= number <= @plan.offer.sequences.size and every lane: Lane {
+    if @plan.offer.moves_to_friday and @has(lane) and lane.facts.credit_carries_over == carries {
+      held[lane.k] == @held_through(lane, number, count) - lane.facts.sentencing
+    }
+  }
+}
+
+spec fn Course.holds(self, today: Row, before: Row, after: Row) -> Bool {
+  every k in 0..width {
+    if -max_days <= today[k] <= max_days {
+      minimum = @minimum +% (@extra_on(today[k]) & 0xffff)
+      after[k] == if minimum > 0 { max(before[k], today[k] +% minimum -% 1) } else { before[k] }
+    }
+  }
+}
+
+proof fn group_is_held(
+  deal: Deal,
+  number: Int,
+  at: Int,
+  carries: Bool,
+  ledgers: Ledgers,
+  before: Row,
+  after: Row,
+) {
+  require 0 <= number < deal.plan.sequences.size, 0 <= at < deal.plan.sequences[number].size
+  require deal.has_opened(number, at, carries, ledgers), deal.has_held(number, at, carries, before)
+  require not deal.plan.offer.moves_to_friday
+    or deal.plan.sequences[number][at].holds(ledgers.today, before, after)
+  claim deal.has_held(number, at + 1, carries, after)
+
+  prove every lane: Lane {
+    if deal.plan.offer.moves_to_friday
+        and deal.has(lane)
+        and lane.facts.credit_carries_over == carries {
+      after[lane.k] == deal.held_through(lane, number, at + 1) - lane.facts.sentencing
+    }
+  } by {
+    leg_is_on_course(deal, lane, number, at)
+  }
+}
+
+proof fn sequence_is_held(deal: Deal, number: Int, carries: Bool, held: Row) {
+  require 0 <= number < deal.plan.offer.sequences.size
+  require deal.has_held(
+    number,
+    rulebook.sentences(deal.plan.offer.sequences[number]).size,
+    carries,
+    held,
+  )
+  claim deal.has_held(number + 1, 0, carries, held)
+}
+
+spec fn have_moved(before: Row, held: Row, sentencing: Int, after: Row) -> Bool {
+  every k in 0..width {
+    if before[k] >= 0 {
+      sentencing + after[k]
+        == rulebook.moved_to_friday(sentencing + before[k], sentencing + held[k])
+    }
+  }
+}
+
+// These are their releases from the whole offer, once a weekend has moved them.
+spec fn Deal.has_finished(self, carries: Bool, days: Row) -> Bool {
+  opaque
+
+  every lane: Lane {
+    if @has(lane) and lane.facts.credit_carries_over == carries {
+      days[lane.k] == @plan.offer.delay_for(lane.facts)
+    }
+  }
+}
+
+proof fn deal_finishes(deal: Deal, carries: Bool, before: Row, held: Row, after: Row) {
+  spec offer = deal.plan.offer
+
+  require deal.has_released(offer.sequences.size, carries, before)
+  require deal.has_held(offer.sequences.size, 0, carries, held)
+  require if offer.moves_to_friday {
+    have_moved(before, held, offer.sentencing, after)
+  } else {
+    after == before
+  }
+
+  claim deal.has_finished(carries, after)
+}

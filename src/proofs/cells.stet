@@ -378,7 +378,7 @@ pub proof fn cell_has_the_release(
   spec merged_in =
     made.facts(offer.sentencing, real.served_time_earns, real.rate, cell_for(made.axes, values))
   claim offer.admits(merged_in)
-  claim merged_in.release(offer.sequences) - offer.sentencing == offer.delay(values)
+  claim offer.delay_for(merged_in) == offer.delay(values)
 
   cell_stands_for(made, offer, checkpoints, values)
   offers.values_are_admitted(offer, values)

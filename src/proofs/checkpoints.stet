@@ -215,20 +215,15 @@ pub proof fn releases_are_alike(
 ) {
   require timeline.is_for(offer), timeline.are_checkpoints(offer, windows)
   require are_alike(offer, one, other, windows)
-  claim one.release(offer.sequences) == other.release(offer.sequences)
+  claim offer.delay_for(one) == offer.delay_for(other)
 
   prove every number, sequence in offer.sequences {
-    one.opening(sequence, rulebook.sentences(sequence).size).day
-      == other.opening(sequence, rulebook.sentences(sequence).size).day
+    every count in 0..=rulebook.sentences(sequence).size {
+      one.opening(sequence, count).day == other.opening(sequence, count).day
+    }
   } by {
-    sequences_go_alike(
-      timeline,
-      offer,
-      one,
-      other,
-      windows,
-      number,
-      rulebook.sentences(sequence).size,
-    )
+    sequences_go_alike(timeline, offer, one, other, windows, number, count)
   }
+
+  rulebook.same_days_same_release(one, other, offer.sequences)
 }

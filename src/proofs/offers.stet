@@ -267,6 +267,7 @@ pub spec fn Offer.is_reading_of(self, entered: Offer, adds_up: Bool) -> Bool {
   claim if result { @rules.adding_up is none }
 
   @sentencing == entered.sentencing
+    and @moves_to_friday == entered.moves_to_friday
     and @sequences == rulebook.as_served(entered.sequences, adds_up)
     and @rules == Rules { ..entered.rules, adding_up: none }
 }

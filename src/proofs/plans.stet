@@ -19,7 +19,7 @@ pub spec fn Plan.is_release(self, footing: Footing, cell: Int, delay: Int) -> Bo
   opaque
 
   facts = @facts(footing, cell)
-  not @offer.admits(facts) or delay == facts.release(@offer.sequences) - @offer.sentencing
+  not @offer.admits(facts) or delay == @offer.delay_for(facts)
 }
 
 pub spec fn Plan.are_releases<T: Stored>(self, footing: Footing, first: Int, cells: [T]) -> Bool {
@@ -209,7 +209,7 @@ proof fn lane_has_its_cell(
 
   spec carries = carrying.choices[(cell + k) / carrying.run + answer].value != 0
 
-  require deal.has_released(plan.offer.sequences.size, carries, days)
+  require deal.has_finished(carries, days)
 
   spec twin = cell + k + answer * carrying.run
   claim plan.is_release(footing, twin, days[k])
@@ -249,7 +249,7 @@ proof fn lanes_have_their_cells(
 
   spec carries = carrying.choices[first / carrying.run + answer].value != 0
 
-  require deal.has_released(plan.offer.sequences.size, carries, days)
+  require deal.has_finished(carries, days)
 
   claim every k in 0..count {
     plan.is_release(footing, first + at + k + answer * carrying.run, days[k])
@@ -281,13 +281,20 @@ proof fn same_postings_same_opening(
 
 proof fn same_postings_same_release(facts: Facts, postings: [Posting], sequences: [Sequence]) {
   require always_agree(postings, facts.postings)
-  decreases sequences.size
-  claim Facts { ..facts, postings }.release(sequences) == facts.release(sequences)
 
-  if sequences.last() is some(last) {
-    same_postings_same_release(facts, postings, sequences[..sequences.size - 1])
-    same_postings_same_opening(facts, postings, last, rulebook.sentences(last).size)
+  spec other = Facts { ..facts, postings }
+  claim other.release(sequences) == facts.release(sequences)
+  claim other.held_through(sequences) == facts.held_through(sequences)
+
+  prove every sequence in sequences {
+    every count in 0..=rulebook.sentences(sequence).size {
+      other.opening(sequence, count).day == facts.opening(sequence, count).day
+    }
+  } by {
+    same_postings_same_opening(facts, postings, sequence, count)
   }
+
+  rulebook.same_days_same_release(other, facts, sequences)
 }
 
 proof fn scenario_is_the_cell(plan: Plan, footing: Footing, cell: Int, facts: Facts) {
@@ -296,7 +303,7 @@ proof fn scenario_is_the_cell(plan: Plan, footing: Footing, cell: Int, facts: Fa
   require facts == Facts { ..real, postings: facts.postings },
     is_permutation(facts.postings, real.postings)
 
-  spec delay = facts.release(plan.offer.sequences) - plan.offer.sentencing
+  spec delay = plan.offer.delay_for(facts)
   claim plan.is_release(footing, cell, delay)
 
   same_postings_same_release(real, facts.postings, plan.offer.sequences)

@@ -100,6 +100,35 @@ pub proof fn in_hand_is_between(facts: Facts, opening: Opening, morning: Int) {
   }
 }
 
+pub spec fn go_alike(one: Facts, other: Facts, sequence: Sequence) -> Bool {
+  every count in 0..=sentences(sequence).size {
+    one.opening(sequence, count).day == other.opening(sequence, count).day
+  }
+}
+
+proof fn minimums_end_alike(one: Facts, other: Facts, sequence: Sequence, count: Int) {
+  require one.sentencing == other.sentencing, go_alike(one, other, sequence)
+  require 0 <= count <= sentences(sequence).size
+  decreases count
+  claim one.last_minimum_day(sequence, count) == other.last_minimum_day(sequence, count)
+
+  if count > 0 { minimums_end_alike(one, other, sequence, count - 1) }
+}
+
+// The release, and whether it may move, only depend on the days on which sentences begin and end.
+pub proof fn same_days_same_release(one: Facts, other: Facts, sequences: [Sequence]) {
+  require one.sentencing == other.sentencing
+  require every sequence in sequences { go_alike(one, other, sequence) }
+  decreases sequences.size
+  claim one.release(sequences) == other.release(sequences)
+  claim one.held_through(sequences) == other.held_through(sequences)
+
+  if sequences.last() is some(last) {
+    same_days_same_release(one, other, sequences[..sequences.size - 1])
+    minimums_end_alike(one, other, last, sentences(last).size)
+  }
+}
+
 // No group opens before the first day, or with more in hand than has been earned.
 pub proof fn openings_follow_on(facts: Facts, sequence: Sequence, count: Int) {
   require 0 <= count <= sentences(sequence).size
