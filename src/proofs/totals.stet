@@ -64,6 +64,7 @@ pub proof fn ends_as_one_term(
   require added.groups == alone(terms), added.is_added_up
   require single.groups == alone([whole]), not single.is_added_up
   claim facts.release([added]) == facts.release([single])
+  claim facts.final_release([added], true) == facts.final_release([single], true)
 
   opening = facts.first_opening()
   lone_terms_add_up(terms, opening.day)
@@ -72,15 +73,18 @@ pub proof fn ends_as_one_term(
 }
 
 // From the backdated first day through the day of release.
-spec fn Facts.days_in_custody(self, sequences: [Sequence]) -> Int {
-  @release(sequences) + 1 - @first_opening().day
+spec fn Facts.days_in_custody(self, sequences: [Sequence], moves: Bool) -> Int {
+  @final_release(sequences, moves) + 1 - @first_opening().day
 }
 
-// No credit gets anyone out before the added-up minimums are served.
-pub proof fn minimums_are_served(facts: Facts, sequences: [Sequence], at: Int) {
+// No credit gets anyone out before the added-up minimums are served, not even a weekend's.
+pub proof fn minimums_are_served(facts: Facts, sequences: [Sequence], moves: Bool, at: Int) {
   require 0 <= at < sequences.size, sequences[at].is_added_up, sequences[at].groups.size > 1
-  claim facts.days_in_custody(sequences)
+  require not moves or facts.days_served >= 0  // It's a Size in every scenario.
+  claim facts.days_in_custody(sequences, moves)
     >= total_minimum(sequences[at].groups, facts.first_opening().day)
+
+  release_outlasts_minimum(facts, sequences, moves, at, 0)
 }
 
 // The fewest days that anyone could take a minimum to be, with no calendar and no running total.
