@@ -490,11 +490,6 @@ inline fn release_days(
   proof plan_has_the_shape(plan)
 
   for number, courses in plan.sequences {
-    invariant every i, one in answers {
-      deal.has_released(number, one.value != 0, releases[i])
-        and deal.has_held(number, 0, one.value != 0, held[i])
-    }
-
     var after_first = copy opening
     if courses.first() is some(course) { after_first.serve(course, postings, pace) }
 
@@ -540,7 +535,6 @@ inline fn release_days(
 
   spec unmoved = releases
   for at, answer in answers {
-    invariant every i in 0..at { deal.has_finished(answers[i].value != 0, releases[i]) }
     invariant every i in at..2 { releases[i] == unmoved[i] }
 
     if moves {

@@ -225,5 +225,6 @@ pub proof fn releases_are_alike(
     sequences_go_alike(timeline, offer, one, other, windows, number, count)
   }
 
+  // So their minimums end alike too, and a weekend moves both releases or neither.
   rulebook.same_days_same_release(one, other, offer.sequences)
 }

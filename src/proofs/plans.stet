@@ -294,6 +294,7 @@ proof fn same_postings_same_release(facts: Facts, postings: [Posting], sequences
     same_postings_same_opening(facts, postings, sequence, count)
   }
 
+  // Nothing else about the postings matters.
   rulebook.same_days_same_release(other, facts, sequences)
 }
 

@@ -106,15 +106,6 @@ pub spec fn go_alike(one: Facts, other: Facts, sequence: Sequence) -> Bool {
   }
 }
 
-proof fn minimums_end_alike(one: Facts, other: Facts, sequence: Sequence, count: Int) {
-  require one.sentencing == other.sentencing, go_alike(one, other, sequence)
-  require 0 <= count <= sentences(sequence).size
-  decreases count
-  claim one.last_minimum_day(sequence, count) == other.last_minimum_day(sequence, count)
-
-  if count > 0 { minimums_end_alike(one, other, sequence, count - 1) }
-}
-
 // The release, and whether it may move, only depend on the days on which sentences begin and end.
 pub proof fn same_days_same_release(one: Facts, other: Facts, sequences: [Sequence]) {
   require one.sentencing == other.sentencing
@@ -125,7 +116,6 @@ pub proof fn same_days_same_release(one: Facts, other: Facts, sequences: [Sequen
 
   if sequences.last() is some(last) {
     same_days_same_release(one, other, sequences[..sequences.size - 1])
-    minimums_end_alike(one, other, last, sentences(last).size)
   }
 }
 

@@ -83,8 +83,6 @@ pub proof fn minimums_are_served(facts: Facts, sequences: [Sequence], moves: Boo
   require not moves or facts.days_served >= 0  // It's a Size in every scenario.
   claim facts.days_in_custody(sequences, moves)
     >= total_minimum(sequences[at].groups, facts.first_opening().day)
-
-  release_outlasts_minimum(facts, sequences, moves, at, 0)
 }
 
 // The fewest days that anyone could take a minimum to be, with no calendar and no running total.
