@@ -55,6 +55,7 @@ statute number, as in `term Violation in 1:24-cr-7: 90 days`.
 | `time served earns good time: yes` | Or `no`, or `unsure`, which tests both. It's `unsure` if left out. |
 | `leftover credit carries over: no` | Whether credit that one term didn't use goes to the next consecutive one. The answers are the same. |
 | `consecutive terms are added up: yes` | Or `no`, or `unsure`. It's `no` if left out. See [below](#adding-up-consecutive-terms). |
+| `weekend release moves to Friday: yes` | Or `no`. It's `no` if left out. See [below](#weekend-releases). |
 | `offer: Prison` | Begins an offer. There can be any number. |
 | `term Burglary: 2 years 6 months` | A term that runs from the first day. Add `, minimum 18 months` or `, minimum 85%` for time that credit can't cut. |
 | `with Trespass: 90 days` | A term that runs together with the one above it, as one sentence. Credit can be lost until both have ended. With two `term` lines, each ends by itself, which can be sooner. |
@@ -117,6 +118,27 @@ combinations. Above the offers, they're compared under the same answer. Under an
 offer's own. It's left out if no offer that it applies to has a `then`, and the question on carry-over
 is left out if every offer with a `then` has `yes`.
 
+## Weekend releases
+
+Many jails and prisons release nobody at the weekend. If yours lets the client go on the Friday
+before, put `weekend release moves to Friday: yes` once above the offers. It covers them all. A second
+line, a line under an offer, and any answer but `yes` or `no` are refused, and that includes `unsure`.
+
+Each combination's release is worked out as usual. A Saturday or a Sunday then moves to the Friday
+before, and the days skipped are weekend credit. Only the release moves, and not the end of a term
+while another is still to be served. Holidays make no difference. The date stays where it is if:
+
+- that Friday is before the day of sentencing, or
+- **a minimum runs through the Saturday or the Sunday,** on any of the offer's terms. No credit cuts a
+  minimum, and that includes weekend credit. So a term with `minimum 100%` can still end at a weekend,
+  and if your jail would release on Friday even then, the date is a day or two late.
+
+The range, the comparisons, the ranking and each calendar's heading all go by the moved dates, so two
+offers that were a day or two apart may now tie. A calendar's tables and sums run through the old last
+day, and are followed by the move:
+
+    Release moves from Sun May 30, 2027 to Fri May 28, 2027, for 2 days of weekend credit.
+
 ## Speed
 
 [examples/dozen-questions.txt](examples/dozen-questions.txt) has 117 million combinations for each of
@@ -159,7 +181,8 @@ the program follows those. Whether they're the rules that you meant is for you t
 start from the case as it was read, and stop at the results that the report is worded from. They
 cover any run that prints a report, and don't show that a run ends, or has enough memory.
 
-**Proved** of the results that are printed (`run` in src/survey.stet), with any answer on adding up:
+**Proved** of the results that are printed (`run` in src/survey.stet), with any answer on adding up, and
+with weekend releases moved or not:
 - No choice of the entered values gives a date before an offer's earliest or after its latest.
 - An offer is called shorter only if it ends sooner in every pairing, and "never longer" only if it
   never ends later. No pairing has a wider gap than the two that are found. This rests on the check
@@ -168,8 +191,9 @@ cover any run that prints a report, and don't show that a run ends, or has enoug
   date, and each lane gives the day-by-day date for its combination, with no overflow.
 
 **Proved** of the plain day-by-day walk (src/walk.stet). It's proved to give the rulebook's dates too,
-so these hold for the printed dates. Terms joined by `with` count here as one, which has the longest
-of their lengths and the longest of their minimums. So do terms that are added up, with their totals.
+so these hold for the printed dates, before any move to Friday. Terms joined by `with` count here as
+one, which has the longest of their lengths and the longest of their minimums. So do terms that are
+added up, with their totals.
 - Each consecutive term begins just where the one before it ended, so no day in custody goes toward
   two of them. Together they use no more credit than the entered rate and programs give.
 - Every minimum is served in days of custody, and the rest of every term in custody or credit.
@@ -182,6 +206,12 @@ of their lengths and the longest of their minimums. So do terms that are added u
 - Consecutive terms with no minimums and no `with` end just when one term of their total length would.
 - Nobody is released before the sum of the minimums has been served. Whichever of the terms joined by
   `with` you pick, that sum has room for each minimum in turn, at no less than 28 days to a month.
+
+**Proved** of the rulebook's dates when weekend releases move (src/proofs/weekends.stet):
+- The move never makes a date later, more than two days earlier, or earlier than sentencing. With
+  `no`, nothing moves.
+- No release comes before the last day of a minimum, whichever of the offer's sentences has it.
+- The two rules above for added-up terms still hold.
 
 **Proved** of the plain version's results (src/findings.stet, src/compare.stet), which only the tests
 use. Given each combination's date, the earliest and latest are among those found, none lies outside
@@ -202,8 +232,8 @@ tested.
 
 **Only tested:**
 - The rest of reading the case file, apart from a proof that a range has just the values that were
-  entered. That includes refusing a repeated name or rule, ignoring invisible characters, and leaving out a
-  yes-or-no question that can't change any date.
+  entered. That includes refusing a repeated name or rule, ignoring invisible characters, giving every
+  offer the answer on weekends, and leaving out a yes-or-no question that can't change any date.
 - How far each assumption moves the date, their ranking, and which combination is shown when several
   give the same date. These are compared with the plain version's on drawn cases.
 - The wording of the report, the count of combinations, and the rows of the worked calendars.
