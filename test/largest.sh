@@ -30,7 +30,8 @@ expect_text '"A" is shorter than "B" under every tested assumption, by 34 to 222
 expect_text '144 to 365   125,000,000'
 expect_text '350 to 399   125,000,000'
 expect_text '"A" is shorter than "B" under every tested assumption, by 34 to 222 days.'
-expect_text 'Release moves from Sat Jul 24, 2027 to Fri Jul 23, 2027, for 1 day of weekend credit.'
+# With 47 days served, the other 220 take 147. That Sunday ties with the Saturday, and comes first.
+expect_text 'Release moves from Sun Jul 25, 2027 to Fri Jul 23, 2027, for 2 days of weekend credit.'
 
 # As many again, half of them added up. Only then can credit cut A's 366 days to the 146 above. With
 # nothing served it would take 178, but its minimum is 183, so that the gap is at most 217.
