@@ -176,24 +176,24 @@ together.
 ## What's proved, and what's tested
 
 [src/rulebook.stet](src/rulebook.stet) states the rules for counting days, one day at a time, and
-`Offer.delay` in src/offers.stet says what it's told for each choice of values. The proofs show that
-the program follows those. Whether they're the rules that you meant is for you to read. The proofs
-start from the case as it was read, and stop at the results that the report is worded from. They
-cover any run that prints a report, and don't show that a run ends, or has enough memory.
+`Offer.delay` in src/offers.stet applies them to each combination. The proofs show that the program
+follows those rules. Whether they're the rules that you meant is for you to read.
 
-**Proved** of the results that are printed (`run` in src/survey.stet), with any answer on adding up, and
-with weekend releases moved or not:
-- No choice of the entered values gives a date before an offer's earliest or after its latest.
-- An offer is called shorter only if it ends sooner in every pairing, and "never longer" only if it
-  never ends later. No pairing has a wider gap than the two that are found. This rests on the check
-  that the offers' shared values line up, below.
-- On the way to those: every sentence ends inside its window, merged combinations have the same
-  date, and each lane gives the day-by-day date for its combination, with no overflow.
+The proofs begin once the case file has been read, and stop before the report is worded. They cover
+any run that prints a report, and don't show that a run ends, or has enough memory.
 
-**Proved** of the plain day-by-day walk (src/walk.stet). It's proved to give the rulebook's dates too,
-so these hold for the printed dates, before any move to Friday. Terms joined by `with` count here as
-one, which has the longest of their lengths and the longest of their minimums. So do terms that are
-added up, with their totals.
+**Proved** of the range and the comparisons (`run` in src/survey.stet), whether or not terms are added
+up or weekend releases move:
+- No combination gives a date before an offer's earliest or after its latest.
+- An offer is called shorter only if it ends sooner under every tested assumption, and "never longer"
+  only if it never ends later. The gap between two offers is always within the days that are given.
+  This relies on the check, below, that like is compared with like.
+- The shortcuts under [Speed](#speed) change no date: each combination gets the one that a day-by-day
+  count would give it.
+
+**Proved** of every date, before any move to Friday (src/walk.stet). Here, terms joined by `with` count
+as one term, with the longest of their lengths and the longest of their minimums. Terms that are added
+up count as one too, with their totals. Custody includes the time already served.
 - Each consecutive term begins just where the one before it ended, so no day in custody goes toward
   two of them. Together they use no more credit than the entered rate and programs give.
 - Every minimum is served in days of custody, and the rest of every term in custody or credit.
@@ -202,41 +202,39 @@ added up, with their totals.
   and its credit covers the rest, and no more is lost than was entered.
 - Months and years are counted by the real length of each month, leap days included.
 
-**Proved** of the rulebook's dates for terms that are added up (src/proofs/totals.stet):
+**Proved** of terms that are added up, whether or not weekend releases move (src/proofs/totals.stet):
 - Consecutive terms with no minimums and no `with` end just when one term of their total length would.
-- Nobody is released before the sum of the minimums has been served. Whichever of the terms joined by
-  `with` you pick, that sum has room for each minimum in turn, at no less than 28 days to a month.
+- Nobody is released before the sum of the minimums has been served.
+- That sum leaves out no consecutive term's minimum. This is proved with each month taken as only 28
+  days. The exact days are the rulebook's.
 
-**Proved** of the rulebook's dates when weekend releases move (src/proofs/weekends.stet):
-- The move never makes a date later, more than two days earlier, or earlier than sentencing. With
-  `no`, nothing moves.
-- No release comes before the last day of a minimum, whichever of the offer's sentences has it.
-- The two rules above for added-up terms still hold.
+**Proved** of the move to Friday (src/proofs/weekends.stet):
+- It never makes a date later, more than two days earlier, or earlier than sentencing. With `no`,
+  nothing moves.
+- It never brings a release before the last day of a minimum, on any of the offer's terms.
 
-**Proved** of the plain version's results (src/findings.stet, src/compare.stet), which only the tests
-use. Given each combination's date, the earliest and latest are among those found, none lies outside
-them, and the verdict is "shorter" exactly when one offer ends sooner in every pairing.
-
-**Proved** of reading the case file (`parse` in src/case_file.stet): a case is only accepted if all of
-its offers have a rate of good time, which may be 0, or none has. And if any offer has an answer on adding
-up, so has each with a `then`. That each has the rate and the answer that were typed for it is only
-tested.
+**Proved** of reading the case file (`parse` in src/case_file.stet):
+- A case is accepted only if all of its offers have a rate of good time, which may be 0, or none has.
+- If any offer says whether its terms are added up, so does each that has a `then`.
+- Once its three numbers have been read, a range like `0 to 90 by 15` has just the values that it names.
 
 **Checked on every run,** which stops with no report if a check fails:
-- The earliest and latest dates, and those behind each widest gap, are walked again by the plain
-  version, and each gap's two combinations have the same shared values. So those dates and gaps are
-  real, and an offer that's always shorter is called so.
-- The offers' shared values line up, so that like is compared with like.
-- What's merged for all of an offer's rates is also merged for each one alone.
-- The case that was read has the shape that the proofs need.
+- The earliest and latest dates, and those behind the least and the greatest gap between two offers,
+  are counted again a day at a time. So those dates and gaps can really happen, and an offer that's
+  always shorter is called so.
+- Like is compared with like: both offers get the same values for the lines above the first offer.
+- The case, and the way that its combinations were merged, have the shape that the proofs need.
 
 **Only tested:**
-- The rest of reading the case file, apart from a proof that a range has just the values that were
-  entered. That includes refusing a repeated name or rule, ignoring invisible characters, giving every
-  offer the answer on weekends, and leaving out a yes-or-no question that can't change any date.
+- The rest of reading the case file. That includes giving each offer the terms, numbers and answers that
+  were typed for it, refusing a repeated name or rule, ignoring invisible characters, and leaving out a
+  yes-or-no question that can't change any date.
+- That dates of time served are refused if they overlap. The proofs take the total of the days served
+  as given, so a stay that's entered twice, once as a number of days under another name, counts twice.
 - How far each assumption moves the date, their ranking, and which combination is shown when several
-  give the same date. These are compared with the plain version's on drawn cases.
-- The wording of the report, the count of combinations, and the rows of the worked calendars.
+  give the same date. On drawn cases, these are compared with a plain version that takes no shortcuts.
+- The report itself: writing out each date, putting the right offer's name to each verdict, the count
+  of combinations, and the rows of the worked calendars.
 - That a valid case gets a report, and isn't refused or stopped by a check.
-- That the rulebook means what this page says. Dates are compared with those of a separate model that
-  has its own calendar.
+- That the rulebook means what this page says, as in which releases move to Friday. Dates are compared
+  with those of a separate model that has its own calendar.
