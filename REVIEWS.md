@@ -74,3 +74,51 @@ report.
    `good time: 15 days per 30` and `loss w: 0 to 13000 days, on day 1 to 18250`, took 88 s and 16 GB,
    which is three times the most memory in README.md's table. A likelier loss, of 0 to 365 days on day
    1 to 3650 of ten years, took under a second.
+
+## 2027-01-09, a second review, at 76d7e29
+
+No new bug was found, and no panic. The code hasn't changed, so the two bugs and seven questions above
+stand. This review looked where that one didn't. Every case below begins with `sentencing: 2027-03-01`.
+
+### What was tried
+- 27,151 drawn cases against a new brute-force model that writes the whole report. Every word agreed,
+  including each calendar row under `--every year`, `month` and `day`, and 4,143 reports with the table
+  for "it depends". They ran on one to four cores, with sentencing at the ends of months and around
+  1900, 2000, 2100 and 2400. Some had terms of centuries, or the huge credits and losses that go to the
+  plain version. The yes-or-no lines came first, so bug 1 above couldn't show.
+- 77,904 cases with extreme numbers, swapped words, or dates at either end of the calendar. Each got a
+  report or a plain refusal. Their dates weren't checked.
+- 670 large cases with believable values, for time and memory. The worst took 11 s and 2.1 GB. In 131
+  more, `unsure` about adding up cost at most half a second and 0.3 GB over its two answers together.
+- 40 offers, 240 programs, and 51 consecutive terms with 40 programs, which took 17 s or less. A loss of
+  0 to 3650 days on day 1 to 7300 took 19 s and 2.8 GB. slow/heaviest.sh passes.
+- Wrong and repeated options, odd file names, closed input and output, more forms of statute number,
+  and ordinary phrases that begin with a keyword.
+
+### For the owner to decide
+As above, no rule forbids these, but each could hurt a user, and none gets a warning. The numbers go on
+from that list.
+
+8. **Should a `then` after a second `term` line be allowed to add nothing?** With `term Burglary: 3 years`,
+   `term Trespass: 1 year` and `then Escape: 1 year`, the release is Thu Feb 28, 2030, as it is for the
+   burglary alone. The escape follows only the trespass, as README.md says. A lawyer who lists two
+   concurrent counts and then a consecutive one probably means Fri Feb 28, 2031, which `with Trespass`
+   gives. Side by side, the first is called shorter by 365 days.
+9. **Should there be a way to enter disputed credit?** `disputed good time: 60 days` is accepted, but
+   as days in custody, so it counts toward a minimum. With it, `1 year, minimum 100%` can end on Thu
+   Dec 30, 2027, which is 61 days before the minimum would be served.
+10. **Should a lone date of time served be refused?** `served since: 2026-10-12`, or just
+    `served: 2026-10-12`, is one day. A term of a year then ends on Sun Feb 27, 2028, and not on Mon
+    Oct 11, 2027. The calendar says "1 day", but neither README.md nor NOTES.md mentions a lone date.
+11. **Should lines that land under the wrong offer be caught?** Question 2 isn't only about `served`.
+    - With offer A of 12 months and offer B of 14, a line at the foot of the file,
+      `program GED: wait 0 days, takes 90 days, earns 90 days`, gets B called shorter by 29 days.
+    - If B is set aside by writing `# offer: B`, its term joins A, which then ends 61 days later.
+12. **Should there be a way to say that all credit is lost?** A user has to make up a large number. Take
+    `served: 140 days`, `good time: 10 to 15 days per 30`, a term of 10 years, and four losses of
+    `0 or 999999 days, on day 1 to 3650 by 120`. That took 167 s, and with 99999 it took 0.1 s for the
+    same range. README.md does say that losses of over 10,000 years are slow, but not that it's their
+    sum that counts.
+13. **Should the report say when it leaves out an `unsure`?** With `served: 140 days`,
+    `time served earns good time: unsure` and the `good time` line forgotten, it says "Nothing was
+    entered as uncertain", and never that no good time was counted.
