@@ -50,6 +50,13 @@ pub const max_walks = 250_000_000
 
 type FirstUse { line_number: Int, gives_dates: Bool }
 
+// A sequence is a `term` line and those that join it, and each `then` gives it another group.
+spec fn has_thens_first(sequences: [Sequence]) -> Bool {
+  every at, later in sequences {
+    later.groups.size <= 1 or every earlier in sequences[..at] { earlier.groups.size > 1 }
+  }
+}
+
 // An offer as far as it's been read. The lines above the first offer go in a draft with no name,
 // and each offer starts as a copy of that. A heading is a line's keyword and name, in lower case.
 type Draft { offer: Offer, periods: List<Period> = [], headings: Map<Text, FirstUse> = Map() }
@@ -418,6 +425,11 @@ pub fn parse(text: Str) -> Case {
   // If any offer is told whether its terms are added up, so is each that has consecutive terms.
   claim if succeeds and result.offers.any(offer => offer.rules.adding_up is not none) {
     every offer in result.offers { offer.is_concurrent() or offer.rules.adding_up is not none }
+  }
+
+  // No `then` comes below a `term` line that it doesn't follow, unless that has a `then` too.
+  claim if succeeds {
+    every offer in result.offers { has_thens_first(offer.sequences) }
   }
 
   var reader: Reader? = none

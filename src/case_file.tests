@@ -146,6 +146,35 @@ test "a mistake is refused, with its line" {
   panic("the mistake was accepted")
 }
 
+// The offer above, whose `term` lines have no `then`, has no bearing on this one.
+test "terms in any order are joined as typed, or else the first unclear \"then\" is refused" {
+  keywords: List<Str> = ["term"] + List.filled_by(each(0..=6), _ => each("term", "with", "then"))
+  lines = "offer: A|term a: 1 day|term b: 1 day|offer: B|"
+    + keywords.map(keyword => "{keyword} t: 1 year").join("|")
+
+  // It's unclear if, anywhere above it, one `term` comes after another with no `then` between.
+  unclear = List
+    .filled_by(keywords.size, at => {
+      above = keywords[..at].filter(keyword => keyword != "with").join(" ")
+      keywords[at] == "then" and above.contains("term term")
+    })
+    .find(true)
+
+  case = with_lines(lines) catch problem {
+    expect unclear is some(at) and problem.line == at + 6
+    expect problem.message.contains("use \"with\"")
+    return
+  }
+
+  expect unclear is none
+  joined = case.offers[1].sequences.map(sequence => {
+    groups = sequence.groups.map(group => " with".repeat(group.terms.size - 1))
+    "term{groups.join(" then")}"
+  })
+
+  expect joined.join(" ") == keywords.join(" ")
+}
+
 test "a stray colon doesn't turn what was entered into a name" {
   line = each(
     "term Burglary: 3 years, minimum: 18 months",
