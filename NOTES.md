@@ -24,6 +24,8 @@
 11. Moving a weekend release to Friday never makes a date later, or more than two days earlier.
 12. A case without the line on weekend releases, or with `no`, gets the report that it would if there
     were no such rule, just as fast.
+13. No `then` is accepted while an earlier `term` line of its offer that it doesn't follow has no
+    `then` of its own.
 
 ## Other rules
 - Time already served counts toward a minimum. Earned credit never does.

@@ -61,6 +61,10 @@ statute number, as in `term Violation in 1:24-cr-7: 90 days`.
 | `with Trespass: 90 days` | A term that runs together with the one above it, as one sentence. Credit can be lost until both have ended. With two `term` lines, each ends by itself, which can be sooner. |
 | `then Escape: 1 year` | A term that begins when the one above it, and any that run `with` that, have ended. |
 
+A `then` is refused if any earlier `term` line of its offer, apart from the latest, has no `then` of
+its own, since it could be meant to follow that one too. If it follows both terms, join them by `with`.
+Otherwise, list the terms that have a `then` first.
+
 Among the lines that apply to an offer, which are its own and those above the offers, no two
 `program` lines may have the same name. Nor may two `loss` lines, two `served` lines or two `disputed`
 lines, unless both give dates. Use different names if both should count. Names that differ only in
@@ -216,6 +220,8 @@ up count as one too, with their totals. Custody includes the time already served
 **Proved** of reading the case file (`parse` in src/case_file.stet):
 - A case is accepted only if all of its offers have a rate of good time, which may be 0, or none has.
 - If any offer says whether its terms are added up, so does each that has a `then`.
+- In a case that's accepted, no term that has a consecutive one is listed below a `term` of its offer
+  that has none. Joining each `then` and `with` line to the right term is only tested.
 - Once its three numbers have been read, a range like `0 to 90 by 15` has just the values that it names.
 
 **Checked on every run,** which stops with no report if a check fails:

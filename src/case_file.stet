@@ -60,6 +60,7 @@ spec fn has_thens_first(sequences: [Sequence]) -> Bool {
 // An offer as far as it's been read. The lines above the first offer go in a draft with no name,
 // and each offer starts as a copy of that. A heading is a line's keyword and name, in lower case.
 type Draft { offer: Offer, periods: List<Period> = [], headings: Map<Text, FirstUse> = Map() }
+  claim has_thens_first(@offer.sequences)
 
 fn mistake(take message: Text) -> Mistake { Mistake { message } }
 
@@ -202,12 +203,28 @@ fn read_term(name: Str, body: Str) -> Term {
 // `term` begins a sequence, `with` joins the term above it, and `then` follows that.
 type Joining = term | with_last | then
 
+fn first_name(sequence: Sequence) -> Str { sequence.groups[0].terms[0].name }
+
+// A `then` follows only the latest `term`, but below one with no `then` it could mean both.
+fn check_then(sequences: [Sequence]) {
+  latest = sequences.size - 1
+  if sequences[..latest].last_where(earlier => earlier.groups.size <= 1) is some(earlier) {
+    fail mistake(
+      "it isn't clear what this \"then\" follows, since \"{first_name(earlier)}\" has no \"then\" "
+        + "of its own: use \"with\" for \"{first_name(sequences[latest])}\" if it follows both terms, "
+        + "and otherwise list the terms that have a \"then\" first"
+    )
+  }
+}
+
 fn Draft.add_term(edit self, joining: Joining, take term: Term) {
   if @offer.name.is_empty() { fail mistake("a term has to come under an \"offer:\" line") }
   if joining is :term { @offer.sequences.push(Sequence { groups: [] }) }
   if @offer.sequences.is_empty() {
     fail mistake("an offer's first term has to begin with \"term\"")
   }
+
+  if joining is :then { check_then(@offer.sequences) }
 
   sentencing = @offer.sentencing
   edit groups = @offer.sequences[@offer.sequences.size - 1].groups

@@ -59,6 +59,19 @@ fn Budget.rules(edit self, has_rate: Bool, has_adding_up: Bool) -> Text {
   lines.join("")
 }
 
+// The keywords of an offer's terms. As in any case that's accepted, each `term` that has a `then`
+// is listed before those that have none.
+pub fn term_keywords(most: Int) -> List<Text> {
+  var sequences: List<List<Text>> = [["term"]]
+  for _ in 0..Sim.below(most) {
+    keyword = sim.one_of(["term", "with", "then", "then"])
+    if keyword == "term" { sequences.push([]) }
+    sequences[sequences.size - 1].push(keyword)
+  }
+
+  sequences.sorted_by(keywords => not keywords.has("then")).flatten()
+}
+
 fn term(keyword: Str, scale: Int) -> Text {
   months = sim.one_of([0, up_to(scale / 30), scale / 360 * 12])
   days = sim.one_of([0, up_to(scale)])
@@ -112,10 +125,7 @@ pub fn any_case() -> Text {
   for number in 0..sim.one_of([1, 2, 2, 3]) {
     var own = Budget { ..common, room: room / shared_room * common.room }
     text += "offer: {number}\n{own.rules(rates is :under_each, adding is :under_each)}"
-    text += term("term", scale)
-    for _ in 0..up_to(3) {
-      text += term(sim.one_of(["term", "with", "then", "then"]), scale)
-    }
+    for keyword in term_keywords(most: 4) { text += term(keyword, scale) }
   }
 
   text

@@ -1,6 +1,7 @@
 // Makes up cases, and works out their dates from README.md's words. It calls none of the program's
 // code, and keeps a calendar of its own.
 import sim
+import ./drawn
 
 type Date { year: Int, month: Int, day: Int }
 
@@ -129,8 +130,7 @@ pub fn any_case() -> Case {
     case.text += "loss L{number}: {credit_text} days, on day {day_text}\n"
   }
 
-  case.add_term("term")
-  for _ in 0..Sim.below(5) { case.add_term(sim.one_of(["term", "with", "then", "then"])) }
+  for keyword in drawn.term_keywords(most: 5) { case.add_term(keyword) }
   if case.sequences.all(groups => groups.size == 1) { case.choices[1] = [0] }
   case
 }

@@ -49,10 +49,7 @@ fn any_case() -> Text {
     rate = if rates is :under_each { any_rate() } else { "" }
     own = "{any_rule("c")}{rate}{sim.one_of(["", any_rule("d")])}"
     lines += "offer: {number}|{if adding is :under_each { with_adding_up(own) } else { own }}"
-    lines += any_term("term")
-    for _ in 0..Sim.below(3) {
-      lines += any_term(sim.one_of(["term", "with", "then", "then"]))
-    }
+    for keyword in drawn.term_keywords(most: 3) { lines += any_term(keyword) }
   }
 
   lines
