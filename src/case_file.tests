@@ -293,6 +293,54 @@ test "the characters next to the invisible ones are kept in a name, or refused a
   expect with_lines("offer: a\u{200e}b|term a: 1 day") fails Problem { line: some(2), .. }
 }
 
+// A name that holds these words, among others and with any capitals.
+fn any_name_with(words: Str) -> Text {
+  var name = "{sim.one_of(["", "jail ", "(", "no", "14:67 "])}"
+  for letter in words.char_list().map(char => "{char}") {
+    name += sim.one_of([letter, letter.upper_ascii()])
+  }
+
+  name + sim.one_of(["", " credit", "s", ", 2026)"])
+}
+
+// Gives 60 days, or perhaps none.
+fn any_line_of(kind: Str, name: Str) -> Text {
+  body = if kind == "program" {
+    "wait 0 days, takes 1 day, earns 0 or 60 days"
+  } else {
+    sim.one_of(["60 days", "0 or 60 days", "0 to 60 by 30 days", "2026-12-31 to 2027-02-28"])
+  }
+
+  "{sim.one_of([kind, kind.upper_ascii()])} {name}: {body}"
+}
+
+test "no line that's named for good time cuts a minimum, and other days in custody count" (
+  _seed: u32,
+) {
+  is_good_time = Sim.below(2) == 0
+  words = if is_good_time {
+    sim.one_of(["good time", "good-time", "good \t time", "good\u{a0}time", "go\u{ad}od-time"])
+  } else {
+    sim.one_of(["jail credit", "good", "time", "goodtime", "good - time", "time good"])
+  }
+
+  kind = sim.one_of(["served", "disputed", "program"])
+  at = Sim.below(3)
+  var lines: List<Text> = ["offer: Good time", "term Good time: 300 days, minimum 100%"]
+  lines.insert(at, any_line_of(kind, any_name_with(words)))
+  trace(lines)
+
+  is_custody = kind != "program"
+  case = with_lines(lines.join("|")) catch problem {
+    expect is_good_time and is_custody
+    expect problem.line == at + 2 and problem.message.contains("days in custody")
+    return
+  }
+
+  earliest = offers.plain_releases(case.offers[0]).min()
+  expect earliest == if is_custody and not is_good_time { 239 } else { 299 }
+}
+
 // Those in one row are the same name. Only time served may go without one.
 const spellings: List<List<Text>> = [
   ["GED", "ged", " Ged "],
