@@ -65,6 +65,14 @@ A `then` is refused if any earlier `term` line of its offer, apart from the late
 its own, since it could be meant to follow that one too. If it follows both terms, join them by `with`.
 Otherwise, list the terms that have a `then` first.
 
+`served` and `disputed` lines are days in custody, so one is refused if its name contains "good time"
+or "good-time", ignoring the case of A to Z. Enter such days as credit instead:
+
+    program Disputed good time: wait 0 days, takes 1 day, earns 0 or 60 days
+
+Only those two spellings are caught. Under any other name, such as `disputed jail credit`, the days
+are still custody, and count toward a minimum.
+
 Among the lines that apply to an offer, which are its own and those above the offers, no two
 `program` lines may have the same name. Nor may two `loss` lines, two `served` lines or two `disputed`
 lines, unless both give dates. Use different names if both should count. Names that differ only in
@@ -233,8 +241,8 @@ up count as one too, with their totals. Custody includes the time already served
 
 **Only tested:**
 - The rest of reading the case file. That includes giving each offer the terms, numbers and answers that
-  were typed for it, refusing a repeated name or rule, ignoring invisible characters, and leaving out a
-  yes-or-no question that can't change any date.
+  were typed for it, refusing a repeated name or rule, refusing time served that's named for good time,
+  ignoring invisible characters, and leaving out a yes-or-no question that can't change any date.
 - That dates of time served are refused if they overlap. The proofs take the total of the days served
   as given, so a stay that's entered twice, once as a number of days under another name, counts twice.
 - How far each assumption moves the date, their ranking, and which combination is shown when several

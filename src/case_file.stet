@@ -100,6 +100,14 @@ fn Draft.add_period(edit self, text: Str) -> Int {
 }
 
 fn Draft.add_served(edit self, name: Str, body: Str, is_disputed: Bool) {
+  if ["good time", "good-time"].any(words => name.lower_ascii().contains(words)) {
+    fail mistake(
+      "\"served\" and \"disputed\" lines are days in custody, which count toward a minimum: "
+        + "enter good time as credit instead, as in "
+        + "\"program Disputed good time: wait 0 days, takes 1 day, earns 0 or 60 days\""
+    )
+  }
+
   var values: Values = if gives_dates(body) { [@add_period(body)] } else { phrases.days(body) }
   if is_disputed and values.size == 1 and values[0] > 0 { values = [0, values[0]] }
 
