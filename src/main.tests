@@ -1806,3 +1806,15 @@ test "disputed credit doesn't cut a minimum, but disputed custody counts toward 
     expect run_command("", input: case) == CommandResult { exit_code: 0, stdout }
   })
 }
+
+test "a lone date isn't taken for one day" with scenarios {
+  case = """
+    sentencing: 2027-03-01
+    served since: 2026-10-12
+    offer: Plea
+    term Theft: 1 year
+    """
+  message = "line 2: one date isn't enough: give both the first and the last day, as in "
+    + "\"2026-10-12 to 2027-02-28\", even if they're the same"
+  with_tool(() => { expect run_command("", input: case) == refusal(1, message) })
+}
