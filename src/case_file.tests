@@ -293,6 +293,23 @@ test "the characters next to the invisible ones are kept in a name, or refused a
   expect with_lines("offer: a\u{200e}b|term a: 1 day") fails Problem { line: some(2), .. }
 }
 
+test "dates of custody count from the first day through the last, and neither is guessed" (
+  days: u8,
+  gap: u8,
+) {
+  last = phrases.date("2027-02-28") - gap
+  (from, to) = (terms.date_of(last - days), terms.date_of(last))
+  head = sim.one_of(["served", "disputed"]) + sim.one_of(["", " since", " until", " on"])
+  offer = "offer: A|term a: 1 year"
+  expect with_lines("{head}: {from} to {to}|{offer}").offers[0].rules.most_days_served()
+    == Int(days) + 1
+
+  for part in ["{from}", "{from} to", "to {to}", "{from} {to}", "{from} or {to}", "{from} to now"] {
+    expect with_lines("{head}: {part}|{offer}") fails Problem { line: some(2), .. }
+    expect with_lines("{offer}|{head}: {part}") fails Problem { line: some(4), .. }
+  }
+}
+
 // A name that holds these words, among others and with any capitals.
 fn any_name_with(words: Str) -> Text {
   var name = "{sim.one_of(["", "jail ", "(", "no", "14:67 "])}"
