@@ -47,7 +47,7 @@ statute number, as in `term Violation in 1:24-cr-7: 90 days`.
 | Line | What it means |
 |-|-|
 | `sentencing: 2027-03-01` | Day 1 of the sentence. |
-| `served: 2026-10-12 to 2027-02-28` | Time already served, including both dates. `served: 140 days` works too, but only dates can be checked for overlaps. |
+| `served: 2026-10-12 to 2027-02-28` | Time already served, including both dates. A lone date is refused, so a single day is `2026-10-12 to 2026-10-12`. `served: 140 days` works too, but only dates can be checked for overlaps. |
 | `disputed hospital stay: 21 days` | The same, but dates or a single number are tested as all or none. |
 | `good time: 10 to 15 days per 30` | Credit for days in custody, posted as it adds up. Add `, in blocks` if it's only posted when each 30 days are complete. |
 | `program GED: wait 30 to 90 days, takes 120 days, earns 0 or 60 days` | The wait runs from sentencing. The credit is posted on the program's last day, if the client is still in custody. |

@@ -106,7 +106,11 @@ test "a mistake is refused, with its line" {
     (": 1 year", "but found \"\""),
     ("served: 2027-02-01 to 2027-03-01", "before sentencing"),
     ("served: 2027-01-01 to 2027-01-09|disputed: 2027-01-09 to 2027-01-20", "2027-01-09 is in an"),
-    ("served: 2027-01-05|offer: A|served: 2027-01-01 to 2027-01-09", "2027-01-05 is in an"),
+    (
+      "served: 2027-01-05 to 2027-01-05|offer: A|served: 2027-01-01 to 2027-01-09",
+      "2027-01-05 is in an",
+    ),
+    ("disputed: 2027-01-05", "both the first and the last day"),
     ("served: 999999 days", "before the year 0"),
     ("good time: 1 day per 0", "per 0"),
     ("good time: 1 day", "a rate like"),
@@ -383,7 +387,7 @@ fn Entered.typed(self) -> Text {
   body = match @kind {
     "program" => "wait {@line} days, takes 1 day, earns 1 day"
     "loss" => "1 day, on day {@line}"
-    else => if @has_dates { sim.one_of(["{date}", "{date} to {date}"]) } else { "1 day" }
+    else => if @has_dates { "{date} to {date}" } else { "1 day" }
   }
 
   "{sim.one_of([@kind, @kind.upper_ascii()])} {sim.one_of(spellings[@name])}: {body}"

@@ -29,7 +29,10 @@ pub data Period { first: Day, last: Day }
 
 pub fn period(text: Str) -> Period {
   (first, last) = match text.words().list() {
-    [only] => (date(only), date(only))
+    [only] if Date.parse(only) is not none => fail Mistake {
+      message: "one date isn't enough: give both the first and the last day, as in "
+        + "\"2026-10-12 to 2027-02-28\", even if they're the same",
+    }
     [first, "to", last] => (date(first), date(last))
     else => fail expected("dates like \"2026-10-12 to 2027-02-28\"", text)
   }

@@ -54,6 +54,7 @@ test "lengths and minimums" {
 
 test "a period includes both of its ends" {
   expect period("1970-01-02 to 1970-01-04") == Period { first: 1, last: 3 }
-  expect period("1970-01-02") == Period { first: 1, last: 1 }
-  expect period(each("2027-02-29", "2027-03-02 to 2027-03-01", "3/1/27")) fails Mistake { .. }
+  expect period("1970-01-02 to 1970-01-02") == Period { first: 1, last: 1 }
+  expect period(each("1970-01-02", "2027-02-29", "3/1/27")) fails Mistake { .. }
+  expect period(each("2027-02-29 to 2027-03-01", "2027-03-02 to 2027-03-01")) fails Mistake { .. }
 }
