@@ -196,6 +196,41 @@ test "a stray colon doesn't turn what was entered into a name" {
   expect with_lines(lines) fails Problem { line: some(4), .. }
 }
 
+test "a length or a date may follow a statute number in any name, but never a colon" {
+  amount = each(
+    "2 years",
+    "1 Year 6 months",
+    "1,000 days",
+    "0 or 30 days",
+    "0 to 90 by 15 days",
+    "2 to 4 years",
+    "2026-10-12",
+    "2026-10-12 to 2027-02-28",
+  )
+  ending = each("", ", count 2", " then Escape")
+  line = each(
+    "offer: NAME|term b: 1 day",
+    "term NAME: 1 year",
+    "with NAME: 1 year",
+    "then NAME: 1 year",
+    "served NAME: 9 days",
+    "disputed NAME: 2027-01-01 to 2027-01-09",
+    "program NAME: wait 0 days, takes 1 day, earns 9 days",
+    "loss NAME: 9 days, on day 1",
+  )
+  lines = "offer: A|term a: 1 day|{line}"
+  for number in ["R.S. 14:67", "14:67,", "14:67.1", "14:62 or 67", "14:62,67", "1:24-cr-7"] {
+    name = "{number} {amount}{ending}"
+    expect "{with_lines(lines.replace("NAME", name))}"
+      == "{with_lines(lines)}".replace("NAME", name)
+  }
+
+  for before in ["Count 1:", "Count 1: ", "14:67 2 years, Count 1:"] {
+    slip = lines.replace("NAME", "{before}{amount}{ending}")
+    expect with_lines(slip) fails Problem { line: some(4), .. }
+  }
+}
+
 test "a term that has a minimum may be named for it" {
   case = with_lines("offer: A|term Mandatory Minimum: 5 years, minimum 100%")
   expect case.offers[0].sequences[0].groups[0].terms[0].minimum == :share(100)
@@ -203,7 +238,15 @@ test "a term that has a minimum may be named for it" {
 
 // A drawn case, with the names and the spacing that a lawyer might use.
 fn any_typed_case() -> Text {
-  name = sim.one_of(["Theft", "Count 1", "in 1:24-cr-7", "1:CR-24-7, count 2", "14:62 or 2C:18-2"])
+  name = sim.one_of([
+    "Theft",
+    "Count 1",
+    "in 1:24-cr-7",
+    "1:CR-24-7, count 2",
+    "14:62 or 2C:18-2",
+    "R.S. 14:67 2 years",
+    "14:62 2026-10-12",
+  ])
   var text = drawn.any_case().replace("offer: ", "offer: {name} ")
   for letter in ["s", "p", "l", "t"] { text = text.replace(" {letter}:", " {name}:") }
   text.replace(": ", sim.one_of([": ", ":", " : "]))
