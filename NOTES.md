@@ -54,6 +54,8 @@
   terms are added up. If it only comes out longer from the term's real start, as with a year against
   365 days, the minimum wins. Added up, that's only asked of the sum of the minimums and the whole
   sentence.
+- In a name, numbers joined by `to`, `or` or `by` are one length, so `Count 1:2 to 4 years` is a slip,
+  and so is `R.S. 14:67 to 2 years`. With a comma and a space after the statute number, it's accepted.
 - A term with "minimum" in its name is refused unless it's given one, which may be `minimum 0%`.
 - Within a day, good time and program credit are posted first, and then losses are taken.
 - Credit is earned while a minimum is being served. Terms that run together each get all of it.

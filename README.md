@@ -42,7 +42,9 @@ or a file that can't be read, and 3 if the report couldn't be written.
 Start from [examples/burglary.txt](examples/burglary.txt). The `sentencing:` line comes first. Lines
 above the first `offer:` apply to every offer, and lines under one apply to it alone. A line that
 begins with `#` is a comment. Any other line has one colon, apart from those inside a docket or
-statute number, as in `term Violation in 1:24-cr-7: 90 days`.
+statute number, as in `term Violation in 1:24-cr-7: 90 days`. A length or a date may follow such a
+number as a separate word, as in `offer: Plea to R.S. 14:67 2 years`. One that begins straight after a
+name's colon, as in `Count 1:2 years`, is refused as a slip.
 
 | Line | What it means |
 |-|-|

@@ -116,13 +116,21 @@ const word_breaks = ascii_set(" ,;")
 
 fn joins_numbers(word: Str) -> Bool { word is "to" | "or" | "by" }
 
+// "0 or 30" and "1,000" are each one amount, but in "67 2" another begins at the 2.
+fn is_one_amount(numbers: Str) -> Bool {
+  words = numbers.words().list()
+  words.count(word => not joins_numbers(word)) <= 1 + words.count(joins_numbers)
+}
+
 // Whether it begins with a date or with days, months or years, or is numbers that break off.
 fn begins_with_amount(text: Str) -> Bool {
   words = text.split_in(word_breaks)
-  past_numbers =
-    words.first_where(word => word.parse_digits(10) is none and not joins_numbers(word))
-  word = past_numbers else return joins_numbers(words[words.size - 1])
-  Date.parse(word) is not none or word.trim_suffix("s") is "day" | "month" | "year"
+  at = words.find_where(word => word.parse_digits(10) is none and not joins_numbers(word))
+    else return joins_numbers(words[words.size - 1])
+  if Date.parse(words[at]) is not none { return at == 0 }
+
+  numbers = text[..words[..at].sum(word => word.size + 1)]
+  words[at].trim_suffix("s") is "day" | "month" | "year" and is_one_amount(numbers)
 }
 
 // A name may hold a colon inside a number, as in "1:24-cr-7". Any other is a slip, and would turn
