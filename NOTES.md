@@ -73,4 +73,6 @@
   that has a `then` still needs its own.
 - The end of a range is always tested, even if `by` steps over it.
 - When several combinations give the earliest or latest date, the calendar shows the one with the
-  lowest values, in the order that they were entered. That goes by the dates once they've moved.
+  lowest values, with `no` before `yes`. Whether time served earns good time comes first, and then
+  carry-over, wherever they're entered or if they're left out. The rest follow in the order that they
+  were entered. That goes by the dates once they've moved.

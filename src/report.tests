@@ -4,9 +4,11 @@ import ./model
 import ./phrases
 import ./results
 
-fn report_on(lines: Str) -> Text {
-  write(case_file.parse("sentencing: 2027-03-01\n{lines.replace("|", "\n")}"))
+fn case_of(lines: Str) -> Case {
+  case_file.parse("sentencing: 2027-03-01\n{lines.replace("|", "\n")}")
 }
+
+fn report_on(lines: Str) -> Text { write(case_of(lines)) }
 
 test "each verdict is worded for the right offer" {
   (a, b, verdict) = each(
@@ -96,7 +98,7 @@ test "an offer is called shorter just when no pair of matching combinations says
   lines = "good time: 0 or 1 days per 4|{any_rules("a")}{any_rules("b")}"
     + "{any_offer("A")}{any_offer("B")}"
   trace(lines)
-  case = case_file.parse("sentencing: 2027-03-01\n{lines.replace("|", "\n")}")
+  case = case_of(lines)
   [a, b] = case.offers else panic("there are two offers")
   var leads = List<Int>()
   for i in 0..a.rules.combinations() {
@@ -252,4 +254,124 @@ test "dates that move to the same Friday tie, so the lowest values are shown" {
   expect report.contains(`ONLY RELEASE for "A": Fri May 28, 2027`)
   expect report.contains("Disputed days  0 to 2 days  nothing")
   expect report.contains("One way to get this date:\n\n  Disputed days  0 days")
+}
+
+// Either yes is enough to finish b before c, whose minimum then decides the date.
+test "a tie between the two questions goes to time served earning nothing, wherever they are" {
+  var lines: List<Str> = [
+    "served: 10 days",
+    "good time: 1 day per 1",
+    "program p: wait 0 days, takes 1 day, earns 25 days",
+  ]
+  for line in ["time served earns good time: unsure", "leftover credit carries over: unsure"] {
+    if each(true, false) { lines.insert(each(0..=lines.size), line) }
+  }
+
+  report = report_on(
+    "{lines.join("|")}|offer: A|term a: 20 days|then b: 40 days|term c: 25 days, minimum 100%"
+  )
+  expected = """
+    EARLIEST RELEASE for "A": Mon Mar 15, 2027
+
+      One way to get this date:
+
+      Time served earns good time   no
+      Leftover credit carries over  yes
+    """
+  expect report.contains(expected)
+}
+
+// A line with a "?" for each value that's uncertain, and the labels of those.
+type Form { line: Text, labels: List<Text> = [] }
+
+const questions: List<Form> = [
+  Form { line: "time served earns good time: ?", labels: ["Time served earns good time"] },
+  Form { line: "leftover credit carries over: ?", labels: ["Leftover credit carries over"] },
+]
+
+const other_forms: List<Form> = [
+  Form { line: "consecutive terms are added up: ?", labels: ["Consecutive terms are added up"] },
+  Form { line: "good time: ? days per 4", labels: ["Good time per 4 days"] },
+  Form { line: "disputed: ? days", labels: ["Disputed days"] },
+  Form {
+    line: "program p: wait ? days, takes 1 day, earns ? days",
+    labels: ["Wait for p", "Credit for p"],
+  },
+  Form { line: "loss l: ? days, on day 4", labels: ["Credit lost for l"] },
+]
+
+// `low` and `high` are as a calendar shows them.
+type Uncertain { label: Text, low: Text, high: Text }
+
+fn Uncertain.any(form: Form, label: Str) -> Uncertain {
+  if form.line.ends_with("?") { return Uncertain { label, low: "no", high: "yes" } }
+  low = 2 + Sim.below(3)
+  Uncertain { label, low: "{low} days", high: "{low + 1 + Sim.below(9)} days" }
+}
+
+fn Uncertain.both(self) -> Text {
+  if @low == "no" { "unsure" } else { "{@high} or {@low}" }
+}
+
+fn filled_in(forms: [Form], values: Map<Text, Text>) -> Text {
+  var lines = forms.map(form => form.line).join("|")
+  for label in forms.flat_map(form => form.labels) {
+    value = values.get(label) else panic("each label has a value")
+    (before, some(after)) = lines.cut('?') else panic("each label has a place")
+    lines = "{before}{value.replace(" days", "")}{after}"
+  }
+
+  lines
+}
+
+// Each combination is entered as a case of its own, so nothing here depends on how they're
+// numbered.
+test "a tie goes by time served earning, then carry-over, and then the order of entry" (
+  _seed: u32,
+) {
+  set_time_limit(120s)
+  var rest = List<Form>()
+  for form in other_forms { rest.insert(Sim.below(rest.size + 1), form) }
+  in_order =
+    (questions + rest).flat_map(form => form.labels.map(label => Uncertain.any(form, label)))
+
+  above_offer = Sim.below(rest.size + 1)
+  rest.insert(above_offer, Form {
+    line: "offer: A|term a: {1 + Sim.below(20)} days|then b: {5 + Sim.below(9)} days, "
+      + "minimum {Sim.below(6)} days",
+  })
+
+  // Each question is left out, or goes anywhere above the offer.
+  var entered = copy rest
+  for question in questions {
+    offer_at = entered.find_where(form => form.labels.is_empty()) else panic("there's an offer")
+    if Sim.below(4) > 0 { entered.insert(Sim.below(offer_at + 1), question) }
+  }
+
+  lines = filled_in(entered, Map.of(in_order, one => (one.label, one.both())))
+  trace(lines)
+
+  var combinations: List<List<(Text, Text)>> = [[]]
+  for one in in_order {
+    combinations = combinations.flat_map(start => [
+      start + [(one.label, one.low)],
+      start + [(one.label, one.high)],
+    ])
+  }
+
+  delays = combinations.map(chosen => {
+    certain = filled_in(questions + rest, Map.of_pairs(chosen)).replace("disputed", "served")
+    case_of(certain).offers[0].plain_release(0)
+  })
+
+  var expected = [delays.min(), delays.max()].map(extreme => {
+    first = delays.find_where(delay => delay == extreme) else panic("some combination gives it")
+    combinations[first].map(((label, value)) => "{label} {value}")
+  })
+
+  expected.dedup()  // An only release has one calendar.
+  report = report_on(lines)
+  calendars = report.split_text("One way to get this date:\n\n").list()[1..]
+  tables = calendars.map(calendar => calendar.cut_text("\n\n").0.lines())
+  expect tables.map(rows => rows.map(row => row.words().list().join(" "))) == expected
 }
