@@ -1,15 +1,13 @@
 # Notes
 
 ## Open questions
-- May weekend credit cut a minimum? The ticket moves a weekend release to Friday and makes no
-  exception for minimums, but rules 3 and 10 say that no credit cuts one. Those rules are kept: if a
-  minimum runs through the Saturday or the Sunday, the date stays. Where a jail lets the client go on
-  Friday even then, the report is a day or two late.
+None.
 
 ## Rules that must always hold
 1. Every date is the one I'd get by crossing days off a calendar one at a time, leap days included.
 2. No day in custody, and no day of credit, is counted toward two terms that run one after another.
-3. No credit gets my client out before a minimum that I entered has been served.
+3. No credit gets my client out before a minimum that I entered has been served. That includes weekend
+   credit, so a date stays where it is if a minimum runs through the Saturday or the Sunday.
 4. Lost credit never keeps my client past the end of the full term.
 5. An offer is called shorter only if it's shorter under every tested assumption, once any weekend
    releases have moved.

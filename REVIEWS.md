@@ -1,5 +1,8 @@
 # Reviews
 
+Nothing below is still open. Bug 2 is fixed, and for bug 1 the rule in NOTES.md has changed. The cases
+in questions 8 to 10 are now refused, and the owner settled the other questions as the program stands.
+
 ## 2027-01-09, at 33faf6a
 
 No wrong range, verdict, ranking or sum was found, and no panic. There are two small bugs, neither of
