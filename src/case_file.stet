@@ -213,14 +213,14 @@ type Joining = term | with_last | then
 
 fn first_name(sequence: Sequence) -> Str { sequence.groups[0].terms[0].name }
 
-// A `then` follows only the latest `term`, but below one with no `then` it could mean both.
+// A `then` follows only the latest `term`, but below one with no `then` it could mean both. A draft
+// has its thens first, so if the `term` before the latest has one, they all do.
 fn check_then(sequences: [Sequence]) {
-  latest = sequences.size - 1
-  if sequences[..latest].last_where(earlier => earlier.groups.size <= 1) is some(earlier) {
+  if sequences.last_items(2) is [earlier, latest] and earlier.groups.size <= 1 {
     fail mistake(
       "it isn't clear what this \"then\" follows, since \"{first_name(earlier)}\" has no \"then\" "
-        + "of its own: use \"with\" for \"{first_name(sequences[latest])}\" if it follows both terms, "
-        + "and otherwise list the terms that have a \"then\" first"
+        + "of its own: use \"with\" for \"{first_name(latest)}\" if it follows both terms, and "
+        + "otherwise list the terms that have a \"then\" first"
     )
   }
 }
