@@ -230,8 +230,9 @@ up count as one too, with their totals. Custody includes the time already served
 **Proved** of reading the case file (`parse` in src/case_file.stet):
 - A case is accepted only if all of its offers have a rate of good time, which may be 0, or none has.
 - If any offer says whether its terms are added up, so does each that has a `then`.
-- In a case that's accepted, no term that has a consecutive one is listed below a `term` of its offer
-  that has none. Joining each `then` and `with` line to the right term is only tested.
+- In every offer, as it's been read, each `term` that has a `then` comes before any that has none.
+  Keeping the terms in the order typed, and joining each `then` and `with` to the right one, is only
+  tested.
 - Once its three numbers have been read, a range like `0 to 90 by 15` has just the values that it names.
 
 **Checked on every run,** which stops with no report if a check fails:
