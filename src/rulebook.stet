@@ -1,5 +1,5 @@
 // The rules for counting days, as spec functions. None of this runs. It's what the plain version
-// and the fast one are both proved to work out, so it's the file to check against NOTES.md.
+// and the fast one are both proved to work out, so check it against README.md and NOTES.md.
 part proofs/rulebook, proofs/totals, proofs/weekends
 
 import time
