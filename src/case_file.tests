@@ -98,6 +98,16 @@ test "\"unsure\" above the offers is tested for all of them, if any has a \"then
     == [2, 2]
 }
 
+fn expect_last_line_refused(lines: Str, message: Str) {
+  _ = with_lines(lines) catch problem {
+    expect problem.line == lines.count("|") + 2
+    expect problem.message.contains(message)
+    return
+  }
+
+  panic("the mistake was accepted")
+}
+
 test "a mistake is refused, with its line" {
   (lines, message) = each(
     ("sentencing: 2027-03-02", "already given"),
@@ -141,13 +151,29 @@ test "a mistake is refused, with its line" {
     ("offer: A|term a: 1 year, minimum 9000 years", "past the year 9999"),
     ("offer: A|term a: 5000 years|then b: 5000 years", "past the year 9999"),
   )
-  _ = with_lines(lines) catch problem {
-    expect problem.line == lines.count("|") + 2
-    expect problem.message.contains(message)
-    return
-  }
+  expect_last_line_refused(lines, message)
+}
 
-  panic("the mistake was accepted")
+test "of two mistakes on one line, the one that's checked first is reported" {
+  (lines, message) = each(
+    ("offer: A|time served earns good time: maybe", "above them"),
+    (
+      "weekend release moves to Friday: no|offer: A|weekend release moves to Friday: no",
+      "above them",
+    ),
+    ("time served earns good time: no|time served earns good time: maybe", "this rule is already"),
+    ("consecutive terms are added up: no|consecutive terms are added up: maybe", "up is already"),
+    ("good time: 1 day per 2|good time: lots", "good time is already"),
+    ("loss a: 1 day, on day 1|loss a: 1 day, on day 0", "the first day is day 1"),
+    ("served: 1 day|served: soon", "a number of days"),
+    ("term: soon", "needs a name"),
+    ("term a: soon", "a length like"),
+    ("parole: early: 1 year", "one colon"),
+    ("sentencing again: soon", "already given"),
+    ("offer A: 1 year", "but found \"offer A\""),
+    ("good time credit: 1 day per 2", "but found \"good time credit\""),
+  )
+  expect_last_line_refused(lines, message)
 }
 
 // The offer above, whose `term` lines have no `then`, has no bearing on this one.

@@ -46,7 +46,8 @@ test "--every sets how often a calendar has a row" with scenarios {
     expect not run_command("case").stdout.contains("Apr 30")
     expect run_command("case --every month").stdout.contains("Apr 30")
     expect run_command("case --every day").stdout.contains("Apr 29")
-    expect run_command("case --every week").exit_code == 2
+    expect run_command("case --every week")
+      == refusal(2, "--every has to be one of year, month, day (see --help)")
   })
 }
 

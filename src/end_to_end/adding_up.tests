@@ -136,3 +136,19 @@ test "\"unsure\" under an offer is its own, and is left out with no \"then\"" {
     """
   expect_report(case, "unsure-under-an-offer")
 }
+
+test "missing good time is reported before a missing line on adding up" {
+  case = """
+    sentencing: 2027-03-01
+    offer: Jail
+    term Theft: 6 months
+    then Trespass: 3 months
+    good time: 10 days per 30
+    offer: Prison
+    term Burglary: 2 years
+    consecutive terms are added up: yes
+    """
+  message = "the offer \"Prison\" has no good time, but another has: put the \"good time\" "
+    + "line above the offers, or write \"good time: 0 days per 30\" under this offer"
+  expect_refusal(case, message)
+}

@@ -84,3 +84,41 @@ test "a tie goes by time served earning good time first, even if that's entered 
     """
   expect_report(case, "tie-order")
 }
+
+test "losses of thousands of years take only the credit that's in hand" {
+  case = """
+    sentencing: 2027-03-01
+    weekend release moves to Friday: yes
+    leftover credit carries over: yes
+    good time: 15 days per 30
+    offer: Plea
+    term Theft: 6 months, minimum 5 months
+    then Escape: 3 months
+    loss fight: 0 or 2000000 days, on day 90
+    loss contraband: 0 or 2000000 days, on day 170
+    """
+  expect_report(case, "huge-losses")
+}
+
+test "an offer's disputed dates can't overlap time served above it" {
+  case = """
+    sentencing: 2027-03-01
+    served: 2026-10-12 to 2027-02-28
+    offer: Plea
+    term Theft: 1 year
+    disputed hospital stay: 2026-10-01 to 2026-10-20
+    """
+  expect_refusal(case, "line 5: 2026-10-12 is in an earlier line too, and can only count once")
+}
+
+test "a program with too many combinations is refused" {
+  case = """
+    sentencing: 2027-03-01
+    offer: Plea
+    term Theft: 3 years
+    program GED: wait 0 to 999 days, takes 1 to 500 days, earns 0 to 500 days
+    """
+  message = "there are more than 250,000,000 combinations: "
+    + "take wide ranges in steps, as in \"0 to 360 by 30 days\""
+  expect_refusal(case, message)
+}

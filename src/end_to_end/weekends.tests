@@ -104,3 +104,20 @@ test "the line on weekends goes once above the offers, and takes only yes or no"
     "line 2: expected yes or no, but found \"unsure\"",
   )
 }
+
+test "releases move under both answers on adding up" {
+  case = """
+    sentencing: 2027-03-01
+    weekend release moves to Friday: yes
+    consecutive terms are added up: unsure
+    served: 45 days
+    good time: 12 or 15 days per 30
+    offer: Two counts
+    term Burglary: 11 months
+    then Weapon: 4 months, minimum 100%
+    then Escape: 5 months
+    offer: One count
+    term Burglary: 21 months
+    """
+  expect_report(case, "unsure-with-weekends")
+}
