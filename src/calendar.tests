@@ -1,7 +1,7 @@
-import ./case_file
+import ./shorthand { case_of }
 
 fn calendar_of(lines: Str, spacing: Spacing = :year, is_added_up: Bool = false) -> Text {
-  offer = case_file.parse("sentencing: 2028-02-01\n{lines.replace("|", "\n")}").offers[0]
+  offer = case_of(lines, sentencing: "2028-02-01").offers[0]
   write(offer.sequences.map(one => Sequence { ..one, is_added_up }), offer.scenario(0), spacing)
 }
 

@@ -1,5 +1,6 @@
 import sim
 import ./drawn
+import ./shorthand { case_of }
 
 const whole = """
   # A comment.
@@ -44,11 +45,9 @@ test "a no-break space is a space like any other" {
   expect parse("{space}\n{whole.replace(" ", space)}") == parse(whole)
 }
 
-fn with_lines(lines: Str) -> Case { parse("sentencing: 2027-03-01\n{lines.replace("|", "\n")}") }
-
 test "a rule that's left out is tested both ways, if an offer raises it" {
-  expect with_lines("offer: A|term a: 1 day").offers[0].rules.combinations() == 1
-  raised = with_lines("served: 9 days|good time: 1 day per 2|offer: A|term a: 1 day|then b: 1 day")
+  expect case_of("offer: A|term a: 1 day").offers[0].rules.combinations() == 1
+  raised = case_of("served: 9 days|good time: 1 day per 2|offer: A|term a: 1 day|then b: 1 day")
   expect raised.offers[0].rules.combinations() == 4
 }
 
@@ -93,13 +92,12 @@ test "adding up is only left out if it changes no date" (_seed: u32) {
 test "\"unsure\" above the offers is tested for all of them, if any has a \"then\"" {
   lines = "consecutive terms are added up: unsure|leftover credit carries over: no"
     + "|offer: A|term a: 1 day|offer: B|term a: 1 day"
-  expect with_lines(lines).offers.map(offer => offer.rules.combinations()) == [1, 1]
-  expect with_lines("{lines}|then b: 1 day").offers.map(offer => offer.rules.combinations())
-    == [2, 2]
+  expect case_of(lines).offers.map(offer => offer.rules.combinations()) == [1, 1]
+  expect case_of("{lines}|then b: 1 day").offers.map(offer => offer.rules.combinations()) == [2, 2]
 }
 
 fn expect_last_line_refused(lines: Str, message: Str) {
-  _ = with_lines(lines) catch problem {
+  _ = case_of(lines) catch problem {
     expect problem.line == lines.count("|") + 2
     expect problem.message.contains(message)
     return
@@ -190,7 +188,7 @@ test "terms in any order are joined as typed, or else the first unclear \"then\"
     })
     .find(true)
 
-  case = with_lines(lines) catch problem {
+  case = case_of(lines) catch problem {
     expect unclear is some(at) and problem.line == at + 6
     expect problem.message.contains("use \"with\"")
     return
@@ -219,7 +217,7 @@ test "a stray colon doesn't turn what was entered into a name" {
     "offer: B, good time: 10 days per 30",
   )
   lines = "offer: A|term a: 1 day|{line}|term b: 1 day"
-  expect with_lines(lines) fails Problem { line: some(4), .. }
+  expect case_of(lines) fails Problem { line: some(4), .. }
 }
 
 test "a length or a date may follow a statute number in any name, but never a colon" {
@@ -247,18 +245,17 @@ test "a length or a date may follow a statute number in any name, but never a co
   lines = "offer: A|term a: 1 day|{line}"
   for number in ["R.S. 14:67", "14:67,", "14:67.1", "14:62 or 67", "14:62,67", "1:24-cr-7"] {
     name = "{number} {amount}{ending}"
-    expect "{with_lines(lines.replace("NAME", name))}"
-      == "{with_lines(lines)}".replace("NAME", name)
+    expect "{case_of(lines.replace("NAME", name))}" == "{case_of(lines)}".replace("NAME", name)
   }
 
   for before in ["Count 1:", "Count 1: ", "14:67 2 years, Count 1:"] {
     slip = lines.replace("NAME", "{before}{amount}{ending}")
-    expect with_lines(slip) fails Problem { line: some(4), .. }
+    expect case_of(slip) fails Problem { line: some(4), .. }
   }
 }
 
 test "a term that has a minimum may be named for it" {
-  case = with_lines("offer: A|term Mandatory Minimum: 5 years, minimum 100%")
+  case = case_of("offer: A|term Mandatory Minimum: 5 years, minimum 100%")
   expect case.offers[0].sequences[0].groups[0].terms[0].minimum == :share(100)
 }
 
@@ -309,7 +306,7 @@ test "a case is accepted with any such names, and refused with any such slip" (_
 
 test "a comment doesn't hide what an editor shows as the next line" {
   lines = "offer: A|term a: 1 year|# The second count{each("\r", "\u{2028}")}then b: 1 year"
-  expect with_lines(lines) fails Problem { line: some(4), .. }
+  expect case_of(lines) fails Problem { line: some(4), .. }
 }
 
 test "however one line ends, the next is read, or else the case is refused" (_seed: u32) {
@@ -361,9 +358,9 @@ test "invisible characters change neither a case nor its refusal, wherever they 
 
 test "the characters next to the invisible ones are kept in a name, or refused as before" {
   name = "a{each("\u{ac}", "\u{ae}", "\u{2010}", "\u{2061}", "\u{fefe}", "\u{ff00}")}b"
-  expect with_lines("offer: {name}|term a: 1 day").offers[0].name == name
-  expect with_lines("offer: a\u{200a}b|term a: 1 day").offers[0].name == "a b"
-  expect with_lines("offer: a\u{200e}b|term a: 1 day") fails Problem { line: some(2), .. }
+  expect case_of("offer: {name}|term a: 1 day").offers[0].name == name
+  expect case_of("offer: a\u{200a}b|term a: 1 day").offers[0].name == "a b"
+  expect case_of("offer: a\u{200e}b|term a: 1 day") fails Problem { line: some(2), .. }
 }
 
 test "dates of custody count from the first day through the last, and neither is guessed" (
@@ -374,12 +371,12 @@ test "dates of custody count from the first day through the last, and neither is
   (from, to) = (terms.date_of(last - days), terms.date_of(last))
   head = sim.one_of(["served", "disputed"]) + sim.one_of(["", " since", " until", " on"])
   offer = "offer: A|term a: 1 year"
-  expect with_lines("{head}: {from} to {to}|{offer}").offers[0].rules.most_days_served()
+  expect case_of("{head}: {from} to {to}|{offer}").offers[0].rules.most_days_served()
     == Int(days) + 1
 
   for part in ["{from}", "{from} to", "to {to}", "{from} {to}", "{from} or {to}", "{from} to now"] {
-    expect with_lines("{head}: {part}|{offer}") fails Problem { line: some(2), .. }
-    expect with_lines("{offer}|{head}: {part}") fails Problem { line: some(4), .. }
+    expect case_of("{head}: {part}|{offer}") fails Problem { line: some(2), .. }
+    expect case_of("{offer}|{head}: {part}") fails Problem { line: some(4), .. }
   }
 }
 
@@ -421,7 +418,7 @@ test "no line that's named for good time cuts a minimum, and other days in custo
   trace(lines)
 
   is_custody = kind != "program"
-  case = with_lines(lines.join("|")) catch problem {
+  case = case_of(lines.join("|")) catch problem {
     expect is_good_time and is_custody
     expect problem.line == at + 2 and problem.message.contains("days in custody")
     return
@@ -525,7 +522,7 @@ test "each offer has the good time that it was given, or else the first with non
   }
 
   is_mixed = rates.has(none) and rates.any(rate => rate is not none)
-  case = with_lines(lines) catch problem {
+  case = case_of(lines) catch problem {
     expect is_mixed
     for at in 0..rates.size {
       expect problem.message.contains("Plea {at}") == (rates.find(none) == at)
@@ -550,7 +547,7 @@ test "each offer has its own answer on adding up, or else the first that needs o
   }
 
   lacking = if typed.any(one => one.1 != "") { typed.find((true, "")) } else { none }
-  case = with_lines(lines) catch problem {
+  case = case_of(lines) catch problem {
     expect lacking is not none
     for at in 0..typed.size {
       expect problem.message.contains("Plea {at}") == (lacking == at)
@@ -576,8 +573,8 @@ test "each offer has its own answer on adding up, or else the first that needs o
 test "a file that's incomplete is refused" {
   expect parse("") fails Problem { line: none, .. }
   expect parse("offer: A") fails Problem { line: some(1), .. }
-  expect with_lines("served: 1 day") fails Problem { line: none, .. }
-  expect with_lines("offer: A|offer: B|term a: 1 day") fails Problem { line: none, .. }
+  expect case_of("served: 1 day") fails Problem { line: none, .. }
+  expect case_of("offer: A|offer: B|term a: 1 day") fails Problem { line: none, .. }
 }
 
 fn wide_ranges(count: Size) -> Text {
@@ -587,14 +584,14 @@ fn wide_ranges(count: Size) -> Text {
 test "the limit on combinations covers all the offers together" {
   two_offers = "offer: A|term a: 1 day|offer: B|term a: 1 day"
   two = "{wide_ranges(3)}|{two_offers}"
-  expect with_lines(two).offers.sum(offer => offer.rules.combinations()) == max_walks
-  expect with_lines("{two}|offer: C|term a: 1 day") fails Problem { line: none, .. }
-  expect with_lines("{wide_ranges(12)}|{two_offers}") fails Problem { line: none, .. }
+  expect case_of(two).offers.sum(offer => offer.rules.combinations()) == max_walks
+  expect case_of("{two}|offer: C|term a: 1 day") fails Problem { line: none, .. }
+  expect case_of("{wide_ranges(12)}|{two_offers}") fails Problem { line: none, .. }
 }
 
 test "both answers on adding up count toward that limit" {
   lines = "{wide_ranges(3)}|leftover credit carries over: no|consecutive terms are added up: unsure"
     + "|offer: A|term a: 1 day|then b: 1 day"
-  expect with_lines(lines).offers[0].rules.combinations() == max_walks
-  expect with_lines("{lines}|offer: B|term a: 1 day") fails Problem { line: none, .. }
+  expect case_of(lines).offers[0].rules.combinations() == max_walks
+  expect case_of("{lines}|offer: B|term a: 1 day") fails Problem { line: none, .. }
 }

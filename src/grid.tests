@@ -1,6 +1,7 @@
 import ./case_file
 import ./cells
 import ./model
+import ./shorthand { offer_of }
 import ./timeline { Timeline }
 
 fn grid_of(offer: Offer) -> Grid {
@@ -27,10 +28,7 @@ test "the combinations in a cell have one date, and the cell knows the first" (_
   }
 }
 
-fn cells_in(lines: Str) -> Size {
-  text = "sentencing: 2027-03-01\noffer: A\n{lines.replace("|", "\n")}"
-  cell_count(grid_of(case_file.parse(text).offers[0]).axes)
-}
+fn cells_in(lines: Str) -> Size { cell_count(grid_of(offer_of(lines)).axes) }
 
 test "what a walk can't tell apart is one cell" {
   expect cells_in("term a: 99 days|served a: 0 to 4 days|served b: 0 to 4 days") == 9

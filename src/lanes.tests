@@ -2,6 +2,7 @@ import ./case_file
 import ./cells
 import ./model
 import ./offers { Delay }
+import ./shorthand { offer_of }
 
 fn plan_of(offer: Offer) -> Plan {
   timeline = Timeline.of(offer)
@@ -50,10 +51,6 @@ test "so do the dates of terms that are added up" (_seed: u32) {
 test "so do releases that move to Friday" (_seed: u32) {
   set_time_limit(120s)
   expect_dates_of(model.any_case_with_weekends())
-}
-
-fn offer_of(lines: Str) -> Offer {
-  case_file.parse("sentencing: 2027-03-01\noffer: A\n{lines.replace("|", "\n")}").offers[0]
 }
 
 test "more cells than one batch holds, ending in a part of one" {

@@ -3,10 +3,7 @@ import ./drawn
 import ./model
 import ./phrases
 import ./results
-
-fn case_of(lines: Str) -> Case {
-  case_file.parse("sentencing: 2027-03-01\n{lines.replace("|", "\n")}")
-}
+import ./shorthand { case_of }
 
 fn report_on(lines: Str) -> Text { write(case_of(lines)) }
 
@@ -211,7 +208,7 @@ test "a worked calendar runs to the date above it, or the one that moved there, 
 test "a sentence that's already served, and ones at the ends of the calendar" {
   expect report_on("served: 99 days|offer: A|term a: 30 days").contains("Nothing is left to serve")
   for date in ["0000-01-01", "9999-11-29"] {
-    case = case_file.parse("sentencing: {date}\noffer: A\nterm a: 1 month")
+    case = case_of("offer: A|term a: 1 month", sentencing: date)
     expect write(case, :day).contains("Last day")
   }
 }
@@ -231,7 +228,7 @@ test "a calendar ends by saying how its release moved" {
         + "  Nothing is left to serve after the day of sentencing.\n",
     ),
   )
-  var case = case_file.parse("sentencing: 2027-03-05\noffer: A\nterm a: {days} days")
+  var case = case_of("offer: A|term a: {days} days", sentencing: "2027-03-05")
   case.offers[0].moves_to_friday = true
   expect write(case).ends_with(ending)
 }

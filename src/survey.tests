@@ -1,10 +1,7 @@
 import sim
 import ./case_file
 import ./drawn
-
-fn case_of(lines: Str) -> Case {
-  case_file.parse("sentencing: 2027-03-01\n{lines.replace("|", "\n")}")
-}
+import ./shorthand { case_of }
 
 fn any_values(low: Int, high: Int) -> Text {
   List.filled_by(sim.one_of([1, 1, 2, 3]), _ => "{low + Sim.below(high - low + 1)}").join(" or ")

@@ -1,5 +1,6 @@
 import ./case_file
 import ./model
+import ./shorthand { offer_of }
 
 test "every group ends inside its window" (_seed: u32) {
   made_up = model.any_case()
@@ -19,8 +20,7 @@ test "every group ends inside its window" (_seed: u32) {
 
 // Each checkpoint, in days after sentencing.
 fn checkpoints_of(lines: Str) -> List<(Int, Int)> {
-  text = "sentencing: 1970-01-01\noffer: A\n{lines.replace("|", "\n")}"
-  offer = case_file.parse(text).offers[0]
+  offer = offer_of(lines, sentencing: "1970-01-01")
   Timeline.of(offer).checkpoints(offer).map(window => (window.first, window.last))
 }
 
