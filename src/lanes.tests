@@ -23,24 +23,23 @@ fn releases(offer: Offer) -> List<Delay> {
   })
 }
 
-test "dates match a model with its own calendar" (_seed: u32) {
-  made_up = model.any_case()
-  trace(made_up.text)
-  offer = case_file.parse(made_up.text).offers[0]
-  expect fits_in_lanes(offer)
-  dates = releases(offer).map(delay => "{terms.date_of(offer.sentencing + delay)}")
-  expect dates == made_up.release_dates()
-}
-
 fn expect_dates_of(made_up: model.Case) {
   trace(made_up.text)
   offer = case_file.parse(made_up.text).offers[0]
-  by_answer = [false, true].map(adds_up => releases(offer.reading(adds_up)))
-  expect fits_in_lanes(offer.reading(true))
-  for combination, date in made_up.release_dates() {
-    delay = by_answer[Int(offer.rules.answer_at(combination))][combination]
-    expect "{terms.date_of(offer.sentencing + delay)}" == date
-  }
+  readings = [offer.reading(false), offer.reading(true)]
+  expect readings.all(fits_in_lanes)
+  by_reading = readings.map(releases)
+  dates = List.filled_by(offer.rules.combinations(), combination => {
+    delay = by_reading[Int(offer.rules.answer_at(combination))][combination]
+    "{terms.date_of(offer.sentencing + delay)}"
+  })
+
+  expect dates == made_up.release_dates()
+}
+
+test "dates match a model with its own calendar" (_seed: u32) {
+  set_time_limit(120s)
+  expect_dates_of(model.any_case())
 }
 
 test "so do the dates of terms that are added up" (_seed: u32) {

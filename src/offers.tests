@@ -46,28 +46,21 @@ test "each combination has its own release" {
   expect plain_releases(hundred_days(rules)) == [89, 84, 0]
 }
 
-test "dates match a model with its own calendar" (_seed: u32) {
-  made_up = model.any_case()
+fn expect_dates_of(made_up: model.Case) {
   trace(made_up.text)
   offer = case_file.parse(made_up.text).offers[0]
   dates = plain_releases(offer).map(delay => "{terms.date_of(offer.sentencing + delay)}")
   expect dates == made_up.release_dates()
 }
 
+test "dates match a model with its own calendar" (_seed: u32) { expect_dates_of(model.any_case()) }
+
 test "so do they when a line says whether terms are added up" (_seed: u32) {
   set_time_limit(120s)
-  made_up = model.any_case_with_adding_up()
-  trace(made_up.text)
-  offer = case_file.parse(made_up.text).offers[0]
-  dates = plain_releases(offer).map(delay => "{terms.date_of(offer.sentencing + delay)}")
-  expect dates == made_up.release_dates()
+  expect_dates_of(model.any_case_with_adding_up())
 }
 
 test "so do they when weekend releases move to Friday" (_seed: u32) {
   set_time_limit(120s)
-  made_up = model.any_case_with_weekends()
-  trace(made_up.text)
-  offer = case_file.parse(made_up.text).offers[0]
-  dates = plain_releases(offer).map(delay => "{terms.date_of(offer.sentencing + delay)}")
-  expect dates == made_up.release_dates()
+  expect_dates_of(model.any_case_with_weekends())
 }

@@ -52,23 +52,25 @@ fn any_case() -> Text {
   lines
 }
 
-test "the results are the plain version's, down to which combination is shown" (_seed: u32) {
-  lines = any_case()
-  trace(lines)
-  case = case_of(lines)
+// A case that's small enough for the plain version seldom has a tile narrowed, unless that's
+// forced.
+fn expect_plain_results(case: Case) {
   expected = results.plain(case)
   expect run(case) == expected
   expect run(case, narrow_from: 0) == expected
+}
+
+test "the results are the plain version's, down to which combination is shown" (_seed: u32) {
+  lines = any_case()
+  trace(lines)
+  expect_plain_results(case_of(lines))
 }
 
 test "so are they for any date, length, minimum, range and answer" (_seed: u32) {
   set_time_limit(120s)
   text = drawn.any_case()
   trace(text)
-  case = case_file.parse(text)
-  expected = results.plain(case)
-  expect run(case) == expected
-  expect run(case, narrow_from: 0) == expected
+  expect_plain_results(case_file.parse(text))
 }
 
 const example: [u8] = embed "../examples/burglary.txt"
@@ -104,9 +106,7 @@ test "a loss of nothing, and rates on both sides of what a lane can hold" {
       + "|then b: 9 days|good time: 1 or 3000000 days per 1|offer: B|term b: 99 days"
       + "|good time: 0 days per 30"
   )
-  expected = results.plain(case)
-  expect run(case) == expected
-  expect run(case, narrow_from: 0) == expected
+  expect_plain_results(case)
 }
 
 test "programs and losses count when a loss is too large for a lane" {
@@ -115,9 +115,7 @@ test "programs and losses count when a loss is too large for a lane" {
       + "|term a: 20 days|then b: 9 days|loss l: 3 or 3652425 days, on day 6 or 13"
       + "|loss m: 1 day, on day 15|offer: B|term b: 25 days"
   )
-  expected = results.plain(case)
-  expect run(case) == expected
-  expect run(case, narrow_from: 0) == expected
+  expect_plain_results(case)
 }
 
 // Each minimum is the first month, which has 28 days from February 1, and 31 from January 22.
@@ -147,9 +145,7 @@ test "the two answers on adding up are weighed where their grids differ" {
   fine = grid.cell_count(grid.finer_than_both(no.grid, yes.grid))
   expect fine > max(grid.cell_count(no.grid.axes), grid.cell_count(yes.grid.axes))
 
-  expected = results.plain(case)
-  expect run(case) == expected
-  expect run(case, narrow_from: 0) == expected
+  expect_plain_results(case)
 }
 
 test "adding up is unsure, with a rate that's too large for a lane and a release past 16 bits" {
