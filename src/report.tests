@@ -74,28 +74,12 @@ test "assumptions are ranked by how far each can move the date" {
   expect report_on("offer: A|term a: 1 day").contains("Nothing was entered as uncertain.")
 }
 
-fn any_rules(name: Str) -> Text {
-  sim.one_of([
-    "",
-    "disputed {name}: {Sim.below(20)} days|",
-    "served {name}: 0 to {Sim.below(3)} days|",
-    "program {name}: wait 0 or {Sim.below(30)} days, takes 5 days, earns {Sim.below(20)} days|",
-    "loss {name}: 0 or 9 days, on day {1 + Sim.below(30)}|",
-  ])
-}
-
-fn any_offer(name: Str) -> Text {
-  "offer: {name}|{any_rules("own")}term a: {20 + Sim.below(15)} days, minimum {Sim.below(20)} days|"
-    + sim.one_of(["", "then b: 5 days|"])
-}
-
 test "an offer is called shorter just when no pair of matching combinations says otherwise" (
   _seed: u32,
 ) {
-  lines = "good time: 0 or 1 days per 4|{any_rules("a")}{any_rules("b")}"
-    + "{any_offer("A")}{any_offer("B")}"
-  trace(lines)
-  case = case_of(lines)
+  text = drawn.any_close_offers()
+  trace(text)
+  case = case_file.parse(text)
   [a, b] = case.offers else panic("there are two offers")
   var leads = List<Int>()
   for i in 0..a.rules.combinations() {

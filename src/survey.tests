@@ -1,56 +1,6 @@
-import sim
 import ./case_file
 import ./drawn
 import ./shorthand { case_of }
-
-fn any_values(low: Int, high: Int) -> Text {
-  List.filled_by(sim.one_of([1, 1, 2, 3]), _ => "{low + Sim.below(high - low + 1)}").join(" or ")
-}
-
-fn any_credit() -> Text { "{sim.one_of(["", "0 or "])}{any_values(0, 12)} days" }
-
-fn any_rule(name: Str) -> Text {
-  sim.one_of([
-    "",
-    "disputed {name}: {Sim.below(9)} days|",
-    "served {name}: {any_values(0, 20)} days|",
-    "program {name}: wait {any_values(0, 40)} days, takes {any_values(1, 4)} days, "
-      + "earns {any_credit()}|",
-    "loss {name}: {any_credit()}, on day {any_values(1, 50)}|",
-  ])
-}
-
-fn any_rate() -> Text {
-  "good time: {any_values(0, 6)} days per {1 + Sim.below(9)}{sim.one_of(["", ", in blocks"])}|"
-}
-
-fn any_term(keyword: Str) -> Text {
-  length = sim.one_of(["1 month", "{Sim.below(40)} days"])
-  "{keyword} t: {length}, minimum {sim.one_of([0, 50, 100])}%|"
-}
-
-fn with_adding_up(rules: Str) -> Text {
-  var lines = rules.split('|').map(line => "{line}|")
-  lines.insert(Sim.below(lines.size), drawn.adding_up())
-  lines.join("")
-}
-
-// Any rule may be shared or an offer's own, and the rate may come before or after the others.
-fn any_case() -> Text {
-  rates = drawn.any_rates()
-  var lines = "{any_rule("a")}{if rates is :above_offers { any_rate() } else { "" }}{any_rule("b")}"
-  adding = drawn.any_adding_up()
-  if adding is :above_offers { lines = with_adding_up(lines) }
-  lines += drawn.any_weekends()
-  for number in 0..sim.one_of([1, 2, 2, 3]) {
-    rate = if rates is :under_each { any_rate() } else { "" }
-    own = "{any_rule("c")}{rate}{sim.one_of(["", any_rule("d")])}"
-    lines += "offer: {number}|{if adding is :under_each { with_adding_up(own) } else { own }}"
-    for keyword in drawn.term_keywords(most: 3) { lines += any_term(keyword) }
-  }
-
-  lines
-}
 
 // A case that's small enough for the plain version seldom has a tile narrowed, unless that's
 // forced.
@@ -61,9 +11,10 @@ fn expect_plain_results(case: Case) {
 }
 
 test "the results are the plain version's, down to which combination is shown" (_seed: u32) {
-  lines = any_case()
-  trace(lines)
-  expect_plain_results(case_of(lines))
+  set_time_limit(120s)
+  text = drawn.any_dense_case()
+  trace(text)
+  expect_plain_results(case_file.parse(text))
 }
 
 test "so are they for any date, length, minimum, range and answer" (_seed: u32) {
