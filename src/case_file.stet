@@ -1,52 +1,14 @@
 // Reads a case file. README.md describes its lines.
 import unicode
+import ./cases { Case, max_walks }
 import ./credit { Positive }
 import ./offers { AssumptionId, GoodTimeRule, LossRule, Offer, ProgramRule, Rules, Values }
 import ./phrases { Mistake, Period, expected }
 import ./terms { Day, Group, Length, Term }
 import ./walk { Sequence }
 
-// Every offer's list of assumptions begins with the same `shared` ones, and goes on with its own.
-pub data Case { sentencing: Day, shared: Size, offers: List<Offer> }
-
-// Whether it has the shape that `parse` gives every case.
-pub fn Case.can_be_walked(self) -> Bool {
-  claim if result {
-    every offer in @offers { offer.rules.is_sensible() }
-  }
-
-  not has_too_many_walks(@offers) and @offers.all(offer => {
-    offer.rules.is_well_formed(@shared)
-      and offer.can_be_walked()
-      and offer.sentencing == @sentencing
-      and offer.rules.before(@shared) == @offers[0].rules.before(@shared)
-  })
-}
-
-// The positions of every two offers.
-pub fn Case.pairs(self) -> List<(Size, Size)> {
-  claim every (first, second) in result { first < second < @offers.size }
-  claim every second in 0..@offers.size {
-    every first in 0..second { result.has((first, second)) }
-  }
-
-  var pairs = List<(Size, Size)>()
-  for first in 0..@offers.size {
-    invariant every a in 0..first {
-      every b in a + 1..@offers.size { pairs.has((a, b)) }
-    }
-
-    for second in first + 1..@offers.size { pairs.push((first, second)) }
-  }
-
-  pairs
-}
-
 // `line` is none for a problem with the file as a whole.
 pub data Problem { line: Int?, message: Text }
-
-// At worst, a release is kept for each combination, so that the assumptions can be weighed.
-pub const max_walks = 250_000_000
 
 type FirstUse { line_number: Int, gives_dates: Bool }
 
@@ -371,21 +333,6 @@ fn settle_idle_questions(edit all: [Offer], shared: Size) {
   }
 }
 
-fn has_too_many_walks(all: [Offer]) -> Bool {
-  var total = 0
-  for offer in all {
-    var count = 1
-    for assumption in offer.rules.assumptions {
-      count *= assumption.values.size
-      if total + count > max_walks { return true }
-    }
-
-    total += count
-  }
-
-  false
-}
-
 fn Reader.finish(self) -> Case {
   shared = @common.offer.rules.assumptions.size
   var all = @drafts.map(draft => draft.offer)
@@ -412,7 +359,7 @@ fn Reader.finish(self) -> Case {
     )
   }
 
-  if has_too_many_walks(all) {
+  if cases.has_too_many_walks(all) {
     fail mistake(
       "there are more than {max_walks.with_commas()} combinations: "
         + "take wide ranges in steps, as in \"0 to 360 by 30 days\""

@@ -1,6 +1,6 @@
 // Walks every offer of a case, and writes up what was found.
 import ./calendar { Spacing }
-import ./case_file { Case }
+import ./cases { Case }
 import ./compare { Comparison }
 import ./findings { Found, Range }
 import ./offers { Offer }

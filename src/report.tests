@@ -1,4 +1,5 @@
 import sim
+import ./case_file
 import ./drawn
 import ./model
 import ./phrases

@@ -1,5 +1,5 @@
 // All that the report says about a case, and the plain way to find it.
-import ./case_file { Case }
+import ./cases { Case }
 import ./compare { Comparison, Pairing, Side }
 import ./findings { Found, Range }
 import ./offers { Offer }

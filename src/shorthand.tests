@@ -1,5 +1,6 @@
 // Lets a test write a case on one line, with "|" between the lines of its file.
-import ./case_file { Case }
+import ./case_file
+import ./cases { Case }
 import ./offers { Offer }
 
 pub fn case_of(lines: Str, sentencing: Str = "2027-03-01") -> Case {

@@ -6,7 +6,7 @@
 part proofs/survey
 
 import parallel
-import ./case_file { Case }
+import ./cases { Case }
 import ./compare { Comparison, Leads, Pairing, Spans }
 import ./findings { Found, Range }
 import ./grid { Axis, Grid, Place }
