@@ -2,7 +2,8 @@
 import unicode
 import ./cases { Case, max_walks }
 import ./credit { Positive }
-import ./offers { AssumptionId, GoodTimeRule, LossRule, Offer, ProgramRule, Rules, Values }
+import ./lines { Entry, Question }
+import ./offers { GoodTimeRule, LossRule, Offer, ProgramRule, Rules, Values }
 import ./phrases { Mistake, Period, expected }
 import ./terms { Day, Group, Length, Term }
 import ./walk { Sequence }
@@ -21,10 +22,17 @@ spec fn has_thens_first(sequences: [Sequence]) -> Bool {
 
 // An offer as far as it's been read. The lines above the first offer go in a draft with no name,
 // and each offer starts as a copy of that. A heading is a line's keyword and name, in lower case.
-type Draft { offer: Offer, periods: List<Period> = [], headings: Map<Text, FirstUse> = Map() }
+type Draft {
+  offer: Offer,
+  periods: List<Period> = [],
+  headings: Map<Text, FirstUse> = Map(),
+  answered: List<Question> = [],
+}
   claim has_thens_first(@offer.sequences)
 
 fn mistake(take message: Text) -> Mistake { Mistake { message } }
+
+fn Draft.is_above_offers(self) -> Bool { @offer.name.is_empty() }
 
 fn gives_dates(body: Str) -> Bool { body.has('-') }
 
@@ -108,15 +116,44 @@ fn Draft.add_good_time(edit self, body: Str) {
   @offer.rules.good_time = GoodTimeRule { days, per, in_blocks }
 }
 
-fn Draft.add_adding_up(edit self, body: Str) {
-  if @offer.rules.adding_up is not none {
+// A question is answered once for an offer, whether that's above the offers or under it.
+fn Draft.note_answered(edit self, question: Question) {
+  if question.covers_every_offer and not @is_above_offers() {
+    fail mistake("this rule covers every offer, so put it above them")
+  }
+
+  if @answered.has(question) {
+    if question is not :adding_up { fail mistake("this rule is already given") }
     fail mistake(
       "whether terms are added up is already given: enter it once for all offers, or once under each"
     )
   }
 
-  id = @offer.rules.assume("Consecutive terms are added up", :yes_or_no, phrases.yes_or_no(body))
-  @offer.rules.adding_up = id
+  @answered.push(question)
+}
+
+fn Draft.answer(edit self, question: Question, body: Str) {
+  @note_answered(question)
+  edit rules = @offer.rules
+  match question {
+    // These two are assumptions in every case, since they're unsure if they're left out.
+    :served_time_earns =>
+      rules.assumptions[offers.served_time_earns].values = phrases.yes_or_no(body)
+    :credit_carries_over =>
+      rules.assumptions[offers.credit_carries_over].values = phrases.yes_or_no(body)
+
+    // This takes its place among the lines, since that tells whether the offers share it.
+    :adding_up => {
+      id = rules.assume("Consecutive terms are added up", :yes_or_no, phrases.yes_or_no(body))
+      rules.adding_up = id
+    }
+
+    // This can't be unsure, so it's no assumption at all.
+    :moves_to_friday => {
+      if body is not "yes" | "no" { fail expected("yes or no", body) }
+      @offer.moves_to_friday = body == "yes"
+    }
+  }
 }
 
 fn Draft.add_program(edit self, name: Str, body: Str) {
@@ -188,7 +225,7 @@ fn check_then(sequences: [Sequence]) {
 }
 
 fn Draft.add_term(edit self, joining: Joining, take term: Term) {
-  if @offer.name.is_empty() { fail mistake("a term has to come under an \"offer:\" line") }
+  if @is_above_offers() { fail mistake("a term has to come under an \"offer:\" line") }
   if joining is :term { @offer.sequences.push(Sequence { groups: [] }) }
   if @offer.sequences.is_empty() {
     fail mistake("an offer's first term has to begin with \"term\"")
@@ -208,7 +245,22 @@ fn Draft.add_term(edit self, joining: Joining, take term: Term) {
   }
 }
 
-type Reader { common: Draft, drafts: List<Draft> = [], answered: List<Text> = [] }
+fn Draft.add_entry(edit self, entry: Entry, line_number: Int) {
+  Entry { keyword, head, name, body } = entry
+  match keyword {
+    :served => @add_served(name, body, is_disputed: false)
+    :disputed => @add_served(name, body, is_disputed: true)
+    :program => @add_program(name, body)
+    :loss => @add_loss(name, body)
+    :term => @add_term(:term, read_term(name, body))
+    :with_last => @add_term(:with_last, read_term(name, body))
+    :then => @add_term(:then, read_term(name, body))
+  }
+
+  if not keyword.may_share_name { @use_heading(head, body, line_number) }
+}
+
+type Reader { common: Draft, drafts: List<Draft> = [] }
 
 fn Reader.add_offer(edit self, name: Str) {
   if name.is_empty() {
@@ -222,93 +274,25 @@ fn Reader.add_offer(edit self, name: Str) {
   @drafts.push(Draft { ..@common, offer: Offer { ..@common.offer, name } })
 }
 
-// A rule that covers every offer is given once, above them.
-fn Reader.note_answered(edit self, heading: Str) {
-  if not @drafts.is_empty() {
-    fail mistake("this rule covers every offer, so put it above them")
-  }
-
-  if @answered.has(heading) { fail mistake("this rule is already given") }
-
-  @answered.push(heading)
-}
-
-fn Reader.answer(edit self, heading: Str, question: AssumptionId, body: Str) {
-  @note_answered(heading)
-  @common.offer.rules.assumptions[question].values = phrases.yes_or_no(body)
-}
-
-fn Reader.answer_weekend(edit self, heading: Str, body: Str) {
-  @note_answered(heading)
-  if body is not "yes" | "no" { fail expected("yes or no", body) }
-  @common.offer.moves_to_friday = body == "yes"
-}
-
-// The line has one plain space between words.
 fn Reader.add_line(edit self, line: Str, line_number: Int) {
-  // A name may hold a colon, as a docket number does.
-  if line.cut(':') is (label, some(name)) and label.trim().equals_no_case_ascii("offer") {
-    phrases.check_name(name.trim().lower_ascii())
-    return @add_offer(name.trim())
-  }
-
-  (head, some(rest)) = line.cut_last(':') else fail expected("a line with a colon", line)
-  heading = head.trim().lower_ascii()
-  body = rest.trim().lower_ascii()
-  phrases.check_name(heading)
-  if heading == "time served earns good time" {
-    return @answer(heading, offers.served_time_earns, body)
-  }
-
-  if heading == "leftover credit carries over" {
-    return @answer(heading, offers.credit_carries_over, body)
-  }
-
-  if heading == "weekend release moves to friday" { return @answer_weekend(heading, body) }
-
   edit draft = if @drafts.is_empty() { @common } else { @drafts[@drafts.size - 1] }
-  if heading == "good time" { return draft.add_good_time(body) }
-  if heading == "consecutive terms are added up" { return draft.add_adding_up(body) }
-
-  keyword = heading.cut(' ').0
-  name = head.trim().cut(' ').1 else ""
-  match keyword {
-    "served" => draft.add_served(name, body, is_disputed: false)
-    "disputed" => draft.add_served(name, body, is_disputed: true)
-    "program" | "loss" | "term" | "with" | "then" if name.is_empty() => {
-      fail mistake("\"{keyword}\" needs a name before the colon")
-    }
-    "program" => draft.add_program(name, body)
-    "loss" => draft.add_loss(name, body)
-    "term" => draft.add_term(:term, read_term(name, body))
-    "with" => draft.add_term(:with_last, read_term(name, body))
-    "then" => draft.add_term(:then, read_term(name, body))
-    "sentencing" => fail mistake("the sentencing date is already given")
-    else => fail expected(
-      "served, disputed, good time, program, loss, offer, term, with, then or a yes-or-no rule",
-      head.trim(),
-    )
-  }
-
-  if keyword is "served" | "disputed" | "program" | "loss" {
-    draft.use_heading(head.trim(), body, line_number)
+  match lines.read_later(line) {
+    :offer(name) => @add_offer(name)
+    :answer(question, body) => draft.answer(question, body)
+    :good_time(body) => draft.add_good_time(body)
+    :entry(entry) => draft.add_entry(entry, line_number)
   }
 }
 
 fn Reader.new(first_line: Str) -> Reader {
-  (head, rest) = first_line.cut(':')
-  if head.trim().equals_no_case_ascii("sentencing") and rest is some(date) {
-    offer = Offer {
-      name: "",
-      sentencing: phrases.date(date.trim()),
-      sequences: [],
-      rules: Rules {},
-    }
-
-    return Reader { common: Draft { offer } }
+  offer = Offer {
+    name: "",
+    sentencing: lines.read_first(first_line),
+    sequences: [],
+    rules: Rules {},
   }
 
-  fail expected("the sentencing date first, as in \"sentencing: 2027-03-01\"", first_line)
+  Reader { common: Draft { offer } }
 }
 
 // Testing a question both ways doubles the work, so that's skipped if no offer raises it.
