@@ -34,6 +34,8 @@ fn mistake(take message: Text) -> Mistake { Mistake { message } }
 
 fn Draft.is_above_offers(self) -> Bool { @offer.name.is_empty() }
 
+// A hyphen is enough to tell. Every date has one, and nothing else that follows a line's colon may,
+// since no number takes a sign. A body that has one but isn't dates is refused as it's read.
 fn gives_dates(body: Str) -> Bool { body.has('-') }
 
 // A heading may only be used again if both lines give dates, which `add_period` keeps apart.
@@ -297,8 +299,7 @@ fn Reader.new(first_line: Str) -> Reader {
 
 // Testing a question both ways doubles the work, so that's skipped if no offer raises it.
 fn settle_idle_questions(edit all: [Offer], shared: Size) {
-  can_earn =
-    all.any(offer => offer.rules.good_time is not none and not offer.rules.served.is_empty())
+  can_earn = all.any(offer => has_good_time(offer) and not offer.rules.served.is_empty())
   can_carry = all.any(offer => offer.may_carry_over())
   any_can_add = all.any(offer => offer.has_consecutive_terms())
   for edit offer in all {
@@ -317,6 +318,16 @@ fn settle_idle_questions(edit all: [Offer], shared: Size) {
   }
 }
 
+fn has_good_time(offer: Offer) -> Bool { offer.rules.good_time is not none }
+fn has_adding_up(offer: Offer) -> Bool { offer.rules.adding_up is not none }
+
+// The first offer that goes without a line that it needs, if another has that line. A line at the
+// foot of the file is under the last offer alone, though it may have been meant for them all.
+fn left_out(all: [Offer], has_line: fn(Offer) -> Bool, needs_it: fn(Offer) -> Bool) -> read Offer? {
+  if not all.any(has_line) { return none }
+  all.first_where(offer => needs_it(offer) and not has_line(offer))
+}
+
 fn Reader.finish(self) -> Case {
   shared = @common.offer.rules.assumptions.size
   var all = @drafts.map(draft => draft.offer)
@@ -326,17 +337,15 @@ fn Reader.finish(self) -> Case {
   }
 
   settle_idle_questions(edit all, shared)
-  if all.first_where(offer => offer.rules.good_time is none) is some(without)
-      and all.any(offer => offer.rules.good_time is not none) {
+  if left_out(all, has_good_time, needs_it: _ => true) is some(without) {
     fail mistake(
       "the offer \"{without.name}\" has no good time, but another has: put the \"good time\" line "
         + "above the offers, or write \"good time: 0 days per 30\" under this offer"
     )
   }
 
-  if all.first_where(offer => offer.has_consecutive_terms() and offer.rules.adding_up is none)
-        is some(without)
-      and all.any(offer => offer.rules.adding_up is not none) {
+  if left_out(all, has_adding_up, needs_it: offer => offer.has_consecutive_terms())
+      is some(without) {
     fail mistake(
       "the offer \"{without.name}\" doesn't say whether its terms are added up, but another does: put "
         + "the \"consecutive terms are added up\" line above the offers, or under this offer too"
