@@ -1,6 +1,8 @@
 import sim
 import ./drawn
+import ./offers { GoodTimeRule, LossRule, Values }
 import ./shorthand { case_of }
+import ./terms
 
 const whole = """
   # A comment.

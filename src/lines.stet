@@ -1,6 +1,6 @@
 // Cuts a line of a case file into its parts, and tells what kind it is. Each line comes with one
 // plain space between its words.
-import ./phrases { Mistake, expected }
+import ./phrases { expected, mistake }
 import ./terms { Day }
 
 // The yes-or-no rules.
@@ -49,9 +49,7 @@ pub fn read_first(line: Str) -> Day {
 fn read_entry(head: Str, take body: Text) -> Entry {
   (first_word, rest) = head.cut(' ')
   word = first_word.lower_ascii()
-  if word == "sentencing" {
-    fail Mistake { message: "the sentencing date is already given" }
-  }
+  if word == "sentencing" { fail mistake("the sentencing date is already given") }
 
   keyword = Keyword.all.first_where(one => one.word == word) else fail expected(
     "served, disputed, good time, program, loss, offer, term, with, then or a yes-or-no rule",
@@ -59,7 +57,7 @@ fn read_entry(head: Str, take body: Text) -> Entry {
   )
   name = rest else ""
   if keyword.needs_name and name.is_empty() {
-    fail Mistake { message: "\"{word}\" needs a name before the colon" }
+    fail mistake("\"{word}\" needs a name before the colon")
   }
 
   Entry { keyword, head, name, body }

@@ -6,6 +6,8 @@ import ./terms { Count, Day, Length, Minimum, Percent, max_count }
 // What's wrong with a line, in words for the person who wrote it.
 pub data Mistake { message: Text }
 
+pub fn mistake(take message: Text) -> Mistake { Mistake { message } }
+
 pub fn expected(what: Str, found: Str) -> Mistake {
   Mistake { message: "expected {what}, but found \"{found}\"" }
 }
@@ -16,7 +18,7 @@ pub fn count(word: Str) -> Count {
   }
 
   if word.parse_digits(10) is some(number) and number <= max_count { return number }
-  fail Mistake { message: "{word} is more than the calendar has days" }
+  fail mistake("{word} is more than the calendar has days")
 }
 
 pub fn date(word: Str) -> Day {
@@ -29,15 +31,15 @@ pub data Period { first: Day, last: Day }
 
 pub fn period(text: Str) -> Period {
   (first, last) = match text.words().list() {
-    [only] if Date.parse(only) is not none => fail Mistake {
-      message: "one date isn't enough: give both the first and the last day, as in "
-        + "\"2026-10-12 to 2027-02-28\", even if they're the same",
-    }
+    [only] if Date.parse(only) is not none => fail mistake(
+      "one date isn't enough: give both the first and the last day, as in "
+        + "\"2026-10-12 to 2027-02-28\", even if they're the same"
+    )
     [first, "to", last] => (date(first), date(last))
     else => fail expected("dates like \"2026-10-12 to 2027-02-28\"", text)
   }
 
-  if last < first { fail Mistake { message: "\"{text}\" ends before it begins" } }
+  if last < first { fail mistake("\"{text}\" ends before it begins") }
   Period { first, last }
 }
 
@@ -50,11 +52,9 @@ fn range(low: Count, high: Count, step: Count) -> List<Count> {
     }
   }
 
-  if high < low {
-    fail Mistake { message: "the range {low} to {high} runs backward" }
-  }
+  if high < low { fail mistake("the range {low} to {high} runs backward") }
 
-  if step == 0 { fail Mistake { message: "a range can't go by 0" } }
+  if step == 0 { fail mistake("a range can't go by 0") }
 
   var values = List<Count>()
   for value in low..high by step { values.push(value) }
@@ -87,8 +87,8 @@ pub fn days(text: Str) -> Values {
 // Such as "18 months" or "1 year 1 day".
 pub fn length(text: Str) -> Length {
   words = text.words().list()
-  mistake = expected("a length like \"2 years 6 months\" or \"90 days\"", text)
-  if words.is_empty() { fail mistake }
+  not_a_length = expected("a length like \"2 years 6 months\" or \"90 days\"", text)
+  if words.is_empty() { fail not_a_length }
 
   var months = 0, days_over = 0
   for pair in words.chunks(2) {
@@ -96,13 +96,11 @@ pub fn length(text: Str) -> Length {
       [number, "year" | "years"] => months += 12 * count(number)
       [number, "month" | "months"] => months += count(number)
       [number, "day" | "days"] => days_over += count(number)
-      else => fail mistake
+      else => fail not_a_length
     }
   }
 
-  if max(months, days_over) > max_count {
-    fail Mistake { message: "\"{text}\" is longer than the calendar" }
-  }
+  if max(months, days_over) > max_count { fail mistake("\"{text}\" is longer than the calendar") }
 
   Length { months, days: days_over }
 }
@@ -138,9 +136,7 @@ fn begins_with_amount(text: Str) -> Bool {
 pub fn check_name(name: Str) {
   for piece in name.split(':').list()[1..] {
     if not piece.cut(' ').0.bytes.any(byte => byte.is_digit()) or begins_with_amount(piece) {
-      fail Mistake {
-        message: "a line takes one colon, apart from any inside a number like 1:24-cr-7",
-      }
+      fail mistake("a line takes one colon, apart from any inside a number like 1:24-cr-7")
     }
   }
 }
