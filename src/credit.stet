@@ -32,12 +32,7 @@ pub proof fn restart_gains_nothing(rate: GoodTime, first: Day, restart: Day, day
 
   before = restart - first
   since = max(day - restart, 0)
-  quotients_add(before, since, rate.per)
-}
-
-proof fn quotients_add(a: Int, b: Int, divisor: Int) {
-  require a >= 0, b >= 0, divisor > 0
-  claim a / divisor + b / divisor <= (a + b) / divisor
+  rulebook.quotients_add(before, since, rate.per)
 }
 
 // A program's credit is posted at the end of its last day.

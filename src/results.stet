@@ -86,7 +86,8 @@ pub spec fn is_comparison_of(
     and comparison.verdict.follows_from(least, most)
 }
 
-// An offer is called shorter exactly when it's shorter under every tested assumption.
+// States a rule: an offer is called shorter exactly when it's shorter under every tested
+// assumption.
 pub proof fn shorter_means_always(
   comparison: Comparison,
   first: Offer,

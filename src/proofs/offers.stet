@@ -181,21 +181,9 @@ pub proof fn postings_are_admitted(offer: Offer, order: [PostingRule], postings:
   }
 }
 
-pub proof fn value_is_in_range(rules: Rules, values: [Count], id: AssumptionId) {
-  require rules.allows(values)
-  claim rules.lowest(id) <= value_of(values, id) <= rules.highest(id)
-}
-
 pub proof fn total_is_in_range(rules: Rules, values: [Count], ids: [AssumptionId]) {
   require rules.allows(values), every id in ids { id < values.size }
   claim rules.may_total(ids, total_of(values, ids))
-}
-
-pub proof fn rule_may_post(offer: Offer, values: [Count], rule: PostingRule) {
-  require offer.rules.is_sensible(), offer.rules.allows(values), offer.rules.postings().has(rule)
-  claim offer.may_post(rule, rule.posting(offer.sentencing, values))
-
-  total_is_in_range(offer.rules, values, rule.days)
 }
 
 pub proof fn values_are_admitted(offer: Offer, values: [Count]) {

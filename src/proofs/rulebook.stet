@@ -18,7 +18,7 @@ pub proof fn good_time_adds_up(rate: GoodTime, first: Int, then: Int) {
   quotients_add(first * rate.days, then * rate.days, rate.per)
 }
 
-proof fn quotients_add(a: Int, b: Int, divisor: Int) {
+pub proof fn quotients_add(a: Int, b: Int, divisor: Int) {
   require a >= 0, b >= 0, divisor > 0
   claim a / divisor + b / divisor <= (a + b) / divisor
 }
@@ -39,11 +39,6 @@ pub proof fn postings_grow(postings: [Posting], morning: Int, later: Int) {
   claim lost_by(postings, morning) <= lost_by(postings, later)
 }
 
-pub proof fn nothing_posted(postings: [Posting], morning: Int) {
-  require every posting in postings { posting.credit == 0 or posting.morning > morning }
-  claim gained_by(postings, morning) == 0 and lost_by(postings, morning) == 0
-}
-
 pub proof fn postings_join(one: [Posting], other: [Posting], morning: Int) {
   claim gained_by(one + other, morning) == gained_by(one, morning) + gained_by(other, morning)
   claim lost_by(one + other, morning) == lost_by(one, morning) + lost_by(other, morning)
@@ -53,17 +48,6 @@ pub proof fn nothing_posted_on(postings: [Posting], morning: Int) {
   require every posting in postings { posting.morning != morning }
   claim gained_by(postings, morning) == gained_by(postings, morning - 1)
   claim lost_by(postings, morning) == lost_by(postings, morning - 1)
-}
-
-pub proof fn nothing_lost_on(postings: [Posting], morning: Int) {
-  require every posting in postings { posting.credit >= 0 or posting.morning != morning }
-  claim lost_by(postings, morning) == lost_by(postings, morning - 1)
-}
-
-pub proof fn order_is_ignored(one: [Posting], other: [Posting], morning: Int) {
-  require is_permutation(one, other)
-  claim gained_by(one, morning) == gained_by(other, morning)
-  claim lost_by(one, morning) == lost_by(other, morning)
 }
 
 pub proof fn each_adds_the_same(one: [Posting], other: [Posting], morning: Int) {

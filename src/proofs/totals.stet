@@ -50,7 +50,8 @@ proof fn lone_term_has_its_total(term: Term, start: Int) {
   claim full_end(alone([term]), start) == max(length_end(term.length, start), start)
 }
 
-// Added up, consecutive terms with no minimums end just when one term of their total length would.
+// States a rule: added up, consecutive terms with no minimums end just when one term of their total
+// length would.
 pub proof fn ends_as_one_term(
   facts: Facts,
   terms: [Term],
@@ -77,7 +78,8 @@ spec fn Facts.days_in_custody(self, sequences: [Sequence], moves: Bool) -> Int {
   @final_release(sequences, moves) + 1 - @first_opening().day
 }
 
-// No credit gets anyone out before the added-up minimums are served, not even a weekend's.
+// States a rule: no credit gets anyone out before the added-up minimums are served, not even a
+// weekend's.
 pub proof fn minimums_are_served(facts: Facts, sequences: [Sequence], moves: Bool, at: Int) {
   require 0 <= at < sequences.size, sequences[at].is_added_up, sequences[at].groups.size > 1
   require not moves or facts.days_served >= 0  // It's a Size in every scenario.
@@ -104,8 +106,8 @@ proof fn longest_minimum_covers(before: Total, terms: [Term], term: Term) {
   }
 }
 
-// Adding up loses no minimum, and lets no day serve two: whichever term is picked from each group,
-// there are days enough for all of their minimums, one after another.
+// States a rule: adding up loses no minimum, and lets no day serve two. Whichever term is picked
+// from each group, there are days enough for all of their minimums, one after another.
 pub proof fn no_minimum_is_lost(groups: [Group], picked: [Term], start: Int) {
   require picked.size == groups.size, every at, group in groups { group.terms.has(picked[at]) }
   decreases groups.size

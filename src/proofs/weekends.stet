@@ -1,7 +1,8 @@
 // What must hold of a release that a weekend may have moved.
 part of rulebook
 
-// The rule never makes a date later, more than two days earlier, or earlier than sentencing.
+// States a rule: the move never makes a date later, more than two days earlier, or earlier than
+// sentencing.
 pub proof fn release_moves_little(facts: Facts, sequences: [Sequence]) {
   spec (release, moved) = (facts.release(sequences), facts.final_release(sequences, true))
   claim release - 2 <= moved <= release and moved >= facts.sentencing
@@ -20,7 +21,7 @@ proof fn sequence_outlasts_minimum(facts: Facts, sequence: Sequence, at: Int, co
   if at < count - 1 { sequence_outlasts_minimum(facts, sequence, at, count - 1) }
 }
 
-// Weekend credit cuts no sentence's minimum, wherever in the offer that sentence is.
+// States a rule: weekend credit cuts no sentence's minimum, wherever in the offer that sentence is.
 pub proof fn release_outlasts_minimum(
   facts: Facts,
   sequences: [Sequence],
