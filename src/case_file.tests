@@ -568,7 +568,7 @@ test "each offer has its own answer on adding up, or else the first that needs o
       else => [has_then and answer == "yes"]
     }
 
-    expect rules.answers() == expected
+    expect rules.adding_up_choices() == expected
   }
 }
 

@@ -471,19 +471,19 @@ inline fn move_to_friday(edit releases: Row, held: Row, sentencing: Day) {
   }
 }
 
-// Returns each lane's last day in custody, for one or two `answers` to whether credit carries over.
+// Returns each lane's last day in custody, for one or two choices of whether credit carries over.
 // That makes no difference to the first group of a sequence, which is only walked once.
 inline fn release_days(
   plan: Plan,
   pace: Pace,
   opening: Ledgers,
   postings: [Setting],
-  answers: [Choice],
+  carry_overs: [Choice],
 ) -> [Row; 2] {
-  require answers.size <= 2
+  require carry_overs.size <= 2
   proved require not plan.sequences.is_empty()
   spec deal = Deal { plan, pace, opening, postings }
-  claim every at, answer in answers { deal.has_finished(answer.value != 0, result[at]) }
+  claim every at, carry_over in carry_overs { deal.has_finished(carry_over.value != 0, result[at]) }
 
   moves = plan.offer.moves_to_friday
   var releases: [Row; 2] = [[0; width]; 2], held: [Row; 2] = [[0; width]; 2]
@@ -493,16 +493,16 @@ inline fn release_days(
     var after_first = copy opening
     if courses.first() is some(course) { after_first.serve(course, postings, pace) }
 
-    for at, answer in answers {
-      invariant every i, one in answers {
+    for at, carry_over in carry_overs {
+      invariant every i, one in carry_overs {
         deal.has_released(if i < at { number + 1 } else { number }, one.value != 0, releases[i])
       }
 
-      invariant every i, one in answers {
+      invariant every i, one in carry_overs {
         deal.has_held(if i < at { number + 1 } else { number }, 0, one.value != 0, held[i])
       }
 
-      spec carries = answer.value != 0
+      spec carries = carry_over.value != 0
       spec earlier = held
       proof if courses.size > 0 { group_closes(deal, number, 0, carries, opening, after_first) }
       if moves and courses.size > 0 { courses[0].hold(opening.today, edit held[at]) }
@@ -516,7 +516,7 @@ inline fn release_days(
         invariant every i in 0..2 { i == at or held[i] == earlier[i] }
 
         spec closed = ledgers
-        if answer.value == 0 { ledgers.restart() }
+        if carry_over.value == 0 { ledgers.restart() }
         proof group_opens(deal, number, done + 1, carries, closed, ledgers)
         spec opened = ledgers
         spec so_far = held[at]
@@ -534,14 +534,14 @@ inline fn release_days(
   }
 
   spec unmoved = releases
-  for at, answer in answers {
+  for at, carry_over in carry_overs {
     invariant every i in at..2 { releases[i] == unmoved[i] }
 
     if moves {
       move_to_friday(edit releases[at], held[at], plan.offer.sentencing)
     }
 
-    proof deal_finishes(deal, answer.value != 0, unmoved[at], held[at], releases[at])
+    proof deal_finishes(deal, carry_over.value != 0, unmoved[at], held[at], releases[at])
   }
 
   releases
@@ -586,7 +586,7 @@ simd fn walk_lanes<T: Stored + Plain>(
   simd.enable_gathers()
   simd512.enable()
   carrying = plan.grid.axes[0]
-  answers =
+  carry_overs =
     carrying.choices[first / carrying.run..].first_items(if twins.is_empty() { 1 } else { 2 })
   var cursors = plan.wheels.map(wheel => wheel.cursor(first))
   var dealt = List.filled(plan.wheels.size, Setting {})
@@ -599,7 +599,7 @@ simd fn walk_lanes<T: Stored + Plain>(
     wheels.deal_all(plan.wheels, edit cursors, edit dealt, proof_only(first + at))
     sort_postings(dealt[2..], edit postings)
     opening = Ledgers.opening(dealt[..2], footing.served_time_earns)
-    days = release_days(plan, pace, opening, postings, answers)
+    days = release_days(plan, pace, opening, postings, carry_overs)
     spec (deal, count) = (Deal { plan, pace, opening, postings }, min(width, out.size - at))
     proof lanes_have_their_cells(deal, footing, dealt, first, at, count, 0, days[0])
     proof if twins.size > 0 {

@@ -30,7 +30,7 @@ fn expect_dates_of(made_up: model.Case) {
   expect readings.all(fits_in_lanes)
   by_reading = readings.map(releases)
   dates = List.filled_by(offer.rules.combinations(), combination => {
-    delay = by_reading[Int(offer.rules.answer_at(combination))][combination]
+    delay = by_reading[Int(offer.rules.adds_up_at(combination))][combination]
     "{terms.date_of(offer.sentencing + delay)}"
   })
 

@@ -149,25 +149,25 @@ pub fn Rules.values_at(self, combination: Size) -> List<Count> {
 }
 
 // Whether consecutive terms are added up, for each answer that was entered, in order.
-pub fn Rules.answers(self) -> List<Bool> {
-  claim result == @entered_answers()
+pub fn Rules.adding_up_choices(self) -> List<Bool> {
+  claim result == @entered_adding_up()
 
   id = @adding_up else return [false]
   @assumptions[id].values.map(value => value == 1)
 }
 
-// What the answer at this position adds to the number of a combination.
-pub fn Rules.answer_offset(self, position: Size) -> Size {
+// What this position among the `adding_up_choices` adds to the number of a combination.
+pub fn Rules.adding_up_offset(self, position: Size) -> Size {
   if @adding_up is some(id) { position * @combinations(id + 1) } else { 0 }
 }
 
 // Whether two offers have one line on adding up, so that they always have the same answer.
-pub fn Rules.shares_answer_with(self, other: Rules, shared: Size) -> Bool {
+pub fn Rules.shares_adding_up_with(self, other: Rules, shared: Size) -> Bool {
   @adding_up is some(id) and id < shared and other.adding_up == id
 }
 
-// The answer in one combination.
-pub fn Rules.answer_at(self, combination: Size) -> Bool {
+// Whether terms are added up in one combination.
+pub fn Rules.adds_up_at(self, combination: Size) -> Bool {
   claim result == @adds_up(@values_at(combination))
 
   @adding_up is some(id) and @values_at(combination)[id] == 1
@@ -224,7 +224,7 @@ pub fn Offer.has_consecutive_terms(self) -> Bool {
 
 // Whether any answer on adding up leaves a later sentence for credit to be carried over to.
 pub fn Offer.may_carry_over(self) -> Bool {
-  @has_consecutive_terms() and @rules.answers().has(false)
+  @has_consecutive_terms() and @rules.adding_up_choices().has(false)
 }
 
 pub fn Offer.begins_on_calendar(self) -> Bool {
@@ -364,7 +364,7 @@ pub type Delay = i32
 pub fn Offer.plain_release(self, combination: Size) -> Delay {
   claim result == @delay(@rules.values_at(combination))
 
-  sequences = @sequences_for(@rules.answer_at(combination))
+  sequences = @sequences_for(@rules.adds_up_at(combination))
   Delay(walk.final_release(sequences, @scenario(combination), @moves_to_friday) - @sentencing)
 }
 

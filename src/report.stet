@@ -114,7 +114,7 @@ fn worked_calendar(walked: Walked, which: Str, found: Found, spacing: Spacing) -
     text += "\n  One way to get this date:\n\n{wording.columns(rows, [])}"
   }
 
-  sequences = offer.sequences_for(offer.rules.answer_at(found.combination))
+  sequences = offer.sequences_for(offer.rules.adds_up_at(found.combination))
   scenario = offer.scenario(found.combination)
   text += calendar.write(sequences, scenario, spacing)
   if offer.moves_to_friday {

@@ -19,8 +19,9 @@ import ./terms { Count }
 import ./tiles { Tiles }
 import ./timeline { Timeline, Window }
 
-// What was found for one `reading` of an offer, whose answer adds `offset` to the number of each
-// combination. `outer` has the first blocks with the earliest and the latest release.
+// What was found for one `reading` of an offer, whose answer on adding up adds `offset` to the
+// number of each combination. `outer` has the first blocks with the earliest and the latest
+// release.
 type Survey<T> {
   offer: read Offer,
   adds_up: Bool,
@@ -78,9 +79,9 @@ fn Study.on<T: Stored + Ordered + Plain>(
   claim result.offer == offer and result.is_sound()
 
   walked = plans.map(plan => Tiles<T>.of(plan, fine, narrow_from))
-  answers = offer.rules.answers()
+  adds_up = offer.rules.adding_up_choices()
   surveys = List.filled_by(plans.size, at => {
-    Survey<T>.of(offer, answers[at], offer.rules.answer_offset(at), plans[at], walked[at])
+    Survey<T>.of(offer, adds_up[at], offer.rules.adding_up_offset(at), plans[at], walked[at])
   })
 
   Study { offer, surveys, swings: tiles.swings_of(offer, walked, plans[0].grid.footings, fine) }
@@ -208,7 +209,7 @@ fn matches_of<T: Stored + Plain>(
   claim are_matches(result, case, pair, studies)
 
   (a, b) = pair
-  is_shared = case.offers[a].rules.shares_answer_with(case.offers[b].rules, case.shared)
+  is_shared = case.offers[a].rules.shares_adding_up_with(case.offers[b].rules, case.shared)
   var matches = List<Match>()
   for i, first in studies[a].surveys {
     for j, second in studies[b].surveys {
@@ -375,7 +376,7 @@ fn readings_of(offer: Offer, shared: Size) -> List<Reading> {
   claim are_readings_of(result, offer)
 
   is_shared = offer.rules.adding_up is some(id) and id < shared
-  offer.rules.answers().map(adds_up => {
+  offer.rules.adding_up_choices().map(adds_up => {
     reading = offer.reading(adds_up)
     Reading { timeline: Timeline.of(reading), offer: reading, side: is_shared and adds_up }
   })

@@ -128,19 +128,19 @@ fn gaps_between<T: Stored + Ordered + Plain>(
   count: Size,
 ) -> [Delay; 3] {
   rates = readings[0].rates
-  answers = readings[0].all.size / rates
-  size = answers * count
+  earning_choices = readings[0].all.size / rates
+  size = earning_choices * count
   var cells = slab.zeros<T>(readings.size * size), earliest = List<T>(), latest = List<T>()
   var earning: Delay = 0, adding_up: Delay = 0
   for rate in 0..rates {
     for at, reading in readings {
       edit part = cells.chunk(at, size)
-      for answer in 0..answers {
-        tile = reading.all[answer * rates + rate]
-        tile.as_cells.read(tile.cells, first, edit part.chunk(answer, count))
+      for earns in 0..earning_choices {
+        tile = reading.all[earns * rates + rate]
+        tile.as_cells.read(tile.cells, first, edit part.chunk(earns, count))
       }
 
-      if answers == 2 {
+      if earning_choices == 2 {
         earning = max(earning, widest_distance(part[..count], part[count..]))
       }
     }

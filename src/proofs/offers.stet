@@ -234,7 +234,7 @@ pub proof fn settling_keeps_the_date(
     and narrow.delay(values) == wide.delay(values)
 }
 
-pub spec fn Rules.entered_answers(self) -> List<Bool> {
+pub spec fn Rules.entered_adding_up(self) -> List<Bool> {
   opaque
 
   claim result.size > 0
@@ -260,7 +260,7 @@ pub spec fn Offer.is_reading_of(self, entered: Offer, adds_up: Bool) -> Bool {
     and @rules == Rules { ..entered.rules, adding_up: none }
 }
 
-// Any entered values have the same date in the reading for their answer.
+// Any entered values have the same date in the reading for their answer on adding up.
 pub proof fn reading_keeps_the_date(reading: Offer, entered: Offer, values: [Count]) {
   require reading.is_reading_of(entered, entered.rules.adds_up(values)),
     entered.rules.allows(values)

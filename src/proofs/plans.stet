@@ -34,7 +34,7 @@ pub spec fn Plan.can_walk(self, footing: Footing) -> Bool {
   }
 }
 
-// Whether `count` cells agree on carrying credit over, and `twins` more have the next answer.
+// Whether `count` cells agree on carrying credit over, and `twins` more have the next choice.
 spec fn Plan.is_job(self, first: Int, count: Int, twins: Int) -> Bool {
   carrying = @grid.axes[0]
   carrying.run > 0
@@ -152,19 +152,19 @@ proof fn lane_is_in_turn(sorted: [Setting], dealt: [Setting], k: Int, sentencing
   prove postings_in(dealt, k, sentencing) == before.map(turn => turn.posting(sentencing))
 }
 
-// Two cells that are a whole number of the first axis's runs apart differ on that axis alone.
-proof fn twins_are_alike(plan: Plan, footing: Footing, cell: Int, answer: Int) {
+// A cell that's some `steps` further along the axis for carrying over differs in that alone.
+proof fn twins_are_alike(plan: Plan, footing: Footing, cell: Int, steps: Int) {
   spec carrying = plan.grid.axes[0]
 
   require cell >= 0,
-    answer >= 0,
+    steps >= 0,
     carrying.run > 0,
-    cell / carrying.run + answer < carrying.choices.size
+    cell / carrying.run + steps < carrying.choices.size
 
-  spec twin = cell + answer * carrying.run
+  spec twin = cell + steps * carrying.run
   claim plan.facts(footing, twin) == Facts {
     ..plan.facts(footing, cell),
-    credit_carries_over: carrying.choices[cell / carrying.run + answer].value != 0,
+    credit_carries_over: carrying.choices[cell / carrying.run + steps].value != 0,
   }
 
   axes = plan.grid.axes
@@ -175,7 +175,7 @@ proof fn twins_are_alike(plan: Plan, footing: Footing, cell: Int, answer: Int) {
     if axes[at].run > 0 {
       wheels.laps_are_ignored(
         cell,
-        answer * grid.cells_of(axes[1..][..at - 1]),
+        steps * grid.cells_of(axes[1..][..at - 1]),
         axes[at].run,
         axes[at].choices.size,
       )
@@ -197,26 +197,26 @@ proof fn lane_has_its_cell(
   dealt: [Setting],
   cell: Int,
   k: Int,
-  answer: Int,
+  steps: Int,
   days: Row,
 ) {
   spec (plan, carrying) = (deal.plan, deal.plan.grid.axes[0])
 
-  require plan.can_walk(footing), footing.pace == deal.pace, cell >= 0, 0 <= k < width, answer >= 0
+  require plan.can_walk(footing), footing.pace == deal.pace, cell >= 0, 0 <= k < width, steps >= 0
   require have_dealt(plan.wheels, dealt, cell), are_sorted_from(deal.postings, dealt[2..])
   require deal.opening.is_opening(dealt[..2], footing.served_time_earns)
-  require carrying.run > 0, (cell + k) / carrying.run + answer < carrying.choices.size
+  require carrying.run > 0, (cell + k) / carrying.run + steps < carrying.choices.size
 
-  spec carries = carrying.choices[(cell + k) / carrying.run + answer].value != 0
+  spec carries = carrying.choices[(cell + k) / carrying.run + steps].value != 0
 
   require deal.has_finished(carries, days)
 
-  spec twin = cell + k + answer * carrying.run
+  spec twin = cell + k + steps * carrying.run
   claim plan.is_release(footing, twin, days[k])
 
   lane = Lane { k, facts: plan.facts(footing, twin) }
   if plan.offer.admits(lane.facts) {
-    twins_are_alike(plan, footing, cell + k, answer)
+    twins_are_alike(plan, footing, cell + k, steps)
     lane_is_dealt(plan, dealt, cell, k)
     lane_is_in_turn(deal.postings, dealt[2..], k, plan.offer.sentencing)
     prove deal.has(lane)
@@ -231,7 +231,7 @@ proof fn lanes_have_their_cells(
   first: Int,
   at: Int,
   count: Int,
-  answer: Int,
+  steps: Int,
   days: Row,
 ) {
   spec (plan, carrying) = (deal.plan, deal.plan.grid.axes[0])
@@ -241,20 +241,20 @@ proof fn lanes_have_their_cells(
     first >= 0,
     at >= 0,
     count <= width,
-    answer >= 0
+    steps >= 0
   require have_dealt(plan.wheels, dealt, first + at), are_sorted_from(deal.postings, dealt[2..])
   require deal.opening.is_opening(dealt[..2], footing.served_time_earns)
   require carrying.run > 0, first % carrying.run + at + count <= carrying.run
-  require first / carrying.run + answer < carrying.choices.size
+  require first / carrying.run + steps < carrying.choices.size
 
-  spec carries = carrying.choices[first / carrying.run + answer].value != 0
+  spec carries = carrying.choices[first / carrying.run + steps].value != 0
 
   require deal.has_finished(carries, days)
 
   claim every k in 0..count {
-    plan.is_release(footing, first + at + k + answer * carrying.run, days[k])
+    plan.is_release(footing, first + at + k + steps * carrying.run, days[k])
   } by {
-    lane_has_its_cell(deal, footing, dealt, first + at, k, answer, days)
+    lane_has_its_cell(deal, footing, dealt, first + at, k, steps, days)
   }
 }
 

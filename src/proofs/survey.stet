@@ -2,8 +2,8 @@
 part of survey
 
 spec fn are_readings_of(readings: [Reading], offer: Offer) -> Bool {
-  readings.size == offer.rules.entered_answers().size and every at, one in readings {
-    one.offer.is_reading_of(offer, offer.rules.entered_answers()[at])
+  readings.size == offer.rules.entered_adding_up().size and every at, one in readings {
+    one.offer.is_reading_of(offer, offer.rules.entered_adding_up()[at])
       and one.timeline.is_for(one.offer)
   }
 }
@@ -15,8 +15,8 @@ spec fn have_checkpoints(readings: [Reading], side: Bool, windows: [Window]) -> 
 }
 
 spec fn are_plans_of(plans: [Plan], offer: Offer) -> Bool {
-  plans.size == offer.rules.entered_answers().size and every at, plan in plans {
-    plan.offer.is_reading_of(offer, offer.rules.entered_answers()[at])
+  plans.size == offer.rules.entered_adding_up().size and every at, plan in plans {
+    plan.offer.is_reading_of(offer, offer.rules.entered_adding_up()[at])
   }
 }
 
@@ -56,10 +56,10 @@ spec fn Survey.is_sound<T: Stored>(self) -> Bool {
     and are_outer(@blocks, @outer.0.cell, @outer.1.cell)
 }
 
-// There's a sound survey for each answer that was entered.
+// There's a sound survey for each answer on adding up that was entered.
 spec fn Study.is_sound<T: Stored>(self) -> Bool {
-  @surveys.size == @offer.rules.entered_answers().size and every at, one in @surveys {
-    one.offer == @offer and one.adds_up == @offer.rules.entered_answers()[at] and one.is_sound()
+  @surveys.size == @offer.rules.entered_adding_up().size and every at, one in @surveys {
+    one.offer == @offer and one.adds_up == @offer.rules.entered_adding_up()[at] and one.is_sound()
   }
 }
 
@@ -90,7 +90,7 @@ spec fn are_matches<T: Stored>(
   (a, b) = pair
   if max(a, b) >= min(studies.size, case.offers.size) { return false }
   (first, second) = (studies[a].surveys, studies[b].surveys)
-  is_shared = case.offers[a].rules.shares_answer_with(case.offers[b].rules, case.shared)
+  is_shared = case.offers[a].rules.shares_adding_up_with(case.offers[b].rules, case.shared)
   (every one in matches {
     one.readings.0 < first.size
       and one.readings.1 < second.size
@@ -145,9 +145,9 @@ proof fn blocks_give_the_lead<T: Stored>(
   }
 }
 
-// The position of the survey for the answer in these values.
+// The position of the survey for the answer on adding up in these values.
 spec fn Study.position_for<T: Stored>(self, values: [Count]) -> Int {
-  @offer.rules.entered_answers().find(@offer.rules.adds_up(values)) else 0
+  @offer.rules.entered_adding_up().find(@offer.rules.adds_up(values)) else 0
 }
 
 proof fn values_have_a_survey<T: Stored>(study: Study<T>, values: List<Count>) {
@@ -190,7 +190,7 @@ spec fn readings_lead<T: Stored>(
   least: Int,
   most: Int,
 ) -> Bool {
-  is_shared = first.offer.rules.shares_answer_with(second.offer.rules, shared)
+  is_shared = first.offer.rules.shares_adding_up_with(second.offer.rules, shared)
   every one in first.surveys {
     every other in second.surveys {
       is_shared and one.adds_up != other.adds_up
