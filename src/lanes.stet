@@ -63,8 +63,8 @@ fn Course.new(stage: Stage, sentencing: Day) -> Course {
   first = stage.starts.first
   minimums = List.filled_by(stage.bounds.size, at => stage.bounds[at].minimum_end - first - at)
   lengths = List.filled_by(stage.bounds.size, at => stage.bounds[at].full_end - first - at)
-  minimum = minimums.min() else panic("a group has a start")
-  length = lengths.min() else panic("a group has a start")
+  minimum = minimums.min() else panic("a sentence has a start")
+  length = lengths.min() else panic("a sentence has a start")
   extra = List.filled_by(
     lengths.size,
     at => halves(i16(lengths[at] - length), u16(minimums[at] - minimum)),
@@ -387,7 +387,7 @@ inline fn Ledgers.serve(edit self, course: Course, postings: [Setting], pace: Pa
     invariant batch.has_reached(done, before)
     invariant if knows_ends { @all_would_end(pace, earliest, ends) } else { ends == earliest }
 
-    // A posting that an earlier group took is given a morning that never comes.
+    // A posting that an earlier sentence took is given a morning that never comes.
     var morning: Row = [0; width]
     for k in 0..width {
       morning[k] = if posting.value[k] >> 1 > @today[k] {
@@ -472,7 +472,7 @@ inline fn move_to_friday(edit releases: Row, held: Row, sentencing: Day) {
 }
 
 // Returns each lane's last day in custody, for one or two choices of whether credit carries over.
-// That makes no difference to the first group of a sequence, which is only walked once.
+// That makes no difference to the first sentence of a sequence, which is only walked once.
 inline fn release_days(
   plan: Plan,
   pace: Pace,
@@ -504,10 +504,13 @@ inline fn release_days(
 
       spec carries = carry_over.value != 0
       spec earlier = held
-      proof if courses.size > 0 { group_closes(deal, number, 0, carries, opening, after_first) }
+      proof if courses.size > 0 {
+        sentence_closes(deal, number, 0, carries, opening, after_first)
+      }
+
       if moves and courses.size > 0 { courses[0].hold(opening.today, edit held[at]) }
       proof if courses.size > 0 {
-        group_is_held(deal, number, 0, carries, opening, earlier[at], held[at])
+        sentence_is_held(deal, number, 0, carries, opening, earlier[at], held[at])
       }
 
       var ledgers = copy after_first
@@ -517,13 +520,13 @@ inline fn release_days(
 
         spec closed = ledgers
         if carry_over.value == 0 { ledgers.restart() }
-        proof group_opens(deal, number, done + 1, carries, closed, ledgers)
+        proof sentence_opens(deal, number, done + 1, carries, closed, ledgers)
         spec opened = ledgers
         spec so_far = held[at]
         if moves { course.hold(ledgers.today, edit held[at]) }
-        proof group_is_held(deal, number, done + 1, carries, opened, so_far, held[at])
+        proof sentence_is_held(deal, number, done + 1, carries, opened, so_far, held[at])
         ledgers.serve(course, postings, pace)
-        proof group_closes(deal, number, done + 1, carries, opened, ledgers)
+        proof sentence_closes(deal, number, done + 1, carries, opened, ledgers)
       }
 
       spec before = releases[at]

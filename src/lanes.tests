@@ -62,7 +62,10 @@ test "more cells than one batch holds, ending in a part of one" {
   expect releases(offer) == offers.plain_releases(offer)
 }
 
-test "dates match on both sides of what 16 bits can hold" {
+// Lanes have 32 bits, so none of these is near a limit. Each has days, a rate, credit or losses
+// that come to about 32,768, to catch any step that keeps only 16 bits, or that gives up on lanes
+// there.
+test "numbers in the tens of thousands are walked in lanes, and lose no bits" {
   (low, high, lines) = each(
     (32_751, 32_752, "term a: N days"),
     (32_750, 32_751, "served: 0 or N days|term a: 1 day"),

@@ -54,8 +54,8 @@ fn most_earned(offer: Offer, day: Day) -> Int {
   })
 }
 
-// On the morning of `day`, any group that began by `start` has this much in hand, whatever is lost.
-// It's negative if the losses could come to more than has been earned.
+// On the morning of `day`, any sentence that began by `start` has this much in hand, whatever is
+// lost. It's negative if the losses could come to more than has been earned.
 fn least_in_hand(offer: Offer, start: Day, day: Day) -> Int {
   claim result == in_hand_at_least(offer, start, day)
 
@@ -166,8 +166,8 @@ fn Timeline.may_run_short(self, offer: Offer, day: Day) -> Bool {
 }
 
 // The mornings on which it can matter whether credit has been posted or lost yet: those on which a
-// group may end, and those just after a loss that may run short. Moving a program's last day or a
-// loss changes no date, unless it's moved past one of these.
+// sentence may end, and those just after a loss that may run short. Moving a program's last day or
+// a loss changes no date, unless it's moved past one of these.
 pub fn Timeline.checkpoints(self, offer: Offer) -> List<Window> {
   claim @are_checkpoints(offer, result)
 

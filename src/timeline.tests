@@ -2,7 +2,7 @@ import ./case_file
 import ./model
 import ./shorthand { offer_of }
 
-test "every group ends inside its window" (_seed: u32) {
+test "every sentence ends inside its window" (_seed: u32) {
   made_up = model.any_case()
   trace(made_up.text)
   offer = case_file.parse(made_up.text).offers[0]

@@ -59,13 +59,13 @@ spec fn Deal.has(self, lane: Lane) -> Bool {
     and always_agree(postings_in(@postings, lane.k, facts.sentencing), facts.postings)
 }
 
-spec fn Deal.has_group(self, number: Int, at: Int) -> Bool {
+spec fn Deal.has_sentence(self, number: Int, at: Int) -> Bool {
   0 <= number < @plan.offer.sequences.size
     and 0 <= at < rulebook.sentences(@plan.offer.sequences[number]).size
 }
 
 spec fn Deal.leg(self, lane: Lane, number: Int, at: Int) -> Leg {
-  require @has_group(number, at), 0 <= lane.k < width
+  require @has_sentence(number, at), 0 <= lane.k < width
 
   sequence = @plan.offer.sequences[number]
   Leg {
@@ -86,7 +86,7 @@ proof fn plan_has_the_shape(plan: Plan) {
 }
 
 proof fn leg_is_on_course(deal: Deal, lane: Lane, number: Int, at: Int) {
-  require deal.has(lane), deal.has_group(number, at)
+  require deal.has(lane), deal.has_sentence(number, at)
   require number < deal.plan.sequences.size, at < deal.plan.sequences[number].size
 
   spec (leg, course) = (deal.leg(lane, number, at), deal.plan.sequences[number][at])
@@ -96,7 +96,7 @@ proof fn leg_is_on_course(deal: Deal, lane: Lane, number: Int, at: Int) {
 
   (plan, facts) = (deal.plan, lane.facts)
   offer = plan.offer
-  timeline.groups_stay_inside(plan.timeline, offer, facts, number, at)
+  timeline.sentences_stay_inside(plan.timeline, offer, facts, number, at)
   stage = plan.timeline.sequences[number][at]
   prove course.follows(stage, offer.sentencing)
     and timeline.are_bounds(stage.bounds, stage.starts, leg.sentence)
@@ -109,11 +109,11 @@ proof fn leg_is_on_course(deal: Deal, lane: Lane, number: Int, at: Int) {
   )
 }
 
-// The lanes with this answer on carrying credit over are about to begin a group.
+// The lanes with this answer on carrying credit over are about to begin a sentence.
 spec fn Deal.has_opened(self, number: Int, at: Int, carries: Bool, ledgers: Ledgers) -> Bool {
   opaque
 
-  @has_group(number, at) and every lane: Lane {
+  @has_sentence(number, at) and every lane: Lane {
     if @has(lane) and lane.facts.credit_carries_over == carries {
       ledgers.is_at(lane.k, lane.facts, @leg(lane, number, at).opening)
     }
@@ -123,14 +123,14 @@ spec fn Deal.has_opened(self, number: Int, at: Int, carries: Bool, ledgers: Ledg
 spec fn Deal.closing(self, lane: Lane, number: Int, count: Int) -> Opening {
   require 0 <= lane.k < width
 
-  if @has_group(number, count - 1) {
+  if @has_sentence(number, count - 1) {
     @leg(lane, number, count - 1).closing()
   } else {
     lane.facts.first_opening()
   }
 }
 
-// They have ended the first `count` groups.
+// They have ended the first `count` sentences.
 spec fn Deal.has_closed(self, number: Int, count: Int, carries: Bool, ledgers: Ledgers) -> Bool {
   opaque
 
@@ -144,7 +144,7 @@ spec fn Deal.has_closed(self, number: Int, count: Int, carries: Bool, ledgers: L
   }
 }
 
-proof fn group_closes(
+proof fn sentence_closes(
   deal: Deal,
   number: Int,
   at: Int,
@@ -182,7 +182,7 @@ spec fn Ledgers.is_restart_of(self, before: Ledgers) -> Bool {
   }
 }
 
-proof fn group_opens(
+proof fn sentence_opens(
   deal: Deal,
   number: Int,
   at: Int,
@@ -190,7 +190,7 @@ proof fn group_opens(
   before: Ledgers,
   after: Ledgers,
 ) {
-  require at > 0, deal.has_group(number, at), deal.has_closed(number, at, carries, before)
+  require at > 0, deal.has_sentence(number, at), deal.has_closed(number, at, carries, before)
   require if carries { after == before } else { after.is_restart_of(before) }
   claim deal.has_opened(number, at, carries, after)
 }
@@ -228,12 +228,12 @@ spec fn Deal.held_through(self, lane: Lane, number: Int, count: Int) -> Int {
   require 0 <= number <= @plan.offer.sequences.size
 
   before = lane.facts.held_through(@plan.offer.sequences[..number])
-  if not @has_group(number, count - 1) { return before }
+  if not @has_sentence(number, count - 1) { return before }
   max(before, lane.facts.last_minimum_day(@plan.offer.sequences[number], count))
 }
 
 // If releases move, the lanes are `held` through the minimums of the sequences before `number`, and
-// of its first `count` groups.
+// of its first `count` sentences.
 spec fn Deal.has_held(self, number: Int, count: Int, carries: Bool, held: Row) -> Bool {
   opaque
 
@@ -253,7 +253,7 @@ spec fn Course.holds(self, today: Row, before: Row, after: Row) -> Bool {
   }
 }
 
-proof fn group_is_held(
+proof fn sentence_is_held(
   deal: Deal,
   number: Int,
   at: Int,

@@ -139,7 +139,7 @@ proof fn are_spared_alike(
   }
 }
 
-proof fn groups_end_alike(
+proof fn sentences_end_alike(
   offer: Offer,
   one: Facts,
   other: Facts,
@@ -189,11 +189,11 @@ proof fn sequences_go_alike(
   if count > 0 {
     at = count - 1
     sequences_go_alike(timeline, offer, one, other, windows, number, at)
-    groups_stay_inside(timeline, offer, one, number, at)
-    groups_stay_inside(timeline, offer, other, number, at)
+    sentences_stay_inside(timeline, offer, one, number, at)
+    sentences_stay_inside(timeline, offer, other, number, at)
     stage_is_listed(timeline, offer, windows, number, at)
     stage = timeline.sequences[number][at]
-    groups_end_alike(
+    sentences_end_alike(
       offer,
       one,
       other,

@@ -2,7 +2,7 @@
 // one lane, in exact arithmetic.
 part of lanes
 
-// One lane's walk through one group of terms. `postings` are those of the facts, in turn.
+// One lane's walk through one sentence. `postings` are those of the facts, in turn.
 spec data Leg {
   k: Int,
   facts: Facts,
@@ -71,7 +71,8 @@ proof fn quiet_days_only_earn(facts: Facts, opening: Opening, from: Int, until: 
   }
 }
 
-// Postings make no difference to a group before they're made, or if an earlier group took them.
+// Postings make no difference to a sentence before they're made, or if an earlier sentence took
+// them.
 proof fn other_postings_are_ignored(facts: Facts, more: [Posting], opening: Opening, until: Int) {
   require is_quiet(more, opening.day, until)
   decreases until - opening.day
@@ -151,13 +152,15 @@ proof fn owed_after_posting(leg: Leg, at: Int) {
   }
 }
 
-// The group can't end before this morning, and none of the first `count` postings is still to come.
+// The sentence can't end before this morning, and none of the first `count` postings is still to
+// come.
 spec fn Leg.must_reach(self, count: Int, morning: Int) -> Bool {
   rulebook.minimum_end(@sentence, @opening.day) <= morning <= @end()
     and is_quiet(@so_far(count).postings, morning, @end())
 }
 
-// Until the next posting, a group is paid for once its days and their good time cover what's owed.
+// Until the next posting, a sentence is paid for once its days and their good time cover what's
+// owed.
 proof fn paid_between_postings(leg: Leg, count: Int, morning: Int) {
   require leg.is_sound(), 0 <= count <= leg.postings.size, leg.must_reach(count, morning)
   require count == leg.postings.size or morning < leg.postings[count].morning
@@ -170,7 +173,7 @@ proof fn paid_between_postings(leg: Leg, count: Int, morning: Int) {
   same_postings_same_credit(leg.facts, leg.postings, leg.opening, morning)
 }
 
-// When the group would end if nothing more were posted, and it had to reach `earliest`.
+// When the sentence would end if nothing more were posted, and it had to reach `earliest`.
 spec fn Leg.would_end(self, count: Int, earliest: Int, morning: Int) -> Bool {
   morning >= earliest
     and pace.paid_in(@facts.rate, morning - @opening.since) >= @owed(count)

@@ -103,7 +103,7 @@ pub proof fn same_days_same_release(one: Facts, other: Facts, sequences: [Sequen
   }
 }
 
-// No group opens before the first day, or with more in hand than has been earned.
+// No sentence opens before the first day, or with more in hand than has been earned.
 pub proof fn openings_follow_on(facts: Facts, sequence: Sequence, count: Int) {
   require 0 <= count <= sentences(sequence).size
   decreases count

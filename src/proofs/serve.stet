@@ -44,7 +44,7 @@ spec fn Leg.fits(self) -> Bool {
     and rulebook.lost_by(@facts.postings, @end()) <= max_count
 }
 
-// How things stand when the group ends, if its credit carries over.
+// How things stand when the sentence ends, if its credit carries over.
 spec fn Leg.closing(self) -> Opening {
   used = rulebook.full_end(@sentence, @opening.day) - @end()
   Opening { day: @end(), since: @opening.since, in_hand: @facts.in_hand(@opening, @end()) - used }

@@ -63,7 +63,7 @@ spec fn are_spanned<T: Stored>(tiles: [Tile<T>], first: Int, earliest: [T], late
     and every i in 0..earliest.size { are_within(tiles, first + i, earliest[i], latest[i]) }
 }
 
-spec fn Tiles.span_group<T: Stored>(
+spec fn Tiles.span_footings<T: Stored>(
   self,
   at: Int,
   own_rates: Int,
@@ -105,7 +105,7 @@ proof fn values_are_in_the_spans<T: Stored>(
   require own_rates > 0,
     own_rates == if plan.grid.rates_are_shared { 1 } else { plan.grid.footings[1].choices.size }
   require every at in 0..walked.all.size / own_rates {
-    walked.span_group(at, own_rates, size, blocks.earliest, blocks.latest)
+    walked.span_footings(at, own_rates, size, blocks.earliest, blocks.latest)
   }
 
   claim blocks.holds(plan.grid.block_for(values), plan.offer.delay(values))
@@ -118,10 +118,10 @@ proof fn values_are_in_the_spans<T: Stored>(
 
   at = footing / own_rates
 
-  prove walked.span_group(at, own_rates, size, blocks.earliest, blocks.latest)
-  group = walked.all[at * own_rates..at * own_rates + own_rates]
+  prove walked.span_footings(at, own_rates, size, blocks.earliest, blocks.latest)
+  spanned = walked.all[at * own_rates..at * own_rates + own_rates]
   prove are_within(
-    group,
+    spanned,
     cell,
     blocks.earliest[at * size..at * size + size][cell],
     blocks.latest[at * size..at * size + size][cell],

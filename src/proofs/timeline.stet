@@ -1,4 +1,4 @@
-// Proves that every group of terms begins and ends inside its windows.
+// Proves that every sentence begins and ends inside its windows.
 part of timeline
 
 spec fn earned_at_most(offer: Offer, day: Int) -> Int {
@@ -144,7 +144,7 @@ pub proof fn enough_in_hand(
   rulebook.postings_grow(facts.postings, opening.day, morning)
 }
 
-proof fn group_ends_inside(
+proof fn sentence_ends_inside(
   offer: Offer,
   facts: Facts,
   sentence: [Group],
@@ -189,7 +189,7 @@ proof fn stage_holds(offer: Offer, facts: Facts, sequence: Sequence, stages: [St
   claim stages[at].owed_until + next.in_hand <= paid_by(facts, next.since, next.day)
 
   if at > 0 { stage_holds(offer, facts, sequence, stages, at - 1) }
-  group_ends_inside(
+  sentence_ends_inside(
     offer,
     facts,
     rulebook.sentences(sequence)[at],
@@ -199,8 +199,8 @@ proof fn stage_holds(offer: Offer, facts: Facts, sequence: Sequence, stages: [St
   )
 }
 
-// Every group begins and ends inside its windows, under any facts that the offer admits.
-pub proof fn groups_stay_inside(
+// Every sentence begins and ends inside its windows, under any facts that the offer admits.
+pub proof fn sentences_stay_inside(
   timeline: Timeline,
   offer: Offer,
   facts: Facts,
