@@ -68,26 +68,44 @@ pub fn Axis.is_coarser_than(self, finer: Axis) -> Bool {
     and @choices.all(choice => finer.choices[finer.position_of(choice)].is_same_as(choice))
 }
 
-// `footings` has the axes for whether time served earns, and for the rate. Of the other axes, the
-// first is for whether credit carries over, and the first `shared` are common to all the offers.
-// The second axis is for time served, as is the first of the offer's own, and the rest are
-// postings.
+// `footings` has the two axes that stand apart. The first `shared` of the other `axes` are common
+// to all the offers. The methods below name each axis, in the order that they're laid out.
 pub data Grid { footings: [Axis; 2], rates_are_shared: Bool, axes: List<Axis>, shared: Size }
   where 2 <= @shared < @axes.size and @axes.all(axis => axis.size() > 0)
 
+// Whether time served earns good time, and the days in its rate.
+pub fn Grid.earning(self) -> read Axis { @footings[0] }
+pub fn Grid.rates(self) -> read Axis { @footings[1] }
+
+// Whether credit carries over, and then the time served and the programs and losses, first of all
+// the offers and then of this one.
+pub fn Grid.carrying(self) -> read Axis { @axes[0] }
+pub fn Grid.shared_served(self) -> read Axis { @axes[1] }
+pub fn Grid.shared_postings(self) -> [Axis] { @axes[2..@shared] }
+pub fn Grid.own_served(self) -> read Axis { @axes[@shared] }
+pub fn Grid.own_postings(self) -> [Axis] { @axes[@shared + 1..] }
+
+pub fn Grid.shared_axes(self) -> [Axis] { @axes[..@shared] }
 pub fn Grid.own_axes(self) -> [Axis] { @axes[@shared..] }
+
+// All the cells in which credit doesn't carry over come first. So this is also how far it is from
+// one of them to its twin, which differs only in that it does.
+pub fn Grid.cells_per_carry_over(self) -> Size { @carrying().run }
+
+// The axes of a grid, or any that are laid out like them, apart from `carrying`.
+pub fn without_carrying(axes: [Axis]) -> [Axis] { axes[1..] }
 
 // The number of footings that each block covers.
 pub fn Grid.own_rates(self) -> Size {
-  if @rates_are_shared { 1 } else { @footings[1].size() }
+  if @rates_are_shared { 1 } else { @rates().size() }
 }
 
 // Whether time served earns good time on a footing, and the days in its rate.
 pub fn Grid.choices_on(self, footing: Size) -> (Count, Count) {
-  claim result.0 == @footings[0].choice(footing / @footings[1].choices.size).value
-  claim result.1 == @footings[1].choice(footing % @footings[1].choices.size).value
+  claim result.0 == @earning().choice(footing / @rates().choices.size).value
+  claim result.1 == @rates().choice(footing % @rates().choices.size).value
 
-  [earning, rates] = @footings
+  (earning, rates) = (@earning(), @rates())
   (
     Count(earning.choices[footing / rates.size()].value),
     Count(rates.choices[footing % rates.size()].value),
@@ -96,7 +114,7 @@ pub fn Grid.choices_on(self, footing: Size) -> (Count, Count) {
 
 // The axes of all that's shared. Their cells are the blocks, which are the same in each offer.
 pub fn Grid.block_axes(self) -> List<Axis> {
-  @footings[..if @rates_are_shared { 2 } else { 1 }] + @axes[..@shared]
+  @footings[..if @rates_are_shared { 2 } else { 1 }] + @shared_axes()
 }
 
 // Whether it has the same choices as another offer's axis, and only the first `shared` assumptions.
@@ -117,8 +135,8 @@ pub fn Grid.lines_up_with(self, other: Grid, shared: Size) -> Bool {
 
   @shared == other.shared
     and @rates_are_shared == other.rates_are_shared
-    and @footings[0].lines_up_with(other.footings[0], shared)
-    and (not @rates_are_shared or @footings[1].lines_up_with(other.footings[1], shared))
+    and @earning().lines_up_with(other.earning(), shared)
+    and (not @rates_are_shared or @rates().lines_up_with(other.rates(), shared))
     and every at in 0..@shared { @axes[at].lines_up_with(other.axes[at], shared) }
 }
 

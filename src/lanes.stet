@@ -103,15 +103,14 @@ pub type Plan {
 fn wheels_of(made: Grid) -> List<Wheel> {
   claim are_wheels_of(result, made)
 
-  Grid { axes, shared, .. } = made
-  var postings = axes[2..shared].map(axis => Wheel(axis))
-  postings.append(axes[shared + 1..].map(axis => Wheel(axis)))
+  var postings = made.shared_postings().map(axis => Wheel(axis))
+  postings.append(made.own_postings().map(axis => Wheel(axis)))
   spec unsorted = postings
   prove axes_of(unsorted) == made.posting_axes()
   postings.sort_by(wheel => wheel.least_value())
   proof permutation_map(postings, unsorted, wheel => wheel.axis)
 
-  var all: List<Wheel> = [Wheel(axes[1]), Wheel(axes[shared])]
+  var all: List<Wheel> = [Wheel(made.shared_served()), Wheel(made.own_served())]
   spec sorted = postings
   all.append(postings)
   prove all[2..] == sorted
@@ -581,14 +580,15 @@ simd fn walk_lanes<T: Stored + Plain>(
   edit out: [T],
   edit twins: [T],
 ) {
-  spec half = plan.grid.axes[0].run
+  spec to_twin = plan.grid.cells_per_carry_over()
   proved require plan.can_walk(footing), footing.pace == pace
   proved require plan.is_job(first, out.size, twins.size)
-  claim plan.are_releases(footing, first, out) and plan.are_releases(footing, first + half, twins)
+  claim plan.are_releases(footing, first, out)
+    and plan.are_releases(footing, first + to_twin, twins)
 
   simd.enable_gathers()
   simd512.enable()
-  carrying = plan.grid.axes[0]
+  carrying = plan.grid.carrying()
   carry_overs =
     carrying.choices[first / carrying.run..].first_items(if twins.is_empty() { 1 } else { 2 })
   var cursors = plan.wheels.map(wheel => wheel.cursor(first))
@@ -596,7 +596,7 @@ simd fn walk_lanes<T: Stored + Plain>(
   var postings = List.filled(plan.wheels.size - 2, Setting {})
   for at in 0..out.size by width {
     invariant every i in 0..min(at, twins.size) {
-      plan.is_release(footing, first + half + i, twins[i].delay())
+      plan.is_release(footing, first + to_twin + i, twins[i].delay())
     }
 
     wheels.deal_all(plan.wheels, edit cursors, edit dealt, proof_only(first + at))
@@ -652,17 +652,17 @@ fn add_postings(edit scenario: Scenario, axes: [Axis], cell: Size) {
 fn Plan.plain_release(self, footing: Footing, cell: Size) -> Delay {
   claim @is_release(footing, cell, result)
 
-  Grid { axes, shared, .. } = @grid
+  (common, own) = (@grid.shared_served().chosen(cell), @grid.own_served().chosen(cell))
   var scenario = Scenario {
     sentencing: @offer.sentencing,
-    days_served: Size(Int(axes[1].chosen(cell).value) + axes[shared].chosen(cell).value),
+    days_served: Size(Int(common.value) + own.value),
     served_time_earns: footing.served_time_earns,
-    credit_carries_over: axes[0].chosen(cell).value != 0,
+    credit_carries_over: @grid.carrying().chosen(cell).value != 0,
     good_time: footing.rate,
   }
 
-  add_postings(edit scenario, axes[2..shared], cell)
-  add_postings(edit scenario, axes[shared + 1..], cell)
+  add_postings(edit scenario, @grid.shared_postings(), cell)
+  add_postings(edit scenario, @grid.own_postings(), cell)
   proof scenario_is_the_cell(self, footing, cell, scenario.facts())
   Delay(plain.final_release(@offer.sequences, scenario, @offer.moves_to_friday) - @offer.sentencing)
 }
@@ -684,43 +684,45 @@ fn walk_job<T: Stored + Plain>(
 ) {
   proved require plan.can_walk(footing), plan.is_job(first, out.size, twins.size)
   claim plan.are_releases(footing, first, out)
-  claim plan.are_releases(footing, first + plan.grid.axes[0].run, twins)
+  claim plan.are_releases(footing, first + plan.grid.cells_per_carry_over(), twins)
 
   if footing.pace is some(pace) {
     walk_lanes(plan, footing, pace, first, edit out, edit twins)
   } else {
     walk_plainly(plan, footing, first, edit out)
-    walk_plainly(plan, footing, first + plan.grid.axes[0].run, edit twins)
+    walk_plainly(plan, footing, first + plan.grid.cells_per_carry_over(), edit twins)
   }
 }
 
 // Fills `out` with the releases of the cells from `first` on, which agree on carrying credit over.
 pub fn walk_part<T: Stored + Plain>(plan: Plan, footing: Footing, first: Size, edit out: [T]) {
-  require first % plan.grid.axes[0].run + out.size <= plan.grid.axes[0].run
-  require first / plan.grid.axes[0].run < plan.grid.axes[0].size()
+  require first % plan.grid.cells_per_carry_over() + out.size <= plan.grid.cells_per_carry_over()
+  require first / plan.grid.cells_per_carry_over() < plan.grid.carrying().size()
   proved require plan.can_walk(footing)
   claim plan.are_releases(footing, first, out)
 
-  spec (half, size) = (plan.grid.axes[0].run, out.size)
+  spec (run, size) = (plan.grid.cells_per_carry_over(), out.size)
   out.parallel_chunks(job_size, (start, edit cells) => {
     invariant every i in 0..min(start, size) { plan.is_release(footing, first + i, out[i].delay()) }
 
-    proof rulebook.divides_into(first + start, half, first / half, first % half + start)
+    proof rulebook.divides_into(first + start, run, first / run, first % run + start)
     var no_twins = List<T>()
     walk_job(plan, footing, first + start, edit cells, edit no_twins)
   })
 }
 
 fn walk_twins<T: Stored + Plain>(plan: Plan, footing: Footing, edit out: [T], edit twins: [T]) {
-  require out.size == plan.grid.axes[0].run, twins.size == out.size, plan.grid.axes[0].size() == 2
+  require out.size == plan.grid.cells_per_carry_over(),
+    twins.size == out.size,
+    plan.grid.carrying().size() == 2
   proved require plan.can_walk(footing)
   claim plan.are_releases(footing, 0, out) and plan.are_releases(footing, out.size, twins)
 
-  spec half = out.size
+  spec to_twin = out.size
   parallel.each_index(out.size.ceil_div(job_size), job => {
-    invariant every i in 0..min(job * job_size, half) {
+    invariant every i in 0..min(job * job_size, to_twin) {
       plan.is_release(footing, i, out[i].delay())
-        and plan.is_release(footing, half + i, twins[i].delay())
+        and plan.is_release(footing, to_twin + i, twins[i].delay())
     }
 
     edit cells = out.chunk_up_to(job, job_size)
@@ -734,11 +736,11 @@ pub fn walk<T: Stored + Plain>(plan: Plan, footing: Footing) -> List<T> {
   claim result.size == grid.cells_of(plan.grid.axes) and plan.are_releases(footing, 0, result)
 
   var cells = slab.zeros<T>(grid.cell_count(plan.grid.axes))
-  half = plan.grid.axes[0].run
-  if cells.size == half {
+  if plan.grid.carrying().size() == 1 {
     walk_part(plan, footing, 0, edit cells)
   } else {
-    walk_twins(plan, footing, edit cells[..half], edit cells[half..])
+    to_twin = plan.grid.cells_per_carry_over()
+    walk_twins(plan, footing, edit cells[..to_twin], edit cells[to_twin..])
   }
 
   cells

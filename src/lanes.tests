@@ -57,7 +57,7 @@ test "more cells than one batch holds, ending in a part of one" {
     "term a: 20 days|good time: 1 day per 4|served: 0 to 10 days|loss l: 0 to 6 days, on day 3"
       + "|program p: wait 0 to 8 days, takes 2 days, earns 1 to 3 days"
   )
-  count = plan_of(offer).grid.axes[0].run
+  count = plan_of(offer).grid.cells_per_carry_over()
   expect count > width and count % width != 0
   expect releases(offer) == offers.plain_releases(offer)
 }

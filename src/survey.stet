@@ -136,7 +136,7 @@ fn Survey.range<T: Stored + Ordered + Plain>(self, block: Size) -> Range {
   var earliest = Found { combination: past_all, delay: @blocks.earliest[block].delay() }
   var latest = Found { combination: past_all, delay: @blocks.latest[block].delay() }
 
-  shared_axes = plan.grid.axes[..plan.grid.shared]
+  shared_axes = plan.grid.shared_axes()
   per_footing = grid.cell_count(shared_axes)
   place = Place.of(shared_axes, block % per_footing)
   first_footing = block / per_footing * plan.grid.own_rates()

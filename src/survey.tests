@@ -39,7 +39,7 @@ test "more cells than one job holds, ending in a part of a batch" {
       + "|good time: 1 or 2 days per 4|program p: wait 4 to 12 days, takes 2 days, earns 1 to 3 days"
       + "|then c: 2 days|offer: B|term b: 16 days|good time: 0 days per 30"
   )
-  cells = plans_for(case)[0][0].narrowed(0).grid.axes[0].run
+  cells = plans_for(case)[0][0].narrowed(0).grid.cells_per_carry_over()
   expect cells > lanes.job_size and cells % 64 != 0
   expect run(case) == results.plain(case)
 }

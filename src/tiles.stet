@@ -36,17 +36,17 @@ fn Tile.of<T: Stored + Ordered + Plain>(
   proved require whole.is_laid_out(), grid.are_readable(fine)
   claim result.is_right(plan, number, whole)
 
-  Grid { axes, shared, .. } = plan.grid
+  (axes, shared_axes) = (plan.grid.axes, plan.grid.shared_axes())
   footing = plan.footing(number)
   cells = lanes.walk<T>(plan, footing)
   ids = axes.flat_map(axis => axis.sweeps.map(sweep => sweep.id))
   gaps = slab.gaps(cells, axes)
   tile = Tile {
     swings: List.filled_by(ids.size, at => Swing { id: ids[at], days: gaps[at] }),
-    blocks: slab.block_spans(cells, grid.cell_count(axes[..shared])),
+    blocks: slab.block_spans(cells, grid.cell_count(shared_axes)),
     cells,
     as_cells: Projection(fine, axes),
-    as_blocks: Projection(whole.axes[..whole.shared], axes[..shared]),
+    as_blocks: Projection(whole.shared_axes(), shared_axes),
   }
 
   prove every values: List<Count> {
@@ -83,9 +83,9 @@ pub fn Tiles.of<T: Stored + Ordered + Plain>(
   proved require grid.are_readable(fine)
   claim result.are_right(plan)
 
-  Grid { footings, axes, .. } = plan.grid
-  narrows = grid.cell_count(axes) >= narrow_from
-  all = parallel.filled_by(footings[0].size() * footings[1].size(), footing => {
+  rates = plan.grid.rates().size()
+  narrows = grid.cell_count(plan.grid.axes) >= narrow_from
+  all = parallel.filled_by(plan.grid.earning().size() * rates, footing => {
     if narrows {
       Tile<T>.narrowed(plan, footing, fine)
     } else {
@@ -93,7 +93,7 @@ pub fn Tiles.of<T: Stored + Ordered + Plain>(
     }
   })
 
-  Tiles { all, rates: footings[1].size() }
+  Tiles { all, rates }
 }
 
 // Widens each span to take in a low and a high.
@@ -175,7 +175,7 @@ pub fn swings_of<T: Stored + Ordered + Plain>(
   }
 
   // If there's nothing to carry credit over to, the cells in which it does only repeat the others.
-  count = grid.cell_count(if offer.may_carry_over() { fine } else { fine[1..] })
+  count = grid.cell_count(if offer.may_carry_over() { fine } else { grid.without_carrying(fine) })
   row_size = projection.row_size(fine)
   rows = if readings.size * readings[0].all.size > 1 { count.ceil_div(row_size) } else { 0 }
   per_job = job_size.ceil_div(row_size)
@@ -259,7 +259,7 @@ pub fn Tiles.blocks<T: Stored + Ordered + Plain>(self, plan: Plan) -> Spans<T> {
   proved require @are_right(plan)
   claim are_blocks_of(result, plan)
 
-  shared_axes = plan.grid.axes[..plan.grid.shared]
+  shared_axes = plan.grid.shared_axes()
   size = grid.cell_count(shared_axes)
   own_rates = plan.grid.own_rates()
   count = @all.size / own_rates

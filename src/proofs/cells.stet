@@ -137,7 +137,7 @@ spec fn are_axes_for(
     and every i in 0..rules.size { axes[i + 1].is_for(rules[i], offer, checkpoints) }
 }
 
-pub spec fn Grid.posting_axes(self) -> List<Axis> { @axes[2..@shared] + @axes[@shared + 1..] }
+pub spec fn Grid.posting_axes(self) -> List<Axis> { @shared_postings() + @own_postings() }
 
 spec fn Axis.asks_about_carrying(self, offer: Offer) -> Bool {
   @credit is none
@@ -150,24 +150,24 @@ pub spec fn rate_ids(rules: Rules) -> List<AssumptionId> {
 }
 
 pub spec fn Grid.has_footings_for(self, offer: Offer) -> Bool {
-  @footings[0].is_total_of(offer.rules, [offers.served_time_earns])
-    and @footings[1].is_total_of(offer.rules, rate_ids(offer.rules))
+  @earning().is_total_of(offer.rules, [offers.served_time_earns])
+    and @rates().is_total_of(offer.rules, rate_ids(offer.rules))
 }
 
 // Whether the axes are in their places, whatever offer they're for.
 pub spec fn Grid.is_laid_out(self) -> Bool {
   have_runs(@axes)
     and (every axis in @axes { are_in_order(axis.choices) })
-    and @axes[1].kind is :served
-    and @axes[@shared].kind is :served
+    and @shared_served().kind is :served
+    and @own_served().kind is :served
     and every axis in @posting_axes() { axis.is_posting() }
 }
 
 spec fn Grid.has_axes_for(self, offer: Offer, checkpoints: [Window]) -> Bool {
   opaque
 
-  (common, own) = (@axes[1], @axes[@shared])
-  @axes[0].asks_about_carrying(offer)
+  (common, own) = (@shared_served(), @own_served())
+  @carrying().asks_about_carrying(offer)
     and common.is_total_of(offer.rules, common.ids)
     and own.is_total_of(offer.rules, own.ids)
     and is_permutation(common.ids + own.ids, offer.rules.served)
@@ -223,8 +223,9 @@ proof fn parts_make_a_grid(
   prove made.posting_axes().map(axis => axis.rule()) == order
   halves_make_the_whole(rules, rule => rule.credit < shared)
   halves_make_the_whole(offer.rules.served, id => id < shared)
-  prove made.axes[0].is_same_but_for_run(carrying) and made.axes[1].is_same_but_for_run(common[0])
-  prove made.axes[made.shared].is_same_but_for_run(rest[0])
+  prove made.carrying().is_same_but_for_run(carrying)
+    and made.shared_served().is_same_but_for_run(common[0])
+  prove made.own_served().is_same_but_for_run(rest[0])
   prove every i, axis in made.axes { are_in_order(axis.choices) } by {
     if 1 < i < made.shared { prove axis == made.posting_axes()[i - 2] }
     if i > made.shared { prove axis == made.posting_axes()[i - 3] }
@@ -255,9 +256,9 @@ pub spec fn Grid.facts(
 ) -> Facts {
   Facts {
     sentencing,
-    days_served: @axes[1].choice_at(cell).value + @axes[@shared].choice_at(cell).value,
+    days_served: @shared_served().choice_at(cell).value + @own_served().choice_at(cell).value,
     served_time_earns,
-    credit_carries_over: @axes[0].choice_at(cell).value != 0,
+    credit_carries_over: @carrying().choice_at(cell).value != 0,
     rate,
     postings: postings_at(@posting_axes(), cell, sentencing),
   }
@@ -338,10 +339,10 @@ proof fn cell_stands_for(made: Grid, offer: Offer, checkpoints: [Window], values
 
   spec cell = cell_for(made.axes, values)
   claim stand_for(made.posting_axes(), cell, values, offer, checkpoints)
-  claim made.axes[1].choice_at(cell).value + made.axes[made.shared].choice_at(cell).value
+  claim made.shared_served().choice_at(cell).value + made.own_served().choice_at(cell).value
     == offers.total_of(values, offer.rules.served)
   claim offer.is_concurrent()
-    or made.axes[0].choice_at(cell).value == offers.value_of(values, offers.credit_carries_over)
+    or made.carrying().choice_at(cell).value == offers.value_of(values, offers.credit_carries_over)
 
   prove every at, axis in made.axes { axis.position_at(cell) == axis.position_for(values) } by {
     cell_has_its_choice(made.axes, at, values)
@@ -353,12 +354,12 @@ proof fn cell_stands_for(made: Grid, offer: Offer, checkpoints: [Window], values
     unfold choices_cover(axis, offer, checkpoints)
   }
 
-  (common, own) = (made.axes[1], made.axes[made.shared])
+  (common, own) = (made.shared_served(), made.own_served())
   total_is_chosen(common, offer.rules, common.ids, values)
   total_is_chosen(own, offer.rules, own.ids, values)
   permutation_sum(common.ids + own.ids, offer.rules.served, id => offers.value_of(values, id))
   if not offer.is_concurrent() {
-    total_is_chosen(made.axes[0], offer.rules, [offers.credit_carries_over], values)
+    total_is_chosen(made.carrying(), offer.rules, [offers.credit_carries_over], values)
   }
 }
 
@@ -393,32 +394,30 @@ pub proof fn cell_has_the_release(
   timeline.releases_are_alike(times, offer, real, merged_in, checkpoints)
 }
 
-pub spec fn Grid.shared_axes(self) -> [Axis] { @axes[..@shared] }
-
 pub spec fn Grid.footing_for(self, values: [Count]) -> Int {
-  @footings[0].position_for(values) * @footings[1].choices.size + @footings[1].position_for(values)
+  @earning().position_for(values) * @rates().choices.size + @rates().position_for(values)
 }
 
 // The block that stands for these values.
 pub spec fn Grid.block_for(self, values: [Count]) -> Int {
-  footing = if @rates_are_shared { @footing_for(values) } else { @footings[0].position_for(values) }
+  footing = if @rates_are_shared { @footing_for(values) } else { @earning().position_for(values) }
   footing * cells_of(@shared_axes()) + cell_for(@shared_axes(), values)
 }
 
 // Whether these values have a footing's answer on time served, and its rate.
 pub spec fn Grid.is_on(self, footing: Int, rules: Rules, values: [Count]) -> Bool {
-  rates = @footings[1].choices.size
+  rates = @rates().choices.size
   footing >= 0
     and rates > 0
-    and @footings[0].choice(footing / rates).value
+    and @earning().choice(footing / rates).value
       == offers.value_of(values, offers.served_time_earns)
-    and @footings[1].choice(footing % rates).value == offers.total_of(values, rate_ids(rules))
+    and @rates().choice(footing % rates).value == offers.total_of(values, rate_ids(rules))
 }
 
 pub proof fn values_are_on_their_footing(made: Grid, offer: Offer, values: List<Count>) {
   require made.has_footings_for(offer), offer.rules.allows(values)
 
-  spec (earning, rates) = (made.footings[0], made.footings[1])
+  spec (earning, rates) = (made.earning(), made.rates())
   claim made.is_on(made.footing_for(values), offer.rules, values)
   claim made.footing_for(values) < earning.choices.size * rates.choices.size
   claim made.footing_for(values) / rates.choices.size == earning.position_for(values)
@@ -445,8 +444,8 @@ spec fn Axis.is_lined_up_with(self, other: Axis, shared: Size) -> Bool {
 pub spec fn Grid.is_lined_up_with(self, other: Grid, shared: Size) -> Bool {
   @shared == other.shared
     and @rates_are_shared == other.rates_are_shared
-    and @footings[0].is_lined_up_with(other.footings[0], shared)
-    and (not @rates_are_shared or @footings[1].is_lined_up_with(other.footings[1], shared))
+    and @earning().is_lined_up_with(other.earning(), shared)
+    and (not @rates_are_shared or @rates().is_lined_up_with(other.rates(), shared))
     and every at in 0..@shared { @axes[at].is_lined_up_with(other.axes[at], shared) }
 }
 
@@ -460,7 +459,7 @@ pub proof fn blocks_line_up(first: Grid, second: Grid, shared: Size, one: [Count
   require first.is_lined_up_with(second, shared), offers.agree_on_shared(one, other, shared)
   claim first.block_for(one) == second.block_for(other)
 
-  positions_line_up(first.footings[0], second.footings[0], shared, one, other)
+  positions_line_up(first.earning(), second.earning(), shared, one, other)
 
   prove every count in 0..=first.shared {
     cells_of(first.axes[..count]) == cells_of(second.axes[..count])

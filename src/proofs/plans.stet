@@ -3,8 +3,8 @@ part of lanes
 
 spec fn are_wheels_of(dealers: [Wheel], made: Grid) -> Bool {
   dealers.size >= 2
-    and dealers[0].axis == made.axes[1]
-    and dealers[1].axis == made.axes[made.shared]
+    and dealers[0].axis == made.shared_served()
+    and dealers[1].axis == made.own_served()
     and is_permutation(axes_of(dealers[2..]), made.posting_axes())
 }
 
@@ -36,7 +36,7 @@ pub spec fn Plan.can_walk(self, footing: Footing) -> Bool {
 
 // Whether `count` cells agree on carrying credit over, and `twins` more have the next choice.
 spec fn Plan.is_job(self, first: Int, count: Int, twins: Int) -> Bool {
-  carrying = @grid.axes[0]
+  carrying = @grid.carrying()
   carrying.run > 0
     and first % carrying.run + count <= carrying.run
     and (twins == 0 or twins == count)
@@ -66,7 +66,7 @@ pub spec fn Plan.stands_in_for(self, wide: Plan, footing: Int) -> Bool {
 pub proof fn values_have_a_footing(plan: Plan, values: List<Count>) {
   require plan.offer.rules.is_sensible(), plan.offer.rules.allows(values)
 
-  spec (earning, rates) = (plan.grid.footings[0], plan.grid.footings[1])
+  spec (earning, rates) = (plan.grid.earning(), plan.grid.rates())
   spec footing = plan.grid.footing_for(values)
   claim plan.takes(footing, values) and footing < earning.choices.size * rates.choices.size
   claim footing / rates.choices.size == earning.position_for(values)
@@ -109,8 +109,8 @@ proof fn lane_is_dealt(plan: Plan, dealt: [Setting], cell: Int, k: Int) {
     postings_in(dealt[2..], k, sentencing),
     grid.postings_at(plan.grid.posting_axes(), cell + k, sentencing),
   )
-  claim dealt[0].value[k] == plan.grid.axes[1].choice_at(cell + k).value
-  claim dealt[1].value[k] == plan.grid.axes[plan.grid.shared].choice_at(cell + k).value
+  claim dealt[0].value[k] == plan.grid.shared_served().choice_at(cell + k).value
+  claim dealt[1].value[k] == plan.grid.own_served().choice_at(cell + k).value
 
   prove every number, wheel in plan.wheels {
     wheels.is_dealt(
@@ -154,7 +154,7 @@ proof fn lane_is_in_turn(sorted: [Setting], dealt: [Setting], k: Int, sentencing
 
 // A cell that's some `steps` further along the axis for carrying over differs in that alone.
 proof fn twins_are_alike(plan: Plan, footing: Footing, cell: Int, steps: Int) {
-  spec carrying = plan.grid.axes[0]
+  spec carrying = plan.grid.carrying()
 
   require cell >= 0,
     steps >= 0,
@@ -200,7 +200,7 @@ proof fn lane_has_its_cell(
   steps: Int,
   days: Row,
 ) {
-  spec (plan, carrying) = (deal.plan, deal.plan.grid.axes[0])
+  spec (plan, carrying) = (deal.plan, deal.plan.grid.carrying())
 
   require plan.can_walk(footing), footing.pace == deal.pace, cell >= 0, 0 <= k < width, steps >= 0
   require have_dealt(plan.wheels, dealt, cell), are_sorted_from(deal.postings, dealt[2..])
@@ -234,7 +234,7 @@ proof fn lanes_have_their_cells(
   steps: Int,
   days: Row,
 ) {
-  spec (plan, carrying) = (deal.plan, deal.plan.grid.axes[0])
+  spec (plan, carrying) = (deal.plan, deal.plan.grid.carrying())
 
   require plan.can_walk(footing),
     footing.pace == deal.pace,

@@ -41,7 +41,7 @@ proof fn values_are_in_their_block<T: Stored>(
 }
 
 pub spec fn Tiles.are_right<T: Stored>(self, plan: Plan) -> Bool {
-  @all.size == plan.grid.footings[0].choices.size * plan.grid.footings[1].choices.size
+  @all.size == plan.grid.earning().choices.size * plan.grid.rates().choices.size
     and every footing, tile in @all { tile.is_right(plan, footing, plan.grid) }
 }
 
@@ -103,7 +103,7 @@ proof fn values_are_in_the_spans<T: Stored>(
 
   require walked.are_right(plan), plan.offer.rules.is_sensible(), plan.offer.rules.allows(values)
   require own_rates > 0,
-    own_rates == if plan.grid.rates_are_shared { 1 } else { plan.grid.footings[1].choices.size }
+    own_rates == if plan.grid.rates_are_shared { 1 } else { plan.grid.rates().choices.size }
   require every at in 0..walked.all.size / own_rates {
     walked.span_footings(at, own_rates, size, blocks.earliest, blocks.latest)
   }
