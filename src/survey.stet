@@ -84,7 +84,7 @@ fn Study.on<T: Stored + Ordered + Plain>(
     Survey<T>.of(offer, adds_up[at], offer.rules.adding_up_offset(at), plans[at], walked[at])
   })
 
-  Study { offer, surveys, swings: tiles.swings_of(offer, walked, plans[0].grid.footings, fine) }
+  Study { offer, surveys, swings: tiles.swings_of(offer, walked, fine) }
 }
 
 fn first_block(plan: Plan, passes: fn(Size) -> Bool) -> Place {

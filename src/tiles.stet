@@ -120,13 +120,16 @@ simd fn widest_distance<T: Stored + Ordered + Plain>(one: [T], other: [T]) -> De
   widest.delay()
 }
 
-// The most that each part of the footing moves the release, and then the most that the reading
-// does, in `count` cells from `first` on.
+// The most that the release is moved by each assumption that no one tile varies: whether time
+// served earns good time, the rate, and whether terms are added up.
+type Gaps { earning: Delay, rate: Delay, adding_up: Delay }
+
+// The gaps between the tiles, in `count` cells from `first` on.
 fn gaps_between<T: Stored + Ordered + Plain>(
   readings: [Tiles<T>],
   first: Size,
   count: Size,
-) -> [Delay; 3] {
+) -> Gaps {
   rates = readings[0].rates
   earning_choices = readings[0].all.size / rates
   size = earning_choices * count
@@ -156,15 +159,14 @@ fn gaps_between<T: Stored + Ordered + Plain>(
     }
   }
 
-  [earning, widest_distance(earliest, latest), adding_up]
+  Gaps { earning, rate: widest_distance(earliest, latest), adding_up }
 }
 
 // A swing for each uncertain assumption, widest first, from the tiles of each reading of an offer.
-// They all have the same `footings`, and were made for the same `fine` axes.
+// They all have the same footings, and were made for the same `fine` axes.
 pub fn swings_of<T: Stored + Ordered + Plain>(
   offer: Offer,
   readings: [Tiles<T>],
-  footings: [Axis],
   fine: [Axis],
 ) -> List<Swing> {
   var widest = List.filled(offer.rules.assumptions.size, 0)
@@ -184,11 +186,9 @@ pub fn swings_of<T: Stored + Ordered + Plain>(
   })
 
   for gaps in found {
-    for at, axis in footings {
-      for sweep in axis.sweeps { widest[sweep.id] = max(widest[sweep.id], gaps[at]) }
-    }
-
-    if offer.rules.adding_up is some(id) { widest[id] = max(widest[id], gaps[2]) }
+    widest[offers.served_time_earns] = max(widest[offers.served_time_earns], gaps.earning)
+    if offer.rules.good_time is some(rule) { widest[rule.days] = max(widest[rule.days], gaps.rate) }
+    if offer.rules.adding_up is some(id) { widest[id] = max(widest[id], gaps.adding_up) }
   }
 
   var swings = List<Swing>()
