@@ -368,9 +368,11 @@ fn results_in<T: Stored + Ordered + Plain>(
   }
 }
 
-// Readings are only compared with those on the same `side`. There's a second side for the yes of a
-// line that's shared, so that neither answer's checkpoints slow the other down.
-type Reading { offer: Offer, timeline: Timeline, side: Bool }
+// What a line above the offers says about adding up, in one reading. Readings are only compared if
+// they agree on this, so each answer has its own checkpoints, and neither slows the other down.
+type SharedAddingUp = yes | no_or_absent
+
+type Reading { offer: Offer, timeline: Timeline, shared_adding_up: SharedAddingUp }
 
 fn readings_of(offer: Offer, shared: Size) -> List<Reading> {
   claim are_readings_of(result, offer)
@@ -378,21 +380,30 @@ fn readings_of(offer: Offer, shared: Size) -> List<Reading> {
   is_shared = offer.rules.adding_up is some(id) and id < shared
   offer.rules.adding_up_choices().map(adds_up => {
     reading = offer.reading(adds_up)
-    Reading { timeline: Timeline.of(reading), offer: reading, side: is_shared and adds_up }
+    Reading {
+      timeline: Timeline.of(reading),
+      offer: reading,
+      shared_adding_up: if is_shared and adds_up { :yes } else { :no_or_absent },
+    }
   })
 }
 
-// The checkpoints of every reading on one side.
-fn checkpoints_on(side: Bool, all: [List<Reading>]) -> List<Window> {
-  claim every readings in all { have_checkpoints(readings, side, result) }
+// The checkpoints of every reading that has this shared answer.
+fn checkpoints_for(shared_adding_up: SharedAddingUp, all: [List<Reading>]) -> List<Window> {
+  claim every readings in all { have_checkpoints(readings, shared_adding_up, result) }
 
   var checkpoints = Set<Window>()
   for done, readings in all {
     for at, one in readings {
-      invariant every i in 0..done { have_checkpoints(all[i], side, checkpoints.keys()) }
-      invariant have_checkpoints(readings[..at], side, checkpoints.keys())
+      invariant every i in 0..done {
+        have_checkpoints(all[i], shared_adding_up, checkpoints.keys())
+      }
 
-      if one.side == side { checkpoints.extend(one.timeline.checkpoints(one.offer)) }
+      invariant have_checkpoints(readings[..at], shared_adding_up, checkpoints.keys())
+
+      if one.shared_adding_up == shared_adding_up {
+        checkpoints.extend(one.timeline.checkpoints(one.offer))
+      }
     }
   }
 
@@ -402,18 +413,19 @@ fn checkpoints_on(side: Bool, all: [List<Reading>]) -> List<Window> {
 fn plans_of(
   readings: [Reading],
   shared: Size,
-  first_side: [Window],
-  second_side: [Window],
+  for_shared_yes: [Window],
+  for_the_rest: [Window],
 ) -> List<Plan> {
   proved require every one in readings { one.timeline.is_for(one.offer) }
-  proved require have_checkpoints(readings, false, first_side),
-    have_checkpoints(readings, true, second_side)
+  proved require have_checkpoints(readings, :no_or_absent, for_the_rest),
+    have_checkpoints(readings, :yes, for_shared_yes)
   claim result.size == readings.size
     and every at, plan in result { plan.offer == readings[at].offer }
 
-  readings.map(
-    one => Plan(one.offer, shared, one.timeline, if one.side { second_side } else { first_side })
-  )
+  readings.map(one => {
+    checkpoints = if one.shared_adding_up is :yes { for_shared_yes } else { for_the_rest }
+    Plan(one.offer, shared, one.timeline, checkpoints)
+  })
 }
 
 // For each offer, a plan for each of its readings.
@@ -421,8 +433,9 @@ fn plans_for(case: Case) -> List<List<Plan>> {
   claim are_plans_for(result, case)
 
   all = case.offers.map(offer => readings_of(offer, case.shared))
-  (first_side, second_side) = (checkpoints_on(false, all), checkpoints_on(true, all))
-  List.filled_by(all.size, at => plans_of(all[at], case.shared, first_side, second_side))
+  for_shared_yes = checkpoints_for(:yes, all)
+  for_the_rest = checkpoints_for(:no_or_absent, all)
+  List.filled_by(all.size, at => plans_of(all[at], case.shared, for_shared_yes, for_the_rest))
 }
 
 // A tile with fewer cells than `narrow_from` is quicker to walk than to make a plan for.

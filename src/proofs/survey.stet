@@ -8,9 +8,14 @@ spec fn are_readings_of(readings: [Reading], offer: Offer) -> Bool {
   }
 }
 
-spec fn have_checkpoints(readings: [Reading], side: Bool, windows: [Window]) -> Bool {
+spec fn have_checkpoints(
+  readings: [Reading],
+  shared_adding_up: SharedAddingUp,
+  windows: [Window],
+) -> Bool {
   every one in readings {
-    one.side != side or every window in one.timeline.checkpoints(one.offer) { windows.has(window) }
+    one.shared_adding_up != shared_adding_up
+      or every window in one.timeline.checkpoints(one.offer) { windows.has(window) }
   }
 }
 
