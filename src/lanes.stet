@@ -28,6 +28,9 @@ const max_days = 1 << 24
 // The most credit that a lane can earn.
 const max_earned = 1 << 30
 
+// The wheels for the time served, shared and own, which come before those for postings.
+const served_wheels = 2
+
 type Days = i32 where -max_days <= it <= max_days
 
 // A sentence. Its minimum and its full length are `minimum` and `length` days, and more by
@@ -81,8 +84,9 @@ fn Course.new(stage: Stage, sentencing: Day) -> Course {
 
 // All that's needed to walk an offer's cells. No release is more than `longest_delay` days away,
 // and no sequence of terms comes to more than `most_days`. The first two wheels are the time served
-// that's shared and the offer's own, and the rest are postings, roughly in order. There are no
-// `sequences` if one of their stages varies too much for a Course.
+// that's shared and the offer's own, and the rest are postings, roughly in order. `courses` has
+// those of each sequence, and is none if a stage varies too much for a Course, so that the offer
+// can't use lanes.
 pub type Plan {
   pub readonly offer: Offer,
   shared: Size,
@@ -90,13 +94,14 @@ pub type Plan {
   pub readonly grid: Grid,
   pub readonly longest_delay: Int,
   most_days: Size,
-  sequences: List<List<Course>>,
+  courses: List<List<Course>>?,
   wheels: List<Wheel>,
   checkpoints: ProofOnly<List<Window>>,
 }
   claim @offer.rules.adding_up is none and @timeline.is_for(@offer)
-  claim @sequences.is_empty()
-    or are_courses(@sequences, @timeline, @offer.sentencing, @longest_delay + 1)
+  claim if @courses is some(courses) {
+    are_courses(courses, @timeline, @offer.sentencing, @longest_delay + 1)
+  }
   claim @timeline.are_checkpoints(@offer, @checkpoints)
   claim @grid.is_for(@offer, @checkpoints) and are_wheels_of(@wheels, @grid)
 
@@ -113,7 +118,7 @@ fn wheels_of(made: Grid) -> List<Wheel> {
   var all: List<Wheel> = [Wheel(made.shared_served()), Wheel(made.own_served())]
   spec sorted = postings
   all.append(postings)
-  prove all[2..] == sorted
+  prove all[served_wheels..] == sorted
   all
 }
 
@@ -146,10 +151,10 @@ pub fn Plan.new(
 
   wheels = wheels_of(grid)
   sentencing = offer.sentencing
-  sequences = if timeline.sequences.all(stages => stages.all(varies_little)) {
+  courses: List<List<Course>>? = if timeline.sequences.all(stages => stages.all(varies_little)) {
     timeline.sequences.map(stages => stages.map(stage => Course(stage, sentencing)))
   } else {
-    List<List<Course>>()
+    none
   }
 
   Plan {
@@ -159,7 +164,7 @@ pub fn Plan.new(
     grid,
     longest_delay: end - 1 - sentencing,
     most_days,
-    sequences,
+    courses,
     wheels,
     checkpoints: proof_only(checkpoints),
   }
@@ -191,7 +196,7 @@ pub fn Plan.narrowed(self, footing: Size) -> Plan {
 fn Plan.fits(self, rate: GoodTime) -> Bool {
   claim if result { @has_room_for(rate) }
 
-  if @sequences.is_empty() { return false }
+  if @courses is none { return false }
 
   rules = @offer.rules
   longest_walk = Size(@longest_delay) + 1 + rules.most_days_served()
@@ -480,15 +485,16 @@ inline fn release_days(
   carry_overs: [Choice],
 ) -> [Row; 2] {
   require carry_overs.size <= 2
-  proved require not plan.sequences.is_empty()
+  proved require plan.courses is not none
   spec deal = Deal { plan, pace, opening, postings }
   claim every at, carry_over in carry_overs { deal.has_finished(carry_over.value != 0, result[at]) }
 
+  sequences = plan.courses else panic("a plan with no courses is walked plainly")
   moves = plan.offer.moves_to_friday
   var releases: [Row; 2] = [[0; width]; 2], held: [Row; 2] = [[0; width]; 2]
   proof plan_has_the_shape(plan)
 
-  for number, courses in plan.sequences {
+  for number, courses in sequences {
     var after_first = copy opening
     if courses.first() is some(course) { after_first.serve(course, postings, pace) }
 
@@ -593,15 +599,15 @@ simd fn walk_lanes<T: Stored + Plain>(
     carrying.choices[first / carrying.run..].first_items(if twins.is_empty() { 1 } else { 2 })
   var cursors = plan.wheels.map(wheel => wheel.cursor(first))
   var dealt = List.filled(plan.wheels.size, Setting {})
-  var postings = List.filled(plan.wheels.size - 2, Setting {})
+  var postings = List.filled(plan.wheels.size - served_wheels, Setting {})
   for at in 0..out.size by width {
     invariant every i in 0..min(at, twins.size) {
       plan.is_release(footing, first + to_twin + i, twins[i].delay())
     }
 
     wheels.deal_all(plan.wheels, edit cursors, edit dealt, proof_only(first + at))
-    sort_postings(dealt[2..], edit postings)
-    opening = Ledgers.opening(dealt[..2], footing.served_time_earns)
+    sort_postings(dealt[served_wheels..], edit postings)
+    opening = Ledgers.opening(dealt[..served_wheels], footing.served_time_earns)
     days = release_days(plan, pace, opening, postings, carry_overs)
     spec (deal, count) = (Deal { plan, pace, opening, postings }, min(width, out.size - at))
     proof lanes_have_their_cells(deal, footing, dealt, first, at, count, 0, days[0])

@@ -27,10 +27,12 @@ spec fn are_courses(
   }
 }
 
+spec fn Plan.all_courses(self) -> List<List<Course>> { @courses else List<List<Course>>() }
+
 spec fn Plan.has_room_for(self, rate: GoodTime) -> Bool {
   rules = @offer.rules
   days = @longest_delay + 1 + rules.highest_total(rules.served)
-  not @sequences.is_empty()
+  @courses is not none
     and 0 <= @longest_delay
     and days <= max_days
     and rulebook.good_time(rate, days) + rules.all_program_credit() <= max_earned
@@ -78,18 +80,18 @@ spec fn Deal.leg(self, lane: Lane, number: Int, at: Int) -> Leg {
 }
 
 proof fn plan_has_the_shape(plan: Plan) {
-  require not plan.sequences.is_empty()
-  claim plan.sequences.size == plan.offer.sequences.size
-  claim every number, courses in plan.sequences {
+  require plan.courses is not none
+  claim plan.all_courses().size == plan.offer.sequences.size
+  claim every number, courses in plan.all_courses() {
     courses.size == rulebook.sentences(plan.offer.sequences[number]).size
   }
 }
 
 proof fn leg_is_on_course(deal: Deal, lane: Lane, number: Int, at: Int) {
   require deal.has(lane), deal.has_sentence(number, at)
-  require number < deal.plan.sequences.size, at < deal.plan.sequences[number].size
+  require number < deal.plan.all_courses().size, at < deal.plan.all_courses()[number].size
 
-  spec (leg, course) = (deal.leg(lane, number, at), deal.plan.sequences[number][at])
+  spec (leg, course) = (deal.leg(lane, number, at), deal.plan.all_courses()[number][at])
   claim leg.is_sound() and leg.fits() and deal.pace.is_for(leg.facts.rate)
   claim course.is_for(leg.sentence, lane.facts.sentencing, leg.opening.day)
   claim course.first_end <= leg.end() - lane.facts.sentencing <= course.last_end
@@ -152,11 +154,11 @@ proof fn sentence_closes(
   before: Ledgers,
   after: Ledgers,
 ) {
-  require 0 <= number < deal.plan.sequences.size, 0 <= at < deal.plan.sequences[number].size
+  require 0 <= number < deal.plan.all_courses().size, 0 <= at < deal.plan.all_courses()[number].size
 
   spec batch = Batch {
     opening: before,
-    course: deal.plan.sequences[number][at],
+    course: deal.plan.all_courses()[number][at],
     postings: deal.postings,
     pace: deal.pace,
   }
@@ -262,10 +264,10 @@ proof fn sentence_is_held(
   before: Row,
   after: Row,
 ) {
-  require 0 <= number < deal.plan.sequences.size, 0 <= at < deal.plan.sequences[number].size
+  require 0 <= number < deal.plan.all_courses().size, 0 <= at < deal.plan.all_courses()[number].size
   require deal.has_opened(number, at, carries, ledgers), deal.has_held(number, at, carries, before)
   require not deal.plan.offer.moves_to_friday
-    or deal.plan.sequences[number][at].holds(ledgers.today, before, after)
+    or deal.plan.all_courses()[number][at].holds(ledgers.today, before, after)
   claim deal.has_held(number, at + 1, carries, after)
 
   prove every lane: Lane {

@@ -2,10 +2,10 @@
 part of lanes
 
 spec fn are_wheels_of(dealers: [Wheel], made: Grid) -> Bool {
-  dealers.size >= 2
+  dealers.size >= served_wheels
     and dealers[0].axis == made.shared_served()
     and dealers[1].axis == made.own_served()
-    and is_permutation(axes_of(dealers[2..]), made.posting_axes())
+    and is_permutation(axes_of(dealers[served_wheels..]), made.posting_axes())
 }
 
 spec fn axes_of(dealers: [Wheel]) -> List<Axis> { dealers.map(wheel => wheel.axis) }
@@ -104,9 +104,9 @@ proof fn lane_is_dealt(plan: Plan, dealt: [Setting], cell: Int, k: Int) {
   require have_dealt(plan.wheels, dealt, cell), 0 <= k < width
 
   spec sentencing = plan.offer.sentencing
-  claim every turn in turns_in(dealt[2..], k) { turn.is_marked() }
+  claim every turn in turns_in(dealt[served_wheels..], k) { turn.is_marked() }
   claim always_agree(
-    postings_in(dealt[2..], k, sentencing),
+    postings_in(dealt[served_wheels..], k, sentencing),
     grid.postings_at(plan.grid.posting_axes(), cell + k, sentencing),
   )
   claim dealt[0].value[k] == plan.grid.shared_served().choice_at(cell + k).value
@@ -121,16 +121,18 @@ proof fn lane_is_dealt(plan: Plan, dealt: [Setting], cell: Int, k: Int) {
     )
   }
 
-  order = axes_of(plan.wheels[2..])
+  order = axes_of(plan.wheels[served_wheels..])
   permutation_all(order, plan.grid.posting_axes(), axis => axis.is_posting())
-  (mine, theirs) =
-    (postings_in(dealt[2..], k, sentencing), grid.postings_at(order, cell + k, sentencing))
+  (mine, theirs) = (
+    postings_in(dealt[served_wheels..], k, sentencing),
+    grid.postings_at(order, cell + k, sentencing),
+  )
   prove every i in 0..order.size {
-    turns_in(dealt[2..], k)[i].is_marked()
+    turns_in(dealt[served_wheels..], k)[i].is_marked()
       and mine[i].credit == theirs[i].credit
       and (mine[i].credit == 0 or mine[i].morning == theirs[i].morning)
   } by {
-    prove order[i] == plan.wheels[i + 2].axis and order[i].is_posting()
+    prove order[i] == plan.wheels[i + served_wheels].axis and order[i].is_posting()
   }
 
   real = grid.postings_at(plan.grid.posting_axes(), cell + k, sentencing)
@@ -184,7 +186,7 @@ proof fn twins_are_alike(plan: Plan, footing: Footing, cell: Int, steps: Int) {
 }
 
 spec fn Ledgers.is_opening(self, served: [Setting], served_time_earns: Bool) -> Bool {
-  served.size >= 2 and every k in 0..width {
+  served.size >= served_wheels and every k in 0..width {
     @today[k] == 0 -% served[0].value[k] -% served[1].value[k]
       and @since[k] == (if served_time_earns { @today[k] } else { 0 })
       and @owed[k] == (if served_time_earns { 0 } else { @today[k] })
@@ -203,8 +205,9 @@ proof fn lane_has_its_cell(
   spec (plan, carrying) = (deal.plan, deal.plan.grid.carrying())
 
   require plan.can_walk(footing), footing.pace == deal.pace, cell >= 0, 0 <= k < width, steps >= 0
-  require have_dealt(plan.wheels, dealt, cell), are_sorted_from(deal.postings, dealt[2..])
-  require deal.opening.is_opening(dealt[..2], footing.served_time_earns)
+  require have_dealt(plan.wheels, dealt, cell),
+    are_sorted_from(deal.postings, dealt[served_wheels..])
+  require deal.opening.is_opening(dealt[..served_wheels], footing.served_time_earns)
   require carrying.run > 0, (cell + k) / carrying.run + steps < carrying.choices.size
 
   spec carries = carrying.choices[(cell + k) / carrying.run + steps].value != 0
@@ -218,7 +221,7 @@ proof fn lane_has_its_cell(
   if plan.offer.admits(lane.facts) {
     twins_are_alike(plan, footing, cell + k, steps)
     lane_is_dealt(plan, dealt, cell, k)
-    lane_is_in_turn(deal.postings, dealt[2..], k, plan.offer.sentencing)
+    lane_is_in_turn(deal.postings, dealt[served_wheels..], k, plan.offer.sentencing)
     prove deal.has(lane)
   }
 }
@@ -242,8 +245,9 @@ proof fn lanes_have_their_cells(
     at >= 0,
     count <= width,
     steps >= 0
-  require have_dealt(plan.wheels, dealt, first + at), are_sorted_from(deal.postings, dealt[2..])
-  require deal.opening.is_opening(dealt[..2], footing.served_time_earns)
+  require have_dealt(plan.wheels, dealt, first + at),
+    are_sorted_from(deal.postings, dealt[served_wheels..])
+  require deal.opening.is_opening(dealt[..served_wheels], footing.served_time_earns)
   require carrying.run > 0, first % carrying.run + at + count <= carrying.run
   require first / carrying.run + steps < carrying.choices.size
 
