@@ -22,7 +22,6 @@
 These are the ones that neither SPEC.md nor README.md gives.
 
 ### Counting days
-- The release date is the last day in custody. It's the day of sentencing if nothing is left to serve.
 - A term of months ends the day before the same day of the month. If its last month has no such day,
   it runs to the end of that month.
 - A minimum that's a percentage is always rounded up to a whole day. Good time is rounded down.
@@ -44,8 +43,6 @@ These are the ones that neither SPEC.md nor README.md gives.
 - A term with "minimum" in its name is refused unless it's given one, which may be `minimum 0%`.
 - Dates of time served have to end before sentencing, and no date may be in two lines of one offer.
 - A second `good time` line for an offer is refused, even if the first is above the offers.
-- The rules on whether time served earns good time and whether credit carries over go above the
-  offers, and cover them all.
 - The end of a range is always tested, even if `by` steps over it.
 
 ### The report

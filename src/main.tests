@@ -32,7 +32,25 @@ test "an invisible character may end the input" with scenarios {
 
 const example: [u8] = embed "../examples/burglary.txt"
 
-test "the example in README.md" with scenarios {
+const readme: Str = embed "../README.md"
+const first_case: Str = embed "../examples/two-offers.txt"
+
+// As Markdown sets off a block, with a blank line on each side.
+fn as_block(text: Str) -> Text {
+  lines = text.lines().map(line => if line.is_empty() { "\n" } else { "    {line}\n" })
+  "\n\n{lines.join("")}\n"
+}
+
+test "README.md shows its first case, and all that the command prints for it" with scenarios {
+  with_tool(() => {
+    write_file("two-offers.txt", first_case)
+    result = run_command("two-offers.txt")
+    expect result.exit_code == 0
+    expect readme.contains(as_block(first_case)) and readme.contains(as_block(result.stdout))
+  })
+}
+
+test "the fuller example that README.md starts people from" with scenarios {
   with_tool(() => {
     write_file("example", example)
     report = run_command("example").stdout
