@@ -84,9 +84,9 @@ fn Course.new(stage: Stage, sentencing: Day) -> Course {
 
 // All that's needed to walk an offer's cells. No release is more than `longest_delay` days away,
 // and no sequence of terms comes to more than `most_days`. The first two wheels are the time served
-// that's shared and the offer's own, and the rest are postings, roughly in order. `courses` has
-// those of each sequence, and is none if a stage varies too much for a Course, so that the offer
-// can't use lanes.
+// that's shared and the offer's own, and the rest are postings, roughly in order. `courses` has a
+// list for each sequence. It's none if a stage varies too much for a Course, and then the offer is
+// walked plainly.
 pub type Plan {
   pub readonly offer: Offer,
   shared: Size,
